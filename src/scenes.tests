@@ -1,0 +1,25 @@
+// Helpers for the tests that run the real server on a simulated network, disk and clock.
+import json
+import server/scenarios { Reply, TestClient, anonymous, as_user }
+import ./main
+
+pub fn with_server(scene: fn()) {
+  settings = ["OPERATOR_NAME=operator", "OPERATOR_PASSWORD=operator password"]
+  scenarios.run(main.main, settings: settings, scene)
+}
+
+pub fn try_log_in(name: Str, password: Str) -> Reply {
+  anonymous().post("/login", json.object().put("name", name).put("password", password).finish())
+}
+
+pub fn log_in(name: Str) -> TestClient {
+  as_user(name).with_login(try_log_in(name, "{name} password"))
+}
+
+pub fn try_register(owner: TestClient, running_kw: Str, surge_kw: Str) -> Reply {
+  name = "{owner.name}'s machine"
+  owner.post(
+    "/equipment",
+    "\{\"name\":\"{name}\",\"running_kw\":{running_kw},\"surge_kw\":{surge_kw}}",
+  )
+}
