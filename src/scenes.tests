@@ -16,6 +16,16 @@ pub fn log_in(name: Str) -> TestClient {
   as_user(name).with_login(try_log_in(name, "{name} password"))
 }
 
+pub fn try_open_account(operator: TestClient, name: Str, role: Str) -> Reply {
+  body = json.object().put("name", name).put("password", "{name} password").put("role", role)
+  operator.post("/accounts", body.finish())
+}
+
+pub fn open_account(operator: TestClient, name: Str, role: Str = "customer") -> TestClient {
+  expect try_open_account(operator, name, role).status() == 201
+  log_in(name)
+}
+
 pub fn try_register(owner: TestClient, running_kw: Str, surge_kw: Str) -> Reply {
   name = "{owner.name}'s machine"
   owner.post(

@@ -1,0 +1,18 @@
+// Who may do what. The atoll shares one grid, so every account may read all of the plan.
+import json { Json }
+import server/http
+
+// The server library stores a role as a number.
+pub table Role | number: Int {
+  customer     | 0
+  council      | 1
+  operator     | 2
+}
+
+pub Role is Json
+
+pub fn role_of(number: Int) -> Role {
+  Role.all.first_where(role => role.number == number) else panic("only these roles are given out")
+}
+
+pub type Operator = http.Staff<Text>
