@@ -1,0 +1,15 @@
+// The atoll that the tests of the planning code use.
+import ./station { Generator, Station }
+
+// Generators of 20, 40 and 60 kW, which idle at 2, 3 and 4 litres an hour and burn 0.25 a kWh. The
+// homes draw 10 kW, so the smallest burns 2.25 litres each half hour for them.
+pub fn station() -> Station {
+  Station {
+    generators: [
+      Generator { name: "small", capacity: 20_000, idle: 2_000, per_kwh: 250 },
+      Generator { name: "medium", capacity: 40_000, idle: 3_000, per_kwh: 250 },
+      Generator { name: "large", capacity: 60_000, idle: 4_000, per_kwh: 250 },
+    ],
+    base_load: [10_000; 48],
+  }
+}

@@ -1,0 +1,135 @@
+// The power station: which generators a half hour needs, and how much diesel they burn.
+import ./half_hours { Slot, slots_per_day }
+import ./units { Name, Watts }
+
+pub type GeneratorNumber = Int where 1 <= it <= 3
+pub type MlPerHour = Int where 0 <= it <= 1_000_000
+pub type MlPerKwh = Int where 0 <= it <= 5_000
+
+// While it runs, a generator burns `idle`, and `per_kwh` on top for what it delivers.
+pub data Generator { name: Name, capacity: Watts, idle: MlPerHour, per_kwh: MlPerKwh }
+
+// With no `until`, the generator is out until the outage is removed.
+pub data Outage { id: Text, generator: GeneratorNumber, from: Slot, until: Slot? }
+
+pub data Station {
+  generators: [Generator?; 3] = [none, none, none],
+  outages: List<Outage> = [],
+  // What the homes draw without booking, in each half hour from midnight UTC.
+  base_load: [Watts; slots_per_day] = [0; slots_per_day],
+}
+
+pub fn Station.base_at(self, slot: Slot) -> Watts { @base_load[slot.floor_mod(slots_per_day)] }
+
+fn Outage.covers(self, slot: Slot) -> Bool {
+  @from <= slot and (@until is none or (@until is some(end) and slot < end))
+}
+
+// Totals for some generators that run together. They share a load in proportion to their
+// capacities, so each one's fuel per kWh is weighted by its capacity.
+data Pool { capacity: Size = 0, idle: Size = 0, weighted_per_kwh: Size = 0 }
+
+// One generator by itself, or an empty pool if it isn't available.
+fn Station.offer(self, number: GeneratorNumber, slot: Slot) -> Pool {
+  claim result.capacity == @capacity_of(number, slot)
+
+  generator = @generators[number - 1] else return Pool {}
+  if @outages.any(outage => outage.generator == number and outage.covers(slot)) { return Pool {} }
+  Generator { capacity, idle, per_kwh, .. } = generator
+  Pool { capacity, idle, weighted_per_kwh: capacity * per_kwh }
+}
+
+pub spec fn Station.capacity_of(self, number: GeneratorNumber, slot: Slot) -> Int {
+  is_out = any outage in @outages {
+    outage.generator == number and outage.from <= slot < (outage.until else slot + 1)
+  }
+
+  if not is_out and @generators[number - 1] is some(generator) { generator.capacity } else { 0 }
+}
+
+pub spec fn Station.available(self, slot: Slot) -> Int {
+  @capacity_of(1, slot) + @capacity_of(2, slot) + @capacity_of(3, slot)
+}
+
+pub fn Station.capacity_at(self, slot: Slot) -> Int {
+  claim result == @available(slot)
+
+  @offer(1, slot).capacity + @offer(2, slot).capacity + @offer(3, slot).capacity
+}
+
+// Smaller lineups come first, so that a tie goes to the one with fewer generators.
+pub table Lineup   | first: Bool | second: Bool | third: Bool {
+  off              | false       | false        | false
+  only_first       | true        | false        | false
+  only_second      | false       | true         | false
+  only_third       | false       | false        | true
+  first_and_second | true        | true         | false
+  first_and_third  | true        | false        | true
+  second_and_third | false       | true         | true
+  all_three        | true        | true         | true
+}
+
+fn Pool.plus(self, other: Pool, is_running: Bool) -> Pool {
+  if not is_running { return self }
+  Pool {
+    capacity: @capacity + other.capacity,
+    idle: @idle + other.idle,
+    weighted_per_kwh: @weighted_per_kwh + other.weighted_per_kwh,
+  }
+}
+
+fn Lineup.pool(self, offers: [Pool; 3]) -> Pool {
+  Pool {}.plus(offers[0], @first).plus(offers[1], @second).plus(offers[2], @third)
+}
+
+spec fn Station.pool(self, lineup: Lineup, slot: Slot) -> Pool {
+  lineup.pool([@offer(1, slot), @offer(2, slot), @offer(3, slot)])
+}
+
+// The millilitres that it burns in half an hour, rounded up. It can't deliver more than its
+// capacity, even if the base load asks for more.
+fn Pool.burn(self, load: Int) -> Int {
+  if @capacity == 0 { return 0 }
+  delivered = min(load, @capacity)
+  (@idle * @capacity * 1_000 + delivered * @weighted_per_kwh).ceil_div(@capacity * 2_000)
+}
+
+// What booked equipment draws in one half hour. `peak` has the surges of whatever starts in it.
+pub data Draw { running: Size = 0, peak: Size = 0 }
+
+pub data Dispatch { lineup: Lineup, diesel: Int }
+
+// Chooses the lineup that burns least, of those that can carry the base load and the booked peak.
+// If none can, everything that's available runs.
+pub fn Station.dispatch(self, slot: Slot, booked: Draw) -> Dispatch {
+  claim never panics
+  claim result.diesel == @pool(result.lineup, slot).burn(@base_at(slot) + booked.running)
+  claim if @base_at(slot) + booked.peak <= @available(slot) {
+    @base_at(slot) + booked.peak <= @pool(result.lineup, slot).capacity
+  }
+
+  claim every lineup in Lineup.all {
+    if @base_at(slot) + booked.peak <= @pool(lineup, slot).capacity {
+      result.diesel <= @pool(lineup, slot).burn(@base_at(slot) + booked.running)
+    }
+  }
+
+  offers = [@offer(1, slot), @offer(2, slot), @offer(3, slot)]
+  (load, peak) = (@base_at(slot) + booked.running, @base_at(slot) + booked.peak)
+  var best = Dispatch { lineup: :all_three, diesel: Lineup.all_three.pool(offers).burn(load) }
+  for lineup in reverse Lineup.all {
+    pool = lineup.pool(offers)
+    if pool.capacity < peak { continue }
+    diesel = pool.burn(load)
+    if diesel <= best.diesel { best = Dispatch { lineup, diesel } }
+  }
+
+  best
+}
+
+// The generators of a lineup that are available to run.
+pub fn Station.running(self, lineup: Lineup, slot: Slot) -> List<GeneratorNumber> {
+  is_chosen = [lineup.first, lineup.second, lineup.third]
+  numbers: List<GeneratorNumber> = [1, 2, 3]
+  numbers.filter(number => is_chosen[number - 1] and @offer(number, slot).capacity > 0)
+}
