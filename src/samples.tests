@@ -1,4 +1,6 @@
 // The atoll that the tests of the planning code use.
+import ./demand { Booking, Priority }
+import ./half_hours { Slot, Span }
 import ./station { Generator, Station }
 
 // Generators of 20, 40 and 60 kW, which idle at 2, 3 and 4 litres an hour and burn 0.25 a kWh. The
@@ -13,3 +15,18 @@ pub fn station() -> Station {
     base_load: [10_000; 48],
   }
 }
+
+// A booking of equipment that has the same id.
+pub fn booking(
+  id: Str,
+  start: Slot,
+  end: Slot,
+  kw: Int,
+  surge_kw: Int,
+  priority: Priority,
+) -> Booking {
+  (running, surge) = (kw * 1_000, surge_kw * 1_000)
+  Booking { id, equipment: id, span: Span { start, end }, running, surge, priority }
+}
+
+pub fn ids(bookings: [Booking]) -> List<Text> { bookings.map(each_one => each_one.id) }

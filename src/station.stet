@@ -97,6 +97,10 @@ fn Pool.burn(self, load: Int) -> Int {
 // What booked equipment draws in one half hour. `peak` has the surges of whatever starts in it.
 pub data Draw { running: Size = 0, peak: Size = 0 }
 
+pub fn Draw.plus(self, other: Draw) -> Draw {
+  Draw { running: @running + other.running, peak: @peak + other.peak }
+}
+
 pub data Dispatch { lineup: Lineup, diesel: Int }
 
 // Chooses the lineup that burns least, of those that can carry the base load and the booked peak.

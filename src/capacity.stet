@@ -1,0 +1,75 @@
+// Keeps booked demand within the capacity of the generators.
+import ./demand { Booking, Demand }
+import ./half_hours { Slot }
+import ./station { Station }
+
+// The first rule. A half hour in which nothing is booked can't break it, whatever the homes draw.
+pub spec fn is_within_capacity(station: Station, now: Slot, bookings: [Booking]) -> Bool {
+  every slot: Slot {
+    peak = bookings.sum(booking => booking.peak_at(slot))
+    if slot >= now and peak > 0 { station.base_at(slot) + peak <= station.available(slot) }
+  }
+}
+
+// Whether the generators can carry this booking, for what's left of it, on top of the demand.
+pub fn has_room(station: Station, demand: Demand, booking: Booking) -> Bool {
+  claim result == every slot in max(booking.span.start, demand.first)..booking.span.end {
+    station.base_at(slot) + demand.at(slot).peak + booking.peak_at(slot) <= station.available(slot)
+  }
+
+  for slot in max(booking.span.start, demand.first)..booking.span.end {
+    peak = station.base_at(slot) + demand.at(slot).peak + booking.draw(slot).peak
+    if peak > station.capacity_at(slot) { return false }
+  }
+
+  true
+}
+
+pub data Split { kept: List<Booking> = [], dropped: List<Booking> = [] }
+
+pub spec fn is_in_order(bookings: [Booking]) -> Bool {
+  every later in 0..bookings.size {
+    every earlier in 0..later { bookings[earlier].place() <= bookings[later].place() }
+  }
+}
+
+// Whether the generators can't carry `booking` beside those of `kept` that are at least as
+// important.
+pub spec fn is_crowded_out(station: Station, now: Slot, kept: [Booking], booking: Booking) -> Bool {
+  any slot in max(booking.span.start, now)..booking.span.end {
+    ahead =
+      kept.sum(other => if other.place() <= booking.place() { other.peak_at(slot) } else { 0 })
+    station.base_at(slot) + ahead + booking.peak_at(slot) > station.available(slot)
+  }
+}
+
+// Gives the capacity to the most important bookings first, and drops those that then have no room.
+pub fn share(station: Station, now: Slot, ordered: [Booking]) -> Split {
+  proved require is_in_order(ordered)
+  claim is_within_capacity(station, now, result.kept)
+  claim every booking in result.dropped { is_crowded_out(station, now, result.kept, booking) }
+  claim is_in_order(result.kept)
+  claim is_permutation(result.kept + result.dropped, ordered)
+
+  var split = Split {}, demand = Demand(now, [])
+  for done, booking in ordered {
+    invariant demand.first == now and demand.is_total_of(split.kept)
+    invariant is_within_capacity(station, now, split.kept)
+    invariant every other in split.dropped { is_crowded_out(station, now, split.kept, other) }
+    invariant is_in_order(split.kept)
+    invariant every other in split.kept {
+      every next in done..ordered.size { other.place() <= ordered[next].place() }
+    }
+
+    invariant is_permutation(split.kept + split.dropped, ordered[..done])
+
+    if has_room(station, demand, booking) {
+      demand.add(booking)
+      split.kept.push(booking)
+    } else {
+      split.dropped.push(booking)
+    }
+  }
+
+  split
+}

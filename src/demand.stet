@@ -1,0 +1,93 @@
+// Bookings as the planning code sees them, and what they draw in each half hour.
+import ./half_hours { Slot, Span }
+import ./station { Draw, Station }
+import ./units { Watts }
+
+const last_rank = 10_000
+
+pub type Rank = Int where 1 <= it <= last_rank
+
+// Where the council has put a piece of equipment. Rank 1 is the most important that's optional.
+pub type Priority = essential | ranked(Rank) | unranked
+
+pub data Booking {
+  id: Text,
+  equipment: Text,
+  span: Span,
+  running: Watts,
+  surge: Watts,
+  priority: Priority,
+} where 0 < running <= surge
+
+pub fn Booking.is_essential(self) -> Bool { @priority is :essential }
+
+// Its place in the council's order. A lower number is more important.
+pub fn Booking.place(self) -> Int {
+  match @priority {
+    :essential => 0
+    :ranked(rank) => rank
+    :unranked => last_rank + 1
+  }
+}
+
+pub spec fn Booking.running_at(self, slot: Int) -> Int {
+  if @span.start <= slot < @span.end { @running } else { 0 }
+}
+
+pub spec fn Booking.peak_at(self, slot: Int) -> Int {
+  if slot == @span.start { @surge } else { @running_at(slot) }
+}
+
+// What it draws in one of its own half hours.
+pub fn Booking.draw(self, slot: Slot) -> Draw {
+  claim if @span.has(slot) {
+    result.running == @running_at(slot) and result.peak == @peak_at(slot)
+  }
+
+  Draw { running: @running, peak: if slot == @span.start { @surge } else { @running } }
+}
+
+// What some bookings draw together, in each half hour from `first` on.
+pub type Demand { pub readonly first: Slot, draws: List<Draw> = [] }
+
+pub fn Demand.at(self, slot: Slot) -> Draw {
+  @draws.get(slot - @first) else Draw {}  // Nothing is booked past the end of the list.
+}
+
+pub spec fn Demand.is_total_of(self, bookings: [Booking]) -> Bool {
+  every slot: Slot {
+    if slot >= @first {
+      @at(slot).running == bookings.sum(booking => booking.running_at(slot))
+        and @at(slot).peak == bookings.sum(booking => booking.peak_at(slot))
+    }
+  }
+}
+
+pub fn Demand.add(edit self, booking: Booking) {
+  claim @first == old @first
+  claim every slot: Slot {
+    if slot >= @first {
+      @at(slot).running == (old self).at(slot).running + booking.running_at(slot)
+        and @at(slot).peak == (old self).at(slot).peak + booking.peak_at(slot)
+    }
+  }
+
+  if booking.span.end <= @first { return }
+  @draws.grow_to(booking.span.end - @first, Draw {})
+  for next in max(booking.span.start, @first)..booking.span.end {
+    @draws[next - @first] = @draws[next - @first].plus(booking.draw(next))
+  }
+}
+
+pub fn Demand.new(first: Slot, bookings: [Booking]) -> Demand {
+  claim result.first == first and result.is_total_of(bookings)
+
+  var demand = Demand { first }
+  for done, booking in bookings {
+    invariant demand.first == first and demand.is_total_of(bookings[..done])
+
+    demand.add(booking)
+  }
+
+  demand
+}
