@@ -1,0 +1,123 @@
+// Projects the diesel until the next ship, and rations it when it would fall below the reserve.
+import ./capacity { is_in_order, Split }
+import ./demand { Booking, Demand }
+import ./half_hours { Slot }
+import ./station { Draw, Station }
+import ./units { Millilitres }
+
+pub data Tank {
+  // A half hour is charged in full as it begins, so `left` is what there'll be at the end of the
+  // one that's under way. It's negative if the plan has burned more than the last reading found.
+  left: Int,
+  reserve: Millilitres,
+  ship: Slot,  // The first half hour that can burn the next ship's diesel.
+}
+
+// What the station burns in one half hour.
+pub spec fn burned_in(station: Station, bookings: [Booking], at: Int) -> Int {
+  // No real time or list of bookings is outside these types.
+  slot = Slot.of(at) else return 0
+  running = Size.of(bookings.sum(booking => booking.running_at(slot))) else return 0
+  peak = Size.of(bookings.sum(booking => booking.peak_at(slot))) else return 0
+  station.dispatch(slot, Draw { running, peak }).diesel
+}
+
+// The millilitres that the station burns in the half hours from `from` up to `until`.
+pub fn burned(station: Station, bookings: [Booking], from: Slot, until: Slot) -> Int {
+  claim result == range_list(from, until).sum(slot => burned_in(station, bookings, slot))
+
+  demand = Demand(from, bookings)
+  var total = 0
+  for slot in from..until {
+    invariant total == range_list(from, slot).sum(done => burned_in(station, bookings, done))
+
+    total += station.dispatch(slot, demand.at(slot)).diesel
+  }
+
+  total
+}
+
+pub spec fn Tank.projected(self, station: Station, now: Slot, bookings: [Booking]) -> Int {
+  @left - range_list(now + 1, @ship).sum(slot => burned_in(station, bookings, slot))
+}
+
+// What will be left when the ship arrives. The level only falls until then, so that's its lowest.
+pub fn Tank.left_at_ship(self, station: Station, now: Slot, bookings: [Booking]) -> Int {
+  claim result == @projected(station, now, bookings)
+
+  @left - burned(station, bookings, now + 1, @ship)
+}
+
+pub fn Tank.keeps_reserve(self, station: Station, now: Slot, bookings: [Booking]) -> Bool {
+  claim result == (@projected(station, now, bookings) >= @reserve)
+
+  @left_at_ship(station, now, bookings) >= @reserve
+}
+
+// Nothing can be projected then, until the operator says when the next ship comes.
+pub fn Tank.is_ship_due(self, now: Slot) -> Bool { @ship <= now }
+
+// Whether a booking is optional, and has a half hour still to begin before the ship arrives.
+pub fn Tank.can_ration(self, now: Slot, booking: Booking) -> Bool {
+  not booking.is_essential() and max(booking.span.start, now + 1) < min(booking.span.end, @ship)
+}
+
+// Drops optional bookings from the bottom of the order, until the reserve is safe or none is left.
+pub fn Tank.ration(self, station: Station, now: Slot, ordered: [Booking]) -> Split {
+  proved require is_in_order(ordered)
+  claim is_permutation(result.kept + result.dropped, ordered)
+  claim every booking in result.dropped { @can_ration(now, booking) }
+  claim @projected(station, now, result.kept) >= @reserve
+    or every booking in result.kept { not @can_ration(now, booking) }
+
+  // None is dropped while a less important one is kept.
+  claim every dropped in result.dropped {
+    every kept in result.kept {
+      if @can_ration(now, kept) { kept.place() <= dropped.place() }
+    }
+  }
+
+  // The last one to go had to go.
+  claim if result.dropped.first() is some(best) {
+    @projected(station, now, result.kept + [best]) < @reserve
+  }
+
+  safe = ordered.filter(booking => not @can_ration(now, booking))
+  at_stake = ordered.filter(booking => @can_ration(now, booking))
+  count = @count_affordable(station, now, safe, at_stake)
+  Split { kept: safe + at_stake[..count], dropped: copy at_stake[count..] }
+}
+
+// How many of the first of `at_stake` can be kept beside `safe`. More load never burns less, so
+// this can search by halves.
+fn Tank.count_affordable(
+  self,
+  station: Station,
+  now: Slot,
+  safe: [Booking],
+  at_stake: [Booking],
+) -> Size {
+  claim result <= at_stake.size
+  claim result == 0 or @projected(station, now, safe + at_stake[..result]) >= @reserve
+  claim result == at_stake.size
+    or @projected(station, now, safe + at_stake[..result + 1]) < @reserve
+
+  var enough = 0, too_many = at_stake.size + 1, tried = at_stake.size  // They usually all fit.
+  while enough + 1 < too_many {
+    invariant 0 <= enough < too_many <= at_stake.size + 1
+    invariant if enough + 1 < too_many { enough < tried < too_many }
+    invariant enough == 0 or @projected(station, now, safe + at_stake[..enough]) >= @reserve
+    invariant too_many > at_stake.size
+      or @projected(station, now, safe + at_stake[..too_many]) < @reserve
+
+    if @keeps_reserve(station, now, safe + at_stake[..tried]) {
+      enough = tried
+    } else {
+      too_many = tried
+    }
+
+    tried = (enough + too_many) / 2
+  }
+
+  enough
+}
