@@ -33,13 +33,16 @@ pub spec fn is_in_order(bookings: [Booking]) -> Bool {
   }
 }
 
-// Whether the generators can't carry `booking` beside those of `kept` that are at least as
-// important.
+// What those of `others` that are at least as important as `booking` draw.
+spec fn peak_ahead(others: [Booking], booking: Booking, slot: Int) -> Int {
+  others.sum(other => if other.place() <= booking.place() { other.peak_at(slot) } else { 0 })
+}
+
+// Whether `booking` would have no room even if all the less important ones were dropped.
 pub spec fn is_crowded_out(station: Station, now: Slot, kept: [Booking], booking: Booking) -> Bool {
   any slot in max(booking.span.start, now)..booking.span.end {
-    ahead =
-      kept.sum(other => if other.place() <= booking.place() { other.peak_at(slot) } else { 0 })
-    station.base_at(slot) + ahead + booking.peak_at(slot) > station.available(slot)
+    station.base_at(slot) + peak_ahead(kept, booking, slot) + booking.peak_at(slot)
+      > station.available(slot)
   }
 }
 
@@ -72,4 +75,72 @@ pub fn share(station: Station, now: Slot, ordered: [Booking]) -> Split {
   }
 
   split
+}
+
+pub proof fn fewer_stay_within_capacity(
+  station: Station,
+  now: Slot,
+  split: Split,
+  whole: [Booking],
+) {
+  require is_permutation(split.kept + split.dropped, whole), is_within_capacity(station, now, whole)
+  claim is_within_capacity(station, now, split.kept)
+
+  prove every slot: Slot {
+    split.kept.sum(booking => booking.peak_at(slot)) <= whole.sum(booking => booking.peak_at(slot))
+  } by {
+    permutation_sum(split.kept + split.dropped, whole, booking => booking.peak_at(slot))
+    sum_bounds(split.dropped, booking => booking.peak_at(slot), 0, 10_000_000)
+  }
+}
+
+pub proof fn order_doesnt_change_crowding(
+  station: Station,
+  now: Slot,
+  a: [Booking],
+  b: [Booking],
+  booking: Booking,
+) {
+  require is_permutation(a, b), is_crowded_out(station, now, a, booking)
+  claim is_crowded_out(station, now, b, booking)
+
+  prove every slot in max(booking.span.start, now)..booking.span.end {
+    peak_ahead(a, booking, slot) == peak_ahead(b, booking, slot)
+  } by {
+    permutation_sum(a, b, other => if other.place() <= booking.place() {
+      other.peak_at(slot)
+    } else {
+      0
+    })
+  }
+}
+
+// Only essential bookings are as important as an essential one, so only they can crowd it out.
+pub proof fn essentials_dont_fit(
+  station: Station,
+  now: Slot,
+  split: Split,
+  whole: [Booking],
+  booking: Booking,
+) {
+  require is_permutation(split.kept + split.dropped, whole)
+  require booking.is_essential(), split.dropped.has(booking)
+  require is_crowded_out(station, now, split.kept, booking)
+  claim not is_within_capacity(station, now, whole.filter(other => other.is_essential()))
+
+  prove every slot in max(booking.span.start, now)..booking.span.end {
+    whole.filter(other => other.is_essential()).sum(other => other.peak_at(slot))
+        >= peak_ahead(split.kept, booking, slot) + booking.peak_at(slot)
+      and peak_ahead(split.kept, booking, slot) >= 0
+  } by {
+    filter_sum(whole, other => other.is_essential(), other => other.peak_at(slot))
+    prove whole.filter(other => other.is_essential()).sum(other => other.peak_at(slot))
+      == peak_ahead(whole, booking, slot)
+    permutation_sum(
+      split.kept + split.dropped,
+      whole,
+      other => if other.place() <= booking.place() { other.peak_at(slot) } else { 0 },
+    )
+    prove peak_ahead(split.dropped, booking, slot) >= booking.peak_at(slot)
+  }
 }

@@ -62,25 +62,32 @@ pub fn Tank.can_ration(self, now: Slot, booking: Booking) -> Bool {
   not booking.is_essential() and max(booking.span.start, now + 1) < min(booking.span.end, @ship)
 }
 
+// The fourth rule.
+pub spec fn Tank.is_fair(
+  self,
+  station: Station,
+  now: Slot,
+  kept: [Booking],
+  dropped: [Booking],
+) -> Bool {
+  only_optional_go = every booking in dropped { @can_ration(now, booking) }
+  enough_go = @projected(station, now, kept) >= @reserve
+    or every booking in kept { not @can_ration(now, booking) }
+  lowest_go_first = every gone in dropped {
+    every booking in kept {
+      if @can_ration(now, booking) { booking.place() <= gone.place() }
+    }
+  }
+
+  last_had_to_go = dropped.is_empty() or @projected(station, now, kept + [dropped[0]]) < @reserve
+  only_optional_go and enough_go and lowest_go_first and last_had_to_go
+}
+
 // Drops optional bookings from the bottom of the order, until the reserve is safe or none is left.
 pub fn Tank.ration(self, station: Station, now: Slot, ordered: [Booking]) -> Split {
   proved require is_in_order(ordered)
   claim is_permutation(result.kept + result.dropped, ordered)
-  claim every booking in result.dropped { @can_ration(now, booking) }
-  claim @projected(station, now, result.kept) >= @reserve
-    or every booking in result.kept { not @can_ration(now, booking) }
-
-  // None is dropped while a less important one is kept.
-  claim every dropped in result.dropped {
-    every kept in result.kept {
-      if @can_ration(now, kept) { kept.place() <= dropped.place() }
-    }
-  }
-
-  // The last one to go had to go.
-  claim if result.dropped.first() is some(best) {
-    @projected(station, now, result.kept + [best]) < @reserve
-  }
+  claim @is_fair(station, now, result.kept, result.dropped)
 
   safe = ordered.filter(booking => not @can_ration(now, booking))
   at_stake = ordered.filter(booking => @can_ration(now, booking))

@@ -1,0 +1,87 @@
+// Decides which bookings are accepted and which are withdrawn. Each function here is given the
+// bookings that stand, in the order in which they were made.
+import ./capacity { is_crowded_out, is_within_capacity }
+import ./demand { Booking, Demand }
+import ./fuel { Tank }
+import ./half_hours { Slot }
+import ./station { Station }
+
+// Everything but the bookings, as of the half hour `now`. There's no tank until the first reading.
+pub data Grid { station: Station = Station {}, now: Slot = 0, tank: Tank? = none }
+
+// Moves on to a later half hour, and takes what has been burned meanwhile from the tank. It doesn't
+// go back if the clock does, since those half hours would then be charged twice.
+pub fn Grid.catch_up(edit self, bookings: [Booking], now: Slot) {
+  claim @now == max(old @now, now)
+  claim if old @tank is some(was) {
+    @tank is some(tank)
+      and tank.reserve == was.reserve
+      and tank.ship == was.ship
+      and tank.left
+        == was.left - range_list(old @now + 1, now + 1)
+          .sum(slot => fuel.burned_in(old @station, bookings, slot))
+  }
+
+  if now <= @now { return }
+  if edit @tank is some(tank) {
+    tank.left -= fuel.burned(@station, bookings, @now + 1, now + 1)
+  }
+
+  @now = now
+  @station.outages.retain(outage => not (outage.until is some(end) and end <= now))
+}
+
+// The bookings that still stand, and those that are withdrawn, by the reason.
+pub data Revision {
+  kept: List<Booking>,
+  no_capacity: List<Booking> = [],
+  no_fuel: List<Booking> = [],
+}
+
+// These essential bookings have no room beside the essential ones that were made before them.
+pub data EssentialsDontFit { bookings: List<Booking> }
+
+pub spec fn Grid.is_above_reserve(self, bookings: [Booking]) -> Bool {
+  @tank is some(tank) and tank.projected(@station, @now, bookings) >= tank.reserve
+}
+
+// What holds of the bookings after any revision of them.
+pub spec fn Grid.is_sound(self, bookings: [Booking], revision: Revision) -> Bool {
+  Revision { kept, no_capacity, no_fuel } = revision
+  is_within_capacity(@station, @now, kept)
+    and is_permutation(kept + no_fuel + no_capacity, bookings)
+    and (every booking in no_capacity + no_fuel { booking.priority is not :essential })
+    and (every booking in no_capacity { is_crowded_out(@station, @now, kept + no_fuel, booking) })
+    and match @tank {
+      some(tank) => tank.is_fair(@station, @now, kept, no_fuel)
+      none => no_fuel.is_empty()
+    }
+}
+
+// Withdraws the optional bookings that the generators or the fuel can no longer serve. It fails
+// sooner than withdraw an essential one, since choosing among those is for a person.
+pub fn Grid.revise(self, bookings: [Booking]) -> Revision {
+  claim if succeeds { @is_sound(bookings, result) }
+  claim if fails {
+    not is_within_capacity(@station, @now, bookings.filter(it => it.is_essential()))
+  }
+
+  by_capacity = capacity.share(@station, @now, bookings.sorted_by(booking => booking.place()))
+  stranded = by_capacity.dropped.filter(booking => booking.is_essential())
+  if not stranded.is_empty() {
+    proof capacity.essentials_dont_fit(@station, @now, by_capacity, bookings, stranded[0])
+    fail EssentialsDontFit { bookings: stranded }
+  }
+
+  tank = @tank else return Revision { kept: by_capacity.kept, no_capacity: by_capacity.dropped }
+  by_fuel = tank.ration(@station, @now, by_capacity.kept)
+  proof capacity.fewer_stay_within_capacity(@station, @now, by_fuel, by_capacity.kept)
+  spec reordered = by_fuel.kept + by_fuel.dropped
+  prove every booking in by_capacity.dropped {
+    is_crowded_out(@station, @now, reordered, booking)
+  } by {
+    capacity.order_doesnt_change_crowding(@station, @now, by_capacity.kept, reordered, booking)
+  }
+
+  Revision { kept: by_fuel.kept, no_capacity: by_capacity.dropped, no_fuel: by_fuel.dropped }
+}
