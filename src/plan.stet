@@ -85,3 +85,59 @@ pub fn Grid.revise(self, bookings: [Booking]) -> Revision {
 
   Revision { kept: by_fuel.kept, no_capacity: by_capacity.dropped, no_fuel: by_fuel.dropped }
 }
+
+pub type Refusal = already_booked | no_capacity | fuel_unknown | ship_overdue | below_reserve
+
+// Whether its equipment is already booked for some of that time.
+pub fn is_double_booked(bookings: [Booking], new: Booking) -> Bool {
+  bookings.any(other => other.equipment == new.equipment and other.span.overlaps(new.span))
+}
+
+// The tank that an optional booking is judged by. It fails if the fuel can't be projected.
+pub fn Grid.known_tank(self) -> Tank {
+  tank = @tank else fail Refusal.fuel_unknown
+  if tank.is_ship_due(@now) { fail Refusal.ship_overdue }
+  tank
+}
+
+pub spec fn Grid.can_add_optional(self, bookings: [Booking], new: Booking) -> Bool {
+  has_room = every slot in max(new.span.start, @now)..new.span.end {
+    peak = bookings.sum(booking => booking.peak_at(slot)) + new.peak_at(slot)
+    @station.base_at(slot) + peak <= @station.available(slot)
+  }
+
+  has_room and @tank is some(tank) and @now < tank.ship and @is_above_reserve(bookings + [new])
+}
+
+// Adds a booking. An essential one takes capacity and fuel from optional ones, and may burn the
+// reserve. An optional one gets only what's spare, whatever its rank.
+pub fn Grid.book(self, bookings: [Booking], new: Booking) -> Revision {
+  claim if succeeds { result.kept.has(new) and not is_double_booked(bookings, new) }
+  claim if succeeds and is_within_capacity(@station, @now, bookings) {
+    is_within_capacity(@station, @now, result.kept)
+  }
+
+  claim if new.is_essential() and succeeds { @is_sound(bookings + [new], result) }
+  claim if new.is_essential() and fails {
+    is_double_booked(bookings, new)
+      or not is_within_capacity(@station, @now, (bookings + [new]).filter(it => it.is_essential()))
+  }
+
+  claim if not new.is_essential() {
+    succeeds == (@can_add_optional(bookings, new) and not is_double_booked(bookings, new))
+  }
+
+  claim if not new.is_essential() and succeeds {
+    result.kept == bookings + [new] and result.no_capacity.is_empty() and result.no_fuel.is_empty()
+  }
+
+  if is_double_booked(bookings, new) { fail Refusal.already_booked }
+  with_new = bookings + [new]
+  if new.is_essential() {
+    return @revise(with_new) catch _ { fail Refusal.no_capacity }
+  }
+
+  if not capacity.has_room(@station, Demand(@now, bookings), new) { fail Refusal.no_capacity }
+  if not @known_tank().keeps_reserve(@station, @now, with_new) { fail Refusal.below_reserve }
+  Revision { kept: with_new }
+}
