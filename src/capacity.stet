@@ -11,6 +11,18 @@ pub spec fn is_within_capacity(station: Station, now: Slot, bookings: [Booking])
   }
 }
 
+pub fn fits(station: Station, now: Slot, bookings: [Booking]) -> Bool {
+  claim result == is_within_capacity(station, now, bookings)
+
+  demand = Demand(now, bookings)
+  for slot in now..demand.end() {
+    peak = demand.at(slot).peak
+    if peak > 0 and station.base_at(slot) + peak > station.capacity_at(slot) { return false }
+  }
+
+  true
+}
+
 // Whether the generators can carry this booking, for what's left of it, on top of the demand.
 pub fn has_room(station: Station, demand: Demand, booking: Booking) -> Bool {
   claim result == every slot in max(booking.span.start, demand.first)..booking.span.end {

@@ -50,9 +50,10 @@ pub fn Booking.draw(self, slot: Slot) -> Draw {
 // What some bookings draw together, in each half hour from `first` on.
 pub type Demand { pub readonly first: Slot, draws: List<Draw> = [] }
 
-pub fn Demand.at(self, slot: Slot) -> Draw {
-  @draws.get(slot - @first) else Draw {}  // Nothing is booked past the end of the list.
-}
+// Nothing is booked from this half hour on.
+pub fn Demand.end(self) -> Slot { @first + @draws.size }
+
+pub fn Demand.at(self, slot: Slot) -> Draw { @draws.get(slot - @first) else Draw {} }
 
 pub spec fn Demand.is_total_of(self, bookings: [Booking]) -> Bool {
   every slot: Slot {

@@ -100,6 +100,13 @@ pub fn Grid.known_tank(self) -> Tank {
   tank
 }
 
+// Whether the fuel can be projected, and stays at or above the reserve with these bookings.
+pub fn Grid.has_fuel_for(self, bookings: [Booking]) -> Bool {
+  @tank is some(tank)
+    and not tank.is_ship_due(@now)
+    and tank.keeps_reserve(@station, @now, bookings)
+}
+
 pub spec fn Grid.can_add_optional(self, bookings: [Booking], new: Booking) -> Bool {
   has_room = every slot in max(new.span.start, @now)..new.span.end {
     peak = bookings.sum(booking => booking.peak_at(slot)) + new.peak_at(slot)

@@ -1,11 +1,20 @@
 // The stored data, and the rules that every change to it has to pass.
 import server/saved_state { Tx }
 import server/store
+import ./capacity
+import ./demand { Booking, Priority }
+import ./half_hours { Slot, Span }
+import ./plan { Grid }
 import ./units { Name, Watts }
 
 // `surge` is all that it draws while it starts, and not an amount on top of `running`.
-pub data Equipment { owner: Text, name: Name, running: Watts, surge: Watts }
-  where 0 < running <= surge
+pub data Equipment {
+  owner: Text,
+  name: Name,
+  running: Watts,
+  surge: Watts,
+  priority: Priority = :unranked,
+} where 0 < running <= surge
 
 pub data EquipmentIndexes { owner: store.Index<Text> }
 
@@ -13,21 +22,95 @@ pub EquipmentIndexes is store.Indexes<Text, Equipment> {
   fn add_keys(edit self, _id: Text, equipment: Equipment) { @owner.add(equipment.owner) }
 }
 
+pub type Shortage = no_capacity | no_fuel
+pub type Status = booked | cancelled(Moment) | withdrawn(Moment, Shortage)
+
+pub data SavedBooking { equipment: Text, span: Span, status: Status = :booked }
+
+pub data BookingIndexes { equipment: store.Index<Text>, standing_until: store.Index<Int> }
+
+pub BookingIndexes is store.Indexes<Text, SavedBooking> {
+  fn add_keys(edit self, _id: Text, booking: SavedBooking) {
+    @equipment.add(booking.equipment)
+    if booking.status is :booked { @standing_until.add(booking.span.end) }
+  }
+}
+
 pub type State {
+  pub grid: Grid = Grid {},
   pub equipment: store.Table<Text, Equipment, store.InMemory, EquipmentIndexes> = store.Table(),
+  pub bookings: store.Table<Text, SavedBooking, store.InMemory, BookingIndexes> = store.Table(),
 }
 
 pub State is store.Tables
 
 pub const database = saved_state.Database<State>.new()
 
+pub fn State.equipment_of(self, booking: SavedBooking) -> Equipment {
+  @equipment.get(booking.equipment) else panic("equipment that has been booked is never removed")
+}
+
+// A booking has the priority that its equipment has today.
+pub fn State.to_plan(self, id: Str, saved: SavedBooking) -> Booking {
+  Equipment { running, surge, priority, .. } = @equipment_of(saved)
+  Booking { id, equipment: saved.equipment, span: saved.span, running, surge, priority }
+}
+
+// The bookings that are under way in the half hour `now` or still to come, in the order in which
+// they were made.
+pub fn State.standing(self, now: Slot) -> List<Booking> {
+  rows = @bookings.all_by(it => it.standing_until).after(now).to_list()
+  rows.map(((id, saved)) => @to_plan(id, saved)).sorted_by(booking => booking.id[..])
+}
+
+// The saved grid is as of the last change. This is the grid as of a later half hour.
+pub fn State.grid_at(self, now: Slot) -> Grid {
+  var grid = @grid
+  if now > grid.now { grid.catch_up(@standing(grid.now), now) }
+  grid
+}
+
 pub State is saved_state.Stored {
   keeps_members = true
 
+  // The routes don't rely on these, which are for the day that one of them has a bug.
   fn rules(before: State, after: State, edit tx: Tx) {
-    State { equipment } = after
+    State { grid, equipment, bookings } = after
+    standing = after.standing(grid.now)
+
+    fits = capacity.fits(grid.station, grid.now, standing)
+    tx.guard_rule("booked demand is within the available capacity", fits)
+
+    keeps_reserve = bookings.all_changes(before.bookings, (_, was, now) => {
+      is_new_optional = was is none and now is some(booking) and not after.is_essential(booking)
+      not is_new_optional or grid.has_fuel_for(standing)
+    })
+
+    tx.guard_rule("a new optional booking leaves the reserve", keeps_reserve)
+
+    keeps_essentials = bookings.all_changes(before.bookings, (_, _, now) => {
+      not (now is some(booking)
+        and booking.status is :withdrawn(_, _)
+        and after.is_essential(booking))
+    })
+
+    tx.guard_rule("an essential booking is never withdrawn", keeps_essentials)
+
+    is_only_ended = bookings.all_changes(before.bookings, (_, was, now) => {
+      if was is some(first) {
+        now is some(last) and first == SavedBooking { ..last, status: :booked }
+      } else {
+        true
+      }
+    })
+
+    tx.guard_rule("a booking is never removed or edited, except to end it once", is_only_ended)
 
     is_own = equipment.all_new_values(before.equipment, row => row.owner, id => id == tx.user_id)
     tx.guard_rule("equipment belongs to the account that registered it", is_own)
   }
+}
+
+fn State.is_essential(self, booking: SavedBooking) -> Bool {
+  @equipment_of(booking).priority is :essential
 }

@@ -1,21 +1,80 @@
 // These tests break each rule in `State.rules` on purpose. The routes never do, so nothing else
 // would notice if a rule were weakened or removed.
+import ./access { Role }
+import ./fuel { Tank }
+import ./samples
+import ./station { Outage }
 
-fn freezer(owner: Str) -> Equipment {
-  Equipment { owner, name: "freezer", running: 10_000, surge: 30_000 }
+fn machine(owner: Str, priority: Priority) -> Equipment {
+  Equipment { owner, name: "machine", running: 8_000, surge: 60_000, priority }
 }
 
-// Returns whether the rules let `user_id` make this edit to a State that has Ann's freezer.
-fn is_allowed(user_id: Str, make_edit: fn(edit State)) -> Bool {
-  var before = State {}
-  before.equipment.put("freezer", freezer("ann"))
-  var after = copy before, tx = saved_state.fake_tx(user_id, Moment.epoch())
+fn book(edit state: State, id: Str, equipment: Str, start: Slot, end: Slot) {
+  state.bookings.put(id, SavedBooking { equipment, span: Span { start, end } })
+}
+
+fn set_status(edit state: State, id: Str, status: Status) {
+  expect state.bookings.update(id, booking => { booking.status = status })
+}
+
+// Ann's freezer and her essential pump have a booking each, and there's fuel for one more of half
+// an hour. Each burns 3 litres, and the homes burn 20.25.
+fn sample() -> State {
+  tank = Tank { left: 100_000 + 20_250 + 9_000, reserve: 100_000, ship: 10 }
+  var state = State { grid: Grid { station: samples.station(), tank } }
+  state.equipment.put("freezer", machine("ann", :unranked))
+  state.equipment.put("pump", machine("ann", :essential))
+  book(edit state, "ice", "freezer", 1, 2)
+  book(edit state, "water", "pump", 2, 3)
+  state
+}
+
+// Returns the name of a rule that this edit to the sample breaks, or "".
+fn broken_by(user_id: Str, role: Role, make_edit: fn(edit State)) -> Text {
+  before = sample()
+  var after = copy before, tx = saved_state.fake_tx(user_id, Moment.epoch(), role.number)
   make_edit(edit after)
   saved_state.run_rules(before, after, edit tx)
-  tx.broken_rule is none
+  if tx.broken_rule is some(rule) { "{rule}" } else { "" }
+}
+
+fn broken_by_ann(make_edit: fn(edit State)) -> Text { broken_by("ann", :customer, make_edit) }
+
+test "the bookings that stand are those that are booked and not yet over, oldest first" {
+  var state = sample()
+  book(edit state, "a long one", "freezer", 3, 9)
+  expect samples.ids(state.standing(1)) == ["a long one", "ice", "water"]
+  set_status(edit state, "a long one", :cancelled(Moment.epoch()))
+  expect samples.ids(state.standing(2)) == ["water"]
+  expect state.grid_at(3).tank?.left == 129_250 - 3 * 2_250 - 6_000
+}
+
+test "booked demand is within the available capacity" {
+  expect broken_by_ann(state => book(edit state, "new", "pump", 1, 2)).contains("capacity")
+  breakdown = Outage { id: "breakdown", generator: 3, from: 2, until: none }
+  expect broken_by("op", :operator, state => state.grid.station.outages.push(breakdown))
+    .contains("capacity")
+}
+
+test "a new optional booking leaves the reserve" {
+  expect broken_by_ann(state => book(edit state, "new", "freezer", 4, 5)) == ""
+  expect broken_by_ann(state => book(edit state, "new", "freezer", 4, 6)).contains("reserve")
+  expect broken_by_ann(state => book(edit state, "new", "pump", 4, 6)) == ""
+}
+
+test "an essential booking is never withdrawn" {
+  withdrawn: Status = :withdrawn(Moment.epoch(), :no_fuel)
+  expect broken_by_ann(state => set_status(edit state, "ice", withdrawn)) == ""
+  expect broken_by_ann(state => set_status(edit state, "water", withdrawn)).contains("essential")
+}
+
+test "a booking is never removed or moved" {
+  expect broken_by_ann(state => state.bookings.remove("ice")).contains("never removed")
+  expect broken_by_ann(state => book(edit state, "ice", "freezer", 4, 5)).contains("never removed")
 }
 
 test "equipment belongs to the account that registered it" {
-  expect is_allowed("bo", state => state.equipment.put("new", freezer("bo")))
-  expect not is_allowed("bo", state => state.equipment.put("new", freezer("ann")))
+  expect broken_by_ann(state => state.equipment.put("new", machine("ann", :unranked))) == ""
+  expect broken_by_ann(state => state.equipment.put("new", machine("bo", :unranked)))
+    .contains("belongs")
 }
