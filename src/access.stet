@@ -1,6 +1,7 @@
 // Who may do what. The atoll shares one grid, so every account may read all of the plan.
 import json { Json }
 import server/http
+import server/saved_state { Tx }
 
 // The server library stores a role as a number.
 pub table Role | number: Int {
@@ -16,3 +17,5 @@ pub fn role_of(number: Int) -> Role {
 }
 
 pub type Operator = http.Staff<Text>
+
+pub fn is_operator(tx: Tx) -> Bool { tx.role == Role.operator.number }

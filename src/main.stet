@@ -11,6 +11,7 @@ import ./access { Role }
 import ./accounts
 import ./equipment
 import ./state { database }
+import ./station_routes
 
 const store_options = saved_state.Options {
   members: members.Options { max_members: accounts.max_accounts },
@@ -19,6 +20,7 @@ const store_options = saved_state.Options {
 fn add_routes(edit router: http.Router<Text>) {
   accounts.add_routes(edit router)
   equipment.add_routes(edit router)
+  station_routes.add_routes(edit router)
   router.health("/healthz", () => true)
 }
 

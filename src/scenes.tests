@@ -33,3 +33,28 @@ pub fn try_register(owner: TestClient, running_kw: Str, surge_kw: Str) -> Reply 
     "\{\"name\":\"{name}\",\"running_kw\":{running_kw},\"surge_kw\":{surge_kw}}",
   )
 }
+
+pub fn set_generator(operator: TestClient, number: Int, kw: Int, idle_litres: Int) -> Reply {
+  body = json.object()
+    .put("name", "generator {number}")
+    .put("capacity_kw", kw)
+    .put("idle_litres_per_hour", idle_litres)
+    .put("litres_per_kwh", 0.25)
+  operator.put("/generators/{number}", body.finish())
+}
+
+pub fn set_base_load(operator: TestClient, utc_offset_minutes: Int, kw: [Int]) -> Reply {
+  body = json.object().put("utc_offset_minutes", utc_offset_minutes).put("kw", copy kw)
+  operator.put("/base-load", body.finish())
+}
+
+// Enters the station that samples.tests has, and returns the operator.
+pub fn set_up_station() -> TestClient {
+  operator = log_in("operator")
+  for n in 1..=3 {
+    expect set_generator(operator, n, 20 * n, 1 + n).status() == 200
+  }
+
+  expect set_base_load(operator, 720, [10; 48]).status() == 200
+  operator
+}

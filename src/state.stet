@@ -1,6 +1,7 @@
 // The stored data, and the rules that every change to it has to pass.
 import server/saved_state { Tx }
 import server/store
+import ./access
 import ./capacity
 import ./demand { Booking, Priority }
 import ./half_hours { Slot, Span }
@@ -105,6 +106,10 @@ pub State is saved_state.Stored {
     })
 
     tx.guard_rule("a booking is never removed or edited, except to end it once", is_only_ended)
+
+    // Anyone's change may bring the grid up to date.
+    is_by_operator = access.is_operator(tx) or grid == before.grid_at(grid.now)
+    tx.guard_rule("only the operator changes the generators or the fuel", is_by_operator)
 
     is_own = equipment.all_new_values(before.equipment, row => row.owner, id => id == tx.user_id)
     tx.guard_rule("equipment belongs to the account that registered it", is_own)

@@ -73,6 +73,13 @@ test "a booking is never removed or moved" {
   expect broken_by_ann(state => book(edit state, "ice", "freezer", 4, 5)).contains("never removed")
 }
 
+test "only the operator changes the generators or the fuel" {
+  expect broken_by("op", :operator, state => state.grid.tank = none) == ""
+  expect broken_by("council", :council, state => state.grid.tank = none).contains("operator")
+  expect broken_by_ann(state => state.grid.station.base_load[0] = 0).contains("operator")
+  expect broken_by_ann(state => state.grid = state.grid_at(5)) == ""
+}
+
 test "equipment belongs to the account that registered it" {
   expect broken_by_ann(state => state.equipment.put("new", machine("ann", :unranked))) == ""
   expect broken_by_ann(state => state.equipment.put("new", machine("bo", :unranked)))
