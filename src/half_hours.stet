@@ -4,6 +4,9 @@ import time { Timestamp }
 const slot_seconds = 1_800
 pub const slots_per_day = 48
 
+// How far ahead a ship or a booking may be.
+pub const horizon = 24h * 366
+
 // A half hour, numbered from the start of 1970 in UTC. The range covers every Moment.
 pub type Slot = Int where -400_000_000 <= it <= 400_000_000
 

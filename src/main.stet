@@ -10,6 +10,7 @@ import server/saved_state
 import ./access { Role }
 import ./accounts
 import ./equipment
+import ./fuel_routes
 import ./state { database }
 import ./station_routes
 
@@ -21,6 +22,7 @@ fn add_routes(edit router: http.Router<Text>) {
   accounts.add_routes(edit router)
   equipment.add_routes(edit router)
   station_routes.add_routes(edit router)
+  fuel_routes.add_routes(edit router)
   router.health("/healthz", () => true)
 }
 

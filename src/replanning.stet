@@ -7,12 +7,12 @@ import ./demand { Booking }
 import ./half_hours { slot_at }
 import ./plan { Revision }
 import ./state { database, Shortage, State }
-import ./views { BookingView }
+import ./views { BookingView, FuelView }
 
 // A withdrawal is final, so ?preview=true shows what an entry would do, and saves nothing.
 pub data Mode is http.Query { preview: Bool = false }
 
-data Outcome is Json { preview: Bool, withdrawn: List<BookingView> }
+data Outcome is Json { preview: Bool, withdrawn: List<BookingView>, fuel: FuelView? }
 data Stranded is Json { error: Text, message: Text, bookings: List<BookingView> }
 
 pub fn replan(
@@ -31,8 +31,9 @@ pub fn replan(
     }
 
     withdrawn = withdraw(edit state, revision, tx.now)
+    fuel = views.fuel_outlook(state, state.grid)
     if mode.preview { tx.dry_run() }
-    http.json_of(200, Outcome { preview: mode.preview, withdrawn })
+    http.json_of(200, Outcome { preview: mode.preview, withdrawn, fuel })
   })
 }
 

@@ -58,3 +58,15 @@ pub fn set_up_station() -> TestClient {
   expect set_base_load(operator, 720, [10; 48]).status() == 200
   operator
 }
+
+// A time on the day on which a scene begins, just after 09:00.
+pub fn today(hour_and_minute: Str) -> Text { "2027-03-01T{hour_and_minute}:00Z" }
+
+// Enters a reserve of 100 litres, and a ship at 19:00. The homes burn 45 litres until then.
+pub fn set_up_fuel(operator: TestClient, litres: Int) {
+  body = json.object()
+    .put("litres", litres)
+    .put("reserve_litres", 100)
+    .put("ship_arrives", today("19:00"))
+  expect operator.patch("/fuel", body.finish()).status() == 200
+}

@@ -6,7 +6,7 @@ import ./capacity
 import ./demand { Booking, Priority }
 import ./half_hours { Slot, Span }
 import ./plan { Grid }
-import ./units { Name, Watts }
+import ./units { Millilitres, Name, Watts }
 
 // `surge` is all that it draws while it starts, and not an amount on top of `running`.
 pub data Equipment {
@@ -37,8 +37,11 @@ pub BookingIndexes is store.Indexes<Text, SavedBooking> {
   }
 }
 
+pub data Reading { amount: Millilitres, at: Moment }
+
 pub type State {
   pub grid: Grid = Grid {},
+  pub reading: Reading? = none,  // The latest, which the grid's tank was last set from.
   pub equipment: store.Table<Text, Equipment, store.InMemory, EquipmentIndexes> = store.Table(),
   pub bookings: store.Table<Text, SavedBooking, store.InMemory, BookingIndexes> = store.Table(),
 }
@@ -76,7 +79,7 @@ pub State is saved_state.Stored {
 
   // The routes don't rely on these, which are for the day that one of them has a bug.
   fn rules(before: State, after: State, edit tx: Tx) {
-    State { grid, equipment, bookings } = after
+    State { grid, reading, equipment, bookings } = after
     standing = after.standing(grid.now)
 
     fits = capacity.fits(grid.station, grid.now, standing)
@@ -108,7 +111,8 @@ pub State is saved_state.Stored {
     tx.guard_rule("a booking is never removed or edited, except to end it once", is_only_ended)
 
     // Anyone's change may bring the grid up to date.
-    is_by_operator = access.is_operator(tx) or grid == before.grid_at(grid.now)
+    is_by_operator =
+      access.is_operator(tx) or (grid == before.grid_at(grid.now) and reading == before.reading)
     tx.guard_rule("only the operator changes the generators or the fuel", is_by_operator)
 
     is_own = equipment.all_new_values(before.equipment, row => row.owner, id => id == tx.user_id)

@@ -6,6 +6,7 @@ pub type Thousandths = Decimal(3)
 pub type Kilowatts = Thousandths where 0 <= it <= 10_000
 pub type Watts = Int where 0 <= it <= 10_000_000
 
+pub type Litres = Thousandths where 0 <= it <= 10_000_000
 pub type Millilitres = Int where 0 <= it <= 10_000_000_000
 
 pub type Name = Text where 1 <= it.char_count() <= 80

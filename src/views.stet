@@ -1,8 +1,10 @@
-// How bookings appear in replies.
+// How bookings and the fuel appear in replies.
 import json { Json }
 import time { Timestamp }
 import ./half_hours { Slot, start_of }
+import ./plan { Grid }
 import ./state { SavedBooking, Shortage, State }
+import ./units { Thousandths }
 
 pub type Stage = booked | finished | cancelled | withdrawn
 
@@ -50,4 +52,31 @@ pub fn booking_by_id(state: State, id: Str) -> BookingView {
     state.bookings.get(id) else panic("a booking is never removed"),
     state.grid.now,
   )
+}
+
+pub data FuelView is Json {
+  reading_litres: Thousandths,
+  reading_at: Timestamp,
+  estimated_litres: Thousandths,
+  reserve_litres: Thousandths,
+  ship_arrives: Timestamp,
+  ship_overdue: Bool,
+  litres_at_ship: Thousandths,
+  below_reserve: Bool,
+}
+
+// Returns none before the first reading.
+pub fn fuel_outlook(state: State, grid: Grid) -> FuelView? {
+  (reading, tank) = (try state.reading, try grid.tank)
+  at_ship = tank.left_at_ship(grid.station, grid.now, state.standing(grid.now))
+  FuelView {
+    reading_litres: Thousandths.units(reading.amount),
+    reading_at: Timestamp.of(reading.at),
+    estimated_litres: Thousandths.units(tank.left),
+    reserve_litres: Thousandths.units(tank.reserve),
+    ship_arrives: start_of(tank.ship),
+    ship_overdue: tank.is_ship_due(grid.now),
+    litres_at_ship: Thousandths.units(at_ship),
+    below_reserve: at_ship < tank.reserve,
+  }
 }
