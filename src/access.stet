@@ -18,4 +18,6 @@ pub fn role_of(number: Int) -> Role {
 
 pub type Operator = http.Staff<Text>
 
+pub fn may_book(tx: Tx, owner: Str) -> Bool { tx.user_id == owner }
+
 pub fn is_operator(tx: Tx) -> Bool { tx.role == Role.operator.number }

@@ -6,6 +6,7 @@ pub const slots_per_day = 48
 
 // How far ahead a ship or a booking may be.
 pub const horizon = 24h * 366
+pub const max_booking_slots = 7 * slots_per_day
 
 // A half hour, numbered from the start of 1970 in UTC. The range covers every Moment.
 pub type Slot = Int where -400_000_000 <= it <= 400_000_000
@@ -22,5 +23,11 @@ pub fn slot_at(moment: Moment) -> Slot { moment.micros().floor_div(slot_seconds 
 
 // The first half hour that starts at this moment or later.
 pub fn slot_from(moment: Moment) -> Slot { moment.micros().ceil_div(slot_seconds * 1_000_000) }
+
+// Returns none unless a half hour starts at exactly this time.
+pub fn slot_starting(at: Timestamp) -> Slot? {
+  slot = slot_at(at.moment())
+  if start_of(slot) == at { slot } else { none }
+}
 
 pub fn start_of(slot: Slot) -> Timestamp { Timestamp.of(Moment.from_seconds(slot * slot_seconds)) }

@@ -9,6 +9,7 @@ import server/members
 import server/saved_state
 import ./access { Role }
 import ./accounts
+import ./bookings
 import ./equipment
 import ./fuel_routes
 import ./state { database }
@@ -23,6 +24,7 @@ fn add_routes(edit router: http.Router<Text>) {
   equipment.add_routes(edit router)
   station_routes.add_routes(edit router)
   fuel_routes.add_routes(edit router)
+  bookings.add_routes(edit router)
   router.health("/healthz", () => true)
 }
 

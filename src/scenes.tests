@@ -70,3 +70,30 @@ pub fn set_up_fuel(operator: TestClient, litres: Int) {
     .put("ship_arrives", today("19:00"))
   expect operator.patch("/fuel", body.finish()).status() == 200
 }
+
+// A piece of equipment, with a client for its owner.
+pub data Machine { owner: TestClient, id: Text }
+
+pub fn register(owner: TestClient, running_kw: Int, surge_kw: Int) -> Machine {
+  Machine { owner, id: try_register(owner, "{running_kw}", "{surge_kw}").text_at("id") }
+}
+
+pub fn Machine.try_book_between(self, start: Str, end: Str) -> Reply {
+  @owner.post(
+    "/bookings",
+    json.object().put("equipment", @id).put("start", start).put("end", end).finish(),
+  )
+}
+
+pub fn Machine.try_book(self, start: Str, end: Str) -> Reply {
+  @try_book_between(today(start), today(end))
+}
+
+// Returns the booking's id.
+pub fn Machine.book(self, start: Str, end: Str) -> Text {
+  @try_book(start, end).text_at("booking.id")
+}
+
+pub fn status_of(client: TestClient, booking: Str) -> Text {
+  client.get("/bookings/{booking}").text_at("status")
+}

@@ -26,13 +26,13 @@ pub EquipmentIndexes is store.Indexes<Text, Equipment> {
 pub type Shortage = no_capacity | no_fuel
 pub type Status = booked | cancelled(Moment) | withdrawn(Moment, Shortage)
 
-pub data SavedBooking { equipment: Text, span: Span, status: Status = :booked }
+pub data SavedBooking { owner: Text, equipment: Text, span: Span, status: Status = :booked }
 
-pub data BookingIndexes { equipment: store.Index<Text>, standing_until: store.Index<Int> }
+pub data BookingIndexes { owner: store.Index<Text>, standing_until: store.Index<Int> }
 
 pub BookingIndexes is store.Indexes<Text, SavedBooking> {
   fn add_keys(edit self, _id: Text, booking: SavedBooking) {
-    @equipment.add(booking.equipment)
+    @owner.add(booking.owner)
     if booking.status is :booked { @standing_until.add(booking.span.end) }
   }
 }
@@ -114,6 +114,15 @@ pub State is saved_state.Stored {
     is_by_operator =
       access.is_operator(tx) or (grid == before.grid_at(grid.now) and reading == before.reading)
     tx.guard_rule("only the operator changes the generators or the fuel", is_by_operator)
+
+    is_booked_by_owner = bookings.all_changes(before.bookings, (_, was, now) => {
+      booking = now else return true
+      was is not none
+        or (booking.owner == after.equipment_of(booking).owner
+          and access.may_book(tx, booking.owner))
+    })
+
+    tx.guard_rule("only its owner books a piece of equipment", is_booked_by_owner)
 
     is_own = equipment.all_new_values(before.equipment, row => row.owner, id => id == tx.user_id)
     tx.guard_rule("equipment belongs to the account that registered it", is_own)

@@ -10,7 +10,7 @@ fn machine(owner: Str, priority: Priority) -> Equipment {
 }
 
 fn book(edit state: State, id: Str, equipment: Str, start: Slot, end: Slot) {
-  state.bookings.put(id, SavedBooking { equipment, span: Span { start, end } })
+  state.bookings.put(id, SavedBooking { owner: "ann", equipment, span: Span { start, end } })
 }
 
 fn set_status(edit state: State, id: Str, status: Status) {
@@ -78,6 +78,14 @@ test "only the operator changes the generators or the fuel" {
   expect broken_by("council", :council, state => state.grid.tank = none).contains("operator")
   expect broken_by_ann(state => state.grid.station.base_load[0] = 0).contains("operator")
   expect broken_by_ann(state => state.grid = state.grid_at(5)) == ""
+}
+
+test "only its owner books a piece of equipment" {
+  expect broken_by("bo", :customer, state => book(edit state, "new", "pump", 4, 5))
+    .contains("owner books")
+  in_bos_name = SavedBooking { owner: "bo", equipment: "pump", span: Span { start: 4, end: 5 } }
+  expect broken_by("bo", :customer, state => state.bookings.put("new", in_bos_name))
+    .contains("owner books")
 }
 
 test "equipment belongs to the account that registered it" {

@@ -21,12 +21,11 @@ pub data BookingView is Json {
 }
 
 pub fn booking(state: State, id: Str, saved: SavedBooking, now: Slot) -> BookingView {
-  equipment = state.equipment_of(saved)
   view = BookingView {
     id,
-    owner: equipment.owner,
+    owner: saved.owner,
     equipment: saved.equipment,
-    equipment_name: equipment.name,
+    equipment_name: state.equipment_of(saved).name,
     start: start_of(saved.span.start),
     end: start_of(saved.span.end),
     status: :booked,
