@@ -1,4 +1,4 @@
-// The routes that make and show bookings.
+// The routes that make, show and cancel bookings.
 import error
 import json { Json }
 import time { Timestamp }
@@ -9,14 +9,16 @@ import ./half_hours { horizon, max_booking_slots, Slot, slot_at, slot_from, Span
 import ./plan { Refusal }
 import ./replanning
 import ./state { database, SavedBooking, State }
-import ./views { BookingView }
+import ./views { BookingView, Stage }
 
 const max_standing_per_account = 250
 const max_ever_per_account = 50_000
 
 pub fn add_routes(edit router: http.Router<Text>) {
   router.write("POST /bookings", create)
+  router.read("GET /bookings", list)
   router.read("GET /bookings/:id", show)
+  router.write("DELETE /bookings/:id", cancel)
 }
 
 data NewBooking is Json { equipment: Text, start: Timestamp, end: Timestamp }
@@ -100,4 +102,45 @@ fn show(_: SignedIn<Text>, request: Request, id: Str) -> BookingView {
     request,
     state => views.booking(state, id, error.found(state.bookings.get(id)), now),
   )
+}
+
+type PageSize = Int where 1 <= it <= 200
+
+data Filter is http.Query {
+  owner: Text? = none,
+  status: Stage? = none,
+  cursor: Text = "",
+  limit: PageSize = 50,
+}
+
+data BookingPage is Json { bookings: List<BookingView>, next: Text? }
+
+// The newest comes first.
+fn list(_: SignedIn<Text>, request: Request, filter: Filter) -> BookingPage {
+  now = slot_at(Clock.now())
+  database.read(request, state => {
+    page = state.bookings.all().reversed().page(filter.cursor, filter.limit, (id, saved) => {
+      if filter.owner is some(owner) and owner != saved.owner { return none }
+      if filter.status is some(stage) and stage != views.stage_of(saved, now) { return none }
+      views.booking(state, id, saved, now)
+    })
+
+    BookingPage { bookings: page.items, next: page.next }
+  })
+}
+
+// Less demand never needs more capacity or fuel, so no other booking is affected.
+fn cancel(caller: SignedIn<Text>, request: Request, id: Str) -> Response {
+  database.write(request, caller, (state, tx) => {
+    state.grid = state.grid_at(slot_at(tx.now))
+    saved = error.found(state.bookings.get(id))
+    if not access.may_cancel(tx, saved.owner) { fail error.forbidden("That isn't your booking.") }
+    stage = views.stage_of(saved, state.grid.now)
+    if stage is not :booked {
+      fail error.conflict("That booking is already {stage}.", code: "not_standing")
+    }
+
+    state.bookings.put(id, SavedBooking { ..saved, status: :cancelled(tx.now) })
+    http.json_of(200, views.booking_by_id(state, id))
+  })
 }

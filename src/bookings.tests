@@ -110,3 +110,53 @@ test "an account's quotas count its own bookings: those that stand, and all of t
   expect check_quota(state, "ann", 1, 3) fails error.Error { status: 409, .. }
   expect check_quota(state, "ann", 2, 2) fails error.Error { status: 409, .. }
 }
+
+test "its owner or the operator cancels a booking, which frees its room" with scenarios {
+  with_server(() => {
+    operator = set_up_station()
+    set_up_fuel(operator, 900)
+    (ice, school) = (open_account(operator, "ice"), open_account(operator, "school"))
+    (freezer, kiln) = (register(ice, 60, 60), register(school, 60, 60))
+    id = freezer.book("10:00", "11:00")
+    expect school.delete("/bookings/{id}").status() == 403
+    expect kiln.try_book("10:00", "11:00").status() == 409
+    expect each(ice, operator).delete("/bookings/{id}").text_at("status") == "cancelled"
+    expect ice.delete("/bookings/{id}").text_at("error") == "not_standing"
+
+    instead = kiln.book("10:00", "11:00")
+    move_clock(2h)
+    expect school.delete("/bookings/{instead}").text_at("message")
+      == "That booking is already finished."
+  })
+}
+
+test "a booking that's cancelled partway is still charged for the half hours that it began"
+    with scenarios {
+  with_server(() => {
+    operator = set_up_station()
+    set_up_fuel(operator, 200)
+    id = register(operator, 8, 8).book("10:00", "14:00")
+    move_clock(100m)
+    expect operator.delete("/bookings/{id}").status() == 200
+    expect operator.get("/fuel").json_at("litres_at_ship") == "153.000"
+  })
+}
+
+test "bookings are listed in pages, newest first, by owner and by status" with scenarios {
+  with_server(() => {
+    operator = set_up_station()
+    set_up_fuel(operator, 900)
+    ice = open_account(operator, "ice")
+    freezer = register(ice, 8, 8)
+    (first, second) = (freezer.book("12:00", "13:00"), freezer.book("10:00", "11:00"))
+    _ = register(operator, 8, 8).book("10:00", "11:00")
+    owner = ice.delete("/bookings/{first}").text_at("owner")
+
+    page = ice.get("/bookings?owner={owner}&limit=1")
+    expect page.text_at("bookings.0.id") == second
+    rest = ice.get("/bookings?owner={owner}&cursor={page.text_at("next")}")
+    expect rest.int_at("bookings.size") == 1 and rest.text_at("bookings.0.id") == first
+    expect ice.get("/bookings?status=booked").int_at("bookings.size") == 2
+    expect ice.get("/bookings?status=cancelled").text_at("bookings.0.id") == first
+  })
+}

@@ -124,6 +124,13 @@ pub State is saved_state.Stored {
 
     tx.guard_rule("only its owner books a piece of equipment", is_booked_by_owner)
 
+    is_cancelled_by_right = bookings.all_changes(before.bookings, (_, _, now) => {
+      booking = now else return true
+      booking.status is not :cancelled(_) or access.may_cancel(tx, booking.owner)
+    })
+
+    tx.guard_rule("only its owner or the operator cancels a booking", is_cancelled_by_right)
+
     is_own = equipment.all_new_values(before.equipment, row => row.owner, id => id == tx.user_id)
     tx.guard_rule("equipment belongs to the account that registered it", is_own)
   }

@@ -88,6 +88,14 @@ test "only its owner books a piece of equipment" {
     .contains("owner books")
 }
 
+test "only its owner or the operator cancels a booking" {
+  cancelled: Status = :cancelled(Moment.epoch())
+  expect broken_by_ann(state => set_status(edit state, "water", cancelled)) == ""
+  expect broken_by("op", :operator, state => set_status(edit state, "water", cancelled)) == ""
+  expect broken_by("bo", :council, state => set_status(edit state, "water", cancelled))
+    .contains("cancels")
+}
+
 test "equipment belongs to the account that registered it" {
   expect broken_by_ann(state => state.equipment.put("new", machine("ann", :unranked))) == ""
   expect broken_by_ann(state => state.equipment.put("new", machine("bo", :unranked)))

@@ -20,6 +20,14 @@ pub data BookingView is Json {
   stopped_at: Timestamp? = none,
 }
 
+pub fn stage_of(saved: SavedBooking, now: Slot) -> Stage {
+  match saved.status {
+    :booked => if saved.span.end <= now { :finished } else { :booked }
+    :cancelled(_) => :cancelled
+    :withdrawn(_, _) => :withdrawn
+  }
+}
+
 pub fn booking(state: State, id: Str, saved: SavedBooking, now: Slot) -> BookingView {
   view = BookingView {
     id,
@@ -28,18 +36,13 @@ pub fn booking(state: State, id: Str, saved: SavedBooking, now: Slot) -> Booking
     equipment_name: state.equipment_of(saved).name,
     start: start_of(saved.span.start),
     end: start_of(saved.span.end),
-    status: :booked,
+    status: stage_of(saved, now),
   }
 
   match saved.status {
-    :booked => if saved.span.end <= now { BookingView { ..view, status: :finished } } else { view }
-    :cancelled(at) => BookingView { ..view, status: :cancelled, stopped_at: Timestamp.of(at) }
-    :withdrawn(at, reason) => BookingView {
-      ..view,
-      status: :withdrawn,
-      reason,
-      stopped_at: Timestamp.of(at),
-    }
+    :booked => view
+    :cancelled(at) => BookingView { ..view, stopped_at: Timestamp.of(at) }
+    :withdrawn(at, reason) => BookingView { ..view, reason, stopped_at: Timestamp.of(at) }
   }
 }
 
