@@ -1,7 +1,9 @@
 // Who may do what. The atoll shares one grid, so every account may read all of the plan.
+import error
 import json { Json }
 import server/http
 import server/saved_state { Tx }
+import server/verbs
 
 // The server library stores a role as a number.
 pub table Role | number: Int {
@@ -18,9 +20,22 @@ pub fn role_of(number: Int) -> Role {
 
 pub type Operator = http.Staff<Text>
 
+// The operator's role has a higher number, but doesn't include the council's rights.
+pub check Council { pub caller: http.SignedIn<Text> }
+
+pub Council is verbs.Caller<Text> {
+  checks = ["council"]
+  fn admit(take by: http.SignedIn<Text>, _given: (), edit _tx: verbs.NoDatabase) -> Council {
+    if by.role != Role.council.number { fail error.forbidden("Only the council may do that.") }
+    Council { caller: by }
+  }
+}
+
 pub fn may_book(tx: Tx, owner: Str) -> Bool { tx.user_id == owner }
 
 // The operator has to be able to clear essential bookings that a breakdown leaves no room for.
 pub fn may_cancel(tx: Tx, owner: Str) -> Bool { tx.user_id == owner or is_operator(tx) }
 
 pub fn is_operator(tx: Tx) -> Bool { tx.role == Role.operator.number }
+
+pub fn is_council(tx: Tx) -> Bool { tx.role == Role.council.number }

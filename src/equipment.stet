@@ -8,7 +8,10 @@ import ./units { Kilowatts, Name, Thousandths }
 
 const max_equipment_per_account = 100
 
-pub fn add_routes(edit router: http.Router<Text>) { router.write("POST /equipment", register) }
+pub fn add_routes(edit router: http.Router<Text>) {
+  router.write("POST /equipment", register)
+  router.read("GET /equipment", list)
+}
 
 data EquipmentView is Json {
   id: Text,
@@ -16,6 +19,8 @@ data EquipmentView is Json {
   name: Text,
   running_kw: Thousandths,
   surge_kw: Thousandths,
+  essential: Bool,
+  rank: Int?,
 }
 
 fn view(id: Str, equipment: Equipment) -> EquipmentView {
@@ -25,6 +30,8 @@ fn view(id: Str, equipment: Equipment) -> EquipmentView {
     name: equipment.name,
     running_kw: Thousandths.units(equipment.running),
     surge_kw: Thousandths.units(equipment.surge),
+    essential: equipment.priority is :essential,
+    rank: if equipment.priority is :ranked(rank) { rank } else { none },
   }
 }
 
@@ -46,5 +53,13 @@ fn register(caller: SignedIn<Text>, request: Request, new: NewEquipment) -> Resp
     equipment = Equipment { owner: tx.user_id, name: new.name, running, surge }
     state.equipment.insert(id, equipment)
     Created(view(id, equipment)).respond()
+  })
+}
+
+data EquipmentList is Json { equipment: List<EquipmentView> }
+
+fn list(_: SignedIn<Text>, request: Request) -> EquipmentList {
+  database.read(request, state => {
+    EquipmentList { equipment: state.equipment.all().to_list().map(((id, row)) => view(id, row)) }
   })
 }

@@ -12,6 +12,7 @@ import ./accounts
 import ./bookings
 import ./equipment
 import ./fuel_routes
+import ./priorities
 import ./state { database }
 import ./station_routes
 
@@ -25,6 +26,7 @@ fn add_routes(edit router: http.Router<Text>) {
   station_routes.add_routes(edit router)
   fuel_routes.add_routes(edit router)
   bookings.add_routes(edit router)
+  priorities.add_routes(edit router)
   router.health("/healthz", () => true)
 }
 

@@ -97,3 +97,10 @@ pub fn Machine.book(self, start: Str, end: Str) -> Text {
 pub fn status_of(client: TestClient, booking: Str) -> Text {
   client.get("/bookings/{booking}").text_at("status")
 }
+
+pub fn set_priorities(council: TestClient, essential: List<Text>, optional: List<Text>) -> Reply {
+  council.put(
+    "/priorities",
+    json.object().put("essential", essential).put("optional", optional).finish(),
+  )
+}

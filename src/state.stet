@@ -131,6 +131,21 @@ pub State is saved_state.Stored {
 
     tx.guard_rule("only its owner or the operator cancels a booking", is_cancelled_by_right)
 
+    is_ranked_by_council = access.is_council(tx)
+      or equipment.all_changes(before.equipment, (_, was, now) => {
+        (was?.priority else :unranked) == (now?.priority else :unranked)
+      })
+
+    tx.guard_rule("only the council sets a priority", is_ranked_by_council)
+
+    // Bookings were accepted, and priorities given, for the figures that it was registered with.
+    is_fixed = equipment.all_changes(before.equipment, (_, was, now) => {
+      first = was else return true
+      now is some(last) and first == Equipment { ..last, priority: first.priority }
+    })
+
+    tx.guard_rule("equipment is never removed or edited, except for its priority", is_fixed)
+
     is_own = equipment.all_new_values(before.equipment, row => row.owner, id => id == tx.user_id)
     tx.guard_rule("equipment belongs to the account that registered it", is_own)
   }

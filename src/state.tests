@@ -96,6 +96,19 @@ test "only its owner or the operator cancels a booking" {
     .contains("cancels")
 }
 
+test "only the council sets a priority" {
+  promoted = machine("ann", :essential)
+  expect broken_by("council", :council, state => state.equipment.put("freezer", promoted)) == ""
+  expect broken_by("op", :operator, state => state.equipment.put("freezer", promoted))
+    .contains("council")
+  expect broken_by_ann(state => state.equipment.put("new", promoted)).contains("council")
+}
+
+test "equipment is never edited, except for its priority" {
+  lighter = Equipment { ..machine("ann", :unranked), surge: 8_000 }
+  expect broken_by_ann(state => state.equipment.put("freezer", lighter)).contains("never removed")
+}
+
 test "equipment belongs to the account that registered it" {
   expect broken_by_ann(state => state.equipment.put("new", machine("ann", :unranked))) == ""
   expect broken_by_ann(state => state.equipment.put("new", machine("bo", :unranked)))

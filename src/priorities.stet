@@ -1,0 +1,62 @@
+// The routes for the island council's order of priority.
+import error
+import json { Json }
+import server/http { Request, Response, SignedIn }
+import server/verbs { Verbs }
+import ./access { Council }
+import ./demand { Priority, Rank }
+import ./replanning { Mode, replan }
+import ./state { database, State }
+
+pub fn add_routes(edit router: http.Router<Text>) {
+  router.read("GET /priorities", show)
+
+  // There's room for the ids of all the equipment that the quotas allow.
+  router.with(http.Options { max_body: 200_000 }, group => group.write("PUT /priorities", set))
+}
+
+// Ids of equipment, with the most important of `optional` first. What isn't listed comes last.
+data Order is Json { essential: List<Text>, optional: List<Text> }
+
+fn set(council: Council, request: Request, mode: Mode, order: Order) -> Response {
+  replan(request, council.caller, mode, (state, _) => {
+    priorities = read_order(state, order)
+    for id in state.equipment.all().keys() {
+      priority = priorities.get(id) else :unranked
+      _ = state.equipment.update(id, equipment => { equipment.priority = priority })
+    }
+  })
+}
+
+fn read_order(state: State, order: Order) -> Map<Text, Priority> {
+  listed = order.essential + order.optional
+  if not listed.all(id => state.equipment.has(id)) {
+    fail error.bad_request("an id isn't that of any equipment")
+  }
+
+  if Set.of(listed).size < listed.size { fail error.bad_request("an id is listed twice") }
+
+  var priorities = Map<Text, Priority>()
+  for id in order.essential { priorities[id] = :essential }
+  for index, id in order.optional {
+    priorities[id] =
+      :ranked(Rank.of(index + 1) else panic("the quotas allow less equipment than ranks"))
+  }
+
+  priorities
+}
+
+fn show(_: SignedIn<Text>, request: Request) -> Order {
+  database.read(request, state => {
+    var essential = List<Text>(), ranked = List<(Rank, Text)>()
+    for row in state.equipment.all() {
+      match row.value().priority {
+        :essential => essential.push(row.key())
+        :ranked(rank) => ranked.push((rank, row.key()))
+        :unranked => {}
+      }
+    }
+
+    Order { essential, optional: ranked.sorted().map(((_, id)) => id) }
+  })
+}
