@@ -4,7 +4,7 @@ import time { Timestamp }
 const slot_seconds = 1_800
 pub const slots_per_day = 48
 
-// How far ahead a ship or a booking may be.
+// How far ahead a ship, a booking or the end of an outage may be.
 pub const horizon = 24h * 366
 pub const max_booking_slots = 7 * slots_per_day
 

@@ -12,6 +12,7 @@ import ./accounts
 import ./bookings
 import ./equipment
 import ./fuel_routes
+import ./outages
 import ./priorities
 import ./state { database }
 import ./station_routes
@@ -24,6 +25,7 @@ fn add_routes(edit router: http.Router<Text>) {
   accounts.add_routes(edit router)
   equipment.add_routes(edit router)
   station_routes.add_routes(edit router)
+  outages.add_routes(edit router)
   fuel_routes.add_routes(edit router)
   bookings.add_routes(edit router)
   priorities.add_routes(edit router)
