@@ -14,6 +14,7 @@ import ./equipment
 import ./fuel_routes
 import ./outages
 import ./priorities
+import ./schedule
 import ./state { database }
 import ./station_routes
 
@@ -29,6 +30,7 @@ fn add_routes(edit router: http.Router<Text>) {
   fuel_routes.add_routes(edit router)
   bookings.add_routes(edit router)
   priorities.add_routes(edit router)
+  schedule.add_routes(edit router)
   router.health("/healthz", () => true)
 }
 
