@@ -4,13 +4,20 @@ import json { Json }
 import time { Timestamp }
 import server/http { Request, SignedIn }
 import server/verbs { Verbs }
+import ./bookings as booking_routes
 import ./demand { Booking, Demand }
-import ./half_hours { horizon, Slot, slot_at, slot_from, slots_per_day, Span, start_of }
+import ./half_hours {
+  horizon, max_booking_slots, Slot, slot_at, slot_from, slots_per_day, Span, start_of,
+}
 import ./plan { Grid }
-import ./state { database }
+import ./state { database, Equipment }
+import ./suggestions { Suggestion, Wish }
 import ./units { Thousandths }
 
-pub fn add_routes(edit router: http.Router<Text>) { router.read("GET /schedule", show) }
+pub fn add_routes(edit router: http.Router<Text>) {
+  router.read("GET /schedule", show)
+  router.read("GET /equipment/:id/suggestions", suggest)
+}
 
 data Period is http.Query { from: Timestamp? = none, until: Timestamp? = none }
 
@@ -76,4 +83,45 @@ fn describe(grid: Grid, bookings: [Booking], span: Span) -> List<HalfHour> {
   }
 
   rows
+}
+
+type Minutes = Int
+  where 30 <= it <= 30 * max_booking_slots and it % 30 == 0,
+    "must be a multiple of 30, up to 7 days"
+
+type Count = Int where 1 <= it <= 200
+
+data Wanted is http.Query {
+  minutes: Minutes,
+  from: Timestamp? = none,
+  until: Timestamp? = none,
+  limit: Count = 5,
+}
+
+data SuggestionView { start: Timestamp, end: Timestamp, extra_litres: Thousandths }
+data Suggestions is Json { suggestions: List<SuggestionView> }
+
+fn suggest(_: SignedIn<Text>, request: Request, id: Str, wanted: Wanted) -> Suggestions {
+  now = Clock.now()
+  database.read(request, state => {
+    Equipment { running, surge, priority, .. } = error.found(state.equipment.get(id))
+    grid = state.grid_at(slot_at(now))
+    within =
+      Period { from: wanted.from, until: wanted.until }.slots(grid.now + 1, max_booking_slots, now)
+    is_essential = priority is :essential
+    wish = Wish { equipment: id, running, surge, is_essential, length: wanted.minutes / 30, within }
+    found = suggestions.suggest(grid, state.standing(grid.now), wish) catch refusal {
+      fail booking_routes.explain(refusal)
+    }
+
+    Suggestions { suggestions: found.first_items(wanted.limit).map(view) }
+  })
+}
+
+fn view(suggestion: Suggestion) -> SuggestionView {
+  SuggestionView {
+    start: start_of(suggestion.span.start),
+    end: start_of(suggestion.span.end),
+    extra_litres: Thousandths.units(suggestion.extra_diesel),
+  }
 }

@@ -34,3 +34,24 @@ test "a period has to have a half hour in the next 366 days" {
     expect operator.get("/schedule?from=9999-12-31T23:59:59Z").status() == 400
   })
 }
+
+test "a suggestion can be booked, and costs what it said" {
+  with_server(() => {
+    operator = set_up_station()
+    (kiln, freezer) = (register(operator, 12, 12), register(operator, 12, 15))
+    path = "/equipment/{freezer.id}/suggestions"
+    expect operator.get("{path}?minutes=60").text_at("error") == "fuel_unknown"
+    set_up_fuel(operator, 200)
+    expect kiln.try_book("14:00", "15:00").json_at("fuel.litres_at_ship") == "151.000"
+
+    found = operator.get("{path}?minutes=60")
+    expect found.int_at("suggestions.size") == 5
+    expect found.json_at("suggestions.0")
+      == `{"start":"2027-03-01T14:00:00Z","end":"2027-03-01T15:00:00Z","extra_litres":3.000}`
+    expect freezer.try_book("14:00", "15:00").json_at("fuel.litres_at_ship") == "148.000"
+
+    expect operator.get("{path}?minutes=60&until={today("11:00")}").int_at("suggestions.size") == 2
+    expect operator.get("{path}?minutes=45").status() == 400
+    expect operator.get("/equipment/nothing/suggestions?minutes=60").status() == 404
+  })
+}
