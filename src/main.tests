@@ -1,9 +1,10 @@
-// Tests that cover every route at once.
+// Tests of the whole server: who may use each route, and what survives a failure.
 import json
+import tasks
 import server/access_test { Customer }
 import server/request_search
-import server/scenarios
-import ./scenes { open_account, register, set_up_fuel, set_up_station, with_server }
+import server/scenarios { anonymous }
+import ./scenes { Machine, open_account, register, set_up_fuel, set_up_station, with_server }
 
 // This runs for two customers on one server. Their bookings leave little fuel or capacity, so that
 // a few more requests can run out of either.
@@ -27,4 +28,89 @@ fn set_up_customer(name: Str) -> Customer {
 // a panic or gets a 500.
 test "no sequence of requests breaks a rule" (seed: request_search.Seed) with scenarios {
   request_search.run(with_server, seed, set_up_customer)
+}
+
+test "a stranger can use no route but the login and the health check" with scenarios {
+  with_server(() => {
+    for route in [
+      "GET /accounts",
+      "POST /accounts",
+      "PUT /accounts/x/password",
+      "PUT /password",
+      "GET /equipment",
+      "POST /equipment",
+      "GET /equipment/x/suggestions?minutes=30",
+      "GET /station",
+      "PUT /generators/1",
+      "PUT /base-load",
+      "GET /outages",
+      "PUT /outages/x",
+      "DELETE /outages/x",
+      "GET /fuel",
+      "PATCH /fuel",
+      "GET /priorities",
+      "PUT /priorities",
+      "GET /schedule",
+      "GET /bookings",
+      "POST /bookings",
+      "GET /bookings/x",
+      "DELETE /bookings/x",
+    ] {
+      (method, path) = route.cut(' ')
+      expect anonymous().call(method, path else panic("no path"), "").status() == 401
+    }
+  })
+}
+
+// This runs many times, with a crash, a power loss or a disk fault at each write in turn.
+test "whatever fails, a confirmed booking is kept, and a retry gets the same one" with scenarios {
+  with_server(() => {
+    operator = set_up_station()
+    set_up_fuel(operator, 200)
+    ice = open_account(operator, "ice")
+    machines = ["a", "b"].map(key => register(ice, 8, 8).with_key(key))
+    replies = simulate(() => tasks.map_index(2, i => machines[i].try_book("10:00", "11:00")))
+
+    saved = ice.get("/bookings")
+    for reply in replies {
+      if reply.end is :status(201) { expect saved.contains(reply.text_at("booking.id")) }
+    }
+
+    for machine in machines { expect machine.try_book("10:00", "11:00").status() == 201 }
+    expect ice.get("/bookings").int_at("bookings.size") == 2
+  })
+}
+
+fn Machine.with_key(self, key: Str) -> Machine {
+  Machine { ..self, owner: @owner.with_header("idempotency-key", key) }
+}
+
+test "whatever fails, a reading and its withdrawals are saved together" with scenarios {
+  with_server(() => {
+    operator = set_up_station()
+    set_up_fuel(operator, 200)
+    id = register(operator, 8, 8).book("10:00", "11:00")
+    reply = simulate(() => operator.patch("/fuel", `{"litres":120}`))
+
+    is_saved = operator.get("/fuel").json_at("reading_litres") == "120.000"
+    expect scenes.status_of(operator, id) == if is_saved { "withdrawn" } else { "booked" }
+    if reply.end is :status(200) { expect is_saved }
+  })
+}
+
+test "a booking that races a breakdown or a low reading doesn't stand" with scenarios {
+  with_server(() => {
+    operator = set_up_station()
+    set_up_fuel(operator, 200)
+    freezer = register(open_account(operator, "ice"), 8, 60)
+    (method, path, body) =
+      each(("PUT", "/outages/broken", `{"generator":3}`), ("PATCH", "/fuel", `{"litres":146}`))
+
+    (_, entered) = simulate(only: [], () => {
+      tasks.all(() => freezer.try_book("10:00", "11:00"), () => operator.call(method, path, body))
+    })
+
+    expect entered.status() == 200
+    expect operator.get("/bookings?status=booked").int_at("bookings.size") == 0
+  })
 }
