@@ -23,18 +23,49 @@ pub fn fits(station: Station, now: Slot, bookings: [Booking]) -> Bool {
   true
 }
 
+// What the generators can carry on top of the base load, in each half hour from `first`. It's
+// worked out once, since going through the outages for each booking's half hours is slow.
+type Headroom { first: Slot, watts: List<Int> }
+
+spec fn Headroom.is_of(self, station: Station) -> Bool {
+  every slot: Slot {
+    if @first <= slot < @first + @watts.size {
+      @watts[slot - @first] == station.available(slot) - station.base_at(slot)
+    }
+  }
+}
+
+fn Headroom.new(station: Station, first: Slot, end: Slot) -> Headroom {
+  claim result.first == first and result.watts.size >= end - first and result.is_of(station)
+
+  watts = List.filled_by(
+    max(end - first, 0),
+    i => station.capacity_at(first + i) - station.base_at(first + i),
+  )
+  Headroom { first, watts }
+}
+
+fn Headroom.can_add(self, demand: Demand, booking: Booking) -> Bool {
+  require booking.span.end <= @first + @watts.size
+  claim result == every slot in max(booking.span.start, @first)..booking.span.end {
+    demand.at(slot).peak + booking.peak_at(slot) <= @watts[slot - @first]
+  }
+
+  for slot in max(booking.span.start, @first)..booking.span.end {
+    if demand.at(slot).peak + booking.draw(slot).peak > @watts[slot - @first] { return false }
+  }
+
+  true
+}
+
 // Whether the generators can carry this booking, for what's left of it, on top of the demand.
 pub fn has_room(station: Station, demand: Demand, booking: Booking) -> Bool {
   claim result == every slot in max(booking.span.start, demand.first)..booking.span.end {
     station.base_at(slot) + demand.at(slot).peak + booking.peak_at(slot) <= station.available(slot)
   }
 
-  for slot in max(booking.span.start, demand.first)..booking.span.end {
-    peak = station.base_at(slot) + demand.at(slot).peak + booking.draw(slot).peak
-    if peak > station.capacity_at(slot) { return false }
-  }
-
-  true
+  Headroom(station, max(booking.span.start, demand.first), booking.span.end)
+    .can_add(demand, booking)
 }
 
 pub data Split { kept: List<Booking> = [], dropped: List<Booking> = [] }
@@ -66,6 +97,7 @@ pub fn share(station: Station, now: Slot, ordered: [Booking]) -> Split {
   claim is_in_order(result.kept)
   claim is_permutation(result.kept + result.dropped, ordered)
 
+  headroom = Headroom(station, now, ordered.map(booking => booking.span.end).max() else now)
   var split = Split {}, demand = Demand(now, [])
   for done, booking in ordered {
     invariant demand.first == now and demand.is_total_of(split.kept)
@@ -78,7 +110,7 @@ pub fn share(station: Station, now: Slot, ordered: [Booking]) -> Split {
 
     invariant is_permutation(split.kept + split.dropped, ordered[..done])
 
-    if has_room(station, demand, booking) {
+    if headroom.can_add(demand, booking) {
       demand.add(booking)
       split.kept.push(booking)
     } else {

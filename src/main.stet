@@ -25,13 +25,18 @@ const store_options = saved_state.Options {
 fn add_routes(edit router: http.Router<Text>) {
   accounts.add_routes(edit router)
   equipment.add_routes(edit router)
-  station_routes.add_routes(edit router)
-  outages.add_routes(edit router)
-  fuel_routes.add_routes(edit router)
-  bookings.add_routes(edit router)
-  priorities.add_routes(edit router)
-  schedule.add_routes(edit router)
   router.health("/healthz", () => true)
+
+  // These go through the whole plan. Even at the quotas, and on a slow machine, the operator's
+  // entries mustn't be cut off.
+  router.with(http.Options { cpu: 10s }, group => {
+    station_routes.add_routes(edit group)
+    outages.add_routes(edit group)
+    fuel_routes.add_routes(edit group)
+    bookings.add_routes(edit group)
+    priorities.add_routes(edit group)
+    schedule.add_routes(edit group)
+  })
 }
 
 fn sign_in(request: http.SignInRequest) -> auth.SignIn<Text> {

@@ -1,0 +1,147 @@
+// Fills two accounts of the built server to their quotas, with week-long bookings, a ship that's a
+// year away and the most outages. Then it sends the largest requests, and kills the server.
+// slow/all_accounts.stet does the same with every account.
+import exec
+import json
+import settings
+import web
+
+const equipment_per_account = 100
+const bookings_per_account = 250
+const password = "a long password"
+
+fn start() -> exec.Child {
+  program = settings.program("PROGRAM") else panic("PROGRAM isn't set")
+  options = exec.Start {
+    env: [
+      exec.Variable { name: "OPERATOR_NAME", value: "operator" },
+      exec.Variable { name: "OPERATOR_PASSWORD", value: password },
+    ],
+    output: :pipe,
+    overrides: exec.any_environment(),
+  }
+
+  :started(server) = exec.start(program, options) else panic("the server didn't start")
+  if Exec.stream(server, :output)?.next() is none { panic("the server didn't start") }
+  server
+}
+
+fn log_in(name: Str) -> web.Client {
+  url = settings.url("URL") else panic("URL isn't set")
+  var api = web.Client { site: web.site(url) }
+  reply = send(api, "POST", "/login", json.object().put("name", name).put("password", password))
+  api.auth = web.bearer_from_secret(reply.at("token").text(), url)
+  api
+}
+
+// Fails unless the status is 2xx.
+fn send(api: web.Client, method: Str, path: Url, take body: json.Writer) -> json.Doc {
+  api.request(path, web.Request { method, body: :json(body.finish()) }).json()
+}
+
+fn expect_size(reply: json.Doc, list: Str, size: Int) {
+  found = reply.at(list).items().count()
+  if found != size { panic("expected {size} items, and found {found}") }
+}
+
+fn timed<T, E>(name: Str, work: fn() -> T fails E) -> T {
+  began = Clock.monotonic()
+  result = work()
+  Console.print("{name}: {(Clock.monotonic() - began).ms()} ms")
+  result
+}
+
+fn set_up_station(operator: web.Client, first: Moment) {
+  for number in 1..=3 {
+    generator = json.object()
+      .put("name", "generator")
+      .put("capacity_kw", 10_000)
+      .put("idle_litres_per_hour", 100)
+      .put("litres_per_kwh", 5)
+    _ = send(operator, "PUT", "/generators/{number}", generator)
+  }
+
+  for i in 0..100 {
+    from = first + 72h * i
+    outage = json.object().put("generator", 1 + i % 3).put("from", from).put("until", from + 24h)
+    _ = send(operator, "PUT", "/outages/{i}", outage)
+  }
+
+  fuel = json.object()
+    .put("litres", 10_000_000)
+    .put("reserve_litres", 1_000)
+    .put("ship_arrives", first + 24h * 365)
+  _ = send(operator, "PATCH", "/fuel", fuel)
+}
+
+// Returns the ids of the account's equipment.
+fn fill_account(owner: web.Client, first: Moment) -> List<Text> {
+  ids = List.filled_by(equipment_per_account, _ => {
+    machine = json.object().put("name", "m".repeat(80)).put("running_kw", 1).put("surge_kw", 3)
+    send(owner, "POST", "/equipment", machine).at("id").text()
+  })
+
+  for i in 0..bookings_per_account {
+    from = first + 34h * i
+    booking =
+      json.object().put("equipment", ids[i % ids.size]).put("start", from).put("end", from + 168h)
+    _ = send(owner, "POST", "/bookings", booking)
+  }
+
+  ids
+}
+
+fn main() { run(accounts: 2) }
+
+pub fn run(accounts: Int) {
+  var server = start()
+  first = (Clock.now() + 1h).round_up(30m)
+  operator = log_in("operator")
+  set_up_station(operator, first)
+
+  var ids = fill_account(operator, first)
+  for i in 1..accounts {
+    role = if i == 1 { "council" } else { "customer" }
+    account = json.object().put("name", "account{i}").put("password", password).put("role", role)
+    _ = send(operator, "POST", "/accounts", account)
+    ids.append(timed("account {i}", () => fill_account(log_in("account{i}"), first)))
+  }
+
+  (council, total) = (log_in("account1"), accounts * bookings_per_account)
+  order = json.object().put("essential", ids[..1]).put("optional", ids[1..])
+  expect_size(
+    timed("priorities", () => send(council, "PUT", "/priorities", copy order)),
+    "withdrawn",
+    0,
+  )
+
+  _ = timed("schedule", () => operator.get("/schedule?until=9999-01-01T00:00:00Z"))
+  _ = timed("equipment", () => operator.get("/equipment"))
+  suggested = timed("suggestions", () => {
+    operator.get(
+      "/equipment/{ids[1]}/suggestions?minutes=10080&until=9999-01-01T00:00:00Z&limit=200"
+    ).json()
+  })
+
+  expect_size(suggested, "suggestions", 200)
+
+  // This is enough for about half of the bookings, which makes for the longest search.
+  _ = timed("a low reading", () => {
+    send(
+      operator,
+      "PATCH",
+      "/fuel?preview=true",
+      json.object().put("litres", 400_000 + total * 420),
+    )
+  })
+
+  emptied =
+    timed("an empty tank", () => send(operator, "PATCH", "/fuel", json.object().put("litres", 0)))
+  expect_size(emptied, "withdrawn", total - 3)
+
+  // The three essential bookings are really on the disk, and so are the withdrawals.
+  _ = exec.stop(server, :kill, 0s)
+  server = timed("a restart", () => start())
+  expect_size(operator.get("/bookings?status=booked").json(), "bookings", 3)
+  if exec.stop(server, :term, 10s) is not :exited(0) { panic("the server didn't stop cleanly") }
+}
