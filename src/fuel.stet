@@ -48,6 +48,19 @@ pub fn Tank.left_at_ship(self, station: Station, now: Slot, bookings: [Booking])
   @left - burned(station, bookings, now + 1, @ship)
 }
 
+// The harm behind the second rule: the island isn't into its reserve at any time before the ship.
+pub proof fn reserve_is_kept_throughout(
+  tank: Tank,
+  station: Station,
+  now: Slot,
+  bookings: [Booking],
+  until: Slot,
+) {
+  require tank.projected(station, now, bookings) >= tank.reserve, now < until <= tank.ship
+  claim tank.left - range_list(now + 1, until).sum(slot => burned_in(station, bookings, slot))
+    >= tank.reserve
+}
+
 pub fn Tank.keeps_reserve(self, station: Station, now: Slot, bookings: [Booking]) -> Bool {
   claim result == (@projected(station, now, bookings) >= @reserve)
 

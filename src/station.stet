@@ -107,6 +107,7 @@ pub data Dispatch { lineup: Lineup, diesel: Int }
 // If none can, everything that's available runs.
 pub fn Station.dispatch(self, slot: Slot, booked: Draw) -> Dispatch {
   claim never panics
+  claim result.diesel >= 0
   claim result.diesel == @pool(result.lineup, slot).burn(@base_at(slot) + booked.running)
   claim if @base_at(slot) + booked.peak <= @available(slot) {
     @base_at(slot) + booked.peak <= @pool(result.lineup, slot).capacity
