@@ -21,3 +21,41 @@
 5. Only the operator enters facts about generators and fuel, only the council sets priorities, and
    only its owner or the operator cancels a booking.
 6. A booking that was confirmed is never lost: it stands, or it says why it doesn't.
+
+## Other rules
+Bookings
+- A booking is for whole half hours, starts after the one that's under way, lasts at most 7 days and
+  ends within 366 days. Each has its own surge, even straight after another.
+- Optional bookings are first come, first served: a better rank doesn't displace one. An essential
+  booking displaces optional ones, and is accepted even if it burns the reserve or empties the tank.
+- While the projection is below the reserve, or there's no reading, or the ship's date has passed, no
+  optional booking is accepted for any date.
+- Suggestions leave out times at which an essential load would take another booking's capacity,
+  though it may still be booked then. Of times that cost the same, the earliest comes first.
+- Equipment can't be edited or removed. If its figures change, register it again.
+
+Withdrawals
+- A withdrawal is final, even if more fuel is found, and can stop a booking that's under way. Nobody
+  is notified: the operator sees it in the reply, and owners in their list of bookings.
+- A booking has its equipment's current priority. Equipment that the council hasn't listed comes
+  last, and among equals the booking that was made last goes first.
+- For fuel the order is strict, so a small booking goes before a more important large one, even if
+  that then has to go too. For capacity, a booking stays if it fits beside the more important ones
+  that stay.
+
+Generators and fuel
+- A running generator burns its idle rate plus its rate for each kWh, and generators share a load in
+  proportion to their capacities. A surge needs capacity but no energy, and starting a generator
+  costs nothing. The base load is zero until it's entered.
+- An outage counts for every half hour that it touches. If the homes alone need more than is
+  available, nothing can be booked then, and what's left is taken to run flat out.
+- Between readings, each half hour's planned diesel is taken off the estimate as it begins, and isn't
+  given back. A reading is charged all of the half hour that it's entered in. A negative estimate or
+  projection is a shortfall.
+- The ship's time is rounded up to a half hour, and is within 366 days. Once it has passed, a fuel
+  entry has to give the next.
+- If the clock is set back, the plan waits for it, unless a fuel reading is entered.
+
+Quotas
+- There are at most 20 accounts and 100 outages. An account may have 100 pieces of equipment, 250
+  bookings that stand, and 50,000 in all.

@@ -1,4 +1,105 @@
 # Heavy Loads on the Atoll
 
 An HTTP service that books an atoll's large electrical loads into times when the generators have
-room, and keeps enough diesel to last until the next ship.
+room, and keeps enough diesel to last until the next ship. It works out which of the three
+generators each half hour needs, suggests the times that burn the least extra diesel, and withdraws
+bookings in the island council's order when fuel or capacity runs short. NOTES.md has the rules, and
+three open questions.
+
+## Running it
+
+    stet build
+    OPERATOR_NAME=operator OPERATOR_PASSWORD='a long password' tmp/main
+
+It listens on `HOST` and `PORT` (127.0.0.1:8080), and saves its data in the folder `DATA` (data/).
+This example needs curl and GNU date:
+
+```sh
+api() { curl -s -w '\n' -X "$2" "127.0.0.1:8080$3" -H "Authorization: Bearer $1" ${4:+--json "$4"}; }
+field() { grep -o "\"$1\":\"[^\"]*" | head -1 | cut -d'"' -f4; }
+login() { curl -s 127.0.0.1:8080/login -d "name=$1&password=a long password" | field token; }
+in_days() { date -u -d "$1 days" +%FT%TZ; }
+
+# The operator describes the station, enters the fuel, and opens accounts.
+op=$(login operator)
+api $op PUT /generators/1 '{"name":"Small","capacity_kw":30,"idle_litres_per_hour":2,"litres_per_kwh":0.26}'
+api $op PUT /generators/2 '{"name":"Big","capacity_kw":80,"idle_litres_per_hour":5,"litres_per_kwh":0.24}'
+kw=$(for i in $(seq 0 47); do [ $i -ge 36 ] && [ $i -lt 44 ] && echo 40 || echo 15; done | paste -sd,)
+api $op PUT /base-load '{"utc_offset_minutes":720,"kw":['$kw']}'
+api $op PATCH /fuel '{"litres":5000,"reserve_litres":800,"ship_arrives":"'$(in_days 20)'"}'
+api $op POST /accounts '{"name":"ice","password":"a long password","role":"customer"}'
+api $op POST /accounts '{"name":"council","password":"a long password","role":"council"}'
+
+# The ice plant registers its ice maker, and the council ranks it.
+ice=$(login ice)
+maker=$(api $ice POST /equipment '{"name":"Ice maker","running_kw":18,"surge_kw":35}' | field id)
+api $(login council) PUT /priorities '{"essential":[],"optional":["'$maker'"]}'
+
+# The cheapest three hours are in the evening, when the big generator is running anyway.
+best=$(api $ice GET "/equipment/$maker/suggestions?minutes=180&limit=1")
+echo $best
+api $ice POST /bookings '{"equipment":"'$maker'","start":"'$(echo $best | field start)'","end":"'$(echo $best | field end)'"}'
+
+# The ship is delayed, and the booking is withdrawn.
+api $op PATCH /fuel '{"ship_arrives":"'$(in_days 30)'"}'
+```
+
+## Routes
+
+Every account may use every GET. Times are RFC 3339, with any offset, and come back in UTC.
+Kilowatts and litres have up to three decimal places. A `?` marks what may be left out.
+
+| Route | Who | Takes |
+|-|-|-|
+| `POST /login`, `POST /logout` | anyone | `name`, `password`. Send the `token` as a bearer token |
+| `PUT /password` | any account | `old_password`, `password` |
+| `POST /accounts`, `GET /accounts` | operator | `name`, `password`, `role` (`customer` or `council`) |
+| `PUT /accounts/:id/password` | operator | `password` |
+| `PUT /generators/:number`, `GET /station` | operator | `name`, `capacity_kw`, `idle_litres_per_hour`, `litres_per_kwh`, for number 1, 2 or 3 |
+| `PUT /base-load` | operator | `utc_offset_minutes`, and in `kw` what the homes draw in the 48 half hours from local midnight |
+| `PUT /outages/:id`, `DELETE /outages/:id`, `GET /outages` | operator | `generator`, `from`?, `until`?, under an id of your choosing |
+| `PATCH /fuel`, `GET /fuel` | operator | `litres`?, `reserve_litres`?, `ship_arrives`?. Give all three the first time, and after a delivery give the level and the next ship together |
+| `PUT /priorities`, `GET /priorities` | council | `essential` and `optional`, which are lists of equipment ids, most important first |
+| `POST /equipment`, `GET /equipment` | any account | `name`, `running_kw`, and `surge_kw`, its whole draw as it starts |
+| `GET /equipment/:id/suggestions` | | `minutes`, `from`?, `until`? (a week later), `limit`? (5) |
+| `POST /bookings` | its owner | `equipment`, `start`, `end` |
+| `DELETE /bookings/:id` | its owner or the operator | |
+| `GET /bookings`, `GET /bookings/:id` | | `owner`?, `status`? (`booked`, `finished`, `cancelled` or `withdrawn`), `limit`?, `cursor`? (a reply's `next`) |
+| `GET /schedule` | | `from`?, `until`? (a day later). It shows each half hour's load, generators and diesel |
+| `GET /healthz` | anyone | |
+
+A change to the generators, base load, outages, fuel or priorities replies with the bookings that it
+withdrew and the new fuel projection. Add `?preview=true` to see that without saving anything. If
+essential bookings would no longer fit, it gets 409 `essentials_dont_fit`, with a list of them.
+
+A refused booking gets 409, with `no_capacity`, `below_reserve`, `already_booked`, `fuel_unknown`,
+`ship_overdue` or `too_many_bookings` as its `error`. Send an `idempotency-key` header to make a
+retry safe.
+
+## What's proved, and what's tested
+
+**Proved** of the planning code, for every station and list of bookings that it's given:
+- Accepting a booking never takes demand, with surges and the base load, over the available capacity,
+  and what's kept after a revision is within it.
+- An optional booking is accepted exactly when it has room, its equipment is free, a ship is expected
+  and the projected fuel stays at or above the reserve until then. It displaces nothing.
+- No essential booking is withdrawn. One is refused only if its equipment is already booked, or the
+  essential bookings alone don't fit.
+- A booking is withdrawn for capacity only if it has no room beside those at least as important.
+- Bookings are withdrawn for fuel from the bottom of the order, until the reserve is safe or no
+  optional one is left before the ship. Keeping the last to go would have broken the reserve.
+- Each booking is either kept or reported as withdrawn.
+- Each half hour uses the generators that burn least, of those that can carry its peak.
+
+Those proofs take as given the formula for what a set of generators burns, the base load's daily
+cycle, how priorities compare, and the tests of whether a booking overlaps another or the time
+before the ship. Those are only tested.
+
+**Checked at run time,** on the stored data before each change is saved: capacity, the reserve for a
+new optional booking, that no essential booking is withdrawn, that no booking is removed or moved,
+and who may change what.
+
+**Only tested:** the suggestions, the schedule, fuel readings, the order among equals, the routes,
+and loading and saving the plan. The server is compared with a plain model over random histories,
+and run through simulated crashes, disk faults and races. With every account's 250 bookings a week
+long and a ship a year away, the slowest request measured took about 0.1 s.
