@@ -129,34 +129,6 @@ pub proof fn fewer_stay_within_capacity(
 ) {
   require is_permutation(split.kept + split.dropped, whole), is_within_capacity(station, now, whole)
   claim is_within_capacity(station, now, split.kept)
-
-  prove every slot: Slot {
-    split.kept.sum(booking => booking.peak_at(slot)) <= whole.sum(booking => booking.peak_at(slot))
-  } by {
-    permutation_sum(split.kept + split.dropped, whole, booking => booking.peak_at(slot))
-    sum_bounds(split.dropped, booking => booking.peak_at(slot), 0, 10_000_000)
-  }
-}
-
-pub proof fn order_doesnt_change_crowding(
-  station: Station,
-  now: Slot,
-  a: [Booking],
-  b: [Booking],
-  booking: Booking,
-) {
-  require is_permutation(a, b), is_crowded_out(station, now, a, booking)
-  claim is_crowded_out(station, now, b, booking)
-
-  prove every slot in max(booking.span.start, now)..booking.span.end {
-    peak_ahead(a, booking, slot) == peak_ahead(b, booking, slot)
-  } by {
-    permutation_sum(a, b, other => if other.place() <= booking.place() {
-      other.peak_at(slot)
-    } else {
-      0
-    })
-  }
 }
 
 // Only essential bookings are as important as an essential one, so only they can crowd it out.

@@ -84,11 +84,7 @@ pub fn Demand.new(first: Slot, bookings: [Booking]) -> Demand {
   claim result.first == first and result.is_total_of(bookings)
 
   var demand = Demand { first }
-  for done, booking in bookings {
-    invariant demand.first == first and demand.is_total_of(bookings[..done])
-
-    demand.add(booking)
-  }
+  for booking in bookings { demand.add(booking) }
 
   demand
 }

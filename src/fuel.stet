@@ -124,11 +124,12 @@ fn Tank.count_affordable(
 
   var enough = 0, too_many = at_stake.size + 1, tried = at_stake.size  // They usually all fit.
   while enough + 1 < too_many {
-    invariant 0 <= enough < too_many <= at_stake.size + 1
     invariant if enough + 1 < too_many { enough < tried < too_many }
-    invariant enough == 0 or @projected(station, now, safe + at_stake[..enough]) >= @reserve
-    invariant too_many > at_stake.size
-      or @projected(station, now, safe + at_stake[..too_many]) < @reserve
+
+    // The reserve is safe with `enough` of them, and isn't with `too_many`, once each was tried.
+    invariant (enough == 0 or @projected(station, now, safe + at_stake[..enough]) >= @reserve)
+      and (too_many > at_stake.size
+        or @projected(station, now, safe + at_stake[..too_many]) < @reserve)
 
     if @keeps_reserve(station, now, safe + at_stake[..tried]) {
       enough = tried

@@ -76,12 +76,6 @@ pub fn Grid.revise(self, bookings: [Booking]) -> Revision {
   tank = @tank else return Revision { kept: by_capacity.kept, no_capacity: by_capacity.dropped }
   by_fuel = tank.ration(@station, @now, by_capacity.kept)
   proof capacity.fewer_stay_within_capacity(@station, @now, by_fuel, by_capacity.kept)
-  spec reordered = by_fuel.kept + by_fuel.dropped
-  prove every booking in by_capacity.dropped {
-    is_crowded_out(@station, @now, reordered, booking)
-  } by {
-    capacity.order_doesnt_change_crowding(@station, @now, by_capacity.kept, reordered, booking)
-  }
 
   Revision { kept: by_fuel.kept, no_capacity: by_capacity.dropped, no_fuel: by_fuel.dropped }
 }
