@@ -46,7 +46,7 @@ Withdrawals
 Generators and fuel
 - A running generator burns its idle rate plus its rate for each kWh, and generators share a load in
   proportion to their capacities. A surge needs capacity but no energy, and starting a generator
-  costs nothing. The base load is zero until it's entered.
+  costs nothing. A generator with no capacity never runs. The base load is zero until it's entered.
 - An outage counts for every half hour that it touches. If the homes alone need more than is
   available, nothing can be booked then, and what's left is taken to run flat out.
 - Between readings, each half hour's planned diesel is taken off the estimate as it begins, and isn't

@@ -87,11 +87,13 @@ retry safe.
   essential bookings alone don't fit.
 - A booking is withdrawn for capacity only if it has no room beside those at least as important.
 - Bookings are withdrawn for fuel from the bottom of the order, until the reserve is safe or no
-  optional one is left before the ship. Keeping the last to go would have broken the reserve.
+  optional one is left before the ship. Stopping any sooner would have broken the reserve.
+- More load never burns less. So a cancellation leaves the other bookings within capacity, and leaves
+  the reserve safe if it was.
 - Each booking is either kept or reported as withdrawn.
 - Each half hour uses the generators that burn least, of those that can carry its peak.
 
-Those proofs take as given the formula for what a set of generators burns, the base load's daily
+Those proofs take as given the formula for what generators burn (`burn_formula`), the base load's daily
 cycle, how priorities compare, and the tests of whether a booking overlaps another or the time
 before the ship. Those are only tested.
 

@@ -2,7 +2,7 @@
 import ./capacity { is_in_order, Split }
 import ./demand { Booking, Demand }
 import ./half_hours { Slot }
-import ./station { Draw, Station }
+import ./station { Draw, more_load_never_burns_less, Station }
 import ./units { Millilitres }
 
 pub data Tank {
@@ -13,13 +13,18 @@ pub data Tank {
   ship: Slot,  // The first half hour that can burn the next ship's diesel.
 }
 
+// What the bookings draw in one half hour. No real list of them comes near the largest Size.
+pub spec fn drawn_in(bookings: [Booking], slot: Int) -> Draw {
+  Draw {
+    running: bookings.sum(booking => booking.running_at(slot)).clamp(0, 1 << 56),
+    peak: bookings.sum(booking => booking.peak_at(slot)).clamp(0, 1 << 56),
+  }
+}
+
 // What the station burns in one half hour.
 pub spec fn burned_in(station: Station, bookings: [Booking], at: Int) -> Int {
-  // No real time or list of bookings is outside these types.
-  slot = Slot.of(at) else return 0
-  running = Size.of(bookings.sum(booking => booking.running_at(slot))) else return 0
-  peak = Size.of(bookings.sum(booking => booking.peak_at(slot))) else return 0
-  station.dispatch(slot, Draw { running, peak }).diesel
+  slot = Slot.of(at) else return 0  // No real time is outside this type.
+  station.dispatch(slot, drawn_in(bookings, slot)).diesel
 }
 
 // The millilitres that the station burns in the half hours from `from` up to `until`.
@@ -61,6 +66,27 @@ pub proof fn reserve_is_kept_throughout(
     >= tank.reserve
 }
 
+// Cancelling or withdrawing bookings never leaves less diesel at the ship.
+pub proof fn fewer_leave_more(
+  tank: Tank,
+  station: Station,
+  now: Slot,
+  kept: [Booking],
+  gone: [Booking],
+  whole: [Booking],
+) {
+  require is_permutation(kept + gone, whole)
+  claim tank.projected(station, now, kept) >= tank.projected(station, now, whole)
+
+  prove every slot in now + 1..tank.ship {
+    burned_in(station, kept, slot) <= burned_in(station, whole, slot)
+  } by {
+    permutation_sum(kept + gone, whole, booking => booking.running_at(slot))
+    permutation_sum(kept + gone, whole, booking => booking.peak_at(slot))
+    more_load_never_burns_less(station, slot, drawn_in(kept, slot), drawn_in(whole, slot))
+  }
+}
+
 pub fn Tank.keeps_reserve(self, station: Station, now: Slot, bookings: [Booking]) -> Bool {
   claim result == (@projected(station, now, bookings) >= @reserve)
 
@@ -94,6 +120,23 @@ pub spec fn Tank.is_fair(
 
   last_had_to_go = dropped.is_empty() or @projected(station, now, kept + [dropped[0]]) < @reserve
   only_optional_go and enough_go and lowest_go_first and last_had_to_go
+}
+
+// "And no further": a fair rationing couldn't have stopped at any earlier point, and so it drops
+// nothing if the reserve was safe to begin with.
+pub proof fn no_fewer_would_do(tank: Tank, station: Station, now: Slot, split: Split, spared: Int) {
+  require tank.is_fair(station, now, split.kept, split.dropped), 1 <= spared <= split.dropped.size
+  claim tank.projected(station, now, split.kept + split.dropped[..spared]) < tank.reserve
+
+  Split { kept, dropped } = split
+  fewer_leave_more(
+    tank,
+    station,
+    now,
+    kept + [dropped[0]],
+    dropped[1..spared],
+    kept + dropped[..spared],
+  )
 }
 
 // Drops optional bookings from the bottom of the order, until the reserve is safe or none is left.

@@ -80,6 +80,23 @@ pub fn Grid.revise(self, bookings: [Booking]) -> Revision {
   Revision { kept: by_fuel.kept, no_capacity: by_capacity.dropped, no_fuel: by_fuel.dropped }
 }
 
+// Why a cancellation needs no revision: the bookings that are left still fit, and if the reserve
+// was safe then it still is.
+pub proof fn cancelling_harms_nobody(grid: Grid, bookings: [Booking], index: Int) {
+  require 0 <= index < bookings.size
+
+  spec rest = bookings.without(index)
+  claim if is_within_capacity(grid.station, grid.now, bookings) {
+    is_within_capacity(grid.station, grid.now, rest)
+  }
+
+  claim if grid.is_above_reserve(bookings) { grid.is_above_reserve(rest) }
+
+  if grid.tank is some(tank) {
+    fuel.fewer_leave_more(tank, grid.station, grid.now, rest, [bookings[index]], bookings)
+  }
+}
+
 pub type Refusal = already_booked | no_capacity | fuel_unknown | ship_overdue | below_reserve
 
 // Whether its equipment is already booked for some of that time.

@@ -32,10 +32,13 @@ data Pool { capacity: Size = 0, idle: Size = 0, weighted_per_kwh: Size = 0 }
 // One generator by itself, or an empty pool if it isn't available.
 fn Station.offer(self, number: GeneratorNumber, slot: Slot) -> Pool {
   claim result.capacity == @capacity_of(number, slot)
+  claim result.idle == @part(number, true, slot, it => it.idle)
+  claim result.weighted_per_kwh == @part(number, true, slot, it => it.capacity * it.per_kwh)
 
   generator = @generators[number - 1] else return Pool {}
   if @outages.any(outage => outage.generator == number and outage.covers(slot)) { return Pool {} }
   Generator { capacity, idle, per_kwh, .. } = generator
+  if capacity == 0 { return Pool {} }  // It has been retired, and never idles.
   Pool { capacity, idle, weighted_per_kwh: capacity * per_kwh }
 }
 
@@ -82,16 +85,53 @@ fn Lineup.pool(self, offers: [Pool; 3]) -> Pool {
   Pool {}.plus(offers[0], @first).plus(offers[1], @second).plus(offers[2], @third)
 }
 
-spec fn Station.pool(self, lineup: Lineup, slot: Slot) -> Pool {
-  lineup.pool([@offer(1, slot), @offer(2, slot), @offer(3, slot)])
-}
-
 // The millilitres that it burns in half an hour, rounded up. It can't deliver more than its
 // capacity, even if the base load asks for more.
 fn Pool.burn(self, load: Int) -> Int {
+  claim result == burn_formula(@capacity, @idle, @weighted_per_kwh, load)
+
   if @capacity == 0 { return 0 }
   delivered = min(load, @capacity)
   (@idle * @capacity * 1_000 + delivered * @weighted_per_kwh).ceil_div(@capacity * 2_000)
+}
+
+// The total of one figure, over the generators of a lineup that have any capacity in this half
+// hour.
+spec fn Station.total(self, lineup: Lineup, slot: Slot, figure: fn(Generator) -> Int) -> Int {
+  @part(1, lineup.first, slot, figure)
+    + @part(2, lineup.second, slot, figure)
+    + @part(3, lineup.third, slot, figure)
+}
+
+spec fn Station.part(
+  self,
+  number: GeneratorNumber,
+  is_chosen: Bool,
+  slot: Slot,
+  figure: fn(Generator) -> Int,
+) -> Int {
+  generator = @generators[number - 1] else return 0
+  if is_chosen and @capacity_of(number, slot) > 0 { figure(generator) } else { 0 }
+}
+
+spec fn Station.can_carry(self, lineup: Lineup, slot: Slot, peak: Int) -> Bool {
+  @base_at(slot) + peak <= @total(lineup, slot, it => it.capacity)
+}
+
+// What a lineup burns, worked out from the generators themselves and not from a `Pool`.
+spec fn Station.burn_of(self, lineup: Lineup, slot: Slot, running: Int) -> Int {
+  burn_formula(
+    @total(lineup, slot, it => it.capacity),
+    @total(lineup, slot, it => it.idle),
+    @total(lineup, slot, it => it.capacity * it.per_kwh),
+    @base_at(slot) + running,
+  )
+}
+
+spec fn burn_formula(capacity: Int, idle: Int, weighted_per_kwh: Int, load: Int) -> Int {
+  opaque
+  if capacity <= 0 { return 0 }
+  (idle * capacity * 1_000 + min(load, capacity) * weighted_per_kwh).ceil_div(capacity * 2_000)
 }
 
 // What booked equipment draws in one half hour. `peak` has the surges of whatever starts in it.
@@ -108,14 +148,16 @@ pub data Dispatch { lineup: Lineup, diesel: Int }
 pub fn Station.dispatch(self, slot: Slot, booked: Draw) -> Dispatch {
   claim never panics
   claim result.diesel >= 0
-  claim result.diesel == @pool(result.lineup, slot).burn(@base_at(slot) + booked.running)
+  claim result.diesel == @burn_of(result.lineup, slot, booked.running)
   claim if @base_at(slot) + booked.peak <= @available(slot) {
-    @base_at(slot) + booked.peak <= @pool(result.lineup, slot).capacity
+    @can_carry(result.lineup, slot, booked.peak)
+  } else {
+    result.lineup is :all_three
   }
 
   claim every lineup in Lineup.all {
-    if @base_at(slot) + booked.peak <= @pool(lineup, slot).capacity {
-      result.diesel <= @pool(lineup, slot).burn(@base_at(slot) + booked.running)
+    if lineup is :all_three or @can_carry(lineup, slot, booked.peak) {
+      result.diesel <= @burn_of(lineup, slot, booked.running)
     }
   }
 
@@ -123,13 +165,40 @@ pub fn Station.dispatch(self, slot: Slot, booked: Draw) -> Dispatch {
   (load, peak) = (@base_at(slot) + booked.running, @base_at(slot) + booked.peak)
   var best = Dispatch { lineup: :all_three, diesel: Lineup.all_three.pool(offers).burn(load) }
   for lineup in reverse Lineup.all {
+    invariant best.diesel == @burn_of(best.lineup, slot, booked.running)
+
     pool = lineup.pool(offers)
+    prove pool.capacity == @total(lineup, slot, it => it.capacity)
+    prove pool.idle == @total(lineup, slot, it => it.idle)
+    prove pool.weighted_per_kwh == @total(lineup, slot, it => it.capacity * it.per_kwh)
     if pool.capacity < peak { continue }
     diesel = pool.burn(load)
     if diesel <= best.diesel { best = Dispatch { lineup, diesel } }
   }
 
   best
+}
+
+// Whatever could carry the greater draw could carry the lesser, and would burn no more for it.
+pub proof fn more_load_never_burns_less(station: Station, slot: Slot, less: Draw, more: Draw) {
+  require less.running <= more.running, less.peak <= more.peak
+  claim station.dispatch(slot, less).diesel <= station.dispatch(slot, more).diesel
+
+  lineup = station.dispatch(slot, more).lineup
+  burn_rises_with_load(
+    station.total(lineup, slot, it => it.capacity),
+    station.total(lineup, slot, it => it.idle),
+    station.total(lineup, slot, it => it.capacity * it.per_kwh),
+    station.base_at(slot) + less.running,
+    station.base_at(slot) + more.running,
+  )
+}
+
+proof fn burn_rises_with_load(capacity: Int, idle: Int, weighted: Int, less: Int, more: Int) {
+  require weighted >= 0, less <= more
+  claim burn_formula(capacity, idle, weighted, less) <= burn_formula(capacity, idle, weighted, more)
+
+  prove min(less, capacity) * weighted <= min(more, capacity) * weighted
 }
 
 // The generators of a lineup that are available to run.

@@ -45,13 +45,18 @@ test "if the homes draw more than is available, what's left runs flat out" {
   expect run(station, 0, 0, 0) == ([1, 2], 10_000)
 }
 
+test "a generator that has no capacity burns nothing, even when the rest run flat out" {
+  var station = Station { ..samples.station(), base_load: [90_000; 48] }
+  station.generators[2] = Generator { name: "retired", capacity: 0, idle: 4_000, per_kwh: 250 }
+  expect run(station, 0, 0, 0) == ([1, 2], 10_000)
+}
+
 test "the base load repeats each day" {
   var station = Station {}
   station.base_load[47] = 5
   expect [-1, 0, 47, 48, 95].map(slot => station.base_at(slot)) == [5, 0, 5, 0, 5]
 }
 
-// The search for the fewest bookings to withdraw relies on this.
 test "more load never burns less" (station: Station, slot: Slot, a: Watts, b: Watts, c: Watts) {
   diesel = station.dispatch(slot, Draw { running: a, peak: a + b }).diesel
   expect diesel <= station.dispatch(slot, Draw { running: a + c, peak: a + b + c }).diesel
