@@ -90,12 +90,12 @@ retry safe.
   optional one is left before the ship. Stopping any sooner would have broken the reserve.
 - More load never burns less. So a cancellation leaves the other bookings within capacity, and leaves
   the reserve safe if it was.
+- That order is the one in NOTES.md: essential, then by rank, then unlisted, and among equals by id.
 - Each booking is either kept or reported as withdrawn.
 - Each half hour uses the generators that burn least, of those that can carry its peak.
 
-Those proofs take as given the formula for what generators burn (`burn_formula`), the base load's daily
-cycle, how priorities compare, and the tests of whether a booking overlaps another or the time
-before the ship. Those are only tested.
+Those proofs take as given the formula for what generators burn (`burn_formula`) and the base
+load's daily cycle. Those are only tested.
 
 **Checked at run time,** on the stored data before each change is saved: capacity, the reserve for a
 new optional booking, that no essential booking is withdrawn, that no booking is removed or moved,

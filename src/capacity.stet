@@ -1,5 +1,5 @@
 // Keeps booked demand within the capacity of the generators.
-import ./demand { Booking, Demand }
+import ./demand { Booking, Demand, is_in_order }
 import ./half_hours { Slot }
 import ./station { Station }
 
@@ -70,15 +70,9 @@ pub fn has_room(station: Station, demand: Demand, booking: Booking) -> Bool {
 
 pub data Split { kept: List<Booking> = [], dropped: List<Booking> = [] }
 
-pub spec fn is_in_order(bookings: [Booking]) -> Bool {
-  every later in 0..bookings.size {
-    every earlier in 0..later { bookings[earlier].place() <= bookings[later].place() }
-  }
-}
-
 // What those of `others` that are at least as important as `booking` draw.
 spec fn peak_ahead(others: [Booking], booking: Booking, slot: Int) -> Int {
-  others.sum(other => if other.place() <= booking.place() { other.peak_at(slot) } else { 0 })
+  others.sum(other => if booking.outranks(other) { 0 } else { other.peak_at(slot) })
 }
 
 // Whether `booking` would have no room even if all the less important ones were dropped.
@@ -105,7 +99,7 @@ pub fn share(station: Station, now: Slot, ordered: [Booking]) -> Split {
     invariant every other in split.dropped { is_crowded_out(station, now, split.kept, other) }
     invariant is_in_order(split.kept)
     invariant every other in split.kept {
-      every next in done..ordered.size { other.place() <= ordered[next].place() }
+      every next in done..ordered.size { not ordered[next].outranks(other) }
     }
 
     invariant is_permutation(split.kept + split.dropped, ordered[..done])
@@ -151,12 +145,13 @@ pub proof fn essentials_dont_fit(
   } by {
     filter_sum(whole, other => other.is_essential(), other => other.peak_at(slot))
     prove whole.filter(other => other.is_essential()).sum(other => other.peak_at(slot))
-      == peak_ahead(whole, booking, slot)
-    permutation_sum(
-      split.kept + split.dropped,
-      whole,
-      other => if other.place() <= booking.place() { other.peak_at(slot) } else { 0 },
-    )
+      >= peak_ahead(whole, booking, slot)
+    permutation_sum(split.kept + split.dropped, whole, other => if booking.outranks(other) {
+      0
+    } else {
+      other.peak_at(slot)
+    })
+
     prove peak_ahead(split.dropped, booking, slot) >= booking.peak_at(slot)
   }
 }

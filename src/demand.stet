@@ -19,15 +19,43 @@ pub data Booking {
   priority: Priority,
 } where 0 < running <= surge
 
-pub fn Booking.is_essential(self) -> Bool { @priority is :essential }
+pub fn Booking.is_essential(self) -> Bool {
+  claim result == (@priority == :essential)
 
-// Its place in the council's order. A lower number is more important.
-pub fn Booking.place(self) -> Int {
+  @priority is :essential
+}
+
+// The council's order as NOTES.md gives it. Claims use this, and never the code's `place`, so that
+// a slip there can't go unnoticed.
+pub spec fn Booking.outranks(self, other: Booking) -> Bool {
+  if @priority == other.priority { return @id < other.id }  // Ids sort by when they were made.
+  match (@priority, other.priority) {
+    (:essential, _) | (_, :unranked) => true
+    (:ranked(mine), :ranked(theirs)) => mine < theirs
+    else => false
+  }
+}
+
+// A lower number is more important.
+fn Booking.place(self) -> Int {
   match @priority {
     :essential => 0
     :ranked(rank) => rank
     :unranked => last_rank + 1
   }
+}
+
+pub spec fn is_in_order(bookings: [Booking]) -> Bool {
+  every later in 0..bookings.size {
+    every earlier in 0..later { not bookings[later].outranks(bookings[earlier]) }
+  }
+}
+
+// The most important comes first.
+pub fn in_order(bookings: [Booking]) -> List<Booking> {
+  claim is_in_order(result) and is_permutation(result, bookings)
+
+  bookings.sorted_by(booking => (booking.place(), booking.id[..]))
 }
 
 pub spec fn Booking.running_at(self, slot: Int) -> Int {

@@ -1,6 +1,6 @@
 // Projects the diesel until the next ship, and rations it when it would fall below the reserve.
-import ./capacity { is_in_order, Split }
-import ./demand { Booking, Demand }
+import ./capacity { Split }
+import ./demand { Booking, Demand, is_in_order }
 import ./half_hours { Slot }
 import ./station { Draw, more_load_never_burns_less, Station }
 import ./units { Millilitres }
@@ -96,9 +96,17 @@ pub fn Tank.keeps_reserve(self, station: Station, now: Slot, bookings: [Booking]
 // Nothing can be projected then, until the operator says when the next ship comes.
 pub fn Tank.is_ship_due(self, now: Slot) -> Bool { @ship <= now }
 
-// Whether a booking is optional, and has a half hour still to begin before the ship arrives.
+// Whether a booking is optional, and runs in a half hour that's still to begin before the ship.
+pub spec fn Tank.is_at_stake(self, now: Slot, booking: Booking) -> Bool {
+  booking.priority is not :essential and any slot in now + 1..@ship { booking.running_at(slot) > 0 }
+}
+
 pub fn Tank.can_ration(self, now: Slot, booking: Booking) -> Bool {
-  not booking.is_essential() and max(booking.span.start, now + 1) < min(booking.span.end, @ship)
+  claim result == @is_at_stake(now, booking)
+
+  first = max(booking.span.start, now + 1)
+  prove if first < booking.span.end { booking.running_at(first) > 0 }
+  not booking.is_essential() and first < min(booking.span.end, @ship)
 }
 
 // The fourth rule.
@@ -109,12 +117,12 @@ pub spec fn Tank.is_fair(
   kept: [Booking],
   dropped: [Booking],
 ) -> Bool {
-  only_optional_go = every booking in dropped { @can_ration(now, booking) }
+  only_optional_go = every booking in dropped { @is_at_stake(now, booking) }
   enough_go = @projected(station, now, kept) >= @reserve
-    or every booking in kept { not @can_ration(now, booking) }
+    or every booking in kept { not @is_at_stake(now, booking) }
   lowest_go_first = every gone in dropped {
     every booking in kept {
-      if @can_ration(now, booking) { booking.place() <= gone.place() }
+      if @is_at_stake(now, booking) { not gone.outranks(booking) }
     }
   }
 

@@ -1,7 +1,7 @@
 // Decides which bookings are accepted and which are withdrawn. Each function here is given the
-// bookings that stand, in the order in which they were made.
+// bookings that stand, in any order.
 import ./capacity { is_crowded_out, is_within_capacity }
-import ./demand { Booking, Demand }
+import ./demand { Booking, Demand, in_order }
 import ./fuel { Tank }
 import ./half_hours { Slot }
 import ./station { Station }
@@ -66,7 +66,7 @@ pub fn Grid.revise(self, bookings: [Booking]) -> Revision {
     not is_within_capacity(@station, @now, bookings.filter(it => it.is_essential()))
   }
 
-  by_capacity = capacity.share(@station, @now, bookings.sorted_by(booking => booking.place()))
+  by_capacity = capacity.share(@station, @now, in_order(bookings))
   stranded = by_capacity.dropped.filter(booking => booking.is_essential())
   if not stranded.is_empty() {
     proof capacity.essentials_dont_fit(@station, @now, by_capacity, bookings, stranded[0])
@@ -101,6 +101,15 @@ pub type Refusal = already_booked | no_capacity | fuel_unknown | ship_overdue | 
 
 // Whether its equipment is already booked for some of that time.
 pub fn is_double_booked(bookings: [Booking], new: Booking) -> Bool {
+  claim result == any other in bookings {
+    other.equipment == new.equipment
+      and any slot in new.span.start..new.span.end { other.running_at(slot) > 0 }
+  }
+
+  prove every other in bookings {
+    if other.span.overlaps(new.span) { other.running_at(max(other.span.start, new.span.start)) > 0 }
+  }
+
   bookings.any(other => other.equipment == new.equipment and other.span.overlaps(new.span))
 }
 

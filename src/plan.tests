@@ -30,6 +30,7 @@ test "among equals, the booking that was made last is withdrawn first" {
   ]
 
   expect ids(grid_with(2_000).revise(bookings).no_fuel) == ["second"]
+  expect ids(grid_with(2_000).revise(bookings.reversed()).no_fuel) == ["second"]
 }
 
 test "diesel that a breakdown frees is counted before any more is withdrawn" {
@@ -39,10 +40,10 @@ test "diesel that a breakdown frees is counted before any more is withdrawn" {
 }
 
 test "a revision fails if the essential bookings alone don't fit" {
-  (pump, clinic) =
-    (booking("pump", 1, 3, 30, 30, :essential), booking("clinic", 2, 4, 30, 30, :essential))
-  expect without_large_generator(grid_with(0)).revise([pump, clinic]) fails e
-    and ids(e.bookings) == ["clinic"]
+  (first, second) =
+    (booking("first", 1, 3, 30, 30, :essential), booking("second", 2, 4, 30, 30, :essential))
+  expect without_large_generator(grid_with(0)).revise([first, second]) fails e
+    and ids(e.bookings) == ["second"]
 }
 
 test "an optional booking may take the tank down to the reserve, and no further" {
