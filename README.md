@@ -99,9 +99,9 @@ load's daily cycle. Those are only tested.
 
 **Checked at run time,** on the stored data before each change is saved: capacity, the reserve for a
 new optional booking, that no essential booking is withdrawn, that no booking is removed or moved,
-and who may change what.
+that a new booking's id sorts after the earlier ones, and who may change what.
 
-**Only tested:** the suggestions, the schedule, fuel readings, the order among equals, the routes,
+**Only tested:** the suggestions, the schedule, fuel readings, the routes,
 and loading and saving the plan. The server is compared with a plain model over random histories,
 and run through simulated crashes, disk faults and races. With every account's 250 bookings a week
 long and a ship a year away, the slowest request measured took about 0.1 s.

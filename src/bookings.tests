@@ -1,5 +1,5 @@
 import tasks
-import server/scenarios { move_clock }
+import server/scenarios { kill, move_clock, power_loss }
 import ./scenes {
   Machine, open_account, register, set_up_fuel, set_up_station, status_of, today, with_server,
 }
@@ -82,6 +82,30 @@ test "a low reading or a later ship withdraws bookings, unless it's a preview" w
 
     set_up_fuel(operator, 900)
     expect status_of(operator, first) == "withdrawn"
+  })
+}
+
+test "among equals the last one made goes first, across a restart and a clock that's set back"
+    with scenarios {
+  with_server(() => {
+    operator = set_up_station()
+    set_up_fuel(operator, 200)
+    freezer = register(operator, 8, 8)
+    var made = List<Text>()
+    (stop, step_back) = (each("never", "kill", "power loss"), each(0s, 30s, 20m, 72h))
+    for (start, end) in [("12:00", "12:30"), ("10:00", "10:30"), ("11:00", "11:30")] {
+      made.push(freezer.book(start, end))
+      if stop == "kill" { kill() }
+      if stop == "power loss" { power_loss() }
+      move_clock(-step_back)
+      if stop != "never" { scenarios.start([]) }
+    }
+
+    move_clock(step_back * 3)
+    for (litres, last) in [(147, made[2]), (146, made[1]), (145, made[0])] {
+      reply = operator.patch("/fuel", json.object().put("litres", litres).finish())
+      expect reply.int_at("withdrawn.size") == 1 and reply.text_at("withdrawn.0.id") == last
+    }
   })
 }
 

@@ -110,6 +110,13 @@ pub State is saved_state.Stored {
 
     tx.guard_rule("a booking is never removed or edited, except to end it once", is_only_ended)
 
+    // The order among equals goes by id.
+    is_newest = bookings.all_changes(before.bookings, (id, was, _) => {
+      was is not none or before.bookings.all().after(id).limit(1).count() == 0
+    })
+
+    tx.guard_rule("a new booking's id sorts after every earlier one", is_newest)
+
     // Anyone's change may bring the grid up to date.
     is_by_operator =
       access.is_operator(tx) or (grid == before.grid_at(grid.now) and reading == before.reading)

@@ -5,6 +5,8 @@ import ./fuel { Tank }
 import ./samples
 import ./station { Outage }
 
+const next_id = "z"  // It sorts after the sample's.
+
 fn machine(owner: Str, priority: Priority) -> Equipment {
   Equipment { owner, name: "machine", running: 8_000, surge: 60_000, priority }
 }
@@ -50,16 +52,16 @@ test "the bookings that stand are those that are booked and not yet over, oldest
 }
 
 test "booked demand is within the available capacity" {
-  expect broken_by_ann(state => book(edit state, "new", "pump", 1, 2)).contains("capacity")
+  expect broken_by_ann(state => book(edit state, next_id, "pump", 1, 2)).contains("capacity")
   breakdown = Outage { id: "breakdown", generator: 3, from: 2, until: none }
   expect broken_by("op", :operator, state => state.grid.station.outages.push(breakdown))
     .contains("capacity")
 }
 
 test "a new optional booking leaves the reserve" {
-  expect broken_by_ann(state => book(edit state, "new", "freezer", 4, 5)) == ""
-  expect broken_by_ann(state => book(edit state, "new", "freezer", 4, 6)).contains("reserve")
-  expect broken_by_ann(state => book(edit state, "new", "pump", 4, 6)) == ""
+  expect broken_by_ann(state => book(edit state, next_id, "freezer", 4, 5)) == ""
+  expect broken_by_ann(state => book(edit state, next_id, "freezer", 4, 6)).contains("reserve")
+  expect broken_by_ann(state => book(edit state, next_id, "pump", 4, 6)) == ""
 }
 
 test "an essential booking is never withdrawn" {
@@ -73,6 +75,11 @@ test "a booking is never removed or moved" {
   expect broken_by_ann(state => book(edit state, "ice", "freezer", 4, 5)).contains("never removed")
 }
 
+test "a new booking's id sorts after every earlier one" {
+  expect broken_by_ann(state => book(edit state, "water 2", "pump", 4, 5)) == ""
+  expect broken_by_ann(state => book(edit state, "juice", "pump", 4, 5)).contains("sorts after")
+}
+
 test "only the operator changes the generators or the fuel" {
   expect broken_by("op", :operator, state => state.grid.tank = none) == ""
   expect broken_by("council", :council, state => state.grid.tank = none).contains("operator")
@@ -81,10 +88,10 @@ test "only the operator changes the generators or the fuel" {
 }
 
 test "only its owner books a piece of equipment" {
-  expect broken_by("bo", :customer, state => book(edit state, "new", "pump", 4, 5))
+  expect broken_by("bo", :customer, state => book(edit state, next_id, "pump", 4, 5))
     .contains("owner books")
   in_bos_name = SavedBooking { owner: "bo", equipment: "pump", span: Span { start: 4, end: 5 } }
-  expect broken_by("bo", :customer, state => state.bookings.put("new", in_bos_name))
+  expect broken_by("bo", :customer, state => state.bookings.put(next_id, in_bos_name))
     .contains("owner books")
 }
 
