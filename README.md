@@ -85,7 +85,8 @@ retry safe.
   and the projected fuel stays at or above the reserve until then. It displaces nothing.
 - No essential booking is withdrawn. One is refused only if its equipment is already booked, or the
   essential bookings alone don't fit.
-- A booking is withdrawn for capacity only if it has no room beside those at least as important.
+- A booking is withdrawn for capacity only if it has no room beside the more important ones that
+  stay.
 - Bookings are withdrawn for fuel from the bottom of the order, until the reserve is safe or no
   optional one is left before the ship. Stopping any sooner would have broken the reserve.
 - More load never burns less. So a cancellation leaves the other bookings within capacity, and leaves

@@ -1,6 +1,6 @@
 // Keeps booked demand within the capacity of the generators.
 import ./demand { Booking, Demand, is_in_order }
-import ./half_hours { Slot }
+import ./half_hours { Slot, Span }
 import ./station { Station }
 
 // The first rule. A half hour in which nothing is booked can't break it, whatever the homes draw.
@@ -91,28 +91,78 @@ pub fn share(station: Station, now: Slot, ordered: [Booking]) -> Split {
   claim is_in_order(result.kept)
   claim is_permutation(result.kept + result.dropped, ordered)
 
+  Shares { kept, dropped, .. } = share_rest(station, now, [], ordered, none)
+  Split { kept, dropped }
+}
+
+// Those in `passed_over` had room, but were barred.
+pub data Shares {
+  kept: List<Booking> = [],
+  dropped: List<Booking> = [],
+  passed_over: List<Booking> = [],
+}
+
+pub fn is_barred(booking: Booking, barred: Span?) -> Bool {
+  barred is some(span) and booking.span.overlaps(span)
+}
+
+// Shares out the capacity that `settled` leaves, among bookings that are less important than those.
+// None of it goes to a booking that overlaps `barred`.
+pub fn share_rest(
+  station: Station,
+  now: Slot,
+  settled: [Booking],
+  ordered: [Booking],
+  barred: Span?,
+) -> Shares {
+  proved require is_within_capacity(station, now, settled) and is_in_order(ordered)
+  proved require every booking in ordered {
+    every other in settled { not booking.outranks(other) }
+  }
+
+  claim is_within_capacity(station, now, settled + result.kept)
+  claim every booking in result.dropped {
+    is_crowded_out(station, now, settled + result.kept, booking)
+  }
+
+  claim is_in_order(result.kept) and is_in_order(result.passed_over)
+  claim every booking in result.kept { not is_barred(booking, barred) }
+  claim every booking in result.passed_over { is_barred(booking, barred) }
+  claim is_permutation(result.kept + result.dropped + result.passed_over, ordered)
+
   headroom = Headroom(station, now, ordered.map(booking => booking.span.end).max() else now)
-  var split = Split {}, demand = Demand(now, [])
+  var shares = Shares {}, demand = Demand(now, settled)
   for done, booking in ordered {
-    invariant demand.first == now and demand.is_total_of(split.kept)
-    invariant is_within_capacity(station, now, split.kept)
-    invariant every other in split.dropped { is_crowded_out(station, now, split.kept, other) }
-    invariant is_in_order(split.kept)
-    invariant every other in split.kept {
-      every next in done..ordered.size { not ordered[next].outranks(other) }
+    invariant demand.first == now and demand.is_total_of(settled + shares.kept)
+    invariant is_within_capacity(station, now, settled + shares.kept)
+    invariant every other in shares.dropped {
+      is_crowded_out(station, now, settled + shares.kept, other)
     }
 
-    invariant is_permutation(split.kept + split.dropped, ordered[..done])
+    invariant is_in_order(shares.kept) and is_in_order(shares.passed_over)
+    invariant every other in shares.kept {
+      not is_barred(other, barred)
+        and every next in done..ordered.size { not ordered[next].outranks(other) }
+    }
 
-    if headroom.can_add(demand, booking) {
-      demand.add(booking)
-      split.kept.push(booking)
+    invariant every other in shares.passed_over {
+      is_barred(other, barred)
+        and every next in done..ordered.size { not ordered[next].outranks(other) }
+    }
+
+    invariant is_permutation(shares.kept + shares.dropped + shares.passed_over, ordered[..done])
+
+    if not headroom.can_add(demand, booking) {
+      shares.dropped.push(booking)
+    } else if is_barred(booking, barred) {
+      shares.passed_over.push(booking)
     } else {
-      split.dropped.push(booking)
+      demand.add(booking)
+      shares.kept.push(booking)
     }
   }
 
-  split
+  shares
 }
 
 pub proof fn fewer_stay_within_capacity(
@@ -153,5 +203,33 @@ pub proof fn essentials_dont_fit(
     })
 
     prove peak_ahead(split.dropped, booking, slot) >= booking.peak_at(slot)
+  }
+}
+
+// A booking is still crowded out as long as all of those that are at least as important stay.
+pub proof fn stays_crowded_out(
+  station: Station,
+  now: Slot,
+  split: Split,
+  whole: [Booking],
+  added: [Booking],
+  booking: Booking,
+) {
+  require is_permutation(split.kept + split.dropped, whole)
+  require is_crowded_out(station, now, whole, booking)
+  require every other in split.dropped { booking.outranks(other) }
+  claim is_crowded_out(station, now, split.kept + added, booking)
+
+  prove every slot in max(booking.span.start, now)..booking.span.end {
+    peak_ahead(split.kept + added, booking, slot) >= peak_ahead(whole, booking, slot)
+  } by {
+    permutation_sum(split.kept + split.dropped, whole, other => if booking.outranks(other) {
+      0
+    } else {
+      other.peak_at(slot)
+    })
+
+    prove peak_ahead(split.dropped, booking, slot) == 0
+    prove peak_ahead(added, booking, slot) >= 0
   }
 }

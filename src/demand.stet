@@ -45,6 +45,12 @@ fn Booking.place(self) -> Int {
   }
 }
 
+pub fn Booking.goes_before(self, other: Booking) -> Bool {
+  claim result == @outranks(other)
+
+  (@place(), @id[..]) < (other.place(), other.id[..])
+}
+
 pub spec fn is_in_order(bookings: [Booking]) -> Bool {
   every later in 0..bookings.size {
     every earlier in 0..later { not bookings[later].outranks(bookings[earlier]) }

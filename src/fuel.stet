@@ -109,7 +109,30 @@ pub fn Tank.can_ration(self, now: Slot, booking: Booking) -> Bool {
   not booking.is_essential() and first < min(booking.span.end, @ship)
 }
 
-// The fourth rule.
+// Optional bookings that aren't at stake make no difference to the diesel at the ship.
+pub proof fn bystanders_burn_nothing(
+  tank: Tank,
+  station: Station,
+  now: Slot,
+  others: [Booking],
+  bystanders: [Booking],
+  whole: [Booking],
+) {
+  require is_permutation(others + bystanders, whole)
+  require every it in bystanders { not it.is_essential() and not tank.is_at_stake(now, it) }
+  claim tank.projected(station, now, others) == tank.projected(station, now, whole)
+
+  prove every slot in now + 1..tank.ship {
+    burned_in(station, others, slot) == burned_in(station, whole, slot)
+  } by {
+    permutation_sum(others + bystanders, whole, booking => booking.running_at(slot))
+    permutation_sum(others + bystanders, whole, booking => booking.peak_at(slot))
+    prove bystanders.sum(booking => booking.running_at(slot)) == 0
+    prove bystanders.sum(booking => booking.peak_at(slot)) == 0
+  }
+}
+
+// The fourth rule. `dropped[0]` is the most important that went, and so the last to go.
 pub spec fn Tank.is_fair(
   self,
   station: Station,
@@ -127,7 +150,7 @@ pub spec fn Tank.is_fair(
   }
 
   last_had_to_go = dropped.is_empty() or @projected(station, now, kept + [dropped[0]]) < @reserve
-  only_optional_go and enough_go and lowest_go_first and last_had_to_go
+  only_optional_go and enough_go and lowest_go_first and is_in_order(dropped) and last_had_to_go
 }
 
 // "And no further": a fair rationing couldn't have stopped at any earlier point, and so it drops

@@ -68,18 +68,18 @@ pub fn Model.revise(edit self) -> Bool {
   standing = List.filled_by(@runs.size, i => i).filter(i => @runs[i].status == "booked")
   order = standing.sorted_by(i => @loads[@runs[i].load].place)
   for i in order { @runs[i].status = "waiting" }
+  var is_short = false
   for i in order {
     @runs[i].status = "booked"
-    if not @is_overloaded() { continue }
-    if @loads[@runs[i].load].place == 0 { return false }
-    @runs[i].status = "withdrawn"
-  }
-
-  for i in order.reversed() {
     run = @runs[i]
+    is_essential = @loads[run.load].place == 0
     burns_before_ship =
       List.filled_by(30, k => @now + 1 + k).any(slot => run.is_on(slot) and slot < @ship)
-    if @at_ship() < reserve and @loads[run.load].place > 0 and burns_before_ship {
+    if @is_overloaded() {
+      if is_essential { return false }
+      @runs[i].status = "withdrawn"
+    } else if not is_essential and burns_before_ship and (is_short or @at_ship() < reserve) {
+      is_short = true
       @runs[i].status = "withdrawn"
     }
   }

@@ -1,9 +1,9 @@
 // Decides which bookings are accepted and which are withdrawn. Each function here is given the
 // bookings that stand, in any order.
-import ./capacity { is_crowded_out, is_within_capacity }
-import ./demand { Booking, Demand, in_order }
-import ./fuel { Tank }
-import ./half_hours { Slot }
+import ./capacity { is_crowded_out, is_within_capacity, Split }
+import ./demand { Booking, Demand, in_order, is_in_order }
+import ./fuel { bystanders_burn_nothing, Tank }
+import ./half_hours { Slot, Span }
 import ./station { Station }
 
 // Everything but the bookings, as of the half hour `now`. There's no tank until the first reading.
@@ -51,7 +51,7 @@ pub spec fn Grid.is_sound(self, bookings: [Booking], revision: Revision) -> Bool
   is_within_capacity(@station, @now, kept)
     and is_permutation(kept + no_fuel + no_capacity, bookings)
     and (every booking in no_capacity + no_fuel { booking.priority is not :essential })
-    and (every booking in no_capacity { is_crowded_out(@station, @now, kept + no_fuel, booking) })
+    and (every booking in no_capacity { is_crowded_out(@station, @now, kept, booking) })
     and match @tank {
       some(tank) => tank.is_fair(@station, @now, kept, no_fuel)
       none => no_fuel.is_empty()
@@ -77,7 +77,89 @@ pub fn Grid.revise(self, bookings: [Booking]) -> Revision {
   by_fuel = tank.ration(@station, @now, by_capacity.kept)
   proof capacity.fewer_stay_within_capacity(@station, @now, by_fuel, by_capacity.kept)
 
-  Revision { kept: by_fuel.kept, no_capacity: by_capacity.dropped, no_fuel: by_fuel.dropped }
+  if by_fuel.dropped.is_empty() {
+    return Revision { kept: by_capacity.kept, no_capacity: by_capacity.dropped }
+  }
+
+  if by_capacity.dropped.is_empty() {
+    return Revision { kept: by_fuel.kept, no_fuel: by_fuel.dropped }
+  }
+
+  @share_again(tank, bookings, by_capacity, by_fuel)
+}
+
+// What's withdrawn for fuel frees capacity, so that's shared again among the bookings below the
+// last to go. Only those that burn nothing before the ship may take it.
+fn Grid.share_again(
+  self,
+  tank: Tank,
+  bookings: [Booking],
+  by_capacity: Split,
+  by_fuel: Split,
+) -> Revision {
+  proved require @tank == tank and not by_fuel.dropped.is_empty()
+  proved require is_permutation(by_capacity.kept + by_capacity.dropped, bookings)
+  proved require is_permutation(by_fuel.kept + by_fuel.dropped, by_capacity.kept)
+  proved require is_within_capacity(@station, @now, by_fuel.kept)
+  proved require tank.is_fair(@station, @now, by_fuel.kept, by_fuel.dropped)
+  proved require every booking in by_capacity.dropped {
+    not booking.is_essential() and is_crowded_out(@station, @now, by_capacity.kept, booking)
+  }
+
+  claim @is_sound(bookings, result)
+
+  (station, now, last) = (@station, @now, by_fuel.dropped[0])
+  settled = by_fuel.kept.filter(it => it.goes_before(last) or tank.can_ration(now, it))
+  bystanders = by_fuel.kept.filter(it => not (it.goes_before(last) or tank.can_ration(now, it)))
+  crowded_above = by_capacity.dropped.filter(it => it.goes_before(last))
+  crowded_below = by_capacity.dropped.filter(it => not it.goes_before(last))
+  prove is_permutation(settled + bystanders, by_fuel.kept)
+  prove is_permutation(crowded_above + crowded_below, by_capacity.dropped)
+  prove is_permutation([last] + by_fuel.dropped[1..], by_fuel.dropped)
+  proof capacity.fewer_stay_within_capacity(
+    station,
+    now,
+    Split { kept: settled, dropped: bystanders },
+    by_fuel.kept,
+  )
+
+  below = in_order(by_fuel.dropped[1..] + bystanders[..] + crowded_below)
+  prove every it in below { not it.outranks(last) and not it.is_essential() }
+  prove every it in settled { not last.outranks(it) }
+  again = capacity.share_rest(station, now, settled, below, Span { start: now + 1, end: tank.ship })
+  kept = settled[..] + again.kept[..]
+
+  // Whatever crowded out a booking above `last` is settled.
+  prove every booking in crowded_above { is_crowded_out(station, now, kept, booking) } by {
+    split = Split { kept: settled, dropped: bystanders + by_fuel.dropped }
+    capacity.stays_crowded_out(station, now, split, by_capacity.kept, again.kept, booking)
+  }
+
+  // The diesel is as it was after the rationing, with or without `last`.
+  prove every it in again.kept { not it.is_essential() and not tank.is_at_stake(now, it) }
+  prove every it in again.passed_over { tank.can_ration(now, it) and not it.outranks(last) }
+  prove tank.projected(station, now, kept) == tank.projected(station, now, by_fuel.kept) by {
+    bystanders_burn_nothing(tank, station, now, settled, bystanders, by_fuel.kept)
+    bystanders_burn_nothing(tank, station, now, settled, again.kept, kept)
+  }
+
+  prove tank.projected(station, now, kept + [last]) < tank.reserve by {
+    bystanders_burn_nothing(tank, station, now, settled + [last], bystanders, by_fuel.kept + [last])
+    bystanders_burn_nothing(tank, station, now, settled + [last], again.kept, kept + [last])
+  }
+
+  prove is_in_order([last] + again.passed_over)
+  prove every it in kept {
+    if tank.is_at_stake(now, it) { not last.outranks(it) }
+  }
+
+  prove every gone in [last] + again.passed_over {
+    every it in kept {
+      if tank.is_at_stake(now, it) { not gone.outranks(it) }
+    }
+  }
+
+  Revision { kept, no_capacity: crowded_above + again.dropped, no_fuel: [last] + again.passed_over }
 }
 
 // Why a cancellation needs no revision: the bookings that are left still fit, and if the reserve

@@ -39,6 +39,19 @@ test "diesel that a breakdown frees is counted before any more is withdrawn" {
   expect ids(revision.kept) == ["lathe"] and ids(revision.no_capacity) == ["ice"]
 }
 
+test "capacity that a fuel withdrawal frees goes to the most important booking that needs it" {
+  // The ice maker runs past the ship's arrival. Of the others, only the saw burns diesel before it.
+  revision = without_large_generator(grid_with(0)).revise([
+    booking("ice", 8, 12, 30, 30, :ranked(1)),
+    booking("kiln", 11, 13, 30, 30, :ranked(2)),
+    booking("lathe", 12, 14, 30, 30, :ranked(3)),
+    booking("saw", 8, 9, 30, 30, :unranked),
+  ])
+
+  expect ids(revision.kept) == ["kiln"]
+  expect ids(revision.no_capacity) == ["lathe"] and ids(revision.no_fuel) == ["ice", "saw"]
+}
+
 test "a revision fails if the essential bookings alone don't fit" {
   (first, second) =
     (booking("first", 1, 3, 30, 30, :essential), booking("second", 2, 4, 30, 30, :essential))
