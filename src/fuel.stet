@@ -132,7 +132,7 @@ pub proof fn bystanders_burn_nothing(
   }
 }
 
-// The fourth rule. `dropped[0]` is the most important that went, and so the last to go.
+// The fourth rule, in two halves.
 pub spec fn Tank.is_fair(
   self,
   station: Station,
@@ -140,9 +140,23 @@ pub spec fn Tank.is_fair(
   kept: [Booking],
   dropped: [Booking],
 ) -> Bool {
-  only_optional_go = every booking in dropped { @is_at_stake(now, booking) }
-  enough_go = @projected(station, now, kept) >= @reserve
+  @enough_have_gone(station, now, kept) and @each_had_to_go(station, now, kept, dropped)
+}
+
+pub spec fn Tank.enough_have_gone(self, station: Station, now: Slot, kept: [Booking]) -> Bool {
+  @projected(station, now, kept) >= @reserve
     or every booking in kept { not @is_at_stake(now, booking) }
+}
+
+// `dropped[0]` is the most important that went, and so the last to go.
+pub spec fn Tank.each_had_to_go(
+  self,
+  station: Station,
+  now: Slot,
+  kept: [Booking],
+  dropped: [Booking],
+) -> Bool {
+  only_optional_go = every booking in dropped { @is_at_stake(now, booking) }
   lowest_go_first = every gone in dropped {
     every booking in kept {
       if @is_at_stake(now, booking) { not gone.outranks(booking) }
@@ -150,7 +164,14 @@ pub spec fn Tank.is_fair(
   }
 
   last_had_to_go = dropped.is_empty() or @projected(station, now, kept + [dropped[0]]) < @reserve
-  only_optional_go and enough_go and lowest_go_first and is_in_order(dropped) and last_had_to_go
+  only_optional_go and lowest_go_first and is_in_order(dropped) and last_had_to_go
+}
+
+// Checks the first half on what's stored, without the code that does the rationing.
+pub fn Tank.check_enough_have_gone(self, station: Station, now: Slot, kept: [Booking]) -> Bool {
+  claim result == @enough_have_gone(station, now, kept)
+
+  not kept.any(booking => @can_ration(now, booking)) or @keeps_reserve(station, now, kept)
 }
 
 // "And no further": a fair rationing couldn't have stopped at any earlier point, and so it drops

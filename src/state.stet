@@ -92,6 +92,10 @@ pub State is saved_state.Stored {
 
     tx.guard_rule("a new optional booking leaves the reserve", keeps_reserve)
 
+    is_rationed =
+      grid.tank.map(tank => tank.check_enough_have_gone(grid.station, grid.now, standing)) else true
+    tx.guard_rule("the fuel is enough, or no optional booking stands before the ship", is_rationed)
+
     keeps_essentials = bookings.all_changes(before.bookings, (_, _, now) => {
       not (now is some(booking)
         and booking.status is :withdrawn(_, _)

@@ -19,6 +19,22 @@ fn set_status(edit state: State, id: Str, status: Status) {
   expect state.bookings.update(id, booking => { booking.status = status })
 }
 
+fn withdraw(edit state: State, id: Str, shortage: Shortage) {
+  set_status(edit state, id, :withdrawn(Moment.epoch(), shortage))
+}
+
+// Leaves this many millilitres over the reserve at the ship, with the bookings that stand.
+fn set_spare_fuel(edit state: State, spare: Int) {
+  (station, standing) = (state.grid.station, state.standing(0))
+  edit tank = state.grid.tank else panic("the sample has a tank")
+  tank.left += tank.reserve + spare - tank.left_at_ship(station, 0, standing)
+}
+
+fn set_ship(edit state: State, ship: Slot) {
+  edit tank = state.grid.tank else panic("the sample has a tank")
+  tank.ship = ship
+}
+
 // Ann's freezer and her essential pump have a booking each, and there's fuel for one more of half
 // an hour. Each burns 3 litres, and the homes burn 20.25.
 fn sample() -> State {
@@ -42,6 +58,8 @@ fn broken_by(user_id: Str, role: Role, make_edit: fn(edit State)) -> Text {
 
 fn broken_by_ann(make_edit: fn(edit State)) -> Text { broken_by("ann", :customer, make_edit) }
 
+fn broken_by_operator(make_edit: fn(edit State)) -> Text { broken_by("op", :operator, make_edit) }
+
 test "the bookings that stand are those that are booked and not yet over, oldest first" {
   var state = sample()
   book(edit state, "a long one", "freezer", 3, 9)
@@ -61,7 +79,22 @@ test "booked demand is within the available capacity" {
 test "a new optional booking leaves the reserve" {
   expect broken_by_ann(state => book(edit state, next_id, "freezer", 4, 5)) == ""
   expect broken_by_ann(state => book(edit state, next_id, "freezer", 4, 6)).contains("reserve")
-  expect broken_by_ann(state => book(edit state, next_id, "pump", 4, 6)) == ""
+  expect broken_by_ann(state => {
+    book(edit state, next_id, "pump", 4, 6)
+    withdraw(edit state, "ice", :no_fuel)
+  }) == ""
+}
+
+test "the fuel is enough, or no optional booking stands before the ship" {
+  expect broken_by_operator(state => set_spare_fuel(edit state, 0)) == ""
+  expect broken_by_operator(state => set_spare_fuel(edit state, -1)).contains("fuel is enough")
+  expect broken_by_operator(state => set_ship(edit state, 11)) == ""
+  expect broken_by_operator(state => set_ship(edit state, 12)).contains("fuel is enough")
+  expect broken_by_ann(state => book(edit state, next_id, "pump", 4, 6)).contains("fuel is enough")
+  expect broken_by_operator(state => {
+    set_spare_fuel(edit state, -100_000)
+    withdraw(edit state, "ice", :no_fuel)
+  }) == ""
 }
 
 test "an essential booking is never withdrawn" {
