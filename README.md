@@ -100,7 +100,8 @@ load's daily cycle. Those are only tested.
 
 **Checked at run time,** on the stored data before each change is saved: capacity, the reserve for a
 new optional booking, that the reserve is safe or no optional booking stands before the ship,
-that no essential booking is withdrawn, that no booking is removed or moved,
+that each withdrawal had to be made and follows the council's order, that no essential booking is
+withdrawn, that no booking is removed or moved,
 that a new booking's id sorts after the earlier ones, and who may change what.
 
 **Only tested:** the suggestions, the schedule, fuel readings, the routes,

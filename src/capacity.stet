@@ -1,5 +1,5 @@
 // Keeps booked demand within the capacity of the generators.
-import ./demand { Booking, Demand, is_in_order }
+import ./demand { Booking, Demand, in_order, is_in_order }
 import ./half_hours { Slot, Span }
 import ./station { Station }
 
@@ -81,6 +81,56 @@ pub spec fn is_crowded_out(station: Station, now: Slot, kept: [Booking], booking
     station.base_at(slot) + peak_ahead(kept, booking, slot) + booking.peak_at(slot)
       > station.available(slot)
   }
+}
+
+// Checks that on what's stored, without the code that does the sharing.
+pub fn check_crowded_out(station: Station, now: Slot, kept: [Booking], dropped: [Booking]) -> Bool {
+  proved require is_in_order(dropped)
+  claim result == every booking in dropped { is_crowded_out(station, now, kept, booking) }
+
+  if dropped.is_empty() { return true }
+  headroom = Headroom(station, now, dropped.map(booking => booking.span.end).max() else now)
+  ordered = in_order(kept)
+  var ahead = Demand(now, []), count = 0
+  for done, booking in dropped {
+    invariant 0 <= count <= ordered.size
+      and ahead.first == now
+      and ahead.is_total_of(ordered[..count])
+    invariant every i in 0..count {
+      every next in done..dropped.size { not dropped[next].outranks(ordered[i]) }
+    }
+
+    invariant every i in 0..done { is_crowded_out(station, now, kept, dropped[i]) }
+
+    while count < ordered.size and not booking.goes_before(ordered[count]) {
+      invariant 0 <= count <= ordered.size
+        and ahead.first == now
+        and ahead.is_total_of(ordered[..count])
+      invariant every i in 0..count { not booking.outranks(ordered[i]) }
+
+      ahead.add(ordered[count])
+      count += 1
+    }
+
+    prove every i in count..ordered.size { booking.outranks(ordered[i]) }
+    prove every slot: Slot {
+      peak_ahead(kept, booking, slot) == ordered[..count].sum(other => other.peak_at(slot))
+    } by {
+      permutation_sum(ordered, kept, other => if booking.outranks(other) {
+        0
+      } else {
+        other.peak_at(slot)
+      })
+
+      prove peak_ahead(ordered[count..], booking, slot) == 0
+      prove peak_ahead(ordered[..count], booking, slot)
+        == ordered[..count].sum(other => other.peak_at(slot))
+    }
+
+    if headroom.can_add(ahead, booking) { return false }
+  }
+
+  true
 }
 
 // Gives the capacity to the most important bookings first, and drops those that then have no room.

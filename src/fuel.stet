@@ -174,6 +174,23 @@ pub fn Tank.check_enough_have_gone(self, station: Station, now: Slot, kept: [Boo
   not kept.any(booking => @can_ration(now, booking)) or @keeps_reserve(station, now, kept)
 }
 
+// The same for the second half.
+pub fn Tank.check_each_had_to_go(
+  self,
+  station: Station,
+  now: Slot,
+  kept: [Booking],
+  dropped: [Booking],
+) -> Bool {
+  proved require is_in_order(dropped)
+  claim result == @each_had_to_go(station, now, kept, dropped)
+
+  last = dropped.first() else return true
+  dropped.all(booking => @can_ration(now, booking))
+    and not kept.any(booking => @can_ration(now, booking) and last.goes_before(booking))
+    and not @keeps_reserve(station, now, kept + [last])
+}
+
 // "And no further": a fair rationing couldn't have stopped at any earlier point, and so it drops
 // nothing if the reserve was safe to begin with.
 pub proof fn no_fewer_would_do(tank: Tank, station: Station, now: Slot, split: Split, spared: Int) {

@@ -78,6 +78,8 @@ pub fn Grid.revise(self, bookings: [Booking]) -> Revision {
   proof capacity.fewer_stay_within_capacity(@station, @now, by_fuel, by_capacity.kept)
 
   if by_fuel.dropped.is_empty() {
+    proof fuel.fewer_leave_more(tank, @station, @now, by_capacity.kept, [], by_fuel.kept)
+    prove every booking in by_capacity.kept { by_fuel.kept.has(booking) }
     return Revision { kept: by_capacity.kept, no_capacity: by_capacity.dropped }
   }
 

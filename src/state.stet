@@ -3,7 +3,7 @@ import server/saved_state { Tx }
 import server/store
 import ./access
 import ./capacity
-import ./demand { Booking, Priority }
+import ./demand { Booking, in_order, Priority }
 import ./half_hours { Slot, Span }
 import ./plan { Grid }
 import ./units { Millilitres, Name, Watts }
@@ -104,6 +104,19 @@ pub State is saved_state.Stored {
 
     tx.guard_rule("an essential booking is never withdrawn", keeps_essentials)
 
+    crowded_out = after.withdrawn_since(before, :no_capacity)
+    had_no_room =
+      capacity.check_crowded_out(grid.station, grid.now, standing, in_order(crowded_out))
+    tx.guard_rule("capacity is only withdrawn in favour of more important bookings", had_no_room)
+
+    rationed = in_order(after.withdrawn_since(before, :no_fuel))
+    had_to_go = match grid.tank {
+      some(tank) => tank.check_each_had_to_go(grid.station, grid.now, standing, rationed)
+      none => rationed.is_empty()
+    }
+
+    tx.guard_rule("fuel is withdrawn from the bottom of the order, and no further", had_to_go)
+
     is_only_ended = bookings.all_changes(before.bookings, (_, was, now) => {
       if was is some(first) {
         now is some(last) and first == SavedBooking { ..last, status: :booked }
@@ -164,4 +177,17 @@ pub State is saved_state.Stored {
 
 fn State.is_essential(self, booking: SavedBooking) -> Bool {
   @equipment_of(booking).priority is :essential
+}
+
+fn State.withdrawn_since(self, before: State, shortage: Shortage) -> List<Booking> {
+  var withdrawn = List<Booking>()
+  _ = @bookings.all_changes(before.bookings, (id, _, now) => {
+    if now is some(saved) and saved.status is :withdrawn(_, reason) and reason == shortage {
+      withdrawn.push(@to_plan(id, saved))
+    }
+
+    true
+  })
+
+  withdrawn
 }

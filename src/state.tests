@@ -47,13 +47,16 @@ fn sample() -> State {
   state
 }
 
-// Returns the name of a rule that this edit to the sample breaks, or "".
-fn broken_by(user_id: Str, role: Role, make_edit: fn(edit State)) -> Text {
-  before = sample()
+// Returns the name of a rule that this edit breaks, or "".
+fn broken_in(before: State, user_id: Str, role: Role, make_edit: fn(edit State)) -> Text {
   var after = copy before, tx = saved_state.fake_tx(user_id, Moment.epoch(), role.number)
   make_edit(edit after)
   saved_state.run_rules(before, after, edit tx)
   if tx.broken_rule is some(rule) { "{rule}" } else { "" }
+}
+
+fn broken_by(user_id: Str, role: Role, make_edit: fn(edit State)) -> Text {
+  broken_in(sample(), user_id, role, make_edit)
 }
 
 fn broken_by_ann(make_edit: fn(edit State)) -> Text { broken_by("ann", :customer, make_edit) }
@@ -99,8 +102,69 @@ test "the fuel is enough, or no optional booking stands before the ship" {
 
 test "an essential booking is never withdrawn" {
   withdrawn: Status = :withdrawn(Moment.epoch(), :no_fuel)
-  expect broken_by_ann(state => set_status(edit state, "ice", withdrawn)) == ""
+  expect broken_by_operator(state => {
+    set_spare_fuel(edit state, -1)
+    set_status(edit state, "ice", withdrawn)
+  }) == ""
+
   expect broken_by_ann(state => set_status(edit state, "water", withdrawn)).contains("essential")
+}
+
+// The sample, with bookings of Ann's ranked kiln and of her freezer that were made after the
+// others.
+fn busy_sample() -> State {
+  var state = sample()
+  state.equipment.put("kiln", Equipment { ..machine("ann", :ranked(1)), surge: 8_000 })
+  book(edit state, "x firing", "kiln", 1, 2)
+  book(edit state, "y more ice", "freezer", 5, 6)
+  book(edit state, "z after the ship", "freezer", 10, 11)
+  set_spare_fuel(edit state, 0)
+  state
+}
+
+// The operator makes an entry, and these bookings are withdrawn with it.
+fn broken_by_withdrawing(ids: [Str], shortage: Shortage, entry: fn(edit State)) -> Text {
+  broken_in(busy_sample(), "op", :operator, state => {
+    entry(edit state)
+    for id in ids { withdraw(edit state, id, shortage) }
+  })
+}
+
+fn broken_by_rationing(spare: Int, ids: [Str]) -> Text {
+  broken_by_withdrawing(ids, :no_fuel, state => set_spare_fuel(edit state, spare))
+}
+
+test "fuel is withdrawn from the bottom of the order, and no further" {
+  expect broken_by_rationing(-1, ["y more ice"]) == ""
+  expect broken_by_rationing(-3_001, ["y more ice", "ice"]) == ""
+  expect broken_by_rationing(-100_000, ["y more ice", "ice", "x firing"]) == ""
+
+  rule = "bottom of the order"
+  expect broken_by_rationing(0, ["y more ice"]).contains(rule)
+  expect broken_by_rationing(-3_000, ["y more ice", "ice"]).contains(rule)
+  expect broken_by_rationing(-1, ["ice"]).contains(rule)
+  expect broken_by_rationing(-1, ["x firing"]).contains(rule)
+  expect broken_by_rationing(-1, ["y more ice", "z after the ship"]).contains(rule)
+  expect broken_by_withdrawing(["ice"], :no_fuel, state => state.grid.tank = none).contains(rule)
+}
+
+// The freezer starts in half hour 1, when the kiln runs too. Together they need 68 kW.
+fn broken_by_crowding(spare_kw: Int, ids: [Str]) -> Text {
+  broken_by_withdrawing(ids, :no_capacity, state => {
+    state.grid.station.base_load[1] = 120_000 - spare_kw * 1_000
+    set_spare_fuel(edit state, 0)
+  })
+}
+
+test "capacity is only withdrawn in favour of more important bookings" {
+  expect broken_by_crowding(67, ["ice"]) == ""
+  expect broken_by_crowding(7, ["ice", "x firing"]) == ""
+
+  rule = "in favour of more important"
+  expect broken_by_crowding(68, ["ice"]).contains(rule)
+  expect broken_by_crowding(67, ["x firing"]).contains(rule)
+  expect broken_by_crowding(8, ["ice", "x firing"]).contains(rule)
+  expect broken_by_crowding(67, ["ice", "y more ice"]).contains(rule)
 }
 
 test "a booking is never removed or moved" {
