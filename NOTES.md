@@ -54,7 +54,10 @@ Generators and fuel
   projection is a shortfall.
 - The ship's time is rounded up to a half hour, and is within 366 days. Once it has passed, a fuel
   entry has to give the next.
-- If the clock is set back, the plan waits for it, unless a fuel reading is entered.
+- If the clock is set back, the plan waits for it, unless a fuel reading is entered. That
+  brings back the bookings and outages that had only seemed to be over. Outages that have ended are
+  forgotten only when a new one needs their room. A booking can be cancelled until the clock says
+  that it has ended.
 
 Quotas
 - There are at most 20 accounts and 100 outages. An account may have 100 pieces of equipment, 250

@@ -135,7 +135,9 @@ fn cancel(caller: SignedIn<Text>, request: Request, id: Str) -> Response {
     state.grid = state.grid_at(slot_at(tx.now))
     saved = error.found(state.bookings.get(id))
     if not access.may_cancel(tx, saved.owner) { fail error.forbidden("That isn't your booking.") }
-    stage = views.stage_of(saved, state.grid.now)
+
+    // This goes by the clock, as the lists do, even while the plan is waiting for it.
+    stage = views.stage_of(saved, slot_at(tx.now))
     if stage is not :booked {
       fail error.conflict("That booking is already {stage}.", code: "not_standing")
     }

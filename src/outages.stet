@@ -25,12 +25,19 @@ data NewOutage is Json { generator: GeneratorNumber, from: Timestamp?, until: Ti
 // The operator chooses the id, and uses it again to correct the entry.
 fn set(operator: Operator, request: Request, mode: Mode, id: Name, new: NewOutage) -> Response {
   replan(request, http.caller_of_staff(operator), mode, (state, tx) => {
+    now = state.grid.now
     edit station = state.grid.station
     if station.generators[new.generator - 1] is none {
       fail error.bad_request("there's no such generator")
     }
 
     station.outages.retain(outage => outage.id != id)
+
+    // Those that have ended are kept while there's room, since the clock may be wrongly ahead.
+    if station.outages.size >= max_outages {
+      station.outages.retain(outage => not outage.has_ended(now))
+    }
+
     if station.outages.size >= max_outages {
       fail error.conflict("There are too many outages.", code: "too_many_outages")
     }
@@ -56,8 +63,10 @@ fn read_outage(id: Str, new: NewOutage, now: Moment) -> Outage {
 
 fn remove(operator: Operator, request: Request, mode: Mode, id: Name) -> Response {
   replan(request, http.caller_of_staff(operator), mode, (state, _) => {
+    now = state.grid.now
     edit outages = state.grid.station.outages
-    _ = outages.remove(error.found(outages.find_where(outage => outage.id == id)))
+    index = outages.find_where(outage => outage.id == id and not outage.has_ended(now))
+    _ = outages.remove(error.found(index))
   })
 }
 
@@ -67,10 +76,13 @@ data OutageList is Json { outages: List<OutageView> }
 fn list(_: SignedIn<Text>, request: Request) -> OutageList {
   now = slot_at(Clock.now())
   database.read(request, state => {
-    outages = state.grid_at(now).station.outages.map(outage => {
-      Outage { id, generator, from, until } = outage
-      OutageView { id, generator, from: start_of(from), until: until.map(end => start_of(end)) }
-    })
+    current = max(now, state.grid.now)
+    outages = state.grid.station.outages
+      .filter(outage => not outage.has_ended(current))
+      .map(outage => {
+        Outage { id, generator, from, until } = outage
+        OutageView { id, generator, from: start_of(from), until: until.map(end => start_of(end)) }
+      })
 
     OutageList { outages }
   })

@@ -68,6 +68,56 @@ test "an entry that strands an essential booking is refused until the operator h
   })
 }
 
+test "an outage isn't forgotten because the clock was wrongly set ahead for a while" {
+  with_server(() => {
+    operator = set_up_station()
+    set_up_fuel(operator, 900)
+    service = `{"generator":3,"from":"2027-03-01T11:00:00Z","until":"2027-03-01T12:00:00Z"}`
+    expect operator.put("/outages/service", service).status() == 200
+    move_clock(72h)
+    expect scenes.set_generator(operator, 1, 20, 2).status() == 200
+    expect operator.delete("/outages/service").status() == 404
+    move_clock(-72h)
+    set_up_fuel(operator, 900)
+
+    expect register(operator, 51, 51).try_book("11:00", "11:30").status() == 409
+    expect operator.get("/outages").text_at("outages.0.id") == "service"
+  })
+}
+
+test "a reading that strands an essential booking by putting the clock right can be cleared" {
+  with_server(() => {
+    operator = set_up_station()
+    set_up_fuel(operator, 900)
+    pump = register(operator, 51, 51)
+    expect set_priorities(open_account(operator, "council", "council"), [pump.id], []).status()
+      == 200
+    water = pump.book("10:00", "11:00")
+    move_clock(72h)
+    expect scenes.set_generator(operator, 3, 0, 4).status() == 200
+    move_clock(-72h)
+
+    expect operator.patch("/fuel", `{"litres":900}`).text_at("bookings.0.id") == water
+    expect operator.delete("/bookings/{water}").status() == 200
+    expect operator.patch("/fuel", `{"litres":900}`).status() == 200
+  })
+}
+
+test "outages that have ended don't count toward the 100" {
+  with_server(() => {
+    operator = set_up_station()
+    for i in 0..100 {
+      until = if i == 50 { `,"until":"2027-03-01T10:00:00Z"` } else { "" }
+      expect operator.put("/outages/{i}", "\{\"generator\":1{until}}").status() == 200
+    }
+
+    move_clock(1h)
+    expect operator.put("/outages/100", `{"generator":1}`).status() == 200
+    expect operator.put("/outages/101", `{"generator":1}`).text_at("error") == "too_many_outages"
+    expect operator.get("/outages").int_at("outages.size") == 100
+  })
+}
+
 test "an outage is of a real generator and ends in the future, and there are at most 100" {
   with_server(() => {
     operator = scenes.log_in("operator")

@@ -12,7 +12,7 @@ pub data Grid { station: Station = Station {}, now: Slot = 0, tank: Tank? = none
 // Moves on to a later half hour, and takes what has been burned meanwhile from the tank. It doesn't
 // go back if the clock does, since those half hours would then be charged twice.
 pub fn Grid.catch_up(edit self, bookings: [Booking], now: Slot) {
-  claim @now == max(old @now, now)
+  claim @now == max(old @now, now) and identical(@station, old @station)
   claim if old @tank is some(was) {
     @tank is some(tank)
       and tank.reserve == was.reserve
@@ -28,7 +28,6 @@ pub fn Grid.catch_up(edit self, bookings: [Booking], now: Slot) {
   }
 
   @now = now
-  @station.outages.retain(outage => not (outage.until is some(end) and end <= now))
 }
 
 // The bookings that still stand, and those that are withdrawn, by the reason.

@@ -19,7 +19,7 @@ test "time that passes is charged to the tank once, even if the clock goes back"
   for now in [2, 1, 2, 3] { grid.catch_up(bookings, now) }
 
   expect grid.tank?.left == 120_250 - 2_750 - 3_250 - 3_250
-  expect grid.now == 3 and grid.station.outages.is_empty()
+  expect grid.now == 3
 }
 
 test "among equals, the booking that was made last is withdrawn first" {

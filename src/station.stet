@@ -25,6 +25,8 @@ fn Outage.covers(self, slot: Slot) -> Bool {
   @from <= slot and (@until is none or (@until is some(end) and slot < end))
 }
 
+pub fn Outage.has_ended(self, now: Slot) -> Bool { @until is some(end) and end <= now }
+
 // Totals for some generators that run together. They share a load in proportion to their
 // capacities, so each one's fuel per kWh is weighted by its capacity.
 data Pool { capacity: Size = 0, idle: Size = 0, weighted_per_kwh: Size = 0 }
