@@ -93,6 +93,8 @@ retry safe.
   the reserve safe if it was.
 - That order is the one in NOTES.md: essential, then by rank, then unlisted, and among equals by id.
 - Each booking is either kept or reported as withdrawn.
+- A suggested time can be booked, takes no other booking's capacity, and burns the extra diesel that
+  it says. No cheaper time in the period that was asked for is left out, nor an earlier one that ties.
 - Each half hour uses the generators that burn least, of those that can carry its peak.
 
 Those proofs take as given the formula for what generators burn (`burn_formula`) and the base
@@ -104,7 +106,7 @@ that each withdrawal had to be made and follows the council's order, that no ess
 withdrawn, that no booking is removed or moved,
 that a new booking's id sorts after the earlier ones, and who may change what.
 
-**Only tested:** the suggestions, the schedule, fuel readings, the routes,
+**Only tested:** the schedule, fuel readings, the routes,
 and loading and saving the plan. The server is compared with a plain model over random histories,
 and run through simulated crashes, disk faults and races. With every account's 250 bookings a week
 long and a ship a year away, the slowest request measured took about 0.1 s.

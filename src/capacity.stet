@@ -225,6 +225,29 @@ pub proof fn fewer_stay_within_capacity(
   claim is_within_capacity(station, now, split.kept)
 }
 
+// Nothing is crowded out while everything fits.
+pub proof fn crowding_needs_a_shortage(
+  station: Station,
+  now: Slot,
+  split: Split,
+  whole: [Booking],
+  booking: Booking,
+) {
+  require is_permutation(split.kept + split.dropped, whole), split.dropped.has(booking)
+  require is_crowded_out(station, now, split.kept, booking)
+  claim not is_within_capacity(station, now, whole)
+
+  prove every slot in max(booking.span.start, now)..booking.span.end {
+    whole.sum(other => other.peak_at(slot))
+        >= peak_ahead(split.kept, booking, slot) + booking.peak_at(slot)
+      and peak_ahead(split.kept, booking, slot) >= 0
+  } by {
+    permutation_sum(split.kept + split.dropped, whole, other => other.peak_at(slot))
+    prove split.kept.sum(other => other.peak_at(slot)) >= peak_ahead(split.kept, booking, slot)
+    prove split.dropped.sum(other => other.peak_at(slot)) >= booking.peak_at(slot)
+  }
+}
+
 // Only essential bookings are as important as an essential one, so only they can crowd it out.
 pub proof fn essentials_dont_fit(
   station: Station,

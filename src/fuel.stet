@@ -53,6 +53,46 @@ pub fn Tank.left_at_ship(self, station: Station, now: Slot, bookings: [Booking])
   @left - burned(station, bookings, now + 1, @ship)
 }
 
+// How much more the station burns in one half hour if `new` is booked too.
+pub spec fn extra_in(station: Station, bookings: [Booking], new: Booking, slot: Int) -> Int {
+  burned_in(station, bookings + [new], slot) - burned_in(station, bookings, slot)
+}
+
+// The same, from its start up to `until`.
+pub spec fn extra_until(station: Station, bookings: [Booking], new: Booking, until: Int) -> Int {
+  range_list(new.span.start, until).sum(slot => extra_in(station, bookings, new, slot))
+}
+
+pub proof fn extra_comes_off_the_projection(
+  tank: Tank,
+  station: Station,
+  now: Slot,
+  bookings: [Booking],
+  new: Booking,
+) {
+  require new.span.start > now
+  claim tank.projected(station, now, bookings + [new])
+    == tank.projected(station, now, bookings)
+      - extra_until(station, bookings, new, min(new.span.end, tank.ship))
+
+  prove every slot in now + 1..tank.ship {
+    if not new.span.has(slot) { extra_in(station, bookings, new, slot) == 0 }
+  }
+
+  (start, end) = (new.span.start, min(new.span.end, tank.ship))
+  if start < end {
+    prove range_list(now + 1, start).sum(slot => extra_in(station, bookings, new, slot)) == 0
+    prove range_list(end, tank.ship).sum(slot => extra_in(station, bookings, new, slot)) == 0
+    prove range_list(now + 1, tank.ship)
+      == range_list(now + 1, start) + range_list(start, end) + range_list(end, tank.ship)
+  } else {
+    prove range_list(now + 1, tank.ship).sum(slot => extra_in(station, bookings, new, slot)) == 0
+  }
+
+  prove range_list(now + 1, tank.ship).sum(slot => extra_in(station, bookings, new, slot))
+    == extra_until(station, bookings, new, end)
+}
+
 // The harm behind the second rule: the island isn't into its reserve at any time before the ship.
 pub proof fn reserve_is_kept_throughout(
   tank: Tank,

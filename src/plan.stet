@@ -65,7 +65,17 @@ pub fn Grid.revise(self, bookings: [Booking]) -> Revision {
     not is_within_capacity(@station, @now, bookings.filter(it => it.is_essential()))
   }
 
+  claim if is_within_capacity(@station, @now, bookings) {
+    succeeds and result.no_capacity.is_empty()
+  }
+
   by_capacity = capacity.share(@station, @now, in_order(bookings))
+  prove if is_within_capacity(@station, @now, bookings) { by_capacity.dropped.is_empty() } by {
+    if by_capacity.dropped.first() is some(booking) {
+      capacity.crowding_needs_a_shortage(@station, @now, by_capacity, bookings, booking)
+    }
+  }
+
   stranded = by_capacity.dropped.filter(booking => booking.is_essential())
   if not stranded.is_empty() {
     proof capacity.essentials_dont_fit(@station, @now, by_capacity, bookings, stranded[0])
@@ -183,11 +193,15 @@ pub proof fn cancelling_harms_nobody(grid: Grid, bookings: [Booking], index: Int
 pub type Refusal = already_booked | no_capacity | fuel_unknown | ship_overdue | below_reserve
 
 // Whether its equipment is already booked for some of that time.
-pub fn is_double_booked(bookings: [Booking], new: Booking) -> Bool {
-  claim result == any other in bookings {
+pub spec fn clashes(bookings: [Booking], new: Booking) -> Bool {
+  any other in bookings {
     other.equipment == new.equipment
       and any slot in new.span.start..new.span.end { other.running_at(slot) > 0 }
   }
+}
+
+fn is_double_booked(bookings: [Booking], new: Booking) -> Bool {
+  claim result == clashes(bookings, new)
 
   prove every other in bookings {
     if other.span.overlaps(new.span) { other.running_at(max(other.span.start, new.span.start)) > 0 }
@@ -210,40 +224,63 @@ pub fn Grid.has_fuel_for(self, bookings: [Booking]) -> Bool {
     and tank.keeps_reserve(@station, @now, bookings)
 }
 
-pub spec fn Grid.can_add_optional(self, bookings: [Booking], new: Booking) -> Bool {
-  has_room = every slot in max(new.span.start, @now)..new.span.end {
+pub spec fn Grid.has_room_for(self, bookings: [Booking], new: Booking) -> Bool {
+  every slot in max(new.span.start, @now)..new.span.end {
     peak = bookings.sum(booking => booking.peak_at(slot)) + new.peak_at(slot)
     @station.base_at(slot) + peak <= @station.available(slot)
   }
+}
 
-  has_room and @tank is some(tank) and @now < tank.ship and @is_above_reserve(bookings + [new])
+pub spec fn Grid.can_add_optional(self, bookings: [Booking], new: Booking) -> Bool {
+  @has_room_for(bookings, new)
+    and @tank is some(tank)
+    and @now < tank.ship
+    and @is_above_reserve(bookings + [new])
+}
+
+// Whether it can be booked without taking another booking's capacity.
+pub spec fn Grid.is_open_to(self, bookings: [Booking], new: Booking) -> Bool {
+  not clashes(bookings, new)
+    and if new.priority is :essential {
+      @has_room_for(bookings, new)
+    } else {
+      @can_add_optional(bookings, new)
+    }
 }
 
 // Adds a booking. An essential one takes capacity and fuel from optional ones, and may burn the
 // reserve. An optional one gets only what's spare, whatever its rank.
 pub fn Grid.book(self, bookings: [Booking], new: Booking) -> Revision {
-  claim if succeeds { result.kept.has(new) and not is_double_booked(bookings, new) }
+  claim if succeeds { result.kept.has(new) and not clashes(bookings, new) }
   claim if succeeds and is_within_capacity(@station, @now, bookings) {
     is_within_capacity(@station, @now, result.kept)
   }
 
   claim if new.is_essential() and succeeds { @is_sound(bookings + [new], result) }
   claim if new.is_essential() and fails {
-    is_double_booked(bookings, new)
+    clashes(bookings, new)
       or not is_within_capacity(@station, @now, (bookings + [new]).filter(it => it.is_essential()))
   }
 
   claim if not new.is_essential() {
-    succeeds == (@can_add_optional(bookings, new) and not is_double_booked(bookings, new))
+    succeeds == (@can_add_optional(bookings, new) and not clashes(bookings, new))
   }
 
   claim if not new.is_essential() and succeeds {
     result.kept == bookings + [new] and result.no_capacity.is_empty() and result.no_fuel.is_empty()
   }
 
+  claim if @is_open_to(bookings, new) and is_within_capacity(@station, @now, bookings) {
+    succeeds and result.no_capacity.is_empty()
+  }
+
   if is_double_booked(bookings, new) { fail Refusal.already_booked }
   with_new = bookings + [new]
   if new.is_essential() {
+    prove if @has_room_for(bookings, new) and is_within_capacity(@station, @now, bookings) {
+      is_within_capacity(@station, @now, with_new)
+    }
+
     return @revise(with_new) catch _ { fail Refusal.no_capacity }
   }
 

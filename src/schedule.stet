@@ -108,13 +108,12 @@ fn suggest(_: SignedIn<Text>, request: Request, id: Str, wanted: Wanted) -> Sugg
     grid = state.grid_at(slot_at(now))
     within =
       Period { from: wanted.from, until: wanted.until }.slots(grid.now + 1, max_booking_slots, now)
-    is_essential = priority is :essential
-    wish = Wish { equipment: id, running, surge, is_essential, length: wanted.minutes / 30, within }
-    found = suggestions.suggest(grid, state.standing(grid.now), wish) catch refusal {
+    wish = Wish { equipment: id, running, surge, priority, length: wanted.minutes / 30, within }
+    found = suggestions.suggest(grid, state.standing(grid.now), wish, wanted.limit) catch refusal {
       fail booking_routes.explain(refusal)
     }
 
-    Suggestions { suggestions: found.first_items(wanted.limit).map(view) }
+    Suggestions { suggestions: found.map(view) }
   })
 }
 

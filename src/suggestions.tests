@@ -10,11 +10,11 @@ fn times(
   grid: Grid,
   bookings: [Booking],
   until: Slot,
-  is_essential: Bool = false,
+  priority: Priority = :unranked,
 ) -> List<(Int, Int)> {
   within = Span { start: 1, end: until }
-  wish = Wish { equipment: "ice", running: 12_000, surge: 30_000, is_essential, length: 2, within }
-  suggest(grid, bookings, wish).map(found => (Int(found.span.start), found.extra_diesel))
+  wish = Wish { equipment: "ice", running: 12_000, surge: 30_000, priority, length: 2, within }
+  suggest(grid, bookings, wish, 200).map(found => (Int(found.span.start), found.extra_diesel))
 }
 
 test "it's cheapest when a generator that has room is running anyway" {
@@ -35,6 +35,6 @@ test "only what's burned before the ship counts against the reserve" {
   expect times(grid_with(2_000), [], 12) == [(9, 4_000), (10, 4_000)]
   expect times(grid_with(1_999), [], 12) == [(10, 4_000)]
   expect times(grid_with(-1), [], 12).is_empty()
-  expect times(grid_with(-1), [], 12, is_essential: true).size == 10
+  expect times(grid_with(-1), [], 12, priority: :essential).size == 10
   expect times(grid_with(4_000), [], 2).is_empty()
 }
