@@ -2,11 +2,11 @@
 import json
 import random { Rng }
 import time { Timestamp }
-import server/scenarios { move_clock, TestClient }
-import ./model { Load, Model, Run }
-import ./scenes { Machine, open_account, register, set_up_fuel, set_up_station, with_server }
+import server/scenarios { move_clock, Reply, TestClient }
+import ./model { Engine, Load, Model, Run, Stop }
+import ./scenes { Machine, open_account, register, with_server }
 
-type Litres = Decimal(3)
+type Thousandths = Decimal(3)
 
 type World {
   operator: TestClient,
@@ -15,6 +15,7 @@ type World {
   ids: List<Text> = [],  // Of the model's runs.
   model: Model,
   rng: Rng,
+  may_preview: Bool = false,
 }
 
 fn time_of(slot: Int) -> Text {
@@ -22,12 +23,10 @@ fn time_of(slot: Int) -> Text {
   "{Timestamp.of(first + 30m * slot)}"
 }
 
+fn litres(millilitres: Int) -> Thousandths { Thousandths.units(millilitres) }
+
 fn World.new(seed: u64) -> World {
-  operator = set_up_station()
-  expect scenes.set_base_load(operator, -540, List.filled_by(48, slot => model.base_kw(slot)))
-      .status()
-    == 200
-  set_up_fuel(operator, 220)
+  operator = scenes.log_in("operator")
   owner = open_account(operator, "owner")
   loads = [(4, 4), (8, 30), (15, 55), (30, 45), (50, 70)].map(((kw, surge)) => Load {
     kw,
@@ -35,14 +34,37 @@ fn World.new(seed: u64) -> World {
     place: 9,
   })
 
-  var start = Model { loads }
-  start.measure(220_000)
-  World {
+  var world = World {
     operator,
     council: open_account(operator, "council", "council"),
     machines: loads.map(load => register(owner, load.kw, load.surge)),
-    model: start,
+    model: Model { loads },
     rng: random.new(seed),
+  }
+
+  for number in 1..=3 { world.set_generator(number) }
+  world.set_base_load()
+  world.enter_fuel(is_whole: true)
+  world.may_preview = true
+  world
+}
+
+fn World.one_in(edit self, n: Int) -> Bool { @rng.below(n) == 0 }
+
+// Expects the reply to list the runs that stand now and don't in `next`, each with its reason.
+fn World.compare_withdrawn(self, reply: Reply, next: Model) {
+  var expected = List<(Text, Text)>()
+  for i, run in @model.runs {
+    if next.runs[i].fate != run.fate { expected.push((@ids[i], next.runs[i].fate)) }
+  }
+
+  listed = List.filled_by(reply.int_at("withdrawn.size"), i => {
+    (reply.text_at("withdrawn.{i}.id"), reply.text_at("withdrawn.{i}.reason"))
+  })
+
+  expect listed.sorted() == expected.sorted()
+  if next.ship != 0 {
+    expect reply.json_at("fuel.litres_at_ship") == "{litres(next.at_ship())}"
   }
 }
 
@@ -50,68 +72,151 @@ fn World.book(edit self) {
   start = @model.now + 1 + @rng.below(8)
   run = Run { load: @rng.below(5), start, end: start + 1 + @rng.below(4) }
   reply = @machines[run.load].try_book_between(time_of(run.start), time_of(run.end))
-  next = @model.with_run(run)
-  expect reply.status() == if next is none { 409 } else { 201 }
-  @model = next else return
+  next = @model.with_run(run) catch refused {
+    expect reply.status() == 409 and reply.text_at("error") == refused.code
+    return
+  }
+
+  expect reply.status() == 201
+  @compare_withdrawn(reply, next)
+  @model = next
   @ids.push(reply.text_at("booking.id"))
 }
 
 fn World.cancel(edit self) {
   if @ids.is_empty() { return }
   index = @rng.below(@ids.size)
-  stands = @model.runs[index].status == "booked"
+  stands = @model.status(@model.runs[index]) == "booked"
   expect @operator.delete("/bookings/{@ids[index]}").status() == if stands { 200 } else { 409 }
-  if stands { @model.runs[index].status = "cancelled" }
+  if stands { @model.runs[index].fate = "cancelled" }
 }
 
-// Makes the edit in the model, for which the server gave this status.
-fn World.revise(edit self, status: Int, change: fn(edit Model)) {
+// Makes an entry on the server, or sometimes only previews it. `next` is the model with that entry.
+fn World.enter(edit self, method: Str, path: Str, body: Str, take next: Model) {
+  client = if path == "/priorities" { @council } else { @operator }
+  is_preview = @may_preview and @one_in(4)
+  reply = client.call(method, "{path}?preview={is_preview}", body)
+  if not next.revise() {
+    expect reply.status() == 409 and reply.text_at("error") == "essentials_dont_fit"
+    return
+  }
+
+  expect reply.status() == 200
+  @compare_withdrawn(reply, next)
+  if not is_preview { @model = next }
+}
+
+// The levels are near what's needed, and are often just enough or a millilitre short.
+fn World.enter_fuel(edit self, is_whole: Bool = false) {
+  var next = copy @model, body = json.object()
+  if is_whole or @model.ship <= @model.now or @one_in(2) {
+    next.ship = next.now + 1 + @rng.below(14)
+    body = body.put("ship_arrives", time_of(next.ship))
+  }
+
+  if is_whole or @one_in(3) {
+    next.reserve = 80_000 + @rng.below(40_000)
+    body = body.put("reserve_litres", litres(next.reserve))
+  }
+
+  if is_whole or not @one_in(3) {
+    spare = if @one_in(4) { -@rng.below(2) } else { @rng.below(120_000) - 30_000 }
+    level = next.reserve + next.burn_between(next.now, next.ship) + spare
+    next.measure(level)
+    body = body.put("litres", litres(level))
+  }
+
+  @enter("PATCH", "/fuel", body.finish(), next)
+}
+
+// Some have the same figures, so that lineups tie, and some have no capacity.
+fn World.set_generator(edit self, number: Int) {
+  engine = if @one_in(4) {
+    Engine { kw: 40, idle: 3_000, per_kwh: 250 }
+  } else {
+    kw = if @one_in(10) { 0 } else { 10 + @rng.below(60) }
+    Engine { kw, idle: @rng.below(6_000), per_kwh: 150 + @rng.below(250) }
+  }
+
+  body = json.object()
+    .put("name", "generator")
+    .put("capacity_kw", engine.kw)
+    .put("idle_litres_per_hour", litres(engine.idle))
+    .put("litres_per_kwh", litres(engine.per_kwh))
   var next = copy @model
-  change(edit next)
-  is_accepted = next.revise()
-  expect status == if is_accepted { 200 } else { 409 }
-  if is_accepted { @model = next }
+  next.engines[number - 1] = engine
+  @enter("PUT", "/generators/{number}", body.finish(), next)
 }
 
-fn World.enter_fuel(edit self) {
-  (ship, litres, has_reading) =
-    (@model.now + 1 + @rng.below(14), 120 + @rng.below(120), @rng.below(3) > 0)
-  body = json.object().put("ship_arrives", time_of(ship))
-  reply = @operator.patch(
-    "/fuel",
-    if has_reading { body.put("litres", litres).finish() } else { body.finish() },
-  )
-  @revise(reply.status(), next => {
-    next.ship = ship
-    if has_reading { next.measure(litres * 1_000) }
-  })
+fn World.set_base_load(edit self) {
+  homes = List.filled_by(48, _ => @rng.below(30))
+  utc_offset_minutes = 30 * (@rng.below(53) - 24)
+  body = json.object().put("utc_offset_minutes", utc_offset_minutes).put("kw", homes)
+  @enter("PUT", "/base-load", body.finish(), Model { ..@model, homes, utc_offset_minutes })
 }
 
 fn World.enter_outage(edit self) {
-  (number, from) = (1 + @rng.below(3), @model.now + @rng.below(6))
-  until = from + 1 + @rng.below(4)
-  body =
-    json.object().put("generator", number).put("from", time_of(from)).put("until", time_of(until))
-  reply = @operator.put("/outages/{number}", body.finish())
-  @revise(reply.status(), next => next.outages[number - 1] = (from, until))
+  (id, from) = ("stop{@rng.below(3)}", @model.now + @rng.below(6))
+  until = if @one_in(5) { none } else { some(from + 1 + @rng.below(4)) }
+  stop = Stop { generator: 1 + @rng.below(3), from, until }
+  var next = copy @model
+  var body = json.object().put("generator", stop.generator).put("from", time_of(from))
+  if until is some(end) { body = body.put("until", time_of(end)) }
+  next.stops[id] = stop
+  @enter("PUT", "/outages/{id}", body.finish(), next)
+}
+
+fn World.remove_outage(edit self) {
+  id = "stop{@rng.below(3)}"
+  var next = copy @model
+  if next.stops.swap_remove(id) is some(stop) and (stop.until else next.now + 1) > next.now {
+    @enter("DELETE", "/outages/{id}", "", next)
+  } else {
+    expect @operator.delete("/outages/{id}").status() == 404
+  }
 }
 
 // Up to two loads are essential, the next two are ranked, and the rest aren't listed.
 fn World.reorder(edit self) {
-  var order: List<Int> = [0, 1, 2, 3, 4]
+  var order: List<Int> = [0, 1, 2, 3, 4], next = copy @model
   @rng.shuffle(edit order)
   (ids, count) = (order.map(load => @machines[load].id), @rng.below(3))
-  reply = scenes.set_priorities(@council, ids[..count], ids[count..count + 2])
-  @revise(reply.status(), next => {
-    for at, load in order {
-      next.loads[load].place = if at < count { 0 } else if at < count + 2 { at + 1 } else { 9 }
-    }
-  })
+  for at, load in order {
+    next.loads[load].place = if at < count { 0 } else if at < count + 2 { at + 1 } else { 9 }
+  }
+
+  body = json.object().put("essential", ids[..count]).put("optional", ids[count..count + 2])
+  @enter("PUT", "/priorities", body.finish(), next)
+}
+
+fn World.wait(edit self) {
+  slots = 1 + @rng.below(4)
+  move_clock(30m * slots)
+  @model.wait(slots)
+}
+
+// The clock is set back, and a reading takes the plan back with it. If that reading isn't saved,
+// the clock is set forward again.
+fn World.set_clock_back(edit self) {
+  (slots, was) = (1 + @rng.below(3), copy @model)
+  if was.now < slots { return }
+  move_clock(-30m * slots)
+  @model.now -= slots
+  @enter_fuel(is_whole: true)
+  if @model == Model { ..was, now: was.now - slots } {
+    move_clock(30m * slots)
+    @model = was
+  }
+}
+
+fn restart() {
+  scenarios.power_loss()
+  scenarios.start([])
 }
 
 fn World.compare_suggestions(edit self) {
-  (load, length) = (@rng.below(5), 1 + @rng.below(3))
-  query = "minutes={30 * length}&until={time_of(@model.now + 11)}&limit=20"
+  (load, length, limit) = (@rng.below(5), 1 + @rng.below(3), 1 + @rng.below(20))
+  query = "minutes={30 * length}&until={time_of(@model.now + 11)}&limit={limit}"
   reply = @operator.get("/equipment/{@machines[load].id}/suggestions?{query}")
   if @model.ship <= @model.now and @model.loads[load].place > 0 {
     expect reply.text_at("error") == "ship_overdue"
@@ -119,40 +224,71 @@ fn World.compare_suggestions(edit self) {
   }
 
   expected = @model.suggestions(load, length)
-  expect reply.int_at("suggestions.size") == expected.size
-  for i, (extra, start) in expected {
+  expect reply.int_at("suggestions.size") == min(expected.size, limit)
+  for i, (extra, start) in expected.first_items(limit) {
     expect reply.text_at("suggestions.{i}.start") == time_of(start)
-    expect reply.json_at("suggestions.{i}.extra_litres") == "{Litres.units(extra)}"
+    expect reply.json_at("suggestions.{i}.extra_litres") == "{litres(extra)}"
   }
 }
 
-fn World.step(edit self) {
-  match @rng.below(12) {
-    0 => @cancel()
-    1 | 2 => @enter_fuel()
-    3 => @enter_outage()
-    4 => @reorder()
-    5 => @compare_suggestions()
-    6 => {
-      slots = 1 + @rng.below(4)
-      move_clock(30m * slots)
-      @model.wait(slots)
+fn World.compare_schedule(edit self) {
+  from = @model.now + @rng.below(3)
+  reply = @operator.get("/schedule?from={time_of(from)}&until={time_of(from + 12)}")
+  expect reply.int_at("half_hours.size") == 12
+  for slot in from..from + 12 {
+    var row = json.object()
+      .put("start", time_of(slot))
+      .put("base_kw", kilowatts(@model.base_kw(slot)))
+      .put("booked_kw", kilowatts(@model.kw(slot, false) - @model.base_kw(slot)))
+      .put("peak_kw", kilowatts(@model.kw(slot, true)))
+      .put("available_kw", kilowatts(@model.available_kw(slot)))
+      .put("generators", @model.running(slot))
+      .put("litres", litres(@model.burn_between(slot, slot + 1)))
+    if slot < @model.ship {
+      row = row.put(
+        "litres_left",
+        litres(@model.left - @model.burn_between(@model.now + 1, slot + 1)),
+      )
     }
+
+    expect reply.json_at("half_hours.{slot - from}") == row.finish()
+  }
+}
+
+fn kilowatts(whole: Int) -> Thousandths { Thousandths.units(whole * 1_000) }
+
+fn World.step(edit self) {
+  match @rng.below(32) {
+    0 | 1 => @cancel()
+    2..=5 => @enter_fuel()
+    6 | 7 => @enter_outage()
+    8 => @remove_outage()
+    9 | 10 => @reorder()
+    11 => @set_generator(1 + @rng.below(3))
+    12 => @set_base_load()
+    13 | 14 => @wait()
+    15 => if @one_in(2) { @set_clock_back() } else { restart() }
+    16 | 17 => @compare_suggestions()
+    18 | 19 => @compare_schedule()
     else => @book()
   }
 
-  expect @operator.get("/fuel").json_at("litres_at_ship") == "{Litres.units(@model.at_ship())}"
+  fuel = @operator.get("/fuel")
+  expect fuel.json_at("estimated_litres") == "{litres(@model.left)}"
+  expect fuel.json_at("litres_at_ship") == "{litres(@model.at_ship())}"
+  expect fuel.json_at("below_reserve") == "{@model.at_ship() < @model.reserve}"
+
   listed = @operator.get("/bookings?limit=200")
   expect listed.int_at("bookings.size") == @ids.size
   for i, run in @model.runs.reversed() {
-    expect listed.text_at("bookings.{i}.status") == run.status
+    expect listed.text_at("bookings.{i}.status") == @model.status(run)
   }
 }
 
 test "the server agrees with a plain model" with scenarios {
   set_time_limit(120s)
   with_server(() => {
-    var world = World(u64(each(0..30)))
-    for _ in 0..80 { world.step() }
+    var world = World(u64(each(0..40)))
+    for _ in 0..100 { world.step() }
   })
 }

@@ -1,105 +1,149 @@
-// A slow, plain version of the service, which shares no code with it. It has the sample station,
-// and counts in kilowatts, millilitres and half hours from the start of a scene.
+// A slow, plain version of the service, which shares no code with it. It counts in kilowatts,
+// millilitres and half hours from the start of a scene, which is at 09:00 UTC.
 
+pub data Engine { kw: Int, idle: Int, per_kwh: Int }
+pub data Stop { generator: Int, from: Int, until: Int? }
 pub data Load { kw: Int, surge: Int, place: Int }  // Place 0 is essential.
-pub data Run { load: Size, start: Int, end: Int, status: Text = "booked" }
+
+// `fate` is "booked", "cancelled", or the reason that it was withdrawn.
+pub data Run { load: Size, start: Int, end: Int, fate: Text = "booked" }
 
 pub data Model {
   loads: List<Load>,
+  engines: [Engine; 3] = [Engine { kw: 0, idle: 0, per_kwh: 0 }; 3],
+  homes: List<Int> = List.filled(48, 0),  // From local midnight.
+  utc_offset_minutes: Int = 0,
+  stops: Map<Text, Stop> = Map(),
   runs: List<Run> = [],
-  outages: [(Int, Int); 3] = [(0, 0); 3],
   now: Int = 0,
   left: Int = 0,
-  ship: Int = 20,
+  reserve: Int = 0,
+  ship: Int = 0,
 }
 
-const reserve = 100_000
-
-// The homes draw more in every third half hour.
-pub fn base_kw(slot: Int) -> Int {
-  if slot % 3 == 0 { 25 } else { 10 }
+fn numbers(from: Int, until: Int) -> List<Int> {
+  List.filled_by(max(until - from, 0), i => from + i)
 }
 
-fn Run.is_on(self, slot: Int) -> Bool { @status == "booked" and @start <= slot < @end }
+fn Run.is_on(self, slot: Int) -> Bool { @fate == "booked" and @start <= slot < @end }
 
-fn Model.kw(self, slot: Int, with_surges: Bool) -> Int {
-  base_kw(slot) + @runs.filter(run => run.is_on(slot)).sum(run => {
+pub fn Model.status(self, run: Run) -> Text {
+  match run.fate {
+    "booked" => if run.end <= @now { "finished" } else { "booked" }
+    "cancelled" => "cancelled"
+    else => "withdrawn"
+  }
+}
+
+pub fn Model.base_kw(self, slot: Int) -> Int {
+  local_minutes = 9 * 60 + 30 * slot + @utc_offset_minutes
+  @homes[local_minutes.floor_mod(24 * 60) / 30]
+}
+
+pub fn Model.kw(self, slot: Int, with_surges: Bool) -> Int {
+  @base_kw(slot) + @runs.filter(run => run.is_on(slot)).sum(run => {
     if with_surges and run.start == slot { @loads[run.load].surge } else { @loads[run.load].kw }
   })
 }
 
-// Generator n has 20 * n kW, and idles at n + 1 litres an hour.
 fn Model.working(self, slot: Int) -> List<Int> {
-  [1, 2, 3].filter(n => not (@outages[n - 1].0 <= slot < @outages[n - 1].1))
+  [1, 2, 3].filter(n => {
+    @engines[n - 1].kw > 0
+      and not @stops.any(
+        (_, stop) => stop.generator == n and stop.from <= slot < (stop.until else slot + 1)
+      )
+  })
 }
 
-fn Model.burn(self, slot: Int) -> Int {
+fn Model.capacity(self, choice: [Int]) -> Int { choice.sum(n => @engines[n - 1].kw) }
+
+pub fn Model.available_kw(self, slot: Int) -> Int { @capacity(@working(slot)) }
+
+// Each generator delivers its own part of the load, which is kw / capacity of it.
+fn Model.burn_with(self, choice: [Int], load: Int) -> Int {
+  capacity = @capacity(choice)
+  if capacity == 0 { return 0 }
+  hourly_times_capacity = choice.sum(n => {
+    engine = @engines[n - 1]
+    engine.idle * capacity + engine.per_kwh * min(load, capacity) * engine.kw
+  })
+
+  hourly_times_capacity.ceil_div(2 * capacity)
+}
+
+// A tie goes to fewer generators, and then to lower numbers.
+pub fn Model.running(self, slot: Int) -> List<Int> {
+  (load, peak) = (@kw(slot, false), @kw(slot, true))
   var choices: List<List<Int>> = [[]]
   for n in @working(slot) { choices = choices + choices.map(choice => choice + [n]) }
-  enough = choices.filter(choice => 20 * choice.sum() >= @kw(slot, true))
-  running = enough.min_by(choice => choice.sum(n => n + 1)) else @working(slot)
-  500 * running.sum(n => n + 1) + 125 * min(@kw(slot, false), 20 * running.sum())
+  enough = choices.filter(choice => @capacity(choice) >= peak)
+  enough.min_by(choice => (@burn_with(choice, load), choice.size, choice.sum())) else @working(slot)
 }
 
-fn Model.burn_between(self, from: Int, until: Int) -> Int {
-  List.filled_by(max(until - from, 0), i => @burn(from + i)).sum()
+pub fn Model.burn_between(self, from: Int, until: Int) -> Int {
+  numbers(from, until).sum(slot => @burn_with(@running(slot), @kw(slot, false)))
 }
 
 pub fn Model.at_ship(self) -> Int { @left - @burn_between(@now + 1, @ship) }
 
 fn Model.is_overloaded(self) -> Bool {
-  List.filled_by(30, i => @now + i).any(slot => {
-    @runs.any(run => run.is_on(slot)) and @kw(slot, true) > 20 * @working(slot).sum()
+  @runs.any(run => {
+    numbers(max(run.start, @now), run.end)
+      .any(slot => { run.is_on(slot) and @kw(slot, true) > @available_kw(slot) })
   })
 }
 
 pub fn Model.wait(edit self, slots: Int) {
   @left -= @burn_between(@now + 1, @now + slots + 1)
   @now += slots
-  for edit run in @runs {
-    if run.status == "booked" and run.end <= @now { run.status = "finished" }
-  }
 }
 
-pub fn Model.measure(edit self, millilitres: Int) { @left = millilitres - @burn(@now) }
+pub fn Model.measure(edit self, millilitres: Int) {
+  @left = millilitres - @burn_between(@now, @now + 1)
+}
 
-// Returns false if an essential run doesn't fit, and the model is then to be thrown away.
+// Takes every run out, and puts them back from the top of the order. Returns false if an essential
+// one doesn't fit, and the model is then to be thrown away.
 pub fn Model.revise(edit self) -> Bool {
-  standing = List.filled_by(@runs.size, i => i).filter(i => @runs[i].status == "booked")
+  standing = numbers(0, @runs.size).filter(i => @status(@runs[i]) == "booked")
   order = standing.sorted_by(i => @loads[@runs[i].load].place)
-  for i in order { @runs[i].status = "waiting" }
+  for i in order { @runs[i].fate = "waiting" }
   var is_short = false
   for i in order {
-    @runs[i].status = "booked"
+    @runs[i].fate = "booked"
     run = @runs[i]
     is_essential = @loads[run.load].place == 0
-    burns_before_ship =
-      List.filled_by(30, k => @now + 1 + k).any(slot => run.is_on(slot) and slot < @ship)
+    burns_before_ship = numbers(@now + 1, @ship).any(slot => run.is_on(slot))
     if @is_overloaded() {
       if is_essential { return false }
-      @runs[i].status = "withdrawn"
-    } else if not is_essential and burns_before_ship and (is_short or @at_ship() < reserve) {
+      @runs[i].fate = "no_capacity"
+    } else if not is_essential and burns_before_ship and (is_short or @at_ship() < @reserve) {
       is_short = true
-      @runs[i].status = "withdrawn"
+      @runs[i].fate = "no_fuel"
     }
   }
 
   true
 }
 
-// Returns the model with this run, or none if it's refused.
-pub fn Model.with_run(self, new: Run) -> Model? {
+pub data Refused { code: Text }
+
+pub fn Model.with_run(self, new: Run) -> Model {
   is_busy = @runs.any(run => {
-    run.load == new.load and run.status == "booked" and run.start < new.end and new.start < run.end
+    run.load == new.load and numbers(new.start, new.end).any(slot => run.is_on(slot))
   })
 
   var next = Model { ..self, runs: @runs + [new] }
-  if is_busy { return none }
+  if is_busy { fail Refused { code: "already_booked" } }
   if @loads[new.load].place == 0 {
-    return if next.revise() { next } else { none }
+    if not next.revise() { fail Refused { code: "no_capacity" } }
+    return next
   }
 
-  if next.is_overloaded() or @ship <= @now or next.at_ship() < reserve { none } else { next }
+  if next.is_overloaded() { fail Refused { code: "no_capacity" } }
+  if @ship <= @now { fail Refused { code: "ship_overdue" } }
+  if next.at_ship() < @reserve { fail Refused { code: "below_reserve" } }
+  next
 }
 
 // Tries every start in the next ten half hours, and returns (extra millilitres, start).
@@ -108,7 +152,8 @@ pub fn Model.suggestions(self, load: Size, length: Int) -> List<(Int, Int)> {
   for start in @now + 1..=@now + 11 - length {
     run = Run { load, start, end: start + length }
     added = Model { ..self, runs: @runs + [run] }
-    if @with_run(run) is none or added.is_overloaded() { continue }
+    _ = @with_run(run) catch _ { continue }
+    if added.is_overloaded() { continue }
     found.push((added.burn_between(start, run.end) - @burn_between(start, run.end), start))
   }
 
