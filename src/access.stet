@@ -39,3 +39,9 @@ pub fn may_cancel(tx: Tx, owner: Str) -> Bool { tx.user_id == owner or is_operat
 pub fn is_operator(tx: Tx) -> Bool { tx.role == Role.operator.number }
 
 pub fn is_council(tx: Tx) -> Bool { tx.role == Role.council.number }
+
+// A route's caller has passed this test already. It's repeated inside the change, where the proofs
+// of the rules can see it.
+pub fn require_role(tx: Tx, role: Role) {
+  if tx.role != role.number { fail error.forbidden() }
+}

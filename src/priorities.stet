@@ -5,7 +5,7 @@ import server/http { Request, Response, SignedIn }
 import server/verbs { Verbs }
 import ./access { Council }
 import ./demand { Priority, Rank }
-import ./replanning { Mode, replan }
+import ./replanning { Mode }
 import ./state { database, State }
 
 pub fn add_routes(edit router: http.Router<Text>) {
@@ -19,7 +19,7 @@ pub fn add_routes(edit router: http.Router<Text>) {
 data Order is Json { essential: List<Text>, optional: List<Text> }
 
 fn set(council: Council, request: Request, mode: Mode, order: Order) -> Response {
-  replan(request, council.caller, mode, (state, _) => {
+  replanning.as_council(request, council, mode, (state, _) => {
     priorities = read_order(state, order)
     for id in state.equipment.all().keys() {
       priority = priorities.get(id) else :unranked

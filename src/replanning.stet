@@ -3,10 +3,11 @@
 import json { Json }
 import server/http { Request, Response, SignedIn }
 import server/saved_state { Tx }
+import ./access { Council, Operator }
 import ./demand { Booking }
 import ./half_hours { slot_at }
 import ./plan { Revision }
-import ./state { database, Shortage, State }
+import ./state { database, SavedBooking, State }
 import ./views { BookingView, FuelView }
 
 // A withdrawal is final, so ?preview=true shows what an entry would do, and saves nothing.
@@ -15,7 +16,31 @@ pub data Mode is http.Query { preview: Bool = false }
 data Outcome is Json { preview: Bool, withdrawn: List<BookingView>, fuel: FuelView? }
 data Stranded is Json { error: Text, message: Text, bookings: List<BookingView> }
 
-pub fn replan(
+pub fn as_operator(
+  request: Request,
+  operator: Operator,
+  mode: Mode,
+  change: saved_state.Edit<State>,
+) -> Response {
+  replan(request, http.caller_of_staff(operator), mode, (state, tx) => {
+    access.require_role(tx, :operator)
+    change(edit state, edit tx)
+  })
+}
+
+pub fn as_council(
+  request: Request,
+  council: Council,
+  mode: Mode,
+  change: saved_state.Edit<State>,
+) -> Response {
+  replan(request, council.caller, mode, (state, tx) => {
+    access.require_role(tx, :council)
+    change(edit state, edit tx)
+  })
+}
+
+fn replan(
   request: Request,
   caller: SignedIn<Text>,
   mode: Mode,
@@ -47,21 +72,40 @@ fn refuse(state: State, essentials: [Booking]) -> Response {
   http.json(409, json.encode(stranded))
 }
 
-// Saves a revision's withdrawals, and returns them.
-pub fn withdraw(edit state: State, revision: Revision, now: Moment) -> List<BookingView> {
-  for_capacity = withdraw_for(edit state, revision.no_capacity, :no_capacity, now)
-  for_capacity + withdraw_for(edit state, revision.no_fuel, :no_fuel, now)
+// Whether the only change is that some optional bookings which stood are now withdrawn.
+spec fn only_withdraws_optional(before: State, after: State) -> Bool {
+  identical(after, State { ..before, bookings: after.bookings }) and every id: Text {
+    after.bookings.row(id) == before.bookings.row(id)
+      or (before.bookings.row(id) is some(was)
+        and after.bookings.row(id) is some(saved)
+        and saved.status is :withdrawn(_, _)
+        and was == SavedBooking { ..saved, status: :booked }
+        and before.equipment.row(was.equipment) is some(equipment)
+        and equipment.priority is not :essential)
+  }
 }
 
-// The least important comes first in the result.
-fn withdraw_for(
-  edit state: State,
-  bookings: [Booking],
-  shortage: Shortage,
-  now: Moment,
-) -> List<BookingView> {
-  bookings.reversed().map(booking => {
-    _ = state.bookings.update(booking.id, saved => { saved.status = :withdrawn(now, shortage) })
-    views.booking_by_id(state, booking.id)
-  })
+// Saves a revision's withdrawals, and returns them. For each reason, the least important comes
+// first.
+pub fn withdraw(edit state: State, revision: Revision, now: Moment) -> List<BookingView> {
+  proved require every booking in revision.no_capacity + revision.no_fuel {
+    state.holds(booking) and booking.priority is not :essential
+  }
+
+  claim only_withdraws_optional(old state, state)
+
+  for booking in revision.no_capacity {
+    invariant only_withdraws_optional(old state, state)
+
+    _ = state.bookings.update(booking.id, saved => { saved.status = :withdrawn(now, :no_capacity) })
+  }
+
+  for booking in revision.no_fuel {
+    invariant only_withdraws_optional(old state, state)
+
+    _ = state.bookings.update(booking.id, saved => { saved.status = :withdrawn(now, :no_fuel) })
+  }
+
+  withdrawn = revision.no_capacity.reversed() + revision.no_fuel.reversed()
+  withdrawn.map(booking => views.booking_by_id(state, booking.id))
 }

@@ -60,9 +60,18 @@ pub fn State.to_plan(self, id: Str, saved: SavedBooking) -> Booking {
   Booking { id, equipment: saved.equipment, span: saved.span, running, surge, priority }
 }
 
+// Whether it's saved, is neither cancelled nor withdrawn, and has its equipment's priority.
+pub spec fn State.holds(self, booking: Booking) -> Bool {
+  @bookings.row(booking.id) is some(saved)
+    and saved.status is :booked
+    and @equipment.row(saved.equipment)?.priority == booking.priority
+}
+
 // The bookings that are under way in the half hour `now` or still to come, in the order in which
 // they were made.
 pub fn State.standing(self, now: Slot) -> List<Booking> {
+  claim every booking in result { @holds(booking) }
+
   rows = @bookings.all_by(it => it.standing_until).after(now).to_list()
   rows.map(((id, saved)) => @to_plan(id, saved)).sorted_by(booking => booking.id[..])
 }
@@ -77,7 +86,8 @@ pub fn State.grid_at(self, now: Slot) -> Grid {
 pub State is saved_state.Stored {
   keeps_members = true
 
-  // The routes don't rely on these, which are for the day that one of them has a bug.
+  // The routes don't rely on these, which are for the day that one of them has a bug. All are
+  // checked at each change, and those that use `keeps_rule` are also proved of every route.
   fn rules(before: State, after: State, edit tx: Tx) {
     State { grid, reading, equipment, bookings } = after
     standing = after.standing(grid.now)
@@ -102,7 +112,8 @@ pub State is saved_state.Stored {
         and after.is_essential(booking))
     })
 
-    tx.guard_rule("an essential booking is never withdrawn", keeps_essentials)
+    kept_essentials = tx.keeps_rule("an essential booking is never withdrawn", keeps_essentials)
+    proved require kept_essentials
 
     crowded_out = after.withdrawn_since(before, :no_capacity)
     had_no_room =
@@ -125,7 +136,9 @@ pub State is saved_state.Stored {
       }
     })
 
-    tx.guard_rule("a booking is never removed or edited, except to end it once", is_only_ended)
+    kept_bookings =
+      tx.keeps_rule("a booking is never removed or edited, except to end it once", is_only_ended)
+    proved require kept_bookings
 
     // The order among equals goes by id.
     is_newest = bookings.all_changes(before.bookings, (id, was, _) => {
@@ -137,7 +150,9 @@ pub State is saved_state.Stored {
     // Anyone's change may bring the grid up to date.
     is_by_operator =
       access.is_operator(tx) or (grid == before.grid_at(grid.now) and reading == before.reading)
-    tx.guard_rule("only the operator changes the generators or the fuel", is_by_operator)
+    kept_grid =
+      tx.keeps_rule("only the operator changes the generators or the fuel", is_by_operator)
+    proved require kept_grid
 
     is_booked_by_owner = bookings.all_changes(before.bookings, (_, was, now) => {
       booking = now else return true
@@ -146,21 +161,25 @@ pub State is saved_state.Stored {
           and access.may_book(tx, booking.owner))
     })
 
-    tx.guard_rule("only its owner books a piece of equipment", is_booked_by_owner)
+    kept_booker = tx.keeps_rule("only its owner books a piece of equipment", is_booked_by_owner)
+    proved require kept_booker
 
     is_cancelled_by_right = bookings.all_changes(before.bookings, (_, _, now) => {
       booking = now else return true
       booking.status is not :cancelled(_) or access.may_cancel(tx, booking.owner)
     })
 
-    tx.guard_rule("only its owner or the operator cancels a booking", is_cancelled_by_right)
+    kept_canceller =
+      tx.keeps_rule("only its owner or the operator cancels a booking", is_cancelled_by_right)
+    proved require kept_canceller
 
     is_ranked_by_council = access.is_council(tx)
       or equipment.all_changes(before.equipment, (_, was, now) => {
         (was?.priority else :unranked) == (now?.priority else :unranked)
       })
 
-    tx.guard_rule("only the council sets a priority", is_ranked_by_council)
+    kept_ranks = tx.keeps_rule("only the council sets a priority", is_ranked_by_council)
+    proved require kept_ranks
 
     // Bookings were accepted, and priorities given, for the figures that it was registered with.
     is_fixed = equipment.all_changes(before.equipment, (_, was, now) => {
@@ -168,10 +187,13 @@ pub State is saved_state.Stored {
       now is some(last) and first == Equipment { ..last, priority: first.priority }
     })
 
-    tx.guard_rule("equipment is never removed or edited, except for its priority", is_fixed)
+    kept_equipment =
+      tx.keeps_rule("equipment is never removed or edited, except for its priority", is_fixed)
+    proved require kept_equipment
 
     is_own = equipment.all_new_values(before.equipment, row => row.owner, id => id == tx.user_id)
-    tx.guard_rule("equipment belongs to the account that registered it", is_own)
+    kept_owner = tx.keeps_rule("equipment belongs to the account that registered it", is_own)
+    proved require kept_owner
   }
 }
 
