@@ -22,6 +22,11 @@ pub fn Grid.catch_up(edit self, bookings: [Booking], now: Slot) {
           .sum(slot => fuel.burned_in(old @station, bookings, slot))
   }
 
+  // So time passing can't by itself take the projection below the reserve.
+  claim if old @tank is some(was) and @tank is some(tank) and @now < tank.ship {
+    tank.projected(@station, @now, bookings) == was.projected(@station, old @now, bookings)
+  }
+
   if now <= @now { return }
   if edit @tank is some(tank) {
     tank.left -= fuel.burned(@station, bookings, @now + 1, now + 1)

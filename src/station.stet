@@ -19,7 +19,14 @@ pub data Station {
   base_load: [Watts; slots_per_day] = [0; slots_per_day],
 }
 
-pub fn Station.base_at(self, slot: Slot) -> Watts { @base_load[slot.floor_mod(slots_per_day)] }
+pub fn Station.base_at(self, slot: Slot) -> Watts {
+  // Half hour 0 began at midnight UTC, and so does every 48th.
+  claim every index, watts in @base_load {
+    if (slot - index) % 48 == 0 { result == watts }
+  }
+
+  @base_load[slot.floor_mod(slots_per_day)]
+}
 
 fn Outage.covers(self, slot: Slot) -> Bool {
   @from <= slot and (@until is none or (@until is some(end) and slot < end))
