@@ -60,20 +60,56 @@ pub fn State.to_plan(self, id: Str, saved: SavedBooking) -> Booking {
   Booking { id, equipment: saved.equipment, span: saved.span, running, surge, priority }
 }
 
-// Whether it's saved, is neither cancelled nor withdrawn, and has its equipment's priority.
+// Whether it's saved just so, is neither cancelled nor withdrawn, and has its equipment's figures.
 pub spec fn State.holds(self, booking: Booking) -> Bool {
   @bookings.row(booking.id) is some(saved)
     and saved.status is :booked
-    and @equipment.row(saved.equipment)?.priority == booking.priority
+    and (saved.equipment, saved.span) == (booking.equipment, booking.span)
+    and @equipment.row(saved.equipment) is some(it)
+    and (it.running, it.surge, it.priority) == (booking.running, booking.surge, booking.priority)
 }
 
 // The bookings that are under way in the half hour `now` or still to come, in the order in which
 // they were made.
 pub fn State.standing(self, now: Slot) -> List<Booking> {
-  claim every booking in result { @holds(booking) }
+  // The rules below read this too, so they'd never notice a booking that it left out.
+  claim every booking in result { @holds(booking) and booking.span.end > now }
+  claim every id: Text {
+    if @stands(id, now) {
+      any booking in result { booking.id == id }
+    }
+  }
 
   rows = @bookings.all_by(it => it.standing_until).after(now).to_list()
-  rows.map(((id, saved)) => @to_plan(id, saved)).sorted_by(booking => booking.id[..])
+  prove every row in rows { @bookings.row(row.0) == row.1 }
+  prove every row in rows { row.1.status is :booked and row.1.span.end > now }
+  prove every id: Text {
+    if @stands(id, now) {
+      any row in rows { row.0 == id }
+    }
+  }
+
+  var found = List<Booking>()
+  for done, (id, saved) in rows {
+    invariant found.size == done
+    invariant every i in 0..done {
+      found[i].id == rows[i].0 and found[i].span.end > now and @holds(found[i])
+    }
+
+    found.push(@to_plan(id, saved))
+  }
+
+  prove every id: Text {
+    if @stands(id, now) {
+      any booking in found { booking.id == id }
+    }
+  }
+
+  found.sorted_by(booking => booking.id[..])
+}
+
+spec fn State.stands(self, id: Text, now: Slot) -> Bool {
+  @bookings.row(id) is some(saved) and saved.status is :booked and saved.span.end > now
 }
 
 // The saved grid is as of the last change. This is the grid as of a later half hour.
