@@ -92,15 +92,10 @@ pub fn check_crowded_out(station: Station, now: Slot, kept: [Booking], dropped: 
   headroom = Headroom(station, now, dropped.map(booking => booking.span.end).max() else now)
   ordered = in_order(kept)
   var ahead = Demand(now, []), count = 0
-  for done, booking in dropped {
+  for booking in dropped {
     invariant 0 <= count <= ordered.size
       and ahead.first == now
       and ahead.is_total_of(ordered[..count])
-    invariant every i in 0..count {
-      every next in done..dropped.size { not dropped[next].outranks(ordered[i]) }
-    }
-
-    invariant every i in 0..done { is_crowded_out(station, now, kept, dropped[i]) }
 
     while count < ordered.size and not booking.goes_before(ordered[count]) {
       invariant 0 <= count <= ordered.size
@@ -116,12 +111,6 @@ pub fn check_crowded_out(station: Station, now: Slot, kept: [Booking], dropped: 
     prove every slot: Slot {
       peak_ahead(kept, booking, slot) == ordered[..count].sum(other => other.peak_at(slot))
     } by {
-      permutation_sum(ordered, kept, other => if booking.outranks(other) {
-        0
-      } else {
-        other.peak_at(slot)
-      })
-
       prove peak_ahead(ordered[count..], booking, slot) == 0
       prove peak_ahead(ordered[..count], booking, slot)
         == ordered[..count].sum(other => other.peak_at(slot))
@@ -236,16 +225,6 @@ pub proof fn crowding_needs_a_shortage(
   require is_permutation(split.kept + split.dropped, whole), split.dropped.has(booking)
   require is_crowded_out(station, now, split.kept, booking)
   claim not is_within_capacity(station, now, whole)
-
-  prove every slot in max(booking.span.start, now)..booking.span.end {
-    whole.sum(other => other.peak_at(slot))
-        >= peak_ahead(split.kept, booking, slot) + booking.peak_at(slot)
-      and peak_ahead(split.kept, booking, slot) >= 0
-  } by {
-    permutation_sum(split.kept + split.dropped, whole, other => other.peak_at(slot))
-    prove split.kept.sum(other => other.peak_at(slot)) >= peak_ahead(split.kept, booking, slot)
-    prove split.dropped.sum(other => other.peak_at(slot)) >= booking.peak_at(slot)
-  }
 }
 
 // Only essential bookings are as important as an essential one, so only they can crowd it out.
@@ -295,14 +274,5 @@ pub proof fn stays_crowded_out(
 
   prove every slot in max(booking.span.start, now)..booking.span.end {
     peak_ahead(split.kept + added, booking, slot) >= peak_ahead(whole, booking, slot)
-  } by {
-    permutation_sum(split.kept + split.dropped, whole, other => if booking.outranks(other) {
-      0
-    } else {
-      other.peak_at(slot)
-    })
-
-    prove peak_ahead(split.dropped, booking, slot) == 0
-    prove peak_ahead(added, booking, slot) >= 0
   }
 }

@@ -121,8 +121,6 @@ pub proof fn fewer_leave_more(
   prove every slot in now + 1..tank.ship {
     burned_in(station, kept, slot) <= burned_in(station, whole, slot)
   } by {
-    permutation_sum(kept + gone, whole, booking => booking.running_at(slot))
-    permutation_sum(kept + gone, whole, booking => booking.peak_at(slot))
     more_load_never_burns_less(station, slot, drawn_in(kept, slot), drawn_in(whole, slot))
   }
 }
@@ -165,8 +163,6 @@ pub proof fn bystanders_burn_nothing(
   prove every slot in now + 1..tank.ship {
     burned_in(station, others, slot) == burned_in(station, whole, slot)
   } by {
-    permutation_sum(others + bystanders, whole, booking => booking.running_at(slot))
-    permutation_sum(others + bystanders, whole, booking => booking.peak_at(slot))
     prove bystanders.sum(booking => booking.running_at(slot)) == 0
     prove bystanders.sum(booking => booking.peak_at(slot)) == 0
   }

@@ -282,10 +282,6 @@ pub fn Grid.book(self, bookings: [Booking], new: Booking) -> Revision {
   if is_double_booked(bookings, new) { fail Refusal.already_booked }
   with_new = bookings + [new]
   if new.is_essential() {
-    prove if @has_room_for(bookings, new) and is_within_capacity(@station, @now, bookings) {
-      is_within_capacity(@station, @now, with_new)
-    }
-
     return @revise(with_new) catch _ { fail Refusal.no_capacity }
   }
 

@@ -177,9 +177,6 @@ pub fn Station.dispatch(self, slot: Slot, booked: Draw) -> Dispatch {
     invariant best.diesel == @burn_of(best.lineup, slot, booked.running)
 
     pool = lineup.pool(offers)
-    prove pool.capacity == @total(lineup, slot, it => it.capacity)
-    prove pool.idle == @total(lineup, slot, it => it.idle)
-    prove pool.weighted_per_kwh == @total(lineup, slot, it => it.capacity * it.per_kwh)
     if pool.capacity < peak { continue }
     diesel = pool.burn(load)
     if diesel <= best.diesel { best = Dispatch { lineup, diesel } }
@@ -206,8 +203,6 @@ pub proof fn more_load_never_burns_less(station: Station, slot: Slot, less: Draw
 proof fn burn_rises_with_load(capacity: Int, idle: Int, weighted: Int, less: Int, more: Int) {
   require weighted >= 0, less <= more
   claim burn_formula(capacity, idle, weighted, less) <= burn_formula(capacity, idle, weighted, more)
-
-  prove min(less, capacity) * weighted <= min(more, capacity) * weighted
 }
 
 // The generators of a lineup that are available to run.

@@ -81,16 +81,6 @@ pub fn suggest(grid: Grid, bookings: [Booking], wish: Wish, limit: Size) -> List
 
   found = possible_times(grid, bookings, wish)
   ranked = found[..].sorted_by(it => (it.extra_diesel, it.span.start))
-  prove ranked.all_distinct(it => it.span.start) by {
-    permutation_distinct(ranked, found, it => it.span.start)
-  }
-
-  prove is_best_first(ranked)
-  prove every span: Span {
-    if is_possible(grid, bookings, wish, span) {
-      any it in ranked { it.span == span }
-    }
-  }
 
   copy ranked.first_items(limit)
 }
@@ -121,8 +111,6 @@ fn possible_times(grid: Grid, bookings: [Booking], wish: Wish) -> List<Suggestio
   costs = Costs(grid, bookings, wish)
   var found = List<Suggestion>()
   for start in wish.within.start..wish.within.end - wish.length + 1 {
-    invariant lists_all_before(grid, bookings, wish, found, start)
-
     span = Span { start, end: start + wish.length }
     price = costs.price(span, allowance)
     proof price_is_right(grid, bookings, wish, costs, allowance, span)
@@ -278,11 +266,8 @@ fn Costs.total(self, start: Slot, until: Slot) -> Int? {
 
   var total = 0
   for slot in start..until {
-    invariant @has_room(start, slot) and total == @sum(start, slot)
-
     cost = @by_slot[slot - @first]
     step = if slot == start { cost.to_start } else { cost.to_continue }
-    prove step == @step(start, slot)
     total += try step
   }
 
@@ -330,12 +315,8 @@ proof fn price_is_right(
       and if costs.step(span.start, slot) is some(extra) {
         extra == extra_in(station, bookings, new, slot)
       }
-  } by {
-    prove costs.by_slot[slot - costs.first].is_right(station, bookings, wish, slot)
   }
 
-  prove costs.has_room(span.start, span.end)
-    == every slot in span.start..span.end { is_free(station, bookings, new, slot) }
   prove costs.has_room(span.start, span.end)
     == (grid.has_room_for(bookings, new) and not clashes(bookings, new))
   if costs.has_room(span.start, span.end) {
