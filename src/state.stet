@@ -131,15 +131,17 @@ pub State is saved_state.Stored {
     fits = capacity.fits(grid.station, grid.now, standing)
     tx.guard_rule("booked demand is within the available capacity", fits)
 
-    keeps_reserve = bookings.all_changes(before.bookings, (_, was, now) => {
-      is_new_optional = was is none and now is some(booking) and not after.is_essential(booking)
-      not is_new_optional or grid.has_fuel_for(standing)
+    adds_optional = not bookings.all_changes(before.bookings, (_, was, now) => {
+      not (was is none and now is some(booking) and not after.is_essential(booking))
     })
 
+    keeps_reserve = not adds_optional or grid.has_fuel_for(standing)
     tx.guard_rule("a new optional booking leaves the reserve", keeps_reserve)
 
-    is_rationed =
-      grid.tank.map(tank => tank.check_enough_have_gone(grid.station, grid.now, standing)) else true
+    // The rule above asks for more, and a second projection would be slow.
+    is_rationed = adds_optional
+      or (grid.tank.map(tank => tank.check_enough_have_gone(grid.station, grid.now, standing))
+        else true)
     tx.guard_rule("the fuel is enough, or no optional booking stands before the ship", is_rationed)
 
     keeps_essentials = bookings.all_changes(before.bookings, (_, _, now) => {

@@ -81,7 +81,6 @@ pub fn suggest(grid: Grid, bookings: [Booking], wish: Wish, limit: Size) -> List
 
   found = possible_times(grid, bookings, wish)
   ranked = found[..].sorted_by(it => (it.extra_diesel, it.span.start))
-
   copy ranked.first_items(limit)
 }
 
