@@ -31,7 +31,8 @@ Bookings
 - While the projection is below the reserve, or there's no reading, or the ship's date has passed, no
   optional booking is accepted for any date.
 - Suggestions leave out times at which an essential load would take another booking's capacity,
-  though it may still be booked then. Of times that cost the same, the earliest comes first.
+  though it may still be booked then. Of times that cost the same, the earliest comes first. They
+  take no account of quotas.
 - Equipment can't be edited or removed. If its figures change, register it again.
 
 Withdrawals
@@ -41,7 +42,8 @@ Withdrawals
   last, and among equals the booking that was made last goes first.
 - For fuel the order is strict, so a small booking goes before a more important large one, even if
   that then has to go too. For capacity, a booking stays if it fits beside the more important ones
-  that stay.
+  that stay, so it can have the room of one that goes for fuel. If it has no room, that's the reason
+  given, even when fuel is short too.
 
 Generators and fuel
 - A running generator burns its idle rate plus its rate for each kWh, and generators share a load in

@@ -89,24 +89,43 @@ retry safe.
   stay.
 - Bookings are withdrawn for fuel from the bottom of the order, until the reserve is safe or no
   optional one is left before the ship. Stopping any sooner would have broken the reserve.
-- More load never burns less. So a cancellation leaves the other bookings within capacity, and leaves
-  the reserve safe if it was.
-- That order is the one in NOTES.md: essential, then by rank, then unlisted, and among equals by id.
+- The order is essential, then by rank, then unlisted, and among equals by id.
 - Each booking is either kept or reported as withdrawn.
-- A suggested time can be booked, takes no other booking's capacity, and burns the extra diesel that
-  it says. No cheaper time in the period that was asked for is left out, nor an earlier one that ties.
+- More load never burns less. So a cancellation leaves the other bookings within capacity, and leaves
+  the reserve safe if it was. Time passing doesn't change the projection, until the ship is due.
+- A suggested time is one that the plan would accept, without taking another booking's capacity, and
+  burns the extra diesel that it says. No such time in the period is left out for a dearer one, or
+  for a later one that costs the same. Quotas and the route's limits on dates aren't part of this.
 - Each half hour uses the generators that burn least, of those that can carry its peak.
 
-Those proofs take as given the formula for what generators burn (`burn_formula`) and the base
-load's daily cycle. Those are only tested.
+The claims state the order, overlaps and what can be rationed in their own words, and not by the
+code's helpers. They take as given that `burn_formula` in src/station.stet is how generators burn
+diesel. That's only tested against worked examples and the model.
 
-**Checked at run time,** on the stored data before each change is saved: capacity, the reserve for a
-new optional booking, that the reserve is safe or no optional booking stands before the ship,
-that each withdrawal had to be made and follows the council's order, that no essential booking is
-withdrawn, that no booking is removed or moved,
-that a new booking's id sorts after the earlier ones, and who may change what.
+**Proved of every route,** and also checked before each change is saved:
+- No booking is withdrawn while its equipment is essential.
+- No booking is removed or edited, except to end it once. Equipment is never removed, and only its
+  priority is edited.
+- Only the operator changes the generators or the fuel, only the council sets priorities, only its
+  owner books equipment, and only the owner or the operator cancels a booking.
 
-**Only tested:** the schedule, fuel readings, the routes,
-and loading and saving the plan. The server is compared with a plain model over random histories,
-and run through simulated crashes, disk faults and races. With every account's 250 bookings a week
-long and a ship a year away, the slowest request measured took about 0.1 s.
+It's also proved that the list of bookings which the plan is given has every one that stands, with
+its saved figures. These proofs take the store's word for its tables, and the server library's for
+who the caller is. That valid requests are accepted by the routes is only tested.
+
+**Checked at run time,** on the stored data before each change is saved, and not proved of the routes:
+- Demand is within capacity, and a new optional booking leaves the reserve.
+- The reserve is safe, or no optional booking stands before the ship.
+- Each withdrawal had to be made, and follows the council's order.
+- A new booking's id sorts after the earlier ones, so the order among equals is that in which they
+  were made. This is also tested across kills, power losses and a clock that's set back.
+
+The functions that check capacity, fuel and order are proved to accept just what the claims above
+allow. Picking out a change's new and withdrawn bookings for them is only tested.
+
+**Only tested:** the schedule, turning requests into half hours, watts and fuel readings, the replies,
+previews, quotas and logging in. The server is compared with a plain model over random histories,
+which vary the generators, the base load and the reserve, preview entries, restart the server and
+set the clock back. It's also run through simulated crashes, disk faults and races. With every
+account's 250 bookings a week long and a ship a year away, the slowest request measured took 0.1 to
+0.2 s.
