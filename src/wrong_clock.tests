@@ -1,0 +1,78 @@
+// What happens when the machine's clock is wrong for a while, and is then put right.
+import server/scenarios { move_clock, TestClient }
+import ./scenes {
+  open_account, register, set_priorities, set_up_fuel, set_up_station, status_of, today,
+  with_server,
+}
+
+with scenarios
+
+fn while_clock_is_off(error: Duration, steps: fn()) {
+  move_clock(error)
+  steps()
+  move_clock(-error)
+}
+
+// Any entry takes the plan to the clock's time, and this one changes nothing else.
+fn put_plan_ahead(operator: TestClient, error: Duration) {
+  while_clock_is_off(error, () => {
+    expect scenes.set_generator(operator, 1, 20, 2).status() == 200
+  })
+}
+
+test "a breakdown isn't recorded while a booking that needs the generator is left standing" {
+  with_server(() => {
+    operator = set_up_station()
+    set_up_fuel(operator, 900)
+    id = register(operator, 51, 51).book("10:00", "11:00")
+    put_plan_ahead(operator, 12h)
+
+    refused = operator.put("/outages/broken", `{"generator":3}`)
+    expect refused.status() == 409 and refused.text_at("error") == "clock_set_back"
+    set_up_fuel(operator, 900)
+    expect operator.put("/outages/broken", `{"generator":3}`).text_at("withdrawn.0.id") == id
+  })
+}
+
+test "a later ship doesn't pass over a lesser booking that only seems to be finished" {
+  with_server(() => {
+    operator = set_up_station()
+    set_up_fuel(operator, 150)
+    (freezer, lathe) = (register(operator, 8, 8), register(operator, 8, 8))
+    council = open_account(operator, "council", "council")
+    expect set_priorities(council, [], [freezer.id]).status() == 200
+    bookings = [freezer.book("17:00", "18:00"), lathe.book("10:00", "11:00")]
+    put_plan_ahead(operator, 3h)
+
+    _ = operator.patch("/fuel", `{"ship_arrives":"2027-03-01T19:30:00Z"}`)
+    expect bookings.map(id => status_of(operator, id)) == ["booked", "booked"]
+    _ = operator.patch("/fuel", `{"litres":150,"ship_arrives":"2027-03-01T19:30:00Z"}`)
+    expect bookings.map(id => status_of(operator, id)) == ["booked", "withdrawn"]
+  })
+}
+
+test "a reading that was dated too late doesn't let a booking into the reserve" {
+  with_server(() => {
+    operator = set_up_station()
+    freezer = register(operator, 8, 8)
+
+    // The homes really burn 108 litres before that ship, and seem to burn 54.
+    reading = `{"litres":180,"reserve_litres":100,"ship_arrives":"2027-03-02T09:00:00Z"}`
+    while_clock_is_off(12h, () => { expect operator.patch("/fuel", reading).status() == 200 })
+    refused = freezer.try_book("22:00", "23:00")
+    expect refused.status() == 409 and refused.text_at("error") == "clock_set_back"
+
+    expect operator.patch("/fuel", reading).status() == 200
+    expect freezer.try_book("22:00", "23:00").text_at("error") == "below_reserve"
+  })
+}
+
+test "a coming outage is listed while the plan is ahead of the clock" {
+  with_server(() => {
+    operator = set_up_station()
+    service = `{"generator":3,"from":"2027-03-01T11:00:00Z","until":"2027-03-01T12:00:00Z"}`
+    expect operator.put("/outages/service", service).status() == 200
+    put_plan_ahead(operator, 12h)
+    expect operator.get("/outages").text_at("outages.0.from") == today("11:00")
+  })
+}
