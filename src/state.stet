@@ -4,7 +4,7 @@ import server/store
 import ./access
 import ./capacity
 import ./demand { Booking, in_order, Priority }
-import ./half_hours { Slot, Span }
+import ./half_hours { Slot, slot_at, Span }
 import ./plan { Grid }
 import ./units { Millilitres, Name, Watts }
 
@@ -128,6 +128,23 @@ pub State is saved_state.Stored {
     State { grid, reading, equipment, bookings } = after
     standing = after.standing(grid.now)
 
+    keeps_priorities = equipment.all_changes(before.equipment, (_, was, now) => {
+      (was?.priority else :unranked) == (now?.priority else :unranked)
+    })
+
+    // The other rules look ahead from the plan's half hour, so they'd miss any before it that are
+    // really still to come.
+    decides_nothing = grid == before.grid
+      and reading == before.reading
+      and keeps_priorities
+      and bookings.all_changes(before.bookings, (_, _, now) => {
+        now is some(booking) and booking.status is :cancelled(_)
+      })
+
+    is_on_time = decides_nothing or grid.now == slot_at(tx.now)
+    kept_time = tx.keeps_rule("the plan is only changed as of the clock's half hour", is_on_time)
+    proved require kept_time
+
     fits = capacity.fits(grid.station, grid.now, standing)
     tx.guard_rule("booked demand is within the available capacity", fits)
 
@@ -211,11 +228,7 @@ pub State is saved_state.Stored {
       tx.keeps_rule("only its owner or the operator cancels a booking", is_cancelled_by_right)
     proved require kept_canceller
 
-    is_ranked_by_council = access.is_council(tx)
-      or equipment.all_changes(before.equipment, (_, was, now) => {
-        (was?.priority else :unranked) == (now?.priority else :unranked)
-      })
-
+    is_ranked_by_council = access.is_council(tx) or keeps_priorities
     kept_ranks = tx.keeps_rule("only the council sets a priority", is_ranked_by_council)
     proved require kept_ranks
 

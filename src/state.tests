@@ -49,7 +49,19 @@ fn sample() -> State {
 
 // Returns the name of a rule that this edit breaks, or "".
 fn broken_in(before: State, user_id: Str, role: Role, make_edit: fn(edit State)) -> Text {
-  var after = copy before, tx = saved_state.fake_tx(user_id, Moment.epoch(), role.number)
+  broken_at(0, before, user_id, role, make_edit)
+}
+
+// The same, when the clock is in this half hour.
+fn broken_at(
+  clock: Slot,
+  before: State,
+  user_id: Str,
+  role: Role,
+  make_edit: fn(edit State),
+) -> Text {
+  now = half_hours.start_of(clock).moment()
+  var after = copy before, tx = saved_state.fake_tx(user_id, now, role.number)
   make_edit(edit after)
   saved_state.run_rules(before, after, edit tx)
   if tx.broken_rule is some(rule) { "{rule}" } else { "" }
@@ -70,6 +82,24 @@ test "the bookings that stand are those that are booked and not yet over, oldest
   set_status(edit state, "a long one", :cancelled(Moment.epoch()))
   expect samples.ids(state.standing(2)) == ["water"]
   expect state.grid_at(3).tank?.left == 129_250 - 3 * 2_250 - 6_000
+}
+
+test "the plan is only changed as of the clock's half hour" {
+  (clock, rule) = (each(-1, 1), "clock's half hour")
+  expect broken_at(clock, sample(), "ann", :customer, state => {
+    book(edit state, next_id, "freezer", 4, 5)
+  }).contains(rule)
+
+  expect broken_at(clock, sample(), "op", :operator, state => set_ship(edit state, 11))
+    .contains(rule)
+  expect broken_at(clock, sample(), "council", :council, state => {
+    state.equipment.put("freezer", machine("ann", :ranked(1)))
+  }).contains(rule)
+
+  expect broken_at(clock, sample(), "ann", :customer, state => {
+    set_status(edit state, "ice", :cancelled(Moment.epoch()))
+    state.equipment.put("new", machine("ann", :unranked))
+  }) == ""
 }
 
 test "booked demand is within the available capacity" {
@@ -181,7 +211,7 @@ test "only the operator changes the generators or the fuel" {
   expect broken_by("op", :operator, state => state.grid.tank = none) == ""
   expect broken_by("council", :council, state => state.grid.tank = none).contains("operator")
   expect broken_by_ann(state => state.grid.station.base_load[0] = 0).contains("operator")
-  expect broken_by_ann(state => state.grid = state.grid_at(5)) == ""
+  expect broken_at(5, sample(), "ann", :customer, state => state.grid = state.grid_at(5)) == ""
 }
 
 test "only its owner books a piece of equipment" {
