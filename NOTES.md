@@ -21,6 +21,7 @@
 5. Only the operator enters facts about generators and fuel, only the council sets priorities, and
    only its owner or the operator cancels a booking.
 6. A booking that was confirmed is never lost: it stands, or it says why it doesn't.
+7. Bookings are accepted and withdrawn, and entries saved, only as of the clock's half hour.
 
 ## Other rules
 Bookings
@@ -56,10 +57,13 @@ Generators and fuel
   projection is a shortfall.
 - The ship's time is rounded up to a half hour, and is within 366 days. Once it has passed, a fuel
   entry has to give the next.
-- If the clock is set back, the plan waits for it, unless a fuel reading is entered. That
-  brings back the bookings and outages that had only seemed to be over. Outages that have ended are
-  forgotten only when a new one needs their room. A booking can be cancelled until the clock says
-  that it has ended.
+- Outages that have ended are forgotten only when a new one needs their room.
+
+The clock
+- If it's set back to before the half hour of the plan's last change, the plan waits for it. A fuel
+  reading takes the plan back, with the bookings and outages that had only seemed to be over.
+- While the plan waits, the schedule, suggestions and fuel are shown from the plan's time. Bookings
+  and outages are listed by the clock's, and a booking can be cancelled until that says it has ended.
 
 Quotas
 - There are at most 20 accounts and 100 outages. An account may have 100 pieces of equipment, 250

@@ -76,6 +76,9 @@ A refused booking gets 409, with `no_capacity`, `below_reserve`, `already_booked
 `ship_overdue` or `too_many_bookings` as its `error`. Send an `idempotency-key` header to make a
 retry safe.
 
+If the machine's clock has been set back, bookings and entries get 409 `clock_set_back` until it
+catches up, or the operator enters a fuel reading. So after correcting the clock, enter a reading.
+
 ## What's proved, and what's tested
 
 **Proved** of the planning code, for every station and list of bookings that it's given:
@@ -108,6 +111,7 @@ diesel. That's only tested against worked examples and the model.
   priority is edited.
 - Only the operator changes the generators or the fuel, only the council sets priorities, only its
   owner books equipment, and only the owner or the operator cancels a booking.
+- Nothing is booked, withdrawn or entered while the plan's time differs from the clock's.
 
 It's also proved that the list of bookings which the plan is given has every one that stands, with
 its saved figures. These proofs take the store's word for its tables, and the server library's for

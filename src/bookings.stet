@@ -5,7 +5,7 @@ import time { Timestamp }
 import server/http { Created, Reply, Request, Response, SignedIn }
 import server/verbs { Verbs }
 import ./access
-import ./half_hours { horizon, max_booking_slots, Slot, slot_at, slot_from, Span }
+import ./half_hours { horizon, max_booking_slots, slot_at, slot_from, Span }
 import ./plan { Refusal }
 import ./replanning
 import ./state { database, SavedBooking, State }
@@ -34,7 +34,8 @@ fn create(caller: SignedIn<Text>, request: Request, new: NewBooking) -> Response
       fail error.forbidden("That isn't your equipment.")
     }
 
-    span = read_span(new, state.grid.now, tx.now)
+    replanning.check_clock(state.grid, tx.now)
+    span = read_span(new, tx.now)
     check_quota(state, tx.user_id, max_standing_per_account, max_ever_per_account)
 
     id = tx.new_id()
@@ -53,7 +54,7 @@ fn create(caller: SignedIn<Text>, request: Request, new: NewBooking) -> Response
   })
 }
 
-fn read_span(new: NewBooking, current: Slot, now: Moment) -> Span {
+fn read_span(new: NewBooking, now: Moment) -> Span {
   start = error.check_field(
     "start",
     half_hours.slot_starting(new.start),
@@ -66,7 +67,7 @@ fn read_span(new: NewBooking, current: Slot, now: Moment) -> Span {
   )
 
   // The half hour that's under way has already been charged to the tank.
-  if start <= current { fail error.bad_request("start must be in the future") }
+  if start <= slot_at(now) { fail error.bad_request("start must be in the future") }
   if not (start < end <= start + max_booking_slots) {
     fail error.bad_request("end must be after start, by at most 7 days")
   }

@@ -89,11 +89,11 @@ test "among equals the last one made goes first, across a restart and a clock th
     with scenarios {
   with_server(() => {
     operator = set_up_station()
-    set_up_fuel(operator, 200)
     freezer = register(operator, 8, 8)
     var made = List<Text>()
     (stop, step_back) = (each("never", "kill", "power loss"), each(0s, 30s, 20m, 72h))
     for (start, end) in [("12:00", "12:30"), ("10:00", "10:30"), ("11:00", "11:30")] {
+      set_up_fuel(operator, 2_000)  // Nothing is booked until a reading has taken the plan back.
       made.push(freezer.book(start, end))
       if stop == "kill" { kill() }
       if stop == "power loss" { power_loss() }

@@ -52,7 +52,7 @@ fn apply(edit state: State, entry: Entry, now: Moment) {
   }
 
   // With no date to project to, even an empty tank would withdraw nothing.
-  if tank.is_ship_due(state.grid.now) {
+  if tank.is_ship_due(slot_at(now)) {
     fail error.conflict("The ship's date has passed. Give ship_arrives too.", code: "ship_overdue")
   }
 

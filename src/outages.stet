@@ -25,7 +25,7 @@ data NewOutage is Json { generator: GeneratorNumber, from: Timestamp?, until: Ti
 // The operator chooses the id, and uses it again to correct the entry.
 fn set(operator: Operator, request: Request, mode: Mode, id: Name, new: NewOutage) -> Response {
   replanning.as_operator(request, operator, mode, (state, tx) => {
-    now = state.grid.now
+    now = slot_at(tx.now)
     edit station = state.grid.station
     if station.generators[new.generator - 1] is none {
       fail error.bad_request("there's no such generator")
@@ -62,8 +62,8 @@ fn read_outage(id: Str, new: NewOutage, now: Moment) -> Outage {
 }
 
 fn remove(operator: Operator, request: Request, mode: Mode, id: Name) -> Response {
-  replanning.as_operator(request, operator, mode, (state, _) => {
-    now = state.grid.now
+  replanning.as_operator(request, operator, mode, (state, tx) => {
+    now = slot_at(tx.now)
     edit outages = state.grid.station.outages
     index = outages.find_where(outage => outage.id == id and not outage.has_ended(now))
     _ = outages.remove(error.found(index))
@@ -76,13 +76,10 @@ data OutageList is Json { outages: List<OutageView> }
 fn list(_: SignedIn<Text>, request: Request) -> OutageList {
   now = slot_at(Clock.now())
   database.read(request, state => {
-    current = max(now, state.grid.now)
-    outages = state.grid.station.outages
-      .filter(outage => not outage.has_ended(current))
-      .map(outage => {
-        Outage { id, generator, from, until } = outage
-        OutageView { id, generator, from: start_of(from), until: until.map(end => start_of(end)) }
-      })
+    outages = state.grid.station.outages.filter(outage => not outage.has_ended(now)).map(outage => {
+      Outage { id, generator, from, until } = outage
+      OutageView { id, generator, from: start_of(from), until: until.map(end => start_of(end)) }
+    })
 
     OutageList { outages }
   })

@@ -1,12 +1,13 @@
 // Applies a change to the generators, the fuel or the priorities, along with the withdrawals that
 // it forces.
+import error
 import json { Json }
 import server/http { Request, Response, SignedIn }
 import server/saved_state { Tx }
 import ./access { Council, Operator }
 import ./demand { Booking }
 import ./half_hours { slot_at }
-import ./plan { Revision }
+import ./plan { Grid, Revision }
 import ./state { database, SavedBooking, State }
 import ./views { BookingView, FuelView }
 
@@ -50,6 +51,7 @@ fn replan(
     // The time until now is charged as it was planned, before the change can alter that.
     state.grid = state.grid_at(slot_at(tx.now))
     change(edit state, edit tx)
+    check_clock(state.grid, tx.now)  // This comes second, since a reading can take the plan back.
 
     revision = state.grid.revise(state.standing(state.grid.now)) catch stranded {
       return refuse(state, stranded.bookings)
@@ -60,6 +62,17 @@ fn replan(
     if mode.preview { tx.dry_run() }
     http.json_of(200, Outcome { preview: mode.preview, withdrawn, fuel })
   })
+}
+
+// If the clock has been set back, nobody knows whether the half hours between its time and the
+// plan's are over, and so what's booked in them or what they'll burn.
+pub fn check_clock(grid: Grid, now: Moment) {
+  if grid.now > slot_at(now) {
+    fail error.conflict(
+      "The clock has been set back. If it's wrong, correct it. If not, enter a fuel reading.",
+      code: "clock_set_back",
+    )
+  }
 }
 
 fn refuse(state: State, essentials: [Booking]) -> Response {
