@@ -76,3 +76,21 @@ test "a coming outage is listed while the plan is ahead of the clock" {
     expect operator.get("/outages").text_at("outages.0.from") == today("11:00")
   })
 }
+
+test "a reading withdraws nothing when a power cut has reset the clock by years" {
+  with_server(() => {
+    operator = set_up_station()
+    set_up_fuel(operator, 900)
+    freezer = register(operator, 8, 8)
+    bookings = [freezer.book("10:00", "11:00"), freezer.book("15:00", "16:00")]
+    move_clock(3h)
+
+    var answer = ""
+    while_clock_is_off(-24h * 365 * 27, () => {
+      answer = scenes.log_in("operator").patch("/fuel", `{"litres":890}`).body
+    })
+
+    expect bookings.map(id => status_of(operator, id)) == ["finished", "booked"]
+    expect answer.contains(`"error":"ship_too_far"`)
+  })
+}
