@@ -4,7 +4,7 @@ import server/store
 import ./access
 import ./capacity
 import ./demand { Booking, in_order, Priority }
-import ./half_hours { Slot, slot_at, Span }
+import ./half_hours { horizon, Slot, slot_at, slot_from, Span }
 import ./plan { Grid }
 import ./units { Millilitres, Name, Watts }
 
@@ -144,6 +144,12 @@ pub State is saved_state.Stored {
     is_on_time = decides_nothing or grid.now == slot_at(tx.now)
     kept_time = tx.keeps_rule("the plan is only changed as of the clock's half hour", is_on_time)
     proved require kept_time
+
+    is_no_fuel_entry = reading == before.reading and grid.tank?.ship == before.grid.tank?.ship
+    is_ship_near = is_no_fuel_entry
+      or (grid.tank.map(tank => tank.ship <= slot_from(tx.now + horizon)) else true)
+    kept_ship = tx.keeps_rule("a fuel entry leaves the ship within 366 days", is_ship_near)
+    proved require kept_ship
 
     fits = capacity.fits(grid.station, grid.now, standing)
     tx.guard_rule("booked demand is within the available capacity", fits)

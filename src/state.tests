@@ -102,6 +102,18 @@ test "the plan is only changed as of the clock's half hour" {
   }) == ""
 }
 
+test "a fuel entry leaves the ship within 366 days" {
+  (limit, rule) = (366 * 48, "within 366 days")
+  var far = sample()
+  set_ship(edit far, limit + 1)
+  set_spare_fuel(edit far, 0)
+  expect broken_in(sample(), "op", :operator, state => state.grid = far.grid).contains(rule)
+  expect broken_in(far, "op", :operator, state => set_ship(edit state, limit)) == ""
+  expect broken_in(far, "op", :operator, state => {
+    state.reading = Reading { amount: 0, at: Moment.epoch() }
+  }).contains(rule)
+}
+
 test "booked demand is within the available capacity" {
   expect broken_by_ann(state => book(edit state, next_id, "pump", 1, 2)).contains("capacity")
   breakdown = Outage { id: "breakdown", generator: 3, from: 2, until: none }
