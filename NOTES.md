@@ -22,6 +22,7 @@
    only its owner or the operator cancels a booking.
 6. A booking that was confirmed is never lost: it stands, or it says why it doesn't.
 7. Bookings are accepted and withdrawn, and entries saved, only as of the clock's half hour.
+8. A fuel entry leaves the ship within 366 days of the clock.
 
 ## Other rules
 Bookings
@@ -55,8 +56,7 @@ Generators and fuel
 - Between readings, each half hour's planned diesel is taken off the estimate as it begins, and isn't
   given back. A reading is charged all of the half hour that it's entered in. A negative estimate or
   projection is a shortfall.
-- The ship's time is rounded up to a half hour, and is within 366 days. Once it has passed, a fuel
-  entry has to give the next.
+- The ship's time is rounded up to a half hour. Once it has passed, a fuel entry has to give the next.
 - Outages that have ended are forgotten only when a new one needs their room.
 
 The clock

@@ -78,6 +78,7 @@ retry safe.
 
 If the machine's clock has been set back, bookings and entries get 409 `clock_set_back` until it
 catches up, or the operator enters a fuel reading. So after correcting the clock, enter a reading.
+A reading gets 409 `ship_too_far` if the clock is so far back that the ship seems over 366 days away.
 
 ## What's proved, and what's tested
 
@@ -112,6 +113,7 @@ diesel. That's only tested against worked examples and the model.
 - Only the operator changes the generators or the fuel, only the council sets priorities, only its
   owner books equipment, and only the owner or the operator cancels a booking.
 - Nothing is booked, withdrawn or entered while the plan's time differs from the clock's.
+- No fuel entry is saved with the ship more than 366 days away.
 
 It's also proved that the list of bookings which the plan is given has every one that stands, with
 its saved figures. These proofs take the store's word for its tables, and the server library's for

@@ -56,6 +56,14 @@ fn apply(edit state: State, entry: Entry, now: Moment) {
     fail error.conflict("The ship's date has passed. Give ship_arrives too.", code: "ship_overdue")
   }
 
+  // The date was kept, so either it or this entry was made under a clock that's far out.
+  if tank.ship > slot_from(now + horizon) {
+    fail error.conflict(
+      "The ship's date is over 366 days away. Check the clock, or give ship_arrives too.",
+      code: "ship_too_far",
+    )
+  }
+
   state.grid.tank = tank
 }
 
