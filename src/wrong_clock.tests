@@ -94,3 +94,16 @@ test "a reading withdraws nothing when a power cut has reset the clock by years"
     expect answer.contains(`"error":"ship_too_far"`)
   })
 }
+
+test "a breakdown that was entered under a fast clock still counts once that's put right" {
+  with_server(() => {
+    operator = set_up_station()
+    while_clock_is_off(12h, () => {
+      expect operator.put("/outages/broken", `{"generator":3}`).status() == 200
+    })
+
+    set_up_fuel(operator, 900)
+    expect register(operator, 51, 51).try_book("11:00", "11:30").status() == 409
+    expect operator.get("/outages").text_at("outages.0.from") == today("09:00")
+  })
+}
