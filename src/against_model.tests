@@ -156,11 +156,13 @@ fn World.set_base_load(edit self) {
 }
 
 fn World.enter_outage(edit self) {
-  (id, from) = ("stop{@rng.below(3)}", @model.now + @rng.below(6))
-  until = if @one_in(5) { none } else { some(from + 1 + @rng.below(4)) }
+  id = "stop{@rng.below(3)}"
+  from = if @one_in(3) { none } else { some(@model.now + @rng.below(6)) }
+  until = if @one_in(5) { none } else { some((from else @model.now) + 1 + @rng.below(4)) }
   stop = Stop { generator: 1 + @rng.below(3), from, until }
   var next = copy @model
-  var body = json.object().put("generator", stop.generator).put("from", time_of(from))
+  var body = json.object().put("generator", stop.generator)
+  if from is some(start) { body = body.put("from", time_of(start)) }
   if until is some(end) { body = body.put("until", time_of(end)) }
   next.stops[id] = stop
   @enter("PUT", "/outages/{id}", body.finish(), next)

@@ -2,7 +2,7 @@
 // millilitres and half hours from the start of a scene, which is at 09:00 UTC.
 
 pub data Engine { kw: Int, idle: Int, per_kwh: Int }
-pub data Stop { generator: Int, from: Int, until: Int? }
+pub data Stop { generator: Int, from: Int?, until: Int? }
 pub data Load { kw: Int, surge: Int, place: Int }  // Place 0 is essential.
 
 // `fate` is "booked", "cancelled", or the reason that it was withdrawn.
@@ -49,9 +49,9 @@ pub fn Model.kw(self, slot: Int, with_surges: Bool) -> Int {
 fn Model.working(self, slot: Int) -> List<Int> {
   [1, 2, 3].filter(n => {
     @engines[n - 1].kw > 0
-      and not @stops.any(
-        (_, stop) => stop.generator == n and stop.from <= slot < (stop.until else slot + 1)
-      )
+      and not @stops.any((_, stop) => {
+        stop.generator == n and (stop.from else slot) <= slot < (stop.until else slot + 1)
+      })
   })
 }
 

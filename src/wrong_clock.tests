@@ -1,4 +1,5 @@
 // What happens when the machine's clock is wrong for a while, and is then put right.
+import json
 import server/scenarios { move_clock, TestClient }
 import ./scenes {
   open_account, register, set_priorities, set_up_fuel, set_up_station, status_of, today,
@@ -106,4 +107,35 @@ test "a breakdown that was entered under a fast clock still counts once that's p
     expect register(operator, 51, 51).try_book("11:00", "11:30").status() == 409
     expect operator.get("/outages").text_at("outages.0.from") == today("09:00")
   })
+}
+
+test "once the clock is put right, an entry means what it would have under the right clock" {
+  with_server(() => {
+    operator = set_up_station()
+    set_up_fuel(operator, 900)
+    (method, path, body) = each(
+      ("PUT", "/outages/x", `{"generator":1}`),
+      ("PUT", "/outages/x", `{"generator":1,"until":"2027-03-05T00:00:00Z"}`),
+      ("PUT", "/outages/x", `{"generator":1,"from":"2027-03-01T10:00:00Z"}`),
+      (
+        "PUT",
+        "/base-load",
+        json.object().put("utc_offset_minutes", 0).put("kw", [30; 48]).finish(),
+      ),
+      ("PATCH", "/fuel", `{"reserve_litres":50,"ship_arrives":"2027-03-05T00:00:00Z"}`),
+    )
+
+    while_clock_is_off(each(30m, 12h, 72h), () => {
+      expect operator.call(method, path, body).status() == 200
+    })
+
+    corrected = outlook_after_a_reading(operator)
+    expect operator.call(method, path, body).status() == 200
+    expect corrected == outlook_after_a_reading(operator)
+  })
+}
+
+fn outlook_after_a_reading(operator: TestClient) -> List<Text> {
+  expect operator.patch("/fuel", `{"litres":900}`).status() == 200
+  ["/outages", "/schedule?until=2027-03-06T00:00:00Z"].map(path => operator.get(path).body)
 }
