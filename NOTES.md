@@ -61,7 +61,8 @@ Generators and fuel
 
 The clock
 - If it's set back to before the half hour of the plan's last change, the plan waits for it. A fuel
-  reading takes the plan back, with the bookings and outages that had only seemed to be over.
+  reading takes the plan back, with the bookings and outages that had only seemed to be over. An
+  outage that was entered with no start begins no later than that reading.
 - While the plan waits, the schedule, suggestions and fuel are shown from the plan's time. Bookings
   and outages are listed by the clock's, and a booking can be cancelled until that says it has ended.
 

@@ -80,6 +80,10 @@ fn take_reading(edit state: State, reading: Reading) -> Int {
   // This may go back, which is how the plan recovers from a clock that was wrongly set ahead.
   now = slot_at(reading.at)
   state.grid.now = now
+  for edit outage in state.grid.station.outages {
+    if outage.began_at_entry { outage.from = min(outage.from, now) }
+  }
+
   state.reading = reading
   reading.amount - fuel.burned(state.grid.station, state.standing(now), now, now + 1)
 }

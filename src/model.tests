@@ -48,10 +48,9 @@ pub fn Model.kw(self, slot: Int, with_surges: Bool) -> Int {
 
 fn Model.working(self, slot: Int) -> List<Int> {
   [1, 2, 3].filter(n => {
-    @engines[n - 1].kw > 0
-      and not @stops.any((_, stop) => {
-        stop.generator == n and (stop.from else slot) <= slot < (stop.until else slot + 1)
-      })
+    @engines[n - 1].kw > 0 and not @stops.any((_, stop) => {
+      stop.generator == n and (stop.from else slot) <= slot < (stop.until else slot + 1)
+    })
   })
 }
 

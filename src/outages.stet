@@ -58,6 +58,7 @@ fn read_outage(id: Str, new: NewOutage, now: Moment) -> Outage {
     generator: new.generator,
     from: slot_at(from),
     until: until.map(end => slot_from(end)),
+    began_at_entry: new.from is none,
   }
 }
 
@@ -77,7 +78,7 @@ fn list(_: SignedIn<Text>, request: Request) -> OutageList {
   now = slot_at(Clock.now())
   database.read(request, state => {
     outages = state.grid.station.outages.filter(outage => not outage.has_ended(now)).map(outage => {
-      Outage { id, generator, from, until } = outage
+      Outage { id, generator, from, until, .. } = outage
       OutageView { id, generator, from: start_of(from), until: until.map(end => start_of(end)) }
     })
 

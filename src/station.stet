@@ -10,7 +10,13 @@ pub type MlPerKwh = Int where 0 <= it <= 5_000
 pub data Generator { name: Name, capacity: Watts, idle: MlPerHour, per_kwh: MlPerKwh }
 
 // With no `until`, the generator is out until the outage is removed.
-pub data Outage { id: Text, generator: GeneratorNumber, from: Slot, until: Slot? }
+pub data Outage {
+  id: Text,
+  generator: GeneratorNumber,
+  from: Slot,
+  until: Slot?,
+  began_at_entry: Bool = false,  // Then `from` is the clock's time, and not the operator's word.
+}
 
 pub data Station {
   generators: [Generator?; 3] = [none, none, none],
