@@ -139,3 +139,24 @@ fn outlook_after_a_reading(operator: TestClient) -> List<Text> {
   expect operator.patch("/fuel", `{"litres":900}`).status() == 200
   ["/outages", "/schedule?until=2027-03-06T00:00:00Z"].map(path => operator.get(path).body)
 }
+
+test "a fast clock doesn't erase a coming outage when old ones have filled the list" {
+  with_server(() => {
+    operator = set_up_station()
+    service = `{"generator":3,"from":"2027-03-01T11:00:00Z","until":"2027-03-01T12:00:00Z"}`
+    expect operator.put("/outages/service", service).status() == 200
+    for i in 0..99 {
+      brief = `{"generator":1,"until":"2027-03-01T09:30:00Z"}`
+      expect operator.put("/outages/{i}", brief).status() == 200
+    }
+
+    move_clock(1h)
+    while_clock_is_off(12h, () => {
+      next_month = `{"generator":1,"from":"2027-04-01T11:00:00Z"}`
+      expect operator.put("/outages/overhaul", next_month).status() == 200
+    })
+
+    set_up_fuel(operator, 900)
+    expect register(operator, 51, 51).try_book("11:00", "11:30").status() == 409
+  })
+}
