@@ -5,7 +5,7 @@ import time { Timestamp }
 import server/http { Request, Response, SignedIn }
 import server/verbs { Verbs }
 import ./access { Operator }
-import ./half_hours { horizon, slot_at, slot_from, start_of }
+import ./half_hours { horizon, Slot, slot_at, slot_from, start_of }
 import ./replanning { Mode }
 import ./state { database }
 import ./station { GeneratorNumber, Outage }
@@ -33,17 +33,30 @@ fn set(operator: Operator, request: Request, mode: Mode, id: Name, new: NewOutag
 
     station.outages.retain(outage => outage.id != id)
 
-    // Those that have ended are kept while there's room, since the clock may be wrongly ahead.
-    if station.outages.size >= max_outages {
-      station.outages.retain(outage => not outage.has_ended(now))
-    }
-
+    if station.outages.size >= max_outages { make_room(edit station.outages, now) }
     if station.outages.size >= max_outages {
       fail error.conflict("There are too many outages.", code: "too_many_outages")
     }
 
     station.outages.push(read_outage(id, new, tx.now))
   })
+}
+
+// The clock may be wrongly ahead, so no more is forgotten than has to be.
+fn make_room(edit outages: List<Outage>, now: Slot) {
+  spec had = old outages
+  claim if had.any(outage => outage.has_ended(now)) {
+    any index, gone in had {
+      outages == had.without(index)
+        and gone.until is some(end)
+        and end <= now
+        and every other in had { end <= (other.until else end) }
+    }
+  } else {
+    outages == had
+  }
+
+  outages.retain(outage => not outage.has_ended(now))
 }
 
 // A generator doesn't count for any half hour that the outage touches.
