@@ -57,7 +57,7 @@ Generators and fuel
   given back. A reading is charged all of the half hour that it's entered in. A negative estimate or
   projection is a shortfall.
 - The ship's time is rounded up to a half hour. Once it has passed, a fuel entry has to give the next.
-- Outages that have ended are forgotten only when a new one needs their room.
+- When a new outage needs room among the 100, the one that ended first is forgotten.
 
 The clock
 - If it's set back to before the half hour of the plan's last change, the plan waits for it. A fuel

@@ -56,7 +56,8 @@ fn make_room(edit outages: List<Outage>, now: Slot) {
     outages == had
   }
 
-  outages.retain(outage => not outage.has_ended(now))
+  first = outages.find_min_by(outage => outage.until else now + 1) else return
+  if outages[first].has_ended(now) { _ = outages.remove(first) }
 }
 
 // A generator doesn't count for any half hour that the outage touches.
