@@ -224,6 +224,8 @@ pub fn Grid.known_tank(self) -> Tank {
 
 // Whether the fuel can be projected, and stays at or above the reserve with these bookings.
 pub fn Grid.has_fuel_for(self, bookings: [Booking]) -> Bool {
+  claim result == (@tank is some(tank) and @now < tank.ship and @is_above_reserve(bookings))
+
   @tank is some(tank)
     and not tank.is_ship_due(@now)
     and tank.keeps_reserve(@station, @now, bookings)

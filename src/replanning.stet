@@ -98,6 +98,14 @@ spec fn only_withdraws_optional(before: State, after: State) -> Bool {
   }
 }
 
+spec fn is_withdrawn(state: State, id: Text) -> Bool {
+  state.bookings.row(id) is some(saved) and saved.status is :withdrawn(_, _)
+}
+
+spec fn has_id(bookings: [Booking], id: Text) -> Bool {
+  any booking in bookings { booking.id == id }
+}
+
 // Saves a revision's withdrawals, and returns them. For each reason, the least important comes
 // first.
 pub fn withdraw(edit state: State, revision: Revision, now: Moment) -> List<BookingView> {
@@ -106,15 +114,31 @@ pub fn withdraw(edit state: State, revision: Revision, now: Moment) -> List<Book
   }
 
   claim only_withdraws_optional(old state, state)
+  claim every id: Text {
+    is_withdrawn(state, id)
+      == (is_withdrawn(old state, id)
+        or has_id(revision.no_capacity, id)
+        or has_id(revision.no_fuel, id))
+  }
 
-  for booking in revision.no_capacity {
+  for done, booking in revision.no_capacity {
     invariant only_withdraws_optional(old state, state)
+    invariant every id: Text {
+      is_withdrawn(state, id)
+        == (is_withdrawn(old state, id) or has_id(revision.no_capacity[..done], id))
+    }
 
     _ = state.bookings.update(booking.id, saved => { saved.status = :withdrawn(now, :no_capacity) })
   }
 
-  for booking in revision.no_fuel {
+  for done, booking in revision.no_fuel {
     invariant only_withdraws_optional(old state, state)
+    invariant every id: Text {
+      is_withdrawn(state, id)
+        == (is_withdrawn(old state, id)
+          or has_id(revision.no_capacity, id)
+          or has_id(revision.no_fuel[..done], id))
+    }
 
     _ = state.bookings.update(booking.id, saved => { saved.status = :withdrawn(now, :no_fuel) })
   }
