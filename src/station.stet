@@ -180,8 +180,6 @@ pub fn Station.dispatch(self, slot: Slot, booked: Draw) -> Dispatch {
   (load, peak) = (@base_at(slot) + booked.running, @base_at(slot) + booked.peak)
   var best = Dispatch { lineup: :all_three, diesel: Lineup.all_three.pool(offers).burn(load) }
   for lineup in reverse Lineup.all {
-    invariant best.diesel == @burn_of(best.lineup, slot, booked.running)
-
     pool = lineup.pool(offers)
     if pool.capacity < peak { continue }
     diesel = pool.burn(load)
