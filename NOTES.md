@@ -4,12 +4,29 @@
 1. **What gives way when a breakdown leaves too little capacity for the essential loads alone?**
    Rules 1 and 3 can't both hold then, unless a person steps in. The service refuses the operator's
    entry and names the essential bookings that no longer fit. The operator cancels the ones that
-   can't run, and makes the entry again. Until then the breakdown isn't recorded.
+   can't run, and makes the entry again. Until then the breakdown isn't recorded, so optional loads
+   can still be booked onto the broken generator. It could instead be recorded at once, with the
+   essential bookings flagged.
 2. **Does a surge come only at the start of a booking?** It's counted in a booking's first half
    hour, with all of that half hour's starts at once. Equipment that restarts by itself, such as a
-   compressor on a thermostat, would need it counted throughout.
+   compressor on a thermostat, would need it counted throughout. And a breakdown at 10:25 withdraws
+   a booking that began at 10:00 if its surge no longer fits, even though its running load does.
 3. **May optional loads be booked for after the ship is due?** They may, and it's assumed that the
-   ship brings their diesel. If it's late, they stand until the operator enters the later date.
+   ship brings their diesel. If it's late, they stand until the operator enters the later date, even
+   when the estimate shows an empty tank, and a reading isn't taken without that date. They could
+   instead be refused until the delivery, or withdrawn when the ship becomes overdue.
+4. **Should a withdrawal be undone when its cause is?** It isn't, and the owner isn't notified. So a
+   mistyped reading, a misspelt `?preview`, or an essential booking that's cancelled a minute later
+   costs others their bookings. `POST /bookings` has no preview, and ignores that parameter.
+5. **Should an essential booking be refused if it would empty the tank?** It's accepted, and only
+   the reply's projection says so. Its owner doesn't need the operator's consent.
+6. **Should the operator be able to act as the council?** The operator opens the council's accounts
+   and resets their passwords, and so can sign in as the council and set priorities.
+7. **Can the machine's clock be trusted?** The service has no other source of time. A reading under
+   a clock that's weeks slow can withdraw bookings for nothing, even finished ones. One under a fast
+   clock leaves the estimate too high until the next reading. A fast clock can also cost a coming
+   outage its place, if all 100 are still to end. The cure is a clock that's set by GPS or a
+   network.
 
 ## Rules that must always hold
 1. Booked demand, with its starting surges and the homes' base load, never exceeds the capacity of
@@ -29,17 +46,17 @@ Bookings
 - A booking is for whole half hours, starts after the one that's under way, lasts at most 7 days and
   ends within 366 days. Each has its own surge, even straight after another.
 - Optional bookings are first come, first served: a better rank doesn't displace one. An essential
-  booking displaces optional ones, and is accepted even if it burns the reserve or empties the tank.
-- While the projection is below the reserve, or there's no reading, or the ship's date has passed, no
-  optional booking is accepted for any date.
+  booking displaces optional ones, and is accepted even if it burns the reserve.
+- While the projection is below the reserve, or there's no reading, or the ship's date has passed,
+  no optional booking is accepted for any date.
 - Suggestions leave out times at which an essential load would take another booking's capacity,
   though it may still be booked then. Of times that cost the same, the earliest comes first. They
   take no account of quotas.
 - Equipment can't be edited or removed. If its figures change, register it again.
 
 Withdrawals
-- A withdrawal is final, even if more fuel is found, and can stop a booking that's under way. Nobody
-  is notified: the operator sees it in the reply, and owners in their list of bookings.
+- A withdrawal is final, even if more fuel is found, and can stop a booking that's under way. The
+  operator sees it in the reply, and owners in their list of bookings.
 - A booking has its equipment's current priority. Equipment that the council hasn't listed comes
   last, and among equals the booking that was made last goes first.
 - For fuel the order is strict, so a small booking goes before a more important large one, even if
@@ -53,10 +70,11 @@ Generators and fuel
   costs nothing. A generator with no capacity never runs. The base load is zero until it's entered.
 - An outage counts for every half hour that it touches. If the homes alone need more than is
   available, nothing can be booked then, and what's left is taken to run flat out.
-- Between readings, each half hour's planned diesel is taken off the estimate as it begins, and isn't
-  given back. A reading is charged all of the half hour that it's entered in. A negative estimate or
-  projection is a shortfall.
-- The ship's time is rounded up to a half hour. Once it has passed, a fuel entry has to give the next.
+- Between readings, each half hour's planned diesel is taken off the estimate as it begins, and
+  isn't given back. A reading is charged all of the half hour that it's entered in. A negative
+  estimate or projection is a shortfall.
+- The ship's time is rounded up to a half hour. Once it has passed, a fuel entry has to give the
+  next.
 - When a new outage needs room among the 100, the one that ended first is forgotten.
 
 The clock
@@ -64,7 +82,8 @@ The clock
   reading takes the plan back, with the bookings and outages that had only seemed to be over. An
   outage that was entered with no start begins no later than that reading.
 - While the plan waits, the schedule, suggestions and fuel are shown from the plan's time. Bookings
-  and outages are listed by the clock's, and a booking can be cancelled until that says it has ended.
+  and outages are listed by the clock's, and a booking can be cancelled until that says it has
+  ended.
 
 Quotas
 - There are at most 20 accounts and 100 outages. An account may have 100 pieces of equipment, 250
