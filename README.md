@@ -4,7 +4,7 @@ An HTTP service that books an atoll's large electrical loads into times when the
 room, and keeps enough diesel to last until the next ship. It works out which of the three
 generators each half hour needs, suggests the times that burn the least extra diesel, and withdraws
 bookings in the island council's order when fuel or capacity runs short. NOTES.md has the rules, and
-three open questions.
+the open questions.
 
 ## Running it
 
@@ -78,7 +78,7 @@ retry safe.
 
 If the machine's clock has been set back, bookings and entries get 409 `clock_set_back` until it
 catches up, or the operator enters a fuel reading. So after correcting the clock, enter a reading.
-A reading gets 409 `ship_too_far` if the clock is so far back that the ship seems over 366 days away.
+It gets 409 `ship_too_far` if the clock is so far back that the ship seems over 366 days away.
 
 ## What's proved, and what's tested
 
@@ -99,7 +99,8 @@ A reading gets 409 `ship_too_far` if the clock is so far back that the ship seem
   the reserve safe if it was. Time passing doesn't change the projection, until the ship is due.
 - A suggested time is one that the plan would accept, without taking another booking's capacity, and
   burns the extra diesel that it says. No such time in the period is left out for a dearer one, or
-  for a later one that costs the same. Quotas and the route's limits on dates aren't part of this.
+  for a later one that costs the same. Quotas, the route's limits on dates and a clock that's been
+  set back aren't part of this.
 - Each half hour uses the generators that burn least, of those that can carry its peak.
 
 The claims state the order, overlaps and what can be rationed in their own words, and not by the
@@ -113,11 +114,16 @@ diesel. That's only tested against worked examples and the model.
 - Only the operator changes the generators or the fuel, only the council sets priorities, only its
   owner books equipment, and only the owner or the operator cancels a booking.
 - Nothing is booked, withdrawn or entered while the plan's time differs from the clock's.
-- No fuel entry is saved with the ship more than 366 days away.
+- No reading or ship's date is saved with the ship more than 366 days away.
 
-It's also proved that the list of bookings which the plan is given has every one that stands, with
-its saved figures. These proofs take the store's word for its tables, and the server library's for
-who the caller is. That valid requests are accepted by the routes is only tested.
+It's also proved that the plan is given every booking that stands, with its saved figures, and that
+just the bookings which it withdraws are saved as withdrawn. That it's given none twice is only
+tested. At the limit of 100 outages, it's proved that making room forgets only the first to end.
+
+These proofs take the store's word for its tables, the server library's for who the caller is, and
+the clock's for the time. They share two things with the routes, which are only tested: the tests of
+role and ownership in src/access.stet, and the step that brings the stored fuel estimate up to date.
+That valid requests are accepted by the routes is only tested too.
 
 **Checked at run time,** on the stored data before each change is saved, and not proved of the routes:
 - Demand is within capacity, and a new optional booking leaves the reserve.
@@ -129,9 +135,9 @@ who the caller is. That valid requests are accepted by the routes is only tested
 The functions that check capacity, fuel and order are proved to accept just what the claims above
 allow. Picking out a change's new and withdrawn bookings for them is only tested.
 
-**Only tested:** the schedule, turning requests into half hours, watts and fuel readings, the replies,
-previews, quotas and logging in. The server is compared with a plain model over random histories,
-which vary the generators, the base load and the reserve, preview entries, restart the server and
-set the clock back. It's also run through simulated crashes, disk faults and races. With every
-account's 250 bookings a week long and a ship a year away, the slowest request measured took 0.1 to
-0.2 s.
+**Only tested:** the schedule, turning requests into half hours, watts and fuel readings, the
+replies, previews, quotas, logging in, and that a reading puts the plan right after a fast clock.
+The server is compared with a plain model over random histories, which vary the generators, the base
+load and the reserve, preview entries, restart the server and set the clock back. It's also run
+through simulated crashes, disk faults and races. With every account's 250 bookings a week long and
+a ship a year away, the slowest request measured took 0.1 to 0.2 s.
