@@ -25,6 +25,17 @@ test "only the council sets the order, and each piece of equipment has one place
   })
 }
 
+test "the essential list keeps the council's order" {
+  with_server(() => {
+    operator = set_up_station()
+    council = open_account(operator, "council", "council")
+    (pump, fridge) = (register(operator, 10, 30).id, register(operator, 6, 8).id)
+    expect set_priorities(council, [fridge, pump], []).status() == 200
+    expect council.get("/priorities").body
+      == json.encode(Order { essential: [fridge, pump], optional: [] })
+  })
+}
+
 test "withdrawals follow today's order, and stop at the essential bookings" {
   with_server(() => {
     operator = set_up_station()
