@@ -178,17 +178,18 @@ fn World.remove_outage(edit self) {
   }
 }
 
-// Up to two loads are essential, the next two are ranked, and the rest aren't listed.
+// Up to three loads are essential, the next two are ranked, and the rest aren't listed.
 fn World.reorder(edit self) {
   var order: List<Int> = [0, 1, 2, 3, 4], next = copy @model
   @rng.shuffle(edit order)
-  (ids, count) = (order.map(load => @machines[load].id), @rng.below(3))
+  (ids, count) = (order.map(load => @machines[load].id), @rng.below(4))
   for at, load in order {
-    next.loads[load].place = if at < count { 0 } else if at < count + 2 { at + 1 } else { 9 }
+    next.loads[load].place = if at < count + 2 { at - count } else { 9 }
   }
 
   body = json.object().put("essential", ids[..count]).put("optional", ids[count..count + 2])
   @enter("PUT", "/priorities", body.finish(), next)
+  @compare_priorities()
 }
 
 fn World.wait(edit self) {
@@ -220,7 +221,7 @@ fn World.compare_suggestions(edit self) {
   (load, length, limit) = (@rng.below(5), 1 + @rng.below(3), 1 + @rng.below(20))
   query = "minutes={30 * length}&until={time_of(@model.now + 11)}&limit={limit}"
   reply = @operator.get("/equipment/{@machines[load].id}/suggestions?{query}")
-  if @model.ship <= @model.now and @model.loads[load].place > 0 {
+  if @model.ship <= @model.now and not @model.loads[load].is_essential() {
     expect reply.text_at("error") == "ship_overdue"
     return
   }
@@ -255,6 +256,14 @@ fn World.compare_schedule(edit self) {
 
     expect reply.json_at("half_hours.{slot - from}") == row.finish()
   }
+}
+
+fn World.compare_priorities(self) {
+  order = [0, 1, 2, 3, 4].sorted_by(load => @model.loads[load].place)
+  ids = order.filter(load => @model.loads[load].place < 9).map(load => @machines[load].id)
+  count = @model.loads.count(load => load.is_essential())
+  expect @operator.get("/priorities").body
+    == json.object().put("essential", ids[..count]).put("optional", ids[count..]).finish()
 }
 
 fn kilowatts(whole: Int) -> Thousandths { Thousandths.units(whole * 1_000) }

@@ -3,7 +3,9 @@
 
 pub data Engine { kw: Int, idle: Int, per_kwh: Int }
 pub data Stop { generator: Int, from: Int?, until: Int? }
-pub data Load { kw: Int, surge: Int, place: Int }  // Place 0 is essential.
+pub data Load { kw: Int, surge: Int, place: Int }  // The lowest place is the most important.
+
+pub fn Load.is_essential(self) -> Bool { @place < 0 }
 
 // `fate` is "booked", "cancelled", or the reason that it was withdrawn.
 pub data Run { load: Size, start: Int, end: Int, fate: Text = "booked" }
@@ -111,7 +113,7 @@ pub fn Model.revise(edit self) -> Bool {
   for i in order {
     @runs[i].fate = "booked"
     run = @runs[i]
-    is_essential = @loads[run.load].place == 0
+    is_essential = @loads[run.load].is_essential()
     burns_before_ship = numbers(@now + 1, @ship).any(slot => run.is_on(slot))
     if @is_overloaded() {
       if is_essential { return false }
@@ -134,7 +136,7 @@ pub fn Model.with_run(self, new: Run) -> Model {
 
   var next = Model { ..self, runs: @runs + [new] }
   if is_busy { fail Refused { code: "already_booked" } }
-  if @loads[new.load].place == 0 {
+  if @loads[new.load].is_essential() {
     if not next.revise() { fail Refused { code: "no_capacity" } }
     return next
   }
