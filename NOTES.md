@@ -59,6 +59,8 @@ Withdrawals
   operator sees it in the reply, and owners in their list of bookings.
 - A booking has its equipment's current priority. Equipment that the council hasn't listed comes
   last, and among equals the booking that was made last goes first.
+- An essential list that was saved before its order was kept is in the order in which the equipment
+  was registered, until the council next sets it.
 - For fuel the order is strict, so a small booking goes before a more important large one, even if
   that then has to go too. For capacity, a booking stays if it fits beside the more important ones
   that stay, so it can have the room of one that goes for fuel. If it has no room, that's the reason

@@ -93,7 +93,7 @@ It gets 409 `ship_too_far` if the clock is so far back that the ship seems over 
   stay.
 - Bookings are withdrawn for fuel from the bottom of the order, until the reserve is safe or no
   optional one is left before the ship. Stopping any sooner would have broken the reserve.
-- The order is essential, then by rank, then unlisted, and among equals by id.
+- The order is the essential list, then the optional list, then unlisted, and among equals by id.
 - Each booking is either kept or reported as withdrawn.
 - More load never burns less. So a cancellation leaves the other bookings within capacity, and leaves
   the reserve safe if it was. Time passing doesn't change the projection, until the ship is due.

@@ -14,7 +14,7 @@ test "a booking that can't run anyway doesn't take a lesser one with it" {
   var station = samples.station()
   station.outages.push(Outage { id: "breakdown", generator: 3, from: 0, until: none })
   split = share(station, 0, [
-    booking("pump", 4, 8, 20, 20, :essential),
+    booking("pump", 4, 8, 20, 20, :essential(1)),
     booking("ice", 4, 8, 20, 31, :ranked(1)),
     booking("kiln", 4, 8, 20, 20, :ranked(2)),
     booking("lathe", 4, 8, 11, 11, :unranked),

@@ -7,8 +7,8 @@ const last_rank = 10_000
 
 pub type Rank = Int where 1 <= it <= last_rank
 
-// Where the council has put a piece of equipment. Rank 1 is the most important that's optional.
-pub type Priority = essential | ranked(Rank) | unranked
+// Where the council has put a piece of equipment. Rank 1 is the most important of each list.
+pub type Priority = essential(Rank) | ranked(Rank) | unranked
 
 pub data Booking {
   id: Text,
@@ -19,36 +19,35 @@ pub data Booking {
   priority: Priority,
 } where 0 < running <= surge
 
-pub fn Booking.is_essential(self) -> Bool {
-  claim result == (@priority == :essential)
-
-  @priority is :essential
-}
+pub fn Booking.is_essential(self) -> Bool { @priority is :essential(_) }
 
 // The council's order as NOTES.md gives it. Claims use this, and never the code's `place`, so that
 // a slip there can't go unnoticed.
 pub spec fn Booking.outranks(self, other: Booking) -> Bool {
-  if @priority == other.priority { return @id < other.id }  // Ids sort by when they were made.
   match (@priority, other.priority) {
-    (:essential, _) | (_, :unranked) => true
+    // Essential equipment shares a rank only if it was saved before that list had an order.
+    (:essential(mine), :essential(theirs)) if mine != theirs => mine < theirs
+    (:essential(_), :essential(_)) if @equipment != other.equipment => @equipment < other.equipment
+    (mine, theirs) if mine == theirs => @id < other.id  // Ids sort by when they were made.
+    (:essential(_), _) | (_, :unranked) => true
     (:ranked(mine), :ranked(theirs)) => mine < theirs
     else => false
   }
 }
 
-// A lower number is more important.
-fn Booking.place(self) -> Int {
+// A lower one is more important.
+fn Booking.place(self) -> (Int, Str, Str) {
   match @priority {
-    :essential => 0
-    :ranked(rank) => rank
-    :unranked => last_rank + 1
+    :essential(rank) => (rank - last_rank, @equipment[..], @id[..])
+    :ranked(rank) => (rank, "", @id[..])
+    :unranked => (last_rank + 1, "", @id[..])
   }
 }
 
 pub fn Booking.goes_before(self, other: Booking) -> Bool {
   claim result == @outranks(other)
 
-  (@place(), @id[..]) < (other.place(), other.id[..])
+  @place() < other.place()
 }
 
 pub spec fn is_in_order(bookings: [Booking]) -> Bool {
@@ -61,7 +60,7 @@ pub spec fn is_in_order(bookings: [Booking]) -> Bool {
 pub fn in_order(bookings: [Booking]) -> List<Booking> {
   claim is_in_order(result) and is_permutation(result, bookings)
 
-  bookings.sorted_by(booking => (booking.place(), booking.id[..]))
+  bookings.sorted_by(booking => booking.place())
 }
 
 pub spec fn Booking.running_at(self, slot: Int) -> Int {

@@ -30,7 +30,7 @@ fn view(id: Str, equipment: Equipment) -> EquipmentView {
     name: equipment.name,
     running_kw: Thousandths.units(equipment.running),
     surge_kw: Thousandths.units(equipment.surge),
-    essential: equipment.priority is :essential,
+    essential: equipment.priority is :essential(_),
     rank: if equipment.priority is :ranked(rank) { rank } else { none },
   }
 }

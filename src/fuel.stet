@@ -136,7 +136,8 @@ pub fn Tank.is_ship_due(self, now: Slot) -> Bool { @ship <= now }
 
 // Whether a booking is optional, and runs in a half hour that's still to begin before the ship.
 pub spec fn Tank.is_at_stake(self, now: Slot, booking: Booking) -> Bool {
-  booking.priority is not :essential and any slot in now + 1..@ship { booking.running_at(slot) > 0 }
+  booking.priority is not :essential(_)
+    and any slot in now + 1..@ship { booking.running_at(slot) > 0 }
 }
 
 pub fn Tank.can_ration(self, now: Slot, booking: Booking) -> Bool {

@@ -21,7 +21,7 @@ test "the projection runs from the next half hour to the ship" {
 // These burn 1, 3, 1, 1 and 0 litres before the ship.
 fn rationed(spare: Int) -> List<Text> {
   split = tank_with(spare).ration(samples.station(), 0, [
-    booking("pump", 1, 2, 8, 8, :essential),
+    booking("pump", 1, 2, 8, 8, :essential(1)),
     booking("ice", 2, 5, 8, 8, :ranked(1)),
     booking("kiln", 5, 6, 8, 8, :ranked(2)),
     booking("lathe", 6, 7, 8, 8, :unranked),

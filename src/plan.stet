@@ -54,7 +54,7 @@ pub spec fn Grid.is_sound(self, bookings: [Booking], revision: Revision) -> Bool
   Revision { kept, no_capacity, no_fuel } = revision
   is_within_capacity(@station, @now, kept)
     and is_permutation(kept + no_fuel + no_capacity, bookings)
-    and (every booking in no_capacity + no_fuel { booking.priority is not :essential })
+    and (every booking in no_capacity + no_fuel { booking.priority is not :essential(_) })
     and (every booking in no_capacity { is_crowded_out(@station, @now, kept, booking) })
     and match @tank {
       some(tank) => tank.is_fair(@station, @now, kept, no_fuel)
@@ -248,7 +248,7 @@ pub spec fn Grid.can_add_optional(self, bookings: [Booking], new: Booking) -> Bo
 // Whether it can be booked without taking another booking's capacity.
 pub spec fn Grid.is_open_to(self, bookings: [Booking], new: Booking) -> Bool {
   not clashes(bookings, new)
-    and if new.priority is :essential {
+    and if new.priority is :essential(_) {
       @has_room_for(bookings, new)
     } else {
       @can_add_optional(bookings, new)

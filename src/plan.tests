@@ -54,7 +54,7 @@ test "capacity that a fuel withdrawal frees goes to the most important booking t
 
 test "a revision fails if the essential bookings alone don't fit" {
   (first, second) =
-    (booking("first", 1, 3, 30, 30, :essential), booking("second", 2, 4, 30, 30, :essential))
+    (booking("first", 1, 3, 30, 30, :essential(1)), booking("second", 2, 4, 30, 30, :essential(1)))
   expect without_large_generator(grid_with(0)).revise([first, second]) fails e
     and ids(e.bookings) == ["second"]
 }
@@ -73,7 +73,7 @@ test "a booking for after the ship needs no diesel now, but waits while the rese
 
 test "only essential bookings are accepted while the fuel can't be projected" {
   (ice, pump) =
-    (booking("ice", 12, 15, 8, 8, :ranked(1)), booking("pump", 12, 15, 8, 8, :essential))
+    (booking("ice", 12, 15, 8, 8, :ranked(1)), booking("pump", 12, 15, 8, 8, :essential(1)))
   (unread, overdue) =
     (Grid { ..grid_with(9_000), tank: none }, Grid { ..grid_with(9_000), now: 10 })
   expect unread.book([], ice) fails :fuel_unknown
@@ -90,14 +90,15 @@ test "an optional booking displaces nothing, even with a better rank" {
 test "an essential booking displaces optional ones, but never an essential one" {
   (lathe, kiln) =
     (booking("lathe", 2, 4, 60, 60, :unranked), booking("kiln", 6, 7, 8, 8, :ranked(1)))
-  pump = booking("pump", 3, 5, 51, 51, :essential)
+  pump = booking("pump", 3, 5, 51, 51, :essential(1))
   revision = grid_with(0).book([lathe, kiln], pump)
   expect revision == Revision { kept: [pump], no_capacity: [lathe], no_fuel: [kiln] }
-  expect grid_with(0).book([pump], booking("clinic", 4, 5, 60, 60, :essential)) fails :no_capacity
+  expect grid_with(0)
+    .book([pump], booking("clinic", 4, 5, 60, 60, :essential(1))) fails :no_capacity
 }
 
 test "equipment can't be booked twice for the same half hour" {
-  (grid, first) = (grid_with(900_000), booking("ice", 2, 4, 8, 8, :essential))
-  expect grid.book([first], booking("ice", 3, 5, 8, 8, :essential)) fails :already_booked
-  expect grid.book([first], booking("ice", 4, 5, 8, 8, :essential)).kept.size == 2
+  (grid, first) = (grid_with(900_000), booking("ice", 2, 4, 8, 8, :essential(1)))
+  expect grid.book([first], booking("ice", 3, 5, 8, 8, :essential(1))) fails :already_booked
+  expect grid.book([first], booking("ice", 4, 5, 8, 8, :essential(1))).kept.size == 2
 }

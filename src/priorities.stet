@@ -15,7 +15,7 @@ pub fn add_routes(edit router: http.Router<Text>) {
   router.with(http.Options { max_body: 200_000 }, group => group.write("PUT /priorities", set))
 }
 
-// Ids of equipment, with the most important of `optional` first. What isn't listed comes last.
+// Ids of equipment, with the most important of each list first. What isn't listed comes last.
 data Order is Json { essential: List<Text>, optional: List<Text> }
 
 fn set(council: Council, request: Request, mode: Mode, order: Order) -> Response {
@@ -37,26 +37,29 @@ fn read_order(state: State, order: Order) -> Map<Text, Priority> {
   if Set.of(listed).size < listed.size { fail error.bad_request("an id is listed twice") }
 
   var priorities = Map<Text, Priority>()
-  for id in order.essential { priorities[id] = :essential }
-  for index, id in order.optional {
-    priorities[id] =
-      :ranked(Rank.of(index + 1) else panic("the quotas allow less equipment than ranks"))
-  }
+  for index, id in order.essential { priorities[id] = :essential(rank_at(index)) }
+  for index, id in order.optional { priorities[id] = :ranked(rank_at(index)) }
 
   priorities
 }
 
+fn rank_at(index: Size) -> Rank {
+  Rank.of(index + 1) else panic("the quotas allow less equipment than ranks")
+}
+
 fn show(_: SignedIn<Text>, request: Request) -> Order {
   database.read(request, state => {
-    var essential = List<Text>(), ranked = List<(Rank, Text)>()
+    var essential = List<(Rank, Text)>(), ranked = List<(Rank, Text)>()
     for row in state.equipment.all() {
       match row.value().priority {
-        :essential => essential.push(row.key())
+        :essential(rank) => essential.push((rank, row.key()))
         :ranked(rank) => ranked.push((rank, row.key()))
         :unranked => {}
       }
     }
 
-    Order { essential, optional: ranked.sorted().map(((_, id)) => id) }
+    Order { essential: ids_in_order(essential), optional: ids_in_order(ranked) }
   })
 }
+
+fn ids_in_order(listed: [(Rank, Text)]) -> List<Text> { listed.sorted().map(((_, id)) => id) }

@@ -94,7 +94,7 @@ spec fn only_withdraws_optional(before: State, after: State) -> Bool {
         and saved.status is :withdrawn(_, _)
         and was == SavedBooking { ..saved, status: :booked }
         and before.equipment.row(was.equipment) is some(equipment)
-        and equipment.priority is not :essential)
+        and equipment.priority is not :essential(_))
   }
 }
 
@@ -110,7 +110,7 @@ spec fn has_id(bookings: [Booking], id: Text) -> Bool {
 // first.
 pub fn withdraw(edit state: State, revision: Revision, now: Moment) -> List<BookingView> {
   proved require every booking in revision.no_capacity + revision.no_fuel {
-    state.holds(booking) and booking.priority is not :essential
+    state.holds(booking) and booking.priority is not :essential(_)
   }
 
   claim only_withdraws_optional(old state, state)

@@ -3,7 +3,7 @@ import server/saved_state { Tx }
 import server/store
 import ./access
 import ./capacity
-import ./demand { Booking, in_order, Priority }
+import ./demand { Booking, in_order, Priority, Rank }
 import ./half_hours { horizon, Slot, slot_at, slot_from, Span }
 import ./plan { Grid }
 import ./units { Millilitres, Name, Watts }
@@ -16,6 +16,33 @@ pub data Equipment {
   surge: Watts,
   priority: Priority = :unranked,
 } where 0 < running <= surge
+
+pub Equipment is store.Row {
+  version = 2
+
+  // Equipment of the same rank goes by id, which is the order that version 1 showed.
+  fn upgrade(take old: EquipmentV1) -> Equipment {
+    priority: Priority = match old.priority {
+      :essential => :essential(1)
+      :ranked(rank) => :ranked(rank)
+      :unranked => :unranked
+    }
+
+    Equipment { owner: old.owner, name: old.name, running: old.running, surge: old.surge, priority }
+  }
+}
+
+type PriorityV1 = essential | ranked(Rank) | unranked
+
+data EquipmentV1 {
+  owner: Text,
+  name: Name,
+  running: Watts,
+  surge: Watts,
+  priority: PriorityV1 = :unranked,
+} where 0 < running <= surge
+
+pub EquipmentV1 is store.Row
 
 pub data EquipmentIndexes { owner: store.Index<Text> }
 
@@ -255,7 +282,7 @@ pub State is saved_state.Stored {
 }
 
 fn State.is_essential(self, booking: SavedBooking) -> Bool {
-  @equipment_of(booking).priority is :essential
+  @equipment_of(booking).priority is :essential(_)
 }
 
 fn State.withdrawn_since(self, before: State, shortage: Shortage) -> List<Booking> {

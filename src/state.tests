@@ -41,7 +41,7 @@ fn sample() -> State {
   tank = Tank { left: 100_000 + 20_250 + 9_000, reserve: 100_000, ship: 10 }
   var state = State { grid: Grid { station: samples.station(), tank } }
   state.equipment.put("freezer", machine("ann", :unranked))
-  state.equipment.put("pump", machine("ann", :essential))
+  state.equipment.put("pump", machine("ann", :essential(1)))
   book(edit state, "ice", "freezer", 1, 2)
   book(edit state, "water", "pump", 2, 3)
   state
@@ -82,6 +82,24 @@ test "the bookings that stand are those that are booked and not yet over, oldest
   set_status(edit state, "a long one", :cancelled(Moment.epoch()))
   expect samples.ids(state.standing(2)) == ["water"]
   expect state.grid_at(3).tank?.left == 129_250 - 3 * 2_250 - 6_000
+}
+
+test "equipment that was saved before the essential list had an order keeps its priority" {
+  (was, priority) = each(
+    (PriorityV1.essential, Priority.essential(1)),
+    (PriorityV1.ranked(7), Priority.ranked(7)),
+    (PriorityV1.unranked, Priority.unranked),
+  )
+
+  saved = EquipmentV1 {
+    owner: "ann",
+    name: "machine",
+    running: 8_000,
+    surge: 60_000,
+    priority: was,
+  }
+
+  expect Equipment.upgrade(saved) == machine("ann", priority)
 }
 
 test "the plan is only changed as of the clock's half hour" {
@@ -243,7 +261,7 @@ test "only its owner or the operator cancels a booking" {
 }
 
 test "only the council sets a priority" {
-  promoted = machine("ann", :essential)
+  promoted = machine("ann", :essential(1))
   expect broken_by("council", :council, state => state.equipment.put("freezer", promoted)) == ""
   expect broken_by("op", :operator, state => state.equipment.put("freezer", promoted))
     .contains("council")

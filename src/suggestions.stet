@@ -57,7 +57,7 @@ spec fn Suggestion.beats(self, span: Span, extra_diesel: Int) -> Bool {
 pub fn suggest(grid: Grid, bookings: [Booking], wish: Wish, limit: Size) -> List<Suggestion> {
   require wish.within.start > grid.now
   claim succeeds
-    == (wish.priority is :essential or (grid.tank is some(tank) and grid.now < tank.ship))
+    == (wish.priority is :essential(_) or (grid.tank is some(tank) and grid.now < tank.ship))
 
   // Each one can be booked, and costs what it says.
   claim if succeeds {
@@ -96,12 +96,12 @@ spec fn is_best_first(found: [Suggestion]) -> Bool {
 fn possible_times(grid: Grid, bookings: [Booking], wish: Wish) -> List<Suggestion> {
   require wish.within.start > grid.now
   claim succeeds
-    == (wish.priority is :essential or (grid.tank is some(tank) and grid.now < tank.ship))
+    == (wish.priority is :essential(_) or (grid.tank is some(tank) and grid.now < tank.ship))
   claim if succeeds {
     lists_all_before(grid, bookings, wish, result, wish.within.end)
   }
 
-  allowance = if wish.priority is :essential {
+  allowance = if wish.priority is :essential(_) {
     none
   } else {
     some(allowance_for_optional(grid, bookings))
@@ -301,7 +301,7 @@ proof fn price_is_right(
   require wish.within.start > grid.now,
     wish.allows(span),
     costs.are_right(grid.station, bookings, wish)
-  require (allowance is none) == (wish.priority is :essential)
+  require (allowance is none) == (wish.priority is :essential(_))
   require if allowance is some(limit) { limit.is_for(grid, bookings) }
   claim costs.can_afford(span, allowance) == is_possible(grid, bookings, wish, span)
   claim if costs.has_room(span.start, span.end) {

@@ -35,6 +35,6 @@ test "only what's burned before the ship counts against the reserve" {
   expect times(grid_with(2_000), [], 12) == [(9, 4_000), (10, 4_000)]
   expect times(grid_with(1_999), [], 12) == [(10, 4_000)]
   expect times(grid_with(-1), [], 12).is_empty()
-  expect times(grid_with(-1), [], 12, priority: :essential).size == 10
+  expect times(grid_with(-1), [], 12, priority: :essential(1)).size == 10
   expect times(grid_with(4_000), [], 2).is_empty()
 }
