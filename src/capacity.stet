@@ -48,11 +48,14 @@ fn Headroom.new(station: Station, first: Slot, end: Slot) -> Headroom {
 fn Headroom.can_add(self, demand: Demand, booking: Booking) -> Bool {
   require booking.span.end <= @first + @watts.size
   claim result == every slot in max(booking.span.start, @first)..booking.span.end {
-    demand.at(slot).peak + booking.peak_at(slot) <= @watts[slot - @first]
+    if booking.runs_in(slot) {
+      demand.at(slot).peak + booking.peak_at(slot) <= @watts[slot - @first]
+    }
   }
 
   for slot in max(booking.span.start, @first)..booking.span.end {
-    if demand.at(slot).peak + booking.draw(slot).peak > @watts[slot - @first] { return false }
+    peak = booking.draw(slot).peak
+    if peak > 0 and demand.at(slot).peak + peak > @watts[slot - @first] { return false }
   }
 
   true
@@ -61,7 +64,8 @@ fn Headroom.can_add(self, demand: Demand, booking: Booking) -> Bool {
 // Whether the generators can carry this booking, for what's left of it, on top of the demand.
 pub fn has_room(station: Station, demand: Demand, booking: Booking) -> Bool {
   claim result == every slot in max(booking.span.start, demand.first)..booking.span.end {
-    station.base_at(slot) + demand.at(slot).peak + booking.peak_at(slot) <= station.available(slot)
+    peak = demand.at(slot).peak + booking.peak_at(slot)
+    if booking.runs_in(slot) { station.base_at(slot) + peak <= station.available(slot) }
   }
 
   Headroom(station, max(booking.span.start, demand.first), booking.span.end)
@@ -78,8 +82,8 @@ spec fn peak_ahead(others: [Booking], booking: Booking, slot: Int) -> Int {
 // Whether `booking` would have no room even if all the less important ones were dropped.
 pub spec fn is_crowded_out(station: Station, now: Slot, kept: [Booking], booking: Booking) -> Bool {
   any slot in max(booking.span.start, now)..booking.span.end {
-    station.base_at(slot) + peak_ahead(kept, booking, slot) + booking.peak_at(slot)
-      > station.available(slot)
+    peak = peak_ahead(kept, booking, slot) + booking.peak_at(slot)
+    booking.runs_in(slot) and station.base_at(slot) + peak > station.available(slot)
   }
 }
 

@@ -22,3 +22,11 @@ test "a booking that can't run anyway doesn't take a lesser one with it" {
 
   expect ids(split.kept) == ["pump", "kiln"] and ids(split.dropped) == ["ice", "lathe"]
 }
+
+test "a booking needs no room while it's paused, even if the homes alone have too little" {
+  var station = samples.station()
+  station.base_load[4] = 121_000
+  pump = booking("pump", 4, 6, 20, 20, :essential(1))
+  expect not has_room(station, Demand(0, []), pump)
+  expect has_room(station, Demand(0, []), Booking { ..pump, paused: [true] })
+}

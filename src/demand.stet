@@ -17,6 +17,8 @@ pub data Booking {
   running: Watts,
   surge: Watts,
   priority: Priority,
+  // Whether it's paused in each of its half hours, from the first up to the last in which it is.
+  paused: List<Bool> = [],
 } where 0 < running <= surge
 
 pub fn Booking.is_essential(self) -> Bool { @priority is :essential(_) }
@@ -63,13 +65,26 @@ pub fn in_order(bookings: [Booking]) -> List<Booking> {
   bookings.sorted_by(booking => booking.place())
 }
 
+pub spec fn Booking.runs_in(self, slot: Int) -> Bool {
+  index = slot - @span.start
+  @span.start <= slot < @span.end and not (index < @paused.size and @paused[index])
+}
+
 pub spec fn Booking.running_at(self, slot: Int) -> Int {
-  if @span.start <= slot < @span.end { @running } else { 0 }
+  if @runs_in(slot) { @running } else { 0 }
+}
+
+// The capacity that it takes to run in this half hour. It has to start if it didn't run in the
+// last.
+pub spec fn Booking.need_at(self, slot: Int) -> Int {
+  if @runs_in(slot - 1) { @running } else { @surge }
 }
 
 pub spec fn Booking.peak_at(self, slot: Int) -> Int {
-  if slot == @span.start { @surge } else { @running_at(slot) }
+  if @runs_in(slot) { @need_at(slot) } else { 0 }
 }
+
+fn Booking.is_paused(self, slot: Int) -> Bool { @paused.get(slot - @span.start) else false }
 
 // What it draws in one of its own half hours.
 pub fn Booking.draw(self, slot: Slot) -> Draw {
@@ -77,7 +92,9 @@ pub fn Booking.draw(self, slot: Slot) -> Draw {
     result.running == @running_at(slot) and result.peak == @peak_at(slot)
   }
 
-  Draw { running: @running, peak: if slot == @span.start { @surge } else { @running } }
+  if @is_paused(slot) { return Draw {} }
+  is_starting = slot == @span.start or @is_paused(slot - 1)
+  Draw { running: @running, peak: if is_starting { @surge } else { @running } }
 }
 
 // What some bookings draw together, in each half hour from `first` on.

@@ -21,3 +21,14 @@ test "a surge counts only in the half hour in which a booking starts" {
   expect [10, 11, 12, 13].map(slot => demand.at(slot).running) == [2_000, 7_000, 5_000, 0]
   expect [10, 11, 12, 13].map(slot => demand.at(slot).peak) == [2_000, 22_000, 5_000, 0]
 }
+
+test "a paused booking draws nothing, and needs its surge again after each pause" {
+  pump = Booking {
+    ..booking("pump", 1, 7, 2, 9, :essential(1)),
+    paused: [true, false, false, true],
+  }
+
+  demand = Demand(1, [pump])
+  expect [1, 2, 3, 4, 5, 6].map(slot => demand.at(slot).running / 1_000) == [0, 2, 2, 0, 2, 2]
+  expect [1, 2, 3, 4, 5, 6].map(slot => demand.at(slot).peak / 1_000) == [0, 9, 2, 0, 9, 2]
+}

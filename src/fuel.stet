@@ -134,17 +134,16 @@ pub fn Tank.keeps_reserve(self, station: Station, now: Slot, bookings: [Booking]
 // Nothing can be projected then, until the operator says when the next ship comes.
 pub fn Tank.is_ship_due(self, now: Slot) -> Bool { @ship <= now }
 
-// Whether a booking is optional, and runs in a half hour that's still to begin before the ship.
+// Whether a booking is optional, and is for a half hour that's still to begin before the ship.
 pub spec fn Tank.is_at_stake(self, now: Slot, booking: Booking) -> Bool {
-  booking.priority is not :essential(_)
-    and any slot in now + 1..@ship { booking.running_at(slot) > 0 }
+  booking.priority is not :essential(_) and any slot in now + 1..@ship { booking.span.has(slot) }
 }
 
 pub fn Tank.can_ration(self, now: Slot, booking: Booking) -> Bool {
   claim result == @is_at_stake(now, booking)
 
   first = max(booking.span.start, now + 1)
-  prove if first < booking.span.end { booking.running_at(first) > 0 }
+  prove if first < booking.span.end { booking.span.has(first) }
   not booking.is_essential() and first < min(booking.span.end, @ship)
 }
 

@@ -197,11 +197,11 @@ pub proof fn cancelling_harms_nobody(grid: Grid, bookings: [Booking], index: Int
 
 pub type Refusal = already_booked | no_capacity | fuel_unknown | ship_overdue | below_reserve
 
-// Whether its equipment is already booked for some of that time.
+// Whether its equipment is already booked for some of that time, even if it's paused then.
 pub spec fn clashes(bookings: [Booking], new: Booking) -> Bool {
   any other in bookings {
     other.equipment == new.equipment
-      and any slot in new.span.start..new.span.end { other.running_at(slot) > 0 }
+      and any slot in new.span.start..new.span.end { other.span.has(slot) }
   }
 }
 
@@ -209,7 +209,7 @@ fn is_double_booked(bookings: [Booking], new: Booking) -> Bool {
   claim result == clashes(bookings, new)
 
   prove every other in bookings {
-    if other.span.overlaps(new.span) { other.running_at(max(other.span.start, new.span.start)) > 0 }
+    if other.span.overlaps(new.span) { other.span.has(max(other.span.start, new.span.start)) }
   }
 
   bookings.any(other => other.equipment == new.equipment and other.span.overlaps(new.span))
@@ -234,7 +234,7 @@ pub fn Grid.has_fuel_for(self, bookings: [Booking]) -> Bool {
 pub spec fn Grid.has_room_for(self, bookings: [Booking], new: Booking) -> Bool {
   every slot in max(new.span.start, @now)..new.span.end {
     peak = bookings.sum(booking => booking.peak_at(slot)) + new.peak_at(slot)
-    @station.base_at(slot) + peak <= @station.available(slot)
+    if new.runs_in(slot) { @station.base_at(slot) + peak <= @station.available(slot) }
   }
 }
 

@@ -172,9 +172,8 @@ data Costs { first: Slot, by_slot: List<Cost> }
 // Whether it has room in this half hour, and its equipment is free then.
 spec fn is_free(station: Station, bookings: [Booking], new: Booking, slot: Slot) -> Bool {
   peak = bookings.sum(other => other.peak_at(slot)) + new.peak_at(slot)
-  station.base_at(slot) + peak <= station.available(slot) and every other in bookings {
-    other.equipment != new.equipment or other.running_at(slot) == 0
-  }
+  station.base_at(slot) + peak <= station.available(slot)
+    and every other in bookings { other.equipment != new.equipment or not other.span.has(slot) }
 }
 
 // Whether it's right for every run that covers this half hour.
@@ -205,7 +204,7 @@ fn Costs.new(grid: Grid, bookings: [Booking], wish: Wish) -> Costs {
 
   (station, first) = (grid.station, wish.within.start)
   demand = Demand(first, bookings)
-  own = Demand(first, bookings.filter(booking => booking.equipment == wish.equipment))
+  own = bookings.filter(booking => booking.equipment == wish.equipment)
   var by_slot = List<Cost>()
   for slot in first..wish.within.end {
     invariant by_slot.size == slot - first
@@ -213,11 +212,11 @@ fn Costs.new(grid: Grid, bookings: [Booking], wish: Wish) -> Costs {
       by_slot[done - first].is_right(station, bookings, wish, done)
     }
 
-    prove (own.at(slot).running == 0) == every other in bookings {
-      other.equipment != wish.equipment or other.running_at(slot) == 0
-    }
+    is_booked = own.any(booking => booking.span.has(slot))
+    prove is_booked
+      == any other in bookings { other.equipment == wish.equipment and other.span.has(slot) }
 
-    cost = if own.at(slot).running > 0 {
+    cost = if is_booked {
       Cost {}
     } else {
       Cost {

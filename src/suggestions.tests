@@ -38,3 +38,9 @@ test "only what's burned before the ship counts against the reserve" {
   expect times(grid_with(-1), [], 12, priority: :essential(1)).size == 10
   expect times(grid_with(4_000), [], 2).is_empty()
 }
+
+test "equipment isn't free while its booking is paused" {
+  paused = Booking { ..booking("ice", 3, 4, 12, 30, :essential(1)), paused: [true] }
+  expect times(grid_with(900_000), [paused], 6, priority: :essential(1)).map(found => found.0)
+    == [1, 4]
+}
