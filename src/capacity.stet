@@ -25,7 +25,7 @@ pub fn fits(station: Station, now: Slot, bookings: [Booking]) -> Bool {
 
 // What the generators can carry on top of the base load, in each half hour from `first`. It's
 // worked out once, since going through the outages for each booking's half hours is slow.
-type Headroom { first: Slot, watts: List<Int> }
+pub type Headroom { first: Slot, watts: List<Int> }
 
 spec fn Headroom.is_of(self, station: Station) -> Bool {
   every slot: Slot {
@@ -35,7 +35,7 @@ spec fn Headroom.is_of(self, station: Station) -> Bool {
   }
 }
 
-fn Headroom.new(station: Station, first: Slot, end: Slot) -> Headroom {
+pub fn Headroom.new(station: Station, first: Slot, end: Slot) -> Headroom {
   claim result.first == first and result.watts.size >= end - first and result.is_of(station)
 
   watts = List.filled_by(
@@ -44,6 +44,8 @@ fn Headroom.new(station: Station, first: Slot, end: Slot) -> Headroom {
   )
   Headroom { first, watts }
 }
+
+pub fn Headroom.at(self, slot: Slot) -> Int { @watts[slot - @first] }
 
 fn Headroom.can_add(self, demand: Demand, booking: Booking) -> Bool {
   require booking.span.end <= @first + @watts.size
@@ -55,7 +57,7 @@ fn Headroom.can_add(self, demand: Demand, booking: Booking) -> Bool {
 
   for slot in max(booking.span.start, @first)..booking.span.end {
     peak = booking.draw(slot).peak
-    if peak > 0 and demand.at(slot).peak + peak > @watts[slot - @first] { return false }
+    if peak > 0 and demand.at(slot).peak + peak > @at(slot) { return false }
   }
 
   true

@@ -86,6 +86,45 @@ pub spec fn Booking.peak_at(self, slot: Int) -> Int {
 
 fn Booking.is_paused(self, slot: Int) -> Bool { @paused.get(slot - @span.start) else false }
 
+// In time order, with neighbouring half hours joined.
+pub fn Booking.pauses(self) -> List<Span> {
+  var spans = List<Span>()
+  for index, is_paused in @paused {
+    if not is_paused { continue }
+    slot = @span.start + index
+    if edit spans.last() is some(last) and last.end == slot {
+      last.end = slot + 1
+    } else {
+      spans.push(Span { start: slot, end: slot + 1 })
+    }
+  }
+
+  spans
+}
+
+pub fn Booking.pause(edit self, slot: Slot) {
+  require @span.has(slot)
+
+  @paused.grow_to(slot - @span.start + 1, false)
+  @paused[slot - @span.start] = true
+}
+
+// Whether the two differ only in their pauses from `now` on.
+pub spec fn Booking.is_same_before(self, other: Booking, now: Slot) -> Bool {
+  self == Booking { ..other, paused: @paused }
+    and every slot in @span.start..now { @runs_in(slot) == other.runs_in(slot) }
+}
+
+// The same booking, with no pause from `now` on.
+pub fn Booking.resumed(self, now: Slot) -> Booking {
+  claim result.is_same_before(self, now)
+  claim every slot in max(@span.start, now)..@span.end { result.runs_in(slot) }
+
+  over = @paused.first_items(max(now - @span.start, 0))
+  last = over.find_last_where(is_paused => is_paused) else -1
+  Booking { ..self, paused: copy over[..last + 1] }
+}
+
 // What it draws in one of its own half hours.
 pub fn Booking.draw(self, slot: Slot) -> Draw {
   claim if @span.has(slot) {
