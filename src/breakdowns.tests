@@ -1,0 +1,179 @@
+// What happens when the essential bookings alone have too little room.
+import json
+import server/scenarios { move_clock, Reply }
+import ./atoll { Atoll, column }
+import ./scenes { Machine, register, set_priorities, status_of, with_server }
+
+with scenarios
+
+fn tomorrow(hour_and_minute: Str) -> Text { "2027-03-02T{hour_and_minute}:00Z" }
+
+fn try_book(machine: Machine, start: Str, end: Str) -> Reply {
+  machine.try_book_between(tomorrow(start), tomorrow(end))
+}
+
+fn book(machine: Machine, start: Str, end: Str) -> Text {
+  try_book(machine, start, end).text_at("booking.id")
+}
+
+// The atoll, with the ids of tomorrow's bookings of the pump, the fridge and the ice maker.
+data Day { atoll: Atoll, water: Text, vaccines: Text, ice: Text }
+
+fn Day.new() -> Day {
+  atoll = Atoll(50_000, "2027-03-20T00:00:00Z")
+  (water, vaccines) = (book(atoll.pump, "08:00", "14:00"), book(atoll.fridge, "08:00", "14:00"))
+  Day { atoll, water, vaccines, ice: book(atoll.ice_maker, "12:00", "13:00") }
+}
+
+fn Day.put_out(self, generator: Int, from: Str, until: Str, is_preview: Bool = false) -> Reply {
+  outage = json.object()
+    .put("generator", generator)
+    .put("from", tomorrow(from))
+    .put("until", tomorrow(until))
+  reply = @atoll.operator.put("/outages/{generator}?preview={is_preview}", outage.finish())
+  expect reply.status() == 200
+  reply
+}
+
+fn Day.pauses(self, id: Str) -> Text { @atoll.operator.get("/bookings/{id}").json_at("paused") }
+
+fn only(start: Str, end: Str) -> Text {
+  "[{json.object().put("start", tomorrow(start)).put("end", tomorrow(end)).finish()}]"
+}
+
+// The schedule's booked_kw, peak_kw, generators and litres.
+fn Day.half_hour(self, start: Str) -> List<Text> {
+  reply = @atoll.operator.get("/schedule?from={tomorrow(start)}")
+  ["booked_kw", "peak_kw", "generators", "litres"].map(name => reply.json_at("half_hours.0.{name}"))
+}
+
+// Generator 2 is out from 10:00 to 12:00, and the saw has the room that the pump can't use.
+fn day_with_saw() -> (Day, Text) {
+  day = Day()
+  _ = day.put_out(2, "10:00", "12:00")
+  (day, book(day.atoll.saw, "10:00", "12:00"))
+}
+
+test "a breakdown is recorded, and pauses the essential booking that has no room" {
+  with_server(() => {
+    day = Day()
+    operator = day.atoll.operator
+    for is_preview in [true, false] {
+      expect operator.get("/outages").int_at("outages.size") == 0
+      expect status_of(operator, day.ice) == "booked"
+
+      reply = day.put_out(2, "10:00", "12:00", is_preview)
+      expect column(reply, "paused", "id") == [day.water]
+      expect reply.text_at("paused.0.status") == "booked"
+      expect reply.json_at("paused.0.paused") == only("10:00", "12:00")
+      expect column(reply, "withdrawn", "id") == [day.ice]
+      expect reply.text_at("withdrawn.0.reason") == "no_capacity"
+      expect day.pauses(day.water) == if is_preview { "[]" } else { only("10:00", "12:00") }
+    }
+
+    expect day.half_hour("10:00") == ["6.000", "22.000", "[1]", "3.750"]
+    expect day.half_hour("12:00") == ["16.000", "52.000", "[1,2]", "6.500"]
+  })
+}
+
+test "optional bookings get only what the essential ones that run leave, even after a restart" {
+  with_server(() => {
+    (day, planks) = day_with_saw()
+    for _ in 0..2 {
+      expect try_book(day.atoll.ice_maker, "10:30", "11:30").text_at("error") == "no_capacity"
+      expect try_book(day.atoll.pump, "10:30", "11:00").text_at("error") == "already_booked"
+      expect status_of(day.atoll.operator, planks) == "booked"
+      expect day.pauses(day.water) == only("10:00", "12:00")
+      scenarios.power_loss()
+      scenarios.start([])
+    }
+  })
+}
+
+test "a repair lifts the pause, and doesn't bring back what was withdrawn" {
+  with_server(() => {
+    (day, planks) = day_with_saw()
+    operator = day.atoll.operator
+    expect operator.delete("/outages/2").json_at("paused") == "[]"
+    expect day.pauses(day.water) == "[]"
+    expect [planks, day.ice].map(id => status_of(operator, id)) == ["booked", "withdrawn"]
+  })
+}
+
+test "a cancellation lifts a pause, and an optional booking gives way" {
+  with_server(() => {
+    (day, planks) = day_with_saw()
+    reply = day.atoll.fridge.owner.delete("/bookings/{day.vaccines}")
+    expect reply.text_at("status") == "cancelled"
+    expect column(reply, "withdrawn", "id") == [planks]
+    expect reply.text_at("withdrawn.0.reason") == "no_capacity"
+    expect day.pauses(day.water) == "[]"
+  })
+}
+
+test "the council's order says which essential booking is paused" {
+  with_server(() => {
+    (day, planks) = day_with_saw()
+    Atoll { council, pump, fridge, ice_maker, saw, .. } = day.atoll
+    reply = set_priorities(council, [pump.id, fridge.id], [ice_maker.id, saw.id])
+    expect column(reply, "withdrawn", "id") == [planks]
+    expect reply.text_at("withdrawn.0.reason") == "no_capacity"
+    expect day.pauses(day.vaccines) == only("10:00", "12:00") and day.pauses(day.water) == "[]"
+  })
+}
+
+test "a new essential booking pauses no other, but a second breakdown does" {
+  with_server(() => {
+    day = Day()
+    _ = day.put_out(2, "10:00", "12:00")
+    Atoll { council, pump, fridge, ice_maker, saw, .. } = day.atoll
+    steriliser = register(pump.owner, 9, 9)
+    expect set_priorities(council, [steriliser.id, fridge.id, pump.id], [ice_maker.id, saw.id])
+        .status()
+      == 200
+    refused = try_book(steriliser, "10:00", "11:00")
+    expect refused.status() == 409 and refused.text_at("error") == "no_capacity"
+    period = "from={tomorrow("09:30")}&until={tomorrow("12:30")}"
+    suggested = council.get("/equipment/{steriliser.id}/suggestions?minutes=30&{period}")
+    expect column(suggested, "suggestions", "start") == [tomorrow("09:30"), tomorrow("12:00")]
+
+    expect column(day.put_out(1, "10:00", "11:00"), "paused", "id") == [day.vaccines, day.water]
+    expect day.pauses(day.vaccines) == only("10:00", "11:00")
+    expect day.pauses(day.water) == only("10:00", "12:00")
+    expect day.half_hour("11:00")[1] == "24.000"
+  })
+}
+
+test "the part of a pause that's over stays, however the rest of it ends" {
+  with_server(() => {
+    day = Day()
+    _ = day.put_out(2, "10:00", "12:00")
+    move_clock(26h + 10m)
+    Atoll { operator, council, fridge, .. } = day.atoll
+    (reply, status) = match each("repaired", "cancelled", "made optional") {
+      "repaired" => (operator.delete("/outages/2"), "booked")
+      "cancelled" => (operator.delete("/bookings/{day.water}"), "cancelled")
+      else => (set_priorities(council, [fridge.id], []), "withdrawn")
+    }
+
+    expect reply.status() == 200 and status_of(operator, day.water) == status
+    expect day.pauses(day.water) == only("10:00", "11:00")
+    expect day.half_hour("11:00")[1] == if status == "booked" { "52.000" } else { "22.000" }
+    expect operator.patch("/fuel", "\{}").json_at("paused") == "[]"
+  })
+}
+
+test "the diesel for a lifted pause comes out of the optional bookings" {
+  with_server(() => {
+    day = Day()
+    _ = day.put_out(2, "10:00", "12:00")
+    operator = day.atoll.operator
+    planks = book(day.atoll.saw, "15:00", "16:00")
+    at_ship = operator.get("/fuel").json_at("litres_at_ship")
+    expect operator.patch("/fuel", "\{\"reserve_litres\":{at_ship}}").json_at("withdrawn") == "[]"
+
+    reply = operator.delete("/outages/2")
+    expect column(reply, "withdrawn", "id") == [planks]
+    expect reply.text_at("withdrawn.0.reason") == "no_fuel"
+  })
+}
