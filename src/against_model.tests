@@ -63,9 +63,38 @@ fn World.compare_withdrawn(self, reply: Reply, next: Model) {
   })
 
   expect listed.sorted() == expected.sorted()
+}
+
+fn compare_projection(reply: Reply, next: Model) {
   if next.ship != 0 {
     expect reply.json_at("fuel.litres_at_ship") == "{litres(next.at_ship())}"
   }
+}
+
+fn pauses_as_json(run: Run) -> Text {
+  starts = run.paused.filter(slot => not run.paused.has(slot - 1))
+  lasts = run.paused.filter(slot => not run.paused.has(slot + 1))
+  spans = List.filled_by(starts.size, i => {
+    json.object().put("start", time_of(starts[i])).put("end", time_of(lasts[i] + 1)).finish()
+  })
+
+  "[{spans.join(",")}]"
+}
+
+// Expects the reply to list the runs that stand in `next` with a pause that isn't over.
+fn World.compare_paused(self, reply: Reply, next: Model) {
+  var expected = List<(Text, Text)>()
+  for i, run in next.runs {
+    if run.fate == "booked" and run.paused.any(slot => slot >= next.now) {
+      expected.push((@ids[i], pauses_as_json(run)))
+    }
+  }
+
+  listed = List.filled_by(reply.int_at("paused.size"), i => {
+    (reply.text_at("paused.{i}.id"), reply.json_at("paused.{i}.paused"))
+  })
+
+  expect listed.sorted() == expected.sorted()
 }
 
 fn World.book(edit self) {
@@ -79,6 +108,7 @@ fn World.book(edit self) {
 
   expect reply.status() == 201
   @compare_withdrawn(reply, next)
+  compare_projection(reply, next)
   @model = next
   @ids.push(reply.text_at("booking.id"))
 }
@@ -87,8 +117,15 @@ fn World.cancel(edit self) {
   if @ids.is_empty() { return }
   index = @rng.below(@ids.size)
   stands = @model.status(@model.runs[index]) == "booked"
-  expect @operator.delete("/bookings/{@ids[index]}").status() == if stands { 200 } else { 409 }
-  if stands { @model.runs[index].fate = "cancelled" }
+  reply = @operator.delete("/bookings/{@ids[index]}")
+  expect reply.status() == if stands { 200 } else { 409 }
+  if not stands { return }
+
+  var next = copy @model
+  next.cancel(index)
+  @model.runs[index].fate = "cancelled"
+  @compare_withdrawn(reply, next)
+  @model = next
 }
 
 // Makes an entry on the server, or sometimes only previews it. `next` is the model with that entry.
@@ -96,13 +133,11 @@ fn World.enter(edit self, method: Str, path: Str, body: Str, take next: Model) {
   client = if path == "/priorities" { @council } else { @operator }
   is_preview = @may_preview and @one_in(4)
   reply = client.call(method, "{path}?preview={is_preview}", body)
-  if not next.revise() {
-    expect reply.status() == 409 and reply.text_at("error") == "essentials_dont_fit"
-    return
-  }
-
+  next.revise()
   expect reply.status() == 200
   @compare_withdrawn(reply, next)
+  @compare_paused(reply, next)
+  compare_projection(reply, next)
   if not is_preview { @model = next }
 }
 
@@ -293,6 +328,7 @@ fn World.step(edit self) {
   expect listed.int_at("bookings.size") == @ids.size
   for i, run in @model.runs.reversed() {
     expect listed.text_at("bookings.{i}.status") == @model.status(run)
+    expect listed.json_at("bookings.{i}.paused") == pauses_as_json(run)
   }
 }
 

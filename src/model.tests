@@ -8,7 +8,7 @@ pub data Load { kw: Int, surge: Int, place: Int }  // The lowest place is the mo
 pub fn Load.is_essential(self) -> Bool { @place < 0 }
 
 // `fate` is "booked", "cancelled", or the reason that it was withdrawn.
-pub data Run { load: Size, start: Int, end: Int, fate: Text = "booked" }
+pub data Run { load: Size, start: Int, end: Int, fate: Text = "booked", paused: List<Int> = [] }
 
 pub data Model {
   loads: List<Load>,
@@ -27,7 +27,9 @@ fn numbers(from: Int, until: Int) -> List<Int> {
   List.filled_by(max(until - from, 0), i => from + i)
 }
 
-fn Run.is_on(self, slot: Int) -> Bool { @fate == "booked" and @start <= slot < @end }
+fn Run.is_for(self, slot: Int) -> Bool { @fate == "booked" and @start <= slot < @end }
+
+fn Run.is_on(self, slot: Int) -> Bool { @is_for(slot) and not @paused.has(slot) }
 
 pub fn Model.status(self, run: Run) -> Text {
   match run.fate {
@@ -44,7 +46,11 @@ pub fn Model.base_kw(self, slot: Int) -> Int {
 
 pub fn Model.kw(self, slot: Int, with_surges: Bool) -> Int {
   @base_kw(slot) + @runs.filter(run => run.is_on(slot)).sum(run => {
-    if with_surges and run.start == slot { @loads[run.load].surge } else { @loads[run.load].kw }
+    if with_surges and not run.is_on(slot - 1) {
+      @loads[run.load].surge
+    } else {
+      @loads[run.load].kw
+    }
   })
 }
 
@@ -100,44 +106,79 @@ pub fn Model.wait(edit self, slots: Int) {
 }
 
 pub fn Model.measure(edit self, millilitres: Int) {
+  @pause()
   @left = millilitres - @burn_between(@now, @now + 1)
 }
 
-// Takes every run out, and puts them back from the top of the order. Returns false if an essential
-// one doesn't fit, and the model is then to be thrown away.
-pub fn Model.revise(edit self) -> Bool {
+// The runs that stand, with the most important first.
+fn Model.order(self) -> List<Int> {
   standing = numbers(0, @runs.size).filter(i => @status(@runs[i]) == "booked")
-  order = standing.sorted_by(i => @loads[@runs[i].load].place)
+  standing.sorted_by(i => @loads[@runs[i].load].place)
+}
+
+// Takes the half hours in time order. In each, it stops every run, and starts the essential ones
+// that fit, from the top of the order.
+fn Model.pause(edit self) {
+  order = @order()
+  for i in order {
+    @runs[i].paused = @runs[i].paused.filter(slot => slot < @now)
+  }
+
+  for slot in @now..(@runs.map(run => run.end).max() else 0) {
+    due = order.filter(i => @runs[i].is_for(slot))
+    for i in due { @runs[i].paused.push(slot) }
+    for i in due.filter(i => @loads[@runs[i].load].is_essential()) {
+      _ = @runs[i].paused.pop()
+      if @kw(slot, true) > @available_kw(slot) { @runs[i].paused.push(slot) }
+    }
+
+    for i in due.filter(i => not @loads[@runs[i].load].is_essential()) { _ = @runs[i].paused.pop() }
+  }
+}
+
+// Works out the pauses. Then it takes every optional run out, and puts them back from the top of
+// the order.
+pub fn Model.revise(edit self) {
+  @pause()
+  order = @order().filter(i => not @loads[@runs[i].load].is_essential())
   for i in order { @runs[i].fate = "waiting" }
   var is_short = false
   for i in order {
     @runs[i].fate = "booked"
     run = @runs[i]
-    is_essential = @loads[run.load].is_essential()
     burns_before_ship = numbers(@now + 1, @ship).any(slot => run.is_on(slot))
     if @is_overloaded() {
-      if is_essential { return false }
       @runs[i].fate = "no_capacity"
-    } else if not is_essential and burns_before_ship and (is_short or @at_ship() < @reserve) {
+    } else if burns_before_ship and (is_short or @at_ship() < @reserve) {
       is_short = true
       @runs[i].fate = "no_fuel"
     }
   }
+}
 
-  true
+pub fn Model.cancel(edit self, index: Int) {
+  @runs[index].fate = "cancelled"
+  @runs[index].paused = @runs[index].paused.filter(slot => slot < @now)
+  @revise()
 }
 
 pub data Refused { code: Text }
 
 pub fn Model.with_run(self, new: Run) -> Model {
   is_busy = @runs.any(run => {
-    run.load == new.load and numbers(new.start, new.end).any(slot => run.is_on(slot))
+    run.load == new.load and numbers(new.start, new.end).any(slot => run.is_for(slot))
   })
 
   var next = Model { ..self, runs: @runs + [new] }
   if is_busy { fail Refused { code: "already_booked" } }
   if @loads[new.load].is_essential() {
-    if not next.revise() { fail Refused { code: "no_capacity" } }
+    next.revise()
+    for i, was in @runs + [new] {
+      if not next.runs[i].paused.all(slot => was.paused.has(slot)) {
+        fail Refused { code: "no_capacity" }
+      }
+    }
+
     return next
   }
 

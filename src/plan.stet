@@ -65,6 +65,7 @@ pub spec fn Grid.is_sound(self, bookings: [Booking], revision: Revision) -> Bool
 // Withdraws the optional bookings that the generators or the fuel can no longer serve. It fails
 // sooner than withdraw an essential one, since choosing among those is for a person.
 pub fn Grid.revise(self, bookings: [Booking]) -> Revision {
+  claim succeeds  // An entry is a fact, which has to be recorded whatever is booked.
   claim if succeeds { @is_sound(bookings, result) }
   claim if fails {
     not is_within_capacity(@station, @now, bookings.filter(it => it.is_essential()))
