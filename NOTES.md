@@ -1,12 +1,6 @@
 # Notes
 
 ## Open questions
-1. **What gives way when a breakdown leaves too little capacity for the essential loads alone?**
-   Rules 1 and 3 can't both hold then, unless a person steps in. The service refuses the operator's
-   entry and names the essential bookings that no longer fit. The operator cancels the ones that
-   can't run, and makes the entry again. Until then the breakdown isn't recorded, so optional loads
-   can still be booked onto the broken generator. It could instead be recorded at once, with the
-   essential bookings flagged.
 2. **Does a surge come only at the start of a booking?** It's counted in a booking's first half
    hour, with all of that half hour's starts at once. Equipment that restarts by itself, such as a
    compressor on a thermostat, would need it counted throughout. And a breakdown at 10:25 withdraws
@@ -29,10 +23,10 @@
    network.
 
 ## Rules that must always hold
-1. Booked demand, with its starting surges and the homes' base load, never exceeds the capacity of
-   the generators that are available.
+1. In any half hour in which bookings run, they fit within the capacity of the generators that are
+   available, with their surges and the homes' base load.
 2. No optional booking is accepted if the fuel would fall below the reserve before the ship arrives.
-3. An essential booking is never withdrawn.
+3. An essential booking is never withdrawn, and no optional booking ever causes or lengthens a pause.
 4. When fuel is short, bookings are withdrawn from the bottom of the council's order, until the
    reserve is safe and no further.
 5. Only the operator enters facts about generators and fuel, only the council sets priorities, and
@@ -54,6 +48,13 @@ Bookings
   take no account of quotas.
 - Equipment can't be edited or removed. If its figures change, register it again.
 
+Pauses
+- An entry's `paused` is in the council's order.
+- A booking that's cancelled or withdrawn keeps the pauses that were over by then, and loses the
+  rest. The half hour that's under way doesn't count as over.
+- Equipment is still booked while it's paused, so it gets `already_booked` for that time.
+- Lifting a pause can withdraw optional bookings for fuel, as well as for capacity.
+
 Withdrawals
 - A withdrawal is final, even if more fuel is found, and can stop a booking that's under way. The
   operator sees it in the reply, and owners in their list of bookings.
@@ -73,8 +74,8 @@ Generators and fuel
 - An outage counts for every half hour that it touches. If the homes alone need more than is
   available, nothing can be booked then, and what's left is taken to run flat out.
 - Between readings, each half hour's planned diesel is taken off the estimate as it begins, and
-  isn't given back. A reading is charged all of the half hour that it's entered in. A negative
-  estimate or projection is a shortfall.
+  isn't changed if a pause then begins or lifts. A reading is charged all of the half hour that it's
+  entered in. A negative estimate or projection is a shortfall.
 - The ship's time is rounded up to a half hour. Once it has passed, a fuel entry has to give the
   next.
 - When a new outage needs room among the 100, the one that ended first is forgotten.
@@ -85,7 +86,8 @@ The clock
   outage that was entered with no start begins no later than that reading.
 - While the plan waits, the schedule, suggestions and fuel are shown from the plan's time. Bookings
   and outages are listed by the clock's, and a booking can be cancelled until that says it has
-  ended.
+  ended. That works the pauses out from the plan's time. But if it would withdraw another booking it
+  gets `clock_set_back`, because of rule 7.
 
 Quotas
 - There are at most 20 accounts and 100 outages. An account may have 100 pieces of equipment, 250

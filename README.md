@@ -68,9 +68,17 @@ Kilowatts and litres have up to three decimal places. A `?` marks what may be le
 | `GET /schedule` | | `from`?, `until`? (a day later). It shows each half hour's load, generators and diesel |
 | `GET /healthz` | anyone | |
 
-A change to the generators, base load, outages, fuel or priorities replies with the bookings that it
-withdrew and the new fuel projection. Add `?preview=true` to see that without saving anything. If
-essential bookings would no longer fit, it gets 409 `essentials_dont_fit`, with a list of them.
+A change to the generators, base load, outages, fuel or priorities is an *entry*. It replies with the
+bookings that it withdrew, those that stand with a pause that isn't over (`paused`), and the new
+fuel projection. Add `?preview=true` to see that without saving anything.
+
+An essential booking is **paused** for just the half hours in which it has no room. In each half
+hour, room goes down the council's `essential` list, and a smaller load may fit where a larger one
+didn't. A paused booking draws and burns nothing, and needs its surge again to restart. It stays
+`booked`, and every booking lists its pauses, by `start` and `end`, under `paused`. Each entry and
+cancellation works them out afresh, apart from those that are over. Optional bookings may use the
+room that's left, and give way when a pause lifts, so a cancellation's reply has `withdrawn` too. A
+new essential booking gets `no_capacity` if it would be paused, or would pause another.
 
 A refused booking gets 409, with `no_capacity`, `below_reserve`, `already_booked`, `fuel_unknown`,
 `ship_overdue` or `too_many_bookings` as its `error`. Send an `idempotency-key` header to make a

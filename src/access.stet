@@ -33,7 +33,6 @@ pub Council is verbs.Caller<Text> {
 
 pub fn may_book(tx: Tx, owner: Str) -> Bool { tx.user_id == owner }
 
-// The operator has to be able to clear essential bookings that a breakdown leaves no room for.
 pub fn may_cancel(tx: Tx, owner: Str) -> Bool { tx.user_id == owner or is_operator(tx) }
 
 pub fn is_operator(tx: Tx) -> Bool { tx.role == Role.operator.number }

@@ -1,5 +1,6 @@
 // The routes that make, show and cancel bookings.
 import error
+import format { Flat }
 import json { Json }
 import time { Timestamp }
 import server/http { Created, Reply, Request, Response, SignedIn }
@@ -130,7 +131,9 @@ fn list(_: SignedIn<Text>, request: Request, filter: Filter) -> BookingPage {
   })
 }
 
-// Less demand never needs more capacity or fuel, so no other booking is affected.
+// `withdrawn` has the optional bookings that gave way as a pause was lifted.
+data Cancelled is Json { booking: Flat<BookingView>, withdrawn: List<BookingView> }
+
 fn cancel(caller: SignedIn<Text>, request: Request, id: Str) -> Response {
   database.write(request, caller, (state, tx) => {
     state.grid = state.grid_at(slot_at(tx.now))
@@ -143,7 +146,10 @@ fn cancel(caller: SignedIn<Text>, request: Request, id: Str) -> Response {
       fail error.conflict("That booking is already {stage}.", code: "not_standing")
     }
 
-    state.bookings.put(id, SavedBooking { ..saved, status: :cancelled(tx.now) })
-    http.json_of(200, views.booking_by_id(state, id))
+    paused = state.to_plan(id, saved).resumed(slot_at(tx.now)).paused
+    state.bookings.put(id, SavedBooking { ..saved, status: :cancelled(tx.now), paused })
+    withdrawn = replanning.settle(edit state, tx.now)
+    if not withdrawn.is_empty() { replanning.check_clock(state.grid, tx.now) }
+    http.json_of(200, Cancelled { booking: Flat(views.booking_by_id(state, id)), withdrawn })
   })
 }

@@ -85,5 +85,5 @@ fn take_reading(edit state: State, reading: Reading) -> Int {
   }
 
   state.reading = reading
-  reading.amount - fuel.burned(state.grid.station, state.standing(now), now, now + 1)
+  reading.amount - fuel.burned(state.grid.station, state.planned(), now, now + 1)
 }

@@ -45,7 +45,7 @@ test "a breakdown stops a booking that's under way, and lasts until it's removed
   })
 }
 
-test "an entry that strands an essential booking is refused until the operator has chosen" {
+test "any entry that leaves an essential booking no room is saved, and pauses it" {
   with_server(() => {
     operator = set_up_station()
     set_up_fuel(operator, 900)
@@ -55,15 +55,17 @@ test "an entry that strands an essential booking is refused until the operator h
     expect set_priorities(council, [pump.id, clinic.id], []).status() == 200
     (water, vaccines) = (pump.book("10:00", "11:00"), clinic.book("10:00", "11:00"))
 
-    refused = operator.put("/outages/broken", `{"generator":3}`)
-    expect refused.status() == 409 and refused.text_at("error") == "essentials_dont_fit"
-    expect refused.text_at("bookings.0.id") == vaccines
-    expect operator.get("/outages").int_at("outages.size") == 0
-    expect scenes.set_generator(operator, 3, 5, 4).text_at("error") == "essentials_dont_fit"
-    expect scenes.set_base_load(operator, 0, [61; 48]).text_at("error") == "essentials_dont_fit"
+    reply = match each("outage", "generator", "base load") {
+      "outage" => operator.put("/outages/broken", `{"generator":3}`)
+      "generator" => scenes.set_generator(operator, 3, 5, 4)
+      else => scenes.set_base_load(operator, 0, [61; 48])
+    }
+
+    expect reply.int_at("paused.size") == 1 and reply.text_at("paused.0.id") == vaccines
+    expect operator.get("/bookings/{vaccines}").int_at("paused.size") == 1
 
     expect operator.delete("/bookings/{water}").status() == 200
-    expect operator.put("/outages/broken", `{"generator":3}`).status() == 200
+    expect operator.get("/bookings/{vaccines}").int_at("paused.size") == 0
     expect status_of(owner, vaccines) == "booked"
   })
 }
@@ -85,7 +87,7 @@ test "an outage isn't forgotten because the clock was wrongly set ahead for a wh
   })
 }
 
-test "a reading that strands an essential booking by putting the clock right can be cleared" {
+test "a reading that puts the clock right pauses an essential booking that seemed to be over" {
   with_server(() => {
     operator = set_up_station()
     set_up_fuel(operator, 900)
@@ -97,9 +99,8 @@ test "a reading that strands an essential booking by putting the clock right can
     expect scenes.set_generator(operator, 3, 0, 4).status() == 200
     move_clock(-72h)
 
-    expect operator.patch("/fuel", `{"litres":900}`).text_at("bookings.0.id") == water
-    expect operator.delete("/bookings/{water}").status() == 200
-    expect operator.patch("/fuel", `{"litres":900}`).status() == 200
+    expect operator.patch("/fuel", `{"litres":900}`).text_at("paused.0.id") == water
+    expect operator.get("/bookings/{water}").text_at("paused.0.end") == today("11:00")
   })
 }
 

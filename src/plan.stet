@@ -42,9 +42,6 @@ pub data Revision {
   no_fuel: List<Booking> = [],
 }
 
-// These essential bookings have no room beside the essential ones that were made before them.
-pub data EssentialsDontFit { bookings: List<Booking> }
-
 pub spec fn Grid.is_above_reserve(self, bookings: [Booking]) -> Bool {
   @tank is some(tank) and tank.projected(@station, @now, bookings) >= tank.reserve
 }
@@ -62,18 +59,13 @@ pub spec fn Grid.is_sound(self, bookings: [Booking], revision: Revision) -> Bool
     }
 }
 
-// Withdraws the optional bookings that the generators or the fuel can no longer serve. It fails
-// sooner than withdraw an essential one, since choosing among those is for a person.
+// Withdraws the optional bookings that the generators or the fuel can no longer serve. The
+// essential ones have already been paused wherever they have no room.
 pub fn Grid.revise(self, bookings: [Booking]) -> Revision {
+  proved require is_within_capacity(@station, @now, bookings.filter(it => it.is_essential()))
   claim succeeds  // An entry is a fact, which has to be recorded whatever is booked.
-  claim if succeeds { @is_sound(bookings, result) }
-  claim if fails {
-    not is_within_capacity(@station, @now, bookings.filter(it => it.is_essential()))
-  }
-
-  claim if is_within_capacity(@station, @now, bookings) {
-    succeeds and result.no_capacity.is_empty()
-  }
+  claim @is_sound(bookings, result)
+  claim if is_within_capacity(@station, @now, bookings) { result.no_capacity.is_empty() }
 
   by_capacity = capacity.share(@station, @now, in_order(bookings))
   prove if is_within_capacity(@station, @now, bookings) { by_capacity.dropped.is_empty() } by {
@@ -82,10 +74,10 @@ pub fn Grid.revise(self, bookings: [Booking]) -> Revision {
     }
   }
 
-  stranded = by_capacity.dropped.filter(booking => booking.is_essential())
-  if not stranded.is_empty() {
-    proof capacity.essentials_dont_fit(@station, @now, by_capacity, bookings, stranded[0])
-    fail EssentialsDontFit { bookings: stranded }
+  prove every booking in by_capacity.dropped { not booking.is_essential() } by {
+    if booking.is_essential() {
+      capacity.essentials_dont_fit(@station, @now, by_capacity, bookings, booking)
+    }
   }
 
   tank = @tank else return Revision { kept: by_capacity.kept, no_capacity: by_capacity.dropped }
@@ -179,8 +171,8 @@ fn Grid.share_again(
   Revision { kept, no_capacity: crowded_above + again.dropped, no_fuel: [last] + again.passed_over }
 }
 
-// Why a cancellation needs no revision: the bookings that are left still fit, and if the reserve
-// was safe then it still is.
+// Unless a cancellation lifts a pause, the bookings that are left still fit, and if the reserve was
+// safe then it still is.
 pub proof fn cancelling_harms_nobody(grid: Grid, bookings: [Booking], index: Int) {
   require 0 <= index < bookings.size
 
@@ -257,7 +249,8 @@ pub spec fn Grid.is_open_to(self, bookings: [Booking], new: Booking) -> Bool {
 }
 
 // Adds a booking. An essential one takes capacity and fuel from optional ones, and may burn the
-// reserve. An optional one gets only what's spare, whatever its rank.
+// reserve. It has to fit beside the essential ones that run, so it changes no pause. An optional
+// one gets only what's spare, whatever its rank.
 pub fn Grid.book(self, bookings: [Booking], new: Booking) -> Revision {
   claim if succeeds { result.kept.has(new) and not clashes(bookings, new) }
   claim if succeeds and is_within_capacity(@station, @now, bookings) {
@@ -285,7 +278,9 @@ pub fn Grid.book(self, bookings: [Booking], new: Booking) -> Revision {
   if is_double_booked(bookings, new) { fail Refusal.already_booked }
   with_new = bookings + [new]
   if new.is_essential() {
-    return @revise(with_new) catch _ { fail Refusal.no_capacity }
+    essentials = with_new.filter(it => it.is_essential())
+    if not capacity.fits(@station, @now, essentials) { fail Refusal.no_capacity }
+    return @revise(with_new)
   }
 
   if not capacity.has_room(@station, Demand(@now, bookings), new) { fail Refusal.no_capacity }

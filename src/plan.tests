@@ -52,11 +52,12 @@ test "capacity that a fuel withdrawal frees goes to the most important booking t
   expect ids(revision.no_capacity) == ["lathe"] and ids(revision.no_fuel) == ["ice", "saw"]
 }
 
-test "a revision fails if the essential bookings alone don't fit" {
-  (first, second) =
-    (booking("first", 1, 3, 30, 30, :essential(1)), booking("second", 2, 4, 30, 30, :essential(1)))
-  expect without_large_generator(grid_with(0)).revise([first, second]) fails e
-    and ids(e.bookings) == ["second"]
+test "an optional booking may have the room of a paused one, and gives way to its restart" {
+  pump = Booking { ..booking("pump", 1, 4, 10, 45, :essential(1)), paused: [false, true] }
+  (during, after) =
+    (booking("during", 2, 3, 50, 50, :unranked), booking("after", 3, 4, 6, 6, :unranked))
+  expect without_large_generator(grid_with(900_000)).revise([pump, during, after])
+    == Revision { kept: [pump, during], no_capacity: [after] }
 }
 
 test "an optional booking may take the tank down to the reserve, and no further" {

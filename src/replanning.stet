@@ -1,11 +1,11 @@
-// Applies a change to the generators, the fuel or the priorities, along with the withdrawals that
-// it forces.
+// Applies a change to the generators, the fuel or the priorities, along with the pauses and
+// withdrawals that it forces.
 import error
 import json { Json }
 import server/http { Request, Response, SignedIn }
 import server/saved_state { Tx }
 import ./access { Council, Operator }
-import ./demand { Booking }
+import ./demand { Booking, in_order }
 import ./half_hours { slot_at }
 import ./plan { Grid, Revision }
 import ./state { database, SavedBooking, State }
@@ -14,8 +14,12 @@ import ./views { BookingView, FuelView }
 // A withdrawal is final, so ?preview=true shows what an entry would do, and saves nothing.
 pub data Mode is http.Query { preview: Bool = false }
 
-data Outcome is Json { preview: Bool, withdrawn: List<BookingView>, fuel: FuelView? }
-data Stranded is Json { error: Text, message: Text, bookings: List<BookingView> }
+data Outcome is Json {
+  preview: Bool,
+  withdrawn: List<BookingView>,
+  paused: List<BookingView>,
+  fuel: FuelView?,
+}
 
 pub fn as_operator(
   request: Request,
@@ -53,15 +57,19 @@ fn replan(
     change(edit state, edit tx)
     check_clock(state.grid, tx.now)  // This comes second, since a reading can take the plan back.
 
-    revision = state.grid.revise(state.standing(state.grid.now)) catch stranded {
-      return refuse(state, stranded.bookings)
-    }
-
-    withdrawn = withdraw(edit state, revision, tx.now)
+    withdrawn = settle(edit state, tx.now)
+    paused = still_paused(state)
     fuel = views.fuel_outlook(state, state.grid)
     if mode.preview { tx.dry_run() }
-    http.json_of(200, Outcome { preview: mode.preview, withdrawn, fuel })
+    http.json_of(200, Outcome { preview: mode.preview, withdrawn, paused, fuel })
   })
+}
+
+// The bookings with a pause that isn't over. The most important comes first.
+fn still_paused(state: State) -> List<BookingView> {
+  now = state.grid.now
+  paused = state.standing(now).filter(booking => booking.pauses().any(pause => pause.end > now))
+  in_order(paused).map(booking => views.booking_by_id(state, booking.id))
 }
 
 // If the clock has been set back, nobody knows whether the half hours between its time and the
@@ -75,14 +83,21 @@ pub fn check_clock(grid: Grid, now: Moment) {
   }
 }
 
-fn refuse(state: State, essentials: [Booking]) -> Response {
-  stranded = Stranded {
-    error: "essentials_dont_fit",
-    message: "Nothing was saved. First cancel these essential bookings, or others at their times.",
-    bookings: essentials.map(booking => views.booking_by_id(state, booking.id)),
-  }
+// Works the pauses out afresh, and then withdraws and returns the optional bookings that have to
+// go.
+pub fn settle(edit state: State, now: Moment) -> List<BookingView> {
+  planned = state.planned()
+  save_pauses(edit state, planned)
+  withdraw(edit state, state.grid.revise(planned), now)
+}
 
-  http.json(409, json.encode(stranded))
+fn save_pauses(edit state: State, planned: [Booking]) {
+  for booking in planned {
+    saved = state.bookings.get(booking.id) else panic("a booking is never removed")
+    if saved.paused != booking.paused {
+      state.bookings.put(booking.id, SavedBooking { ..saved, paused: booking.paused })
+    }
+  }
 }
 
 // Whether the only change is that some optional bookings which stood are now withdrawn.

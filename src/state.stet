@@ -5,6 +5,7 @@ import ./access
 import ./capacity
 import ./demand { Booking, in_order, Priority, Rank }
 import ./half_hours { horizon, Slot, slot_at, slot_from, Span }
+import ./pauses
 import ./plan { Grid }
 import ./units { Millilitres, Name, Watts }
 
@@ -53,7 +54,13 @@ pub EquipmentIndexes is store.Indexes<Text, Equipment> {
 pub type Shortage = no_capacity | no_fuel
 pub type Status = booked | cancelled(Moment) | withdrawn(Moment, Shortage)
 
-pub data SavedBooking { owner: Text, equipment: Text, span: Span, status: Status = :booked }
+pub data SavedBooking {
+  owner: Text,
+  equipment: Text,
+  span: Span,
+  status: Status = :booked,
+  paused: List<Bool> = [],  // As in `Booking`.
+}
 
 pub data BookingIndexes { owner: store.Index<Text>, standing_until: store.Index<Int> }
 
@@ -84,10 +91,19 @@ pub fn State.equipment_of(self, booking: SavedBooking) -> Equipment {
 // A booking has the priority that its equipment has today.
 pub fn State.to_plan(self, id: Str, saved: SavedBooking) -> Booking {
   Equipment { running, surge, priority, .. } = @equipment_of(saved)
-  Booking { id, equipment: saved.equipment, span: saved.span, running, surge, priority }
+  Booking {
+    id,
+    equipment: saved.equipment,
+    span: saved.span,
+    running,
+    surge,
+    priority,
+    paused: saved.paused,
+  }
 }
 
-// Whether it's saved just so, is neither cancelled nor withdrawn, and has its equipment's figures.
+// Whether it's saved for that time, is neither cancelled nor withdrawn, and has its equipment's
+// figures.
 pub spec fn State.holds(self, booking: Booking) -> Bool {
   @bookings.row(booking.id) is some(saved)
     and saved.status is :booked
@@ -96,11 +112,16 @@ pub spec fn State.holds(self, booking: Booking) -> Bool {
     and (it.running, it.surge, it.priority) == (booking.running, booking.surge, booking.priority)
 }
 
+pub spec fn State.holds_pauses(self, booking: Booking) -> Bool {
+  @bookings.row(booking.id) is some(saved) and saved.paused == booking.paused
+}
+
 // The bookings that are under way in the half hour `now` or still to come, in the order in which
 // they were made.
 pub fn State.standing(self, now: Slot) -> List<Booking> {
   // The rules below read this too, so they'd never notice a booking that it left out.
   claim every booking in result { @holds(booking) and booking.span.end > now }
+  claim every booking in result { @holds_pauses(booking) }
   claim every id: Text {
     if @stands(id, now) {
       any booking in result { booking.id == id }
@@ -120,7 +141,10 @@ pub fn State.standing(self, now: Slot) -> List<Booking> {
   for done, (id, saved) in rows {
     invariant found.size == done
     invariant every i in 0..done {
-      found[i].id == rows[i].0 and found[i].span.end > now and @holds(found[i])
+      found[i].id == rows[i].0
+        and found[i].span.end > now
+        and @holds(found[i])
+        and @holds_pauses(found[i])
     }
 
     found.push(@to_plan(id, saved))
@@ -137,6 +161,11 @@ pub fn State.standing(self, now: Slot) -> List<Booking> {
 
 spec fn State.stands(self, id: Text, now: Slot) -> Bool {
   @bookings.row(id) is some(saved) and saved.status is :booked and saved.span.end > now
+}
+
+// The bookings that stand, in the council's order, with their pauses worked out afresh.
+pub fn State.planned(self) -> List<Booking> {
+  pauses.work_out(@grid.station, @grid.now, in_order(@standing(@grid.now)))
 }
 
 // The saved grid is as of the last change. This is the grid as of a later half hour.
@@ -160,12 +189,12 @@ pub State is saved_state.Stored {
     })
 
     // The other rules look ahead from the plan's half hour, so they'd miss any before it that are
-    // really still to come.
+    // really still to come. A cancellation may still move the pauses of bookings that stand.
     decides_nothing = grid == before.grid
       and reading == before.reading
       and keeps_priorities
-      and bookings.all_changes(before.bookings, (_, _, now) => {
-        now is some(booking) and booking.status is :cancelled(_)
+      and bookings.all_changes(before.bookings, (_, was, now) => {
+        was is not none and now is some(booking) and booking.status is not :withdrawn(_, _)
       })
 
     is_on_time = decides_nothing or grid.now == slot_at(tx.now)
@@ -180,6 +209,19 @@ pub State is saved_state.Stored {
 
     fits = capacity.fits(grid.station, grid.now, standing)
     tx.guard_rule("booked demand is within the available capacity", fits)
+
+    ordered = in_order(standing)
+    is_up_to_date = pauses.work_out(grid.station, grid.now, ordered) == ordered
+    tx.guard_rule("a booking is paused just where it's essential and has no room", is_up_to_date)
+
+    keeps_past = bookings.all_changes(before.bookings, (id, was, now) => {
+      (first, last) = (was else return true, now else return true)
+      clock = slot_at(tx.now)
+      after.to_plan(id, first).resumed(clock).paused
+        == after.to_plan(id, last).resumed(clock).paused
+    })
+
+    tx.guard_rule("pauses that are over stay as they were", keeps_past)
 
     adds_optional = not bookings.all_changes(before.bookings, (_, was, now) => {
       not (was is none and now is some(booking) and not after.is_essential(booking))
@@ -218,14 +260,17 @@ pub State is saved_state.Stored {
 
     is_only_ended = bookings.all_changes(before.bookings, (_, was, now) => {
       if was is some(first) {
-        now is some(last) and first == SavedBooking { ..last, status: :booked }
+        now is some(last)
+          and first == SavedBooking { ..last, status: :booked, paused: first.paused }
       } else {
         true
       }
     })
 
-    kept_bookings =
-      tx.keeps_rule("a booking is never removed or edited, except to end it once", is_only_ended)
+    kept_bookings = tx.keeps_rule(
+      "a booking is never removed or edited, except to pause it or end it once",
+      is_only_ended,
+    )
     proved require kept_bookings
 
     // The order among equals goes by id.

@@ -139,6 +139,33 @@ test "booked demand is within the available capacity" {
     .contains("capacity")
 }
 
+fn pause(edit state: State, id: Str) {
+  expect state.bookings.update(id, booking => { booking.paused = [true] })
+}
+
+// The pump has no room in half hour 2.
+fn break_down(edit state: State) {
+  state.grid.station.outages.push(Outage { id: "breakdown", generator: 3, from: 2, until: none })
+  pause(edit state, "water")
+}
+
+test "a booking is paused just where it's essential and has no room" {
+  expect broken_by_operator(break_down) == ""
+  expect broken_by_operator(state => pause(edit state, each("water", "ice")))
+    .contains("paused just")
+
+  var broken = sample()
+  break_down(edit broken)
+  expect broken_in(broken, "op", :operator, state => state.grid.station.outages.clear())
+    .contains("paused just")
+}
+
+test "pauses that are over stay as they were" {
+  var later = sample()
+  later.grid = later.grid_at(3)
+  expect broken_at(3, later, "op", :operator, state => pause(edit state, "water")).contains("over")
+}
+
 test "a new optional booking leaves the reserve" {
   expect broken_by_ann(state => book(edit state, next_id, "freezer", 4, 5)) == ""
   expect broken_by_ann(state => book(edit state, next_id, "freezer", 4, 6)).contains("reserve")

@@ -8,6 +8,8 @@ import ./units { Thousandths }
 
 pub type Stage = booked | finished | cancelled | withdrawn
 
+pub data PauseView { start: Timestamp, end: Timestamp }
+
 pub data BookingView is Json {
   id: Text,
   owner: Text,
@@ -16,6 +18,7 @@ pub data BookingView is Json {
   start: Timestamp,
   end: Timestamp,
   status: Stage,
+  paused: List<PauseView>,
   reason: Shortage? = none,
   stopped_at: Timestamp? = none,
 }
@@ -37,6 +40,9 @@ pub fn booking(state: State, id: Str, saved: SavedBooking, now: Slot) -> Booking
     start: start_of(saved.span.start),
     end: start_of(saved.span.end),
     status: stage_of(saved, now),
+    paused: state.to_plan(id, saved).pauses().map(pause => {
+      PauseView { start: start_of(pause.start), end: start_of(pause.end) }
+    }),
   }
 
   match saved.status {

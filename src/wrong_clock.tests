@@ -68,6 +68,30 @@ test "a reading that was dated too late doesn't let a booking into the reserve" 
   })
 }
 
+test "while the plan is ahead, a cancellation lifts a pause but withdraws nothing" {
+  with_server(() => {
+    operator = set_up_station()
+    set_up_fuel(operator, 900)
+    (clinic, pump, saw) =
+      (register(operator, 30, 30), register(operator, 40, 40), register(operator, 20, 20))
+    council = open_account(operator, "council", "council")
+    expect set_priorities(council, [clinic.id, pump.id], []).status() == 200
+    (early, late) = (clinic.book("10:00", "11:00"), clinic.book("17:00", "18:00"))
+    (between, water) = (clinic.book("14:00", "15:00"), pump.book("14:00", "18:00"))
+    expect operator.put("/outages/broken", `{"generator":3}`).int_at("paused.0.paused.size") == 2
+    planks = saw.book("17:00", "18:00")
+    put_plan_ahead(operator, 3h)
+
+    for id in [early, between] { expect operator.delete("/bookings/{id}").status() == 200 }
+    expect operator.get("/bookings/{water}").text_at("paused.0.start") == today("17:00")
+    expect operator.delete("/bookings/{late}").text_at("error") == "clock_set_back"
+    expect [late, planks].map(id => status_of(operator, id)) == ["booked", "booked"]
+
+    set_up_fuel(operator, 900)
+    expect operator.delete("/bookings/{late}").text_at("withdrawn.0.id") == planks
+  })
+}
+
 test "a coming outage is listed while the plan is ahead of the clock" {
   with_server(() => {
     operator = set_up_station()
