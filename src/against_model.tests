@@ -68,8 +68,11 @@ fn World.compare_withdrawn(self, reply: Reply, next: Model) {
 fn compare_projection(reply: Reply, next: Model) {
   if next.ship != 0 {
     expect reply.json_at("fuel.litres_at_ship") == "{litres(next.at_ship())}"
+    expect reply.json_at("fuel.reserve_reached") == time_as_json(next.reserve_reached())
   }
 }
+
+fn time_as_json(slot: Int?) -> Text { slot.map(it => json.quote(time_of(it))) else "null" }
 
 fn pauses_as_json(run: Run) -> Text {
   starts = run.paused.filter(slot => not run.paused.has(slot - 1))
@@ -109,6 +112,7 @@ fn World.book(edit self) {
   expect reply.status() == 201
   @compare_withdrawn(reply, next)
   compare_projection(reply, next)
+  expect reply.json_at("booking.needs_ship") == "{next.needs_ship(run, next.reserve_reached())}"
   @model = next
   @ids.push(reply.text_at("booking.id"))
 }
@@ -323,12 +327,15 @@ fn World.step(edit self) {
   expect fuel.json_at("estimated_litres") == "{litres(@model.left)}"
   expect fuel.json_at("litres_at_ship") == "{litres(@model.at_ship())}"
   expect fuel.json_at("below_reserve") == "{@model.at_ship() < @model.reserve}"
+  reserve_reached = @model.reserve_reached()
+  expect fuel.json_at("reserve_reached") == time_as_json(reserve_reached)
 
   listed = @operator.get("/bookings?limit=200")
   expect listed.int_at("bookings.size") == @ids.size
   for i, run in @model.runs.reversed() {
     expect listed.text_at("bookings.{i}.status") == @model.status(run)
     expect listed.json_at("bookings.{i}.paused") == pauses_as_json(run)
+    expect listed.json_at("bookings.{i}.needs_ship") == "{@model.needs_ship(run, reserve_reached)}"
   }
 }
 

@@ -93,6 +93,22 @@ pub fn Model.burn_between(self, from: Int, until: Int) -> Int {
 
 pub fn Model.at_ship(self) -> Int { @left - @burn_between(@now + 1, @ship) }
 
+// The first half hour that would end below the reserve if no ship came.
+pub fn Model.reserve_reached(self) -> Int? {
+  var left = @left
+  for slot in @now..=@now + 366 * 48 {
+    if left < @reserve { return slot }
+    left -= @burn_between(slot + 1, slot + 2)
+  }
+
+  none
+}
+
+pub fn Model.needs_ship(self, run: Run, reserve_reached: Int?) -> Bool {
+  is_optional = not @loads[run.load].is_essential()
+  @status(run) == "booked" and is_optional and run.end > (reserve_reached else run.end)
+}
+
 fn Model.is_overloaded(self) -> Bool {
   @runs.any(run => {
     numbers(max(run.start, @now), run.end)
