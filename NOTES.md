@@ -78,6 +78,7 @@ Generators and fuel
   entered in. A negative estimate or projection is a shortfall.
 - The ship's time is rounded up to a half hour. Once it has passed, a fuel entry has to give the
   next.
+- The reserve is looked for as far as the half hour that starts 366 days after the current one.
 - When a new outage needs room among the 100, the one that ended first is forgotten.
 
 The clock

@@ -80,6 +80,12 @@ cancellation works them out afresh, apart from those that are over. Optional boo
 room that's left, and give way when a pause lifts, so a cancellation's reply has `withdrawn` too. A
 new essential booking gets `no_capacity` if it would be paused, or would pause another.
 
+**Don't run a booking while its `needs_ship` is true.** A late ship withdraws nothing until the
+operator enters its new date, so look before you start. The fuel figures have `reserve_reached`,
+which is the start of the first half hour that would end below the reserve if no ship came and the
+bookings ran as planned, or null if there's none within 366 days. `needs_ship` is true of a standing
+optional booking that ends after that time, and turns false once enough diesel has been entered.
+
 A refused booking gets 409, with `no_capacity`, `below_reserve`, `already_booked`, `fuel_unknown`,
 `ship_overdue` or `too_many_bookings` as its `error`. Send an `idempotency-key` header to make a
 retry safe.

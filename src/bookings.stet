@@ -124,10 +124,10 @@ fn list(_: SignedIn<Text>, request: Request, filter: Filter) -> BookingPage {
     page = state.bookings.all().reversed().page(filter.cursor, filter.limit, (id, saved) => {
       if filter.owner is some(owner) and owner != saved.owner { return none }
       if filter.status is some(stage) and stage != views.stage_of(saved, now) { return none }
-      views.booking(state, id, saved, now)
+      (id, saved)
     })
 
-    BookingPage { bookings: page.items, next: page.next }
+    BookingPage { bookings: views.bookings(state, page.items, now), next: page.next }
   })
 }
 

@@ -1,7 +1,7 @@
 // Projects the diesel until the next ship, and rations it when it would fall below the reserve.
 import ./capacity { Split }
 import ./demand { Booking, Demand, is_in_order }
-import ./half_hours { Slot }
+import ./half_hours { horizon_slots, Slot }
 import ./station { Draw, more_load_never_burns_less, Station }
 import ./units { Millilitres }
 
@@ -51,6 +51,42 @@ pub fn Tank.left_at_ship(self, station: Station, now: Slot, bookings: [Booking])
   claim result == @projected(station, now, bookings)
 
   @left - burned(station, bookings, now + 1, @ship)
+}
+
+// Whether a half hour would end below the reserve if no ship came.
+pub spec fn Tank.ends_short(
+  self,
+  station: Station,
+  now: Slot,
+  bookings: [Booking],
+  slot: Int,
+) -> Bool {
+  @left - range_list(now + 1, slot + 1).sum(it => burned_in(station, bookings, it)) < @reserve
+}
+
+// The first that would, of the half hours that start within 366 days and before `until`.
+pub fn Tank.reserve_reached(
+  self,
+  station: Station,
+  now: Slot,
+  bookings: [Booking],
+  until: Int = Int.max_value(),
+) -> Slot? {
+  spec end = min(until, now + 366 * 48 + 1)
+  claim if result is some(slot) {
+    now <= slot < end and @ends_short(station, now, bookings, slot)
+  }
+
+  claim every slot in now..(result else end) { not @ends_short(station, now, bookings, slot) }
+
+  demand = Demand(now, bookings)
+  var left = @left
+  for slot in now..min(until, now + horizon_slots + 1) {
+    if slot > now { left -= station.dispatch(slot, demand.at(slot)).diesel }
+    if left < @reserve { return slot }
+  }
+
+  none
 }
 
 // How much more the station burns in one half hour if `new` is booked too.

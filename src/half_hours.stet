@@ -6,6 +6,7 @@ pub const slots_per_day = 48
 
 // How far ahead a ship, a booking or the end of an outage may be.
 pub const horizon = 24h * 366
+pub const horizon_slots = 366 * slots_per_day
 pub const max_booking_slots = 7 * slots_per_day
 
 // A half hour, numbered from the start of 1970 in UTC. The range covers every Moment.

@@ -326,7 +326,7 @@ pub State is saved_state.Stored {
   }
 }
 
-fn State.is_essential(self, booking: SavedBooking) -> Bool {
+pub fn State.is_essential(self, booking: SavedBooking) -> Bool {
   @equipment_of(booking).priority is :essential(_)
 }
 

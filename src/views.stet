@@ -19,6 +19,7 @@ pub data BookingView is Json {
   end: Timestamp,
   status: Stage,
   paused: List<PauseView>,
+  needs_ship: Bool,
   reason: Shortage? = none,
   stopped_at: Timestamp? = none,
 }
@@ -31,7 +32,31 @@ pub fn stage_of(saved: SavedBooking, now: Slot) -> Stage {
   }
 }
 
+fn is_standing_optional(state: State, saved: SavedBooking, now: Slot) -> Bool {
+  stage_of(saved, now) is :booked and not state.is_essential(saved)
+}
+
+// The projection is slow, so it's made once for all of them, and only as far as they need it.
+pub fn bookings(state: State, rows: [(Text, SavedBooking)], now: Slot) -> List<BookingView> {
+  ends = rows.filter(row => is_standing_optional(state, row.1, now)).map(row => row.1.span.end)
+  reached = if ends.max() is some(until) {
+    reserve_reached(state, state.grid_at(now), until)
+  } else {
+    none
+  }
+
+  rows.map(((id, saved)) => describe(state, id, saved, now, reached))
+}
+
+fn reserve_reached(state: State, grid: Grid, until: Slot) -> Slot? {
+  (try grid.tank).reserve_reached(grid.station, grid.now, state.standing(grid.now), until)
+}
+
 pub fn booking(state: State, id: Str, saved: SavedBooking, now: Slot) -> BookingView {
+  bookings(state, [(id, saved)], now)[0]
+}
+
+fn describe(state: State, id: Str, saved: SavedBooking, now: Slot, reached: Slot?) -> BookingView {
   view = BookingView {
     id,
     owner: saved.owner,
@@ -43,6 +68,9 @@ pub fn booking(state: State, id: Str, saved: SavedBooking, now: Slot) -> Booking
     paused: state.to_plan(id, saved).pauses().map(pause => {
       PauseView { start: start_of(pause.start), end: start_of(pause.end) }
     }),
+    needs_ship: is_standing_optional(state, saved, now)
+      and reached is some(slot)
+      and slot < saved.span.end,
   }
 
   match saved.status {
@@ -62,7 +90,7 @@ pub fn booking_by_id(state: State, id: Str) -> BookingView {
   )
 }
 
-pub data FuelView is Json {
+pub data FuelView {
   reading_litres: Thousandths,
   reading_at: Timestamp,
   estimated_litres: Thousandths,
@@ -71,12 +99,17 @@ pub data FuelView is Json {
   ship_overdue: Bool,
   litres_at_ship: Thousandths,
   below_reserve: Bool,
+  reserve_reached: Timestamp?,
 }
+
+pub FuelView is Json { writes_null = true }
 
 // Returns none before the first reading.
 pub fn fuel_outlook(state: State, grid: Grid) -> FuelView? {
   (reading, tank) = (try state.reading, try grid.tank)
-  at_ship = tank.left_at_ship(grid.station, grid.now, state.standing(grid.now))
+  standing = state.standing(grid.now)
+  at_ship = tank.left_at_ship(grid.station, grid.now, standing)
+  reached = tank.reserve_reached(grid.station, grid.now, standing)
   FuelView {
     reading_litres: Thousandths.units(reading.amount),
     reading_at: Timestamp.of(reading.at),
@@ -86,5 +119,6 @@ pub fn fuel_outlook(state: State, grid: Grid) -> FuelView? {
     ship_overdue: tank.is_ship_due(grid.now),
     litres_at_ship: Thousandths.units(at_ship),
     below_reserve: at_ship < tank.reserve,
+    reserve_reached: reached.map(slot => start_of(slot)),
   }
 }
