@@ -34,6 +34,7 @@
 6. A booking that was confirmed is never lost: it stands, or it says why it doesn't.
 7. Bookings are accepted and withdrawn, and entries saved, only as of the clock's half hour.
 8. A fuel entry leaves the ship within 366 days of the clock.
+9. A request that asks for a preview never changes anything.
 
 ## Other rules
 Bookings

@@ -70,7 +70,9 @@ Kilowatts and litres have up to three decimal places. A `?` marks what may be le
 
 A change to the generators, base load, outages, fuel or priorities is an *entry*. It replies with the
 bookings that it withdrew, those that stand with a pause that isn't over (`paused`), and the new
-fuel projection. Add `?preview=true` to see that without saving anything.
+fuel projection. Add `?preview=true` to see that without saving anything. Only entries have a
+preview. Any request that can change data gets 400 for a query parameter that its route doesn't take,
+with the name in `field`, and changes nothing.
 
 An essential booking is **paused** for just the half hours in which it has no room. In each half
 hour, room goes down the council's `essential` list, and a smaller load may fit where a larger one

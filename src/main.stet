@@ -14,6 +14,7 @@ import ./equipment
 import ./fuel_routes
 import ./outages
 import ./priorities
+import ./queries
 import ./schedule
 import ./state { database }
 import ./station_routes
@@ -66,6 +67,7 @@ fn main() {
         http.coded_errors,
         add_routes,
         store: database.upkeep(),
+        order: queries.StrictWrites {},
       )
     })
   }

@@ -57,7 +57,9 @@ test "a stranger can use no route but the login and the health check" with scena
       "DELETE /bookings/x",
     ] {
       (method, path) = route.cut(' ')
-      expect anonymous().call(method, path else panic("no path"), "").status() == 401
+      target = path else panic("no path")
+      expect anonymous().call(method, target, "").status() == 401
+      expect anonymous().call(method, "{target}?unknown", "").status() == 401
     }
   })
 }

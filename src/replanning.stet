@@ -11,7 +11,8 @@ import ./plan { Grid, Revision }
 import ./state { database, SavedBooking, State }
 import ./views { BookingView, FuelView }
 
-// A withdrawal is final, so ?preview=true shows what an entry would do, and saves nothing.
+// A withdrawal is final, so ?preview=true shows what an entry would do, and saves nothing. A route
+// that takes this has to be listed in queries.stet.
 pub data Mode is http.Query { preview: Bool = false }
 
 data Outcome is Json {
