@@ -1,26 +1,7 @@
 # Notes
 
 ## Open questions
-2. **Does a surge come only at the start of a booking?** It's counted in a booking's first half
-   hour, with all of that half hour's starts at once. Equipment that restarts by itself, such as a
-   compressor on a thermostat, would need it counted throughout. And a breakdown at 10:25 withdraws
-   a booking that began at 10:00 if its surge no longer fits, even though its running load does.
-3. **May optional loads be booked for after the ship is due?** They may, and it's assumed that the
-   ship brings their diesel. If it's late, they stand until the operator enters the later date, even
-   when the estimate shows an empty tank, and a reading isn't taken without that date. They could
-   instead be refused until the delivery, or withdrawn when the ship becomes overdue.
-4. **Should a withdrawal be undone when its cause is?** It isn't, and the owner isn't notified. So a
-   mistyped reading, a misspelt `?preview`, or an essential booking that's cancelled a minute later
-   costs others their bookings. `POST /bookings` has no preview, and ignores that parameter.
-5. **Should an essential booking be refused if it would empty the tank?** It's accepted, and only
-   the reply's projection says so. Its owner doesn't need the operator's consent.
-6. **Should the operator be able to act as the council?** The operator opens the council's accounts
-   and resets their passwords, and so can sign in as the council and set priorities.
-7. **Can the machine's clock be trusted?** The service has no other source of time. A reading under
-   a clock that's weeks slow can withdraw bookings for nothing, even finished ones. One under a fast
-   clock leaves the estimate too high until the next reading. A fast clock can also cost a coming
-   outage its place, if all 100 are still to end. The cure is a clock that's set by GPS or a
-   network.
+None.
 
 ## Rules that must always hold
 1. In any half hour in which bookings run, they fit within the capacity of the generators that are
@@ -57,8 +38,8 @@ Pauses
 - Lifting a pause can withdraw optional bookings for fuel, as well as for capacity.
 
 Withdrawals
-- A withdrawal is final, even if more fuel is found, and can stop a booking that's under way. The
-  operator sees it in the reply, and owners in their list of bookings.
+- A withdrawal can stop a booking that's under way. The operator sees it in the reply, and owners in
+  their list of bookings.
 - A booking has its equipment's current priority. Equipment that the council hasn't listed comes
   last, and among equals the booking that was made last goes first.
 - An essential list that was saved before its order was kept is in the order in which the equipment

@@ -3,8 +3,7 @@
 An HTTP service that books an atoll's large electrical loads into times when the generators have
 room, and keeps enough diesel to last until the next ship. It works out which of the three
 generators each half hour needs, suggests the times that burn the least extra diesel, and withdraws
-bookings in the island council's order when fuel or capacity runs short. NOTES.md has the rules, and
-the open questions.
+bookings in the island council's order when fuel or capacity runs short. NOTES.md has the rules.
 
 ## Running it
 
@@ -95,6 +94,22 @@ retry safe.
 If the machine's clock has been set back, bookings and entries get 409 `clock_set_back` until it
 catches up, or the operator enters a fuel reading. So after correcting the clock, enter a reading.
 It gets 409 `ship_too_far` if the clock is so far back that the ship seems over 366 days away.
+
+## Limits
+
+- **A surge counts only on starting,** in a booking's first half hour and in the first after a pause.
+  Equipment that restarts by itself, such as a compressor on a thermostat, isn't allowed for. And a
+  breakdown at 10:25 can stop a booking that began at 10:00, if its surge no longer fits.
+- **Optional loads may be booked for after the ship,** which is assumed to bring their diesel. If
+  it's late they still stand, and only `needs_ship` says not to run them.
+- **A withdrawal is final,** even if its cause is undone, and the owner isn't notified. A mistyped
+  reading, or an essential booking that's cancelled a minute later, can cost others their bookings.
+- **An essential booking may empty the tank.** It's accepted without the operator's consent, and only
+  the fuel figures say so.
+- **The operator may reset any password,** and so can sign in as the council.
+- **The machine's clock is trusted,** so have it set by GPS or a network. A reading under a clock
+  that's weeks slow can withdraw bookings for nothing, and one under a fast clock leaves the estimate
+  too high until the next reading.
 
 ## What's proved, and what's tested
 
