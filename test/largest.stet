@@ -36,7 +36,7 @@ fn log_in(name: Str) -> web.Client {
 
 // Fails unless the status is 2xx.
 fn send(api: web.Client, method: Str, path: Url, take body: json.Writer) -> json.Doc {
-  api.request(path, web.Request { method, body: :json(body.finish()) }).json()
+  api.request(path, web.Request { method, body: :json(body.finish()), max_body: 64 << 20 }).json()
 }
 
 fn expect_size(reply: json.Doc, list: Str, size: Int) {
@@ -51,15 +51,19 @@ fn timed<T, E>(name: Str, work: fn() -> T fails E) -> T {
   result
 }
 
-fn set_up_station(operator: web.Client, first: Moment) {
+fn set_generators(operator: web.Client, kw: Int) {
   for number in 1..=3 {
     generator = json.object()
       .put("name", "generator")
-      .put("capacity_kw", 10_000)
+      .put("capacity_kw", kw)
       .put("idle_litres_per_hour", 100)
       .put("litres_per_kwh", 5)
     _ = send(operator, "PUT", "/generators/{number}", generator)
   }
+}
+
+fn set_up_station(operator: web.Client, first: Moment) {
+  set_generators(operator, 10_000)
 
   for i in 0..100 {
     from = first + 72h * i
@@ -91,6 +95,31 @@ fn fill_account(owner: web.Client, first: Moment) -> List<Text> {
   ids
 }
 
+fn set_base_load(operator: web.Client, kw: List<Int>) -> json.Doc {
+  send(operator, "PUT", "/base-load", json.object().put("utc_offset_minutes", 0).put("kw", kw))
+}
+
+// Pauses every booking in every second half hour, which makes for the most pauses. Then it cancels
+// one booking, and lifts them all.
+fn pause_everything(operator: web.Client, council: web.Client, ids: List<Text>, total: Int) {
+  order = json.object().put("essential", ids).put("optional", List<Text>())
+  _ = send(council, "PUT", "/priorities", order)
+  set_generators(operator, 3_000)
+  paused = timed("the most pauses", () => {
+    set_base_load(operator, List.filled_by(48, i => 10_000 * (i % 2)))
+  })
+
+  expect_size(paused, "paused", total)
+  page = timed("a page of paused bookings", () => operator.get("/bookings?limit=200").json())
+  newest = page.at("bookings").item(0).at("id").text()
+  cancelled =
+    timed("a cancellation", () => send(operator, "DELETE", "/bookings/{newest}", json.object()))
+  expect_size(cancelled, "withdrawn", 0)
+
+  expect_size(timed("lifting them", () => set_base_load(operator, List.filled(48, 0))), "paused", 0)
+  set_generators(operator, 10_000)
+}
+
 fn main() { run(accounts: 2) }
 
 pub fn run(accounts: Int) {
@@ -108,6 +137,7 @@ pub fn run(accounts: Int) {
   }
 
   (council, total) = (log_in("account1"), accounts * bookings_per_account)
+  pause_everything(operator, council, ids, total)
   order = json.object().put("essential", ids[..1]).put("optional", ids[1..])
   expect_size(
     timed("priorities", () => send(council, "PUT", "/priorities", copy order)),
@@ -116,6 +146,7 @@ pub fn run(accounts: Int) {
   )
 
   _ = timed("schedule", () => operator.get("/schedule?until=9999-01-01T00:00:00Z"))
+  _ = timed("a page of bookings", () => operator.get("/bookings?limit=200"))
   _ = timed("equipment", () => operator.get("/equipment"))
   suggested = timed("suggestions", () => {
     operator.get(
@@ -137,7 +168,7 @@ pub fn run(accounts: Int) {
 
   emptied =
     timed("an empty tank", () => send(operator, "PATCH", "/fuel", json.object().put("litres", 0)))
-  expect_size(emptied, "withdrawn", total - 3)
+  expect_size(emptied, "withdrawn", total - 4)  // One was cancelled.
 
   // The three essential bookings are really on the disk, and so are the withdrawals.
   _ = exec.stop(server, :kill, 0s)
