@@ -51,7 +51,8 @@ fn create(caller: SignedIn<Text>, request: Request, new: NewBooking) -> Response
     state.bookings.insert(id, saved)
     withdrawn = replanning.withdraw(edit state, revision, tx.now)
     fuel = views.fuel_outlook(state, state.grid)
-    Created(Booked { booking: views.booking_by_id(state, id), withdrawn, fuel }).respond()
+    booking = views.describe(state, id, saved, state.grid.now, fuel?.reserve_reached)
+    Created(Booked { booking, withdrawn, fuel }).respond()
   })
 }
 

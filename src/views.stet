@@ -48,15 +48,23 @@ pub fn bookings(state: State, rows: [(Text, SavedBooking)], now: Slot) -> List<B
   rows.map(((id, saved)) => describe(state, id, saved, now, reached))
 }
 
-fn reserve_reached(state: State, grid: Grid, until: Slot) -> Slot? {
-  (try grid.tank).reserve_reached(grid.station, grid.now, state.standing(grid.now), until)
+fn reserve_reached(state: State, grid: Grid, until: Slot) -> Timestamp? {
+  tank = try grid.tank
+  start_of(try tank.reserve_reached(grid.station, grid.now, state.standing(grid.now), until))
 }
 
 pub fn booking(state: State, id: Str, saved: SavedBooking, now: Slot) -> BookingView {
   bookings(state, [(id, saved)], now)[0]
 }
 
-fn describe(state: State, id: Str, saved: SavedBooking, now: Slot, reached: Slot?) -> BookingView {
+// `reached` is when the reserve would be reached if no ship came.
+pub fn describe(
+  state: State,
+  id: Str,
+  saved: SavedBooking,
+  now: Slot,
+  reached: Timestamp?,
+) -> BookingView {
   view = BookingView {
     id,
     owner: saved.owner,
@@ -69,8 +77,8 @@ fn describe(state: State, id: Str, saved: SavedBooking, now: Slot, reached: Slot
       PauseView { start: start_of(pause.start), end: start_of(pause.end) }
     }),
     needs_ship: is_standing_optional(state, saved, now)
-      and reached is some(slot)
-      and slot < saved.span.end,
+      and reached is some(at)
+      and at < start_of(saved.span.end),
   }
 
   match saved.status {
