@@ -45,6 +45,8 @@ pub fn Headroom.new(station: Station, first: Slot, end: Slot) -> Headroom {
   Headroom { first, watts }
 }
 
+pub spec fn Headroom.covers(self, slot: Int) -> Bool { @first <= slot < @first + @watts.size }
+
 pub fn Headroom.at(self, slot: Slot) -> Int { @watts[slot - @first] }
 
 fn Headroom.can_add(self, demand: Demand, booking: Booking) -> Bool {

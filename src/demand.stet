@@ -104,6 +104,10 @@ pub fn Booking.pauses(self) -> List<Span> {
 
 pub fn Booking.pause(edit self, slot: Slot) {
   require @span.has(slot)
+  claim self == Booking { ..old self, paused: @paused }
+  claim every other: Int {
+    @runs_in(other) == ((old self).runs_in(other) and other != slot)
+  }
 
   @paused.grow_to(slot - @span.start + 1, false)
   @paused[slot - @span.start] = true

@@ -82,6 +82,10 @@ pub fn Tank.reserve_reached(
   demand = Demand(now, bookings)
   var left = @left
   for slot in now..min(until, now + horizon_slots + 1) {
+    invariant left
+      == @left - range_list(now + 1, slot).sum(done => burned_in(station, bookings, done))
+    invariant every done in now..slot { not @ends_short(station, now, bookings, done) }
+
     if slot > now { left -= station.dispatch(slot, demand.at(slot)).diesel }
     if left < @reserve { return slot }
   }

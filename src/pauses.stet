@@ -33,18 +33,44 @@ pub fn work_out(station: Station, now: Slot, ordered: [Booking]) -> List<Booking
   end = ordered.filter(it => it.is_essential()).map(it => it.span.end).max() else now
   headroom = Headroom(station, now, end)
   var planned = List<Booking>(), ahead = Demand(now, [])
-  for booking in ordered {
+  for done, booking in ordered {
+    invariant planned.size == done
+    invariant ahead.first == now and ahead.is_total_of(planned.filter(it => it.is_essential()))
+    invariant every i in 0..done { planned[i].is_same_before(ordered[i], now) }
+    invariant every i in 0..done { is_paused_rightly(station, now, planned[..i], planned[i]) }
+    invariant is_within_capacity(station, now, planned.filter(it => it.is_essential()))
+
     var next = booking.resumed(now)
     if next.is_essential() {
-      for slot in max(next.span.start, now)..next.span.end {
-        if ahead.at(slot).peak + next.draw(slot).peak > headroom.at(slot) { next.pause(slot) }
-      }
-
+      pause_where_full(edit next, headroom, ahead)
       ahead.add(next)
     }
 
+    prove is_paused_rightly(station, now, planned, next)
     planned.push(next)
   }
 
   planned
+}
+
+fn pause_where_full(edit booking: Booking, headroom: Headroom, ahead: Demand) {
+  spec from = max((old booking).span.start, ahead.first)
+  proved require every slot in from..booking.span.end {
+    booking.runs_in(slot) and headroom.covers(slot)
+  }
+
+  claim booking.is_same_before(old booking, ahead.first)
+  claim every slot in from..booking.span.end {
+    booking.runs_in(slot) == (ahead.at(slot).peak + booking.need_at(slot) <= headroom.at(slot))
+  }
+
+  for slot in max(booking.span.start, ahead.first)..booking.span.end {
+    invariant booking.is_same_before(old booking, ahead.first)
+    invariant every later in slot..booking.span.end { booking.runs_in(later) }
+    invariant every done in from..slot {
+      booking.runs_in(done) == (ahead.at(done).peak + booking.need_at(done) <= headroom.at(done))
+    }
+
+    if ahead.at(slot).peak + booking.draw(slot).peak > headroom.at(slot) { booking.pause(slot) }
+  }
 }

@@ -84,16 +84,49 @@ pub fn check_clock(grid: Grid, now: Moment) {
   }
 }
 
+// Whether the only change is to the pauses of bookings that stand.
+spec fn only_moves_pauses(before: State, after: State) -> Bool {
+  identical(after, State { ..before, bookings: after.bookings }) and every id: Text {
+    after.bookings.row(id) == before.bookings.row(id)
+      or (before.bookings.row(id) is some(was)
+        and after.bookings.row(id) is some(saved)
+        and was.status is :booked
+        and was == SavedBooking { ..saved, paused: was.paused })
+  }
+}
+
+// The same, except that optional ones may be withdrawn too.
+spec fn only_settles(before: State, after: State) -> Bool {
+  identical(after, State { ..before, bookings: after.bookings }) and every id: Text {
+    after.bookings.row(id) == before.bookings.row(id)
+      or (before.bookings.row(id) is some(was)
+        and after.bookings.row(id) is some(saved)
+        and was == SavedBooking { ..saved, status: :booked, paused: was.paused }
+        and (saved.status is :booked
+          or (saved.status is :withdrawn(_, _)
+            and before.equipment.row(was.equipment) is some(equipment)
+            and equipment.priority is not :essential(_))))
+  }
+}
+
 // Works the pauses out afresh, and then withdraws and returns the optional bookings that have to
 // go.
 pub fn settle(edit state: State, now: Moment) -> List<BookingView> {
+  claim only_settles(old state, state)
+  claim if result.is_empty() { only_moves_pauses(old state, state) }
+
   planned = state.planned()
   save_pauses(edit state, planned)
   withdraw(edit state, state.grid.revise(planned), now)
 }
 
 fn save_pauses(edit state: State, planned: [Booking]) {
+  proved require every booking in planned { state.holds(booking) }
+  claim only_moves_pauses(old state, state)
+
   for booking in planned {
+    invariant only_moves_pauses(old state, state)
+
     saved = state.bookings.get(booking.id) else panic("a booking is never removed")
     if saved.paused != booking.paused {
       state.bookings.put(booking.id, SavedBooking { ..saved, paused: booking.paused })
@@ -130,6 +163,7 @@ pub fn withdraw(edit state: State, revision: Revision, now: Moment) -> List<Book
   }
 
   claim only_withdraws_optional(old state, state)
+  claim result.size == revision.no_capacity.size + revision.no_fuel.size
   claim every id: Text {
     is_withdrawn(state, id)
       == (is_withdrawn(old state, id)

@@ -2,7 +2,7 @@
 import server/saved_state { Tx }
 import server/store
 import ./access
-import ./capacity
+import ./capacity { is_within_capacity }
 import ./demand { Booking, in_order, Priority, Rank }
 import ./half_hours { horizon, Slot, slot_at, slot_from, Span }
 import ./pauses
@@ -165,6 +165,15 @@ spec fn State.stands(self, id: Text, now: Slot) -> Bool {
 
 // The bookings that stand, in the council's order, with their pauses worked out afresh.
 pub fn State.planned(self) -> List<Booking> {
+  claim every booking in result { @holds(booking) }
+  claim every id: Text {
+    if @stands(id, @grid.now) {
+      any booking in result { booking.id == id }
+    }
+  }
+
+  claim is_within_capacity(@grid.station, @grid.now, result.filter(it => it.is_essential()))
+
   pauses.work_out(@grid.station, @grid.now, in_order(@standing(@grid.now)))
 }
 
