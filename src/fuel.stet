@@ -183,7 +183,6 @@ pub fn Tank.can_ration(self, now: Slot, booking: Booking) -> Bool {
   claim result == @is_at_stake(now, booking)
 
   first = max(booking.span.start, now + 1)
-  prove if first < booking.span.end { booking.span.has(first) }
   not booking.is_essential() and first < min(booking.span.end, @ship)
 }
 

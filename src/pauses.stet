@@ -65,11 +65,7 @@ fn pause_where_full(edit booking: Booking, headroom: Headroom, ahead: Demand) {
   }
 
   for slot in max(booking.span.start, ahead.first)..booking.span.end {
-    invariant booking.is_same_before(old booking, ahead.first)
     invariant every later in slot..booking.span.end { booking.runs_in(later) }
-    invariant every done in from..slot {
-      booking.runs_in(done) == (ahead.at(done).peak + booking.need_at(done) <= headroom.at(done))
-    }
 
     if ahead.at(slot).peak + booking.draw(slot).peak > headroom.at(slot) { booking.pause(slot) }
   }

@@ -86,7 +86,6 @@ pub fn Grid.revise(self, bookings: [Booking]) -> Revision {
 
   if by_fuel.dropped.is_empty() {
     proof fuel.fewer_leave_more(tank, @station, @now, by_capacity.kept, [], by_fuel.kept)
-    prove every booking in by_capacity.kept { by_fuel.kept.has(booking) }
     return Revision { kept: by_capacity.kept, no_capacity: by_capacity.dropped }
   }
 
@@ -200,10 +199,6 @@ pub spec fn clashes(bookings: [Booking], new: Booking) -> Bool {
 
 fn is_double_booked(bookings: [Booking], new: Booking) -> Bool {
   claim result == clashes(bookings, new)
-
-  prove every other in bookings {
-    if other.span.overlaps(new.span) { other.span.has(max(other.span.start, new.span.start)) }
-  }
 
   bookings.any(other => other.equipment == new.equipment and other.span.overlaps(new.span))
 }

@@ -125,8 +125,6 @@ fn save_pauses(edit state: State, planned: [Booking]) {
   claim only_moves_pauses(old state, state)
 
   for booking in planned {
-    invariant only_moves_pauses(old state, state)
-
     saved = state.bookings.get(booking.id) else panic("a booking is never removed")
     if saved.paused != booking.paused {
       state.bookings.put(booking.id, SavedBooking { ..saved, paused: booking.paused })
