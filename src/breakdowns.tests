@@ -1,5 +1,6 @@
 // What happens when the essential bookings alone have too little room.
 import json
+import tasks
 import server/scenarios { move_clock, Reply }
 import ./atoll { Atoll, column }
 import ./scenes { Machine, register, set_priorities, status_of, with_server }
@@ -175,5 +176,36 @@ test "the diesel for a lifted pause comes out of the optional bookings" {
     reply = operator.delete("/outages/2")
     expect column(reply, "withdrawn", "id") == [planks]
     expect reply.text_at("withdrawn.0.reason") == "no_fuel"
+  })
+}
+
+test "an optional booking that races a cancellation doesn't keep a pause from lifting" {
+  with_server(() => {
+    day = Day()
+    _ = day.put_out(2, "10:00", "12:00")
+    Atoll { operator, saw, .. } = day.atoll
+    (booked, cancelled) = simulate(only: [], () => {
+      tasks.all(
+        () => try_book(saw, "10:00", "12:00"),
+        () => operator.delete("/bookings/{day.vaccines}"),
+      )
+    })
+
+    expect cancelled.int_at("withdrawn.size") == if booked.status() == 201 { 1 } else { 0 }
+    expect column(operator.get("/bookings?status=booked"), "bookings", "id") == [day.water]
+    expect day.pauses(day.water) == "[]"
+  })
+}
+
+test "whatever fails, a cancellation is saved together with its pauses and withdrawals" {
+  with_server(() => {
+    (day, planks) = day_with_saw()
+    operator = day.atoll.operator
+    reply = simulate(() => operator.delete("/bookings/{day.vaccines}"))
+
+    is_saved = status_of(operator, day.vaccines) == "cancelled"
+    expect status_of(operator, planks) == if is_saved { "withdrawn" } else { "booked" }
+    expect day.pauses(day.water) == if is_saved { "[]" } else { only("10:00", "12:00") }
+    if reply.end is :status(200) { expect is_saved }
   })
 }
