@@ -117,9 +117,24 @@ fn World.book(edit self) {
   @ids.push(reply.text_at("booking.id"))
 }
 
-fn World.cancel(edit self) {
-  if @ids.is_empty() { return }
-  index = @rng.below(@ids.size)
+fn World.cancel_any(edit self) {
+  if not @ids.is_empty() { @cancel(@rng.below(@ids.size)) }
+}
+
+// Cancels the most important run whose half hours include another's pause.
+fn World.cancel_beside_a_pause(edit self) {
+  runs = copy @model.runs
+  beside = @model.order().first_where(i => {
+    runs.any(
+      other => other.load != runs[i].load
+        and other.paused.any(slot => slot >= @model.now and runs[i].is_on(slot))
+    )
+  })
+
+  if beside is some(index) { @cancel(index) }
+}
+
+fn World.cancel(edit self, index: Int) {
   stands = @model.status(@model.runs[index]) == "booked"
   reply = @operator.delete("/bookings/{@ids[index]}")
   expect reply.status() == if stands { 200 } else { 409 }
@@ -217,11 +232,11 @@ fn World.remove_outage(edit self) {
   }
 }
 
-// Up to three loads are essential, the next two are ranked, and the rest aren't listed.
-fn World.reorder(edit self) {
+// The first `count` loads are essential, the next two are ranked, and the rest aren't listed.
+fn World.reorder(edit self, count: Int) {
   var order: List<Int> = [0, 1, 2, 3, 4], next = copy @model
   @rng.shuffle(edit order)
-  (ids, count) = (order.map(load => @machines[load].id), @rng.below(4))
+  ids = order.map(load => @machines[load].id)
   for at, load in order {
     next.loads[load].place = if at < count + 2 { at - count } else { 9 }
   }
@@ -309,11 +324,11 @@ fn kilowatts(whole: Int) -> Thousandths { Thousandths.units(whole * 1_000) }
 
 fn World.step(edit self) {
   match @rng.below(32) {
-    0 | 1 => @cancel()
+    0 | 1 => @cancel_any()
     2..=5 => @enter_fuel()
     6 | 7 => @enter_outage()
     8 => @remove_outage()
-    9 | 10 => @reorder()
+    9 | 10 => @reorder(@rng.below(4))
     11 => @set_generator(1 + @rng.below(3))
     12 => @set_base_load()
     13 | 14 => @wait()
@@ -323,6 +338,32 @@ fn World.step(edit self) {
     else => @book()
   }
 
+  @compare_fuel_and_bookings()
+}
+
+// Few of those steps lead to a pause, so this fills the plan and then breaks the generators.
+fn World.go_through_breakdowns(edit self) {
+  for number in 1..=3 { @set_generator(number) }
+  @enter_fuel(is_whole: true)
+  @reorder(3)
+  for _ in 0..25 { @book() }
+  for _ in 0..25 {
+    match @rng.below(16) {
+      0..=3 => @enter_outage()
+      4 => @remove_outage()
+      5..=7 => @cancel_beside_a_pause()
+      8 => @reorder(2 + @rng.below(2))
+      9 => @wait()
+      10 => if @one_in(2) { @set_clock_back() } else { @enter_fuel() }
+      11 => if @one_in(2) { @compare_suggestions() } else { @compare_schedule() }
+      else => @book()
+    }
+
+    @compare_fuel_and_bookings()
+  }
+}
+
+fn World.compare_fuel_and_bookings(self) {
   fuel = @operator.get("/fuel")
   expect fuel.json_at("estimated_litres") == "{litres(@model.left)}"
   expect fuel.json_at("litres_at_ship") == "{litres(@model.at_ship())}"
@@ -344,5 +385,13 @@ test "the server agrees with a plain model" with scenarios {
   with_server(() => {
     var world = World(u64(each(0..40)))
     for _ in 0..100 { world.step() }
+  })
+}
+
+test "the server agrees with the model through many breakdowns" with scenarios {
+  set_time_limit(120s)
+  with_server(() => {
+    var world = World(u64(each(100..140)))
+    for _ in 0..3 { world.go_through_breakdowns() }
   })
 }

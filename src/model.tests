@@ -29,7 +29,7 @@ fn numbers(from: Int, until: Int) -> List<Int> {
 
 fn Run.is_for(self, slot: Int) -> Bool { @fate == "booked" and @start <= slot < @end }
 
-fn Run.is_on(self, slot: Int) -> Bool { @is_for(slot) and not @paused.has(slot) }
+pub fn Run.is_on(self, slot: Int) -> Bool { @is_for(slot) and not @paused.has(slot) }
 
 pub fn Model.status(self, run: Run) -> Text {
   match run.fate {
@@ -127,7 +127,7 @@ pub fn Model.measure(edit self, millilitres: Int) {
 }
 
 // The runs that stand, with the most important first.
-fn Model.order(self) -> List<Int> {
+pub fn Model.order(self) -> List<Int> {
   standing = numbers(0, @runs.size).filter(i => @status(@runs[i]) == "booked")
   standing.sorted_by(i => @loads[@runs[i].load].place)
 }
