@@ -34,6 +34,8 @@ Pauses
 - An entry's `paused` is in the council's order.
 - A booking that's cancelled or withdrawn keeps the pauses that were over by then, and loses the
   rest. The half hour that's under way doesn't count as over.
+- A pause that's lifted during the half hour in which it began leaves no trace, so no second surge
+  is counted for it.
 - Equipment is still booked while it's paused, so it gets `already_booked` for that time.
 - Lifting a pause can withdraw optional bookings for fuel, as well as for capacity.
 
@@ -56,8 +58,8 @@ Generators and fuel
 - An outage counts for every half hour that it touches. If the homes alone need more than is
   available, nothing can be booked then, and what's left is taken to run flat out.
 - Between readings, each half hour's planned diesel is taken off the estimate as it begins, and
-  isn't changed if a pause then begins or lifts. A reading is charged all of the half hour that it's
-  entered in. A negative estimate or projection is a shortfall.
+  isn't given back, or added to if a pause then lifts. A reading is charged all of the half hour that
+  it's entered in. A negative estimate or projection is a shortfall.
 - The ship's time is rounded up to a half hour. Once it has passed, a fuel entry has to give the
   next.
 - The reserve is looked for as far as the half hour that starts 366 days after the current one.
@@ -71,6 +73,10 @@ The clock
   and outages are listed by the clock's, and a booking can be cancelled until that says it has
   ended. That works the pauses out from the plan's time. But if it would withdraw another booking it
   gets `clock_set_back`, because of rule 7.
+
+Requests
+- A write with an unknown query parameter gets 401 if it's a stranger's, and otherwise 400, even if
+  the caller's role couldn't use the route. A GET ignores such a parameter.
 
 Quotas
 - There are at most 20 accounts and 100 outages. An account may have 100 pieces of equipment, 250

@@ -11,6 +11,7 @@ bookings in the island council's order when fuel or capacity runs short. NOTES.m
     OPERATOR_NAME=operator OPERATOR_PASSWORD='a long password' tmp/main
 
 It listens on `HOST` and `PORT` (127.0.0.1:8080), and saves its data in the folder `DATA` (data/).
+Back that up before an upgrade, since an earlier release can't open it afterwards.
 This example needs curl and GNU date:
 
 ```sh
@@ -118,16 +119,22 @@ It gets 409 `ship_too_far` if the clock is so far back that the ship seems over 
   and what's kept after a revision is within it.
 - An optional booking is accepted exactly when it has room, its equipment is free, a ship is expected
   and the projected fuel stays at or above the reserve until then. It displaces nothing.
-- No essential booking is withdrawn. One is refused only if its equipment is already booked, or the
-  essential bookings alone don't fit.
+- From the current half hour on, a booking is paused exactly where it's essential and has no room
+  beside the homes and the more important essential bookings that run. So optional bookings have no
+  part in a pause. Earlier pauses stay as they were, and the essential bookings that run always fit.
+- No revision fails, and no essential booking is withdrawn. One is refused only if its equipment is
+  already booked, or it doesn't fit beside the essential bookings as they now run.
 - A booking is withdrawn for capacity only if it has no room beside the more important ones that
   stay.
 - Bookings are withdrawn for fuel from the bottom of the order, until the reserve is safe or no
   optional one is left before the ship. Stopping any sooner would have broken the reserve.
 - The order is the essential list, then the optional list, then unlisted, and among equals by id.
 - Each booking is either kept or reported as withdrawn.
-- More load never burns less. So a cancellation leaves the other bookings within capacity, and leaves
-  the reserve safe if it was. Time passing doesn't change the projection, until the ship is due.
+- More load never burns less. So a cancellation that moves no pause leaves the other bookings within
+  capacity, and leaves the reserve safe if it was. Time passing doesn't change the projection, until
+  the ship is due.
+- The time at which the reserve is reached is the first half hour within 366 days that would end
+  below it if no ship came, and there's none only if no such half hour would.
 - A suggested time is one that the plan would accept, without taking another booking's capacity, and
   burns the extra diesel that it says. No such time in the period is left out for a dearer one, or
   for a later one that costs the same. Quotas, the route's limits on dates and a clock that's been
@@ -140,8 +147,8 @@ diesel. That's only tested against worked examples and the model.
 
 **Proved of every route,** and also checked before each change is saved:
 - No booking is withdrawn while its equipment is essential.
-- No booking is removed or edited, except to end it once. Equipment is never removed, and only its
-  priority is edited.
+- No booking is removed or edited, except to change its pauses or end it once. Equipment is never
+  removed, and only its priority is edited.
 - Only the operator changes the generators or the fuel, only the council sets priorities, only its
   owner books equipment, and only the owner or the operator cancels a booking.
 - Nothing is booked, withdrawn or entered while the plan's time differs from the clock's.
@@ -158,6 +165,8 @@ That valid requests are accepted by the routes is only tested too.
 
 **Checked at run time,** on the stored data before each change is saved, and not proved of the routes:
 - Demand is within capacity, and a new optional booking leaves the reserve.
+- The saved pauses are those that the planning code works out, and those that are over stay as they
+  were.
 - The reserve is safe, or no optional booking stands before the ship.
 - Each withdrawal had to be made, and follows the council's order.
 - A new booking's id sorts after the earlier ones, so the order among equals is that in which they
@@ -167,8 +176,11 @@ The functions that check capacity, fuel and order are proved to accept just what
 allow. Picking out a change's new and withdrawn bookings for them is only tested.
 
 **Only tested:** the schedule, turning requests into half hours, watts and fuel readings, the
-replies, previews, quotas, logging in, and that a reading puts the plan right after a fast clock.
-The server is compared with a plain model over random histories, which vary the generators, the base
-load and the reserve, preview entries, restart the server and set the clock back. It's also run
-through simulated crashes, disk faults and races. With every account's 250 bookings a week long and
-a ship a year away, the slowest request measured took 0.1 to 0.2 s.
+replies (with their lists of pauses and `needs_ship`), previews, refusing unknown query parameters,
+quotas, logging in, that a reading puts the plan right after a fast clock, and that fitting beside
+the essential bookings that run is the same as pausing none of them. The server is compared with a
+plain model over random histories, which vary the generators, the base load and the reserve, break
+generators down, preview entries, restart the server and set the clock back. It's also run through
+simulated crashes, disk faults and races. With every account's 250 bookings a week long and a ship a
+year away, the slowest request measured took 0.2 to 0.5 s. That was an entry which paused all of
+them in every second half hour, and its reply was 54 MB.

@@ -170,7 +170,7 @@ fn Grid.share_again(
   Revision { kept, no_capacity: crowded_above + again.dropped, no_fuel: [last] + again.passed_over }
 }
 
-// Unless a cancellation lifts a pause, the bookings that are left still fit, and if the reserve was
+// Unless a cancellation moves a pause, the bookings that are left still fit, and if the reserve was
 // safe then it still is.
 pub proof fn cancelling_harms_nobody(grid: Grid, bookings: [Booking], index: Int) {
   require 0 <= index < bookings.size
