@@ -182,5 +182,5 @@ the essential bookings that run is the same as pausing none of them. The server 
 plain model over random histories, which vary the generators, the base load and the reserve, break
 generators down, preview entries, restart the server and set the clock back. It's also run through
 simulated crashes, disk faults and races. With every account's 250 bookings a week long and a ship a
-year away, the slowest request measured took 0.2 to 0.5 s. That was an entry which paused all of
+year away, the slowest request measured took 0.2 to 0.7 s. That was an entry which paused all of
 them in every second half hour, and its reply was 54 MB.
