@@ -13,16 +13,21 @@ None.
 5. Only the operator enters facts about generators and fuel, only the council sets priorities, and
    only its owner or the operator cancels a booking.
 6. A booking that was confirmed is never lost: it stands, or it says why it doesn't.
-7. Bookings are accepted and withdrawn, and entries saved, only as of the clock's half hour.
+7. Bookings are accepted, granted and withdrawn, and entries saved, only as of the clock's half hour.
 8. A fuel entry leaves the ship within 366 days of the clock.
 9. A request that asks for a preview never changes anything.
+10. No optional booking that starts before the ship is accepted or granted while one ahead of it
+    waits for fuel.
+11. Granting an optional booking never overloads the generators, breaks the reserve, or costs another
+    booking anything.
+12. A change and its notices are saved together or not at all, and only their owner reads them.
 
 ## Other rules
 Bookings
 - A booking is for whole half hours, starts after the one that's under way, lasts at most 7 days and
   ends within 366 days. Each has its own surge, even straight after another.
-- Optional bookings are first come, first served: a better rank doesn't displace one. An essential
-  booking displaces optional ones, and is accepted even if it burns the reserve.
+- A better rank doesn't displace an optional booking that stands. An essential booking displaces
+  optional ones, and is accepted even if it burns the reserve.
 - While the projection is below the reserve, or there's no reading, or the ship's date has passed,
   no optional booking is accepted for any date.
 - Suggestions leave out times at which an essential load would take another booking's capacity,
@@ -40,8 +45,7 @@ Pauses
 - Lifting a pause can withdraw optional bookings for fuel, as well as for capacity.
 
 Withdrawals
-- A withdrawal can stop a booking that's under way. The operator sees it in the reply, and owners in
-  their list of bookings.
+- A withdrawal can stop a booking that's under way, and is then final. One that hasn't started waits.
 - A booking has its equipment's current priority. Equipment that the council hasn't listed comes
   last, and among equals the booking that was made last goes first.
 - An essential list that was saved before its order was kept is in the order in which the equipment
@@ -50,6 +54,24 @@ Withdrawals
   that then has to go too. For capacity, a booking stays if it fits beside the more important ones
   that stay, so it can have the room of one that goes for fuel. If it has no room, that's the reason
   given, even when fuel is short too.
+
+Waiting
+- After every entry, booking and cancellation, the waiting bookings are tried in the council's order,
+  and each is granted if a new request for it would be accepted. Time alone grants nothing.
+- A waiting booking holds its equipment, and lapses when its first half hour begins. If its equipment
+  becomes essential first, it's granted.
+- A change doesn't try what it has just withdrawn, which keeps the reason that it was withdrawn for.
+  If that's `no_fuel` and it waits, it holds back those behind it at once.
+- A request that gets 202 is tried in the same change. So if a booking that held it back has lapsed
+  since the last change, the 202 can show it as `booked`, under `granted` and with a notice.
+- A request with `wait` that has no room waits even if there's no reading or the ship's date has
+  passed, since its refusal would be `no_capacity`.
+- A waiting or lapsed booking shows its last `reason`, and `stopped_at` if it was withdrawn. A lapsed
+  one can't be cancelled.
+
+Notices
+- An owner gets one notice from each change that cancels a booking for them, withdraws it, grants it
+  or changes its pauses. Cancelling one's own gives none for that booking, though it may lose pauses.
 
 Generators and fuel
 - A running generator burns its idle rate plus its rate for each kWh, and generators share a load in
@@ -72,7 +94,10 @@ The clock
 - While the plan waits, the schedule, suggestions and fuel are shown from the plan's time. Bookings
   and outages are listed by the clock's, and a booking can be cancelled until that says it has
   ended. That works the pauses out from the plan's time. But if it would withdraw another booking it
-  gets `clock_set_back`, because of rule 7.
+  gets `clock_set_back`, because of rule 7. For the same reason it grants nothing, and a waiting
+  booking that then has room gets `no_fuel` until the next change.
+- A lapse is saved by the next entry, booking or cancellation. After that, setting the clock back
+  doesn't undo it.
 
 Requests
 - A write with an unknown query parameter gets 401 if it's a stranger's, and otherwise 400, even if
@@ -80,4 +105,4 @@ Requests
 
 Quotas
 - There are at most 20 accounts and 100 outages. An account may have 100 pieces of equipment, 250
-  bookings that stand, and 50,000 in all.
+  bookings that stand or wait, and 50,000 in all.
