@@ -1,4 +1,5 @@
-// Who may do what. The atoll shares one grid, so every account may read all of the plan.
+// Who may do what. The atoll shares one grid, so every account may read all of the plan. Only
+// notices are private.
 import error
 import json { Json }
 import server/http
@@ -30,6 +31,13 @@ pub Council is verbs.Caller<Text> {
     Council { caller: by }
   }
 }
+
+// Whose notices may be read. It can only be made from a route's caller.
+pub type Reader { pub readonly id: Text }
+
+pub fn Reader.new(caller: http.SignedIn<Text>) -> Reader { Reader { id: caller.id } }
+
+pub fn is_owner(tx: Tx, owner: Str) -> Bool { tx.user_id == owner }
 
 pub fn may_book(tx: Tx, owner: Str) -> Bool { tx.user_id == owner }
 

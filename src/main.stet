@@ -12,6 +12,7 @@ import ./accounts
 import ./bookings
 import ./equipment
 import ./fuel_routes
+import ./notice_routes
 import ./outages
 import ./priorities
 import ./queries
@@ -26,6 +27,7 @@ const store_options = saved_state.Options {
 fn add_routes(edit router: http.Router<Text>) {
   accounts.add_routes(edit router)
   equipment.add_routes(edit router)
+  notice_routes.add_routes(edit router)
   router.health("/healthz", () => true)
 
   // These go through the whole plan. Even at the quotas, and on a slow machine, the operator's

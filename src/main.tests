@@ -55,6 +55,7 @@ test "a stranger can use no route but the login and the health check" with scena
       "POST /bookings",
       "GET /bookings/x",
       "DELETE /bookings/x",
+      "GET /notices",
     ] {
       (method, path) = route.cut(' ')
       target = path else panic("no path")
@@ -87,7 +88,8 @@ fn Machine.with_key(self, key: Str) -> Machine {
   Machine { ..self, owner: @owner.with_header("idempotency-key", key) }
 }
 
-test "whatever fails, a reading and its withdrawals are saved together" with scenarios {
+test "whatever fails, a reading, its withdrawals and their notices are saved together"
+    with scenarios {
   with_server(() => {
     operator = set_up_station()
     set_up_fuel(operator, 200)
@@ -96,6 +98,7 @@ test "whatever fails, a reading and its withdrawals are saved together" with sce
 
     is_saved = operator.get("/fuel").json_at("reading_litres") == "120.000"
     expect scenes.status_of(operator, id) == if is_saved { "withdrawn" } else { "booked" }
+    expect operator.get("/notices").int_at("notices.size") == if is_saved { 1 } else { 0 }
     if reply.end is :status(200) { expect is_saved }
   })
 }

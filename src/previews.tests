@@ -7,9 +7,10 @@ with scenarios
 
 // All that a client can see of the data.
 fn everything(client: TestClient) -> List<Text> {
-  ["/accounts", "/station", "/outages", "/fuel", "/equipment", "/priorities", "/bookings"].map(
-    path => client.get(path).body
-  )
+  [
+    "/accounts", "/station", "/outages", "/fuel", "/equipment", "/priorities", "/bookings",
+    "/notices",
+  ].map(path => client.get(path).body)
 }
 
 test "a misspelt preview, or one that the route doesn't have, is refused by name" {

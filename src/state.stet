@@ -5,6 +5,7 @@ import ./access
 import ./capacity { is_within_capacity }
 import ./demand { Booking, in_order, Priority, Rank }
 import ./half_hours { horizon, Slot, slot_at, slot_from, Span }
+import ./notices { Notice, Notices }
 import ./pauses
 import ./plan { Grid }
 import ./units { Millilitres, Name, Watts }
@@ -78,6 +79,7 @@ pub type State {
   pub reading: Reading? = none,  // The latest, which the grid's tank was last set from.
   pub equipment: store.Table<Text, Equipment, store.InMemory, EquipmentIndexes> = store.Table(),
   pub bookings: store.Table<Text, SavedBooking, store.InMemory, BookingIndexes> = store.Table(),
+  pub notices: Notices = Notices(),
 }
 
 pub State is store.Tables
@@ -187,10 +189,20 @@ pub fn State.grid_at(self, now: Slot) -> Grid {
 pub State is saved_state.Stored {
   keeps_members = true
 
+  // Notices come from what a change did to the bookings, so no route can forget one, and they're
+  // saved with it.
+  fn add_to_change(before: State, edit after: State, edit tx: Tx) {
+    for booking in in_order(after.changed_since(before, (_, _) => true)) {
+      now = after.bookings.get(booking.id) else panic("a booking is never removed")
+      event = notices.event_of(before.bookings.get(booking.id) else continue, now, tx) else continue
+      after.notices.add(now.owner, Notice { at: tx.now, booking: booking.id, event })
+    }
+  }
+
   // The routes don't rely on these, which are for the day that one of them has a bug. All are
   // checked at each change, and those that use `keeps_rule` are also proved of every route.
   fn rules(before: State, after: State, edit tx: Tx) {
-    State { grid, reading, equipment, bookings } = after
+    State { grid, reading, equipment, bookings, .. } = after
     standing = after.standing(grid.now)
 
     keeps_priorities = equipment.all_changes(before.equipment, (_, was, now) => {
@@ -339,15 +351,21 @@ pub fn State.is_essential(self, booking: SavedBooking) -> Bool {
   @equipment_of(booking).priority is :essential(_)
 }
 
-fn State.withdrawn_since(self, before: State, shortage: Shortage) -> List<Booking> {
-  var withdrawn = List<Booking>()
-  _ = @bookings.all_changes(before.bookings, (id, _, now) => {
-    if now is some(saved) and saved.status is :withdrawn(_, reason) and reason == shortage {
-      withdrawn.push(@to_plan(id, saved))
-    }
-
+// The bookings that have been added or edited, and pass a test of how they were and how they are.
+fn State.changed_since(
+  self,
+  before: State,
+  is_wanted: fn(SavedBooking?, SavedBooking) -> Bool,
+) -> List<Booking> {
+  var changed = List<Booking>()
+  _ = @bookings.all_changes(before.bookings, (id, was, now) => {
+    if now is some(saved) and is_wanted(was, saved) { changed.push(@to_plan(id, saved)) }
     true
   })
 
-  withdrawn
+  changed
+}
+
+fn State.withdrawn_since(self, before: State, shortage: Shortage) -> List<Booking> {
+  @changed_since(before, (_, now) => now.status is :withdrawn(_, reason) and reason == shortage)
 }

@@ -1,0 +1,56 @@
+// The route by which owners read their notices.
+import json { Json }
+import time { Timestamp }
+import server/http { Request, SignedIn }
+import server/verbs { Verbs }
+import ./access { Reader }
+import ./half_hours { start_of }
+import ./notices { Notice }
+import ./state { database, Shortage, State }
+
+const page_size = 200
+
+pub fn add_routes(edit router: http.Router<Text>) { router.read("GET /notices", list) }
+
+data Since is http.Query { after: Int = 0 }
+
+data NoticeView {
+  number: Int,
+  at: Timestamp,
+  booking: Text,
+  equipment_name: Text,
+  start: Timestamp,
+  end: Timestamp,
+  event: Text,
+  reason: Shortage?,
+}
+
+data NoticeList is Json { notices: List<NoticeView> }
+
+fn list(caller: SignedIn<Text>, request: Request, since: Since) -> NoticeList {
+  reader = Reader(caller)
+  database.read(request, state => {
+    page = state.notices.read(reader, since.after, page_size)
+    NoticeList { notices: page.map(((number, notice)) => view(state, number, notice)) }
+  })
+}
+
+fn view(state: State, number: Int, notice: Notice) -> NoticeView {
+  saved = state.bookings.get(notice.booking) else panic("a booking is never removed")
+  (event, reason) = match notice.event {
+    :cancelled => ("cancelled", none)
+    :withdrawn(shortage) => ("withdrawn", some(shortage))
+    :pauses_changed => ("pauses_changed", none)
+  }
+
+  NoticeView {
+    number,
+    at: Timestamp.of(notice.at),
+    booking: notice.booking,
+    equipment_name: state.equipment_of(saved).name,
+    start: start_of(saved.span.start),
+    end: start_of(saved.span.end),
+    event,
+    reason,
+  }
+}
