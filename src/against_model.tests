@@ -55,7 +55,9 @@ fn World.one_in(edit self, n: Int) -> Bool { @rng.below(n) == 0 }
 fn World.compare_withdrawn(self, reply: Reply, next: Model) {
   var expected = List<(Text, Text)>()
   for i, run in @model.runs {
-    if next.runs[i].fate != run.fate { expected.push((@ids[i], next.runs[i].fate)) }
+    if run.fate == "booked" and next.runs[i].reason != "" {
+      expected.push((@ids[i], next.runs[i].reason))
+    }
   }
 
   listed = List.filled_by(reply.int_at("withdrawn.size"), i => {
@@ -135,14 +137,13 @@ fn World.cancel_beside_a_pause(edit self) {
 }
 
 fn World.cancel(edit self, index: Int) {
-  stands = @model.status(@model.runs[index]) == "booked"
+  is_open = @model.status(@model.runs[index]) is "booked" | "waiting"
   reply = @operator.delete("/bookings/{@ids[index]}")
-  expect reply.status() == if stands { 200 } else { 409 }
-  if not stands { return }
+  expect reply.status() == if is_open { 200 } else { 409 }
+  if not is_open { return }
 
   var next = copy @model
   next.cancel(index)
-  @model.runs[index].fate = "cancelled"
   @compare_withdrawn(reply, next)
   @model = next
 }
@@ -375,6 +376,7 @@ fn World.compare_fuel_and_bookings(self) {
   expect listed.int_at("bookings.size") == @ids.size
   for i, run in @model.runs.reversed() {
     expect listed.text_at("bookings.{i}.status") == @model.status(run)
+    if run.reason != "" { expect listed.text_at("bookings.{i}.reason") == run.reason }
     expect listed.json_at("bookings.{i}.paused") == pauses_as_json(run)
     expect listed.json_at("bookings.{i}.needs_ship") == "{@model.needs_ship(run, reserve_reached)}"
   }

@@ -12,7 +12,7 @@ import ./replanning
 import ./state { database, SavedBooking, State }
 import ./views { BookingView, Stage }
 
-const max_standing_per_account = 250
+const max_open_per_account = 250  // That stand or wait.
 const max_ever_per_account = 50_000
 
 pub fn add_routes(edit router: http.Router<Text>) {
@@ -29,7 +29,7 @@ data Booked is Json { booking: BookingView, withdrawn: List<BookingView>, fuel: 
 
 fn create(caller: SignedIn<Text>, request: Request, new: NewBooking) -> Response {
   database.write(request, caller, (state, tx) => {
-    state.grid = state.grid_at(slot_at(tx.now))
+    replanning.catch_up(edit state, tx.now)
     equipment = error.found(state.equipment.get(new.equipment))
     if not access.may_book(tx, equipment.owner) {
       fail error.forbidden("That isn't your equipment.")
@@ -37,12 +37,13 @@ fn create(caller: SignedIn<Text>, request: Request, new: NewBooking) -> Response
 
     replanning.check_clock(state.grid, tx.now)
     span = read_span(new, tx.now)
-    check_quota(state, tx.user_id, max_standing_per_account, max_ever_per_account)
+    check_quota(state, tx.user_id, max_open_per_account, max_ever_per_account)
 
     id = tx.new_id()
     saved = SavedBooking { owner: equipment.owner, equipment: new.equipment, span }
     revision = state.grid.book(
       state.standing(state.grid.now),
+      state.waiting(state.grid.now),
       state.to_plan(id, saved),
     ) catch refusal {
       fail explain(refusal)
@@ -79,9 +80,10 @@ fn read_span(new: NewBooking, now: Moment) -> Span {
   Span { start, end }
 }
 
-fn check_quota(state: State, owner: Str, max_standing: Int, max_ever: Int) {
+fn check_quota(state: State, owner: Str, max_open: Int, max_ever: Int) {
   standing = state.bookings.all_by(it => it.standing_until).after(state.grid.now).values()
-  if standing.count(booking => booking.owner == owner) >= max_standing
+  waiting = state.bookings.all_by(it => it.waiting_from).after(state.grid.now).values()
+  if (standing + waiting).count(booking => booking.owner == owner) >= max_open
       or state.bookings.count_by(it => it.owner, owner) >= max_ever {
     fail error.conflict("This account has too many bookings.", code: "too_many_bookings")
   }
@@ -137,13 +139,13 @@ data Cancelled is Json { booking: Flat<BookingView>, withdrawn: List<BookingView
 
 fn cancel(caller: SignedIn<Text>, request: Request, id: Str) -> Response {
   database.write(request, caller, (state, tx) => {
-    state.grid = state.grid_at(slot_at(tx.now))
+    replanning.catch_up(edit state, tx.now)
     saved = error.found(state.bookings.get(id))
     if not access.may_cancel(tx, saved.owner) { fail error.forbidden("That isn't your booking.") }
 
     // This goes by the clock, as the lists do, even while the plan is waiting for it.
     stage = views.stage_of(saved, slot_at(tx.now))
-    if stage is not :booked {
+    if stage is not :booked | :waiting {
       fail error.conflict("That booking is already {stage}.", code: "not_standing")
     }
 

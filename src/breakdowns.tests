@@ -97,7 +97,7 @@ test "a repair lifts the pause, and doesn't bring back what was withdrawn" {
     operator = day.atoll.operator
     expect operator.delete("/outages/2").json_at("paused") == "[]"
     expect day.pauses(day.water) == "[]"
-    expect [planks, day.ice].map(id => status_of(operator, id)) == ["booked", "withdrawn"]
+    expect [planks, day.ice].map(id => status_of(operator, id)) == ["booked", "waiting"]
   })
 }
 
@@ -204,7 +204,7 @@ test "whatever fails, a cancellation is saved together with its pauses and withd
     reply = simulate(() => operator.delete("/bookings/{day.vaccines}"))
 
     is_saved = status_of(operator, day.vaccines) == "cancelled"
-    expect status_of(operator, planks) == if is_saved { "withdrawn" } else { "booked" }
+    expect status_of(operator, planks) == if is_saved { "waiting" } else { "booked" }
     expect day.pauses(day.water) == if is_saved { "[]" } else { only("10:00", "12:00") }
     if reply.end is :status(200) { expect is_saved }
   })

@@ -38,7 +38,7 @@ pub spec fn Booking.outranks(self, other: Booking) -> Bool {
 }
 
 // A lower one is more important.
-fn Booking.place(self) -> (Int, Str, Str) {
+pub fn Booking.place(self) -> (Int, Str, Str) {
   match @priority {
     :essential(rank) => (rank - last_rank, @equipment[..], @id[..])
     :ranked(rank) => (rank, "", @id[..])

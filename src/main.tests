@@ -97,7 +97,7 @@ test "whatever fails, a reading, its withdrawals and their notices are saved tog
     reply = simulate(() => operator.patch("/fuel", `{"litres":120}`))
 
     is_saved = operator.get("/fuel").json_at("reading_litres") == "120.000"
-    expect scenes.status_of(operator, id) == if is_saved { "withdrawn" } else { "booked" }
+    expect scenes.status_of(operator, id) == if is_saved { "waiting" } else { "booked" }
     expect operator.get("/notices").int_at("notices.size") == if is_saved { 1 } else { 0 }
     if reply.end is :status(200) { expect is_saved }
   })

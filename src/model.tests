@@ -7,8 +7,16 @@ pub data Load { kw: Int, surge: Int, place: Int }  // The lowest place is the mo
 
 pub fn Load.is_essential(self) -> Bool { @place < 0 }
 
-// `fate` is "booked", "cancelled", or the reason that it was withdrawn.
-pub data Run { load: Size, start: Int, end: Int, fate: Text = "booked", paused: List<Int> = [] }
+// `fate` is "booked", "cancelled", "withdrawn", "waiting" or "lapsed". The last three have a
+// reason.
+pub data Run {
+  load: Size,
+  start: Int,
+  end: Int,
+  fate: Text = "booked",
+  reason: Text = "",
+  paused: List<Int> = [],
+}
 
 pub data Model {
   loads: List<Load>,
@@ -34,9 +42,20 @@ pub fn Run.is_on(self, slot: Int) -> Bool { @is_for(slot) and not @paused.has(sl
 pub fn Model.status(self, run: Run) -> Text {
   match run.fate {
     "booked" => if run.end <= @now { "finished" } else { "booked" }
-    "cancelled" => "cancelled"
-    else => "withdrawn"
+    "waiting" => if run.start <= @now { "lapsed" } else { "waiting" }
+    else => run.fate
   }
+}
+
+fn Model.save_lapses(edit self) {
+  for edit run in @runs {
+    if run.fate == "waiting" and run.start <= @now { run.fate = "lapsed" }
+  }
+}
+
+fn Model.withdraw(edit self, index: Int, reason: Str) {
+  @runs[index].fate = if @runs[index].start <= @now { "withdrawn" } else { "waiting" }
+  @runs[index].reason = reason
 }
 
 pub fn Model.base_kw(self, slot: Int) -> Int {
@@ -155,25 +174,27 @@ fn Model.pause(edit self) {
 // Works out the pauses. Then it takes every optional run out, and puts them back from the top of
 // the order.
 pub fn Model.revise(edit self) {
+  @save_lapses()
   @pause()
   order = @order().filter(i => not @loads[@runs[i].load].is_essential())
-  for i in order { @runs[i].fate = "waiting" }
+  for i in order { @runs[i].fate = "taken out" }
   var is_short = false
   for i in order {
     @runs[i].fate = "booked"
     run = @runs[i]
     burns_before_ship = numbers(@now + 1, @ship).any(slot => run.is_on(slot))
     if @is_overloaded() {
-      @runs[i].fate = "no_capacity"
+      @withdraw(i, "no_capacity")
     } else if burns_before_ship and (is_short or @at_ship() < @reserve) {
       is_short = true
-      @runs[i].fate = "no_fuel"
+      @withdraw(i, "no_fuel")
     }
   }
 }
 
 pub fn Model.cancel(edit self, index: Int) {
   @runs[index].fate = "cancelled"
+  @runs[index].reason = ""
   @runs[index].paused = @runs[index].paused.filter(slot => slot < @now)
   @revise()
 }
@@ -182,7 +203,9 @@ pub data Refused { code: Text }
 
 pub fn Model.with_run(self, new: Run) -> Model {
   is_busy = @runs.any(run => {
-    run.load == new.load and numbers(new.start, new.end).any(slot => run.is_for(slot))
+    run.load == new.load
+      and @status(run) is "booked" | "waiting"
+      and numbers(new.start, new.end).any(slot => run.start <= slot < run.end)
   })
 
   var next = Model { ..self, runs: @runs + [new] }
@@ -201,6 +224,7 @@ pub fn Model.with_run(self, new: Run) -> Model {
   if next.is_overloaded() { fail Refused { code: "no_capacity" } }
   if @ship <= @now { fail Refused { code: "ship_overdue" } }
   if next.at_ship() < @reserve { fail Refused { code: "below_reserve" } }
+  next.save_lapses()
   next
 }
 

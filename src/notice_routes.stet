@@ -6,7 +6,8 @@ import server/verbs { Verbs }
 import ./access { Reader }
 import ./half_hours { start_of }
 import ./notices { Notice }
-import ./state { database, Shortage, State }
+import ./state { database, State }
+import ./waiting_list { Shortage }
 
 const page_size = 200
 

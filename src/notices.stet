@@ -2,7 +2,8 @@
 import server/saved_state { Tx }
 import server/store
 import ./access
-import ./state { SavedBooking, Shortage }
+import ./state { SavedBooking }
+import ./waiting_list { Shortage }
 
 const max_per_account = 1_000
 
@@ -35,7 +36,8 @@ pub fn Notices.read(self, reader: access.Reader, after: Int, limit: Size) -> Lis
 pub fn event_of(was: SavedBooking, now: SavedBooking, tx: Tx) -> Event? {
   match now.status {
     :cancelled(_) => if access.is_owner(tx, now.owner) { none } else { :cancelled }
-    :withdrawn(_, reason) => :withdrawn(reason)
+    :withdrawn(_, _) | :waiting(_) => :withdrawn(try now.withdrawal_since(was))
+    :lapsed(_) => none
     :booked => if now.paused != was.paused { :pauses_changed } else { none }
   }
 }

@@ -21,7 +21,7 @@ test "a service withdraws the bookings that needed that generator, in each half 
     expect ice.put("/outages/service", service).status() == 403
     expect operator.put("/outages/service", service).text_at("withdrawn.0.reason") == "no_capacity"
     expect [before, during, after, small].map(id => status_of(ice, id))
-      == ["booked", "withdrawn", "booked", "booked"]
+      == ["booked", "waiting", "booked", "booked"]
     expect freezer.try_book("11:00", "11:30").text_at("error") == "no_capacity"
     expect ice.get("/outages").text_at("outages.0.until") == today("12:30")
 

@@ -5,6 +5,7 @@ import ./demand { Booking, Demand, in_order, is_in_order }
 import ./fuel { bystanders_burn_nothing, Tank }
 import ./half_hours { Slot, Span }
 import ./station { Station }
+import ./waiting_list { Waiting }
 
 // Everything but the bookings, as of the half hour `now`. There's no tank until the first reading.
 pub data Grid { station: Station = Station {}, now: Slot = 0, tank: Tank? = none }
@@ -189,18 +190,32 @@ pub proof fn cancelling_harms_nobody(grid: Grid, bookings: [Booking], index: Int
 
 pub type Refusal = already_booked | no_capacity | fuel_unknown | ship_overdue | below_reserve
 
-// Whether its equipment is already booked for some of that time, even if it's paused then.
-pub spec fn clashes(bookings: [Booking], new: Booking) -> Bool {
-  any other in bookings {
-    other.equipment == new.equipment
-      and any slot in new.span.start..new.span.end { other.span.has(slot) }
+// Whether its equipment is already booked for some of that time, even if that booking is paused or
+// waiting.
+pub spec fn clashes(bookings: [Booking], waiting: [Waiting], new: Booking) -> Bool {
+  any slot in new.span.start..new.span.end { is_taken(bookings, waiting, new.equipment, slot) }
+}
+
+pub spec fn is_taken(bookings: [Booking], waiting: [Waiting], equipment: Text, slot: Int) -> Bool {
+  (any it in bookings { it.equipment == equipment and it.span.has(slot) }) or any it in waiting {
+    it.booking.equipment == equipment and it.booking.span.has(slot)
   }
 }
 
-fn is_double_booked(bookings: [Booking], new: Booking) -> Bool {
-  claim result == clashes(bookings, new)
+// The times for which a piece of equipment is booked.
+pub fn times_taken(bookings: [Booking], waiting: [Waiting], equipment: Str) -> List<Span> {
+  claim every slot: Int {
+    (any span in result { span.has(slot) }) == is_taken(bookings, waiting, equipment, slot)
+  }
 
-  bookings.any(other => other.equipment == new.equipment and other.span.overlaps(new.span))
+  bookings.filter(it => it.equipment == equipment).map(it => it.span)
+    + waiting.filter(it => it.booking.equipment == equipment).map(it => it.booking.span)
+}
+
+fn is_double_booked(bookings: [Booking], waiting: [Waiting], new: Booking) -> Bool {
+  claim result == clashes(bookings, waiting, new)
+
+  times_taken(bookings, waiting, new.equipment).any(span => span.overlaps(new.span))
 }
 
 // The tank that an optional booking is judged by. It fails if the fuel can't be projected.
@@ -234,8 +249,8 @@ pub spec fn Grid.can_add_optional(self, bookings: [Booking], new: Booking) -> Bo
 }
 
 // Whether it can be booked without taking another booking's capacity.
-pub spec fn Grid.is_open_to(self, bookings: [Booking], new: Booking) -> Bool {
-  not clashes(bookings, new)
+pub spec fn Grid.is_open_to(self, bookings: [Booking], waiting: [Waiting], new: Booking) -> Bool {
+  not clashes(bookings, waiting, new)
     and if new.priority is :essential(_) {
       @has_room_for(bookings, new)
     } else {
@@ -246,31 +261,31 @@ pub spec fn Grid.is_open_to(self, bookings: [Booking], new: Booking) -> Bool {
 // Adds a booking. An essential one takes capacity and fuel from optional ones, and may burn the
 // reserve. It has to fit beside the essential ones that run, so it changes no pause. An optional
 // one gets only what's spare, whatever its rank.
-pub fn Grid.book(self, bookings: [Booking], new: Booking) -> Revision {
-  claim if succeeds { result.kept.has(new) and not clashes(bookings, new) }
+pub fn Grid.book(self, bookings: [Booking], waiting: [Waiting], new: Booking) -> Revision {
+  claim if succeeds { result.kept.has(new) and not clashes(bookings, waiting, new) }
   claim if succeeds and is_within_capacity(@station, @now, bookings) {
     is_within_capacity(@station, @now, result.kept)
   }
 
   claim if new.is_essential() and succeeds { @is_sound(bookings + [new], result) }
   claim if new.is_essential() and fails {
-    clashes(bookings, new)
+    clashes(bookings, waiting, new)
       or not is_within_capacity(@station, @now, (bookings + [new]).filter(it => it.is_essential()))
   }
 
   claim if not new.is_essential() {
-    succeeds == (@can_add_optional(bookings, new) and not clashes(bookings, new))
+    succeeds == (@can_add_optional(bookings, new) and not clashes(bookings, waiting, new))
   }
 
   claim if not new.is_essential() and succeeds {
     result.kept == bookings + [new] and result.no_capacity.is_empty() and result.no_fuel.is_empty()
   }
 
-  claim if @is_open_to(bookings, new) and is_within_capacity(@station, @now, bookings) {
+  claim if @is_open_to(bookings, waiting, new) and is_within_capacity(@station, @now, bookings) {
     succeeds and result.no_capacity.is_empty()
   }
 
-  if is_double_booked(bookings, new) { fail Refusal.already_booked }
+  if is_double_booked(bookings, waiting, new) { fail Refusal.already_booked }
   with_new = bookings + [new]
   if new.is_essential() {
     essentials = with_new.filter(it => it.is_essential())

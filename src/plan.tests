@@ -62,14 +62,14 @@ test "an optional booking may have the room of a paused one, and gives way to it
 
 test "an optional booking may take the tank down to the reserve, and no further" {
   ice = booking("ice", 2, 5, 8, 8, :ranked(1))
-  expect grid_with(3_000).book([], ice) == Revision { kept: [ice] }
-  expect grid_with(2_999).book([], ice) fails :below_reserve
+  expect grid_with(3_000).book([], [], ice) == Revision { kept: [ice] }
+  expect grid_with(2_999).book([], [], ice) fails :below_reserve
 }
 
 test "a booking for after the ship needs no diesel now, but waits while the reserve is short" {
   later = booking("ice", 10, 15, 8, 8, :ranked(1))
-  expect ids(grid_with(0).book([], later).kept) == ["ice"]
-  expect grid_with(-1).book([], later) fails :below_reserve
+  expect ids(grid_with(0).book([], [], later).kept) == ["ice"]
+  expect grid_with(-1).book([], [], later) fails :below_reserve
 }
 
 test "only essential bookings are accepted while the fuel can't be projected" {
@@ -77,29 +77,29 @@ test "only essential bookings are accepted while the fuel can't be projected" {
     (booking("ice", 12, 15, 8, 8, :ranked(1)), booking("pump", 12, 15, 8, 8, :essential(1)))
   (unread, overdue) =
     (Grid { ..grid_with(9_000), tank: none }, Grid { ..grid_with(9_000), now: 10 })
-  expect unread.book([], ice) fails :fuel_unknown
-  expect overdue.book([], ice) fails :ship_overdue
-  expect unread.book([], pump).kept == [pump] and overdue.book([], pump).kept == [pump]
+  expect unread.book([], [], ice) fails :fuel_unknown
+  expect overdue.book([], [], ice) fails :ship_overdue
+  expect unread.book([], [], pump).kept == [pump] and overdue.book([], [], pump).kept == [pump]
 }
 
 test "an optional booking displaces nothing, even with a better rank" {
   lathe = booking("lathe", 2, 4, 60, 60, :unranked)
   expect grid_with(900_000)
-    .book([lathe], booking("ice", 3, 5, 51, 51, :ranked(1))) fails :no_capacity
+    .book([lathe], [], booking("ice", 3, 5, 51, 51, :ranked(1))) fails :no_capacity
 }
 
 test "an essential booking displaces optional ones, but never an essential one" {
   (lathe, kiln) =
     (booking("lathe", 2, 4, 60, 60, :unranked), booking("kiln", 6, 7, 8, 8, :ranked(1)))
   pump = booking("pump", 3, 5, 51, 51, :essential(1))
-  revision = grid_with(0).book([lathe, kiln], pump)
+  revision = grid_with(0).book([lathe, kiln], [], pump)
   expect revision == Revision { kept: [pump], no_capacity: [lathe], no_fuel: [kiln] }
   expect grid_with(0)
-    .book([pump], booking("clinic", 4, 5, 60, 60, :essential(1))) fails :no_capacity
+    .book([pump], [], booking("clinic", 4, 5, 60, 60, :essential(1))) fails :no_capacity
 }
 
 test "equipment can't be booked twice for the same half hour" {
   (grid, first) = (grid_with(900_000), booking("ice", 2, 4, 8, 8, :essential(1)))
-  expect grid.book([first], booking("ice", 3, 5, 8, 8, :essential(1))) fails :already_booked
-  expect grid.book([first], booking("ice", 4, 5, 8, 8, :essential(1))).kept.size == 2
+  expect grid.book([first], [], booking("ice", 3, 5, 8, 8, :essential(1))) fails :already_booked
+  expect grid.book([first], [], booking("ice", 4, 5, 8, 8, :essential(1))).kept.size == 2
 }

@@ -55,7 +55,7 @@ test "withdrawals follow today's order, and stop at the essential bookings" {
     for (litres, gone) in [(153, 0), (152, 1), (150, 2), (148, 3), (0, 3)] {
       expect operator.patch("/fuel", json.object().put("litres", litres).finish()).status() == 200
       for i, id in bookings {
-        expect status_of(owner, id) == if i < gone { "withdrawn" } else { "booked" }
+        expect status_of(owner, id) == if i < gone { "waiting" } else { "booked" }
       }
     }
 

@@ -11,8 +11,8 @@ import ./plan { Grid, Revision }
 import ./state { database, SavedBooking, State }
 import ./views { BookingView, FuelView }
 
-// A withdrawal is final, so ?preview=true shows what an entry would do, and saves nothing. A route
-// that takes this has to be listed in queries.stet.
+// With ?preview=true, an entry shows what it would do, and saves nothing. A route that takes this
+// has to be listed in queries.stet.
 pub data Mode is http.Query { preview: Bool = false }
 
 data Outcome is Json {
@@ -54,7 +54,7 @@ fn replan(
 ) -> Response {
   database.write(request, caller, (state, tx) => {
     // The time until now is charged as it was planned, before the change can alter that.
-    state.grid = state.grid_at(slot_at(tx.now))
+    catch_up(edit state, tx.now)
     change(edit state, edit tx)
     check_clock(state.grid, tx.now)  // This comes second, since a reading can take the plan back.
 
@@ -64,6 +64,17 @@ fn replan(
     if mode.preview { tx.dry_run() }
     http.json_of(200, Outcome { preview: mode.preview, withdrawn, paused, fuel })
   })
+}
+
+// Every change to the plan begins with this. It saves which bookings have lapsed, so that a clock
+// that's set back can't revive one whose equipment has been booked again.
+pub fn catch_up(edit state: State, now: Moment) {
+  state.grid = state.grid_at(slot_at(now))
+  for id in state.bookings.all_by(it => it.waiting_from).through(slot_at(now)).keys() {
+    _ = state.bookings.update(id, saved => {
+      if saved.status is :waiting(wait) { saved.status = :lapsed(wait) }
+    })
+  }
 }
 
 // The bookings with a pause that isn't over. The most important comes first.
@@ -103,7 +114,7 @@ spec fn only_settles(before: State, after: State) -> Bool {
         and after.bookings.row(id) is some(saved)
         and was == SavedBooking { ..saved, status: :booked, paused: was.paused }
         and (saved.status is :booked
-          or (saved.status is :withdrawn(_, _)
+          or (saved.status is :withdrawn(_, _) | :waiting(_)
             and before.equipment.row(was.equipment) is some(equipment)
             and equipment.priority is not :essential(_))))
   }
@@ -138,7 +149,7 @@ spec fn only_withdraws_optional(before: State, after: State) -> Bool {
     after.bookings.row(id) == before.bookings.row(id)
       or (before.bookings.row(id) is some(was)
         and after.bookings.row(id) is some(saved)
-        and saved.status is :withdrawn(_, _)
+        and saved.status is :withdrawn(_, _) | :waiting(_)
         and was == SavedBooking { ..saved, status: :booked }
         and before.equipment.row(was.equipment) is some(equipment)
         and equipment.priority is not :essential(_))
@@ -146,7 +157,7 @@ spec fn only_withdraws_optional(before: State, after: State) -> Bool {
 }
 
 spec fn is_withdrawn(state: State, id: Text) -> Bool {
-  state.bookings.row(id) is some(saved) and saved.status is :withdrawn(_, _)
+  state.bookings.row(id) is some(saved) and saved.status is :withdrawn(_, _) | :waiting(_)
 }
 
 spec fn has_id(bookings: [Booking], id: Text) -> Bool {
@@ -176,7 +187,7 @@ pub fn withdraw(edit state: State, revision: Revision, now: Moment) -> List<Book
         == (is_withdrawn(old state, id) or has_id(revision.no_capacity[..done], id))
     }
 
-    _ = state.bookings.update(booking.id, saved => { saved.status = :withdrawn(now, :no_capacity) })
+    _ = state.bookings.update(booking.id, saved => saved.withdraw(now, :no_capacity))
   }
 
   for done, booking in revision.no_fuel {
@@ -188,7 +199,7 @@ pub fn withdraw(edit state: State, revision: Revision, now: Moment) -> List<Book
           or has_id(revision.no_fuel[..done], id))
     }
 
-    _ = state.bookings.update(booking.id, saved => { saved.status = :withdrawn(now, :no_fuel) })
+    _ = state.bookings.update(booking.id, saved => saved.withdraw(now, :no_fuel))
   }
 
   withdrawn = revision.no_capacity.reversed() + revision.no_fuel.reversed()

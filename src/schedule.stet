@@ -109,7 +109,8 @@ fn suggest(_: SignedIn<Text>, request: Request, id: Str, wanted: Wanted) -> Sugg
     within =
       Period { from: wanted.from, until: wanted.until }.slots(grid.now + 1, max_booking_slots, now)
     wish = Wish { equipment: id, running, surge, priority, length: wanted.minutes / 30, within }
-    found = suggestions.suggest(grid, state.standing(grid.now), wish, wanted.limit) catch refusal {
+    (standing, waiting) = (state.standing(grid.now), state.waiting(grid.now))
+    found = suggestions.suggest(grid, standing, waiting, wish, wanted.limit) catch refusal {
       fail booking_routes.explain(refusal)
     }
 

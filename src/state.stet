@@ -9,6 +9,7 @@ import ./notices { Notice, Notices }
 import ./pauses
 import ./plan { Grid }
 import ./units { Millilitres, Name, Watts }
+import ./waiting_list { Shortage, Waiting }
 
 // `surge` is all that it draws while it starts, and not an amount on top of `running`.
 pub data Equipment {
@@ -52,8 +53,23 @@ pub EquipmentIndexes is store.Indexes<Text, Equipment> {
   fn add_keys(edit self, _id: Text, equipment: Equipment) { @owner.add(equipment.owner) }
 }
 
-pub type Shortage = no_capacity | no_fuel
-pub type Status = booked | cancelled(Moment) | withdrawn(Moment, Shortage)
+pub data Wait { reason: Shortage, withdrawn_at: Moment? = none }
+
+// One that's saved as waiting has lapsed once its time has come. The next change saves that.
+pub type Status =
+  | booked
+  | cancelled(Moment)
+  | withdrawn(Moment, Shortage)
+  | waiting(Wait)
+  | lapsed(Wait)
+
+pub fn Status.reason(self) -> Shortage? {
+  match self {
+    :booked | :cancelled(_) => none
+    :withdrawn(_, reason) => reason
+    :waiting(wait) | :lapsed(wait) => wait.reason
+  }
+}
 
 pub data SavedBooking {
   owner: Text,
@@ -63,12 +79,31 @@ pub data SavedBooking {
   paused: List<Bool> = [],  // As in `Booking`.
 }
 
-pub data BookingIndexes { owner: store.Index<Text>, standing_until: store.Index<Int> }
+// That's final only if it's under way.
+pub fn SavedBooking.withdraw(edit self, now: Moment, reason: Shortage) {
+  @status = if @span.start <= slot_at(now) {
+    :withdrawn(now, reason)
+  } else {
+    :waiting(Wait { reason, withdrawn_at: now })
+  }
+}
+
+// Why it was withdrawn, if it has been since it was as in `was`. It may now be waiting.
+pub fn SavedBooking.withdrawal_since(self, was: SavedBooking?) -> Shortage? {
+  if was is some(first) and first.status is :booked { @status.reason() } else { none }
+}
+
+pub data BookingIndexes {
+  owner: store.Index<Text>,
+  standing_until: store.Index<Int>,
+  waiting_from: store.Index<Int>,
+}
 
 pub BookingIndexes is store.Indexes<Text, SavedBooking> {
   fn add_keys(edit self, _id: Text, booking: SavedBooking) {
     @owner.add(booking.owner)
     if booking.status is :booked { @standing_until.add(booking.span.end) }
+    if booking.status is :waiting(_) { @waiting_from.add(booking.span.start) }
   }
 }
 
@@ -165,6 +200,15 @@ spec fn State.stands(self, id: Text, now: Slot) -> Bool {
   @bookings.row(id) is some(saved) and saved.status is :booked and saved.span.end > now
 }
 
+// The bookings that still wait in the half hour `now`, in the council's order.
+pub fn State.waiting(self, now: Slot) -> List<Waiting> {
+  rows = @bookings.all_by(it => it.waiting_from).after(now).to_list()
+  waiting_list.in_order(rows.map(((id, saved)) => {
+    reason = saved.status.reason() else panic("a waiting booking has a reason")
+    Waiting { booking: @to_plan(id, saved), reason }
+  }))
+}
+
 // The bookings that stand, in the council's order, with their pauses worked out afresh.
 pub fn State.planned(self) -> List<Booking> {
   claim every booking in result { @holds(booking) }
@@ -215,7 +259,7 @@ pub State is saved_state.Stored {
       and reading == before.reading
       and keeps_priorities
       and bookings.all_changes(before.bookings, (_, was, now) => {
-        was is not none and now is some(booking) and booking.status is not :withdrawn(_, _)
+        was is not none and now is some(booking) and booking.withdrawal_since(was) is none
       })
 
     is_on_time = decides_nothing or grid.now == slot_at(tx.now)
@@ -257,9 +301,9 @@ pub State is saved_state.Stored {
         else true)
     tx.guard_rule("the fuel is enough, or no optional booking stands before the ship", is_rationed)
 
-    keeps_essentials = bookings.all_changes(before.bookings, (_, _, now) => {
+    keeps_essentials = bookings.all_changes(before.bookings, (_, was, now) => {
       not (now is some(booking)
-        and booking.status is :withdrawn(_, _)
+        and (booking.status is :withdrawn(_, _) or booking.withdrawal_since(was) is not none)
         and after.is_essential(booking))
     })
 
@@ -282,17 +326,31 @@ pub State is saved_state.Stored {
     is_only_ended = bookings.all_changes(before.bookings, (_, was, now) => {
       if was is some(first) {
         now is some(last)
-          and first == SavedBooking { ..last, status: :booked, paused: first.paused }
+          and first.status is :booked | :waiting(_)
+          and first == SavedBooking { ..last, status: first.status, paused: first.paused }
       } else {
         true
       }
     })
 
     kept_bookings = tx.keeps_rule(
-      "a booking is never removed or edited, except to pause it or end it once",
+      "a booking is never removed or edited, except to pause it, have it wait or end it once",
       is_only_ended,
     )
     proved require kept_bookings
+
+    ends_on_time = bookings.all_changes(before.bookings, (_, was, now) => {
+      booking = now else return true
+      has_started = booking.span.start <= slot_at(tx.now)
+      match booking.status {
+        :waiting(_) => not has_started
+        :withdrawn(_, _) => has_started and booking.withdrawal_since(was) is not none
+        :lapsed(_) => has_started and was?.status is some(:waiting(_))
+        :booked | :cancelled(_) => true
+      }
+    })
+
+    tx.guard_rule("a booking waits until it starts, and no longer", ends_on_time)
 
     // The order among equals goes by id.
     is_newest = bookings.all_changes(before.bookings, (id, was, _) => {
@@ -367,5 +425,5 @@ fn State.changed_since(
 }
 
 fn State.withdrawn_since(self, before: State, shortage: Shortage) -> List<Booking> {
-  @changed_since(before, (_, now) => now.status is :withdrawn(_, reason) and reason == shortage)
+  @changed_since(before, (was, now) => now.withdrawal_since(was) == shortage)
 }

@@ -7,6 +7,8 @@ import ./station { Outage }
 
 const next_id = "z"  // It sorts after the sample's.
 
+const for_fuel = Wait { reason: :no_fuel }
+
 fn machine(owner: Str, priority: Priority) -> Equipment {
   Equipment { owner, name: "machine", running: 8_000, surge: 60_000, priority }
 }
@@ -20,7 +22,7 @@ fn set_status(edit state: State, id: Str, status: Status) {
 }
 
 fn withdraw(edit state: State, id: Str, shortage: Shortage) {
-  set_status(edit state, id, :withdrawn(Moment.epoch(), shortage))
+  expect state.bookings.update(id, booking => booking.withdraw(Moment.epoch(), shortage))
 }
 
 // Leaves this many millilitres over the reserve at the ship, with the bookings that stand.
@@ -188,12 +190,12 @@ test "the fuel is enough, or no optional booking stands before the ship" {
 }
 
 test "an essential booking is never withdrawn" {
-  withdrawn: Status = :withdrawn(Moment.epoch(), :no_fuel)
   expect broken_by_operator(state => {
     set_spare_fuel(edit state, -1)
-    set_status(edit state, "ice", withdrawn)
+    withdraw(edit state, "ice", :no_fuel)
   }) == ""
 
+  withdrawn = each(Status.withdrawn(Moment.epoch(), :no_fuel), Status.waiting(for_fuel))
   expect broken_by_ann(state => set_status(edit state, "water", withdrawn)).contains("essential")
 }
 
@@ -257,6 +259,41 @@ test "capacity is only withdrawn in favour of more important bookings" {
 test "a booking is never removed or moved" {
   expect broken_by_ann(state => state.bookings.remove("ice")).contains("never removed")
   expect broken_by_ann(state => book(edit state, "ice", "freezer", 4, 5)).contains("never removed")
+}
+
+test "a booking that has ended stays as it is" {
+  var ended = sample()
+  status = each(
+    Status.cancelled(Moment.epoch()),
+    Status.withdrawn(Moment.epoch(), :no_fuel),
+    Status.lapsed(for_fuel),
+  )
+
+  set_status(edit ended, "ice", status)
+  next = each(Status.booked, Status.waiting(for_fuel))
+  expect broken_in(ended, "ann", :customer, state => set_status(edit state, "ice", next))
+    .contains("never removed")
+}
+
+test "a booking waits until it starts, and no longer" {
+  rule = "until it starts"
+  expect broken_by_operator(state => {
+    set_spare_fuel(edit state, -1)
+    set_status(edit state, "ice", :withdrawn(Moment.epoch(), :no_fuel))
+  }).contains(rule)
+
+  var waiting = sample()
+  set_status(edit waiting, "ice", :waiting(for_fuel))
+  for (clock, status, is_right) in [
+    (0, Status.lapsed(for_fuel), false),
+    (1, Status.lapsed(for_fuel), true),
+    (0, Status.waiting(Wait { reason: :no_capacity }), true),
+    (1, Status.waiting(Wait { reason: :no_capacity }), false),
+  ] {
+    broken =
+      broken_at(clock, waiting, "ann", :customer, state => set_status(edit state, "ice", status))
+    expect if is_right { broken == "" } else { broken.contains(rule) }
+  }
 }
 
 test "a new booking's id sorts after every earlier one" {

@@ -2,9 +2,10 @@
 import ./demand { Booking, Demand, Priority }
 import ./fuel { burned_in, extra_in, extra_until }
 import ./half_hours { max_booking_slots, Slot, Span }
-import ./plan { clashes, Grid }
+import ./plan { clashes, Grid, is_taken }
 import ./station { Draw, Station }
 import ./units { Watts }
+import ./waiting_list { Waiting }
 
 pub type Length = Int where 1 <= it <= max_booking_slots
 
@@ -37,9 +38,15 @@ spec fn Wish.booking(self, span: Span) -> Booking {
 }
 
 // Whether it's a time that was asked for and can be booked. `Grid.book` claims to accept those.
-spec fn is_possible(grid: Grid, bookings: [Booking], wish: Wish, span: Span) -> Bool {
+spec fn is_possible(
+  grid: Grid,
+  bookings: [Booking],
+  waiting: [Waiting],
+  wish: Wish,
+  span: Span,
+) -> Bool {
   opaque
-  wish.allows(span) and grid.is_open_to(bookings, wish.booking(span))
+  wish.allows(span) and grid.is_open_to(bookings, waiting, wish.booking(span))
 }
 
 spec fn extra_for(grid: Grid, bookings: [Booking], wish: Wish, span: Span) -> Int {
@@ -54,7 +61,13 @@ spec fn Suggestion.beats(self, span: Span, extra_diesel: Int) -> Bool {
 // Returns the best times that could be booked without taking capacity from another booking,
 // cheapest first, and then earliest first. It fails if the load is optional and the fuel can't be
 // projected.
-pub fn suggest(grid: Grid, bookings: [Booking], wish: Wish, limit: Size) -> List<Suggestion> {
+pub fn suggest(
+  grid: Grid,
+  bookings: [Booking],
+  waiting: [Waiting],
+  wish: Wish,
+  limit: Size,
+) -> List<Suggestion> {
   require wish.within.start > grid.now
   claim succeeds
     == (wish.priority is :essential(_) or (grid.tank is some(tank) and grid.now < tank.ship))
@@ -62,7 +75,7 @@ pub fn suggest(grid: Grid, bookings: [Booking], wish: Wish, limit: Size) -> List
   // Each one can be booked, and costs what it says.
   claim if succeeds {
     every found in result {
-      is_possible(grid, bookings, wish, found.span)
+      is_possible(grid, bookings, waiting, wish, found.span)
         and found.extra_diesel == extra_for(grid, bookings, wish, found.span)
     }
   }
@@ -70,7 +83,8 @@ pub fn suggest(grid: Grid, bookings: [Booking], wish: Wish, limit: Size) -> List
   // A time that could be booked is left out only if the list is full of better ones.
   claim if succeeds {
     every span: Span {
-      if is_possible(grid, bookings, wish, span) and not result.any(found => found.span == span) {
+      if is_possible(grid, bookings, waiting, wish, span)
+          and not result.any(found => found.span == span) {
         result.size == limit
           and every found in result { found.beats(span, extra_for(grid, bookings, wish, span)) }
       }
@@ -79,7 +93,7 @@ pub fn suggest(grid: Grid, bookings: [Booking], wish: Wish, limit: Size) -> List
 
   claim if succeeds { result.size <= limit and is_best_first(result) }
 
-  found = possible_times(grid, bookings, wish)
+  found = possible_times(grid, bookings, waiting, wish)
   ranked = found[..].sorted_by(it => (it.extra_diesel, it.span.start))
   copy ranked.first_items(limit)
 }
@@ -93,12 +107,17 @@ spec fn is_best_first(found: [Suggestion]) -> Bool {
 }
 
 // The earliest comes first.
-fn possible_times(grid: Grid, bookings: [Booking], wish: Wish) -> List<Suggestion> {
+fn possible_times(
+  grid: Grid,
+  bookings: [Booking],
+  waiting: [Waiting],
+  wish: Wish,
+) -> List<Suggestion> {
   require wish.within.start > grid.now
   claim succeeds
     == (wish.priority is :essential(_) or (grid.tank is some(tank) and grid.now < tank.ship))
   claim if succeeds {
-    lists_all_before(grid, bookings, wish, result, wish.within.end)
+    lists_all_before(grid, bookings, waiting, wish, result, wish.within.end)
   }
 
   allowance = if wish.priority is :essential(_) {
@@ -107,12 +126,12 @@ fn possible_times(grid: Grid, bookings: [Booking], wish: Wish) -> List<Suggestio
     some(allowance_for_optional(grid, bookings))
   }
 
-  costs = Costs(grid, bookings, wish)
+  costs = Costs(grid, bookings, waiting, wish)
   var found = List<Suggestion>()
   for start in wish.within.start..wish.within.end - wish.length + 1 {
     span = Span { start, end: start + wish.length }
     price = costs.price(span, allowance)
-    proof price_is_right(grid, bookings, wish, costs, allowance, span)
+    proof price_is_right(grid, bookings, waiting, wish, costs, allowance, span)
     if price is some(extra_diesel) { found.push(Suggestion { span, extra_diesel }) }
   }
 
@@ -122,18 +141,19 @@ fn possible_times(grid: Grid, bookings: [Booking], wish: Wish) -> List<Suggestio
 spec fn lists_all_before(
   grid: Grid,
   bookings: [Booking],
+  waiting: [Waiting],
   wish: Wish,
   found: [Suggestion],
   until: Int,
 ) -> Bool {
   each_is_right = every it in found {
     it.span.start < until
-      and is_possible(grid, bookings, wish, it.span)
+      and is_possible(grid, bookings, waiting, wish, it.span)
       and it.extra_diesel == extra_for(grid, bookings, wish, it.span)
   }
 
   none_is_missing = every span: Span {
-    if span.start < until and is_possible(grid, bookings, wish, span) {
+    if span.start < until and is_possible(grid, bookings, waiting, wish, span) {
       any it in found { it.span == span }
     }
   }
@@ -170,51 +190,69 @@ data Cost { to_start: Int? = none, to_continue: Int? = none }
 data Costs { first: Slot, by_slot: List<Cost> }
 
 // Whether it has room in this half hour, and its equipment is free then.
-spec fn is_free(station: Station, bookings: [Booking], new: Booking, slot: Slot) -> Bool {
+spec fn is_free(
+  station: Station,
+  bookings: [Booking],
+  waiting: [Waiting],
+  new: Booking,
+  slot: Slot,
+) -> Bool {
   peak = bookings.sum(other => other.peak_at(slot)) + new.peak_at(slot)
   station.base_at(slot) + peak <= station.available(slot)
-    and every other in bookings { other.equipment != new.equipment or not other.span.has(slot) }
+    and not is_taken(bookings, waiting, new.equipment, slot)
 }
 
 // Whether it's right for every run that covers this half hour.
-spec fn Cost.is_right(self, station: Station, bookings: [Booking], wish: Wish, slot: Slot) -> Bool {
+spec fn Cost.is_right(
+  self,
+  station: Station,
+  bookings: [Booking],
+  waiting: [Waiting],
+  wish: Wish,
+  slot: Slot,
+) -> Bool {
   opaque
   every span: Span {
     if span.has(slot) {
       new = wish.booking(span)
       match if slot == span.start { @to_start } else { @to_continue } {
-        some(extra) =>
-          is_free(station, bookings, new, slot) and extra == extra_in(station, bookings, new, slot)
-        none => not is_free(station, bookings, new, slot)
+        some(extra) => is_free(station, bookings, waiting, new, slot)
+          and extra == extra_in(station, bookings, new, slot)
+        none => not is_free(station, bookings, waiting, new, slot)
       }
     }
   }
 }
 
-spec fn Costs.are_right(self, station: Station, bookings: [Booking], wish: Wish) -> Bool {
+spec fn Costs.are_right(
+  self,
+  station: Station,
+  bookings: [Booking],
+  waiting: [Waiting],
+  wish: Wish,
+) -> Bool {
   @first == wish.within.start
     and @by_slot.size == wish.within.end - @first
     and every slot in @first..wish.within.end {
-      @by_slot[slot - @first].is_right(station, bookings, wish, slot)
+      @by_slot[slot - @first].is_right(station, bookings, waiting, wish, slot)
     }
 }
 
-fn Costs.new(grid: Grid, bookings: [Booking], wish: Wish) -> Costs {
-  claim result.are_right(grid.station, bookings, wish)
+fn Costs.new(grid: Grid, bookings: [Booking], waiting: [Waiting], wish: Wish) -> Costs {
+  claim result.are_right(grid.station, bookings, waiting, wish)
 
   (station, first) = (grid.station, wish.within.start)
   demand = Demand(first, bookings)
-  own = bookings.filter(booking => booking.equipment == wish.equipment)
+  taken = plan.times_taken(bookings, waiting, wish.equipment)
   var by_slot = List<Cost>()
   for slot in first..wish.within.end {
     invariant by_slot.size == slot - first
     invariant every done in first..slot {
-      by_slot[done - first].is_right(station, bookings, wish, done)
+      by_slot[done - first].is_right(station, bookings, waiting, wish, done)
     }
 
-    is_booked = own.any(booking => booking.span.has(slot))
-    prove is_booked
-      == any other in bookings { other.equipment == wish.equipment and other.span.has(slot) }
+    is_booked = taken.any(span => span.has(slot))
+    prove is_booked == is_taken(bookings, waiting, wish.equipment, slot)
 
     cost = if is_booked {
       Cost {}
@@ -231,7 +269,7 @@ fn Costs.new(grid: Grid, bookings: [Booking], wish: Wish) -> Costs {
       }
     }
 
-    prove cost.is_right(station, bookings, wish, slot)
+    prove cost.is_right(station, bookings, waiting, wish, slot)
     by_slot.push(cost)
   }
 
@@ -292,6 +330,7 @@ fn Costs.price(self, span: Span, allowance: Allowance?) -> Int? {
 proof fn price_is_right(
   grid: Grid,
   bookings: [Booking],
+  waiting: [Waiting],
   wish: Wish,
   costs: Costs,
   allowance: Allowance?,
@@ -299,24 +338,24 @@ proof fn price_is_right(
 ) {
   require wish.within.start > grid.now,
     wish.allows(span),
-    costs.are_right(grid.station, bookings, wish)
+    costs.are_right(grid.station, bookings, waiting, wish)
   require (allowance is none) == (wish.priority is :essential(_))
   require if allowance is some(limit) { limit.is_for(grid, bookings) }
-  claim costs.can_afford(span, allowance) == is_possible(grid, bookings, wish, span)
+  claim costs.can_afford(span, allowance) == is_possible(grid, bookings, waiting, wish, span)
   claim if costs.has_room(span.start, span.end) {
     costs.sum(span.start, span.end) == extra_for(grid, bookings, wish, span)
   }
 
   (station, new) = (grid.station, wish.booking(span))
   prove every slot in span.start..span.end {
-    (costs.step(span.start, slot) is not none) == is_free(station, bookings, new, slot)
+    (costs.step(span.start, slot) is not none) == is_free(station, bookings, waiting, new, slot)
       and if costs.step(span.start, slot) is some(extra) {
         extra == extra_in(station, bookings, new, slot)
       }
   }
 
   prove costs.has_room(span.start, span.end)
-    == (grid.has_room_for(bookings, new) and not clashes(bookings, new))
+    == (grid.has_room_for(bookings, new) and not clashes(bookings, waiting, new))
   if costs.has_room(span.start, span.end) {
     prove costs.sum(span.start, span.end) == extra_until(station, bookings, new, span.end)
     if allowance is some(limit) and grid.tank is some(tank) {

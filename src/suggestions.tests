@@ -14,7 +14,7 @@ fn times(
 ) -> List<(Int, Int)> {
   within = Span { start: 1, end: until }
   wish = Wish { equipment: "ice", running: 12_000, surge: 30_000, priority, length: 2, within }
-  suggest(grid, bookings, wish, 200).map(found => (Int(found.span.start), found.extra_diesel))
+  suggest(grid, bookings, [], wish, 200).map(found => (Int(found.span.start), found.extra_diesel))
 }
 
 test "it's cheapest when a generator that has room is running anyway" {

@@ -3,10 +3,11 @@ import json { Json }
 import time { Timestamp }
 import ./half_hours { Slot, start_of }
 import ./plan { Grid }
-import ./state { SavedBooking, Shortage, State }
+import ./state { SavedBooking, State }
 import ./units { Thousandths }
+import ./waiting_list { Shortage }
 
-pub type Stage = booked | finished | cancelled | withdrawn
+pub type Stage = booked | finished | cancelled | withdrawn | waiting | lapsed
 
 pub data PauseView { start: Timestamp, end: Timestamp }
 
@@ -29,6 +30,8 @@ pub fn stage_of(saved: SavedBooking, now: Slot) -> Stage {
     :booked => if saved.span.end <= now { :finished } else { :booked }
     :cancelled(_) => :cancelled
     :withdrawn(_, _) => :withdrawn
+    :waiting(_) => if saved.span.start <= now { :lapsed } else { :waiting }
+    :lapsed(_) => :lapsed
   }
 }
 
@@ -85,6 +88,10 @@ pub fn describe(
     :booked => view
     :cancelled(at) => BookingView { ..view, stopped_at: Timestamp.of(at) }
     :withdrawn(at, reason) => BookingView { ..view, reason, stopped_at: Timestamp.of(at) }
+    :waiting(wait) | :lapsed(wait) => {
+      stopped_at = wait.withdrawn_at.map(at => Timestamp.of(at))
+      BookingView { ..view, reason: wait.reason, stopped_at }
+    }
   }
 }
 

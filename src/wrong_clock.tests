@@ -48,7 +48,7 @@ test "a later ship doesn't pass over a lesser booking that only seems to be fini
     _ = operator.patch("/fuel", `{"ship_arrives":"2027-03-01T19:30:00Z"}`)
     expect bookings.map(id => status_of(operator, id)) == ["booked", "booked"]
     _ = operator.patch("/fuel", `{"litres":150,"ship_arrives":"2027-03-01T19:30:00Z"}`)
-    expect bookings.map(id => status_of(operator, id)) == ["booked", "withdrawn"]
+    expect bookings.map(id => status_of(operator, id)) == ["booked", "waiting"]
   })
 }
 
