@@ -3,6 +3,7 @@ import json
 import random { Rng }
 import time { Timestamp }
 import server/scenarios { move_clock, Reply, TestClient }
+import ./atoll { column }
 import ./model { Engine, Load, Model, Run, Stop }
 import ./scenes { Machine, open_account, register, with_server }
 
@@ -51,8 +52,9 @@ fn World.new(seed: u64) -> World {
 
 fn World.one_in(edit self, n: Int) -> Bool { @rng.below(n) == 0 }
 
-// Expects the reply to list the runs that stand now and don't in `next`, each with its reason.
-fn World.compare_withdrawn(self, reply: Reply, next: Model) {
+// Expects the reply to list the runs that stand now and don't in `next`, each with its reason, and
+// those that wait now and stand in `next`.
+fn World.compare_moves(self, reply: Reply, next: Model) {
   var expected = List<(Text, Text)>()
   for i, run in @model.runs {
     if run.fate == "booked" and next.runs[i].reason != "" {
@@ -65,6 +67,13 @@ fn World.compare_withdrawn(self, reply: Reply, next: Model) {
   })
 
   expect listed.sorted() == expected.sorted()
+
+  granted = next.order().filter(i => @model.runs.get(i)?.fate == "waiting")
+  expect column(reply, "granted", "id") == granted.map(i => @ids[i])
+  reached = if granted.is_empty() { none } else { next.reserve_reached() }
+  for at, i in granted {
+    expect reply.json_at("granted.{at}.needs_ship") == "{next.needs_ship(next.runs[i], reached)}"
+  }
 }
 
 fn compare_projection(reply: Reply, next: Model) {
@@ -112,7 +121,7 @@ fn World.book(edit self) {
   }
 
   expect reply.status() == 201
-  @compare_withdrawn(reply, next)
+  @compare_moves(reply, next)
   compare_projection(reply, next)
   expect reply.json_at("booking.needs_ship") == "{next.needs_ship(run, next.reserve_reached())}"
   @model = next
@@ -144,7 +153,7 @@ fn World.cancel(edit self, index: Int) {
 
   var next = copy @model
   next.cancel(index)
-  @compare_withdrawn(reply, next)
+  @compare_moves(reply, next)
   @model = next
 }
 
@@ -155,7 +164,7 @@ fn World.enter(edit self, method: Str, path: Str, body: Str, take next: Model) {
   reply = client.call(method, "{path}?preview={is_preview}", body)
   next.revise()
   expect reply.status() == 200
-  @compare_withdrawn(reply, next)
+  @compare_moves(reply, next)
   @compare_paused(reply, next)
   compare_projection(reply, next)
   if not is_preview { @model = next }

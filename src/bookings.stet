@@ -25,7 +25,12 @@ pub fn add_routes(edit router: http.Router<Text>) {
 data NewBooking is Json { equipment: Text, start: Timestamp, end: Timestamp }
 
 // `withdrawn` has the optional bookings that an essential one displaced.
-data Booked is Json { booking: BookingView, withdrawn: List<BookingView>, fuel: views.FuelView? }
+data Booked is Json {
+  booking: BookingView,
+  withdrawn: List<BookingView>,
+  granted: List<BookingView>,
+  fuel: views.FuelView?,
+}
 
 fn create(caller: SignedIn<Text>, request: Request, new: NewBooking) -> Response {
   database.write(request, caller, (state, tx) => {
@@ -51,9 +56,11 @@ fn create(caller: SignedIn<Text>, request: Request, new: NewBooking) -> Response
 
     state.bookings.insert(id, saved)
     withdrawn = replanning.withdraw(edit state, revision, tx.now)
+    granted = replanning.grant(edit state, withdrawn, tx.now)
     fuel = views.fuel_outlook(state, state.grid)
     booking = views.describe(state, id, saved, state.grid.now, fuel?.reserve_reached)
-    Created(Booked { booking, withdrawn, fuel }).respond()
+    Created(Booked { booking, withdrawn, granted: views.bookings_by_id(state, granted), fuel })
+      .respond()
   })
 }
 
@@ -135,7 +142,11 @@ fn list(_: SignedIn<Text>, request: Request, filter: Filter) -> BookingPage {
 }
 
 // `withdrawn` has the optional bookings that gave way as a pause was lifted.
-data Cancelled is Json { booking: Flat<BookingView>, withdrawn: List<BookingView> }
+data Cancelled is Json {
+  booking: Flat<BookingView>,
+  withdrawn: List<BookingView>,
+  granted: List<BookingView>,
+}
 
 fn cancel(caller: SignedIn<Text>, request: Request, id: Str) -> Response {
   database.write(request, caller, (state, tx) => {
@@ -153,6 +164,11 @@ fn cancel(caller: SignedIn<Text>, request: Request, id: Str) -> Response {
     state.bookings.put(id, SavedBooking { ..saved, status: :cancelled(tx.now), paused })
     withdrawn = replanning.settle(edit state, tx.now)
     if not withdrawn.is_empty() { replanning.check_clock(state.grid, tx.now) }
-    http.json_of(200, Cancelled { booking: Flat(views.booking_by_id(state, id)), withdrawn })
+    granted = replanning.grant(edit state, withdrawn, tx.now)
+    http.json_of(200, Cancelled {
+      booking: Flat(views.booking_by_id(state, id)),
+      withdrawn,
+      granted: views.bookings_by_id(state, granted),
+    })
   })
 }

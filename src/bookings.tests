@@ -81,7 +81,7 @@ test "a low reading or a later ship withdraws bookings, unless it's a preview" w
       and late.text_at("withdrawn.0.reason") == "no_fuel"
 
     set_up_fuel(operator, 900)
-    expect status_of(operator, first) == "waiting"
+    expect status_of(operator, first) == "booked"
   })
 }
 

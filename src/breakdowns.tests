@@ -91,13 +91,13 @@ test "optional bookings get only what the essential ones that run leave, even af
   })
 }
 
-test "a repair lifts the pause, and doesn't bring back what was withdrawn" {
+test "a repair lifts the pause, and brings back what was withdrawn" {
   with_server(() => {
     (day, planks) = day_with_saw()
     operator = day.atoll.operator
     expect operator.delete("/outages/2").json_at("paused") == "[]"
     expect day.pauses(day.water) == "[]"
-    expect [planks, day.ice].map(id => status_of(operator, id)) == ["booked", "waiting"]
+    expect [planks, day.ice].map(id => status_of(operator, id)) == ["booked", "booked"]
   })
 }
 
@@ -192,12 +192,13 @@ test "an optional booking that races a cancellation doesn't keep a pause from li
     })
 
     expect cancelled.int_at("withdrawn.size") == if booked.status() == 201 { 1 } else { 0 }
-    expect column(operator.get("/bookings?status=booked"), "bookings", "id") == [day.water]
+    expect column(cancelled, "granted", "id") == [day.ice]  // The pump no longer restarts then.
+    expect column(operator.get("/bookings?status=booked"), "bookings", "id") == [day.ice, day.water]
     expect day.pauses(day.water) == "[]"
   })
 }
 
-test "whatever fails, a cancellation is saved together with its pauses and withdrawals" {
+test "whatever fails, a cancellation is saved together with all that follows from it" {
   with_server(() => {
     (day, planks) = day_with_saw()
     operator = day.atoll.operator
@@ -205,6 +206,10 @@ test "whatever fails, a cancellation is saved together with its pauses and withd
 
     is_saved = status_of(operator, day.vaccines) == "cancelled"
     expect status_of(operator, planks) == if is_saved { "waiting" } else { "booked" }
+    expect status_of(operator, day.ice) == if is_saved { "booked" } else { "waiting" }
+    events: List<Text> = ["cancelled", "pauses_changed", "granted", "withdrawn"]
+    expect column(day.atoll.saw.owner.get("/notices?after=2"), "notices", "event")
+      == if is_saved { events } else { [] }
     expect day.pauses(day.water) == if is_saved { "[]" } else { only("10:00", "12:00") }
     if reply.end is :status(200) { expect is_saved }
   })

@@ -49,7 +49,7 @@ pub spec fn Headroom.covers(self, slot: Int) -> Bool { @first <= slot < @first +
 
 pub fn Headroom.at(self, slot: Slot) -> Int { @watts[slot - @first] }
 
-fn Headroom.can_add(self, demand: Demand, booking: Booking) -> Bool {
+pub fn Headroom.can_add(self, demand: Demand, booking: Booking) -> Bool {
   require booking.span.end <= @first + @watts.size
   claim result == every slot in max(booking.span.start, @first)..booking.span.end {
     if booking.runs_in(slot) {

@@ -2,7 +2,7 @@
 import ./capacity { Split }
 import ./demand { Booking, Demand, is_in_order }
 import ./half_hours { horizon_slots, Slot }
-import ./station { Draw, more_load_never_burns_less, Station }
+import ./station { Draw, more_load_never_burns_less, Station, Supply }
 import ./units { Millilitres }
 
 pub data Tank {
@@ -131,6 +131,34 @@ pub proof fn extra_comes_off_the_projection(
 
   prove range_list(now + 1, tank.ship).sum(slot => extra_in(station, bookings, new, slot))
     == extra_until(station, bookings, new, end)
+}
+
+// The diesel that's spare at the ship, for adding many bookings in turn without a projection for
+// each. `supplies` has the half hours from `now` up to the ship.
+pub type Budget { spare: Int, now: Slot, ship: Slot, supplies: List<Supply> }
+
+pub fn Budget.new(tank: Tank, station: Station, now: Slot, bookings: [Booking]) -> Budget {
+  require now < tank.ship
+
+  Budget {
+    spare: tank.left_at_ship(station, now, bookings) - tank.reserve,
+    now,
+    ship: tank.ship,
+    supplies: List.filled_by(tank.ship - now, i => station.supply(now + i)),
+  }
+}
+
+// Takes what `new` would burn before the ship on top of `demand`, if that much is spare.
+pub fn Budget.try_spend(edit self, demand: Demand, new: Booking) -> Bool {
+  var extra = 0
+  for slot in new.span.start..min(new.span.end, @ship) {
+    (supply, booked) = (@supplies[slot - @now], demand.at(slot))
+    extra += supply.dispatch(booked.plus(new.draw(slot))).diesel - supply.dispatch(booked).diesel
+  }
+
+  if extra > @spare { return false }
+  @spare -= extra
+  true
 }
 
 // The harm behind the second rule: the island isn't into its reserve at any time before the ship.

@@ -171,10 +171,52 @@ fn Model.pause(edit self) {
   }
 }
 
-// Works out the pauses. Then it takes every optional run out, and puts them back from the top of
-// the order.
 pub fn Model.revise(edit self) {
   @save_lapses()
+  for i in @queue().filter(i => @loads[@runs[i].load].is_essential()) { @grant(i) }
+  waited = @queue()
+  @settle()
+  for i in @queue().filter(i => waited.has(i)) { @try_to_grant(i) }
+}
+
+// The runs that wait, with the most important first.
+pub fn Model.queue(self) -> List<Int> {
+  waiting = numbers(0, @runs.size).filter(i => @status(@runs[i]) == "waiting")
+  waiting.sorted_by(i => @loads[@runs[i].load].place)
+}
+
+fn Model.grant(edit self, index: Int) {
+  @runs[index].fate = "booked"
+  @runs[index].reason = ""
+}
+
+// What a request for an optional run would be refused for, or "".
+fn Model.refusal(self, index: Int) -> Text {
+  var with_it = copy self
+  with_it.grant(index)
+  run = @runs[index]
+  ahead = @queue().filter(i => {
+    (@loads[@runs[i].load].place, i) < (@loads[run.load].place, index)
+  })
+
+  if with_it.is_overloaded() { return "no_capacity" }
+  if @ship <= @now { return "ship_overdue" }
+  if with_it.at_ship() < @reserve { return "below_reserve" }
+  if run.start < @ship and ahead.any(i => @runs[i].reason == "no_fuel") { return "others_waiting" }
+  ""
+}
+
+fn Model.try_to_grant(edit self, index: Int) {
+  match @refusal(index) {
+    "" => @grant(index)
+    "no_capacity" => @runs[index].reason = "no_capacity"
+    else => @runs[index].reason = "no_fuel"
+  }
+}
+
+// Works out the pauses. Then it takes every optional run out, and puts them back from the top of
+// the order.
+fn Model.settle(edit self) {
   @pause()
   order = @order().filter(i => not @loads[@runs[i].load].is_essential())
   for i in order { @runs[i].fate = "taken out" }
@@ -224,7 +266,7 @@ pub fn Model.with_run(self, new: Run) -> Model {
   if next.is_overloaded() { fail Refused { code: "no_capacity" } }
   if @ship <= @now { fail Refused { code: "ship_overdue" } }
   if next.at_ship() < @reserve { fail Refused { code: "below_reserve" } }
-  next.save_lapses()
+  next.revise()
   next
 }
 

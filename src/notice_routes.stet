@@ -41,6 +41,7 @@ fn view(state: State, number: Int, notice: Notice) -> NoticeView {
   (event, reason) = match notice.event {
     :cancelled => ("cancelled", none)
     :withdrawn(shortage) => ("withdrawn", some(shortage))
+    :granted => ("granted", none)
     :pauses_changed => ("pauses_changed", none)
   }
 

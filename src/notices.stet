@@ -7,7 +7,7 @@ import ./waiting_list { Shortage }
 
 const max_per_account = 1_000
 
-pub type Event = cancelled | withdrawn(Shortage) | pauses_changed
+pub type Event = cancelled | withdrawn(Shortage) | granted | pauses_changed
 
 pub data Notice { at: Moment, booking: Text, event: Event }
 
@@ -38,6 +38,7 @@ pub fn event_of(was: SavedBooking, now: SavedBooking, tx: Tx) -> Event? {
     :cancelled(_) => if access.is_owner(tx, now.owner) { none } else { :cancelled }
     :withdrawn(_, _) | :waiting(_) => :withdrawn(try now.withdrawal_since(was))
     :lapsed(_) => none
+    :booked if was.status is :waiting(_) => :granted
     :booked => if now.paused != was.paused { :pauses_changed } else { none }
   }
 }

@@ -2,7 +2,7 @@
 // bookings that stand, in any order.
 import ./capacity { is_crowded_out, is_within_capacity, Split }
 import ./demand { Booking, Demand, in_order, is_in_order }
-import ./fuel { bystanders_burn_nothing, Tank }
+import ./fuel { Budget, bystanders_burn_nothing, Tank }
 import ./half_hours { Slot, Span }
 import ./station { Station }
 import ./waiting_list { Waiting }
@@ -232,6 +232,16 @@ pub fn Grid.has_fuel_for(self, bookings: [Booking]) -> Bool {
   @tank is some(tank)
     and not tank.is_ship_due(@now)
     and tank.keeps_reserve(@station, @now, bookings)
+}
+
+// Returns none if the fuel can't be projected.
+pub fn Grid.budget(self, bookings: [Booking]) -> Budget? {
+  tank = try @tank
+  if tank.is_ship_due(@now) { none } else { Budget(tank, @station, @now, bookings) }
+}
+
+pub fn Grid.starts_before_ship(self, booking: Booking) -> Bool {
+  @tank is some(tank) and booking.span.start < tank.ship
 }
 
 pub spec fn Grid.has_room_for(self, bookings: [Booking], new: Booking) -> Bool {

@@ -1,14 +1,15 @@
-// Applies a change to the generators, the fuel or the priorities, along with the pauses and
-// withdrawals that it forces.
+// Applies a change to the generators, the fuel or the priorities, along with the pauses,
+// withdrawals and grants that follow from it.
 import error
 import json { Json }
 import server/http { Request, Response, SignedIn }
 import server/saved_state { Tx }
 import ./access { Council, Operator }
 import ./demand { Booking, in_order }
+import ./granting
 import ./half_hours { slot_at }
 import ./plan { Grid, Revision }
-import ./state { database, SavedBooking, State }
+import ./state { database, SavedBooking, State, Status, Wait }
 import ./views { BookingView, FuelView }
 
 // With ?preview=true, an entry shows what it would do, and saves nothing. A route that takes this
@@ -18,6 +19,7 @@ pub data Mode is http.Query { preview: Bool = false }
 data Outcome is Json {
   preview: Bool,
   withdrawn: List<BookingView>,
+  granted: List<BookingView>,
   paused: List<BookingView>,
   fuel: FuelView?,
 }
@@ -58,11 +60,14 @@ fn replan(
     change(edit state, edit tx)
     check_clock(state.grid, tx.now)  // This comes second, since a reading can take the plan back.
 
+    essential = grant_essential(edit state)
     withdrawn = settle(edit state, tx.now)
+    optional = grant(edit state, withdrawn, tx.now)
+    granted = views.bookings_by_id(state, essential + optional)
     paused = still_paused(state)
     fuel = views.fuel_outlook(state, state.grid)
     if mode.preview { tx.dry_run() }
-    http.json_of(200, Outcome { preview: mode.preview, withdrawn, paused, fuel })
+    http.json_of(200, Outcome { preview: mode.preview, withdrawn, granted, paused, fuel })
   })
 }
 
@@ -204,4 +209,42 @@ pub fn withdraw(edit state: State, revision: Revision, now: Moment) -> List<Book
 
   withdrawn = revision.no_capacity.reversed() + revision.no_fuel.reversed()
   withdrawn.map(booking => views.booking_by_id(state, booking.id))
+}
+
+// Grants the waiting bookings whose equipment has become essential, and returns their ids.
+fn grant_essential(edit state: State) -> List<Text> {
+  essential = state.waiting(state.grid.now).filter(it => it.booking.is_essential())
+  for it in essential {
+    _ = state.bookings.update(it.booking.id, saved => { saved.status = :booked })
+  }
+
+  essential.map(it => it.booking.id)
+}
+
+// Every change to the plan ends with this. It tries the waiting bookings, apart from those that the
+// change has `withdrawn`, and returns the ids of those that are granted.
+pub fn grant(edit state: State, withdrawn: [BookingView], now: Moment) -> List<Text> {
+  waiting = state.waiting(state.grid.now)
+  if waiting.is_empty() { return [] }
+
+  turns = granting.take_turns(
+    state.grid,
+    state.standing(state.grid.now),
+    waiting,
+    Set.of(withdrawn.map(it => it.id)),
+    is_on_time: state.grid.now == slot_at(now),
+  )
+  for turn in turns {
+    saved = state.bookings.get(turn.booking.id) else panic("a booking is never removed")
+    if saved.status is :waiting(wait) and turn.reason != wait.reason {
+      status: Status = match turn.reason {
+        some(reason) => :waiting(Wait { ..wait, reason })
+        none => :booked
+      }
+
+      state.bookings.put(turn.booking.id, SavedBooking { ..saved, status })
+    }
+  }
+
+  turns.filter(turn => turn.reason is none).map(turn => turn.booking.id)
 }

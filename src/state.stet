@@ -93,6 +93,11 @@ pub fn SavedBooking.withdrawal_since(self, was: SavedBooking?) -> Shortage? {
   if was is some(first) and first.status is :booked { @status.reason() } else { none }
 }
 
+// Whether it has been accepted or granted since then.
+fn SavedBooking.is_accepted_since(self, was: SavedBooking?) -> Bool {
+  @status is :booked and was?.status is not some(:booked)
+}
+
 pub data BookingIndexes {
   owner: store.Index<Text>,
   standing_until: store.Index<Int>,
@@ -254,12 +259,15 @@ pub State is saved_state.Stored {
     })
 
     // The other rules look ahead from the plan's half hour, so they'd miss any before it that are
-    // really still to come. A cancellation may still move the pauses of bookings that stand.
+    // really still to come. A cancellation may still move pauses, and change why a booking waits.
     decides_nothing = grid == before.grid
       and reading == before.reading
       and keeps_priorities
       and bookings.all_changes(before.bookings, (_, was, now) => {
-        was is not none and now is some(booking) and booking.withdrawal_since(was) is none
+        was is not none
+          and now is some(booking)
+          and booking.withdrawal_since(was) is none
+          and not booking.is_accepted_since(was)
       })
 
     is_on_time = decides_nothing or grid.now == slot_at(tx.now)
@@ -288,12 +296,13 @@ pub State is saved_state.Stored {
 
     tx.guard_rule("pauses that are over stay as they were", keeps_past)
 
-    adds_optional = not bookings.all_changes(before.bookings, (_, was, now) => {
-      not (was is none and now is some(booking) and not after.is_essential(booking))
+    added = after.changed_since(before, (was, now) => {
+      now.is_accepted_since(was) and not after.is_essential(now)
     })
 
+    adds_optional = not added.is_empty()
     keeps_reserve = not adds_optional or grid.has_fuel_for(standing)
-    tx.guard_rule("a new optional booking leaves the reserve", keeps_reserve)
+    tx.guard_rule("a new or granted optional booking leaves the reserve", keeps_reserve)
 
     // The rule above asks for more, and a second projection would be slow.
     is_rationed = adds_optional
@@ -310,14 +319,22 @@ pub State is saved_state.Stored {
     kept_essentials = tx.keeps_rule("an essential booking is never withdrawn", keeps_essentials)
     proved require kept_essentials
 
+    waiting = after.waiting(grid.now)
+    tx.guard_rule(
+      "an essential booking never waits",
+      not waiting.any(it => it.booking.is_essential()),
+    )
+
+    // The withdrawals have to be right without these, so that a grant costs no booking anything.
+    added_ids = Set.of(added.map(booking => booking.id))
+    kept = standing.filter(booking => not added_ids.has(booking.id))
     crowded_out = after.withdrawn_since(before, :no_capacity)
-    had_no_room =
-      capacity.check_crowded_out(grid.station, grid.now, standing, in_order(crowded_out))
+    had_no_room = capacity.check_crowded_out(grid.station, grid.now, kept, in_order(crowded_out))
     tx.guard_rule("capacity is only withdrawn in favour of more important bookings", had_no_room)
 
     rationed = in_order(after.withdrawn_since(before, :no_fuel))
     had_to_go = match grid.tank {
-      some(tank) => tank.check_each_had_to_go(grid.station, grid.now, standing, rationed)
+      some(tank) => tank.check_each_had_to_go(grid.station, grid.now, kept, rationed)
       none => rationed.is_empty()
     }
 
@@ -346,7 +363,8 @@ pub State is saved_state.Stored {
         :waiting(_) => not has_started
         :withdrawn(_, _) => has_started and booking.withdrawal_since(was) is not none
         :lapsed(_) => has_started and was?.status is some(:waiting(_))
-        :booked | :cancelled(_) => true
+        :booked => not (has_started and booking.is_accepted_since(was))
+        :cancelled(_) => true
       }
     })
 

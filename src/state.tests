@@ -256,6 +256,43 @@ test "capacity is only withdrawn in favour of more important bookings" {
   expect broken_by_crowding(67, ["ice", "y more ice"]).contains(rule)
 }
 
+// The busy sample, with the kiln's booking waiting and just enough diesel to grant it.
+fn waiting_sample() -> State {
+  var state = busy_sample()
+  set_status(edit state, "x firing", :waiting(for_fuel))
+  state
+}
+
+fn grant(edit state: State) { set_status(edit state, "x firing", :booked) }
+
+test "a grant is made on time, leaves the reserve and costs no other booking anything" {
+  expect broken_in(waiting_sample(), "ann", :customer, grant) == ""
+  expect broken_at(-1, waiting_sample(), "ann", :customer, grant).contains("clock's half hour")
+
+  var short = waiting_sample()
+  set_spare_fuel(edit short, 0)
+  expect broken_in(short, "ann", :customer, grant).contains("reserve")
+  expect broken_in(short, "ann", :customer, state => {
+    grant(edit state)
+    withdraw(edit state, "y more ice", :no_fuel)
+  }).contains("bottom of the order")
+
+  var full = waiting_sample()
+  full.grid.station.base_load[1] = 53_000
+  set_spare_fuel(edit full, 100_000)
+  expect broken_in(full, "ann", :customer, grant).contains("within the available")
+  expect broken_in(full, "ann", :customer, state => {
+    grant(edit state)
+    withdraw(edit state, "ice", :no_capacity)
+  }).contains("in favour of more important")
+}
+
+test "an essential booking never waits" {
+  expect broken_in(waiting_sample(), "council", :council, state => {
+    expect state.equipment.update("kiln", kiln => { kiln.priority = :essential(2) })
+  }).contains("never waits")
+}
+
 test "a booking is never removed or moved" {
   expect broken_by_ann(state => state.bookings.remove("ice")).contains("never removed")
   expect broken_by_ann(state => book(edit state, "ice", "freezer", 4, 5)).contains("never removed")
@@ -286,10 +323,13 @@ test "a booking waits until it starts, and no longer" {
   set_status(edit waiting, "ice", :waiting(for_fuel))
   for (clock, status, is_right) in [
     (0, Status.lapsed(for_fuel), false),
-    (1, Status.lapsed(for_fuel), true),
     (0, Status.waiting(Wait { reason: :no_capacity }), true),
+    (0, Status.booked, true),
+    (1, Status.lapsed(for_fuel), true),
     (1, Status.waiting(Wait { reason: :no_capacity }), false),
+    (1, Status.booked, false),
   ] {
+    waiting.grid = waiting.grid_at(clock)
     broken =
       broken_at(clock, waiting, "ann", :customer, state => set_status(edit state, "ice", status))
     expect if is_right { broken == "" } else { broken.contains(rule) }

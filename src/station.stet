@@ -176,11 +176,22 @@ pub fn Station.dispatch(self, slot: Slot, booked: Draw) -> Dispatch {
     }
   }
 
-  offers = [@offer(1, slot), @offer(2, slot), @offer(3, slot)]
-  (load, peak) = (@base_at(slot) + booked.running, @base_at(slot) + booked.peak)
-  var best = Dispatch { lineup: :all_three, diesel: Lineup.all_three.pool(offers).burn(load) }
+  @supply(slot).dispatch(booked)
+}
+
+// The station in one half hour. It's worth keeping if that's dispatched many times, since going
+// through the outages is slow.
+pub type Supply { base: Watts, offers: [Pool; 3] }
+
+pub fn Station.supply(self, slot: Slot) -> Supply {
+  Supply { base: @base_at(slot), offers: [@offer(1, slot), @offer(2, slot), @offer(3, slot)] }
+}
+
+pub fn Supply.dispatch(self, booked: Draw) -> Dispatch {
+  (load, peak) = (@base + booked.running, @base + booked.peak)
+  var best = Dispatch { lineup: :all_three, diesel: Lineup.all_three.pool(@offers).burn(load) }
   for lineup in reverse Lineup.all {
-    pool = lineup.pool(offers)
+    pool = lineup.pool(@offers)
     if pool.capacity < peak { continue }
     diesel = pool.burn(load)
     if diesel <= best.diesel { best = Dispatch { lineup, diesel } }

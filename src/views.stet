@@ -105,6 +105,10 @@ pub fn booking_by_id(state: State, id: Str) -> BookingView {
   )
 }
 
+pub fn bookings_by_id(state: State, ids: [Text]) -> List<BookingView> {
+  bookings(state, state.bookings.get_all(ids), state.grid.now)
+}
+
 pub data FuelView {
   reading_litres: Thousandths,
   reading_at: Timestamp,

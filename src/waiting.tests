@@ -89,7 +89,7 @@ test "a booking that's withdrawn before it starts waits, holds its equipment and
 test "one that's under way is withdrawn for good, and one that waits too long lapses" {
   with_server(() => {
     island = Island()
-    Island { operator, ice_maker, a, b, .. } = island
+    Island { operator, ice_maker, a, b, c, .. } = island
     move_clock(10h + 30m)
     expect column(island.read(100), "withdrawn", "status") == ["waiting", "waiting", "withdrawn"]
     move_clock(9h + 29m)
@@ -98,7 +98,7 @@ test "one that's under way is withdrawn for good, and one that waits too long la
     expect status_of(operator, b) == "lapsed"
     expect operator.delete("/bookings/{b}").text_at("error") == "not_standing"
 
-    _ = island.read(5_000)
+    expect column(island.read(5_000), "granted", "id") == [c]
     expect island.listed("lapsed") == [b] and island.listed("withdrawn") == [a]
     expect notices_of(ice_maker.owner) == [(a, "withdrawn"), (b, "withdrawn")]
 
@@ -107,5 +107,81 @@ test "one that's under way is withdrawn for good, and one that waits too long la
     move_clock(-2h)
     _ = island.read(5_000)
     expect status_of(operator, b) == "lapsed"
+  })
+}
+
+test "correcting a mistyped reading brings the bookings back, and their owners are told" {
+  with_server(() => {
+    island = Island()
+    Island { operator, ice_maker, saw, a, b, c, .. } = island
+    mistyped = island.read(114)
+    expect column(mistyped, "withdrawn", "id") == [c, b, a]
+    expect column(mistyped, "withdrawn", "reason") == ["no_fuel", "no_fuel", "no_fuel"]
+    for is_preview in [true, false] {
+      expect island.listed("waiting") == [a, b, c]
+      corrected = island.read(1_114, is_preview)
+      expect column(corrected, "granted", "id") == [a, b, c]
+      expect corrected.json_at("fuel.litres_at_ship") == "800.000"
+    }
+
+    for _ in 0..2 {
+      expect island.listed("booked") == [a, b, c] and island.at_ship() == "800.000"
+      expect notices_of(ice_maker.owner)
+        == [(a, "withdrawn"), (b, "withdrawn"), (a, "granted"), (b, "granted")]
+      expect column(ice_maker.owner.get("/notices?after=2"), "notices", "number") == ["3", "4"]
+      expect column(saw.owner.get("/notices"), "notices", "number") == ["1", "2"]
+      expect notices_of(saw.owner) == [(c, "withdrawn"), (c, "granted")]
+      expect notices_of(operator).is_empty()
+      scenarios.power_loss()
+      scenarios.start([])
+    }
+  })
+}
+
+test "a booking that waits for room holds nobody back, and is granted once it has room" {
+  with_server(() => {
+    island = Island()
+    Island { operator, pump, saw, a, .. } = island
+    _ = island.read(5_000)
+    water = book(pump, 10, 12)
+    outage = json.object().put("generator", 2).put("from", hour(9)).put("until", hour(13))
+    broken = operator.put("/outages/2", outage.finish())
+    expect column(broken, "paused", "id") == [water]
+    expect broken.text_at("withdrawn.0.reason") == "no_capacity" and island.listed("waiting") == [a]
+    planks = book(saw, 10, 11)
+
+    repaired = operator.delete("/outages/2")
+    expect repaired.json_at("paused") == "[]" and repaired.json_at("granted") == "[]"
+    expect column(saw.owner.delete("/bookings/{planks}"), "granted", "id") == [a]
+    expect notices_of(pump.owner) == [(water, "pauses_changed"), (water, "pauses_changed")]
+  })
+}
+
+test "a change never grants what it has just withdrawn, and time alone grants nothing" {
+  with_server(() => {
+    island = Island()
+    Island { operator, a, b, c, .. } = island
+    move_clock(10h + 30m)
+
+    // That's over the reserve without any of them. Since a is gone, it holds nobody back.
+    expect operator.delete("/bookings/{b}").status() == 200
+    reply = island.read(1_030)
+    expect column(reply, "withdrawn", "id") == [c, a] and reply.json_at("granted") == "[]"
+    move_clock(2h)
+    expect island.listed("waiting") == [c]
+    expect column(operator.patch("/fuel", "\{}"), "granted", "id") == [c]
+  })
+}
+
+test "while the plan is ahead of the clock, a cancellation goes through and grants nothing" {
+  with_server(() => {
+    island = Island()
+    Island { operator, a, b, c, .. } = island
+    _ = island.read(1_105)
+    move_clock(3h)
+    expect operator.patch("/fuel", "\{}").status() == 200
+    move_clock(-3h)
+    expect operator.delete("/bookings/{a}").json_at("granted") == "[]"
+    expect column(island.read(1_105), "granted", "id") == [b, c]
   })
 }

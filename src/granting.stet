@@ -1,0 +1,99 @@
+// Decides which of the waiting bookings are granted.
+import ./capacity { Headroom, is_within_capacity }
+import ./demand { Booking, Demand }
+import ./fuel { Budget }
+import ./plan { Grid }
+import ./waiting_list { Shortage, Waiting }
+
+// What became of a waiting booking. It was granted if it has no reason to wait.
+pub data Turn { booking: Booking, reason: Shortage? }
+
+spec fn granted(turns: [Turn]) -> [Booking] {
+  turns.filter(turn => turn.reason is none).map(turn => turn.booking)
+}
+
+spec fn any_waits_for_fuel(turns: [Turn]) -> Bool {
+  any turn in turns { turn.reason is some(:no_fuel) }
+}
+
+// Why a booking still waits once those in `ahead` have had their turns, or none if it's granted.
+spec fn verdict(
+  grid: Grid,
+  standing: [Booking],
+  ahead: [Turn],
+  booking: Booking,
+  is_on_time: Bool,
+) -> Shortage? {
+  booked = standing + granted(ahead)
+  if not grid.has_room_for(booked, booking) { return :no_capacity }
+  is_held_back = grid.starts_before_ship(booking) and any_waits_for_fuel(ahead)
+  if is_on_time and not is_held_back and grid.can_add_optional(booked, booking) {
+    none
+  } else {
+    :no_fuel
+  }
+}
+
+// Tries the waiting bookings one by one. Those in `just_withdrawn` keep their places and their
+// reasons. A new request is refused unless the plan is at the clock's time, and so are these.
+pub fn take_turns(
+  grid: Grid,
+  standing: [Booking],
+  waiting: [Waiting],
+  just_withdrawn: Set<Text>,
+  is_on_time: Bool,
+) -> List<Turn> {
+  proved require waiting_list.is_in_order(waiting)
+  proved require every it in waiting { it.booking.span.start > grid.now }
+  claim result.size == waiting.size
+  claim every i in 0..result.size {
+    Waiting { booking, reason } = waiting[i]
+    result[i].booking == booking
+      and if just_withdrawn.has(booking.id) {
+        result[i].reason == reason
+      } else {
+        result[i].reason == verdict(grid, standing, result[..i], booking, is_on_time)
+      }
+  }
+
+  // The harms: an overload, a broken reserve, and diesel that goes out of turn.
+  claim if is_within_capacity(grid.station, grid.now, standing) {
+    is_within_capacity(grid.station, grid.now, standing + granted(result))
+  }
+
+  claim granted(result).is_empty() or grid.is_above_reserve(standing + granted(result))
+  claim every turn in result {
+    every other in result {
+      if turn.reason is none
+          and grid.starts_before_ship(turn.booking)
+          and other.reason is some(:no_fuel) {
+        not other.booking.outranks(turn.booking)
+      }
+    }
+  }
+
+  (station, now) = (grid.station, grid.now)
+  headroom = Headroom(station, now, waiting.map(it => it.booking.span.end).max() else now)
+  var budget = if is_on_time { grid.budget(standing) } else { none }
+  var turns = List<Turn>(), demand = Demand(now, standing), is_fuel_awaited = false
+  for next in waiting {
+    booking = next.booking
+    reason: Shortage? = if just_withdrawn.has(booking.id) {
+      next.reason
+    } else if not headroom.can_add(demand, booking) {
+      :no_capacity
+    } else if is_fuel_awaited and grid.starts_before_ship(booking) {
+      :no_fuel
+    } else if edit budget is some(diesel) and diesel.try_spend(demand, booking) {
+      none
+    } else {
+      :no_fuel
+    }
+
+    if reason is none { demand.add(booking) }
+    if reason is some(:no_fuel) { is_fuel_awaited = true }
+    turns.push(Turn { booking, reason })
+  }
+
+  turns
+}
