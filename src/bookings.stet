@@ -106,6 +106,7 @@ table refusal_message(refusal: Refusal) -> error.Sentence {
   :fuel_unknown   => "The operator hasn't entered a fuel reading yet."
   :ship_overdue   => "The ship's date has passed, and the operator hasn't entered the next."
   :below_reserve  => "The fuel would fall below the reserve before the ship arrives."
+  :others_waiting => "A booking that's ahead of this one is waiting for diesel."
 }
 
 fn show(_: SignedIn<Text>, request: Request, id: Str) -> BookingView {

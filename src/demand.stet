@@ -38,12 +38,16 @@ pub spec fn Booking.outranks(self, other: Booking) -> Bool {
 }
 
 // A lower one is more important.
-pub fn Booking.place(self) -> (Int, Str, Str) {
-  match @priority {
-    :essential(rank) => (rank - last_rank, @equipment[..], @id[..])
-    :ranked(rank) => (rank, "", @id[..])
-    :unranked => (last_rank + 1, "", @id[..])
+pub fn Priority.level(self) -> Int {
+  match self {
+    :essential(rank) => rank - last_rank
+    :ranked(rank) => rank
+    :unranked => last_rank + 1
   }
+}
+
+pub fn Booking.place(self) -> (Int, Str, Str) {
+  (@priority.level(), if @is_essential() { @equipment[..] } else { "" }, @id[..])
 }
 
 pub fn Booking.goes_before(self, other: Booking) -> Bool {

@@ -263,9 +263,8 @@ pub fn Model.with_run(self, new: Run) -> Model {
     return next
   }
 
-  if next.is_overloaded() { fail Refused { code: "no_capacity" } }
-  if @ship <= @now { fail Refused { code: "ship_overdue" } }
-  if next.at_ship() < @reserve { fail Refused { code: "below_reserve" } }
+  code = next.refusal(@runs.size)
+  if code != "" { fail Refused { code } }
   next.revise()
   next
 }

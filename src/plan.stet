@@ -5,7 +5,7 @@ import ./demand { Booking, Demand, in_order, is_in_order }
 import ./fuel { Budget, bystanders_burn_nothing, Tank }
 import ./half_hours { Slot, Span }
 import ./station { Station }
-import ./waiting_list { Waiting }
+import ./waiting_list { is_behind_for_fuel, is_fuel_awaited, Waiting }
 
 // Everything but the bookings, as of the half hour `now`. There's no tank until the first reading.
 pub data Grid { station: Station = Station {}, now: Slot = 0, tank: Tank? = none }
@@ -188,7 +188,13 @@ pub proof fn cancelling_harms_nobody(grid: Grid, bookings: [Booking], index: Int
   }
 }
 
-pub type Refusal = already_booked | no_capacity | fuel_unknown | ship_overdue | below_reserve
+pub type Refusal =
+  | already_booked
+  | no_capacity
+  | fuel_unknown
+  | ship_overdue
+  | below_reserve
+  | others_waiting
 
 // Whether its equipment is already booked for some of that time, even if that booking is paused or
 // waiting.
@@ -258,19 +264,23 @@ pub spec fn Grid.can_add_optional(self, bookings: [Booking], new: Booking) -> Bo
     and @is_above_reserve(bookings + [new])
 }
 
+pub spec fn Grid.holds_back(self, waiting: [Waiting], new: Booking) -> Bool {
+  @tank is some(tank) and new.span.start < tank.ship and is_behind_for_fuel(waiting, new)
+}
+
 // Whether it can be booked without taking another booking's capacity.
 pub spec fn Grid.is_open_to(self, bookings: [Booking], waiting: [Waiting], new: Booking) -> Bool {
   not clashes(bookings, waiting, new)
     and if new.priority is :essential(_) {
       @has_room_for(bookings, new)
     } else {
-      @can_add_optional(bookings, new)
+      @can_add_optional(bookings, new) and not @holds_back(waiting, new)
     }
 }
 
 // Adds a booking. An essential one takes capacity and fuel from optional ones, and may burn the
 // reserve. It has to fit beside the essential ones that run, so it changes no pause. An optional
-// one gets only what's spare, whatever its rank.
+// one gets only what's spare, whatever its rank, and no diesel that one ahead of it waits for.
 pub fn Grid.book(self, bookings: [Booking], waiting: [Waiting], new: Booking) -> Revision {
   claim if succeeds { result.kept.has(new) and not clashes(bookings, waiting, new) }
   claim if succeeds and is_within_capacity(@station, @now, bookings) {
@@ -284,7 +294,10 @@ pub fn Grid.book(self, bookings: [Booking], waiting: [Waiting], new: Booking) ->
   }
 
   claim if not new.is_essential() {
-    succeeds == (@can_add_optional(bookings, new) and not clashes(bookings, waiting, new))
+    succeeds
+      == (@can_add_optional(bookings, new)
+        and not clashes(bookings, waiting, new)
+        and not @holds_back(waiting, new))
   }
 
   claim if not new.is_essential() and succeeds {
@@ -305,5 +318,9 @@ pub fn Grid.book(self, bookings: [Booking], waiting: [Waiting], new: Booking) ->
 
   if not capacity.has_room(@station, Demand(@now, bookings), new) { fail Refusal.no_capacity }
   if not @known_tank().keeps_reserve(@station, @now, with_new) { fail Refusal.below_reserve }
+  if @starts_before_ship(new) and is_fuel_awaited(waiting, new.priority) {
+    fail Refusal.others_waiting
+  }
+
   Revision { kept: with_new }
 }

@@ -325,6 +325,10 @@ pub State is saved_state.Stored {
       not waiting.any(it => it.booking.is_essential()),
     )
 
+    is_in_turn =
+      grid.tank.map(tank => waiting_list.check_none_jumped(waiting, added, tank.ship)) else true
+    tx.guard_rule("no optional booking gets diesel while one ahead waits for it", is_in_turn)
+
     // The withdrawals have to be right without these, so that a grant costs no booking anything.
     added_ids = Set.of(added.map(booking => booking.id))
     kept = standing.filter(booking => not added_ids.has(booking.id))

@@ -287,6 +287,27 @@ test "a grant is made on time, leaves the reserve and costs no other booking any
   }).contains("in favour of more important")
 }
 
+test "no optional booking gets diesel while one ahead waits for it" {
+  var before = waiting_sample()
+  expect broken_in(before, "ann", :customer, state => book(edit state, "zz", "freezer", 12, 13))
+    == ""
+  set_spare_fuel(edit before, 100_000)
+  add = each("a request", "a grant")
+  for reason in Shortage.all {
+    set_status(edit before, "x firing", :waiting(Wait { reason }))
+    set_status(edit before, "y more ice", :waiting(for_fuel))
+    broken = broken_in(before, "ann", :customer, state => {
+      if add == "a grant" {
+        set_status(edit state, "y more ice", :booked)
+      } else {
+        book(edit state, "zz", "kiln", 9, 11)
+      }
+    })
+
+    expect if reason is :no_fuel { broken.contains("one ahead") } else { broken == "" }
+  }
+}
+
 test "an essential booking never waits" {
   expect broken_in(waiting_sample(), "council", :council, state => {
     expect state.equipment.update("kiln", kiln => { kiln.priority = :essential(2) })

@@ -5,7 +5,7 @@ import ./half_hours { max_booking_slots, Slot, Span }
 import ./plan { clashes, Grid, is_taken }
 import ./station { Draw, Station }
 import ./units { Watts }
-import ./waiting_list { Waiting }
+import ./waiting_list { is_behind_for_fuel, Waiting }
 
 pub type Length = Int where 1 <= it <= max_booking_slots
 
@@ -123,7 +123,7 @@ fn possible_times(
   allowance = if wish.priority is :essential(_) {
     none
   } else {
-    some(allowance_for_optional(grid, bookings))
+    some(allowance_for_optional(grid, bookings, waiting, wish))
   }
 
   costs = Costs(grid, bookings, waiting, wish)
@@ -161,24 +161,40 @@ spec fn lists_all_before(
   each_is_right and none_is_missing and found.all_distinct(it => it.span.start)
 }
 
-// How much more may be burned before the ship.
-data Allowance { diesel: Int, ship: Slot }
+// How much more may be burned before the ship. If `is_awaited`, no run may start before it.
+data Allowance { diesel: Int, ship: Slot, is_awaited: Bool }
 
-spec fn Allowance.is_for(self, grid: Grid, bookings: [Booking]) -> Bool {
+spec fn Allowance.is_for(
+  self,
+  grid: Grid,
+  bookings: [Booking],
+  waiting: [Waiting],
+  wish: Wish,
+) -> Bool {
   grid.tank is some(tank)
     and grid.now < tank.ship
     and @ship == tank.ship
     and @diesel == tank.projected(grid.station, grid.now, bookings) - tank.reserve
+    and every span: Span {
+      @is_awaited == is_behind_for_fuel(waiting, wish.booking(span))
+    }
 }
 
-fn allowance_for_optional(grid: Grid, bookings: [Booking]) -> Allowance {
+fn allowance_for_optional(
+  grid: Grid,
+  bookings: [Booking],
+  waiting: [Waiting],
+  wish: Wish,
+) -> Allowance {
+  proved require wish.priority is not :essential(_)
   claim succeeds == (grid.tank is some(tank) and grid.now < tank.ship)
-  claim if succeeds { result.is_for(grid, bookings) }
+  claim if succeeds { result.is_for(grid, bookings, waiting, wish) }
 
   tank = grid.known_tank()
   Allowance {
     diesel: tank.left_at_ship(grid.station, grid.now, bookings) - tank.reserve,
     ship: tank.ship,
+    is_awaited: waiting_list.is_fuel_awaited(waiting, wish.priority),
   }
 }
 
@@ -312,16 +328,19 @@ fn Costs.total(self, start: Slot, until: Slot) -> Int? {
 
 spec fn Costs.can_afford(self, span: Span, allowance: Allowance?) -> Bool {
   limit = allowance else return @has_room(span.start, span.end)
-  @has_room(span.start, span.end) and @sum(span.start, min(span.end, limit.ship)) <= limit.diesel
+  @has_room(span.start, span.end)
+    and @sum(span.start, min(span.end, limit.ship)) <= limit.diesel
+    and not (limit.is_awaited and span.start < limit.ship)
 }
 
-// Returns none if the run has no room, or would burn more than the allowance before the ship.
+// Returns none if the run has no room, or the allowance doesn't cover it.
 fn Costs.price(self, span: Span, allowance: Allowance?) -> Int? {
   claim (result is not none) == @can_afford(span, allowance)
   claim if result is some(extra) { extra == @sum(span.start, span.end) }
 
   extra = try @total(span.start, span.end)
   limit = allowance else return extra
+  if limit.is_awaited and span.start < limit.ship { return none }
   before_ship = @total(span.start, min(span.end, limit.ship)) else panic("the whole run fits")
   if before_ship > limit.diesel { none } else { extra }
 }
@@ -340,7 +359,7 @@ proof fn price_is_right(
     wish.allows(span),
     costs.are_right(grid.station, bookings, waiting, wish)
   require (allowance is none) == (wish.priority is :essential(_))
-  require if allowance is some(limit) { limit.is_for(grid, bookings) }
+  require if allowance is some(limit) { limit.is_for(grid, bookings, waiting, wish) }
   claim costs.can_afford(span, allowance) == is_possible(grid, bookings, waiting, wish, span)
   claim if costs.has_room(span.start, span.end) {
     costs.sum(span.start, span.end) == extra_for(grid, bookings, wish, span)

@@ -185,3 +185,29 @@ test "while the plan is ahead of the clock, a cancellation goes through and gran
     expect column(island.read(1_105), "granted", "id") == [b, c]
   })
 }
+
+test "diesel goes strictly in order, to waiting bookings and new requests alike" {
+  with_server(() => {
+    island = Island()
+    Island { operator, saw, welder, ice_maker, b, c, .. } = island
+    _ = island.read(1_105)
+    expect island.read(1_105).json_at("granted") == "[]"  // There's enough for c, but not for b.
+    start = each(40, 47)
+    refused = try_book(saw, start, start + 2)
+    expect refused.status() == 409 and refused.text_at("error") == "others_waiting"
+    expect try_book(welder, 40, 41).text_at("error") == "below_reserve"
+    suggested =
+      operator.get("/equipment/{saw.id}/suggestions?minutes=60&until={hour(50)}&limit=200")
+    expect suggested.int_at("suggestions.size") == 3
+    expect suggested.text_at("suggestions.0.start") == hour(48)
+    _ = book(saw, 48, 49)
+
+    // A new request comes last among its equals, but goes before those of a lower rank.
+    lamp = register(saw.owner, 1, 1)
+    expect set_priorities(island.council, [], []).status() == 200
+    expect try_book(lamp, 40, 41).text_at("error") == "others_waiting"
+    expect set_priorities(island.council, [], [lamp.id, ice_maker.id]).status() == 200
+    _ = book(lamp, 40, 41)
+    expect island.listed("waiting") == [b, c]
+  })
+}
