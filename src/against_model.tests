@@ -68,7 +68,7 @@ fn World.compare_moves(self, reply: Reply, next: Model) {
 
   expect listed.sorted() == expected.sorted()
 
-  granted = next.order().filter(i => @model.runs.get(i)?.fate == "waiting")
+  granted = next.order().filter(i => @model.runs[i].fate == "waiting")
   expect column(reply, "granted", "id") == granted.map(i => @ids[i])
   reached = if granted.is_empty() { none } else { next.reserve_reached() }
   for at, i in granted {
@@ -111,21 +111,31 @@ fn World.compare_paused(self, reply: Reply, next: Model) {
   expect listed.sorted() == expected.sorted()
 }
 
-fn World.book(edit self) {
+fn World.book(edit self, may_wait: Bool = false) {
   start = @model.now + 1 + @rng.below(8)
   run = Run { load: @rng.below(5), start, end: start + 1 + @rng.below(4) }
-  reply = @machines[run.load].try_book_between(time_of(run.start), time_of(run.end))
-  next = @model.with_run(run) catch refused {
+  (machine, from, until) = (@machines[run.load], time_of(run.start), time_of(run.end))
+  reply = if may_wait {
+    machine.book_or_wait(from, until)
+  } else {
+    machine.try_book_between(from, until)
+  }
+
+  next = @model.with_run(run, may_wait) catch refused {
     expect reply.status() == 409 and reply.text_at("error") == refused.code
     return
   }
 
-  expect reply.status() == 201
+  fate = (@model.with_run(run).runs[@ids.size].fate catch _ { "waiting" })
+  expect reply.status() == if fate == "booked" { 201 } else { 202 }
+  made = next.runs[@ids.size]
+  expect reply.text_at("booking.status") == made.fate
+  expect reply.json_at("booking.needs_ship") == "{next.needs_ship(made, next.reserve_reached())}"
+  @ids.push(reply.text_at("booking.id"))
+  @model.runs.push(Run { ..run, fate })
   @compare_moves(reply, next)
   compare_projection(reply, next)
-  expect reply.json_at("booking.needs_ship") == "{next.needs_ship(run, next.reserve_reached())}"
   @model = next
-  @ids.push(reply.text_at("booking.id"))
 }
 
 fn World.cancel_any(edit self) {

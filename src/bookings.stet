@@ -3,14 +3,15 @@ import error
 import format { Flat }
 import json { Json }
 import time { Timestamp }
-import server/http { Created, Reply, Request, Response, SignedIn }
+import server/http { Accepted, Created, Reply, Request, Response, SignedIn }
 import server/verbs { Verbs }
 import ./access
 import ./half_hours { horizon, max_booking_slots, slot_at, slot_from, Span }
-import ./plan { Refusal }
+import ./plan { Refusal, Revision }
 import ./replanning
-import ./state { database, SavedBooking, State }
+import ./state { database, SavedBooking, State, Wait }
 import ./views { BookingView, Stage }
+import ./waiting_list { Shortage }
 
 const max_open_per_account = 250  // That stand or wait.
 const max_ever_per_account = 50_000
@@ -22,7 +23,7 @@ pub fn add_routes(edit router: http.Router<Text>) {
   router.write("DELETE /bookings/:id", cancel)
 }
 
-data NewBooking is Json { equipment: Text, start: Timestamp, end: Timestamp }
+data NewBooking is Json { equipment: Text, start: Timestamp, end: Timestamp, wait: Bool = false }
 
 // `withdrawn` has the optional bookings that an essential one displaced.
 data Booked is Json {
@@ -45,23 +46,32 @@ fn create(caller: SignedIn<Text>, request: Request, new: NewBooking) -> Response
     check_quota(state, tx.user_id, max_open_per_account, max_ever_per_account)
 
     id = tx.new_id()
-    saved = SavedBooking { owner: equipment.owner, equipment: new.equipment, span }
+    var saved = SavedBooking { owner: equipment.owner, equipment: new.equipment, span }
     revision = state.grid.book(
       state.standing(state.grid.now),
       state.waiting(state.grid.now),
       state.to_plan(id, saved),
     ) catch refusal {
-      fail explain(refusal)
+      if not new.wait or equipment.priority is :essential(_) { fail explain(refusal) }
+      saved.status = :waiting(Wait { reason: reason_to_wait(refusal) else fail explain(refusal) })
+      Revision { kept: [] }  // It displaces nothing.
     }
 
     state.bookings.insert(id, saved)
     withdrawn = replanning.withdraw(edit state, revision, tx.now)
     granted = replanning.grant(edit state, withdrawn, tx.now)
     fuel = views.fuel_outlook(state, state.grid)
-    booking = views.describe(state, id, saved, state.grid.now, fuel?.reserve_reached)
-    Created(Booked { booking, withdrawn, granted: views.bookings_by_id(state, granted), fuel })
-      .respond()
+    tried = state.bookings.get(id) else panic("a booking is never removed")
+    booking = views.describe(state, id, tried, state.grid.now, fuel?.reserve_reached)
+    reply = Booked { booking, withdrawn, granted: views.bookings_by_id(state, granted), fuel }
+    if saved.status is :booked { Created(reply).respond() } else { Accepted(reply).respond() }
   })
+}
+
+table reason_to_wait(refusal: Refusal) -> Shortage? {
+  :no_capacity                                      => :no_capacity
+  :below_reserve or :others_waiting                 => :no_fuel
+  :already_booked or :fuel_unknown or :ship_overdue => none
 }
 
 fn read_span(new: NewBooking, now: Moment) -> Span {

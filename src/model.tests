@@ -243,7 +243,7 @@ pub fn Model.cancel(edit self, index: Int) {
 
 pub data Refused { code: Text }
 
-pub fn Model.with_run(self, new: Run) -> Model {
+pub fn Model.with_run(self, new: Run, may_wait: Bool = false) -> Model {
   is_busy = @runs.any(run => {
     run.load == new.load
       and @status(run) is "booked" | "waiting"
@@ -264,7 +264,12 @@ pub fn Model.with_run(self, new: Run) -> Model {
   }
 
   code = next.refusal(@runs.size)
-  if code != "" { fail Refused { code } }
+  if may_wait and code is "no_capacity" | "below_reserve" | "others_waiting" {
+    next.runs[@runs.size].fate = "waiting"
+  } else if code != "" {
+    fail Refused { code }
+  }
+
   next.revise()
   next
 }

@@ -85,6 +85,11 @@ pub fn Machine.try_book_between(self, start: Str, end: Str) -> Reply {
   )
 }
 
+pub fn Machine.book_or_wait(self, start: Str, end: Str) -> Reply {
+  body = json.object().put("equipment", @id).put("start", start).put("end", end).put("wait", true)
+  @owner.post("/bookings", body.finish())
+}
+
 pub fn Machine.try_book(self, start: Str, end: Str) -> Reply {
   @try_book_between(today(start), today(end))
 }

@@ -1,5 +1,6 @@
 // The waiting list, through the server.
 import json
+import tasks
 import time { Timestamp }
 import server/scenarios { move_clock, Reply, TestClient }
 import ./atoll { column, notices_of }
@@ -19,6 +20,17 @@ fn try_book(machine: Machine, start: Int, end: Int) -> Reply {
 fn book(machine: Machine, start: Int, end: Int) -> Text {
   reply = try_book(machine, start, end)
   expect reply.status() == 201
+  reply.text_at("booking.id")
+}
+
+fn try_wait(machine: Machine, start: Int, end: Int) -> Reply {
+  machine.book_or_wait(hour(start), hour(end))
+}
+
+fn wait_for(reason: Str, machine: Machine, start: Int, end: Int) -> Text {
+  reply = try_wait(machine, start, end)
+  expect reply.status() == 202 and reply.text_at("booking.status") == "waiting"
+  expect reply.text_at("booking.reason") == reason
   reply.text_at("booking.id")
 }
 
@@ -149,6 +161,8 @@ test "a booking that waits for room holds nobody back, and is granted once it ha
     expect column(broken, "paused", "id") == [water]
     expect broken.text_at("withdrawn.0.reason") == "no_capacity" and island.listed("waiting") == [a]
     planks = book(saw, 10, 11)
+    refused = try_wait(pump, 9, 10)
+    expect refused.status() == 409 and refused.text_at("error") == "no_capacity"
 
     repaired = operator.delete("/outages/2")
     expect repaired.json_at("paused") == "[]" and repaired.json_at("granted") == "[]"
@@ -209,5 +223,112 @@ test "diesel goes strictly in order, to waiting bookings and new requests alike"
     expect set_priorities(island.council, [], [lamp.id, ice_maker.id]).status() == 200
     _ = book(lamp, 40, 41)
     expect island.listed("waiting") == [b, c]
+  })
+}
+
+// After a reading of 1,105, a stands, and b and c wait. This adds d, which waits behind them, and
+// e, which is after the ship.
+fn Island.queue_up(self) -> (Text, Text) {
+  _ = @read(1_105)
+  expect try_book(@saw, 40, 41).text_at("error") == "others_waiting"
+  d = wait_for("no_fuel", @saw, 40, 41)
+  expect try_wait(@saw, 30, 31).text_at("error") == "already_booked"
+  e = try_wait(@saw, 50, 51)
+  expect e.status() == 201 and @at_ship() == "805.000"
+  (d, e.text_at("booking.id"))
+}
+
+test "a cancellation or a new order lets those behind have their turns" {
+  with_server(() => {
+    island = Island()
+    Island { council, pump, ice_maker, saw, a, b, c, .. } = island
+    (d, _) = island.queue_up()
+    (reply, granted, left): (Reply, List<Text>, List<Text>) = match each(0..3) {
+      0 => (ice_maker.owner.delete("/bookings/{b}"), [c, d], [])
+      1 => (ice_maker.owner.delete("/bookings/{a}"), [b, c, d], [])
+      else => (set_priorities(council, [pump.id], [saw.id, ice_maker.id]), [c, d], [b])
+    }
+
+    expect column(reply, "granted", "id") == granted and reply.json_at("withdrawn") == "[]"
+    expect island.listed("waiting") == left and island.at_ship() == "802.000"
+  })
+}
+
+test "a waiting booking whose equipment becomes essential is granted, even into the reserve" {
+  with_server(() => {
+    island = Island()
+    Island { council, pump, ice_maker, saw, a, b, c, .. } = island
+    (d, e) = island.queue_up()
+    reply = set_priorities(council, [pump.id, ice_maker.id], [saw.id])
+    expect column(reply, "granted", "id") == [b]
+    expect reply.json_at("fuel.litres_at_ship") == "793.000"
+    expect island.listed("waiting") == [c, d] and island.listed("booked") == [a, b, e]
+  })
+}
+
+test "a request that waits for room displaces nothing, and gets it when that's cancelled" {
+  with_server(() => {
+    island = Island()
+    Island { operator, ice_maker, welder, .. } = island
+    _ = island.read(5_000)
+    welding = book(welder, 14, 16)
+    ice = wait_for("no_capacity", ice_maker, 14, 15)
+    expect status_of(operator, welding) == "booked"
+
+    expect column(operator.delete("/bookings/{welding}"), "granted", "id") == [ice]
+    expect notices_of(welder.owner) == [(welding, "cancelled")]
+    expect notices_of(ice_maker.owner) == [(ice, "granted")]
+  })
+}
+
+test "waiting bookings count among an account's 250" {
+  with_server(() => {
+    island = Island()
+    Island { saw, c, .. } = island
+    _ = island.read(114)
+    for start in 50..50 + 249 { _ = wait_for("no_fuel", saw, start, start + 1) }
+    refused = try_wait(saw, 300, 301)
+    expect refused.status() == 409 and refused.text_at("error") == "too_many_bookings"
+    expect saw.owner.delete("/bookings/{c}").status() == 200
+    _ = wait_for("no_fuel", saw, 300, 301)
+  })
+}
+
+test "a request that was held back only by a lapse is granted with those ahead of it" {
+  with_server(() => {
+    island = Island()
+    Island { saw, c, .. } = island
+    _ = island.read(1_105)
+    move_clock(20h)
+    expect try_book(saw, 40, 41).text_at("error") == "others_waiting"
+    reply = try_wait(saw, 40, 41)
+    expect reply.status() == 202 and reply.text_at("booking.status") == "booked"
+    expect column(reply, "granted", "id") == [c, reply.text_at("booking.id")]
+  })
+}
+
+test "a request doesn't wait for a ship that's overdue" {
+  with_server(() => {
+    island = Island()
+    move_clock(48h)
+    expect try_wait(island.saw, 50, 51).text_at("error") == "ship_overdue"
+  })
+}
+
+test "whoever races the correction of a reading doesn't get the diesel first" {
+  with_server(() => {
+    island = Island()
+    Island { saw, welder, a, b, c, .. } = island
+    _ = island.read(114)
+    (planks, _, welding) = simulate(only: [], () => {
+      tasks.all(
+        () => try_wait(saw, 40, 41),
+        () => island.read(1_114),
+        () => try_book(welder, 40, 41),
+      )
+    })
+
+    expect planks.status() == 202 and welding.status() == 409
+    expect island.listed("booked") == [a, b, c] and island.at_ship() == "800.000"
   })
 }
