@@ -15,6 +15,7 @@ type World {
   machines: List<Machine>,
   ids: List<Text> = [],  // Of the model's runs.
   model: Model,
+  notices: List<(Int, Text)> = [],
   rng: Rng,
   may_preview: Bool = false,
 }
@@ -48,6 +49,12 @@ fn World.new(seed: u64) -> World {
   world.enter_fuel(is_whole: true)
   world.may_preview = true
   world
+}
+
+// Takes the model through a change that was saved.
+fn World.save(edit self, take next: Model) {
+  @notices.append(next.events_since(@model))
+  @model = next
 }
 
 fn World.one_in(edit self, n: Int) -> Bool { @rng.below(n) == 0 }
@@ -135,11 +142,16 @@ fn World.book(edit self, may_wait: Bool = false) {
   @model.runs.push(Run { ..run, fate })
   @compare_moves(reply, next)
   compare_projection(reply, next)
-  @model = next
+  @save(next)
 }
 
 fn World.cancel_any(edit self) {
   if not @ids.is_empty() { @cancel(@rng.below(@ids.size)) }
+}
+
+fn World.cancel_an_open_one(edit self) {
+  open = @model.order() + @model.queue()
+  if not open.is_empty() { @cancel(open[@rng.below(open.size)]) }
 }
 
 // Cancels the most important run whose half hours include another's pause.
@@ -164,7 +176,7 @@ fn World.cancel(edit self, index: Int) {
   var next = copy @model
   next.cancel(index)
   @compare_moves(reply, next)
-  @model = next
+  @save(next)
 }
 
 // Makes an entry on the server, or sometimes only previews it. `next` is the model with that entry.
@@ -177,7 +189,7 @@ fn World.enter(edit self, method: Str, path: Str, body: Str, take next: Model) {
   @compare_moves(reply, next)
   @compare_paused(reply, next)
   compare_projection(reply, next)
-  if not is_preview { @model = next }
+  if not is_preview { @save(next) }
 }
 
 // The levels are near what's needed, and are often just enough or a millilitre short.
@@ -383,7 +395,32 @@ fn World.go_through_breakdowns(edit self) {
   }
 }
 
+// Few lead to a long queue either, so this keeps one, and frees diesel and room a little at a time.
+fn World.go_through_shortages(edit self) {
+  for _ in 0..60 {
+    match @rng.below(24) {
+      0..=3 => @enter_fuel()
+      4..=7 => @cancel_an_open_one()
+      8 | 9 => @reorder(@rng.below(2))
+      10 => if @one_in(2) { @enter_outage() } else { @remove_outage() }
+      11 => if @one_in(3) { @set_clock_back() } else { @wait() }
+      12 | 13 => @compare_suggestions()
+      else => @book(may_wait: not @one_in(4))
+    }
+
+    @compare_fuel_and_bookings()
+  }
+}
+
+fn World.compare_notices(self) {
+  reply = @machines[0].owner.get("/notices?after={max(@notices.size - 200, 0)}")
+  expect column(reply, "notices", "booking") == @notices.last_items(200).map(it => @ids[it.0])
+  expect column(reply, "notices", "event") == @notices.last_items(200).map(it => it.1)
+  expect @operator.get("/notices").int_at("notices.size") == 0
+}
+
 fn World.compare_fuel_and_bookings(self) {
+  @compare_notices()
   fuel = @operator.get("/fuel")
   expect fuel.json_at("estimated_litres") == "{litres(@model.left)}"
   expect fuel.json_at("litres_at_ship") == "{litres(@model.at_ship())}"
@@ -414,5 +451,13 @@ test "the server agrees with the model through many breakdowns" with scenarios {
   with_server(() => {
     var world = World(u64(each(100..140)))
     for _ in 0..3 { world.go_through_breakdowns() }
+  })
+}
+
+test "the server agrees with the model through long queues" with scenarios {
+  set_time_limit(120s)
+  with_server(() => {
+    var world = World(u64(each(200..240)))
+    for _ in 0..2 { world.go_through_shortages() }
   })
 }

@@ -241,6 +241,27 @@ pub fn Model.cancel(edit self, index: Int) {
   @revise()
 }
 
+// What one change did to each run, with the most important first. Only the operator cancels.
+pub fn Model.events_since(self, before: Model) -> List<(Int, Text)> {
+  order = numbers(0, before.runs.size).sorted_by(i => @loads[@runs[i].load].place)
+  order.filter_map(i => {
+    (was, run) = (before.runs[i], @runs[i])
+    event: Text = if run.fate == "cancelled" and was.fate != "cancelled" {
+      "cancelled"
+    } else if was.fate == "booked" and run.fate != "booked" {
+      "withdrawn"
+    } else if was.fate == "waiting" and run.fate == "booked" {
+      "granted"
+    } else if was.paused != run.paused {
+      "pauses_changed"
+    } else {
+      return none
+    }
+
+    (i, event)
+  })
+}
+
 pub data Refused { code: Text }
 
 pub fn Model.with_run(self, new: Run, may_wait: Bool = false) -> Model {
