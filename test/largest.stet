@@ -36,7 +36,7 @@ fn log_in(name: Str) -> web.Client {
 
 // Fails unless the status is 2xx.
 fn send(api: web.Client, method: Str, path: Url, take body: json.Writer) -> json.Doc {
-  api.request(path, web.Request { method, body: :json(body.finish()), max_body: 64 << 20 }).json()
+  api.request(path, web.Request { method, body: :json(body.finish()), max_body: 128 << 20 }).json()
 }
 
 fn expect_size(reply: json.Doc, list: Str, size: Int) {
@@ -120,6 +120,66 @@ fn pause_everything(operator: web.Client, council: web.Client, ids: List<Text>, 
   set_generators(operator, 10_000)
 }
 
+// Fails unless the whole reply comes within two seconds.
+fn promptly(
+  name: Str,
+  api: web.Client,
+  method: Str,
+  path: Url,
+  take body: json.Writer,
+) -> json.Doc {
+  request = web.Request { method, body: :json(body.finish()), max_body: 128 << 20 }
+  began = Clock.monotonic()
+  reply = timed(name, () => api.request(path, request))
+  if Clock.monotonic() - began >= 2s { panic("a request took two seconds") }
+  reply.json()
+}
+
+fn enter_reading(name: Str, operator: web.Client, litres: Int) -> json.Doc {
+  promptly(name, operator, "PATCH", "/fuel", json.object().put("litres", litres))
+}
+
+// All of the optional bookings wait at the start. The last entry makes them essential, and so lists
+// each with the most pauses under both `granted` and `paused`.
+fn work_through_the_queue(
+  operator: web.Client,
+  council: web.Client,
+  ids: List<Text>,
+  first: Moment,
+  waiting: Int,
+) {
+  owner = operator.get("/equipment").json().at("equipment").item(0).at("owner").text()
+  own = operator.get("/bookings?status=waiting&owner={owner}")
+    .json()
+    .at("bookings")
+    .item(0)
+    .at("id")
+    .text()
+  _ = promptly("cancelling one that waits", operator, "DELETE", "/bookings/{own}", json.object())
+  last = first + 24h * 364
+  booking = json.object()
+    .put("equipment", ids[1])
+    .put("start", last)
+    .put("end", last + 24h)
+    .put("wait", true)
+  _ = promptly("joining the queue", operator, "POST", "/bookings", booking)
+
+  _ = enter_reading("granting half", operator, 400_000 + waiting * 420)
+  _ = enter_reading("withdrawing them", operator, 0)
+  expect_size(enter_reading("granting all", operator, 10_000_000), "granted", waiting)
+  expect_size(enter_reading("withdrawing all", operator, 0), "withdrawn", waiting)
+  expect_size(timed("notices", () => council.get("/notices").json()), "notices", 200)
+
+  set_generators(operator, 3_000)
+  _ = set_base_load(operator, List.filled_by(48, i => 10_000 * (i % 2)))
+  order = json.object().put("essential", ids).put("optional", List<Text>())
+  expect_size(
+    promptly("the largest reply", council, "PUT", "/priorities", order),
+    "granted",
+    waiting,
+  )
+}
+
 fn main() { run(accounts: 2) }
 
 pub fn run(accounts: Int) {
@@ -174,5 +234,7 @@ pub fn run(accounts: Int) {
   _ = exec.stop(server, :kill, 0s)
   server = timed("a restart", () => start())
   expect_size(operator.get("/bookings?status=booked").json(), "bookings", 3)
+
+  work_through_the_queue(operator, council, ids, first, total - 4)
   if exec.stop(server, :term, 10s) is not :exited(0) { panic("the server didn't stop cleanly") }
 }
