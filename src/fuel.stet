@@ -135,29 +135,63 @@ pub proof fn extra_comes_off_the_projection(
 
 // The diesel that's spare at the ship, for adding many bookings in turn without a projection for
 // each. `supplies` has the half hours from `now` up to the ship.
-pub type Budget { spare: Int, now: Slot, ship: Slot, supplies: List<Supply> }
+pub type Budget {
+  pub readonly tank: Tank,
+  pub readonly now: Slot,
+  pub readonly station: ProofOnly<Station>,
+  pub readonly bookings: ProofOnly<List<Booking>>,
+  spare: Int,
+  supplies: List<Supply>,
+}
+  claim @spare == @tank.projected(@station, @now, @bookings) - @tank.reserve
+  claim @supplies.size == @tank.ship - @now
+  claim every slot in @now..@tank.ship { @supplies[slot - @now] == @station.supply(slot) }
+
+pub spec fn Budget.is_for(
+  self,
+  tank: Tank,
+  station: Station,
+  now: Slot,
+  bookings: [Booking],
+) -> Bool {
+  @tank == tank and identical(@station, station) and @now == now and @bookings == bookings
+}
 
 pub fn Budget.new(tank: Tank, station: Station, now: Slot, bookings: [Booking]) -> Budget {
   require now < tank.ship
+  claim result.is_for(tank, station, now, bookings)
 
   Budget {
-    spare: tank.left_at_ship(station, now, bookings) - tank.reserve,
+    tank,
     now,
-    ship: tank.ship,
+    station: proof_only(station),
+    bookings: proof_only(bookings),
+    spare: tank.left_at_ship(station, now, bookings) - tank.reserve,
     supplies: List.filled_by(tank.ship - now, i => station.supply(now + i)),
   }
 }
 
-// Takes what `new` would burn before the ship on top of `demand`, if that much is spare.
+// Takes what `new` would burn before the ship, if that much is spare.
 pub fn Budget.try_spend(edit self, demand: Demand, new: Booking) -> Bool {
+  proved require demand.first == @now and demand.is_total_of(@bookings) and new.span.start > @now
+  spec with_new = old @bookings + [new]
+  claim result == (@tank.projected(@station, @now, with_new) >= @tank.reserve)
+  claim @is_for(old @tank, old @station, old @now, if result { with_new } else { old @bookings })
+
   var extra = 0
-  for slot in new.span.start..min(new.span.end, @ship) {
+  for slot in new.span.start..min(new.span.end, @tank.ship) {
+    invariant extra == extra_until(@station, @bookings, new, slot)
+
     (supply, booked) = (@supplies[slot - @now], demand.at(slot))
-    extra += supply.dispatch(booked.plus(new.draw(slot))).diesel - supply.dispatch(booked).diesel
+    total = booked.plus(new.draw(slot))
+    prove booked == drawn_in(@bookings, slot) and total == drawn_in(with_new, slot)
+    extra += supply.dispatch(total).diesel - supply.dispatch(booked).diesel
   }
 
+  proof extra_comes_off_the_projection(@tank, @station, @now, @bookings, new)
   if extra > @spare { return false }
   @spare -= extra
+  @bookings = proof_only(with_new)
   true
 }
 

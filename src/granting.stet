@@ -16,6 +16,10 @@ spec fn any_waits_for_fuel(turns: [Turn]) -> Bool {
   any turn in turns { turn.reason is some(:no_fuel) }
 }
 
+spec fn is_before_ship(grid: Grid, booking: Booking) -> Bool {
+  grid.tank is some(tank) and booking.span.start < tank.ship
+}
+
 // Why a booking still waits once those in `ahead` have had their turns, or none if it's granted.
 spec fn verdict(
   grid: Grid,
@@ -26,12 +30,26 @@ spec fn verdict(
 ) -> Shortage? {
   booked = standing + granted(ahead)
   if not grid.has_room_for(booked, booking) { return :no_capacity }
-  is_held_back = grid.starts_before_ship(booking) and any_waits_for_fuel(ahead)
+  is_held_back = is_before_ship(grid, booking) and any_waits_for_fuel(ahead)
   if is_on_time and not is_held_back and grid.can_add_optional(booked, booking) {
     none
   } else {
     :no_fuel
   }
+}
+
+spec fn is_right(
+  grid: Grid,
+  standing: [Booking],
+  ahead: [Turn],
+  next: Waiting,
+  just_withdrawn: Set<Text>,
+  is_on_time: Bool,
+  turn: Turn,
+) -> Bool {
+  opaque
+  if just_withdrawn.has(next.booking.id) { return turn.reason == next.reason }
+  turn.reason == verdict(grid, standing, ahead, next.booking, is_on_time)
 }
 
 // Tries the waiting bookings one by one. Those in `just_withdrawn` keep their places and their
@@ -47,14 +65,11 @@ pub fn take_turns(
   proved require every it in waiting { it.booking.span.start > grid.now }
   claim result.size == waiting.size
   claim every i in 0..result.size {
-    Waiting { booking, reason } = waiting[i]
-    result[i].booking == booking
-      and if just_withdrawn.has(booking.id) {
-        result[i].reason == reason
-      } else {
-        result[i].reason == verdict(grid, standing, result[..i], booking, is_on_time)
-      }
+    result[i].booking == waiting[i].booking
+      and is_right(grid, standing, result[..i], waiting[i], just_withdrawn, is_on_time, result[i])
   }
+
+  claim is_on_time or every turn in result { turn.reason is not none }
 
   // The harms: an overload, a broken reserve, and diesel that goes out of turn.
   claim if is_within_capacity(grid.station, grid.now, standing) {
@@ -65,7 +80,7 @@ pub fn take_turns(
   claim every turn in result {
     every other in result {
       if turn.reason is none
-          and grid.starts_before_ship(turn.booking)
+          and is_before_ship(grid, turn.booking)
           and other.reason is some(:no_fuel) {
         not other.booking.outranks(turn.booking)
       }
@@ -76,7 +91,34 @@ pub fn take_turns(
   headroom = Headroom(station, now, waiting.map(it => it.booking.span.end).max() else now)
   var budget = if is_on_time { grid.budget(standing) } else { none }
   var turns = List<Turn>(), demand = Demand(now, standing), is_fuel_awaited = false
-  for next in waiting {
+  for done, next in waiting {
+    spec booked = standing + granted(turns)
+
+    invariant turns.size == done
+    invariant demand.first == now and demand.is_total_of(booked)
+    invariant is_fuel_awaited == any_waits_for_fuel(turns)
+    invariant (budget is not none) == (is_on_time and grid.tank is some(tank) and now < tank.ship)
+    invariant if budget is some(it) and grid.tank is some(tank) {
+      it.is_for(tank, station, now, booked)
+    }
+
+    invariant every i in 0..done {
+      is_right(grid, standing, turns[..i], waiting[i], just_withdrawn, is_on_time, turns[i])
+    }
+
+    invariant is_on_time or every turn in turns { turn.reason is not none }
+    invariant if is_within_capacity(station, now, standing) {
+      is_within_capacity(station, now, booked)
+    }
+
+    invariant granted(turns).is_empty() or grid.is_above_reserve(booked)
+    invariant every i in 0..done { turns[i].booking == waiting[i].booking }
+    invariant every i in 0..done {
+      if turns[i].reason is none and is_before_ship(grid, turns[i].booking) {
+        every earlier in 0..i { turns[earlier].reason is not some(:no_fuel) }
+      }
+    }
+
     booking = next.booking
     reason: Shortage? = if just_withdrawn.has(booking.id) {
       next.reason
@@ -92,6 +134,11 @@ pub fn take_turns(
 
     if reason is none { demand.add(booking) }
     if reason is some(:no_fuel) { is_fuel_awaited = true }
+    prove is_right(grid, standing, turns, next, just_withdrawn, is_on_time, Turn {
+      booking,
+      reason,
+    })
+
     turns.push(Turn { booking, reason })
   }
 

@@ -221,7 +221,14 @@ pub fn times_taken(bookings: [Booking], waiting: [Waiting], equipment: Str) -> L
 fn is_double_booked(bookings: [Booking], waiting: [Waiting], new: Booking) -> Bool {
   claim result == clashes(bookings, waiting, new)
 
-  times_taken(bookings, waiting, new.equipment).any(span => span.overlaps(new.span))
+  taken = times_taken(bookings, waiting, new.equipment)
+  prove every span in taken {
+    if span.overlaps(new.span) {
+      is_taken(bookings, waiting, new.equipment, max(span.start, new.span.start))
+    }
+  }
+
+  taken.any(span => span.overlaps(new.span))
 }
 
 // The tank that an optional booking is judged by. It fails if the fuel can't be projected.

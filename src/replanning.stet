@@ -71,10 +71,29 @@ fn replan(
   })
 }
 
-// Every change to the plan begins with this. It saves which bookings have lapsed, so that a clock
-// that's set back can't revive one whose equipment has been booked again.
+// Every change to the plan begins with this.
 pub fn catch_up(edit state: State, now: Moment) {
   state.grid = state.grid_at(slot_at(now))
+  save_lapses(edit state, now)
+}
+
+// Whether the only change is to the statuses of bookings that waited, and each new one passes a
+// test.
+spec fn only_moves_waiting(before: State, after: State, is_allowed: fn(Status) -> Bool) -> Bool {
+  identical(after, State { ..before, bookings: after.bookings }) and every id: Text {
+    after.bookings.row(id) == before.bookings.row(id)
+      or (before.bookings.row(id) is some(was)
+        and after.bookings.row(id) is some(saved)
+        and was.status is :waiting(_)
+        and is_allowed(saved.status)
+        and was == SavedBooking { ..saved, status: was.status })
+  }
+}
+
+// Otherwise a clock that's set back could revive one whose equipment has since been booked again.
+fn save_lapses(edit state: State, now: Moment) {
+  claim only_moves_waiting(old state, state, status => status is :lapsed(_))
+
   for id in state.bookings.all_by(it => it.waiting_from).through(slot_at(now)).keys() {
     _ = state.bookings.update(id, saved => {
       if saved.status is :waiting(wait) { saved.status = :lapsed(wait) }
@@ -213,6 +232,8 @@ pub fn withdraw(edit state: State, revision: Revision, now: Moment) -> List<Book
 
 // Grants the waiting bookings whose equipment has become essential, and returns their ids.
 fn grant_essential(edit state: State) -> List<Text> {
+  claim only_moves_waiting(old state, state, status => status is :booked)
+
   essential = state.waiting(state.grid.now).filter(it => it.booking.is_essential())
   for it in essential {
     _ = state.bookings.update(it.booking.id, saved => { saved.status = :booked })
@@ -224,6 +245,10 @@ fn grant_essential(edit state: State) -> List<Text> {
 // Every change to the plan ends with this. It tries the waiting bookings, apart from those that the
 // change has `withdrawn`, and returns the ids of those that are granted.
 pub fn grant(edit state: State, withdrawn: [BookingView], now: Moment) -> List<Text> {
+  claim only_moves_waiting(old state, state, status => {
+    status is :waiting(_) or (status is :booked and state.grid.now == slot_at(now))
+  })
+
   waiting = state.waiting(state.grid.now)
   if waiting.is_empty() { return [] }
 

@@ -207,11 +207,58 @@ spec fn State.stands(self, id: Text, now: Slot) -> Bool {
 
 // The bookings that still wait in the half hour `now`, in the council's order.
 pub fn State.waiting(self, now: Slot) -> List<Waiting> {
+  claim waiting_list.is_in_order(result)
+  claim every it in result { @holds_waiting(it) and it.booking.span.start > now }
+  claim every id: Text {
+    if @waits(id, now) {
+      any it in result { it.booking.id == id }
+    }
+  }
+
   rows = @bookings.all_by(it => it.waiting_from).after(now).to_list()
-  waiting_list.in_order(rows.map(((id, saved)) => {
+  prove every row in rows { @bookings.row(row.0) == row.1 }
+  prove every row in rows { row.1.status is :waiting(_) and row.1.span.start > now }
+  prove every id: Text {
+    if @waits(id, now) {
+      any row in rows { row.0 == id }
+    }
+  }
+
+  var found = List<Waiting>()
+  for done, (id, saved) in rows {
+    invariant found.size == done
+    invariant every i in 0..done {
+      found[i].booking.id == rows[i].0
+        and found[i].booking.span.start > now
+        and @holds_waiting(found[i])
+    }
+
     reason = saved.status.reason() else panic("a waiting booking has a reason")
-    Waiting { booking: @to_plan(id, saved), reason }
-  }))
+    found.push(Waiting { booking: @to_plan(id, saved), reason })
+  }
+
+  prove every id: Text {
+    if @waits(id, now) {
+      any it in found { it.booking.id == id }
+    }
+  }
+
+  waiting_list.in_order(found)
+}
+
+spec fn State.waits(self, id: Text, now: Slot) -> Bool {
+  @bookings.row(id) is some(saved) and saved.status is :waiting(_) and saved.span.start > now
+}
+
+// Whether it's saved as waiting for that time and reason, and has its equipment's figures.
+pub spec fn State.holds_waiting(self, waiting: Waiting) -> Bool {
+  Waiting { booking, reason } = waiting
+  @bookings.row(booking.id) is some(saved)
+    and saved.status is :waiting(wait)
+    and (saved.equipment, saved.span, wait.reason) == (booking.equipment, booking.span, reason)
+    and saved.paused == booking.paused
+    and @equipment.row(saved.equipment) is some(it)
+    and (it.running, it.surge, it.priority) == (booking.running, booking.surge, booking.priority)
 }
 
 // The bookings that stand, in the council's order, with their pauses worked out afresh.
