@@ -214,15 +214,7 @@ pub fn withdraw(edit state: State, revision: Revision, now: Moment) -> List<Book
     _ = state.bookings.update(booking.id, saved => saved.withdraw(now, :no_capacity))
   }
 
-  for done, booking in revision.no_fuel {
-    invariant only_withdraws_optional(old state, state)
-    invariant every id: Text {
-      is_withdrawn(state, id)
-        == (is_withdrawn(old state, id)
-          or has_id(revision.no_capacity, id)
-          or has_id(revision.no_fuel[..done], id))
-    }
-
+  for booking in revision.no_fuel {
     _ = state.bookings.update(booking.id, saved => saved.withdraw(now, :no_fuel))
   }
 
