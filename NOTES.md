@@ -39,13 +39,11 @@ Pauses
 - An entry's `paused` is in the council's order.
 - A booking that's cancelled or withdrawn keeps the pauses that were over by then, and loses the
   rest. The half hour that's under way doesn't count as over.
-- A pause that's lifted during the half hour in which it began leaves no trace, so no second surge
-  is counted for it.
+- A pause that's lifted during the half hour in which it began leaves no trace in `paused`.
 - Equipment is still booked while it's paused, so it gets `already_booked` for that time.
 - Lifting a pause can withdraw optional bookings for fuel, as well as for capacity.
 
 Withdrawals
-- A withdrawal can stop a booking that's under way, and is then final. One that hasn't started waits.
 - A booking has its equipment's current priority. Equipment that the council hasn't listed comes
   last, and among equals the booking that was made last goes first.
 - An essential list that was saved before its order was kept is in the order in which the equipment
@@ -56,10 +54,6 @@ Withdrawals
   given, even when fuel is short too.
 
 Waiting
-- After every entry, booking and cancellation, the waiting bookings are tried in the council's order,
-  and each is granted if a new request for it would be accepted. Time alone grants nothing.
-- A waiting booking holds its equipment, and lapses when its first half hour begins. If its equipment
-  becomes essential first, it's granted.
 - A change doesn't try what it has just withdrawn, which keeps the reason that it was withdrawn for.
   If that's `no_fuel` and it waits, it holds back those behind it at once.
 - A request that gets 202 is tried in the same change. So if a booking that held it back has lapsed
@@ -70,8 +64,7 @@ Waiting
   one can't be cancelled.
 
 Notices
-- An owner gets one notice from each change that cancels a booking for them, withdraws it, grants it
-  or changes its pauses. Cancelling one's own gives none for that booking, though it may lose pauses.
+- Cancelling one's own booking gives no notice for it, even if it loses pauses.
 
 Generators and fuel
 - A running generator burns its idle rate plus its rate for each kWh, and generators share a load in

@@ -3,7 +3,8 @@
 An HTTP service that books an atoll's large electrical loads into times when the generators have
 room, and keeps enough diesel to last until the next ship. It works out which of the three
 generators each half hour needs, suggests the times that burn the least extra diesel, and withdraws
-bookings in the island council's order when fuel or capacity runs short. NOTES.md has the rules.
+bookings in the island council's order when fuel or capacity runs short. Those wait for their turn to
+come back, and their owners get notices. NOTES.md has the rules.
 
 ## Running it
 
@@ -40,8 +41,10 @@ best=$(api $ice GET "/equipment/$maker/suggestions?minutes=180&limit=1")
 echo $best
 api $ice POST /bookings '{"equipment":"'$maker'","start":"'$(echo $best | field start)'","end":"'$(echo $best | field end)'"}'
 
-# The ship is delayed, and the booking is withdrawn.
+# The ship is delayed, and the booking is withdrawn. A better reading brings it back.
 api $op PATCH /fuel '{"ship_arrives":"'$(in_days 30)'"}'
+api $op PATCH /fuel '{"litres":9000}'
+api $ice GET /notices
 ```
 
 ## Routes
@@ -62,15 +65,16 @@ Kilowatts and litres have up to three decimal places. A `?` marks what may be le
 | `PUT /priorities`, `GET /priorities` | council | `essential` and `optional`, which are lists of equipment ids, most important first |
 | `POST /equipment`, `GET /equipment` | any account | `name`, `running_kw`, and `surge_kw`, its whole draw as it starts |
 | `GET /equipment/:id/suggestions` | | `minutes`, `from`?, `until`? (a week later), `limit`? (5) |
-| `POST /bookings` | its owner | `equipment`, `start`, `end` |
+| `POST /bookings` | its owner | `equipment`, `start`, `end`, `wait`? (false) |
 | `DELETE /bookings/:id` | its owner or the operator | |
-| `GET /bookings`, `GET /bookings/:id` | | `owner`?, `status`? (`booked`, `finished`, `cancelled` or `withdrawn`), `limit`?, `cursor`? (a reply's `next`) |
+| `GET /bookings`, `GET /bookings/:id` | | `owner`?, `status`? (`booked`, `finished`, `cancelled`, `withdrawn`, `waiting` or `lapsed`), `limit`?, `cursor`? (a reply's `next`) |
+| `GET /notices` | | `after`?, a notice's number. It shows only the caller's own |
 | `GET /schedule` | | `from`?, `until`? (a day later). It shows each half hour's load, generators and diesel |
 | `GET /healthz` | anyone | |
 
 A change to the generators, base load, outages, fuel or priorities is an *entry*. It replies with the
-bookings that it withdrew, those that stand with a pause that isn't over (`paused`), and the new
-fuel projection. Add `?preview=true` to see that without saving anything. Only entries have a
+bookings that it withdrew or granted, those that stand with a pause that isn't over (`paused`), and
+the new fuel projection. Add `?preview=true` to see that without saving anything. Only entries have a
 preview. Any request that can change data gets 400 for a query parameter that its route doesn't take,
 with the name in `field`, and changes nothing.
 
@@ -89,12 +93,50 @@ bookings ran as planned, or null if there's none within 366 days. `needs_ship` i
 optional booking that ends after that time, and turns false once enough diesel has been entered.
 
 A refused booking gets 409, with `no_capacity`, `below_reserve`, `already_booked`, `fuel_unknown`,
-`ship_overdue` or `too_many_bookings` as its `error`. Send an `idempotency-key` header to make a
-retry safe.
+`ship_overdue`, `others_waiting` or `too_many_bookings` as its `error`. Send an `idempotency-key`
+header to make a retry safe.
 
 If the machine's clock has been set back, bookings and entries get 409 `clock_set_back` until it
 catches up, or the operator enters a fuel reading. So after correcting the clock, enter a reading.
 It gets 409 `ship_too_far` if the clock is so far back that the ship seems over 366 days away.
+
+## The waiting list
+
+A booking that's withdrawn before it starts is listed under `withdrawn`, with the status `waiting`.
+One that's under way is `withdrawn` for good, as are those from before there was a waiting list.
+With `"wait":true`, an optional request that would get `no_capacity`, `below_reserve` or
+`others_waiting` gets 202, and waits too. Essential requests never wait.
+
+**Don't run a booking while it's `waiting`.** It has no room or diesel. But it holds its equipment,
+counts among the account's 250, and can be cancelled. If it's still waiting when its first half hour
+begins, it's `lapsed` for good.
+
+After every entry, booking and cancellation, once pauses and withdrawals are settled, the waiting
+bookings are tried one by one in the council's order, and among equals the oldest first.
+- Each is **granted** if a new request for it would be accepted, quotas and itself aside. It's then
+  `booked` under the same id, and displaces nothing. The reply lists those under `granted`, in the
+  council's order, and its fuel figures include them.
+- Any other gets the `reason` `no_capacity` if it has no room, and otherwise `no_fuel`.
+- A change never grants what it has just withdrawn, and time alone grants nothing.
+- If the council makes a waiting booking's equipment essential, it's granted first, and is then like
+  any other essential booking. So it may be paused, pause another or burn the reserve.
+
+**Diesel goes strictly in order.** While a booking waits with `no_fuel`, no optional booking behind
+it that starts before the ship is granted, accepted or suggested. A new request comes last among its
+equals, and gets `others_waiting` if nothing else refuses it. Waiting with `no_capacity` holds nobody
+back.
+
+## Notices
+
+`GET /notices` gives the caller's own `notices`, oldest first and 200 at most. Pass the last `number`
+that you've seen as `after` to get the next. Each account keeps its latest 1,000, which are numbered
+from 1, and no number is used twice. Nothing is sent, so owners have to ask.
+
+A notice has `number`, `at`, `booking` (its id), `equipment_name`, `start`, `end` and `event`. That's
+the first that applies of `cancelled` (by someone other than the owner), `withdrawn` (with `reason`),
+`granted` and `pauses_changed`. A change gives one for each booking to which any applies, in the
+council's order. Making a booking, cancelling one's own, lapsing and a changed `reason` aren't events.
+Previews and repeats under an idempotency key give no notices.
 
 ## Limits
 
@@ -103,22 +145,33 @@ It gets 409 `ship_too_far` if the clock is so far back that the ship seems over 
   breakdown at 10:25 can stop a booking that began at 10:00, if its surge no longer fits.
 - **Optional loads may be booked for after the ship,** which is assumed to bring their diesel. If
   it's late they still stand, and only `needs_ship` says not to run them.
-- **A withdrawal is final,** even if its cause is undone, and the owner isn't notified. A mistyped
-  reading, or an essential booking that's cancelled a minute later, can cost others their bookings.
+- **A large waiting request holds back lower ranks** until it's granted, is cancelled or lapses, even
+  if there's diesel enough for them. It holds back later requests of its own rank too. After a lapse,
+  those behind it wait for the next entry, booking or cancellation. The operator can cancel it, or
+  send `{}` to `PATCH /fuel` to have the list tried.
+- **Withdrawing a booking that's under way is final,** even if the cause was a mistyped reading.
+- **A pause that's lifted within a half hour adds no surge or diesel to it.** Planning is in whole half
+  hours, so that restart isn't allowed for, and the estimate is a little high until the next reading.
 - **An essential booking may empty the tank.** It's accepted without the operator's consent, and only
   the fuel figures say so.
 - **The operator may reset any password,** and so can sign in as the council.
 - **The machine's clock is trusted,** so have it set by GPS or a network. A reading under a clock
   that's weeks slow can withdraw bookings for nothing, and one under a fast clock leaves the estimate
-  too high until the next reading.
+  too high until the next reading. A change under a fast clock can lapse waiting bookings early.
 
 ## What's proved, and what's tested
 
 **Proved** of the planning code, for every station and list of bookings that it's given:
 - Accepting a booking never takes demand, with surges and the base load, over the available capacity,
   and what's kept after a revision is within it.
-- An optional booking is accepted exactly when it has room, its equipment is free, a ship is expected
-  and the projected fuel stays at or above the reserve until then. It displaces nothing.
+- An optional booking is accepted exactly when it has room, its equipment is free, a ship is expected,
+  the projected fuel stays at or above the reserve until then, and it isn't held back by one that waits
+  for fuel. It displaces nothing.
+- A waiting booking that's tried is granted exactly when it has room and fuel beside those that stand
+  and those granted ahead of it, isn't held back, and the plan is at the clock's time. Otherwise it
+  gets the reason given above. What was just withdrawn isn't granted.
+- Granting optional bookings never takes demand over capacity or the projection below the reserve.
+  None that starts before the ship is granted while one ahead of it is left waiting for fuel.
 - From the current half hour on, a booking is paused exactly where it's essential and has no room
   beside the homes and the more important essential bookings that run. So optional bookings have no
   part in a pause. Earlier pauses stay as they were, and the essential bookings that run always fit.
@@ -147,16 +200,19 @@ diesel. That's only tested against worked examples and the model.
 
 **Proved of every route,** and also checked before each change is saved:
 - No booking is withdrawn while its equipment is essential.
-- No booking is removed or edited, except to change its pauses or end it once. Equipment is never
-  removed, and only its priority is edited.
+- No booking is removed, and only its pauses and status are edited. One that's cancelled, lapsed or
+  withdrawn for good is never edited again. Equipment is never removed, and only its priority is
+  edited.
 - Only the operator changes the generators or the fuel, only the council sets priorities, only its
   owner books equipment, and only the owner or the operator cancels a booking.
-- Nothing is booked, withdrawn or entered while the plan's time differs from the clock's.
+- Nothing is booked, granted, withdrawn or entered while the plan's time differs from the clock's.
 - No reading or ship's date is saved with the ship more than 366 days away.
 
-It's also proved that the plan is given every booking that stands, with its saved figures, and that
-just the bookings which it withdraws are saved as withdrawn. That it's given none twice is only
-tested. At the limit of 100 outages, it's proved that making room forgets only the first to end.
+It's also proved that the plan is given every booking that stands or waits, with its saved figures,
+that a revision takes away just the bookings which the plan withdraws, and that granting edits only
+bookings that wait. That it's given none twice, and that each grant and reason is saved as it was
+decided, are only tested. At the limit of 100 outages, it's proved that making room forgets only the
+first to end.
 
 These proofs take the store's word for its tables, the server library's for who the caller is, and
 the clock's for the time. They share two things with the routes, which are only tested: the tests of
@@ -164,23 +220,29 @@ role and ownership in src/access.stet, and the step that brings the stored fuel 
 That valid requests are accepted by the routes is only tested too.
 
 **Checked at run time,** on the stored data before each change is saved, and not proved of the routes:
-- Demand is within capacity, and a new optional booking leaves the reserve.
+- Demand is within capacity, and a new or granted optional booking leaves the reserve. If it starts
+  before the ship, none ahead of it waits for fuel.
+- No essential booking waits. A booking waits or is granted only before it starts, and lapses or is
+  withdrawn for good only after.
 - The saved pauses are those that the planning code works out, and those that are over stay as they
   were.
 - The reserve is safe, or no optional booking stands before the ship.
-- Each withdrawal had to be made, and follows the council's order.
+- Each withdrawal had to be made even without the change's optional grants, and follows the council's
+  order.
 - A new booking's id sorts after the earlier ones, so the order among equals is that in which they
   were made. This is also tested across kills, power losses and a clock that's set back.
 
 The functions that check capacity, fuel and order are proved to accept just what the claims above
-allow. Picking out a change's new and withdrawn bookings for them is only tested.
+allow. Picking out a change's new, granted and withdrawn bookings for them is only tested.
 
 **Only tested:** the schedule, turning requests into half hours, watts and fuel readings, the
 replies (with their lists of pauses and `needs_ship`), previews, refusing unknown query parameters,
-quotas, logging in, that a reading puts the plan right after a fast clock, and that fitting beside
-the essential bookings that run is the same as pausing none of them. The server is compared with a
-plain model over random histories, which vary the generators, the base load and the reserve, break
-generators down, preview entries, restart the server and set the clock back. It's also run through
-simulated crashes, disk faults and races. With every account's 250 bookings a week long and a ship a
-year away, the slowest request measured took 0.2 to 0.7 s. That was an entry which paused all of
-them in every second half hour, and its reply was 54 MB.
+quotas, logging in, which refusals can wait, which notices a change gives and who reads them, that a
+reading puts the plan right after a fast clock, and that fitting beside the essential bookings that
+run is the same as pausing none of them. The server is compared with a plain model over random
+histories, which vary the generators, the base load and the reserve, break generators down, keep long
+queues, preview entries, restart the server and set the clock back. It's also run through simulated
+crashes, disk faults and races, in which a change and its notices have to be saved together. With
+every account's 250 bookings a week long and a ship a year away, granting them all took 0.5 s. The
+slowest request measured took 0.7 s. That was an entry which made all of the waiting bookings
+essential and paused them in every second half hour, and its reply was over 100 MB.
