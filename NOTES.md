@@ -1,7 +1,9 @@
 # Notes
 
 ## Open questions
-None.
+- May an optional booking be moved while one ahead of it waits for fuel? Rule 10 would refuse a new
+  request, but a move may use the diesel that it gives up. For now it may if it already starts before
+  the ship and would burn no more before then, as rule 15 says.
 
 ## Rules that must always hold
 1. In any half hour in which bookings run, they fit within the capacity of the generators that are
@@ -21,6 +23,11 @@ None.
 11. Granting an optional booking never overloads the generators, breaks the reserve, or costs another
     booking anything.
 12. A change and its notices are saved together or not at all, and only their owner reads them.
+13. A move that's refused leaves every booking as it was.
+14. Only its owner moves a booking, and its length never changes.
+15. A move counts as accepting the booking, under rules 2 and 7. While one ahead of it waits for fuel,
+    an optional booking isn't moved from after the ship to before it, or to a time that burns more
+    before the ship.
 
 ## Other rules
 Bookings
@@ -34,6 +41,17 @@ Bookings
   though it may still be booked then. Of times that cost the same, the earliest comes first. They
   take no account of quotas.
 - Equipment can't be edited or removed. If its figures change, register it again.
+
+Moving
+- A move is refused with the first that applies of 403, `not_movable`, `clock_set_back`, 400 for its
+  dates, and a booking's other errors. Its present start gets 200 even while the clock is set back,
+  and doesn't have the waiting list tried.
+- Even between two times after the ship, an optional booking isn't moved while the projection is below
+  the reserve or the ship's date has passed.
+- A move is judged by the waiting list as it stands. So one that waits for room doesn't hold it back,
+  even if the move gives it that room and leaves it waiting for fuel.
+- An essential move doesn't count as pausing another booking in a half hour if all that are then
+  paused are paused now, or all would be if it were cancelled.
 
 Pauses
 - An entry's `paused` is in the council's order.
@@ -89,8 +107,8 @@ The clock
   ended. That works the pauses out from the plan's time. But if it would withdraw another booking it
   gets `clock_set_back`, because of rule 7. For the same reason it grants nothing, and a waiting
   booking that then has room gets `no_fuel` until the next change.
-- A lapse is saved by the next entry, booking or cancellation. After that, setting the clock back
-  doesn't undo it.
+- A lapse is saved by the next entry, booking, move or cancellation. After that, setting the clock
+  back doesn't undo it.
 
 Requests
 - A write with an unknown query parameter gets 401 if it's a stranger's, and otherwise 400, even if
