@@ -88,7 +88,7 @@ pub spec fn Booking.peak_at(self, slot: Int) -> Int {
   if @runs_in(slot) { @need_at(slot) } else { 0 }
 }
 
-fn Booking.is_paused(self, slot: Int) -> Bool { @paused.get(slot - @span.start) else false }
+pub fn Booking.is_paused(self, slot: Int) -> Bool { @paused.get(slot - @span.start) else false }
 
 // In time order, with neighbouring half hours joined.
 pub fn Booking.pauses(self) -> List<Span> {

@@ -1,6 +1,6 @@
 // Pauses essential bookings for the half hours in which they have no room.
 import ./capacity { Headroom, is_within_capacity }
-import ./demand { Booking, Demand, is_in_order }
+import ./demand { Booking, Demand, in_order, is_in_order }
 import ./half_hours { Slot }
 import ./station { Station }
 
@@ -69,4 +69,27 @@ fn pause_where_full(edit booking: Booking, headroom: Headroom, ahead: Demand) {
 
     if ahead.at(slot).peak + booking.draw(slot).peak > headroom.at(slot) { booking.pause(slot) }
   }
+}
+
+// Whether an essential booking would be paused at its new time, or would pause one of the `others`.
+// It may keep room that it has now, and what follows from giving up the rest isn't held against it.
+// So each half hour has to be no worse than it is now, or no worse than after a cancellation.
+pub fn move_adds_a_pause(station: Station, now: Slot, others: [Booking], moved: Booking) -> Bool {
+  as_now = in_order(others + [moved])
+  as_if_cancelled = in_order(work_out(station, now, in_order(others)) + [moved])
+  planned = work_out(station, now, as_now)
+  newly_paused(as_now, planned).has_any(newly_paused(as_if_cancelled, planned))
+}
+
+// The half hours in which some booking is paused in `after` and not in `before`. They list the same
+// bookings in the same order.
+fn newly_paused(before: [Booking], after: [Booking]) -> Set<Int> {
+  var slots = Set<Int>()
+  for i, booking in after {
+    for slot in booking.span.start..booking.span.start + booking.paused.size {
+      if booking.is_paused(slot) and not before[i].is_paused(slot) { slots.add(slot) }
+    }
+  }
+
+  slots
 }

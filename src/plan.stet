@@ -218,7 +218,7 @@ pub fn times_taken(bookings: [Booking], waiting: [Waiting], equipment: Str) -> L
     + waiting.filter(it => it.booking.equipment == equipment).map(it => it.booking.span)
 }
 
-fn is_double_booked(bookings: [Booking], waiting: [Waiting], new: Booking) -> Bool {
+pub fn is_double_booked(bookings: [Booking], waiting: [Waiting], new: Booking) -> Bool {
   claim result == clashes(bookings, waiting, new)
 
   taken = times_taken(bookings, waiting, new.equipment)
