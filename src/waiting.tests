@@ -1,84 +1,12 @@
 // The waiting list, through the server.
 import json
 import tasks
-import time { Timestamp }
-import server/scenarios { move_clock, Reply, TestClient }
+import server/scenarios { move_clock, Reply }
 import ./atoll { column, notices_of }
-import ./scenes { Machine, open_account, register, set_priorities, status_of, with_server }
+import ./island { book, hour, Island, try_book, try_wait, wait_for }
+import ./scenes { register, set_priorities, status_of, with_server }
 
 with scenarios
-
-// This many hours after the start of the half hour in which a scene begins.
-fn hour(hours: Int) -> Text {
-  "{Timestamp.of((time.parse(scenes.today("09:00")) else panic("that's a time")) + 1h * hours)}"
-}
-
-fn try_book(machine: Machine, start: Int, end: Int) -> Reply {
-  machine.try_book_between(hour(start), hour(end))
-}
-
-fn book(machine: Machine, start: Int, end: Int) -> Text {
-  reply = try_book(machine, start, end)
-  expect reply.status() == 201
-  reply.text_at("booking.id")
-}
-
-fn try_wait(machine: Machine, start: Int, end: Int) -> Reply {
-  machine.book_or_wait(hour(start), hour(end))
-}
-
-fn wait_for(reason: Str, machine: Machine, start: Int, end: Int) -> Text {
-  reply = try_wait(machine, start, end)
-  expect reply.status() == 202 and reply.text_at("booking.status") == "waiting"
-  expect reply.text_at("booking.reason") == reason
-  reply.text_at("booking.id")
-}
-
-// The bookings a, b and c leave just the reserve at the ship, which is due at hour 48.
-data Island {
-  operator: TestClient,
-  council: TestClient,
-  ice_maker: Machine,
-  saw: Machine,
-  welder: Machine,
-  pump: Machine,
-  a: Text,
-  b: Text,
-  c: Text,
-}
-
-fn Island.new() -> Island {
-  operator = scenes.log_in("operator")
-  expect scenes.set_generator(operator, 1, 30, 2).status() == 200
-  expect scenes.set_generator(operator, 2, 50, 3).status() == 200
-  expect scenes.set_base_load(operator, 0, [16; 48]).status() == 200
-  fuel = json.object().put("litres", 1_114).put("reserve_litres", 800).put("ship_arrives", hour(48))
-  expect operator.patch("/fuel", fuel.finish()).status() == 200
-
-  (council, workshop) =
-    (open_account(operator, "council", "council"), open_account(operator, "workshop"))
-  (saw, welder) = (register(workshop, 4, 6), register(workshop, 30, 50))
-  ice_maker = register(open_account(operator, "ice"), 20, 30)
-  pump = register(open_account(operator, "clinic"), 10, 30)
-  expect set_priorities(council, [pump.id], [ice_maker.id, saw.id]).status() == 200
-  (a, b, c) = (book(ice_maker, 10, 12), book(ice_maker, 20, 22), book(saw, 30, 32))
-  expect operator.get("/fuel").json_at("litres_at_ship") == "800.000"
-  Island { operator, council, ice_maker, saw, welder, pump, a, b, c }
-}
-
-fn Island.read(self, litres: Int, is_preview: Bool = false) -> Reply {
-  reply =
-    @operator.patch("/fuel?preview={is_preview}", json.object().put("litres", litres).finish())
-  expect reply.status() == 200
-  reply
-}
-
-// The oldest comes first.
-fn Island.listed(self, status: Str) -> List<Text> {
-  column(@operator.get("/bookings?status={status}"), "bookings", "id").reversed()
-}
-
-fn Island.at_ship(self) -> Text { @operator.get("/fuel").json_at("litres_at_ship") }
 
 test "a booking that's withdrawn before it starts waits, holds its equipment and can be cancelled" {
   with_server(() => {
