@@ -41,6 +41,8 @@ pub fn is_owner(tx: Tx, owner: Str) -> Bool { tx.user_id == owner }
 
 pub fn may_book(tx: Tx, owner: Str) -> Bool { tx.user_id == owner }
 
+pub fn may_move(tx: Tx, owner: Str) -> Bool { tx.user_id == owner }
+
 pub fn may_cancel(tx: Tx, owner: Str) -> Bool { tx.user_id == owner or is_operator(tx) }
 
 pub fn is_operator(tx: Tx) -> Bool { tx.role == Role.operator.number }

@@ -1,4 +1,4 @@
-// The routes that make, show and cancel bookings.
+// The routes that make, show, move and cancel bookings.
 import error
 import format { Flat }
 import json { Json }
@@ -6,7 +6,8 @@ import time { Timestamp }
 import server/http { Accepted, Created, Reply, Request, Response, SignedIn }
 import server/verbs { Verbs }
 import ./access
-import ./half_hours { horizon, max_booking_slots, slot_at, slot_from, Span }
+import ./half_hours { horizon, max_booking_slots, Slot, slot_at, slot_from, Span }
+import ./moving
 import ./plan { Refusal, Revision }
 import ./replanning
 import ./state { database, SavedBooking, State, Wait }
@@ -20,17 +21,33 @@ pub fn add_routes(edit router: http.Router<Text>) {
   router.write("POST /bookings", create)
   router.read("GET /bookings", list)
   router.read("GET /bookings/:id", show)
+  router.write("PATCH /bookings/:id", move)
   router.write("DELETE /bookings/:id", cancel)
 }
 
 data NewBooking is Json { equipment: Text, start: Timestamp, end: Timestamp, wait: Bool = false }
 
-// `withdrawn` has the optional bookings that an essential one displaced.
+// `withdrawn` has the optional bookings that an essential one displaced, or that gave way as its
+// move lifted a pause.
 data Booked is Json {
   booking: BookingView,
   withdrawn: List<BookingView>,
   granted: List<BookingView>,
   fuel: views.FuelView?,
+}
+
+fn Booked.new(
+  state: State,
+  id: Str,
+  take withdrawn: List<BookingView>,
+  granted: [Text],
+  now: Moment,
+) -> Booked {
+  grid = state.grid_at(slot_at(now))
+  fuel = views.fuel_outlook(state, grid)
+  saved = state.bookings.get(id) else panic("a booking is never removed")
+  booking = views.describe(state, id, saved, slot_at(now), fuel?.reserve_reached)
+  Booked { booking, withdrawn, granted: views.bookings_by_id(state, granted), fuel }
 }
 
 fn create(caller: SignedIn<Text>, request: Request, new: NewBooking) -> Response {
@@ -42,7 +59,7 @@ fn create(caller: SignedIn<Text>, request: Request, new: NewBooking) -> Response
     }
 
     replanning.check_clock(state.grid, tx.now)
-    span = read_span(new, tx.now)
+    span = check_span(read_slot("start", new.start), read_slot("end", new.end), tx.now)
     check_quota(state, tx.user_id, max_open_per_account, max_ever_per_account)
 
     id = tx.new_id()
@@ -60,10 +77,7 @@ fn create(caller: SignedIn<Text>, request: Request, new: NewBooking) -> Response
     state.bookings.insert(id, saved)
     withdrawn = replanning.withdraw(edit state, revision, tx.now)
     granted = replanning.grant(edit state, withdrawn, tx.now)
-    fuel = views.fuel_outlook(state, state.grid)
-    tried = state.bookings.get(id) else panic("a booking is never removed")
-    booking = views.describe(state, id, tried, state.grid.now, fuel?.reserve_reached)
-    reply = Booked { booking, withdrawn, granted: views.bookings_by_id(state, granted), fuel }
+    reply = Booked(state, id, withdrawn, granted, tx.now)
     if saved.status is :booked { Created(reply).respond() } else { Accepted(reply).respond() }
   })
 }
@@ -74,18 +88,11 @@ table reason_to_wait(refusal: Refusal) -> Shortage? {
   :already_booked or :fuel_unknown or :ship_overdue => none
 }
 
-fn read_span(new: NewBooking, now: Moment) -> Span {
-  start = error.check_field(
-    "start",
-    half_hours.slot_starting(new.start),
-    "must be on the hour or half past",
-  )
-  end = error.check_field(
-    "end",
-    half_hours.slot_starting(new.end),
-    "must be on the hour or half past",
-  )
+fn read_slot(field: Literal, at: Timestamp) -> Slot {
+  error.check_field(field, half_hours.slot_starting(at), "must be on the hour or half past")
+}
 
+fn check_span(start: Slot, end: Int, now: Moment) -> Span {
   // The half hour that's under way has already been charged to the tank.
   if start <= slot_at(now) { fail error.bad_request("start must be in the future") }
   if not (start < end <= start + max_booking_slots) {
@@ -149,6 +156,46 @@ fn list(_: SignedIn<Text>, request: Request, filter: Filter) -> BookingPage {
     })
 
     BookingPage { bookings: views.bookings(state, page.items, now), next: page.next }
+  })
+}
+
+data NewTime is Json { start: Timestamp }
+
+fn move(caller: SignedIn<Text>, request: Request, id: Str, new: NewTime) -> Response {
+  database.write(request, caller, (state, tx) => {
+    was = error.found(state.bookings.get(id))
+    if not access.may_move(tx, was.owner) { fail error.forbidden("That isn't your booking.") }
+    if was.status is not :booked or was.span.start <= slot_at(tx.now) {
+      fail error.conflict(
+        "Only a booking that's booked and hasn't started can be moved.",
+        code: "not_movable",
+      )
+    }
+
+    // This isn't a change, so it saves no lapse and grants nothing.
+    if new.start == half_hours.start_of(was.span.start) {
+      return http.json_of(200, Booked(state, id, [], [], tx.now))
+    }
+
+    replanning.catch_up(edit state, tx.now)
+    replanning.check_clock(state.grid, tx.now)
+    start = read_slot("start", new.start)
+    span = check_span(start, start + (was.span.end - was.span.start), tx.now)
+    moved = SavedBooking { ..was, span, paused: [] }
+    moving.check(
+      state.grid,
+      state.standing(state.grid.now).filter(it => it.id != id),
+      state.waiting(state.grid.now),
+      state.to_plan(id, was),
+      state.to_plan(id, moved),
+    ) catch refusal {
+      fail explain(refusal)
+    }
+
+    state.bookings.put(id, moved)
+    withdrawn = replanning.settle(edit state, tx.now)
+    granted = replanning.grant(edit state, withdrawn, tx.now)
+    http.json_of(200, Booked(state, id, withdrawn, granted, tx.now))
   })
 }
 

@@ -16,7 +16,8 @@ fn set_up_customer(name: Str) -> Customer {
   (freezer, pump) = (register(owner, 8, 25), register(owner, 8, 25))
   expect scenes.set_priorities(council, [pump.id], [freezer.id]).status() == 200
   _ = freezer.book("10:00", "11:00")
-  _ = pump.book("10:00", "11:00")
+  water = pump.book("10:30", "11:30")
+  expect scenes.try_move(owner, water, scenes.today("10:00")).status() == 200
 
   unchanged =
     json.object().put("old_password", "{name} password").put("password", "{name} password")
@@ -54,6 +55,7 @@ test "a stranger can use no route but the login and the health check" with scena
       "GET /bookings",
       "POST /bookings",
       "GET /bookings/x",
+      "PATCH /bookings/x",
       "DELETE /bookings/x",
       "GET /notices",
     ] {

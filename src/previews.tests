@@ -52,6 +52,7 @@ fn every_write() -> List<Write> {
     (operator, "PUT", "/accounts/{school}/password", `{"password":"a new password"}`),
     (owner, "POST", "/equipment", `{"name":"kiln","running_kw":1,"surge_kw":1}`),
     (owner, "POST", "/bookings", booking.finish()),
+    (owner, "PATCH", "/bookings/{id}", json.object().put("start", today("10:30")).finish()),
     (owner, "DELETE", "/bookings/{id}", ""),
     (owner, "PUT", "/password", `{"old_password":"owner password","password":"a new password"}`),
     (council, "POST", "/logout", ""),

@@ -99,6 +99,10 @@ pub fn Machine.book(self, start: Str, end: Str) -> Text {
   @try_book(start, end).text_at("booking.id")
 }
 
+pub fn try_move(client: TestClient, booking: Str, start: Str) -> Reply {
+  client.patch("/bookings/{booking}", json.object().put("start", start).finish())
+}
+
 pub fn status_of(client: TestClient, booking: Str) -> Text {
   client.get("/bookings/{booking}").text_at("status")
 }

@@ -5,6 +5,7 @@ import ./access
 import ./capacity { is_within_capacity }
 import ./demand { Booking, in_order, Priority, Rank }
 import ./half_hours { horizon, Slot, slot_at, slot_from, Span }
+import ./moving
 import ./notices { Notice, Notices }
 import ./pauses
 import ./plan { Grid }
@@ -93,9 +94,13 @@ pub fn SavedBooking.withdrawal_since(self, was: SavedBooking?) -> Shortage? {
   if was is some(first) and first.status is :booked { @status.reason() } else { none }
 }
 
-// Whether it has been accepted or granted since then.
+pub fn SavedBooking.is_moved_since(self, was: SavedBooking?) -> Bool {
+  was is some(first) and first.span != @span
+}
+
+// Whether it has been accepted, granted or moved since then.
 fn SavedBooking.is_accepted_since(self, was: SavedBooking?) -> Bool {
-  @status is :booked and was?.status is not some(:booked)
+  @is_moved_since(was) or (@status is :booked and was?.status is not some(:booked))
 }
 
 pub data BookingIndexes {
@@ -349,7 +354,7 @@ pub State is saved_state.Stored {
 
     adds_optional = not added.is_empty()
     keeps_reserve = not adds_optional or grid.has_fuel_for(standing)
-    tx.guard_rule("a new or granted optional booking leaves the reserve", keeps_reserve)
+    tx.guard_rule("a new, granted or moved optional booking leaves the reserve", keeps_reserve)
 
     // The rule above asks for more, and a second projection would be slow.
     is_rationed = adds_optional
@@ -372,8 +377,12 @@ pub State is saved_state.Stored {
       not waiting.any(it => it.booking.is_essential()),
     )
 
-    is_in_turn =
-      grid.tank.map(tank => waiting_list.check_none_jumped(waiting, added, tank.ship)) else true
+    // One that moves may keep the diesel that it had, and is judged before any grants.
+    moved = after.changed_since(before, (was, now) => now.is_moved_since(was))
+    arrived = added.filter(booking => not moved.has(booking))
+    is_in_turn = (grid.tank.map(tank => waiting_list.check_none_jumped(waiting, arrived, tank.ship))
+        else true)
+      and not moved.any(booking => not booking.is_essential() and before.is_jump(grid, booking))
     tx.guard_rule("no optional booking gets diesel while one ahead waits for it", is_in_turn)
 
     // The withdrawals have to be right without these, so that a grant costs no booking anything.
@@ -395,17 +404,48 @@ pub State is saved_state.Stored {
       if was is some(first) {
         now is some(last)
           and first.status is :booked | :waiting(_)
-          and first == SavedBooking { ..last, status: first.status, paused: first.paused }
+          and first
+            == SavedBooking { ..last, span: first.span, status: first.status, paused: first.paused }
       } else {
         true
       }
     })
 
     kept_bookings = tx.keeps_rule(
-      "a booking is never removed or edited, except to pause it, have it wait or end it once",
+      "a booking is never removed or edited, except to move or pause it, have it wait or end it once",
       is_only_ended,
     )
     proved require kept_bookings
+
+    is_moved_by_right = bookings.all_changes(before.bookings, (_, was, now) => {
+      (first, last) = (was else return true, now else return true)
+      first.span == last.span
+        or (access.may_move(tx, first.owner)
+          and last.span.end - last.span.start == first.span.end - first.span.start)
+    })
+
+    kept_mover = tx.keeps_rule(
+      "only its owner moves a booking, and its length never changes",
+      is_moved_by_right,
+    )
+    proved require kept_mover
+
+    is_moved_in_time = bookings.all_changes(before.bookings, (_, was, now) => {
+      (first, last) = (was else return true, now else return true)
+      first.span == last.span
+        or (first.status is :booked and min(first.span.start, last.span.start) > slot_at(tx.now))
+    })
+
+    kept_started =
+      tx.keeps_rule("only a booking that stands is moved, between times to come", is_moved_in_time)
+    proved require kept_started
+
+    is_moved_whole = bookings.all_changes(before.bookings, (_, was, now) => {
+      booking = now else return true
+      not booking.is_moved_since(was) or (booking.status is :booked and booking.paused.is_empty())
+    })
+
+    tx.guard_rule("a move leaves its booking standing, with no pauses", is_moved_whole)
 
     ends_on_time = bookings.all_changes(before.bookings, (_, was, now) => {
       booking = now else return true
@@ -491,6 +531,13 @@ fn State.changed_since(
   })
 
   changed
+}
+
+// Whether taking one of these bookings to the time of `moved` would jump the queue for fuel.
+fn State.is_jump(self, grid: Grid, moved: Booking) -> Bool {
+  was = @to_plan(moved.id, @bookings.get(moved.id) else panic("only a saved booking is moved"))
+  others = @standing(grid.now).filter(it => it.id != moved.id)
+  moving.jumps_queue(grid, others, @waiting(grid.now), was, moved)
 }
 
 fn State.withdrawn_since(self, before: State, shortage: Shortage) -> List<Booking> {

@@ -314,9 +314,59 @@ test "an essential booking never waits" {
   }).contains("never waits")
 }
 
-test "a booking is never removed or moved" {
+test "a booking is never removed, or given other equipment" {
   expect broken_by_ann(state => state.bookings.remove("ice")).contains("never removed")
-  expect broken_by_ann(state => book(edit state, "ice", "freezer", 4, 5)).contains("never removed")
+  expect broken_by_ann(state => book(edit state, "ice", "pump", 1, 2)).contains("never removed")
+}
+
+fn move(edit state: State, id: Str, start: Slot, end: Slot) {
+  expect state.bookings.update(id, booking => { booking.span = Span { start, end } })
+}
+
+test "only its owner moves a booking, and its length never changes" {
+  rule = "owner moves"
+  expect broken_by_ann(state => move(edit state, "ice", 4, 5)) == ""
+  expect broken_by_operator(state => move(edit state, "ice", 4, 5)).contains(rule)
+  expect broken_by_ann(state => move(edit state, "water", 2, 4)).contains(rule)
+}
+
+test "only a booking that stands is moved, between times to come" {
+  rule = "times to come"
+  expect broken_by_ann(state => move(edit state, "ice", 0, 1)).contains(rule)
+  expect broken_in(waiting_sample(), "ann", :customer, state => {
+    grant(edit state)
+    move(edit state, "x firing", 12, 13)
+  }).contains(rule)
+
+  var later = sample()
+  later.grid = later.grid_at(1)
+  expect broken_at(1, later, "ann", :customer, state => move(edit state, "ice", 4, 5))
+    .contains(rule)
+}
+
+test "a move leaves its booking standing, with no pauses" {
+  var broken = sample()
+  break_down(edit broken)
+  expect broken_in(broken, "ann", :customer, state => move(edit state, "water", 4, 5))
+    .contains("no pauses")
+  expect broken_by_ann(state => {
+    move(edit state, "ice", 4, 5)
+    set_status(edit state, "ice", :cancelled(Moment.epoch()))
+  }).contains("standing")
+}
+
+test "a move is made on time, leaves the reserve and takes no diesel out of turn" {
+  expect broken_at(-1, sample(), "ann", :customer, state => move(edit state, "ice", 4, 5))
+    .contains("clock's half hour")
+  expect broken_in(busy_sample(), "ann", :customer, state => {
+    move(edit state, "z after the ship", 8, 9)
+  }).contains("reserve")
+
+  var before = waiting_sample()
+  set_spare_fuel(edit before, 100_000)
+  expect broken_in(before, "ann", :customer, state => move(edit state, "y more ice", 8, 9)) == ""
+  expect broken_in(before, "ann", :customer, state => move(edit state, "z after the ship", 8, 9))
+    .contains("one ahead")
 }
 
 test "a booking that has ended stays as it is" {

@@ -1,0 +1,211 @@
+// Moving a booking, through the server.
+import json
+import server/scenarios { move_clock, Reply, TestClient }
+import ./atoll { column, notices_of }
+import ./island { book, hour, Island, wait_for }
+import ./scenes { Machine, with_server }
+
+with scenarios
+
+// All that a move could change.
+fn Island.everything(self) -> List<Text> {
+  [@operator.get("/bookings").body, @operator.get("/fuel").body]
+    + [@ice_maker, @saw, @pump].map(machine => machine.owner.get("/notices").body)
+}
+
+fn try_move(machine: Machine, id: Str, start: Int) -> Reply {
+  scenes.try_move(machine.owner, id, hour(start))
+}
+
+fn move(machine: Machine, id: Str, start: Int) -> Reply {
+  reply = try_move(machine, id, start)
+  expect reply.status() == 200 and reply.text_at("booking.id") == id
+  expect reply.text_at("booking.start") == hour(start)
+  expect reply.text_at("booking.status") == "booked" and reply.json_at("booking.paused") == "[]"
+  reply
+}
+
+// Returns the error of a move that gets 409, and changes nothing.
+fn Island.refusal(self, machine: Machine, id: Str, start: Int) -> Text {
+  before = @everything()
+  reply = try_move(machine, id, start)
+  expect reply.status() == 409 and @everything() == before
+  reply.text_at("error")
+}
+
+fn times_of(client: TestClient, id: Str) -> (Text, Text) {
+  reply = client.get("/bookings/{id}")
+  (reply.text_at("start"), reply.text_at("end"))
+}
+
+test "a booking keeps its id and its length, and may overlap its old time but no other" {
+  with_server(() => {
+    island = Island()
+    Island { operator, ice_maker, saw, pump, a, .. } = island
+    for _ in 0..2 {
+      reply = move(ice_maker, a, 11)
+      expect reply.text_at("booking.end") == hour(13)
+      expect reply.json_at("fuel.litres_at_ship") == "800.000"
+      expect reply.json_at("withdrawn") == "[]" and reply.json_at("granted") == "[]"
+    }
+
+    for machine in [ice_maker, saw, pump] { expect notices_of(machine.owner).is_empty() }
+    expect island.refusal(ice_maker, a, 19) == "already_booked"
+    scenarios.power_loss()
+    scenarios.start([])
+    expect times_of(operator, a) == (hour(11), hour(13))
+  })
+}
+
+test "a booking keeps its diesel from those that wait, until it moves past the ship" {
+  with_server(() => {
+    island = Island()
+    Island { ice_maker, a, b, c, .. } = island
+    _ = island.read(1_105)
+    expect island.listed("waiting") == [b, c]
+    expect island.refusal(ice_maker, b, each(24, 20)) == "not_movable"
+
+    later = move(ice_maker, a, 14)
+    expect later.json_at("granted") == "[]" and later.json_at("fuel.litres_at_ship") == "805.000"
+    past = move(ice_maker, a, 50)
+    expect column(past, "granted", "id") == [b, c]
+    expect past.json_at("fuel.litres_at_ship") == "803.000"
+    expect past.json_at("booking.needs_ship") == "true"
+    expect island.refusal(ice_maker, a, 14) == "below_reserve"
+  })
+}
+
+test "an optional booking displaces nothing, and the room that it leaves is granted" {
+  with_server(() => {
+    island = Island()
+    Island { ice_maker, welder, .. } = island
+    _ = island.read(5_000)
+    welding = book(welder, 14, 16)
+    d = wait_for("no_capacity", ice_maker, 14, 15)
+    expect island.refusal(welder, welding, 11) == "no_capacity" and island.listed("waiting") == [d]
+
+    reply = move(welder, welding, 16)
+    expect column(reply, "granted", "id") == [d]
+    expect reply.json_at("fuel.litres_at_ship") == "4662.000"
+    expect notices_of(ice_maker.owner) == [(d, "granted")] and notices_of(welder.owner).is_empty()
+  })
+}
+
+test "an essential booking displaces an optional one, which comes back when it moves away" {
+  with_server(() => {
+    island = Island()
+    Island { pump, welder, .. } = island
+    _ = island.read(5_000)
+    (welding, water) = (book(welder, 14, 16), book(pump, 2, 4))
+    reply = move(pump, water, 14)
+    expect column(reply, "withdrawn", "id") == [welding]
+    expect reply.text_at("withdrawn.0.status") == "waiting"
+    expect reply.text_at("withdrawn.0.reason") == "no_capacity"
+
+    expect column(move(pump, water, 2), "granted", "id") == [welding]
+    expect notices_of(welder.owner) == [(welding, "withdrawn"), (welding, "granted")]
+  })
+}
+
+test "only its owner moves a booking, to a time that a new one could have" {
+  with_server(() => {
+    island = Island()
+    Island { operator, council, ice_maker, saw, a, .. } = island
+    before = island.everything()
+    for other in [operator, council, saw.owner] {
+      for start in [10, 11] {
+        expect scenes.try_move(other, a, hour(start)).status() == 403
+      }
+    }
+
+    expect try_move(ice_maker, "nothing", 11).status() == 404
+    for start in [
+      hour(0),
+      "2027-03-01T19:15:00Z",
+      hour(366 * 24 - 1),
+      "0000-01-01T00:00:00Z",
+      "9999-12-31T23:30:00Z",
+      "soon",
+    ] {
+      expect scenes.try_move(ice_maker.owner, a, start).status() == 400
+    }
+
+    expect try_move(ice_maker, "{a}?preview=true", 11).status() == 400
+    longer = json.object().put("start", hour(11)).put("end", hour(14))
+    for body in ["\{}", longer.finish()] {
+      expect ice_maker.owner.patch("/bookings/{a}", body).status() == 400
+    }
+
+    expect island.everything() == before
+    _ = move(ice_maker, a, 366 * 24 - 2)
+  })
+}
+
+test "a booking can't be moved once it has started or been cancelled" {
+  with_server(() => {
+    island = Island()
+    Island { ice_maker, a, b, .. } = island
+    move_clock(9h + 59m)
+    _ = move(ice_maker, a, 10)
+    move_clock(each(1m, 31m, 3h))
+    for start in [10, 14] { expect island.refusal(ice_maker, a, start) == "not_movable" }
+    expect ice_maker.owner.delete("/bookings/{b}").status() == 200
+    expect island.refusal(ice_maker, b, 24) == "not_movable"
+  })
+}
+
+test "quotas don't apply to a move" {
+  with_server(() => {
+    island = Island()
+    Island { saw, c, .. } = island
+    for start in 50..50 + 249 { _ = book(saw, start, start + 1) }
+    expect saw.try_book_between(hour(300), hour(301)).text_at("error") == "too_many_bookings"
+    _ = move(saw, c, 300)
+  })
+}
+
+test "giving its present start changes nothing, and so grants nothing after a lapse" {
+  with_server(() => {
+    island = Island()
+    Island { saw, b, c, .. } = island
+    _ = island.read(1_105)
+    e = book(saw, 50, 51)
+    move_clock(20h)
+    before = island.everything()
+    reply = move(saw, e, 50)
+    expect reply.json_at("fuel") == island.operator.get("/fuel").body
+    expect reply.json_at("granted") == "[]" and island.everything() == before
+    expect island.listed("lapsed") == [b]
+    expect column(move(saw, e, 51), "granted", "id") == [c]
+  })
+}
+
+test "a move takes no more diesel while one ahead waits for it, and keeps what it had" {
+  with_server(() => {
+    island = Island()
+    Island { ice_maker, saw, c, .. } = island
+    _ = island.read(1_120)
+    d = wait_for("no_fuel", ice_maker, 40, 42)
+    e = book(saw, 50, 51)
+    expect island.refusal(saw, e, 44) == "others_waiting"
+    _ = move(saw, c, 31)
+    _ = move(saw, c, 47)
+    expect island.refusal(saw, c, 31) == "others_waiting" and island.listed("waiting") == [d]
+  })
+}
+
+test "nothing moves while the plan is ahead of the clock" {
+  with_server(() => {
+    island = Island()
+    Island { operator, ice_maker, pump, a, .. } = island
+    water = book(pump, 50, 51)
+    move_clock(each(3h, 11h))
+    expect operator.patch("/fuel", "\{}").status() == 200
+    move_clock(-2h)
+    expect island.refusal(ice_maker, a, 14) == "clock_set_back"
+    expect island.refusal(pump, water, 52) == "clock_set_back"
+    _ = move(ice_maker, a, 10)
+    _ = island.read(5_000)
+    _ = move(ice_maker, a, 14)
+  })
+}
