@@ -107,6 +107,68 @@ test "an essential booking displaces an optional one, which comes back when it m
   })
 }
 
+fn Island.break_generator(self, from: Int, until: Int) -> Reply {
+  outage = json.object().put("generator", 2).put("from", hour(from)).put("until", hour(until))
+  @operator.put("/outages/2", outage.finish())
+}
+
+test "a paused booking moves to where it has room, and loses its pauses without a notice" {
+  with_server(() => {
+    island = Island()
+    pump = island.pump
+    _ = island.read(5_000)
+    water = book(pump, 2, 4)
+    expect column(island.break_generator(1, 8), "paused", "id") == [water]
+    expect island.refusal(pump, water, 5) == "no_capacity"
+    expect try_move(pump, water, 2).int_at("booking.paused.size") == 1
+    _ = move(pump, water, 8)
+
+    expect notices_of(pump.owner) == [(water, "pauses_changed")]
+    notices = pump.owner.get("/notices")
+    expect notices.text_at("notices.0.start") == hour(2)
+    expect notices.text_at("notices.0.end") == hour(4)
+  })
+}
+
+test "each notice keeps its times through later moves" {
+  with_server(() => {
+    island = Island()
+    Island { ice_maker, a, b, .. } = island
+    for (id, start) in [(a, 11), (a, 12), (b, 21)] {
+      _ = island.read(114)
+      _ = island.read(1_114)
+      _ = move(ice_maker, id, start)
+    }
+
+    scenarios.power_loss()
+    scenarios.start([])
+    starts = [10, 20, 10, 20, 11, 20, 11, 20, 12, 20, 12, 20]
+    notices = ice_maker.owner.get("/notices")
+    expect column(notices, "notices", "start") == starts.map(start => hour(start))
+    expect column(notices, "notices", "end") == starts.map(start => hour(start + 2))
+  })
+}
+
+test "a move lifts another's pause, which withdraws an optional booking, and their owner is told" {
+  with_server(() => {
+    island = Island()
+    Island { council, pump, saw, .. } = island
+    _ = island.read(5_000)
+    still = scenes.register(pump.owner, 8, 8)
+    big = scenes.register(saw.owner, 12, 12)
+    expect scenes.set_priorities(council, [still.id, big.id], []).status() == 200
+    (water, work) = (book(still, 2, 4), book(big, 2, 4))
+    expect column(island.break_generator(1, 8), "paused", "id") == [work]
+    planks = book(saw, 2, 4)
+
+    expect column(move(still, water, 3), "withdrawn", "id") == [planks]
+    expect saw.owner.get("/bookings/{work}").text_at("paused.0.start") == hour(3)
+    expect notices_of(saw.owner)
+      == [(work, "pauses_changed"), (work, "pauses_changed"), (planks, "withdrawn")]
+    expect notices_of(pump.owner).is_empty()
+  })
+}
+
 test "only its owner moves a booking, to a time that a new one could have" {
   with_server(() => {
     island = Island()

@@ -38,6 +38,7 @@ fn list(caller: SignedIn<Text>, request: Request, since: Since) -> NoticeList {
 
 fn view(state: State, number: Int, notice: Notice) -> NoticeView {
   saved = state.bookings.get(notice.booking) else panic("a booking is never removed")
+  span = notice.span else saved.span
   (event, reason) = match notice.event {
     :cancelled => ("cancelled", none)
     :withdrawn(shortage) => ("withdrawn", some(shortage))
@@ -50,8 +51,8 @@ fn view(state: State, number: Int, notice: Notice) -> NoticeView {
     at: Timestamp.of(notice.at),
     booking: notice.booking,
     equipment_name: state.equipment_of(saved).name,
-    start: start_of(saved.span.start),
-    end: start_of(saved.span.end),
+    start: start_of(span.start),
+    end: start_of(span.end),
     event,
     reason,
   }

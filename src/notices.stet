@@ -2,6 +2,7 @@
 import server/saved_state { Tx }
 import server/store
 import ./access
+import ./half_hours { Span }
 import ./state { SavedBooking }
 import ./waiting_list { Shortage }
 
@@ -9,7 +10,8 @@ const max_per_account = 1_000
 
 pub type Event = cancelled | withdrawn(Shortage) | granted | pauses_changed
 
-pub data Notice { at: Moment, booking: Text, event: Event }
+// `span` is the time that the booking had. It's none until the booking is next moved.
+pub data Notice { at: Moment, booking: Text, event: Event, span: Span? = none }
 
 // By owner and number. The table is private, so that `read` is the only way to see a notice.
 pub type Notices { rows: store.Table<(Text, Int), Notice> = store.Table() }
@@ -26,6 +28,15 @@ pub fn Notices.add(edit self, owner: Str, take notice: Notice) {
   @rows.remove((owner, number - max_per_account))
 }
 
+// Has a booking's notices keep the times that they gave, as it moves away from `span`.
+pub fn Notices.keep_times(edit self, owner: Str, booking: Str, span: Span) {
+  for (key, notice) in @rows.all().under(owner).to_list() {
+    if notice.booking == booking and notice.span is none {
+      @rows.put(key, Notice { ..notice, span })
+    }
+  }
+}
+
 // The reader's own notices, with their numbers, oldest first.
 pub fn Notices.read(self, reader: access.Reader, after: Int, limit: Size) -> List<(Int, Notice)> {
   rows = @rows.all().under(reader.id).after((reader.id, after)).limit(limit).to_list()
@@ -39,6 +50,7 @@ pub fn event_of(was: SavedBooking, now: SavedBooking, tx: Tx) -> Event? {
     :withdrawn(_, _) | :waiting(_) => :withdrawn(try now.withdrawal_since(was))
     :lapsed(_) => none
     :booked if was.status is :waiting(_) => :granted
+    :booked if now.is_moved_since(was) => none
     :booked => if now.paused != was.paused { :pauses_changed } else { none }
   }
 }

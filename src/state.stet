@@ -295,7 +295,9 @@ pub State is saved_state.Stored {
   fn add_to_change(before: State, edit after: State, edit tx: Tx) {
     for booking in in_order(after.changed_since(before, (_, _) => true)) {
       now = after.bookings.get(booking.id) else panic("a booking is never removed")
-      event = notices.event_of(before.bookings.get(booking.id) else continue, now, tx) else continue
+      was = before.bookings.get(booking.id) else continue
+      if now.is_moved_since(was) { after.notices.keep_times(now.owner, booking.id, was.span) }
+      event = notices.event_of(was, now, tx) else continue
       after.notices.add(now.owner, Notice { at: tx.now, booking: booking.id, event })
     }
   }
