@@ -15,7 +15,7 @@ type World {
   machines: List<Machine>,
   ids: List<Text> = [],  // Of the model's runs.
   model: Model,
-  notices: List<(Int, Text)> = [],
+  notices: List<(Int, Text, Int)> = [],  // The run, the event and the run's start at the time.
   rng: Rng,
   may_preview: Bool = false,
 }
@@ -53,7 +53,7 @@ fn World.new(seed: u64) -> World {
 
 // Takes the model through a change that was saved.
 fn World.save(edit self, take next: Model) {
-  @notices.append(next.events_since(@model))
+  @notices.append(next.events_since(@model).map(((i, event)) => (i, event, next.runs[i].start)))
   @model = next
 }
 
@@ -61,7 +61,7 @@ fn World.one_in(edit self, n: Int) -> Bool { @rng.below(n) == 0 }
 
 // Expects the reply to list the runs that stand now and don't in `next`, each with its reason, and
 // those that wait now and stand in `next`.
-fn World.compare_moves(self, reply: Reply, next: Model) {
+fn World.compare_withdrawals_and_grants(self, reply: Reply, next: Model) {
   var expected = List<(Text, Text)>()
   for i, run in @model.runs {
     if run.fate == "booked" and next.runs[i].reason != "" {
@@ -140,7 +140,28 @@ fn World.book(edit self, may_wait: Bool = false) {
   expect reply.json_at("booking.needs_ship") == "{next.needs_ship(made, next.reserve_reached())}"
   @ids.push(reply.text_at("booking.id"))
   @model.runs.push(Run { ..run, fate })
-  @compare_moves(reply, next)
+  @compare_withdrawals_and_grants(reply, next)
+  compare_projection(reply, next)
+  @save(next)
+}
+
+// It's usually one that could move, and often to a time that overlaps its old one.
+fn World.move(edit self) {
+  coming = @model.order().filter(i => @model.runs[i].start > @model.now)
+  if coming.is_empty() { return }
+  index = if @one_in(8) { @rng.below(@ids.size) } else { coming[@rng.below(coming.size)] }
+  near = max(@model.runs[index].start - 2 + @rng.below(5), @model.now + 1)
+  start = if @one_in(2) { near } else { @model.now + 1 + @rng.below(12) }
+  reply = scenes.try_move(@machines[0].owner, @ids[index], time_of(start))
+  next = @model.with_move(index, start) catch refused {
+    expect reply.status() == 409 and reply.text_at("error") == refused.code
+    return
+  }
+
+  expect reply.status() == 200 and reply.text_at("booking.start") == time_of(start)
+  expect reply.json_at("booking.needs_ship")
+    == "{next.needs_ship(next.runs[index], next.reserve_reached())}"
+  @compare_withdrawals_and_grants(reply, next)
   compare_projection(reply, next)
   @save(next)
 }
@@ -175,7 +196,7 @@ fn World.cancel(edit self, index: Int) {
 
   var next = copy @model
   next.cancel(index)
-  @compare_moves(reply, next)
+  @compare_withdrawals_and_grants(reply, next)
   @save(next)
 }
 
@@ -186,7 +207,7 @@ fn World.enter(edit self, method: Str, path: Str, body: Str, take next: Model) {
   reply = client.call(method, "{path}?preview={is_preview}", body)
   next.revise()
   expect reply.status() == 200
-  @compare_moves(reply, next)
+  @compare_withdrawals_and_grants(reply, next)
   @compare_paused(reply, next)
   compare_projection(reply, next)
   if not is_preview { @save(next) }
@@ -412,10 +433,30 @@ fn World.go_through_shortages(edit self) {
   }
 }
 
+// Moves bookings about on a full plan, with breakdowns and a queue.
+fn World.go_through_moves(edit self) {
+  @enter_fuel(is_whole: true)
+  @reorder(@rng.below(4))
+  for _ in 0..15 { @book(may_wait: true) }
+  for _ in 0..50 {
+    match @rng.below(24) {
+      0 | 1 => @enter_fuel()
+      2 | 3 => @enter_outage()
+      4 => @reorder(@rng.below(4))
+      5 => if @one_in(3) { @set_clock_back() } else { @wait() }
+      6..=8 => @book(may_wait: true)
+      else => @move()
+    }
+
+    @compare_fuel_and_bookings()
+  }
+}
+
 fn World.compare_notices(self) {
   reply = @machines[0].owner.get("/notices?after={max(@notices.size - 200, 0)}")
   expect column(reply, "notices", "booking") == @notices.last_items(200).map(it => @ids[it.0])
   expect column(reply, "notices", "event") == @notices.last_items(200).map(it => it.1)
+  expect column(reply, "notices", "start") == @notices.last_items(200).map(it => time_of(it.2))
   expect @operator.get("/notices").int_at("notices.size") == 0
 }
 
@@ -432,6 +473,8 @@ fn World.compare_fuel_and_bookings(self) {
   expect listed.int_at("bookings.size") == @ids.size
   for i, run in @model.runs.reversed() {
     expect listed.text_at("bookings.{i}.status") == @model.status(run)
+    expect listed.text_at("bookings.{i}.start") == time_of(run.start)
+    expect listed.text_at("bookings.{i}.end") == time_of(run.end)
     if run.reason != "" { expect listed.text_at("bookings.{i}.reason") == run.reason }
     expect listed.json_at("bookings.{i}.paused") == pauses_as_json(run)
     expect listed.json_at("bookings.{i}.needs_ship") == "{@model.needs_ship(run, reserve_reached)}"
@@ -459,5 +502,13 @@ test "the server agrees with the model through long queues" with scenarios {
   with_server(() => {
     var world = World(u64(each(200..240)))
     for _ in 0..2 { world.go_through_shortages() }
+  })
+}
+
+test "the server agrees with the model through many moves" with scenarios {
+  set_time_limit(120s)
+  with_server(() => {
+    var world = World(u64(each(300..340)))
+    for _ in 0..3 { world.go_through_moves() }
   })
 }

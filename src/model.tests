@@ -252,7 +252,7 @@ pub fn Model.events_since(self, before: Model) -> List<(Int, Text)> {
       "withdrawn"
     } else if was.fate == "waiting" and run.fate == "booked" {
       "granted"
-    } else if was.paused != run.paused {
+    } else if was.paused != run.paused and was.start == run.start {
       "pauses_changed"
     } else {
       return none
@@ -264,15 +264,17 @@ pub fn Model.events_since(self, before: Model) -> List<(Int, Text)> {
 
 pub data Refused { code: Text }
 
-pub fn Model.with_run(self, new: Run, may_wait: Bool = false) -> Model {
-  is_busy = @runs.any(run => {
+fn Model.is_busy(self, new: Run) -> Bool {
+  @runs.any(run => {
     run.load == new.load
       and @status(run) is "booked" | "waiting"
       and numbers(new.start, new.end).any(slot => run.start <= slot < run.end)
   })
+}
 
+pub fn Model.with_run(self, new: Run, may_wait: Bool = false) -> Model {
   var next = Model { ..self, runs: @runs + [new] }
-  if is_busy { fail Refused { code: "already_booked" } }
+  if @is_busy(new) { fail Refused { code: "already_booked" } }
   if @loads[new.load].is_essential() {
     next.revise()
     for i, was in @runs + [new] {
@@ -289,6 +291,39 @@ pub fn Model.with_run(self, new: Run, may_wait: Bool = false) -> Model {
     next.runs[@runs.size].fate = "waiting"
   } else if code != "" {
     fail Refused { code }
+  }
+
+  next.revise()
+  next
+}
+
+fn Model.paused_in(self, slot: Int) -> Set<Int> {
+  Set.of(@order().filter(i => @runs[i].paused.has(slot)))
+}
+
+pub fn Model.with_move(self, index: Int, start: Int) -> Model {
+  was = @runs[index]
+  if was.fate != "booked" or was.start <= @now { fail Refused { code: "not_movable" } }
+  if start == was.start { return self }
+
+  run = Run { load: was.load, start, end: start + was.end - was.start }
+  var without = copy self, next = copy self
+  without.runs[index].fate = "taken out"
+  next.runs[index] = run
+  if without.is_busy(run) { fail Refused { code: "already_booked" } }
+  if @loads[run.load].is_essential() {
+    without.pause()
+    next.pause()
+    for slot in @now..(next.runs.map(it => it.end).max() else 0) {
+      paused = next.paused_in(slot)
+      is_worse =
+        not @paused_in(slot).has_all(paused) and not without.paused_in(slot).has_all(paused)
+      if paused.has(index) or is_worse { fail Refused { code: "no_capacity" } }
+    }
+  } else {
+    code = next.refusal(index)
+    has_the_diesel = was.start < @ship and next.at_ship() >= @at_ship()
+    if code != "" and not (code == "others_waiting" and has_the_diesel) { fail Refused { code } }
   }
 
   next.revise()
