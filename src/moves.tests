@@ -1,5 +1,6 @@
 // Moving a booking, through the server.
 import json
+import tasks
 import server/scenarios { move_clock, Reply, TestClient }
 import ./atoll { column, notices_of }
 import ./island { book, hour, Island, wait_for }
@@ -269,5 +270,52 @@ test "nothing moves while the plan is ahead of the clock" {
     _ = move(ice_maker, a, 10)
     _ = island.read(5_000)
     _ = move(ice_maker, a, 14)
+  })
+}
+
+test "of two moves and a request that race for the same room, just one gets it" {
+  with_server(() => {
+    island = Island()
+    Island { operator, ice_maker, welder, a, b, .. } = island
+    _ = island.read(5_000)
+    (first, second, welding) = simulate(only: [], () => {
+      tasks.all(
+        () => try_move(ice_maker, a, 14),
+        () => try_move(ice_maker, b, 14),
+        () => welder.try_book_between(hour(14), hour(16)),
+      )
+    })
+
+    expect [first, second, welding].count(reply => reply.status() == 409) == 2
+    expect times_of(operator, a).0 == hour(if first.status() == 200 { 14 } else { 10 })
+    expect times_of(operator, b).0 == hour(if second.status() == 200 { 14 } else { 20 })
+  })
+}
+
+test "a move that races a cancellation doesn't bring the booking back" {
+  with_server(() => {
+    Island { operator, ice_maker, a, .. } = Island()
+    (moved, cancelled) = simulate(only: [], () => {
+      tasks.all(() => try_move(ice_maker, a, 14), () => operator.delete("/bookings/{a}"))
+    })
+
+    expect cancelled.status() == 200 and scenes.status_of(operator, a) == "cancelled"
+    start = hour(if moved.status() == 200 { 14 } else { 10 })
+    expect times_of(operator, a).0 == start
+    expect column(ice_maker.owner.get("/notices"), "notices", "start") == [start]
+  })
+}
+
+test "whatever fails, a move, its grants and their notices are saved together" {
+  with_server(() => {
+    island = Island()
+    Island { operator, ice_maker, saw, a, b, c, .. } = island
+    _ = island.read(1_105)
+    reply = simulate(() => try_move(ice_maker, a, 50))
+
+    is_saved = times_of(operator, a).0 == hour(50)
+    expect island.listed("booked") == if is_saved { [a, b, c] } else { [a] }
+    expect notices_of(saw.owner).size == if is_saved { 2 } else { 1 }
+    if reply.end is :status(200) { expect is_saved }
   })
 }

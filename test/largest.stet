@@ -99,9 +99,26 @@ fn set_base_load(operator: web.Client, kw: List<Int>) -> json.Doc {
   send(operator, "PUT", "/base-load", json.object().put("utc_offset_minutes", 0).put("kw", kw))
 }
 
+// The id of the operator's newest booking that has this status.
+fn own_booking(operator: web.Client, status: Str) -> Text {
+  owner = operator.get("/equipment").json().at("equipment").item(0).at("owner").text()
+  page = operator.get("/bookings?status={status}&owner={owner}").json()
+  page.at("bookings").item(0).at("id").text()
+}
+
+fn move(name: Str, owner: web.Client, id: Str, to: Moment) -> json.Doc {
+  promptly(name, owner, "PATCH", "/bookings/{id}", json.object().put("start", to))
+}
+
 // Pauses every booking in every second half hour, which makes for the most pauses. Then it cancels
-// one booking, and lifts them all.
-fn pause_everything(operator: web.Client, council: web.Client, ids: List<Text>, total: Int) {
+// one booking, tries to move another, and lifts them all.
+fn pause_everything(
+  operator: web.Client,
+  council: web.Client,
+  ids: List<Text>,
+  first: Moment,
+  total: Int,
+) {
   order = json.object().put("essential", ids).put("optional", List<Text>())
   _ = send(council, "PUT", "/priorities", order)
   set_generators(operator, 3_000)
@@ -116,8 +133,18 @@ fn pause_everything(operator: web.Client, council: web.Client, ids: List<Text>, 
     timed("a cancellation", () => send(operator, "DELETE", "/bookings/{newest}", json.object()))
   expect_size(cancelled, "withdrawn", 0)
 
+  own = own_booking(operator, "booked")
+  body = json.object().put("start", first + 24h * 355).finish()
+  refused = timed("a move that would be paused", () => {
+    operator.send("/bookings/{own}", web.Request { method: "PATCH", body: :json(body) })
+  })
+
+  :response(reply) = refused else panic("the move got no reply")
+  if reply.json().at("error").text() != "no_capacity" { panic("the move wasn't refused") }
+
   expect_size(timed("lifting them", () => set_base_load(operator, List.filled(48, 0))), "paused", 0)
   set_generators(operator, 10_000)
+  expect_size(move("an essential move", operator, own, first + 24h * 355), "withdrawn", 0)
 }
 
 // Fails unless the whole reply comes within two seconds.
@@ -148,13 +175,7 @@ fn work_through_the_queue(
   first: Moment,
   waiting: Int,
 ) {
-  owner = operator.get("/equipment").json().at("equipment").item(0).at("owner").text()
-  own = operator.get("/bookings?status=waiting&owner={owner}")
-    .json()
-    .at("bookings")
-    .item(0)
-    .at("id")
-    .text()
+  own = own_booking(operator, "waiting")
   _ = promptly("cancelling one that waits", operator, "DELETE", "/bookings/{own}", json.object())
   last = first + 24h * 364
   booking = json.object()
@@ -165,6 +186,7 @@ fn work_through_the_queue(
   _ = promptly("joining the queue", operator, "POST", "/bookings", booking)
 
   _ = enter_reading("granting half", operator, 400_000 + waiting * 420)
+  _ = move("a move beside the queue", operator, own_booking(operator, "booked"), first + 24h * 359)
   _ = enter_reading("withdrawing them", operator, 0)
   expect_size(enter_reading("granting all", operator, 10_000_000), "granted", waiting)
   expect_size(enter_reading("withdrawing all", operator, 0), "withdrawn", waiting)
@@ -197,7 +219,7 @@ pub fn run(accounts: Int) {
   }
 
   (council, total) = (log_in("account1"), accounts * bookings_per_account)
-  pause_everything(operator, council, ids, total)
+  pause_everything(operator, council, ids, first, total)
   order = json.object().put("essential", ids[..1]).put("optional", ids[1..])
   expect_size(
     timed("priorities", () => send(council, "PUT", "/priorities", copy order)),
