@@ -6,7 +6,7 @@ import server/verbs { Verbs }
 import ./access { Council }
 import ./demand { Priority, Rank }
 import ./replanning { Mode }
-import ./state { database, State }
+import ./state { database, Equipment, State }
 
 pub fn add_routes(edit router: http.Router<Text>) {
   router.read("GET /priorities", show)
@@ -21,11 +21,23 @@ data Order is Json { essential: List<Text>, optional: List<Text> }
 fn set(council: Council, request: Request, mode: Mode, order: Order) -> Response {
   replanning.as_council(request, council, mode, (state, _) => {
     priorities = read_order(state, order)
-    for id in state.equipment.all().keys() {
-      priority = priorities.get(id) else :unranked
-      _ = state.equipment.update(id, equipment => { equipment.priority = priority })
-    }
+    save(edit state, priorities)
   })
+}
+
+fn save(edit state: State, priorities: Map<Text, Priority>) {
+  claim identical(state, State { ..old state, equipment: state.equipment })
+  claim every id: Text {
+    match ((old state).equipment.row(id), state.equipment.row(id)) {
+      (some(was), some(now)) => was == Equipment { ..now, priority: was.priority }
+      (was, now) => was == now
+    }
+  }
+
+  for id in state.equipment.all().keys() {
+    priority = priorities.get(id) else :unranked
+    _ = state.equipment.update(id, equipment => { equipment.priority = priority })
+  }
 }
 
 fn read_order(state: State, order: Order) -> Map<Text, Priority> {
