@@ -3,7 +3,8 @@
 ## Open questions
 - May an optional booking be moved while one ahead of it waits for fuel? Rule 10 would refuse a new
   request, but a move may use the diesel that it gives up. For now it may if it already starts before
-  the ship and would burn no more before then, as rule 15 says.
+  the ship and would burn no more before then, as rule 15 says. It may then take the room that
+  the other was waiting to use.
 
 ## Rules that must always hold
 1. In any half hour in which bookings run, they fit within the capacity of the generators that are

@@ -66,6 +66,7 @@ Kilowatts and litres have up to three decimal places. A `?` marks what may be le
 | `POST /equipment`, `GET /equipment` | any account | `name`, `running_kw`, and `surge_kw`, its whole draw as it starts |
 | `GET /equipment/:id/suggestions` | | `minutes`, `from`?, `until`? (a week later), `limit`? (5) |
 | `POST /bookings` | its owner | `equipment`, `start`, `end`, `wait`? (false) |
+| `PATCH /bookings/:id` | its owner | `start` |
 | `DELETE /bookings/:id` | its owner or the operator | |
 | `GET /bookings`, `GET /bookings/:id` | | `owner`?, `status`? (`booked`, `finished`, `cancelled`, `withdrawn`, `waiting` or `lapsed`), `limit`?, `cursor`? (a reply's `next`) |
 | `GET /notices` | | `after`?, a notice's number. It shows only the caller's own |
@@ -81,7 +82,7 @@ with the name in `field`, and changes nothing.
 An essential booking is **paused** for just the half hours in which it has no room. In each half
 hour, room goes down the council's `essential` list, and a smaller load may fit where a larger one
 didn't. A paused booking draws and burns nothing, and needs its surge again to restart. It stays
-`booked`, and every booking lists its pauses, by `start` and `end`, under `paused`. Each entry and
+`booked`, and every booking lists its pauses, by `start` and `end`, under `paused`. Each entry, move and
 cancellation works them out afresh, apart from those that are over. Optional bookings may use the
 room that's left, and give way when a pause lifts, so a cancellation's reply has `withdrawn` too. A
 new essential booking gets `no_capacity` if it would be paused, or would pause another.
@@ -96,9 +97,30 @@ A refused booking gets 409, with `no_capacity`, `below_reserve`, `already_booked
 `ship_overdue`, `others_waiting` or `too_many_bookings` as its `error`. Send an `idempotency-key`
 header to make a retry safe.
 
-If the machine's clock has been set back, bookings and entries get 409 `clock_set_back` until it
-catches up, or the operator enters a fuel reading. So after correcting the clock, enter a reading.
+If the machine's clock has been set back, bookings, moves and entries get 409 `clock_set_back` until
+it catches up, or the operator enters a fuel reading. So after correcting the clock, enter a reading.
 It gets 409 `ship_too_far` if the clock is so far back that the ship seems over 366 days away.
+
+## Moving a booking
+
+To run a booking at another time, send its new `start` to `PATCH /bookings/:id`. Don't cancel and book
+again, since its room and diesel would go to the waiting list first. It keeps its id, its length and
+its place among its equals, and **a move that's refused leaves every booking as it was.**
+
+- Only its owner may move it. Anyone else gets 403, even the operator.
+- It has to be `booked` and not yet started, or it gets 409 `not_movable`.
+- The new time has to be one that a new booking could have, or it gets 400. Quotas don't apply.
+  Giving its present start gets 200, and changes nothing.
+- Its old time doesn't count against it. The two may overlap, and it can use the room and diesel that
+  it gives up. Otherwise it's judged as a new booking is, and gets the same errors.
+- An optional booking displaces nothing. While one ahead of it waits with `no_fuel`, it gets
+  `others_waiting` if it would burn more before the ship, or would move from after the ship to before.
+- An essential booking displaces optional ones, and gets `no_capacity` if it would be paused or would
+  pause another. One that's already paused for it may stay so.
+
+The reply is 200, with `booking`, `withdrawn`, `granted` and `fuel`, as for a new booking. Pauses,
+withdrawals, grants and their notices follow as after a cancellation. The moved booking gets no
+notice, even if it loses pauses, and its earlier notices keep the times that they gave.
 
 ## The waiting list
 
@@ -111,7 +133,7 @@ With `"wait":true`, an optional request that would get `no_capacity`, `below_res
 counts among the account's 250, and can be cancelled. If it's still waiting when its first half hour
 begins, it's `lapsed` for good.
 
-After every entry, booking and cancellation, once pauses and withdrawals are settled, the waiting
+After every entry, booking, move and cancellation, once pauses and withdrawals are settled, the waiting
 bookings are tried one by one in the council's order, and among equals the oldest first.
 - Each is **granted** if a new request for it would be accepted, quotas and itself aside. It's then
   `booked` under the same id, and displaces nothing. The reply lists those under `granted`, in the
@@ -135,8 +157,8 @@ from 1, and no number is used twice. Nothing is sent, so owners have to ask.
 A notice has `number`, `at`, `booking` (its id), `equipment_name`, `start`, `end` and `event`. That's
 the first that applies of `cancelled` (by someone other than the owner), `withdrawn` (with `reason`),
 `granted` and `pauses_changed`. A change gives one for each booking to which any applies, in the
-council's order. Making a booking, cancelling one's own, lapsing and a changed `reason` aren't events.
-Previews and repeats under an idempotency key give no notices.
+council's order. Making or moving a booking, cancelling one's own, lapsing and a changed `reason`
+aren't events. Previews and repeats under an idempotency key give no notices.
 
 ## Limits
 
@@ -147,8 +169,8 @@ Previews and repeats under an idempotency key give no notices.
   it's late they still stand, and only `needs_ship` says not to run them.
 - **A large waiting request holds back lower ranks** until it's granted, is cancelled or lapses, even
   if there's diesel enough for them. It holds back later requests of its own rank too. After a lapse,
-  those behind it wait for the next entry, booking or cancellation. The operator can cancel it, or
-  send `{}` to `PATCH /fuel` to have the list tried.
+  those behind it wait for the next entry, booking, move or cancellation. The operator can cancel it,
+  or send `{}` to `PATCH /fuel` to have the list tried.
 - **Withdrawing a booking that's under way is final,** even if the cause was a mistyped reading.
 - **A pause that's lifted within a half hour adds no surge or diesel to it.** Planning is in whole half
   hours, so that restart isn't allowed for, and the estimate is a little high until the next reading.
@@ -167,6 +189,10 @@ Previews and repeats under an idempotency key give no notices.
 - An optional booking is accepted exactly when it has room, its equipment is free, a ship is expected,
   the projected fuel stays at or above the reserve until then, and it isn't held back by one that waits
   for fuel. It displaces nothing.
+- An optional booking may move exactly when its new time has room beside the others, its equipment is
+  free, a ship is expected, the reserve is kept, and it isn't held back as described above. So its move
+  never takes demand over capacity or the projection below the reserve, and never leaves less diesel at
+  the ship while one ahead of it waits for fuel. No booking moves onto another of its equipment's.
 - A waiting booking that's tried is granted exactly when it has room and fuel beside those that stand
   and those granted ahead of it, isn't held back, and the plan is at the clock's time. Otherwise it
   gets the reason given above. What was just withdrawn isn't granted.
@@ -200,12 +226,14 @@ diesel. That's only tested against worked examples and the model.
 
 **Proved of every route,** and also checked before each change is saved:
 - No booking is withdrawn while its equipment is essential.
-- No booking is removed, and only its pauses and status are edited. One that's cancelled, lapsed or
-  withdrawn for good is never edited again. Equipment is never removed, and only its priority is
+- No booking is removed, and only its time, pauses and status are edited. One that's cancelled, lapsed
+  or withdrawn for good is never edited again. Equipment is never removed, and only its priority is
   edited.
+- Only its owner moves a booking, and its length never changes. It has to be booked and not yet
+  started, and its new start has to be in the future.
 - Only the operator changes the generators or the fuel, only the council sets priorities, only its
   owner books equipment, and only the owner or the operator cancels a booking.
-- Nothing is booked, granted, withdrawn or entered while the plan's time differs from the clock's.
+- Nothing is booked, moved, granted, withdrawn or entered while the plan's time differs from the clock's.
 - No reading or ship's date is saved with the ship more than 366 days away.
 
 It's also proved that the plan is given every booking that stands or waits, with its saved figures,
@@ -222,6 +250,8 @@ That valid requests are accepted by the routes is only tested too.
 **Checked at run time,** on the stored data before each change is saved, and not proved of the routes:
 - Demand is within capacity, and a new or granted optional booking leaves the reserve. If it starts
   before the ship, none ahead of it waits for fuel.
+- A moved booking stands, with no pauses. If it's optional, it leaves the reserve, and takes no more
+  diesel while one ahead of it was waiting for fuel.
 - No essential booking waits. A booking waits or is granted only before it starts, and lapses or is
   withdrawn for good only after.
 - The saved pauses are those that the planning code works out, and those that are over stay as they
@@ -233,16 +263,18 @@ That valid requests are accepted by the routes is only tested too.
   were made. This is also tested across kills, power losses and a clock that's set back.
 
 The functions that check capacity, fuel and order are proved to accept just what the claims above
-allow. Picking out a change's new, granted and withdrawn bookings for them is only tested.
+allow. Picking out a change's new, moved, granted and withdrawn bookings for them is only tested.
 
-**Only tested:** the schedule, turning requests into half hours, watts and fuel readings, the
-replies (with their lists of pauses and `needs_ship`), previews, refusing unknown query parameters,
-quotas, logging in, which refusals can wait, which notices a change gives and who reads them, that a
-reading puts the plan right after a fast clock, and that fitting beside the essential bookings that
-run is the same as pausing none of them. The server is compared with a plain model over random
-histories, which vary the generators, the base load and the reserve, break generators down, keep long
-queues, preview entries, restart the server and set the clock back. It's also run through simulated
-crashes, disk faults and races, in which a change and its notices have to be saved together. With
-every account's 250 bookings a week long and a ship a year away, granting them all took 0.5 s. The
-slowest request measured took 0.7 s. That was an entry which made all of the waiting bookings
-essential and paused them in every second half hour, and its reply was over 100 MB.
+**Only tested:** the schedule, turning requests into half hours, watts and fuel readings, the replies
+(with their lists of pauses and `needs_ship`), previews, refusing unknown query parameters, quotas,
+logging in, which refusals can wait, which notices a change gives and who reads them, that a reading
+puts the plan right after a fast clock, and that fitting beside the essential bookings that run is the
+same as pausing none of them. So are which essential moves get `no_capacity`, that a refused move
+changes nothing, and that notices keep their times. The server is compared with a plain model over
+random histories, which vary the generators, the base load and the reserve, break generators down,
+keep long queues, move bookings, preview entries, restart the server and set the clock back. It's also
+run through simulated crashes, disk faults and races, in which a change and its notices have to be
+saved together. With every account's 250 bookings a week long and a ship a year away, granting them
+all took 0.5 s, and a move 0.1 s. The slowest request measured took 0.7 s. That was an entry which
+made all of the waiting bookings essential and paused them in every second half hour, and its reply
+was over 100 MB.
