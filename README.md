@@ -183,69 +183,88 @@ aren't events. Previews and repeats under an idempotency key give no notices.
 
 ## What's proved, and what's tested
 
-**Proved** of the planning code, for every station and list of bookings that it's given:
-- Accepting a booking never takes demand, with surges and the base load, over the available capacity,
-  and what's kept after a revision is within it.
+**Proved of the planning code,** which makes the decisions, for any generators and bookings:
+
+Booking and moving
+- Accepting a booking never takes demand, with surges and the base load, over the available capacity.
 - An optional booking is accepted exactly when it has room, its equipment is free, a ship is expected,
   the projected fuel stays at or above the reserve until then, and it isn't held back by one that waits
   for fuel. It displaces nothing.
+- A new essential booking is refused only if its equipment is already booked, or it doesn't fit beside
+  the essential bookings as they now run.
 - An optional booking may move exactly when its new time has room beside the others, its equipment is
-  free, a ship is expected, the reserve is kept, and it isn't held back as described above. So its move
-  never takes demand over capacity or the projection below the reserve, and never leaves less diesel at
-  the ship while one ahead of it waits for fuel. No booking moves onto another of its equipment's.
-- A waiting booking that's tried is granted exactly when it has room and fuel beside those that stand
-  and those granted ahead of it, isn't held back, and the plan is at the clock's time. Otherwise it
-  gets the reason given above. What was just withdrawn isn't granted.
+  free, a ship is expected, the reserve is kept, and `others_waiting` doesn't apply (see "Moving a
+  booking"). So its move never takes demand over capacity or the projection below the reserve.
+- While one ahead of it waits for fuel, a moved optional booking burns no more before the ship than it
+  did. That covers only its own diesel, and not what's granted to others after the move.
+- No booking is made or moved onto a time for which its equipment is already booked.
+
+The waiting list
+- When a waiting optional booking is tried, it's granted exactly when it has room and fuel beside those
+  that stand and those granted ahead of it, it isn't held back, and the clock hasn't been set back.
+  Otherwise its reason is `no_capacity` if it has no room, and `no_fuel` if it has. What was just
+  withdrawn isn't granted.
 - Granting optional bookings never takes demand over capacity or the projection below the reserve.
-  None that starts before the ship is granted while one ahead of it is left waiting for fuel.
+- No optional booking that starts before the ship is granted while one ahead of it is left waiting with
+  `no_fuel`. **That doesn't prove that diesel always goes in order.** A move can take a waiting booking's
+  room, so that it waits with `no_capacity` and those behind it get the diesel. REVIEWS.md has a case.
+
+Pauses and withdrawals
 - From the current half hour on, a booking is paused exactly where it's essential and has no room
   beside the homes and the more important essential bookings that run. So optional bookings have no
   part in a pause. Earlier pauses stay as they were, and the essential bookings that run always fit.
-- No revision fails, and no essential booking is withdrawn. One is refused only if its equipment is
-  already booked, or it doesn't fit beside the essential bookings as they now run.
+- Working out the withdrawals never fails, and never withdraws an essential booking. Each booking is
+  either kept or reported as withdrawn, and those that are kept fit within the capacity.
 - A booking is withdrawn for capacity only if it has no room beside the more important ones that
   stay.
 - Bookings are withdrawn for fuel from the bottom of the order, until the reserve is safe or no
   optional one is left before the ship. Stopping any sooner would have broken the reserve.
-- The order is the essential list, then the optional list, then unlisted, and among equals by id.
-- Each booking is either kept or reported as withdrawn.
-- More load never burns less. So a cancellation that moves no pause leaves the other bookings within
-  capacity, and leaves the reserve safe if it was. Time passing doesn't change the projection, until
-  the ship is due.
+- The order is the essential list, then the optional list, then unlisted equipment. Among equals, the
+  booking with the lower id comes first.
+
+Diesel and suggestions
+- Each half hour uses the generators that burn least, of those that can carry its peak.
+- More load never burns less. So a cancellation that changes no pause leaves the other bookings within
+  capacity, and leaves the reserve safe if it was.
+- Time passing doesn't change the projection, until the ship is due.
 - The time at which the reserve is reached is the first half hour within 366 days that would end
   below it if no ship came, and there's none only if no such half hour would.
 - A suggested time is one that the plan would accept, without taking another booking's capacity, and
   burns the extra diesel that it says. No such time in the period is left out for a dearer one, or
-  for a later one that costs the same. Quotas, the route's limits on dates and a clock that's been
-  set back aren't part of this.
-- Each half hour uses the generators that burn least, of those that can carry its peak.
+  for a later one that costs the same. A booking for it may still be refused for a quota, its dates or
+  a clock that's been set back.
 
-The claims state the order, overlaps and what can be rationed in their own words, and not by the
-code's helpers. They take as given that `burn_formula` in src/station.stet is how generators burn
-diesel. That's only tested against worked examples and the model.
+All of these have three gaps:
+- They hold for what the planning code is given. It's proved that loading finds every booking that
+  stands or waits, with its saved figures. It's only tested that none is loaded twice, and that each
+  route passes on the right ones, as when a move leaves out its old time.
+- They count surges only as "Limits" says, so a load whose pause is lifted partway through a half hour
+  can still overload the generators as it starts.
+- They take as given that `burn_formula` in src/station.stet is how generators burn diesel. That's
+  only tested, against worked examples and a plain model of the rules.
 
 **Proved of every route,** and also checked before each change is saved:
 - No booking is withdrawn while its equipment is essential.
 - No booking is removed, and only its time, pauses and status are edited. One that's cancelled, lapsed
-  or withdrawn for good is never edited again. Equipment is never removed, and only its priority is
-  edited.
+  or withdrawn for good is never edited again. A lapse counts only once a later change has saved it.
+  Until then, setting the clock back can undo it.
+- Equipment is never removed, and only its priority is edited.
 - Only its owner moves a booking, and its length never changes. It has to be booked and not yet
   started, and its new start has to be in the future.
 - Only the operator changes the generators or the fuel, only the council sets priorities, only its
   owner books equipment, and only the owner or the operator cancels a booking.
-- Nothing is booked, moved, granted, withdrawn or entered while the plan's time differs from the clock's.
+- Nothing is booked, moved, granted, withdrawn or entered unless the plan is at the clock's half hour.
+  After the clock is set back, a fuel reading is still taken, since it takes the plan back too.
 - No reading or ship's date is saved with the ship more than 366 days away.
 
-It's also proved that the plan is given every booking that stands or waits, with its saved figures,
-that a revision takes away just the bookings which the plan withdraws, and that granting edits only
-bookings that wait. That it's given none twice, and that each grant and reason is saved as it was
-decided, are only tested. At the limit of 100 outages, it's proved that making room forgets only the
-first to end.
+These proofs trust the store to keep its tables, the server library to say who the caller is, and the
+clock to tell the time. They also rely on two things that are only tested: the checks of role and
+ownership in src/access.stet, and the step that brings the stored fuel estimate up to date. That the
+routes accept valid requests is only tested too.
 
-These proofs take the store's word for its tables, the server library's for who the caller is, and
-the clock's for the time. They share two things with the routes, which are only tested: the tests of
-role and ownership in src/access.stet, and the step that brings the stored fuel estimate up to date.
-That valid requests are accepted by the routes is only tested too.
+**Proved of saving:** saving withdrawals takes away just the bookings that were chosen, and saving grants
+edits only bookings that wait. That each grant and reason is saved as it was decided is only tested. At
+the limit of 100 outages, making room forgets only the first to end, and only if it has ended.
 
 **Checked at run time,** on the stored data before each change is saved, and not proved of the routes:
 - Demand is within capacity, and a new or granted optional booking leaves the reserve. If it starts
@@ -265,16 +284,20 @@ That valid requests are accepted by the routes is only tested too.
 The functions that check capacity, fuel and order are proved to accept just what the claims above
 allow. Picking out a change's new, moved, granted and withdrawn bookings for them is only tested.
 
-**Only tested:** the schedule, turning requests into half hours, watts and fuel readings, the replies
-(with their lists of pauses and `needs_ship`), previews, refusing unknown query parameters, quotas,
-logging in, which refusals can wait, which notices a change gives and who reads them, that a reading
-puts the plan right after a fast clock, and that fitting beside the essential bookings that run is the
-same as pausing none of them. So are which essential moves get `no_capacity`, that a refused move
-changes nothing, and that notices keep their times. The server is compared with a plain model over
-random histories, which vary the generators, the base load and the reserve, break generators down,
-keep long queues, move bookings, preview entries, restart the server and set the clock back. It's also
-run through simulated crashes, disk faults and races, in which a change and its notices have to be
-saved together. With every account's 250 bookings a week long and a ship a year away, granting them
-all took 0.5 s, and a move 0.1 s. The slowest request measured took 0.7 s. That was an entry which
-made all of the waiting bookings essential and paused them in every second half hour, and its reply
-was over 100 MB.
+**Only tested:**
+- Turning requests into half hours, watts, outages and fuel readings, and the council's lists into ranks.
+- The schedule and the replies, with their lists of pauses and `needs_ship`.
+- Previews, refusing unknown query parameters, quotas, logging in, and which refusals can wait.
+- Which notices a change gives, who reads them, and that they keep their times.
+- Which essential moves get `no_capacity`, and that a refused move changes nothing.
+- That a new essential booking which fits beside those that run pauses none of them.
+- That a reading puts the plan right after a fast clock.
+
+The server is compared with a plain model over random histories, which vary the generators, the base
+load and the reserve, break generators down, keep long queues, move bookings, preview entries, restart
+the server and set the clock back. It's also run through simulated crashes, disk faults and races, in
+which a change and its notices have to be saved together.
+
+With every account's 250 bookings a week long and a ship a year away, granting them all took 0.5 s, and
+a move 0.1 s. The slowest requests measured took about a second. They were entries that paused every
+booking in every second half hour, and a reply to one can be over 100 MB.
