@@ -6,8 +6,12 @@ import ./atoll { column }
 import ./scenes { Machine, open_account, register, set_priorities }
 
 // This many hours after the start of the half hour in which a scene begins.
-pub fn hour(hours: Int) -> Text {
-  "{Timestamp.of((time.parse(scenes.today("09:00")) else panic("that's a time")) + 1h * hours)}"
+pub fn hour(hours: Int) -> Text { after(1h * hours) }
+
+pub fn half_past(hours: Int) -> Text { after(1h * hours + 30m) }
+
+fn after(offset: Duration) -> Text {
+  "{Timestamp.of((time.parse(scenes.today("09:00")) else panic("that's a time")) + offset)}"
 }
 
 pub fn try_book(machine: Machine, start: Int, end: Int) -> Reply {
@@ -39,17 +43,25 @@ pub data Island {
   saw: Machine,
   welder: Machine,
   pump: Machine,
-  a: Text,
-  b: Text,
-  c: Text,
+  a: Text = "",
+  b: Text = "",
+  c: Text = "",
 }
 
 pub fn Island.new() -> Island {
+  island = Island.with_nothing_booked(1_114)
+  Island { ice_maker, saw, .. } = island
+  (a, b, c) = (book(ice_maker, 10, 12), book(ice_maker, 20, 22), book(saw, 30, 32))
+  expect island.at_ship() == "800.000"
+  Island { ..island, a, b, c }
+}
+
+pub fn Island.with_nothing_booked(litres: Int) -> Island {
   operator = scenes.log_in("operator")
   expect scenes.set_generator(operator, 1, 30, 2).status() == 200
   expect scenes.set_generator(operator, 2, 50, 3).status() == 200
   expect scenes.set_base_load(operator, 0, [16; 48]).status() == 200
-  fuel = json.object().put("litres", 1_114).put("reserve_litres", 800).put("ship_arrives", hour(48))
+  fuel = json.object().put("litres", litres).put("reserve_litres", 800).put("ship_arrives", hour(48))
   expect operator.patch("/fuel", fuel.finish()).status() == 200
 
   (council, workshop) =
@@ -58,9 +70,7 @@ pub fn Island.new() -> Island {
   ice_maker = register(open_account(operator, "ice"), 20, 30)
   pump = register(open_account(operator, "clinic"), 10, 30)
   expect set_priorities(council, [pump.id], [ice_maker.id, saw.id]).status() == 200
-  (a, b, c) = (book(ice_maker, 10, 12), book(ice_maker, 20, 22), book(saw, 30, 32))
-  expect operator.get("/fuel").json_at("litres_at_ship") == "800.000"
-  Island { operator, council, ice_maker, saw, welder, pump, a, b, c }
+  Island { operator, council, ice_maker, saw, welder, pump }
 }
 
 pub fn Island.read(self, litres: Int, is_preview: Bool = false) -> Reply {
