@@ -416,6 +416,27 @@ fn World.go_through_breakdowns(edit self) {
   }
 }
 
+// Few lift a pause that has begun, so this makes many entries in each half hour of a full plan.
+fn World.go_through_restarts(edit self) {
+  @reorder(3)
+  for _ in 0..15 { @book() }
+  for _ in 0..3 {
+    @wait()
+    for _ in 0..12 {
+      match @rng.below(16) {
+        0..=6 => @set_generator(1 + @rng.below(3))
+        7..=10 => @set_base_load()
+        11 => @cancel_beside_a_pause()
+        12 | 13 => @reorder(2 + @rng.below(2))
+        else => if @one_in(4) { @set_clock_back() } else { @enter_fuel() }
+      }
+
+      @compare_schedule()
+      @compare_fuel_and_bookings()
+    }
+  }
+}
+
 // Few lead to a long queue either, so this keeps one, and frees diesel and room a little at a time.
 fn World.go_through_shortages(edit self) {
   for _ in 0..60 {
@@ -494,6 +515,14 @@ test "the server agrees with the model through many breakdowns" with scenarios {
   with_server(() => {
     var world = World(u64(each(100..140)))
     for _ in 0..3 { world.go_through_breakdowns() }
+  })
+}
+
+test "the server agrees with the model through many restarts" with scenarios {
+  set_time_limit(120s)
+  with_server(() => {
+    var world = World(u64(each(400..430)))
+    for _ in 0..2 { world.go_through_restarts() }
   })
 }
 

@@ -61,7 +61,8 @@ pub fn Island.with_nothing_booked(litres: Int) -> Island {
   expect scenes.set_generator(operator, 1, 30, 2).status() == 200
   expect scenes.set_generator(operator, 2, 50, 3).status() == 200
   expect scenes.set_base_load(operator, 0, [16; 48]).status() == 200
-  fuel = json.object().put("litres", litres).put("reserve_litres", 800).put("ship_arrives", hour(48))
+  fuel =
+    json.object().put("litres", litres).put("reserve_litres", 800).put("ship_arrives", hour(48))
   expect operator.patch("/fuel", fuel.finish()).status() == 200
 
   (council, workshop) =

@@ -16,6 +16,7 @@ pub data Run {
   fate: Text = "booked",
   reason: Text = "",
   paused: List<Int> = [],
+  stopped: Int? = none,  // The latest half hour that was under way while it was paused.
 }
 
 pub data Model {
@@ -65,7 +66,7 @@ pub fn Model.base_kw(self, slot: Int) -> Int {
 
 pub fn Model.kw(self, slot: Int, with_surges: Bool) -> Int {
   @base_kw(slot) + @runs.filter(run => run.is_on(slot)).sum(run => {
-    if with_surges and not run.is_on(slot - 1) {
+    if with_surges and (not run.is_on(slot - 1) or run.stopped == slot) {
       @loads[run.load].surge
     } else {
       @loads[run.load].kw
@@ -156,6 +157,8 @@ pub fn Model.order(self) -> List<Int> {
 fn Model.pause(edit self) {
   order = @order()
   for i in order {
+    if (@runs[i].stopped else @now) > @now { @runs[i].stopped = none }  // The clock went back.
+    if @runs[i].paused.has(@now) { @runs[i].stopped = @now }
     @runs[i].paused = @runs[i].paused.filter(slot => slot < @now)
   }
 

@@ -28,6 +28,15 @@ pub fn work_out(station: Station, now: Slot, ordered: [Booking]) -> List<Booking
   claim every i in 0..result.size { is_paused_rightly(station, now, result[..i], result[i]) }
   claim is_within_capacity(station, now, result.filter(it => it.is_essential()))
 
+  // The harm: a load starts with no room for its surge. One that has stopped in this half hour, or
+  // has started in it, needs that room for the rest of it. Any other needs what it did.
+  claim every i in 0..result.size {
+    was = ordered[i]
+    if was.span.has(now) {
+      result[i].need_at(now) == if was.runs_in(now) { was.need_at(now) } else { was.surge }
+    }
+  }
+
   // Only more important bookings and its own past decide whether one runs. So taking the bookings
   // in turn comes to the same as taking the half hours in turn.
   end = ordered.filter(it => it.is_essential()).map(it => it.span.end).max() else now

@@ -350,6 +350,17 @@ pub State is saved_state.Stored {
 
     tx.guard_rule("pauses that are over stay as they were", keeps_past)
 
+    counts_starts = bookings.all_changes(before.bookings, (id, was, now) => {
+      (first, last) =
+        (after.to_plan(id, was else return true), after.to_plan(id, now else return true))
+      not has_to_start(first, grid.now) or has_to_start(last, grid.now)
+    })
+
+    tx.guard_rule(
+      "a load that has stopped needs its surge for the rest of the half hour",
+      counts_starts,
+    )
+
     added = after.changed_since(before, (was, now) => {
       now.is_accepted_since(was) and not after.is_essential(now)
     })
@@ -518,6 +529,11 @@ pub State is saved_state.Stored {
 
 pub fn State.is_essential(self, booking: SavedBooking) -> Bool {
   @equipment_of(booking).priority is :essential(_)
+}
+
+// Whether it can only run in this half hour with room for its surge.
+fn has_to_start(booking: Booking, slot: Slot) -> Bool {
+  not booking.span.has(slot) or booking.is_paused(slot) or booking.draw(slot).peak == booking.surge
 }
 
 // The bookings that have been added or edited, and pass a test of how they were and how they are.

@@ -168,6 +168,15 @@ test "pauses that are over stay as they were" {
   expect broken_at(3, later, "op", :operator, state => pause(edit state, "water")).contains("over")
 }
 
+test "a load that has stopped needs its surge for the rest of the half hour" {
+  var stopped = sample()
+  book(edit stopped, "water", "pump", -1, 3)
+  set_spare_fuel(edit stopped, 100_000)
+  expect stopped.bookings.update("water", booking => { booking.paused = [false, true] })
+  expect broken_in(stopped, "op", :operator, state => book(edit state, "water", "pump", -1, 3))
+    .contains("needs its surge")
+}
+
 test "a new optional booking leaves the reserve" {
   expect broken_by_ann(state => book(edit state, next_id, "freezer", 4, 5)) == ""
   expect broken_by_ann(state => book(edit state, next_id, "freezer", 4, 6)).contains("reserve")
