@@ -8,7 +8,7 @@
 
 ## Rules that must always hold
 1. In any half hour in which bookings run, they fit within the capacity of the generators that are
-   available, with their surges and the homes' base load.
+   available, with their surges and the homes' base load. That counts the surge of every restart.
 2. No optional booking is accepted if the fuel would fall below the reserve before the ship arrives.
 3. An essential booking is never withdrawn, and no optional booking ever causes or lengthens a pause.
 4. When fuel is short, bookings are withdrawn from the bottom of the council's order, until the
@@ -59,6 +59,8 @@ Pauses
 - A booking that's cancelled or withdrawn keeps the pauses that were over by then, and loses the
   rest. The half hour that's under way doesn't count as over.
 - A pause that's lifted during the half hour in which it began leaves no trace in `paused`.
+- A load that has stopped needs its surge even if the council then makes it optional. With no room for
+  that, it's withdrawn. Its restart can also pause a less important essential booking.
 - Equipment is still booked while it's paused, so it gets `already_booked` for that time.
 - Lifting a pause can withdraw optional bookings for fuel, as well as for capacity.
 
@@ -93,7 +95,8 @@ Generators and fuel
   available, nothing can be booked then, and what's left is taken to run flat out.
 - Between readings, each half hour's planned diesel is taken off the estimate as it begins, and
   isn't given back, or added to if a pause then lifts. A reading is charged all of the half hour that
-  it's entered in. A negative estimate or projection is a shortfall.
+  it's entered in, as the schedule then shows it, and so with any generator that a restart needs. A
+  negative estimate or projection is a shortfall.
 - The ship's time is rounded up to a half hour. Once it has passed, a fuel entry has to give the
   next.
 - The reserve is looked for as far as the half hour that starts 366 days after the current one.
@@ -102,7 +105,8 @@ Generators and fuel
 The clock
 - If it's set back to before the half hour of the plan's last change, the plan waits for it. A fuel
   reading takes the plan back, with the bookings and outages that had only seemed to be over. An
-  outage that was entered with no start begins no later than that reading.
+  outage that was entered with no start begins no later than that reading. Only a booking's latest
+  stop is remembered, and that's forgotten if it's in a later half hour than the reading.
 - While the plan waits, the schedule, suggestions and fuel are shown from the plan's time. Bookings
   and outages are listed by the clock's, and a booking can be cancelled until that says it has
   ended. That works the pauses out from the plan's time. But if it would withdraw another booking it

@@ -87,6 +87,11 @@ cancellation works them out afresh, apart from those that are over. Optional boo
 room that's left, and give way when a pause lifts, so a cancellation's reply has `withdrawn` too. A
 new essential booking gets `no_capacity` if it would be paused, or would pause another.
 
+A load that has been paused in the half hour under way has stopped. It runs again in that half hour
+only if there's room for its surge, and otherwise stays paused until a half hour that has that room.
+The surge then counts for the rest of the half hour, so the schedule shows it and optional bookings
+give way to it. A preview stops nothing.
+
 **Don't run a booking while its `needs_ship` is true.** A late ship withdraws nothing until the
 operator enters its new date, so look before you start. The fuel figures have `reserve_reached`,
 which is the start of the first half hour that would end below the reserve if no ship came and the
@@ -162,7 +167,7 @@ aren't events. Previews and repeats under an idempotency key give no notices.
 
 ## Limits
 
-- **A surge counts only on starting,** in a booking's first half hour and in the first after a pause.
+- **A surge counts only on starting,** in a booking's first half hour and as it restarts after a pause.
   Equipment that restarts by itself, such as a compressor on a thermostat, isn't allowed for. And a
   breakdown at 10:25 can stop a booking that began at 10:00, if its surge no longer fits.
 - **Optional loads may be booked for after the ship,** which is assumed to bring their diesel. If
@@ -172,8 +177,8 @@ aren't events. Previews and repeats under an idempotency key give no notices.
   those behind it wait for the next entry, booking, move or cancellation. The operator can cancel it,
   or send `{}` to `PATCH /fuel` to have the list tried.
 - **Withdrawing a booking that's under way is final,** even if the cause was a mistyped reading.
-- **A pause that's lifted within a half hour adds no surge or diesel to it.** Planning is in whole half
-  hours, so that restart isn't allowed for, and the estimate is a little high until the next reading.
+- **A pause that's lifted within a half hour adds no diesel to it.** Planning is in whole half hours, so
+  the estimate is a little high until the next reading.
 - **An essential booking may empty the tank.** It's accepted without the operator's consent, and only
   the fuel figures say so.
 - **The operator may reset any password,** and so can sign in as the council.
@@ -213,6 +218,8 @@ Pauses and withdrawals
 - From the current half hour on, a booking is paused exactly where it's essential and has no room
   beside the homes and the more important essential bookings that run. So optional bookings have no
   part in a pause. Earlier pauses stay as they were, and the essential bookings that run always fit.
+- When the pauses are worked out, a load that was paused in the current half hour, or had restarted in
+  it, needs room for its surge in that half hour. Any other needs just what it did.
 - Working out the withdrawals never fails, and never withdraws an essential booking. Each booking is
   either kept or reported as withdrawn, and those that are kept fit within the capacity.
 - A booking is withdrawn for capacity only if it has no room beside the more important ones that
@@ -238,8 +245,7 @@ All of these have three gaps:
 - They hold for what the planning code is given. It's proved that loading finds every booking that
   stands or waits, with its saved figures. It's only tested that none is loaded twice, and that each
   route passes on the right ones, as when a move leaves out its old time.
-- They count surges only as "Limits" says, so a load whose pause is lifted partway through a half hour
-  can still overload the generators as it starts.
+- They count surges only as "Limits" says.
 - They take as given that `burn_formula` in src/station.stet is how generators burn diesel. That's
   only tested, against worked examples and a plain model of the rules.
 
@@ -274,7 +280,7 @@ the limit of 100 outages, making room forgets only the first to end, and only if
 - No essential booking waits. A booking waits or is granted only before it starts, and lapses or is
   withdrawn for good only after.
 - The saved pauses are those that the planning code works out, and those that are over stay as they
-  were.
+  were. A load that has stopped in the current half hour needs its surge for the rest of it.
 - The reserve is safe, or no optional booking stands before the ship.
 - Each withdrawal had to be made even without the change's optional grants, and follows the council's
   order.

@@ -19,6 +19,9 @@ pub data Booking {
   priority: Priority,
   // Whether it's paused in each of its half hours, from the first up to the last in which it is.
   paused: List<Bool> = [],
+  // The last half hour in which it was found paused while that was under way. It had stopped, even
+  // if that pause has been lifted.
+  stopped_in: Slot? = none,
 } where 0 < running <= surge
 
 pub fn Booking.is_essential(self) -> Bool { @priority is :essential(_) }
@@ -79,9 +82,9 @@ pub spec fn Booking.running_at(self, slot: Int) -> Int {
 }
 
 // The capacity that it takes to run in this half hour. It has to start if it didn't run in the
-// last.
+// last, or has stopped in this one.
 pub spec fn Booking.need_at(self, slot: Int) -> Int {
-  if @runs_in(slot - 1) { @running } else { @surge }
+  if @runs_in(slot - 1) and @stopped_in != slot { @running } else { @surge }
 }
 
 pub spec fn Booking.peak_at(self, slot: Int) -> Int {
@@ -117,20 +120,24 @@ pub fn Booking.pause(edit self, slot: Slot) {
   @paused[slot - @span.start] = true
 }
 
-// Whether the two differ only in their pauses from `now` on.
+// Whether the two differ only in where they've stopped, and in their pauses from `now` on.
 pub spec fn Booking.is_same_before(self, other: Booking, now: Slot) -> Bool {
-  self == Booking { ..other, paused: @paused }
+  self == Booking { ..other, paused: @paused, stopped_in: @stopped_in }
     and every slot in @span.start..now { @runs_in(slot) == other.runs_in(slot) }
 }
 
-// The same booking, with no pause from `now` on.
+// The same booking, with no pause from `now` on. If it was paused in `now`, it has to start again.
 pub fn Booking.resumed(self, now: Slot) -> Booking {
   claim result.is_same_before(self, now)
   claim every slot in max(@span.start, now)..@span.end { result.runs_in(slot) }
 
   over = @paused.first_items(max(now - @span.start, 0))
   last = over.find_last_where(is_paused => is_paused) else -1
-  Booking { ..self, paused: copy over[..last + 1] }
+
+  // If the plan has been taken back, a later half hour had only seemed to be under way.
+  earlier = if @stopped_in is some(slot) and slot <= now { some(slot) } else { none }
+  stopped_in = if @is_paused(now) { some(now) } else { earlier }
+  Booking { ..self, paused: copy over[..last + 1], stopped_in }
 }
 
 // What it draws in one of its own half hours.
@@ -140,10 +147,12 @@ pub fn Booking.draw(self, slot: Slot) -> Draw {
   }
 
   // This only makes it faster. Most half hours come after a booking's start and all of its pauses.
-  if slot > @span.start + @paused.size { return Draw { running: @running, peak: @running } }
+  if slot > @span.start + @paused.size and @stopped_in != slot {
+    return Draw { running: @running, peak: @running }
+  }
 
   if @is_paused(slot) { return Draw {} }
-  is_starting = slot == @span.start or @is_paused(slot - 1)
+  is_starting = slot == @span.start or @is_paused(slot - 1) or @stopped_in == slot
   Draw { running: @running, peak: if is_starting { @surge } else { @running } }
 }
 

@@ -126,7 +126,7 @@ spec fn only_moves_pauses(before: State, after: State) -> Bool {
       or (before.bookings.row(id) is some(was)
         and after.bookings.row(id) is some(saved)
         and was.status is :booked
-        and was == SavedBooking { ..saved, paused: was.paused })
+        and was == SavedBooking { ..saved, paused: was.paused, stopped_in: was.stopped_in })
   }
 }
 
@@ -136,7 +136,12 @@ spec fn only_settles(before: State, after: State) -> Bool {
     after.bookings.row(id) == before.bookings.row(id)
       or (before.bookings.row(id) is some(was)
         and after.bookings.row(id) is some(saved)
-        and was == SavedBooking { ..saved, status: :booked, paused: was.paused }
+        and was == SavedBooking {
+          ..saved,
+          status: :booked,
+          paused: was.paused,
+          stopped_in: was.stopped_in,
+        }
         and (saved.status is :booked
           or (saved.status is :withdrawn(_, _) | :waiting(_)
             and before.equipment.row(was.equipment) is some(equipment)
@@ -161,8 +166,9 @@ fn save_pauses(edit state: State, planned: [Booking]) {
 
   for booking in planned {
     saved = state.bookings.get(booking.id) else panic("a booking is never removed")
-    if saved.paused != booking.paused {
-      state.bookings.put(booking.id, SavedBooking { ..saved, paused: booking.paused })
+    Booking { paused, stopped_in, .. } = booking
+    if saved.paused != paused or saved.stopped_in != stopped_in {
+      state.bookings.put(booking.id, SavedBooking { ..saved, paused, stopped_in })
     }
   }
 }

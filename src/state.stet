@@ -77,7 +77,9 @@ pub data SavedBooking {
   equipment: Text,
   span: Span,
   status: Status = :booked,
-  paused: List<Bool> = [],  // As in `Booking`.
+  // These are as in `Booking`.
+  paused: List<Bool> = [],
+  stopped_in: Slot? = none,
 }
 
 // That's final only if it's under way.
@@ -146,6 +148,7 @@ pub fn State.to_plan(self, id: Str, saved: SavedBooking) -> Booking {
     surge,
     priority,
     paused: saved.paused,
+    stopped_in: saved.stopped_in,
   }
 }
 
@@ -160,7 +163,8 @@ pub spec fn State.holds(self, booking: Booking) -> Bool {
 }
 
 pub spec fn State.holds_pauses(self, booking: Booking) -> Bool {
-  @bookings.row(booking.id) is some(saved) and saved.paused == booking.paused
+  @bookings.row(booking.id) is some(saved)
+    and (saved.paused, saved.stopped_in) == (booking.paused, booking.stopped_in)
 }
 
 // The bookings that are under way in the half hour `now` or still to come, in the order in which
@@ -261,7 +265,7 @@ pub spec fn State.holds_waiting(self, waiting: Waiting) -> Bool {
   @bookings.row(booking.id) is some(saved)
     and saved.status is :waiting(wait)
     and (saved.equipment, saved.span, wait.reason) == (booking.equipment, booking.span, reason)
-    and saved.paused == booking.paused
+    and (saved.paused, saved.stopped_in) == (booking.paused, booking.stopped_in)
     and @equipment.row(saved.equipment) is some(it)
     and (it.running, it.surge, it.priority) == (booking.running, booking.surge, booking.priority)
 }
@@ -338,7 +342,8 @@ pub State is saved_state.Stored {
     tx.guard_rule("booked demand is within the available capacity", fits)
 
     ordered = in_order(standing)
-    is_up_to_date = pauses.work_out(grid.station, grid.now, ordered) == ordered
+    is_up_to_date = pauses.work_out(grid.station, grid.now, ordered).map(it => it.paused)
+      == ordered.map(it => it.paused)
     tx.guard_rule("a booking is paused just where it's essential and has no room", is_up_to_date)
 
     keeps_past = bookings.all_changes(before.bookings, (id, was, now) => {
@@ -417,8 +422,13 @@ pub State is saved_state.Stored {
       if was is some(first) {
         now is some(last)
           and first.status is :booked | :waiting(_)
-          and first
-            == SavedBooking { ..last, span: first.span, status: first.status, paused: first.paused }
+          and first == SavedBooking {
+            ..last,
+            span: first.span,
+            status: first.status,
+            paused: first.paused,
+            stopped_in: first.stopped_in,
+          }
       } else {
         true
       }
