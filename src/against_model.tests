@@ -473,6 +473,32 @@ fn World.go_through_moves(edit self) {
   }
 }
 
+// Enters a ship that's due soon, and a reading that leaves at most a few litres spare.
+fn World.enter_shortage(edit self) {
+  var next = Model { ..@model, ship: @model.now + 4 + @rng.below(4) }
+  level = next.reserve + next.burn_between(next.now, next.ship) + @rng.below(6_000) - 1_000
+  next.measure(level)
+  body = json.object().put("litres", litres(level)).put("ship_arrives", time_of(next.ship))
+  @enter("PATCH", "/fuel", body.finish(), next)
+}
+
+// Keeps bookings waiting for fuel as the ship nears, while others come and go in their room.
+fn World.go_through_last_hours(edit self) {
+  @reorder(0)
+  @enter_shortage()
+  for _ in 0..40 {
+    match @rng.below(20) {
+      0 => @enter_shortage()
+      1..=3 => @cancel_an_open_one()
+      4 | 5 => @compare_suggestions()
+      6..=11 => @move()
+      else => @book(may_wait: not @one_in(4))
+    }
+
+    @compare_fuel_and_bookings()
+  }
+}
+
 fn World.compare_notices(self) {
   reply = @machines[0].owner.get("/notices?after={max(@notices.size - 200, 0)}")
   expect column(reply, "notices", "booking") == @notices.last_items(200).map(it => @ids[it.0])
@@ -539,5 +565,13 @@ test "the server agrees with the model through many moves" with scenarios {
   with_server(() => {
     var world = World(u64(each(300..340)))
     for _ in 0..3 { world.go_through_moves() }
+  })
+}
+
+test "the server agrees with the model in the last hours before the ship" with scenarios {
+  set_time_limit(120s)
+  with_server(() => {
+    var world = World(u64(each(500..540)))
+    for _ in 0..2 { world.go_through_last_hours() }
   })
 }

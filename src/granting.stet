@@ -71,7 +71,7 @@ pub fn take_turns(
 
   claim is_on_time or every turn in result { turn.reason is not none }
 
-  // The harms: an overload, a broken reserve, and diesel that goes out of turn.
+  // The harms: an overload, a broken reserve, and diesel or room that goes out of turn.
   claim if is_within_capacity(grid.station, grid.now, standing) {
     is_within_capacity(grid.station, grid.now, standing + granted(result))
   }
@@ -84,6 +84,12 @@ pub fn take_turns(
           and other.reason is some(:no_fuel) {
         not other.booking.outranks(turn.booking)
       }
+    }
+  }
+
+  claim every i in 0..result.size {
+    if result[i].reason is some(:no_fuel) {
+      not grid.loses_room(standing + granted(result[..i]), standing + granted(result), result[i].booking)
     }
   }
 

@@ -193,24 +193,38 @@ fn Model.grant(edit self, index: Int) {
   @runs[index].reason = ""
 }
 
+// Whether a run that waits would fit.
+fn Model.has_room_for(self, run: Run) -> Bool {
+  numbers(run.start, run.end).all(slot => {
+    need = if slot == run.start { @loads[run.load].surge } else { @loads[run.load].kw }
+    @kw(slot, true) + need <= @available_kw(slot)
+  })
+}
+
+fn Model.waiting_for_fuel_ahead_of(self, index: Int) -> List<Run> {
+  place = @loads[@runs[index].load].place
+  ahead = @queue().filter(i => (@loads[@runs[i].load].place, i) < (place, index))
+  ahead.map(i => @runs[i]).filter(run => run.reason == "no_fuel")
+}
+
+// Whether an optional run that stands here has taken room that one of those had `before`.
+fn Model.has_taken_room(self, index: Int, before: Model) -> Bool {
+  @waiting_for_fuel_ahead_of(index).any(run => before.has_room_for(run) and not @has_room_for(run))
+}
+
 // What a request for an optional run would be refused for, or "".
-fn Model.refusal(self, index: Int) -> Text {
+fn Model.refusal(self, index: Int, before: Model) -> Text {
   var with_it = copy self
   with_it.grant(index)
-  run = @runs[index]
-  ahead = @queue().filter(i => {
-    (@loads[@runs[i].load].place, i) < (@loads[run.load].place, index)
-  })
-
   if with_it.is_overloaded() { return "no_capacity" }
   if @ship <= @now { return "ship_overdue" }
   if with_it.at_ship() < @reserve { return "below_reserve" }
-  if run.start < @ship and ahead.any(i => @runs[i].reason == "no_fuel") { return "others_waiting" }
-  ""
+  takes_diesel = @runs[index].start < @ship and not @waiting_for_fuel_ahead_of(index).is_empty()
+  if takes_diesel or with_it.has_taken_room(index, before) { "others_waiting" } else { "" }
 }
 
 fn Model.try_to_grant(edit self, index: Int) {
-  match @refusal(index) {
+  match @refusal(index, self) {
     "" => @grant(index)
     "no_capacity" => @runs[index].reason = "no_capacity"
     else => @runs[index].reason = "no_fuel"
@@ -289,7 +303,7 @@ pub fn Model.with_run(self, new: Run, may_wait: Bool = false) -> Model {
     return next
   }
 
-  code = next.refusal(@runs.size)
+  code = next.refusal(@runs.size, self)
   if may_wait and code is "no_capacity" | "below_reserve" | "others_waiting" {
     next.runs[@runs.size].fate = "waiting"
   } else if code != "" {
@@ -324,9 +338,10 @@ pub fn Model.with_move(self, index: Int, start: Int) -> Model {
       if paused.has(index) or is_worse { fail Refused { code: "no_capacity" } }
     }
   } else {
-    code = next.refusal(index)
+    code = next.refusal(index, self)
     has_the_diesel = was.start < @ship and next.at_ship() >= @at_ship()
-    if code != "" and not (code == "others_waiting" and has_the_diesel) { fail Refused { code } }
+    is_in_turn = has_the_diesel and not next.has_taken_room(index, self)
+    if code != "" and not (code == "others_waiting" and is_in_turn) { fail Refused { code } }
   }
 
   next.revise()

@@ -40,7 +40,8 @@ pub fn check(grid: Grid, others: [Booking], waiting: [Waiting], was: Booking, mo
         and not is_out_of_turn(grid, others, waiting, was, moved))
   }
 
-  // The harms: an overload, a broken reserve, and less diesel for one that's waiting ahead of it.
+  // The harms: an overload, a broken reserve, and less diesel or no room for one that's waiting for
+  // fuel ahead of it.
   claim if not moved.is_essential()
       and succeeds
       and is_within_capacity(grid.station, grid.now, others) {
@@ -50,6 +51,14 @@ pub fn check(grid: Grid, others: [Booking], waiting: [Waiting], was: Booking, mo
   claim if not moved.is_essential() and succeeds {
     grid.is_above_reserve(others + [moved])
       and not (is_behind_for_fuel(waiting, moved) and leaves_less(grid, others, was, moved))
+  }
+
+  claim if not moved.is_essential() and succeeds {
+    every it in waiting {
+      if it.reason is :no_fuel and it.booking.outranks(moved) {
+        not grid.loses_room(others + [was], others + [moved], it.booking)
+      }
+    }
   }
 
   if plan.is_double_booked(others, waiting, moved) { fail Refusal.already_booked }

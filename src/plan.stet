@@ -1,6 +1,6 @@
 // Decides which bookings are accepted and which are withdrawn. Each function here is given the
 // bookings that stand, in any order.
-import ./capacity { is_crowded_out, is_within_capacity, Split }
+import ./capacity { Headroom, is_crowded_out, is_within_capacity, Split }
 import ./demand { Booking, Demand, in_order, is_in_order }
 import ./fuel { Budget, bystanders_burn_nothing, Tank }
 import ./half_hours { Slot, Span }
@@ -264,6 +264,23 @@ pub spec fn Grid.has_room_for(self, bookings: [Booking], new: Booking) -> Bool {
   }
 }
 
+// Whether a waiting booking has room beside the bookings `before`, and none beside those `after`.
+pub spec fn Grid.loses_room(self, before: [Booking], after: [Booking], waiter: Booking) -> Bool {
+  @has_room_for(before, waiter) and not @has_room_for(after, waiter)
+}
+
+pub fn Grid.any_loses_room(self, before: [Booking], after: [Booking], waiters: [Booking]) -> Bool {
+  claim result == any waiter in waiters { @loses_room(before, after, waiter) }
+
+  end = waiters.map(it => it.span.end).max() else return false
+  (headroom, was, will_be) = (Headroom(@station, @now, end), Demand(@now, before), Demand(@now, after))
+  for waiter in waiters {
+    if not headroom.can_add(will_be, waiter) and headroom.can_add(was, waiter) { return true }
+  }
+
+  false
+}
+
 pub spec fn Grid.can_add_optional(self, bookings: [Booking], new: Booking) -> Bool {
   @has_room_for(bookings, new)
     and @tank is some(tank)
@@ -313,6 +330,15 @@ pub fn Grid.book(self, bookings: [Booking], waiting: [Waiting], new: Booking) ->
 
   claim if @is_open_to(bookings, waiting, new) and is_within_capacity(@station, @now, bookings) {
     succeeds and result.no_capacity.is_empty()
+  }
+
+  // The harm: one that waits for fuel is left waiting for room, and so loses its turn for diesel.
+  claim if not new.is_essential() and succeeds {
+    every it in waiting {
+      if it.reason is :no_fuel and not new.outranks(it.booking) {
+        not @loses_room(bookings, result.kept, it.booking)
+      }
+    }
   }
 
   if is_double_booked(bookings, waiting, new) { fail Refusal.already_booked }

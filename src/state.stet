@@ -418,6 +418,9 @@ pub State is saved_state.Stored {
 
     tx.guard_rule("fuel is withdrawn from the bottom of the order, and no further", had_to_go)
 
+    keeps_room = not before.is_room_taken(grid, kept, added, waiting)
+    tx.guard_rule("no optional booking takes the room of one ahead that waits for fuel", keeps_room)
+
     is_only_ended = bookings.all_changes(before.bookings, (_, was, now) => {
       if was is some(first) {
         now is some(last)
@@ -566,6 +569,30 @@ fn State.is_jump(self, grid: Grid, moved: Booking) -> Bool {
   was = @to_plan(moved.id, @bookings.get(moved.id) else panic("only a saved booking is moved"))
   others = @standing(grid.now).filter(it => it.id != moved.id)
   moving.jumps_queue(grid, others, @waiting(grid.now), was, moved)
+}
+
+// Whether the optional bookings that a change has `added` to those it `kept` take the room of one
+// that waits for fuel, or did until now, and is ahead of them all.
+fn State.is_room_taken(
+  self,
+  grid: Grid,
+  kept: [Booking],
+  added: [Booking],
+  waiting: [Waiting],
+) -> Bool {
+  first = added.min_by(it => it.place()) else return false
+  ahead = waiting.filter(it => {
+    reason_was = @bookings.get(it.booking.id)?.status.reason()
+    it.booking.goes_before(first) and (it.reason is :no_fuel or reason_was is some(:no_fuel))
+  })
+
+  old_times = added.filter_map(it => {
+    was = try @bookings.get(it.id)
+    if was.status is :booked { some(@to_plan(it.id, was)) } else { none }
+  })
+
+  not ahead.is_empty()
+    and grid.any_loses_room(kept + old_times, kept + added, ahead.map(it => it.booking))
 }
 
 fn State.withdrawn_since(self, before: State, shortage: Shortage) -> List<Booking> {

@@ -324,6 +324,29 @@ test "no optional booking gets diesel while one ahead waits for it" {
   }
 }
 
+test "no optional booking takes the room of one ahead that waits for fuel" {
+  // The kiln waits for the ship's half hour, and needs 60 of the 110 kW. So does the freezer.
+  var before = sample()
+  before.equipment.put("kiln", machine("ann", :ranked(1)))
+  book(edit before, "x firing", "kiln", 10, 11)
+  book(edit before, "y more ice", "freezer", 12, 13)
+  way = each("a request", "a move", "a grant")
+  if way == "a grant" {
+    book(edit before, "y more ice", "freezer", 10, 11)
+    set_status(edit before, "y more ice", :waiting(for_fuel))
+  }
+
+  for reason in Shortage.all {
+    set_status(edit before, "x firing", :waiting(Wait { reason }))
+    broken = broken_in(before, "ann", :customer, state => {
+      book(edit state, if way == "a request" { next_id } else { "y more ice" }, "freezer", 10, 11)
+      set_status(edit state, "x firing", :waiting(Wait { reason: :no_capacity }))
+    })
+
+    expect if reason is :no_fuel { broken.contains("takes the room") } else { broken == "" }
+  }
+}
+
 test "an essential booking never waits" {
   expect broken_in(waiting_sample(), "council", :council, state => {
     expect state.equipment.update("kiln", kiln => { kiln.priority = :essential(2) })
