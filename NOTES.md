@@ -1,11 +1,5 @@
 # Notes
 
-## Open questions
-- May an optional booking be moved while one ahead of it waits for fuel? Rule 10 would refuse a new
-  request, but a move may use the diesel that it gives up. For now it may if it already starts before
-  the ship and would burn no more before then, as rule 15 says. It may then take the room that
-  the other was waiting to use.
-
 ## Rules that must always hold
 1. In any half hour in which bookings run, they fit within the capacity of the generators that are
    available, with their surges and the homes' base load. That counts the surge of every restart.
@@ -29,6 +23,8 @@
 15. A move counts as accepting the booking, under rules 2 and 7. While one ahead of it waits for fuel,
     an optional booking isn't moved from after the ship to before it, or to a time that burns more
     before the ship.
+16. No optional booking is accepted, moved or granted so as to take the room of one ahead of it that
+    waits for fuel.
 
 ## Other rules
 Bookings
@@ -50,7 +46,8 @@ Moving
 - Even between two times after the ship, an optional booking isn't moved while the projection is below
   the reserve or the ship's date has passed.
 - A move is judged by the waiting list as it stands. So one that waits for room doesn't hold it back,
-  even if the move gives it that room and leaves it waiting for fuel.
+  even if the move gives it that room and leaves it waiting for fuel. Nor can a move take the room of
+  one that has none while the booking is at its old time.
 - An essential move doesn't count as pausing another booking in a half hour if all that are then
   paused are paused now, or all would be if it were cancelled.
 
@@ -76,7 +73,8 @@ Withdrawals
 
 Waiting
 - A change doesn't try what it has just withdrawn, which keeps the reason that it was withdrawn for.
-  If that's `no_fuel` and it waits, it holds back those behind it at once.
+  If that's `no_fuel` and it waits, it holds back those behind it at once. But one that stands already
+  isn't withdrawn to leave it room.
 - A request that gets 202 is tried in the same change. So if a booking that held it back has lapsed
   since the last change, the 202 can show it as `booked`, under `granted` and with a notice.
 - A request with `wait` that has no room waits even if there's no reading or the ship's date has

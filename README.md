@@ -119,7 +119,8 @@ its place among its equals, and **a move that's refused leaves every booking as 
 - Its old time doesn't count against it. The two may overlap, and it can use the room and diesel that
   it gives up. Otherwise it's judged as a new booking is, and gets the same errors.
 - An optional booking displaces nothing. While one ahead of it waits with `no_fuel`, it gets
-  `others_waiting` if it would burn more before the ship, or would move from after the ship to before.
+  `others_waiting` if it would burn more before the ship, would move from after the ship to before, or
+  would leave that one without room.
 - An essential booking displaces optional ones, and gets `no_capacity` if it would be paused or would
   pause another. One that's already paused for it may stay so.
 
@@ -134,7 +135,7 @@ One that's under way is `withdrawn` for good, as are those from before there was
 With `"wait":true`, an optional request that would get `no_capacity`, `below_reserve` or
 `others_waiting` gets 202, and waits too. Essential requests never wait.
 
-**Don't run a booking while it's `waiting`.** It has no room or diesel. But it holds its equipment,
+**Don't run a booking while it's `waiting`.** It hasn't been given room or diesel. But it holds its equipment,
 counts among the account's 250, and can be cancelled. If it's still waiting when its first half hour
 begins, it's `lapsed` for good.
 
@@ -152,6 +153,12 @@ bookings are tried one by one in the council's order, and among equals the oldes
 it that starts before the ship is granted, accepted or suggested. A new request comes last among its
 equals, and gets `others_waiting` if nothing else refuses it. Waiting with `no_capacity` holds nobody
 back.
+
+**A booking that waits with `no_fuel` keeps its room** from the optional bookings behind it, before and
+after the ship. A request or move that would leave it without room gets `others_waiting` if nothing else
+refuses it, and that time isn't suggested. A request with `wait`, or a booking that's already waiting,
+waits with `no_fuel` instead. They may share its time if it still fits. Each waiting booking only has to
+fit by itself, beside those that stand. Essential bookings and those ahead of it may still take its room.
 
 ## Notices
 
@@ -211,8 +218,10 @@ The waiting list
   withdrawn isn't granted.
 - Granting optional bookings never takes demand over capacity or the projection below the reserve.
 - No optional booking that starts before the ship is granted while one ahead of it is left waiting with
-  `no_fuel`. **That doesn't prove that diesel always goes in order.** A move can take a waiting booking's
-  room, so that it waits with `no_capacity` and those behind it get the diesel. REVIEWS.md has a case.
+  `no_fuel`.
+- No optional booking is accepted, moved or granted so as to leave one that waits with `no_fuel` ahead of
+  it without the room that it had. An essential booking or a better rank can, and those behind it may then
+  get the diesel.
 
 Pauses and withdrawals
 - From the current half hour on, a booking is paused exactly where it's essential and has no room
@@ -275,6 +284,8 @@ the limit of 100 outages, making room forgets only the first to end, and only if
 **Checked at run time,** on the stored data before each change is saved, and not proved of the routes:
 - Demand is within capacity, and a new or granted optional booking leaves the reserve. If it starts
   before the ship, none ahead of it waits for fuel.
+- A change's new, moved and granted optional bookings don't take the room of one that waits for fuel
+  ahead of them all.
 - A moved booking stands, with no pauses. If it's optional, it leaves the reserve, and takes no more
   diesel while one ahead of it was waiting for fuel.
 - No essential booking waits. A booking waits or is granted only before it starts, and lapses or is

@@ -2,6 +2,7 @@
 import ./capacity { Headroom, is_within_capacity }
 import ./demand { Booking, Demand }
 import ./fuel { Budget }
+import ./held_room { HeldRoom }
 import ./plan { Grid }
 import ./waiting_list { Shortage, Waiting }
 
@@ -10,6 +11,10 @@ pub data Turn { booking: Booking, reason: Shortage? }
 
 spec fn granted(turns: [Turn]) -> [Booking] {
   turns.filter(turn => turn.reason is none).map(turn => turn.booking)
+}
+
+spec fn left_for_fuel(turns: [Turn]) -> [Booking] {
+  turns.filter(turn => turn.reason is some(:no_fuel)).map(turn => turn.booking)
 }
 
 spec fn any_waits_for_fuel(turns: [Turn]) -> Bool {
@@ -30,7 +35,8 @@ spec fn verdict(
 ) -> Shortage? {
   booked = standing + granted(ahead)
   if not grid.has_room_for(booked, booking) { return :no_capacity }
-  is_held_back = is_before_ship(grid, booking) and any_waits_for_fuel(ahead)
+  is_held_back = (is_before_ship(grid, booking) and any_waits_for_fuel(ahead))
+    or any it in left_for_fuel(ahead) { grid.loses_room(booked, booked + [booking], it) }
   if is_on_time and not is_held_back and grid.can_add_optional(booked, booking) {
     none
   } else {
@@ -50,6 +56,51 @@ spec fn is_right(
   opaque
   if just_withdrawn.has(next.booking.id) { return turn.reason == next.reason }
   turn.reason == verdict(grid, standing, ahead, next.booking, is_on_time)
+}
+
+// Whether each that was left waiting for fuel still has any room that it had at its turn.
+spec fn none_lost_room(grid: Grid, standing: [Booking], turns: [Turn]) -> Bool {
+  opaque
+  every i in 0..turns.size {
+    if turns[i].reason is some(:no_fuel) {
+      not grid.loses_room(
+        standing + granted(turns[..i]),
+        standing + granted(turns),
+        turns[i].booking,
+      )
+    }
+  }
+}
+
+proof fn no_turn_takes_room(grid: Grid, standing: [Booking], ahead: [Turn], turn: Turn) {
+  spec booked = standing + granted(ahead)
+
+  require none_lost_room(grid, standing, ahead)
+  require turn.reason is not none
+    or every it in left_for_fuel(ahead) { not grid.loses_room(booked, booked + [turn.booking], it) }
+
+  claim none_lost_room(grid, standing, ahead + [turn])
+
+  turns = ahead + [turn]
+  prove standing + granted(turns)
+    == if turn.reason is none { booked + [turn.booking] } else { booked }
+  prove turns[..ahead.size] == ahead
+  prove every i in 0..ahead.size {
+    if turns[i].reason is some(:no_fuel) {
+      not grid.loses_room(
+        standing + granted(turns[..i]),
+        standing + granted(turns),
+        turns[i].booking,
+      )
+    }
+  } by {
+    prove turns[..i] == ahead[..i]
+    if ahead[i].reason is some(:no_fuel) {
+      prove left_for_fuel(ahead).has(ahead[i].booking)
+      prove not grid.loses_room(standing + granted(ahead[..i]), booked, ahead[i].booking)
+      prove not grid.loses_room(booked, standing + granted(turns), ahead[i].booking)
+    }
+  }
 }
 
 // Tries the waiting bookings one by one. Those in `just_withdrawn` keep their places and their
@@ -87,22 +138,20 @@ pub fn take_turns(
     }
   }
 
-  claim every i in 0..result.size {
-    if result[i].reason is some(:no_fuel) {
-      not grid.loses_room(standing + granted(result[..i]), standing + granted(result), result[i].booking)
-    }
-  }
+  claim none_lost_room(grid, standing, result)
 
   (station, now) = (grid.station, grid.now)
   headroom = Headroom(station, now, waiting.map(it => it.booking.span.end).max() else now)
   var budget = if is_on_time { grid.budget(standing) } else { none }
   var turns = List<Turn>(), demand = Demand(now, standing), is_fuel_awaited = false
+  var held = HeldRoom(grid, standing, [])
   for done, next in waiting {
     spec booked = standing + granted(turns)
 
     invariant turns.size == done
     invariant demand.first == now and demand.is_total_of(booked)
     invariant is_fuel_awaited == any_waits_for_fuel(turns)
+    invariant held.is_for(grid, booked, left_for_fuel(turns))
     invariant (budget is not none) == (is_on_time and grid.tank is some(tank) and now < tank.ship)
     invariant if budget is some(it) and grid.tank is some(tank) {
       it.is_for(tank, station, now, booked)
@@ -125,12 +174,19 @@ pub fn take_turns(
       }
     }
 
+    invariant none_lost_room(grid, standing, turns)
+
     booking = next.booking
+    has_room = headroom.can_add(demand, booking)
+    spec held_before = held
+    proof held_room.held_room_is_theirs(held, grid, booked, left_for_fuel(turns), booking)
     reason: Shortage? = if just_withdrawn.has(booking.id) {
       next.reason
-    } else if not headroom.can_add(demand, booking) {
+    } else if not has_room {
       :no_capacity
     } else if is_fuel_awaited and grid.starts_before_ship(booking) {
+      :no_fuel
+    } else if held.is_taken_by(headroom, demand, booking) {
       :no_fuel
     } else if edit budget is some(diesel) and diesel.try_spend(demand, booking) {
       none
@@ -139,12 +195,25 @@ pub fn take_turns(
     }
 
     if reason is none { demand.add(booking) }
-    if reason is some(:no_fuel) { is_fuel_awaited = true }
+    if reason is some(:no_fuel) {
+      is_fuel_awaited = true
+      if has_room { held.hold(booking) }
+      proof held_room.holding_one_more(
+        held_before,
+        held,
+        grid,
+        booked,
+        left_for_fuel(turns),
+        booking,
+      )
+    }
+
     prove is_right(grid, standing, turns, next, just_withdrawn, is_on_time, Turn {
       booking,
       reason,
     })
 
+    proof no_turn_takes_room(grid, standing, turns, Turn { booking, reason })
     turns.push(Turn { booking, reason })
   }
 

@@ -69,3 +69,28 @@ test "a booking that's ahead of it, or is essential, may still take its room" {
     expect island.reason(welding) == "no_capacity" and island.at_ship() == at_ship
   })
 }
+
+test "those that wait each keep room for themselves, and not for all of them together" {
+  with_server(() => {
+    island = Island.with_nothing_booked(5_000)
+    Island { ice_maker, saw, .. } = island
+    kiln = scenes.register(saw.owner, 44, 44)
+    (ice, planks) = (book(ice_maker, 46, 50), book(saw, 47, 50))
+    firing = wait_for("no_capacity", kiln, 48, 50)
+
+    // The kiln fits beside either of them, though not both.
+    reply = island.read(1_088)
+    expect column(reply, "withdrawn", "id") == [planks, ice]
+    expect column(reply, "granted", "id") == [firing]
+  })
+}
+
+test "a booking that's withdrawn for fuel keeps its room from one that was waiting for it" {
+  with_server(() => {
+    island = Island.with_nothing_booked(5_000)
+    ice = book(island.ice_maker, 46, 50)
+    welding = wait_for("no_capacity", island.welder, 48, 49)
+    expect island.read(1_099).json_at("granted") == "[]" and island.reason(welding) == "no_fuel"
+    expect column(island.read(1_100), "granted", "id") == [ice]
+  })
+}

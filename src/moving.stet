@@ -29,6 +29,20 @@ spec fn is_out_of_turn(
     and (was.span.start >= tank.ship or leaves_less(grid, others, was, moved))
 }
 
+spec fn takes_room(
+  grid: Grid,
+  others: [Booking],
+  waiting: [Waiting],
+  was: Booking,
+  moved: Booking,
+) -> Bool {
+  any it in waiting {
+    it.reason is :no_fuel
+      and it.booking.outranks(moved)
+      and grid.loses_room(others + [was], others + [moved], it.booking)
+  }
+}
+
 // Fails unless the booking `was` may become `moved`, which has no pauses. Pauses and withdrawals
 // still have to be settled afterwards.
 pub fn check(grid: Grid, others: [Booking], waiting: [Waiting], was: Booking, moved: Booking) {
@@ -37,7 +51,8 @@ pub fn check(grid: Grid, others: [Booking], waiting: [Waiting], was: Booking, mo
     succeeds
       == (grid.can_add_optional(others, moved)
         and not clashes(others, waiting, moved)
-        and not is_out_of_turn(grid, others, waiting, was, moved))
+        and not is_out_of_turn(grid, others, waiting, was, moved)
+        and not takes_room(grid, others, waiting, was, moved))
   }
 
   // The harms: an overload, a broken reserve, and less diesel or no room for one that's waiting for
@@ -70,6 +85,10 @@ pub fn check(grid: Grid, others: [Booking], waiting: [Waiting], was: Booking, mo
   // A new request would come last among its equals, so the waiting list is looked at separately.
   _ = grid.book(others, [], moved)
   if jumps_queue(grid, others, waiting, was, moved) { fail Refusal.others_waiting }
+  ahead = waiting.filter(it => it.reason is :no_fuel and it.booking.goes_before(moved))
+  if grid.any_loses_room(others + [was], others + [moved], ahead.map(it => it.booking)) {
+    fail Refusal.others_waiting
+  }
 
   // A time after the ship burns nothing before it.
   prove if not grid.starts_before_ship(moved) { not leaves_less(grid, others, was, moved) } by {

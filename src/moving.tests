@@ -121,3 +121,21 @@ test "a pause that a cancellation would cause is allowed, but not one that the n
     expect refusal(grid_with(0), [fridge] + rest, [], start) == expected
   }
 }
+
+test "a move takes no room that one waiting for fuel ahead of it has as the plan stands" {
+  // After the ship, the kiln needs 60 of the 110 kW, and the saw 51.
+  for (id, rank, reason, from, holds_back) in [
+    ("z", 1, Shortage.no_fuel, 20, true),
+    ("a", 2, Shortage.no_fuel, 20, true),
+    ("z", 2, Shortage.no_fuel, 20, false),
+    ("a", 3, Shortage.no_fuel, 20, false),
+    ("a", 1, Shortage.no_capacity, 20, false),
+    ("a", 1, Shortage.no_fuel, 11, false),
+  ] {
+    waiting = [Waiting { booking: booking(id, 9, 14, 60, 60, :ranked(rank)), reason }]
+    saw = booking("m", from, from + 1, 8, 51, :ranked(2))
+    expect refusal(grid_with(0), [saw], waiting, 12)
+      == if holds_back { "others_waiting" } else { "" }
+    expect refusal(grid_with(0), [Booking { ..saw, surge: 50_000 }], waiting, 12) == ""
+  }
+}

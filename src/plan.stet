@@ -5,7 +5,7 @@ import ./demand { Booking, Demand, in_order, is_in_order }
 import ./fuel { Budget, bystanders_burn_nothing, Tank }
 import ./half_hours { Slot, Span }
 import ./station { Station }
-import ./waiting_list { is_behind_for_fuel, is_fuel_awaited, Waiting }
+import ./waiting_list { ahead_for_fuel, awaiting_fuel, Waiting }
 
 // Everything but the bookings, as of the half hour `now`. There's no tank until the first reading.
 pub data Grid { station: Station = Station {}, now: Slot = 0, tank: Tank? = none }
@@ -273,7 +273,8 @@ pub fn Grid.any_loses_room(self, before: [Booking], after: [Booking], waiters: [
   claim result == any waiter in waiters { @loses_room(before, after, waiter) }
 
   end = waiters.map(it => it.span.end).max() else return false
-  (headroom, was, will_be) = (Headroom(@station, @now, end), Demand(@now, before), Demand(@now, after))
+  (headroom, was, will_be) =
+    (Headroom(@station, @now, end), Demand(@now, before), Demand(@now, after))
   for waiter in waiters {
     if not headroom.can_add(will_be, waiter) and headroom.can_add(was, waiter) { return true }
   }
@@ -288,8 +289,11 @@ pub spec fn Grid.can_add_optional(self, bookings: [Booking], new: Booking) -> Bo
     and @is_above_reserve(bookings + [new])
 }
 
-pub spec fn Grid.holds_back(self, waiting: [Waiting], new: Booking) -> Bool {
-  @tank is some(tank) and new.span.start < tank.ship and is_behind_for_fuel(waiting, new)
+// Whether it would take the diesel or the room of one that waits for fuel ahead of it.
+pub spec fn Grid.holds_back(self, bookings: [Booking], waiting: [Waiting], new: Booking) -> Bool {
+  ahead = ahead_for_fuel(waiting, new)
+  (@tank is some(tank) and new.span.start < tank.ship and not ahead.is_empty())
+    or any it in ahead { @loses_room(bookings, bookings + [new], it) }
 }
 
 // Whether it can be booked without taking another booking's capacity.
@@ -298,13 +302,14 @@ pub spec fn Grid.is_open_to(self, bookings: [Booking], waiting: [Waiting], new: 
     and if new.priority is :essential(_) {
       @has_room_for(bookings, new)
     } else {
-      @can_add_optional(bookings, new) and not @holds_back(waiting, new)
+      @can_add_optional(bookings, new) and not @holds_back(bookings, waiting, new)
     }
 }
 
 // Adds a booking. An essential one takes capacity and fuel from optional ones, and may burn the
 // reserve. It has to fit beside the essential ones that run, so it changes no pause. An optional
-// one gets only what's spare, whatever its rank, and no diesel that one ahead of it waits for.
+// one gets only what's spare, whatever its rank, and neither the diesel nor the room of one that
+// waits for fuel ahead of it.
 pub fn Grid.book(self, bookings: [Booking], waiting: [Waiting], new: Booking) -> Revision {
   claim if succeeds { result.kept.has(new) and not clashes(bookings, waiting, new) }
   claim if succeeds and is_within_capacity(@station, @now, bookings) {
@@ -321,7 +326,7 @@ pub fn Grid.book(self, bookings: [Booking], waiting: [Waiting], new: Booking) ->
     succeeds
       == (@can_add_optional(bookings, new)
         and not clashes(bookings, waiting, new)
-        and not @holds_back(waiting, new))
+        and not @holds_back(bookings, waiting, new))
   }
 
   claim if not new.is_essential() and succeeds {
@@ -351,7 +356,9 @@ pub fn Grid.book(self, bookings: [Booking], waiting: [Waiting], new: Booking) ->
 
   if not capacity.has_room(@station, Demand(@now, bookings), new) { fail Refusal.no_capacity }
   if not @known_tank().keeps_reserve(@station, @now, with_new) { fail Refusal.below_reserve }
-  if @starts_before_ship(new) and is_fuel_awaited(waiting, new.priority) {
+  ahead = awaiting_fuel(waiting, new.priority)
+  if (@starts_before_ship(new) and not ahead.is_empty())
+      or @any_loses_room(bookings, with_new, ahead) {
     fail Refusal.others_waiting
   }
 

@@ -2,10 +2,11 @@
 import ./demand { Booking, Demand, Priority }
 import ./fuel { burned_in, extra_in, extra_until }
 import ./half_hours { max_booking_slots, Slot, Span }
+import ./held_room { HeldRoom }
 import ./plan { clashes, Grid, is_taken }
 import ./station { Draw, Station }
 import ./units { Watts }
-import ./waiting_list { is_behind_for_fuel, Waiting }
+import ./waiting_list { ahead_for_fuel, Waiting }
 
 pub type Length = Int where 1 <= it <= max_booking_slots
 
@@ -120,18 +121,16 @@ fn possible_times(
     lists_all_before(grid, bookings, waiting, wish, result, wish.within.end)
   }
 
-  allowance = if wish.priority is :essential(_) {
-    none
-  } else {
-    some(allowance_for_optional(grid, bookings, waiting, wish))
-  }
-
-  costs = Costs(grid, bookings, waiting, wish)
+  is_optional = wish.priority is not :essential(_)
+  ahead = if is_optional { waiting_list.awaiting_fuel(waiting, wish.priority) } else { [] }
+  allowance = if is_optional { some(allowance_for_optional(grid, bookings, ahead)) } else { none }
+  held = HeldRoom(grid, bookings, ahead)
+  costs = Costs(grid, bookings, waiting, held, wish)
   var found = List<Suggestion>()
   for start in wish.within.start..wish.within.end - wish.length + 1 {
     span = Span { start, end: start + wish.length }
     price = costs.price(span, allowance)
-    proof price_is_right(grid, bookings, waiting, wish, costs, allowance, span)
+    proof price_is_right(grid, bookings, waiting, ahead, held, wish, costs, allowance, span)
     if price is some(extra_diesel) { found.push(Suggestion { span, extra_diesel }) }
   }
 
@@ -164,37 +163,24 @@ spec fn lists_all_before(
 // How much more may be burned before the ship. If `is_awaited`, no run may start before it.
 data Allowance { diesel: Int, ship: Slot, is_awaited: Bool }
 
-spec fn Allowance.is_for(
-  self,
-  grid: Grid,
-  bookings: [Booking],
-  waiting: [Waiting],
-  wish: Wish,
-) -> Bool {
+spec fn Allowance.is_for(self, grid: Grid, bookings: [Booking], ahead: [Booking]) -> Bool {
   grid.tank is some(tank)
     and grid.now < tank.ship
     and @ship == tank.ship
     and @diesel == tank.projected(grid.station, grid.now, bookings) - tank.reserve
-    and every span: Span {
-      @is_awaited == is_behind_for_fuel(waiting, wish.booking(span))
-    }
+    and @is_awaited == (not ahead.is_empty())
 }
 
-fn allowance_for_optional(
-  grid: Grid,
-  bookings: [Booking],
-  waiting: [Waiting],
-  wish: Wish,
-) -> Allowance {
-  proved require wish.priority is not :essential(_)
+// `ahead` is those that wait for fuel ahead of it.
+fn allowance_for_optional(grid: Grid, bookings: [Booking], ahead: [Booking]) -> Allowance {
   claim succeeds == (grid.tank is some(tank) and grid.now < tank.ship)
-  claim if succeeds { result.is_for(grid, bookings, waiting, wish) }
+  claim if succeeds { result.is_for(grid, bookings, ahead) }
 
   tank = grid.known_tank()
   Allowance {
     diesel: tank.left_at_ship(grid.station, grid.now, bookings) - tank.reserve,
     ship: tank.ship,
-    is_awaited: waiting_list.is_fuel_awaited(waiting, wish.priority),
+    is_awaited: not ahead.is_empty(),
   }
 }
 
@@ -205,15 +191,16 @@ data Cost { to_start: Int? = none, to_continue: Int? = none }
 // Those of each half hour from `first` on.
 data Costs { first: Slot, by_slot: List<Cost> }
 
-// Whether it has room in this half hour, and its equipment is free then.
+// Whether it has room in this half hour beside what's held, and its equipment is free then.
 spec fn is_free(
   station: Station,
   bookings: [Booking],
   waiting: [Waiting],
+  held: HeldRoom,
   new: Booking,
   slot: Slot,
 ) -> Bool {
-  peak = bookings.sum(other => other.peak_at(slot)) + new.peak_at(slot)
+  peak = bookings.sum(other => other.peak_at(slot)) + new.peak_at(slot) + held.at(slot)
   station.base_at(slot) + peak <= station.available(slot)
     and not is_taken(bookings, waiting, new.equipment, slot)
 }
@@ -224,6 +211,7 @@ spec fn Cost.is_right(
   station: Station,
   bookings: [Booking],
   waiting: [Waiting],
+  held: HeldRoom,
   wish: Wish,
   slot: Slot,
 ) -> Bool {
@@ -232,9 +220,9 @@ spec fn Cost.is_right(
     if span.has(slot) {
       new = wish.booking(span)
       match if slot == span.start { @to_start } else { @to_continue } {
-        some(extra) => is_free(station, bookings, waiting, new, slot)
+        some(extra) => is_free(station, bookings, waiting, held, new, slot)
           and extra == extra_in(station, bookings, new, slot)
-        none => not is_free(station, bookings, waiting, new, slot)
+        none => not is_free(station, bookings, waiting, held, new, slot)
       }
     }
   }
@@ -245,17 +233,24 @@ spec fn Costs.are_right(
   station: Station,
   bookings: [Booking],
   waiting: [Waiting],
+  held: HeldRoom,
   wish: Wish,
 ) -> Bool {
   @first == wish.within.start
     and @by_slot.size == wish.within.end - @first
     and every slot in @first..wish.within.end {
-      @by_slot[slot - @first].is_right(station, bookings, waiting, wish, slot)
+      @by_slot[slot - @first].is_right(station, bookings, waiting, held, wish, slot)
     }
 }
 
-fn Costs.new(grid: Grid, bookings: [Booking], waiting: [Waiting], wish: Wish) -> Costs {
-  claim result.are_right(grid.station, bookings, waiting, wish)
+fn Costs.new(
+  grid: Grid,
+  bookings: [Booking],
+  waiting: [Waiting],
+  held: HeldRoom,
+  wish: Wish,
+) -> Costs {
+  claim result.are_right(grid.station, bookings, waiting, held, wish)
 
   (station, first) = (grid.station, wish.within.start)
   demand = Demand(first, bookings)
@@ -264,7 +259,7 @@ fn Costs.new(grid: Grid, bookings: [Booking], waiting: [Waiting], wish: Wish) ->
   for slot in first..wish.within.end {
     invariant by_slot.size == slot - first
     invariant every done in first..slot {
-      by_slot[done - first].is_right(station, bookings, waiting, wish, done)
+      by_slot[done - first].is_right(station, bookings, waiting, held, wish, done)
     }
 
     is_booked = taken.any(span => span.has(slot))
@@ -274,27 +269,27 @@ fn Costs.new(grid: Grid, bookings: [Booking], waiting: [Waiting], wish: Wish) ->
       Cost {}
     } else {
       Cost {
-        to_start: cost_to_add(station, slot, demand.at(slot), Draw {
+        to_start: cost_to_add(station, slot, demand.at(slot), held.at(slot), Draw {
           running: wish.running,
           peak: wish.surge,
         }),
-        to_continue: cost_to_add(station, slot, demand.at(slot), Draw {
+        to_continue: cost_to_add(station, slot, demand.at(slot), held.at(slot), Draw {
           running: wish.running,
           peak: wish.running,
         }),
       }
     }
 
-    prove cost.is_right(station, bookings, waiting, wish, slot)
+    prove cost.is_right(station, bookings, waiting, held, wish, slot)
     by_slot.push(cost)
   }
 
   Costs { first, by_slot }
 }
 
-fn cost_to_add(station: Station, slot: Slot, booked: Draw, added: Draw) -> Int? {
+fn cost_to_add(station: Station, slot: Slot, booked: Draw, held: Size, added: Draw) -> Int? {
   total = booked.plus(added)
-  if station.base_at(slot) + total.peak > station.capacity_at(slot) { return none }
+  if station.base_at(slot) + total.peak + held > station.capacity_at(slot) { return none }
   station.dispatch(slot, total).diesel - station.dispatch(slot, booked).diesel
 }
 
@@ -350,6 +345,8 @@ proof fn price_is_right(
   grid: Grid,
   bookings: [Booking],
   waiting: [Waiting],
+  ahead: [Booking],
+  held: HeldRoom,
   wish: Wish,
   costs: Costs,
   allowance: Allowance?,
@@ -357,9 +354,11 @@ proof fn price_is_right(
 ) {
   require wish.within.start > grid.now,
     wish.allows(span),
-    costs.are_right(grid.station, bookings, waiting, wish)
+    costs.are_right(grid.station, bookings, waiting, held, wish)
   require (allowance is none) == (wish.priority is :essential(_))
-  require if allowance is some(limit) { limit.is_for(grid, bookings, waiting, wish) }
+  require if allowance is some(limit) { limit.is_for(grid, bookings, ahead) }
+  require ahead == if allowance is none { [] } else { ahead_for_fuel(waiting, wish.booking(span)) }
+  require held.is_for(grid, bookings, ahead)
   claim costs.can_afford(span, allowance) == is_possible(grid, bookings, waiting, wish, span)
   claim if costs.has_room(span.start, span.end) {
     costs.sum(span.start, span.end) == extra_for(grid, bookings, wish, span)
@@ -367,14 +366,18 @@ proof fn price_is_right(
 
   (station, new) = (grid.station, wish.booking(span))
   prove every slot in span.start..span.end {
-    (costs.step(span.start, slot) is not none) == is_free(station, bookings, waiting, new, slot)
+    (costs.step(span.start, slot) is not none)
+        == is_free(station, bookings, waiting, held, new, slot)
       and if costs.step(span.start, slot) is some(extra) {
         extra == extra_in(station, bookings, new, slot)
       }
   }
 
+  held_room.held_room_is_theirs(held, grid, bookings, ahead, new)
   prove costs.has_room(span.start, span.end)
-    == (grid.has_room_for(bookings, new) and not clashes(bookings, waiting, new))
+    == (grid.has_room_for(bookings, new)
+      and not held.is_needed_by(grid, bookings, new)
+      and not clashes(bookings, waiting, new))
   if costs.has_room(span.start, span.end) {
     prove costs.sum(span.start, span.end) == extra_until(station, bookings, new, span.end)
     if allowance is some(limit) and grid.tank is some(tank) {

@@ -21,22 +21,26 @@ pub fn in_order(waiting: [Waiting]) -> List<Waiting> {
   waiting.sorted_by(it => it.booking.place())
 }
 
-// Whether one that waits for fuel is ahead of a new request, which comes last among its equals.
-pub spec fn is_behind_for_fuel(waiting: [Waiting], new: Booking) -> Bool {
-  any it in waiting {
-    it.reason is :no_fuel and (it.booking.priority == new.priority or it.booking.outranks(new))
-  }
+// Those that wait for fuel and are ahead of a new request, which comes last among its equals.
+pub spec fn ahead_for_fuel(waiting: [Waiting], new: Booking) -> [Booking] {
+  waiting
+    .filter(it => {
+      it.reason is :no_fuel and (it.booking.priority == new.priority or it.booking.outranks(new))
+    })
+    .map(it => it.booking)
 }
 
 // The same, for a request for optional equipment of this priority.
-pub fn is_fuel_awaited(waiting: [Waiting], priority: Priority) -> Bool {
+pub fn awaiting_fuel(waiting: [Waiting], priority: Priority) -> List<Booking> {
   claim every new: Booking {
     if new.priority == priority and not new.is_essential() {
-      result == is_behind_for_fuel(waiting, new)
+      result == ahead_for_fuel(waiting, new)
     }
   }
 
-  waiting.any(it => it.reason is :no_fuel and it.booking.priority.level() <= priority.level())
+  waiting
+    .filter(it => it.reason is :no_fuel and it.booking.priority.level() <= priority.level())
+    .map(it => it.booking)
 }
 
 // Checks on what's stored that no diesel went out of turn, without the code that gives it out.
