@@ -1,4 +1,5 @@
-import server/scenarios { anonymous }
+import server/scenarios { anonymous, TestClient }
+import ./atoll { column }
 import ./scenes { open_account, try_log_in, try_open_account, with_server }
 
 with scenarios
@@ -53,5 +54,42 @@ test "an account changes its own password by giving the old one" {
     expect school.put("/password", right).status() == 200
     expect try_log_in("school", "school password").status() == 401
     expect try_log_in("school", "a new password").status() == 200
+  })
+}
+
+// An empty name is the same as none.
+fn restart_naming(name: Str) {
+  scenarios.start(["OPERATOR_NAME={name}", "OPERATOR_PASSWORD={name.lower_ascii()} password"])
+}
+
+// Returns the status.
+fn try_reset(caller: TestClient, name: Str) -> Int {
+  listed = caller.get("/accounts")
+  index = column(listed, "accounts", "name").find(name) else panic("there's no such account")
+  id = listed.text_at("accounts.{index}.id")
+  caller.put("/accounts/{id}/password", `{"password":"a new password"}`).status()
+}
+
+test "the operator who was named at the last start shuts out one who has left" {
+  with_server(() => {
+    first = scenes.set_up_station()
+    scenes.set_up_fuel(first, 5_000)
+    ice = open_account(first, "ice")
+    restart_naming("second")
+    second = scenes.log_in("second")
+    expect try_reset(first, "second") == 403
+    expect try_reset(second, "operator") == 204
+    expect first.patch("/fuel", `{"litres":10}`).status() == 401
+    expect try_log_in("operator", "operator password").status() == 401
+
+    back = scenarios.as_user("back").with_login(try_log_in("operator", "a new password"))
+    restart_naming("")
+    expect try_reset(back, "second") == 403 and try_reset(second, "operator") == 403
+    restart_naming("ice")
+    expect try_reset(ice, "second") == 403 and try_reset(ice, "operator") == 403
+
+    // Naming the first again doesn't bring back the password that it had.
+    restart_naming("operator")
+    expect try_log_in("operator", "operator password").status() == 401
   })
 }
