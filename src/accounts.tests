@@ -93,3 +93,31 @@ test "the operator who was named at the last start shuts out one who has left" {
     expect try_log_in("operator", "operator password").status() == 401
   })
 }
+
+test "whoever was named, just the right accounts can reset each password" {
+  with_server(() => {
+    operators = ["operator", "second", "third"]
+    for name in ["council", "ice"] {
+      _ = open_account(
+        scenes.log_in("operator"),
+        name,
+        if name == "ice" { "customer" } else { name },
+      )
+    }
+
+    for name in operators[1..] { restart_naming(name) }
+    named = each("operator", "second", "SECOND", "council", "ice", "")
+    restart_naming(named)
+
+    everyone = operators[..] + ["council", "ice"]
+    (caller, target) = (everyone[each(0..5)], everyone[each(0..5)])
+    is_allowed = operators.has(caller)
+      and (not operators.has(target) or (caller == named.lower_ascii() and caller != target))
+
+    session = scenes.log_in(target)
+    expect try_reset(scenes.log_in(caller), target) == if is_allowed { 204 } else { 403 }
+    expect session.get("/accounts").status() == if is_allowed { 401 } else { 200 }
+    expect try_log_in(target, "{target} password").status() == if is_allowed { 401 } else { 200 }
+    expect try_log_in(target, "a new password").status() == if is_allowed { 200 } else { 401 }
+  })
+}
