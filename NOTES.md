@@ -25,6 +25,7 @@
     before the ship.
 16. No optional booking is accepted, moved or granted so as to take the room of one ahead of it that
     waits for fuel.
+17. Only the operator named at the last start can reset another operator's password.
 
 ## Other rules
 Bookings
@@ -117,6 +118,10 @@ Requests
 - A write with an unknown query parameter gets 401 if it's a stranger's, and otherwise 400, even if
   the caller's role couldn't use the route. A GET ignores such a parameter.
 
+Accounts
+- `OPERATOR_NAME` is matched whatever its case. No operator can reset their own password, which takes
+  `PUT /password` and the old one.
+
 Quotas
-- There are at most 20 accounts and 100 outages. An account may have 100 pieces of equipment, 250
-  bookings that stand or wait, and 50,000 in all.
+- There are at most 20 accounts and 100 outages, though `OPERATOR_NAME` can always add an operator. An
+  account may have 100 pieces of equipment, 250 bookings that stand or wait, and 50,000 in all.

@@ -47,6 +47,18 @@ api $op PATCH /fuel '{"litres":9000}'
 api $ice GET /notices
 ```
 
+### Replacing an operator
+
+1. Restart the service with a name that no account has in `OPERATOR_NAME`, and a password in
+   `OPERATOR_PASSWORD`. That adds an operator. The old one can still sign in.
+2. Sign in as the new operator, find the old one's id in `GET /accounts`, and send a password that they
+   don't know to `PUT /accounts/:id/password`. That ends their sessions.
+3. Reset any other account whose password they may know, such as one that they opened.
+
+Only the operator whom `OPERATOR_NAME` named at the last start may reset another operator's password,
+so keep it set. Any other gets 403. The name gives no rights to an account that isn't an operator, and
+`OPERATOR_PASSWORD` never changes an existing account's password.
+
 ## Routes
 
 Every account may use every GET. Times are RFC 3339, with any offset, and come back in UTC.
@@ -188,7 +200,7 @@ aren't events. Previews and repeats under an idempotency key give no notices.
   the estimate is a little high until the next reading.
 - **An essential booking may empty the tank.** It's accepted without the operator's consent, and only
   the fuel figures say so.
-- **The operator may reset any password,** and so can sign in as the council.
+- **An operator may reset any customer's or council's password,** and so can sign in as the council.
 - **The machine's clock is trusted,** so have it set by GPS or a network. A reading under a clock
   that's weeks slow can withdraw bookings for nothing, and one under a fast clock leaves the estimate
   too high until the next reading. A change under a fast clock can lapse waiting bookings early.
@@ -305,6 +317,7 @@ allow. Picking out a change's new, moved, granted and withdrawn bookings for the
 - Turning requests into half hours, watts, outages and fuel readings, and the council's lists into ranks.
 - The schedule and the replies, with their lists of pauses and `needs_ship`.
 - Previews, refusing unknown query parameters, quotas, logging in, and which refusals can wait.
+- Who may reset whose password.
 - Which notices a change gives, who reads them, and that they keep their times.
 - Which essential moves get `no_capacity`, and that a refused move changes nothing.
 - That a new essential booking which fits beside those that run pauses none of them.

@@ -2,7 +2,9 @@
 // notices are private.
 import error
 import json { Json }
+import settings
 import server/http
+import server/members
 import server/saved_state { Tx }
 import server/verbs
 
@@ -20,6 +22,20 @@ pub fn role_of(number: Int) -> Role {
 }
 
 pub type Operator = http.Staff<Text>
+
+// The id of the account that OPERATOR_NAME named when the service started. It may have any role.
+pub data NamedAtStart { id: Text? }
+
+// Any operator may reset the password of a lower role. The one who was named at the start may also
+// reset the other operators', and so shut out one who has left.
+pub fn permission_to_reset(operator: Operator, id: Str) -> members.Permission {
+  caller = http.caller_of_staff(operator)
+  if settings.Given<NamedAtStart>.get().id == caller.id and id != caller.id {
+    members.allowed_by_app()
+  } else {
+    members.as_staff(operator)
+  }
+}
 
 // The operator's role has a higher number, but doesn't include the council's rights.
 pub check Council { pub caller: http.SignedIn<Text> }

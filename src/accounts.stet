@@ -47,7 +47,7 @@ fn list(_: SignedIn<Text>) -> AccountList {
 data NewAccount is Json { name: Text, password: Text, role: Role }
 
 fn open(operator: Operator, request: Request, new: NewAccount) -> Response {
-  // One operator can't reset another's password, so a stolen session could keep such an account.
+  // Otherwise an operator who is leaving, or a stolen session, could keep a second such account.
   if new.role is :operator {
     fail error.bad_request("an operator is added by the settings")
   }
@@ -66,7 +66,7 @@ data PasswordReset is Json { password: Text }
 fn reset_password(operator: Operator, request: Request, id: Str, reset: PasswordReset) -> Response {
   password = members.hash_password(reset.password, database)
   database.write(request, operator, (_, tx) => {
-    members.set_password(edit tx, id, password, members.as_staff(operator), database)
+    members.set_password(edit tx, id, password, access.permission_to_reset(operator, id), database)
     http.empty(204)
   })
 }

@@ -1,3 +1,4 @@
+import tasks
 import server/scenarios { anonymous, TestClient }
 import ./atoll { column }
 import ./scenes { open_account, try_log_in, try_open_account, with_server }
@@ -29,6 +30,10 @@ test "there are at most 20 accounts" {
     }
 
     expect try_open_account(operator, "shop20", "customer").text_at("error") == "full"
+
+    // That doesn't stop the operator from being replaced.
+    restart_naming("second")
+    expect try_reset(scenes.log_in("second"), "operator") == 204
   })
 }
 
@@ -119,5 +124,27 @@ test "whoever was named, just the right accounts can reset each password" {
     expect session.get("/accounts").status() == if is_allowed { 401 } else { 200 }
     expect try_log_in(target, "{target} password").status() == if is_allowed { 401 } else { 200 }
     expect try_log_in(target, "a new password").status() == if is_allowed { 200 } else { 401 }
+  })
+}
+
+test "an operator who races their reset with a login or a new password is still shut out" {
+  with_server(() => {
+    first = scenes.log_in("operator")
+    restart_naming("second")
+    second = scenes.log_in("second")
+    change = `{"old_password":"operator password","password":"a secret password"}`
+    (reset, _, login) = simulate(only: [], () => {
+      tasks.all(
+        () => try_reset(second, "operator"),
+        () => first.put("/password", change),
+        () => try_log_in("operator", "operator password"),
+      )
+    })
+
+    expect reset == 204 and first.get("/accounts").status() == 401
+    expect try_log_in("operator", "a secret password").status() == 401
+    if login.status() == 200 {
+      expect scenarios.as_user("again").with_login(login).get("/accounts").status() == 401
+    }
   })
 }

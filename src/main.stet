@@ -50,6 +50,7 @@ fn main() {
   system.private_file_modes()  // so that this machine's other users can't read what it saves
   host = settings.host("HOST") else "127.0.0.1"
   port = settings.port("PORT") else 8080
+  operator_name = settings.text("OPERATOR_NAME")
   http_config = http.Config {
     max_body: 65_536,
     logged_params: ["id"],
@@ -60,17 +61,20 @@ fn main() {
   http_config.validate(host)
   with saved_state.Store = database.open(store_options) {
     members.add_admin_from_env("OPERATOR_NAME", "OPERATOR_PASSWORD", database, Role.operator.number)
-    cores.each(config.core_count(port), _ => {
-      http.serve(
-        host,
-        port,
-        http_config,
-        sign_in,
-        http.coded_errors,
-        add_routes,
-        store: database.upkeep(),
-        order: queries.StrictWrites {},
-      )
-    })
+    named = if operator_name is some(name) { database.members().by_name(name) } else { none }
+    with settings.Given = settings.give(access.NamedAtStart { id: named?.id }) {
+      cores.each(config.core_count(port), _ => {
+        http.serve(
+          host,
+          port,
+          http_config,
+          sign_in,
+          http.coded_errors,
+          add_routes,
+          store: database.upkeep(),
+          order: queries.StrictWrites {},
+        )
+      })
+    }
   }
 }
