@@ -3,7 +3,7 @@ import json
 import tasks
 import server/scenarios { move_clock, Reply }
 import ./atoll { column, notices_of }
-import ./island { book, hour, Island, try_book, try_wait, wait_for }
+import ./island { book, half_past, hour, Island, try_book, try_wait, wait_for }
 import ./scenes { register, set_priorities, status_of, with_server }
 
 with scenarios
@@ -232,6 +232,25 @@ test "a request that was held back only by a lapse is granted with those ahead o
     reply = try_wait(saw, 40, 41)
     expect reply.status() == 202 and reply.text_at("booking.status") == "booked"
     expect column(reply, "granted", "id") == [c, reply.text_at("booking.id")]
+  })
+}
+
+test "a request that's granted in its own 202 gets a notice in its turn, and a 201 gets none" {
+  with_server(() => {
+    island = Island.with_nothing_booked(1_099)
+    Island { ice_maker, saw, welder, .. } = island
+    expect ice_maker.book_or_wait(half_past(0), half_past(5)).text_at("booking.reason") == "no_fuel"
+    is_ahead = each(false, true)
+    earlier =
+      wait_for("no_fuel", if is_ahead { welder } else { saw }, 30, if is_ahead { 31 } else { 32 })
+    move_clock(30m)
+    reply = try_wait(saw, 40, 41)
+    own = reply.text_at("booking.id")
+    granted: List<Text> = if is_ahead { [own, earlier] } else { [earlier, own] }
+    expect reply.status() == 202 and column(reply, "granted", "id") == granted
+
+    expect try_wait(saw, 50, 51).status() == 201
+    expect notices_of(saw.owner) == [(granted[0], "granted"), (granted[1], "granted")]
   })
 }
 
