@@ -120,7 +120,10 @@ fn World.compare_paused(self, reply: Reply, next: Model) {
 
 fn World.book(edit self, may_wait: Bool = false) {
   start = @model.now + 1 + @rng.below(8)
-  run = Run { load: @rng.below(5), start, end: start + 1 + @rng.below(4) }
+  @request(Run { load: @rng.below(5), start, end: start + 1 + @rng.below(4) }, may_wait)
+}
+
+fn World.request(edit self, run: Run, may_wait: Bool) {
   (machine, from, until) = (@machines[run.load], time_of(run.start), time_of(run.end))
   reply = if may_wait {
     machine.book_or_wait(from, until)
@@ -499,6 +502,25 @@ fn World.go_through_last_hours(edit self) {
   }
 }
 
+fn World.request_a_little(edit self) {
+  start = @model.now + 2 + @rng.below(4)
+  @request(Run { load: @rng.below(2), start, end: start + 1 }, may_wait: not @one_in(6))
+}
+
+// Lets a large request lapse with small ones behind it, so that the next finds the queue out of
+// date.
+fn World.go_through_a_lapse(edit self) {
+  @reorder(0)
+  @enter_shortage()
+  @request(Run { load: 3, start: @model.now + 1, end: @model.now + 4 }, may_wait: true)
+  for _ in 0..2 { @request_a_little() }
+  move_clock(30m)
+  @model.wait(1)
+  @request_a_little()
+  @compare_fuel_and_bookings()
+  @wait()
+}
+
 fn World.compare_notices(self) {
   reply = @machines[0].owner.get("/notices?after={max(@notices.size - 200, 0)}")
   expect column(reply, "notices", "booking") == @notices.last_items(200).map(it => @ids[it.0])
@@ -573,5 +595,13 @@ test "the server agrees with the model in the last hours before the ship" with s
   with_server(() => {
     var world = World(u64(each(500..540)))
     for _ in 0..2 { world.go_through_last_hours() }
+  })
+}
+
+test "the server agrees with the model after many lapses" with scenarios {
+  set_time_limit(120s)
+  with_server(() => {
+    var world = World(u64(each(600..630)))
+    for _ in 0..15 { world.go_through_a_lapse() }
   })
 }
