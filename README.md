@@ -182,7 +182,8 @@ A notice has `number`, `at`, `booking` (its id), `equipment_name`, `start`, `end
 the first that applies of `cancelled` (by someone other than the owner), `withdrawn` (with `reason`),
 `granted` and `pauses_changed`. A change gives one for each booking to which any applies, in the
 council's order. Making or moving a booking, cancelling one's own, lapsing and a changed `reason`
-aren't events. Previews and repeats under an idempotency key give no notices.
+aren't events, but a request that's granted in its own 202 gets a `granted` notice like any other. A
+201 gives none for its booking. Previews and repeats under an idempotency key give no notices.
 
 ## Limits
 

@@ -71,6 +71,7 @@ fn create(caller: SignedIn<Text>, request: Request, new: NewBooking) -> Response
     ) catch refusal {
       if not new.wait or equipment.priority is :essential(_) { fail explain(refusal) }
       saved.status = :waiting(Wait { reason: reason_to_wait(refusal) else fail explain(refusal) })
+      saved.began_waiting = true
       Revision { kept: [] }  // It displaces nothing.
     }
 

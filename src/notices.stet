@@ -43,8 +43,9 @@ pub fn Notices.read(self, reader: access.Reader, after: Int, limit: Size) -> Lis
   rows.map(((key, notice)) => (key.1, notice))
 }
 
-// What its owner has to be told, when the change `tx` takes a booking from `was` to `now`.
-pub fn event_of(was: SavedBooking, now: SavedBooking, tx: Tx) -> Event? {
+// What its owner has to be told, when the change `tx` takes a booking from `before` to `now`.
+pub fn event_of(before: SavedBooking?, now: SavedBooking, tx: Tx) -> Event? {
+  was = before else return if now.began_waiting and now.status is :booked { :granted } else { none }
   match now.status {
     :cancelled(_) => if access.is_owner(tx, now.owner) { none } else { :cancelled }
     :withdrawn(_, _) | :waiting(_) => :withdrawn(try now.withdrawal_since(was))

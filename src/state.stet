@@ -77,6 +77,7 @@ pub data SavedBooking {
   equipment: Text,
   span: Span,
   status: Status = :booked,
+  began_waiting: Bool = false,  // Its request got 202, though that same change may have granted it.
   // These are as in `Booking`.
   paused: List<Bool> = [],
   stopped_in: Slot? = none,
@@ -299,8 +300,11 @@ pub State is saved_state.Stored {
   fn add_to_change(before: State, edit after: State, edit tx: Tx) {
     for booking in in_order(after.changed_since(before, (_, _) => true)) {
       now = after.bookings.get(booking.id) else panic("a booking is never removed")
-      was = before.bookings.get(booking.id) else continue
-      if now.is_moved_since(was) { after.notices.keep_times(now.owner, booking.id, was.span) }
+      was = before.bookings.get(booking.id)
+      if was is some(first) and now.is_moved_since(was) {
+        after.notices.keep_times(now.owner, booking.id, first.span)
+      }
+
       event = notices.event_of(was, now, tx) else continue
       after.notices.add(now.owner, Notice { at: tx.now, booking: booking.id, event })
     }

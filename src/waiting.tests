@@ -240,17 +240,21 @@ test "a request that's granted in its own 202 gets a notice in its turn, and a 2
     island = Island.with_nothing_booked(1_099)
     Island { ice_maker, saw, welder, .. } = island
     expect ice_maker.book_or_wait(half_past(0), half_past(5)).text_at("booking.reason") == "no_fuel"
-    is_ahead = each(false, true)
-    earlier =
-      wait_for("no_fuel", if is_ahead { welder } else { saw }, 30, if is_ahead { 31 } else { 32 })
+    planks = wait_for("no_fuel", saw, 30, 32)
+    behind: List<Text> = if each(false, true) {
+      [welder.book_or_wait(hour(34), half_past(34)).text_at("booking.id")]
+    } else {
+      []
+    }
+
     move_clock(30m)
     reply = try_wait(saw, 40, 41)
-    own = reply.text_at("booking.id")
-    granted: List<Text> = if is_ahead { [own, earlier] } else { [earlier, own] }
+    granted = [planks, reply.text_at("booking.id")] + behind
     expect reply.status() == 202 and column(reply, "granted", "id") == granted
 
     expect try_wait(saw, 50, 51).status() == 201
-    expect notices_of(saw.owner) == [(granted[0], "granted"), (granted[1], "granted")]
+    expect notices_of(saw.owner).map(it => it.0) == granted
+    expect notices_of(saw.owner).all(it => it.1 == "granted")
   })
 }
 
