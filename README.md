@@ -196,7 +196,10 @@ aren't events, but a request that's granted in its own 202 gets a `granted` noti
   if there's diesel enough for them. It holds back later requests of its own rank too. After a lapse,
   those behind it wait for the next entry, booking, move or cancellation. The operator can cancel it,
   or send `{}` to `PATCH /fuel` to have the list tried.
-- **Withdrawing a booking that's under way is final,** even if the cause was a mistyped reading.
+- **Withdrawing a booking that's under way is final,** even if the cause was a mistyped reading. It's
+  withdrawn at once, even if its clash is days off. Its owner can book the free part again.
+- **Deleting a mistaken outage doesn't take back diesel that it gave to others.** So a booking that it
+  withdrew may be left waiting with `no_fuel`, while a lower rank stands. Preview an outage first.
 - **A pause that's lifted within a half hour adds no diesel to it.** Planning is in whole half hours, so
   the estimate is a little high until the next reading.
 - **An essential booking may empty the tank.** It's accepted without the operator's consent, and only

@@ -283,3 +283,28 @@ test "whoever races the correction of a reading doesn't get the diesel first" {
     expect island.listed("booked") == [a, b, c] and island.at_ship() == "800.000"
   })
 }
+
+test "a clash that's days off withdraws a running booking at once, and the rest can be booked" {
+  with_server(() => {
+    island = Island.with_nothing_booked(5_000)
+    ice = book(island.ice_maker, 1, 72)
+    move_clock(2h)
+    service = json.object().put("generator", 2).put("from", hour(70)).put("until", hour(71))
+    expect island.operator.put("/outages/2", service.finish()).status() == 200
+    expect island.listed("withdrawn") == [ice]
+    _ = book(island.ice_maker, 3, 70)
+  })
+}
+
+test "deleting a mistaken outage doesn't take back the diesel that it gave to others" {
+  with_server(() => {
+    island = Island()
+    Island { operator, b, c, .. } = island
+    _ = island.read(1_112)
+    mistake = json.object().put("generator", 2).put("from", hour(20)).put("until", hour(21))
+    expect column(operator.put("/outages/2", mistake.finish()), "granted", "id") == [c]
+    expect operator.delete("/outages/2").json_at("withdrawn") == "[]"
+    expect status_of(operator, c) == "booked"
+    expect operator.get("/bookings/{b}").text_at("reason") == "no_fuel"
+  })
+}
