@@ -166,11 +166,26 @@ fn enter_reading(name: Str, operator: web.Client, litres: Int) -> json.Doc {
   promptly(name, operator, "PATCH", "/fuel", json.object().put("litres", litres))
 }
 
+// The owner's equipment `id` comes last, so the room of all that wait for fuel is held from it.
+fn look_past_the_queue(owner: web.Client, id: Str, ship: Moment) {
+  suggested = timed("suggestions behind the queue", () => {
+    owner.get("/equipment/{id}/suggestions?minutes=30&until=9999-01-01T00:00:00Z").json()
+  })
+
+  expect_size(suggested, "suggestions", 5)
+  booking = json.object().put("equipment", id).put("start", ship).put("end", ship + 1h)
+  booked = promptly("a request behind the queue", owner, "POST", "/bookings", booking)
+  own = booked.at("booking").at("id").text()
+  _ = move("a move behind the queue", owner, own, ship + 1h)
+  _ = send(owner, "DELETE", "/bookings/{own}", json.object())
+}
+
 // All of the optional bookings wait at the start. The last entry makes them essential, and so lists
 // each with the most pauses under both `granted` and `paused`.
 fn work_through_the_queue(
   operator: web.Client,
   council: web.Client,
+  last_owner: web.Client,
   ids: List<Text>,
   first: Moment,
   waiting: Int,
@@ -187,6 +202,7 @@ fn work_through_the_queue(
 
   _ = enter_reading("granting half", operator, 400_000 + waiting * 420)
   _ = move("a move beside the queue", operator, own_booking(operator, "booked"), first + 24h * 359)
+  look_past_the_queue(last_owner, ids[ids.size - 1], first + 24h * 365)
   _ = enter_reading("withdrawing them", operator, 0)
   expect_size(enter_reading("granting all", operator, 10_000_000), "granted", waiting)
   expect_size(enter_reading("withdrawing all", operator, 0), "withdrawn", waiting)
@@ -257,6 +273,6 @@ pub fn run(accounts: Int) {
   server = timed("a restart", () => start())
   expect_size(operator.get("/bookings?status=booked").json(), "bookings", 3)
 
-  work_through_the_queue(operator, council, ids, first, total - 4)
+  work_through_the_queue(operator, council, log_in("account{accounts - 1}"), ids, first, total - 4)
   if exec.stop(server, :term, 10s) is not :exited(0) { panic("the server didn't stop cleanly") }
 }
