@@ -128,6 +128,8 @@ fn possible_times(
   costs = Costs(grid, bookings, waiting, held, wish)
   var found = List<Suggestion>()
   for start in wish.within.start..wish.within.end - wish.length + 1 {
+    invariant lists_all_before(grid, bookings, waiting, wish, found, start)
+
     span = Span { start, end: start + wish.length }
     price = costs.price(span, allowance)
     proof price_is_right(grid, bookings, waiting, ahead, held, wish, costs, allowance, span)
