@@ -47,8 +47,8 @@ Moving
 - Even between two times after the ship, an optional booking isn't moved while the projection is below
   the reserve or the ship's date has passed.
 - A move is judged by the waiting list as it stands. So one that waits for room doesn't hold it back,
-  even if the move gives it that room and leaves it waiting for fuel. Nor can a move take the room of
-  one that has none while the booking is at its old time.
+  even if the move gives it that room and leaves it waiting for fuel. One that waits for fuel
+  holds its room against a move only if it has that room with the booking at its old time.
 - An essential move doesn't count as pausing another booking in a half hour if all that are then
   paused are paused now, or all would be if it were cancelled.
 

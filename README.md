@@ -147,9 +147,9 @@ One that's under way is `withdrawn` for good, as are those from before there was
 With `"wait":true`, an optional request that would get `no_capacity`, `below_reserve` or
 `others_waiting` gets 202, and waits too. Essential requests never wait.
 
-**Don't run a booking while it's `waiting`.** It hasn't been given room or diesel. But it holds its equipment,
-counts among the account's 250, and can be cancelled. If it's still waiting when its first half hour
-begins, it's `lapsed` for good.
+**Don't run a booking while it's `waiting`.** It hasn't been given room or diesel. But it holds its
+equipment, counts among the account's 250, and can be cancelled. If it's still waiting when its first
+half hour begins, it's `lapsed` for good.
 
 After every entry, booking, move and cancellation, once pauses and withdrawals are settled, the waiting
 bookings are tried one by one in the council's order, and among equals the oldest first.

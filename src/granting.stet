@@ -84,7 +84,6 @@ proof fn no_turn_takes_room(grid: Grid, standing: [Booking], ahead: [Turn], turn
   turns = ahead + [turn]
   prove standing + granted(turns)
     == if turn.reason is none { booked + [turn.booking] } else { booked }
-  prove turns[..ahead.size] == ahead
   prove every i in 0..ahead.size {
     if turns[i].reason is some(:no_fuel) {
       not grid.loses_room(
@@ -98,7 +97,6 @@ proof fn no_turn_takes_room(grid: Grid, standing: [Booking], ahead: [Turn], turn
     if ahead[i].reason is some(:no_fuel) {
       prove left_for_fuel(ahead).has(ahead[i].booking)
       prove not grid.loses_room(standing + granted(ahead[..i]), booked, ahead[i].booking)
-      prove not grid.loses_room(booked, standing + granted(turns), ahead[i].booking)
     }
   }
 }
@@ -147,11 +145,12 @@ pub fn take_turns(
   var held = HeldRoom(grid, standing, [])
   for done, next in waiting {
     spec booked = standing + granted(turns)
+    spec waiters = left_for_fuel(turns)
 
     invariant turns.size == done
     invariant demand.first == now and demand.is_total_of(booked)
     invariant is_fuel_awaited == any_waits_for_fuel(turns)
-    invariant held.is_for(grid, booked, left_for_fuel(turns))
+    invariant held.is_for(grid, booked, waiters)
     invariant (budget is not none) == (is_on_time and grid.tank is some(tank) and now < tank.ship)
     invariant if budget is some(it) and grid.tank is some(tank) {
       it.is_for(tank, station, now, booked)
@@ -179,7 +178,7 @@ pub fn take_turns(
     booking = next.booking
     has_room = headroom.can_add(demand, booking)
     spec held_before = held
-    proof held_room.held_room_is_theirs(held, grid, booked, left_for_fuel(turns), booking)
+    proof held_room.held_room_is_theirs(held, grid, booked, waiters, booking)
     reason: Shortage? = if just_withdrawn.has(booking.id) {
       next.reason
     } else if not has_room {
@@ -198,14 +197,7 @@ pub fn take_turns(
     if reason is some(:no_fuel) {
       is_fuel_awaited = true
       if has_room { held.hold(booking) }
-      proof held_room.holding_one_more(
-        held_before,
-        held,
-        grid,
-        booked,
-        left_for_fuel(turns),
-        booking,
-      )
+      proof held_room.holding_one_more(held_before, held, grid, booked, waiters, booking)
     }
 
     prove is_right(grid, standing, turns, next, just_withdrawn, is_on_time, Turn {

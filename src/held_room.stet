@@ -46,6 +46,7 @@ pub fn HeldRoom.new(grid: Grid, booked: [Booking], waiters: [Booking]) -> HeldRo
   held
 }
 
+// Whether it's what `was` held, and the waiter's room too.
 pub spec fn HeldRoom.is_with(self, was: HeldRoom, waiter: Booking) -> Bool {
   @first == was.first and every slot: Slot {
     if slot >= @first { @at(slot) == max(was.at(slot), waiter.peak_at(slot)) }
@@ -62,6 +63,7 @@ pub fn HeldRoom.hold(edit self, waiter: Booking) {
   }
 }
 
+// Whether `new` doesn't fit beside both what's `booked` and what's held.
 pub spec fn HeldRoom.is_needed_by(self, grid: Grid, booked: [Booking], new: Booking) -> Bool {
   any slot in max(new.span.start, grid.now)..new.span.end {
     peak = booked.sum(it => it.peak_at(slot)) + new.peak_at(slot) + @at(slot)

@@ -66,14 +66,7 @@ pub fn check(grid: Grid, others: [Booking], waiting: [Waiting], was: Booking, mo
   claim if not moved.is_essential() and succeeds {
     grid.is_above_reserve(others + [moved])
       and not (is_behind_for_fuel(waiting, moved) and leaves_less(grid, others, was, moved))
-  }
-
-  claim if not moved.is_essential() and succeeds {
-    every it in waiting {
-      if it.reason is :no_fuel and it.booking.outranks(moved) {
-        not grid.loses_room(others + [was], others + [moved], it.booking)
-      }
-    }
+      and not takes_room(grid, others, waiting, was, moved)
   }
 
   if plan.is_double_booked(others, waiting, moved) { fail Refusal.already_booked }
