@@ -191,6 +191,11 @@ fn World.cancel_beside_a_pause(edit self) {
   if beside is some(index) { @cancel(index) }
 }
 
+fn World.cancel_a_paused_one(edit self) {
+  paused = @model.order().first_where(i => @model.runs[i].paused.has(@model.now))
+  if paused is some(index) { @cancel(index) }
+}
+
 fn World.cancel(edit self, index: Int) {
   is_open = @model.status(@model.runs[index]) is "booked" | "waiting"
   reply = @operator.delete("/bookings/{@ids[index]}")
@@ -429,7 +434,7 @@ fn World.go_through_restarts(edit self) {
       match @rng.below(16) {
         0..=6 => @set_generator(1 + @rng.below(3))
         7..=10 => @set_base_load()
-        11 => @cancel_beside_a_pause()
+        11 => if @one_in(2) { @cancel_beside_a_pause() } else { @cancel_a_paused_one() }
         12 | 13 => @reorder(2 + @rng.below(2))
         else => if @one_in(4) { @set_clock_back() } else { @enter_fuel() }
       }

@@ -90,3 +90,15 @@ test "a planned pause stops a load once it begins, even if it's then made option
     expect column(set_priorities(council, [], [pump.id]), "withdrawn", "id") == [water]
   })
 }
+
+test "a booking that has just been paused can be cancelled" {
+  with_server(() => {
+    island = Island.with_nothing_booked(5_000)
+    water = book_until_six(island.pump)
+    move_clock(1h)
+    for generator in [1, 2] { expect island.put_out(generator).status() == 200 }
+    move_clock(each(0m, -30m))
+    expect island.pump.owner.delete("/bookings/{water}").status() == 200
+    expect island.pauses(water) == "[]"
+  })
+}

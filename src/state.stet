@@ -362,7 +362,9 @@ pub State is saved_state.Stored {
     counts_starts = bookings.all_changes(before.bookings, (id, was, now) => {
       (first, last) =
         (after.to_plan(id, was else return true), after.to_plan(id, now else return true))
-      not has_to_start(first, grid.now) or has_to_start(last, grid.now)
+      now?.status is not some(:booked)
+        or not has_to_start(first, grid.now)
+        or has_to_start(last, grid.now)
     })
 
     tx.guard_rule(
