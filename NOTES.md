@@ -2,30 +2,24 @@
 
 ## Rules that must always hold
 1. In any half hour in which bookings run, they fit within the capacity of the generators that are
-   available, with their surges and the homes' base load. That counts the surge of every restart.
-2. No optional booking is accepted if the fuel would fall below the reserve before the ship arrives.
+   available, with the homes' base load and the surge of every start and restart.
+2. An optional booking is accepted, moved or granted only on what's spare. It never takes the fuel
+   below the reserve before the ship arrives, and never displaces another booking. Nor does it take the
+   room or the diesel of one that waits for fuel ahead of it. While there is such a one, it can't start
+   before the ship, unless it's moving from a time before the ship to one that burns no more until then.
 3. An essential booking is never withdrawn, and no optional booking ever causes or lengthens a pause.
 4. When fuel is short, bookings are withdrawn from the bottom of the council's order, until the
    reserve is safe and no further.
-5. Only the operator enters facts about generators and fuel, only the council sets priorities, and
-   only its owner or the operator cancels a booking.
-6. A booking that was confirmed is never lost: it stands, or it says why it doesn't.
-7. Bookings are accepted, granted and withdrawn, and entries saved, only as of the clock's half hour.
+5. A booking that was confirmed is never lost: it stands, or it says why it doesn't. Its length never
+   changes, and a move that's refused leaves every booking as it was.
+6. Only the operator enters facts about generators and fuel, and only the council sets priorities.
+   Only its owner moves a booking, and only its owner or the operator cancels it. Only the operator
+   named at the last start can reset another operator's password.
+7. Bookings are accepted, moved, granted and withdrawn, and entries saved, only as of the clock's half
+   hour.
 8. A fuel entry leaves the ship within 366 days of the clock.
 9. A request that asks for a preview never changes anything.
-10. No optional booking that starts before the ship is accepted or granted while one ahead of it
-    waits for fuel.
-11. Granting an optional booking never overloads the generators, breaks the reserve, or costs another
-    booking anything.
-12. A change and its notices are saved together or not at all, and only their owner reads them.
-13. A move that's refused leaves every booking as it was.
-14. Only its owner moves a booking, and its length never changes.
-15. A move counts as accepting the booking, under rules 2 and 7. While one ahead of it waits for fuel,
-    an optional booking isn't moved from after the ship to before it, or to a time that burns more
-    before the ship.
-16. No optional booking is accepted, moved or granted so as to take the room of one ahead of it that
-    waits for fuel.
-17. Only the operator named at the last start can reset another operator's password.
+10. A change and its notices are saved together or not at all, and only their owner reads them.
 
 ## Other rules
 Bookings
@@ -115,8 +109,9 @@ The clock
   back doesn't undo it.
 
 Requests
-- A write with an unknown query parameter gets 401 if it's a stranger's, and otherwise 400, even if
-  the caller's role couldn't use the route. A GET ignores such a parameter.
+- A write with an unknown query parameter gets 401 if the route needs a login and the caller has none,
+  and 403 if it's one of the operator's routes and the caller has another role. Otherwise it gets 400,
+  even from an account that couldn't use `PUT /priorities`. A GET ignores such a parameter.
 
 Accounts
 - `OPERATOR_NAME` is matched whatever its case. No operator can reset their own password, which takes
