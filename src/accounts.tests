@@ -1,7 +1,6 @@
 import tasks
 import server/scenarios { anonymous, TestClient }
-import ./atoll { column }
-import ./scenes { open_account, try_log_in, try_open_account, with_server }
+import ./scenes { column, open_account, try_log_in, try_open_account, with_server }
 
 with scenarios
 

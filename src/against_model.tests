@@ -1,11 +1,12 @@
 // Takes random steps on the real server and on model.tests, and compares them after each.
 import json
 import random { Rng }
-import time { Timestamp }
 import server/scenarios { move_clock, Reply, TestClient }
-import ./atoll { column }
+import ./scenes {
+  after, column, Machine, open_account, register, restart_server, set_base_load, set_generator,
+  with_server,
+}
 import ./model { Engine, Load, Model, Run, Stop }
-import ./scenes { Machine, open_account, register, with_server }
 
 type Thousandths = Decimal(3)
 
@@ -20,10 +21,7 @@ type World {
   may_preview: Bool = false,
 }
 
-fn time_of(slot: Int) -> Text {
-  first = time.parse(scenes.today("09:00")) else panic("that's a time")
-  "{Timestamp.of(first + 30m * slot)}"
-}
+fn time_of(slot: Int) -> Text { after(30m * slot) }
 
 fn litres(millilitres: Int) -> Thousandths { Thousandths.units(millilitres) }
 
@@ -327,11 +325,6 @@ fn World.set_clock_back(edit self) {
   }
 }
 
-fn restart() {
-  scenarios.power_loss()
-  scenarios.start([])
-}
-
 fn World.compare_suggestions(edit self) {
   (load, length, limit) = (@rng.below(5), 1 + @rng.below(3), 1 + @rng.below(20))
   query = "minutes={30 * length}&until={time_of(@model.now + 11)}&limit={limit}"
@@ -393,7 +386,7 @@ fn World.step(edit self) {
     11 => @set_generator(1 + @rng.below(3))
     12 => @set_base_load()
     13 | 14 => @wait()
-    15 => if @one_in(2) { @set_clock_back() } else { restart() }
+    15 => if @one_in(2) { @set_clock_back() } else { restart_server() }
     16 | 17 => @compare_suggestions()
     18 | 19 => @compare_schedule()
     else => @book()

@@ -29,16 +29,3 @@ pub fn Atoll.new(litres: Int, ship_arrives: Str) -> Atoll {
   expect set_priorities(council, [fridge.id, pump.id], [ice_maker.id, saw.id]).status() == 200
   Atoll { operator, council, pump, fridge, ice_maker, saw }
 }
-
-// A client's notices, as (booking, event).
-pub fn notices_of(client: TestClient) -> List<(Text, Text)> {
-  reply = client.get("/notices")
-  List.filled_by(reply.int_at("notices.size"), i => {
-    (reply.text_at("notices.{i}.booking"), reply.text_at("notices.{i}.event"))
-  })
-}
-
-// One field of each item in a reply's list.
-pub fn column(reply: Reply, list: Str, field: Str) -> List<Text> {
-  List.filled_by(reply.int_at("{list}.size"), i => reply.text_at("{list}.{i}.{field}"))
-}

@@ -1,9 +1,11 @@
 // What happens when the essential bookings alone have too little room.
-import json
 import tasks
 import server/scenarios { move_clock, Reply }
-import ./atoll { Atoll, column }
-import ./scenes { Machine, register, set_priorities, status_of, with_server }
+import ./atoll { Atoll }
+import ./scenes {
+  column, Machine, one_pause, pauses_of, put_out, register, restart_server, set_priorities,
+  status_of, with_server,
+}
 
 with scenarios
 
@@ -26,21 +28,9 @@ fn Day.new() -> Day {
   Day { atoll, water, vaccines, ice: book(atoll.ice_maker, "12:00", "13:00") }
 }
 
-fn Day.put_out(self, generator: Int, from: Str, until: Str, is_preview: Bool = false) -> Reply {
-  outage = json.object()
-    .put("generator", generator)
-    .put("from", tomorrow(from))
-    .put("until", tomorrow(until))
-  reply = @atoll.operator.put("/outages/{generator}?preview={is_preview}", outage.finish())
-  expect reply.status() == 200
-  reply
-}
+fn ten_until(end: Str) -> (Text, Text) { (tomorrow("10:00"), tomorrow(end)) }
 
-fn Day.pauses(self, id: Str) -> Text { @atoll.operator.get("/bookings/{id}").json_at("paused") }
-
-fn only(start: Str, end: Str) -> Text {
-  "[{json.object().put("start", tomorrow(start)).put("end", tomorrow(end)).finish()}]"
-}
+fn paused_from_ten_until(end: Str) -> Text { one_pause(tomorrow("10:00"), tomorrow(end)) }
 
 // The schedule's booked_kw, peak_kw, generators and litres.
 fn Day.half_hour(self, start: Str) -> List<Text> {
@@ -51,7 +41,7 @@ fn Day.half_hour(self, start: Str) -> List<Text> {
 // Generator 2 is out from 10:00 to 12:00, and the saw has the room that the pump can't use.
 fn day_with_saw() -> (Day, Text) {
   day = Day()
-  _ = day.put_out(2, "10:00", "12:00")
+  _ = put_out(day.atoll.operator, 2, ten_until("12:00"))
   (day, book(day.atoll.saw, "10:00", "12:00"))
 }
 
@@ -63,13 +53,14 @@ test "a breakdown is recorded, and pauses the essential booking that has no room
       expect operator.get("/outages").int_at("outages.size") == 0
       expect status_of(operator, day.ice) == "booked"
 
-      reply = day.put_out(2, "10:00", "12:00", is_preview)
+      reply = put_out(day.atoll.operator, 2, ten_until("12:00"), is_preview)
       expect column(reply, "paused", "id") == [day.water]
       expect reply.text_at("paused.0.status") == "booked"
-      expect reply.json_at("paused.0.paused") == only("10:00", "12:00")
+      expect reply.json_at("paused.0.paused") == paused_from_ten_until("12:00")
       expect column(reply, "withdrawn", "id") == [day.ice]
       expect reply.text_at("withdrawn.0.reason") == "no_capacity"
-      expect day.pauses(day.water) == if is_preview { "[]" } else { only("10:00", "12:00") }
+      expect pauses_of(day.atoll.operator, day.water)
+        == if is_preview { "[]" } else { paused_from_ten_until("12:00") }
     }
 
     expect day.half_hour("10:00") == ["6.000", "22.000", "[1]", "3.750"]
@@ -84,9 +75,8 @@ test "optional bookings get only what the essential ones that run leave, even af
       expect try_book(day.atoll.ice_maker, "10:30", "11:30").text_at("error") == "no_capacity"
       expect try_book(day.atoll.pump, "10:30", "11:00").text_at("error") == "already_booked"
       expect status_of(day.atoll.operator, planks) == "booked"
-      expect day.pauses(day.water) == only("10:00", "12:00")
-      scenarios.power_loss()
-      scenarios.start([])
+      expect pauses_of(day.atoll.operator, day.water) == paused_from_ten_until("12:00")
+      restart_server()
     }
   })
 }
@@ -96,7 +86,7 @@ test "a repair lifts the pause, and brings back what was withdrawn" {
     (day, planks) = day_with_saw()
     operator = day.atoll.operator
     expect operator.delete("/outages/2").json_at("paused") == "[]"
-    expect day.pauses(day.water) == "[]"
+    expect pauses_of(day.atoll.operator, day.water) == "[]"
     expect [planks, day.ice].map(id => status_of(operator, id)) == ["booked", "booked"]
   })
 }
@@ -108,7 +98,7 @@ test "a cancellation lifts a pause, and an optional booking gives way" {
     expect reply.text_at("status") == "cancelled"
     expect column(reply, "withdrawn", "id") == [planks]
     expect reply.text_at("withdrawn.0.reason") == "no_capacity"
-    expect day.pauses(day.water) == "[]"
+    expect pauses_of(day.atoll.operator, day.water) == "[]"
   })
 }
 
@@ -119,14 +109,15 @@ test "the council's order says which essential booking is paused" {
     reply = set_priorities(council, [pump.id, fridge.id], [ice_maker.id, saw.id])
     expect column(reply, "withdrawn", "id") == [planks]
     expect reply.text_at("withdrawn.0.reason") == "no_capacity"
-    expect day.pauses(day.vaccines) == only("10:00", "12:00") and day.pauses(day.water) == "[]"
+    expect pauses_of(day.atoll.operator, day.vaccines) == paused_from_ten_until("12:00")
+      and pauses_of(day.atoll.operator, day.water) == "[]"
   })
 }
 
 test "a new essential booking pauses no other, but a second breakdown does" {
   with_server(() => {
     day = Day()
-    _ = day.put_out(2, "10:00", "12:00")
+    _ = put_out(day.atoll.operator, 2, ten_until("12:00"))
     Atoll { council, pump, fridge, ice_maker, saw, .. } = day.atoll
     steriliser = register(pump.owner, 9, 9)
     expect set_priorities(council, [steriliser.id, fridge.id, pump.id], [ice_maker.id, saw.id])
@@ -138,9 +129,10 @@ test "a new essential booking pauses no other, but a second breakdown does" {
     suggested = council.get("/equipment/{steriliser.id}/suggestions?minutes=30&{period}")
     expect column(suggested, "suggestions", "start") == [tomorrow("09:30"), tomorrow("12:00")]
 
-    expect column(day.put_out(1, "10:00", "11:00"), "paused", "id") == [day.vaccines, day.water]
-    expect day.pauses(day.vaccines) == only("10:00", "11:00")
-    expect day.pauses(day.water) == only("10:00", "12:00")
+    expect column(put_out(day.atoll.operator, 1, ten_until("11:00")), "paused", "id")
+      == [day.vaccines, day.water]
+    expect pauses_of(day.atoll.operator, day.vaccines) == paused_from_ten_until("11:00")
+    expect pauses_of(day.atoll.operator, day.water) == paused_from_ten_until("12:00")
     expect day.half_hour("11:00")[1] == "24.000"
   })
 }
@@ -148,7 +140,7 @@ test "a new essential booking pauses no other, but a second breakdown does" {
 test "the part of a pause that's over stays, however the rest of it ends" {
   with_server(() => {
     day = Day()
-    _ = day.put_out(2, "10:00", "12:00")
+    _ = put_out(day.atoll.operator, 2, ten_until("12:00"))
     move_clock(26h + 10m)
     Atoll { operator, council, fridge, .. } = day.atoll
     (reply, status) = match each("repaired", "cancelled", "made optional") {
@@ -158,7 +150,7 @@ test "the part of a pause that's over stays, however the rest of it ends" {
     }
 
     expect reply.status() == 200 and status_of(operator, day.water) == status
-    expect day.pauses(day.water) == only("10:00", "11:00")
+    expect pauses_of(day.atoll.operator, day.water) == paused_from_ten_until("11:00")
     expect day.half_hour("11:00")[1] == if status == "booked" { "52.000" } else { "22.000" }
     expect operator.patch("/fuel", "\{}").json_at("paused") == "[]"
   })
@@ -167,7 +159,7 @@ test "the part of a pause that's over stays, however the rest of it ends" {
 test "the diesel for a lifted pause comes out of the optional bookings" {
   with_server(() => {
     day = Day()
-    _ = day.put_out(2, "10:00", "12:00")
+    _ = put_out(day.atoll.operator, 2, ten_until("12:00"))
     operator = day.atoll.operator
     planks = book(day.atoll.saw, "15:00", "16:00")
     at_ship = operator.get("/fuel").json_at("litres_at_ship")
@@ -182,7 +174,7 @@ test "the diesel for a lifted pause comes out of the optional bookings" {
 test "an optional booking that races a cancellation doesn't keep a pause from lifting" {
   with_server(() => {
     day = Day()
-    _ = day.put_out(2, "10:00", "12:00")
+    _ = put_out(day.atoll.operator, 2, ten_until("12:00"))
     Atoll { operator, saw, .. } = day.atoll
     (booked, cancelled) = simulate(only: [], () => {
       tasks.all(
@@ -194,7 +186,7 @@ test "an optional booking that races a cancellation doesn't keep a pause from li
     expect cancelled.int_at("withdrawn.size") == if booked.status() == 201 { 1 } else { 0 }
     expect column(cancelled, "granted", "id") == [day.ice]  // The pump no longer restarts then.
     expect column(operator.get("/bookings?status=booked"), "bookings", "id") == [day.ice, day.water]
-    expect day.pauses(day.water) == "[]"
+    expect pauses_of(day.atoll.operator, day.water) == "[]"
   })
 }
 
@@ -210,7 +202,8 @@ test "whatever fails, a cancellation is saved together with all that follows fro
     events: List<Text> = ["cancelled", "pauses_changed", "granted", "withdrawn"]
     expect column(day.atoll.saw.owner.get("/notices?after=2"), "notices", "event")
       == if is_saved { events } else { [] }
-    expect day.pauses(day.water) == if is_saved { "[]" } else { only("10:00", "12:00") }
+    expect pauses_of(day.atoll.operator, day.water)
+      == if is_saved { "[]" } else { paused_from_ten_until("12:00") }
     if reply.end is :status(200) { expect is_saved }
   })
 }

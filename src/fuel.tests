@@ -1,9 +1,4 @@
-import ./samples { booking, ids }
-
-// In half hour 0, with nine to go before the ship's. The homes burn 20.25 litres in those.
-fn tank_with(spare: Int) -> Tank {
-  Tank { left: 100_000 + 20_250 + spare, reserve: 100_000, ship: 10 }
-}
+import ./samples { booking, ids, tank_with }
 
 test "the projection runs from the next half hour to the ship" {
   (station, tank) = (samples.station(), tank_with(0))

@@ -1,8 +1,7 @@
 // A booking that waits for fuel keeps its room from the optional bookings behind it.
 import server/scenarios
-import ./atoll { column }
-import ./island { book, half_past, hour, Island, try_book, wait_for }
-import ./scenes { try_move, with_server }
+import ./island { book, Island, try_book, wait_for }
+import ./scenes { column, half_past, hour, try_move, with_server }
 
 with scenarios
 

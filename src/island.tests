@@ -1,18 +1,7 @@
 // An island that's short of diesel, for the scenes in which bookings wait.
 import json
-import time { Timestamp }
 import server/scenarios { Reply, TestClient }
-import ./atoll { column }
-import ./scenes { Machine, open_account, register, set_priorities }
-
-// This many hours after the start of the half hour in which a scene begins.
-pub fn hour(hours: Int) -> Text { after(1h * hours) }
-
-pub fn half_past(hours: Int) -> Text { after(1h * hours + 30m) }
-
-fn after(offset: Duration) -> Text {
-  "{Timestamp.of((time.parse(scenes.today("09:00")) else panic("that's a time")) + offset)}"
-}
+import ./scenes { column, hour, Machine, open_account, register, set_priorities }
 
 pub fn try_book(machine: Machine, start: Int, end: Int) -> Reply {
   machine.try_book_between(hour(start), hour(end))

@@ -1,16 +1,10 @@
 // How owners are told which bookings depend on the ship.
 import json
-import time { Timestamp }
 import server/scenarios { move_clock, TestClient }
 import ./atoll { Atoll }
-import ./scenes { Machine, status_of, with_server }
+import ./scenes { after, Machine, status_of, with_server }
 
 with scenarios
-
-// This long after the start of the half hour in which a scene begins.
-fn after(wait: Duration) -> Text {
-  "{Timestamp.of((time.parse(scenes.today("09:00")) else panic("that's a time")) + wait)}"
-}
 
 fn book_an_hour(machine: Machine, wait: Duration) -> Text {
   machine.try_book_between(after(wait), after(wait + 1h)).text_at("booking.id")

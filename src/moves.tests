@@ -2,9 +2,8 @@
 import json
 import tasks
 import server/scenarios { move_clock, Reply, TestClient }
-import ./atoll { column, notices_of }
-import ./island { book, hour, Island, wait_for }
-import ./scenes { Machine, with_server }
+import ./island { book, Island, wait_for }
+import ./scenes { column, hour, Machine, notices_of, put_out, restart_server, with_server }
 
 with scenarios
 
@@ -52,8 +51,7 @@ test "a booking keeps its id and its length, and may overlap its old time but no
 
     for machine in [ice_maker, saw, pump] { expect notices_of(machine.owner).is_empty() }
     expect island.refusal(ice_maker, a, 19) == "already_booked"
-    scenarios.power_loss()
-    scenarios.start([])
+    restart_server()
     expect times_of(operator, a) == (hour(11), hour(13))
   })
 }
@@ -108,18 +106,13 @@ test "an essential booking displaces an optional one, which comes back when it m
   })
 }
 
-fn Island.break_generator(self, from: Int, until: Int) -> Reply {
-  outage = json.object().put("generator", 2).put("from", hour(from)).put("until", hour(until))
-  @operator.put("/outages/2", outage.finish())
-}
-
 test "a paused booking moves to where it has room, and loses its pauses without a notice" {
   with_server(() => {
     island = Island()
     pump = island.pump
     _ = island.read(5_000)
     water = book(pump, 2, 4)
-    expect column(island.break_generator(1, 8), "paused", "id") == [water]
+    expect column(put_out(island.operator, 2, (hour(1), hour(8))), "paused", "id") == [water]
     expect island.refusal(pump, water, 5) == "no_capacity"
     expect try_move(pump, water, 2).int_at("booking.paused.size") == 1
     _ = move(pump, water, 8)
@@ -141,8 +134,7 @@ test "each notice keeps its times through later moves" {
       _ = move(ice_maker, id, start)
     }
 
-    scenarios.power_loss()
-    scenarios.start([])
+    restart_server()
     starts = [10, 20, 10, 20, 11, 20, 11, 20, 12, 20, 12, 20]
     notices = ice_maker.owner.get("/notices")
     expect column(notices, "notices", "start") == starts.map(start => hour(start))
@@ -159,7 +151,7 @@ test "a move lifts another's pause, which withdraws an optional booking, and the
     big = scenes.register(saw.owner, 12, 12)
     expect scenes.set_priorities(council, [still.id, big.id], []).status() == 200
     (water, work) = (book(still, 2, 4), book(big, 2, 4))
-    expect column(island.break_generator(1, 8), "paused", "id") == [work]
+    expect column(put_out(island.operator, 2, (hour(1), hour(8))), "paused", "id") == [work]
     planks = book(saw, 2, 4)
 
     expect column(move(still, water, 3), "withdrawn", "id") == [planks]

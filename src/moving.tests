@@ -1,15 +1,7 @@
 import ./demand { Priority, in_order }
-import ./fuel { Tank }
 import ./half_hours { Slot, Span }
-import ./samples { booking }
+import ./samples { booking, grid_with }
 import ./waiting_list { Shortage }
-
-// In half hour 0, with nine to go before the ship's. The homes burn 20.25 litres in those, and
-// leave 110 kW.
-fn grid_with(spare: Int) -> Grid {
-  tank = Tank { left: 100_000 + 20_250 + spare, reserve: 100_000, ship: 10 }
-  Grid { station: samples.station(), now: 0, tank }
-}
 
 // Moves the booking that's listed first, once the pauses are worked out. Returns the refusal, or
 // "".

@@ -1,7 +1,7 @@
 import json
 import server/scenarios { move_clock }
-import ./atoll { Atoll, column, notices_of }
-import ./scenes { Machine, today, with_server }
+import ./atoll { Atoll }
+import ./scenes { after, notices_of, today, with_server }
 
 with scenarios
 

@@ -1,11 +1,5 @@
-import ./samples { booking, ids }
+import ./samples { booking, grid_with, ids }
 import ./station { Outage }
-
-// In half hour 0, with nine to go before the ship's. The homes burn 20.25 litres in those.
-fn grid_with(spare: Int) -> Grid {
-  tank = Tank { left: 100_000 + 20_250 + spare, reserve: 100_000, ship: 10 }
-  Grid { station: samples.station(), now: 0, tank }
-}
 
 fn without_large_generator(take grid: Grid) -> Grid {
   grid.station.outages.push(Outage { id: "breakdown", generator: 3, from: 0, until: none })

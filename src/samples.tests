@@ -1,6 +1,8 @@
 // The atoll that the tests of the planning code use.
 import ./demand { Booking, Priority }
+import ./fuel { Tank }
 import ./half_hours { Slot, Span }
+import ./plan { Grid }
 import ./station { Generator, Station }
 
 // Generators of 20, 40 and 60 kW, which idle at 2, 3 and 4 litres an hour and burn 0.25 a kWh. The
@@ -15,6 +17,15 @@ pub fn station() -> Station {
     base_load: [10_000; 48],
   }
 }
+
+// For half hour 0, with nine to go before the ship's. The homes burn 20.25 litres in those, and
+// leave `spare` millilitres over the reserve.
+pub fn tank_with(spare: Int) -> Tank {
+  Tank { left: 100_000 + 20_250 + spare, reserve: 100_000, ship: 10 }
+}
+
+// That station and tank. The homes leave 110 kW.
+pub fn grid_with(spare: Int) -> Grid { Grid { station: station(), now: 0, tank: tank_with(spare) } }
 
 // A booking of equipment that has the same id.
 pub fn booking(

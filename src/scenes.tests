@@ -1,5 +1,6 @@
 // Helpers for the tests that run the real server on a simulated network, disk and clock.
 import json
+import time { Timestamp }
 import server/scenarios { Reply, TestClient, anonymous, as_user }
 import ./main
 
@@ -7,6 +8,24 @@ pub fn with_server(scene: fn()) {
   settings = ["OPERATOR_NAME=operator", "OPERATOR_PASSWORD=operator password"]
   scenarios.run(main.main, settings: settings, scene)
 }
+
+// After a power loss, so that only what was really saved is left.
+pub fn restart_server() {
+  scenarios.power_loss()
+  scenarios.start([])
+}
+
+// A time on the day on which a scene begins, just after 09:00.
+pub fn today(hour_and_minute: Str) -> Text { "2027-03-01T{hour_and_minute}:00Z" }
+
+// This long after the start of the half hour in which a scene begins.
+pub fn after(offset: Duration) -> Text {
+  "{Timestamp.of((time.parse(today("09:00")) else panic("that's a time")) + offset)}"
+}
+
+pub fn hour(hours: Int) -> Text { after(1h * hours) }
+
+pub fn half_past(hours: Int) -> Text { after(1h * hours + 30m) }
 
 pub fn try_log_in(name: Str, password: Str) -> Reply {
   anonymous().post("/login", json.object().put("name", name).put("password", password).finish())
@@ -48,6 +67,21 @@ pub fn set_base_load(operator: TestClient, utc_offset_minutes: Int, kw: [Int]) -
   operator.put("/base-load", body.finish())
 }
 
+// Enters an outage, whose id is the generator's number. With no times, it starts now and has no
+// end.
+pub fn put_out(
+  operator: TestClient,
+  generator: Int,
+  times: (Text, Text)? = none,
+  is_preview: Bool = false,
+) -> Reply {
+  var outage = json.object().put("generator", generator)
+  if times is some((from, until)) { outage = outage.put("from", from).put("until", until) }
+  reply = operator.put("/outages/{generator}?preview={is_preview}", outage.finish())
+  expect reply.status() == 200
+  reply
+}
+
 // Enters the station that samples.tests has, and returns the operator.
 pub fn set_up_station() -> TestClient {
   operator = log_in("operator")
@@ -58,9 +92,6 @@ pub fn set_up_station() -> TestClient {
   expect set_base_load(operator, 720, [10; 48]).status() == 200
   operator
 }
-
-// A time on the day on which a scene begins, just after 09:00.
-pub fn today(hour_and_minute: Str) -> Text { "2027-03-01T{hour_and_minute}:00Z" }
 
 // Enters a reserve of 100 litres, and a ship at 19:00. The homes burn 45 litres until then.
 pub fn set_up_fuel(operator: TestClient, litres: Int) {
@@ -107,9 +138,32 @@ pub fn status_of(client: TestClient, booking: Str) -> Text {
   client.get("/bookings/{booking}").text_at("status")
 }
 
+// A booking's `paused`, as JSON.
+pub fn pauses_of(client: TestClient, booking: Str) -> Text {
+  client.get("/bookings/{booking}").json_at("paused")
+}
+
+// What that is for a booking with just this pause.
+pub fn one_pause(start: Str, end: Str) -> Text {
+  "[{json.object().put("start", start).put("end", end).finish()}]"
+}
+
 pub fn set_priorities(council: TestClient, essential: List<Text>, optional: List<Text>) -> Reply {
   council.put(
     "/priorities",
     json.object().put("essential", essential).put("optional", optional).finish(),
   )
+}
+
+// A client's notices, as (booking, event).
+pub fn notices_of(client: TestClient) -> List<(Text, Text)> {
+  reply = client.get("/notices")
+  List.filled_by(reply.int_at("notices.size"), i => {
+    (reply.text_at("notices.{i}.booking"), reply.text_at("notices.{i}.event"))
+  })
+}
+
+// One field of each item in a reply's list.
+pub fn column(reply: Reply, list: Str, field: Str) -> List<Text> {
+  List.filled_by(reply.int_at("{list}.size"), i => reply.text_at("{list}.{i}.{field}"))
 }

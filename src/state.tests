@@ -1,7 +1,6 @@
 // These tests break each rule in `State.rules` on purpose. The routes never do, so nothing else
 // would notice if a rule were weakened or removed.
 import ./access { Role }
-import ./fuel { Tank }
 import ./samples
 import ./station { Outage }
 
@@ -40,8 +39,7 @@ fn set_ship(edit state: State, ship: Slot) {
 // Ann's freezer and her essential pump have a booking each, and there's fuel for one more of half
 // an hour. Each burns 3 litres, and the homes burn 20.25.
 fn sample() -> State {
-  tank = Tank { left: 100_000 + 20_250 + 9_000, reserve: 100_000, ship: 10 }
-  var state = State { grid: Grid { station: samples.station(), tank } }
+  var state = State { grid: samples.grid_with(9_000) }
   state.equipment.put("freezer", machine("ann", :unranked))
   state.equipment.put("pump", machine("ann", :essential(1)))
   book(edit state, "ice", "freezer", 1, 2)

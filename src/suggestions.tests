@@ -1,9 +1,4 @@
-import ./fuel { Tank }
-import ./samples { booking }
-
-fn grid_with(spare: Int) -> Grid {
-  Grid { station: samples.station(), tank: Tank { left: 20_250 + spare, reserve: 0, ship: 10 } }
-}
+import ./samples { booking, grid_with }
 
 // An hour of a 12 kW freezer, which is too much for the small generator, as (start, millilitres).
 fn times(

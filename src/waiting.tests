@@ -1,10 +1,11 @@
 // The waiting list, through the server.
-import json
 import tasks
 import server/scenarios { move_clock, Reply }
-import ./atoll { column, notices_of }
-import ./island { book, half_past, hour, Island, try_book, try_wait, wait_for }
-import ./scenes { register, set_priorities, status_of, with_server }
+import ./island { book, Island, try_book, try_wait, wait_for }
+import ./scenes {
+  column, half_past, hour, notices_of, put_out, register, restart_server, set_priorities, status_of,
+  with_server,
+}
 
 with scenarios
 
@@ -72,8 +73,7 @@ test "correcting a mistyped reading brings the bookings back, and their owners a
       expect column(saw.owner.get("/notices"), "notices", "number") == ["1", "2"]
       expect notices_of(saw.owner) == [(c, "withdrawn"), (c, "granted")]
       expect notices_of(operator).is_empty()
-      scenarios.power_loss()
-      scenarios.start([])
+      restart_server()
     }
   })
 }
@@ -84,8 +84,7 @@ test "a booking that waits for room holds nobody back, and is granted once it ha
     Island { operator, pump, saw, a, .. } = island
     _ = island.read(5_000)
     water = book(pump, 10, 12)
-    outage = json.object().put("generator", 2).put("from", hour(9)).put("until", hour(13))
-    broken = operator.put("/outages/2", outage.finish())
+    broken = put_out(operator, 2, (hour(9), hour(13)))
     expect column(broken, "paused", "id") == [water]
     expect broken.text_at("withdrawn.0.reason") == "no_capacity" and island.listed("waiting") == [a]
     planks = book(saw, 10, 11)
@@ -289,8 +288,7 @@ test "a clash that's days off withdraws a running booking at once, and the rest 
     island = Island.with_nothing_booked(5_000)
     ice = book(island.ice_maker, 1, 72)
     move_clock(2h)
-    service = json.object().put("generator", 2).put("from", hour(70)).put("until", hour(71))
-    expect island.operator.put("/outages/2", service.finish()).status() == 200
+    _ = put_out(island.operator, 2, (hour(70), hour(71)))
     expect island.listed("withdrawn") == [ice]
     _ = book(island.ice_maker, 3, 70)
   })
@@ -301,8 +299,7 @@ test "deleting a mistaken outage doesn't take back the diesel that it gave to ot
     island = Island()
     Island { operator, b, c, .. } = island
     _ = island.read(1_112)
-    mistake = json.object().put("generator", 2).put("from", hour(20)).put("until", hour(21))
-    expect column(operator.put("/outages/2", mistake.finish()), "granted", "id") == [c]
+    expect column(put_out(operator, 2, (hour(20), hour(21))), "granted", "id") == [c]
     expect operator.delete("/outages/2").json_at("withdrawn") == "[]"
     expect status_of(operator, c) == "booked"
     expect operator.get("/bookings/{b}").text_at("reason") == "no_fuel"
