@@ -9,7 +9,7 @@ fn Island.reason(self, id: Str) -> Text { @operator.get("/bookings/{id}").text_a
 
 test "a move can't take the room of a booking that waits for fuel, but may share its time" {
   with_server(() => {
-    island = Island.with_nothing_booked(1_114)
+    island = Island(1_114)
     Island { ice_maker, saw, welder, .. } = island
     welding = book(welder, 2, 4)
     (ice, planks) = (wait_for("no_fuel", ice_maker, 10, 14), wait_for("no_fuel", saw, 30, 32))
@@ -30,7 +30,7 @@ test "a move can't take the room of a booking that waits for fuel, but may share
 
 test "its room after the ship isn't booked, suggested or granted" {
   with_server(() => {
-    island = Island.with_nothing_booked(1_099)
+    island = Island(1_099)
     Island { operator, ice_maker, saw, welder, .. } = island
     (ice, planks) = (wait_for("no_fuel", ice_maker, 46, 50), wait_for("no_fuel", saw, 30, 32))
     refused = try_book(welder, 48, 49)
@@ -49,7 +49,7 @@ test "its room after the ship isn't booked, suggested or granted" {
 
 test "nor is it taken by a move between two times after the ship" {
   with_server(() => {
-    island = Island.with_nothing_booked(1_099)
+    island = Island(1_099)
     Island { ice_maker, welder, .. } = island
     _ = wait_for("no_fuel", ice_maker, 46, 50)
     welding = book(welder, 52, 53)
@@ -61,7 +61,7 @@ test "nor is it taken by a move between two times after the ship" {
 
 test "a booking that's ahead of it, or is essential, may still take its room" {
   with_server(() => {
-    island = Island.with_nothing_booked(1_099)
+    island = Island(1_099)
     welding = wait_for("no_fuel", island.welder, 10, 14)
     (machine, at_ship) = each((island.ice_maker, "805.000"), (island.pump, "808.000"))
     _ = book(machine, 10, 11)
@@ -71,7 +71,7 @@ test "a booking that's ahead of it, or is essential, may still take its room" {
 
 test "those that wait each keep room for themselves, and not for all of them together" {
   with_server(() => {
-    island = Island.with_nothing_booked(5_000)
+    island = Island(5_000)
     Island { ice_maker, saw, .. } = island
     kiln = scenes.register(saw.owner, 44, 44)
     (ice, planks) = (book(ice_maker, 46, 50), book(saw, 47, 50))
@@ -86,7 +86,7 @@ test "those that wait each keep room for themselves, and not for all of them tog
 
 test "a booking that's withdrawn for fuel keeps its room from one that was waiting for it" {
   with_server(() => {
-    island = Island.with_nothing_booked(5_000)
+    island = Island(5_000)
     ice = book(island.ice_maker, 46, 50)
     welding = wait_for("no_capacity", island.welder, 48, 49)
     expect island.read(1_099).json_at("granted") == "[]" and island.reason(welding) == "no_fuel"

@@ -1,4 +1,4 @@
-// An island that's short of diesel, for the scenes in which bookings wait.
+// An island with two generators and four machines. Its times are hours from the start of the scene.
 import json
 import server/scenarios { Reply, TestClient }
 import ./scenes { column, hour, Machine, open_account, register, set_priorities }
@@ -24,7 +24,8 @@ pub fn wait_for(reason: Str, machine: Machine, start: Int, end: Int) -> Text {
   reply.text_at("booking.id")
 }
 
-// The bookings a, b and c leave just the reserve at the ship, which is due at hour 48.
+// The generators have 30 and 50 kW, and the homes draw 16. The pump is essential, the ice maker and
+// then the saw are optional, and the welder isn't listed.
 pub data Island {
   operator: TestClient,
   council: TestClient,
@@ -32,35 +33,68 @@ pub data Island {
   saw: Machine,
   welder: Machine,
   pump: Machine,
-  a: Text = "",
-  b: Text = "",
-  c: Text = "",
 }
 
-pub fn Island.new() -> Island {
-  island = Island.with_nothing_booked(1_114)
-  Island { ice_maker, saw, .. } = island
-  (a, b, c) = (book(ice_maker, 10, 12), book(ice_maker, 20, 22), book(saw, 30, 32))
-  expect island.at_ship() == "800.000"
-  Island { ..island, a, b, c }
+// The reserve is 800 litres. The homes burn 288 until hour 48.
+pub fn Island.new(litres: Int, ship_at: Int = 48) -> Island {
+  island = Island.without_fuel()
+  _ = island.enter_fuel(litres, ship_at)
+  island
 }
 
-pub fn Island.with_nothing_booked(litres: Int) -> Island {
+// The ice plant has the ice maker, the workshop the saw and the welder, and the clinic the pump.
+pub fn Island.without_fuel() -> Island {
   operator = scenes.log_in("operator")
+  owners = ["ice", "workshop", "clinic"].map(name => open_account(operator, name))
+  set_up(operator, ice_plant: owners[0], workshop: owners[1], clinic: owners[2])
+}
+
+// The account "owner" has every machine, and so gets every notice. There's diesel for them all.
+pub fn Island.with_one_owner(ship_at: Int) -> Island {
+  operator = scenes.log_in("operator")
+  owner = open_account(operator, "owner")
+  island = set_up(operator, ice_plant: owner, workshop: owner, clinic: owner)
+  _ = island.enter_fuel(5_000, ship_at)
+  island
+}
+
+fn set_up(
+  operator: TestClient,
+  ice_plant: TestClient,
+  workshop: TestClient,
+  clinic: TestClient,
+) -> Island {
   expect scenes.set_generator(operator, 1, 30, 2).status() == 200
   expect scenes.set_generator(operator, 2, 50, 3).status() == 200
   expect scenes.set_base_load(operator, 0, [16; 48]).status() == 200
-  fuel =
-    json.object().put("litres", litres).put("reserve_litres", 800).put("ship_arrives", hour(48))
-  expect operator.patch("/fuel", fuel.finish()).status() == 200
 
-  (council, workshop) =
-    (open_account(operator, "council", "council"), open_account(operator, "workshop"))
   (saw, welder) = (register(workshop, 4, 6), register(workshop, 30, 50))
-  ice_maker = register(open_account(operator, "ice"), 20, 30)
-  pump = register(open_account(operator, "clinic"), 10, 30)
+  (ice_maker, pump) = (register(ice_plant, 20, 30), register(clinic, 10, 30))
+  council = open_account(operator, "council", "council")
   expect set_priorities(council, [pump.id], [ice_maker.id, saw.id]).status() == 200
   Island { operator, council, ice_maker, saw, welder, pump }
+}
+
+pub fn Island.enter_fuel(self, litres: Int, ship_at: Int = 48) -> Reply {
+  fuel = json.object()
+    .put("litres", litres)
+    .put("reserve_litres", 800)
+    .put("ship_arrives", hour(ship_at))
+  reply = @operator.patch("/fuel", fuel.finish())
+  expect reply.status() == 200
+  reply
+}
+
+// An island whose bookings leave just the reserve at the ship. Each lot of ice burns 12 litres, and
+// the planks burn 2.
+pub data BookedIsland { island: Island, early_ice: Text, late_ice: Text, planks: Text }
+
+pub fn BookedIsland.new() -> BookedIsland {
+  island = Island(1_114)
+  (early_ice, late_ice) = (book(island.ice_maker, 10, 12), book(island.ice_maker, 20, 22))
+  planks = book(island.saw, 30, 32)
+  expect island.at_ship() == "800.000"
+  BookedIsland { island, early_ice, late_ice, planks }
 }
 
 pub fn Island.read(self, litres: Int, is_preview: Bool = false) -> Reply {

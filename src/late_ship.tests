@@ -1,7 +1,7 @@
 // How owners are told which bookings depend on the ship.
 import json
 import server/scenarios { move_clock, TestClient }
-import ./atoll { Atoll }
+import ./island { Island }
 import ./scenes { after, Machine, status_of, with_server }
 
 with scenarios
@@ -18,7 +18,7 @@ fn reserve_reached(client: TestClient) -> Text { client.get("/fuel").text_at("re
 
 test "a booking that ends after the reserve is reached needs the ship, until the delivery" {
   with_server(() => {
-    Atoll { operator, saw, .. } = Atoll(1_100, after(24h))
+    Island { operator, saw, .. } = Island(1_100, ship_at: 24)
     expect reserve_reached(operator) == after(50h)
     bookings = [book_an_hour(saw, 30h), book_an_hour(saw, 60h)]
     expect reserve_reached(operator) == after(49h + 30m)
@@ -32,8 +32,8 @@ test "a booking that ends after the reserve is reached needs the ship, until the
 
 test "when the ship is late, the optional bookings that stand are marked and not withdrawn" {
   with_server(() => {
-    Atoll { operator, saw, fridge, .. } = Atoll(1_100, after(24h))
-    (finished, essential) = (book_an_hour(saw, 60h), book_an_hour(fridge, 210h))
+    Island { operator, saw, pump, .. } = Island(1_100, ship_at: 24)
+    (finished, essential) = (book_an_hour(saw, 60h), book_an_hour(pump, 210h))
     (cancelled, optional) = (book_an_hour(saw, 205h), book_an_hour(saw, 210h))
     expect operator.delete("/bookings/{cancelled}").json_at("needs_ship") == "false"
 
@@ -49,7 +49,7 @@ test "when the ship is late, the optional bookings that stand are marked and not
 test "the reserve is looked for as far as 366 days ahead" {
   with_server(() => {
     // The homes burn 3 litres each half hour.
-    Atoll { operator, .. } = Atoll(800 + 3 * 48 * 366, after(24h))
+    Island { operator, .. } = Island(800 + 3 * 48 * 366, ship_at: 24)
     expect reserve_reached(operator) == after(24h * 366)
     expect operator.patch("/fuel", `{"reserve_litres":797}`).json_at("fuel.reserve_reached")
       == "null"

@@ -1,13 +1,13 @@
 import json
 import server/scenarios { move_clock }
-import ./atoll { Atoll }
+import ./island { Island }
 import ./scenes { after, notices_of, today, with_server }
 
 with scenarios
 
 test "a notice says what happened to which booking, and only its owner reads it" {
   with_server(() => {
-    Atoll { operator, council, saw, .. } = Atoll(5_000, today("19:00"))
+    Island { operator, council, saw, .. } = Island.with_one_owner(ship_at: 10)
     id = saw.book("10:00", "11:00")
     reply = operator.patch("/fuel", `{"litres":1}`)
     notice = json.object()
@@ -32,7 +32,7 @@ test "a notice says what happened to which booking, and only its owner reads it"
 
 test "a change gives its notices in the council's order, and a preview or a repeat gives none" {
   with_server(() => {
-    Atoll { operator, pump, ice_maker, saw, .. } = Atoll(5_000, today("19:00"))
+    Island { operator, pump, ice_maker, saw, .. } = Island.with_one_owner(ship_at: 10)
     (planks, ice) = (saw.book("10:00", "11:00"), ice_maker.book("12:00", "13:00"))
     water = pump.book("14:00", "15:00")
     for number in [1, 2] {
@@ -52,7 +52,7 @@ test "a change gives its notices in the council's order, and a preview or a repe
 
 test "a cancellation is an event only if it's someone else's, even when pauses go with it" {
   with_server(() => {
-    Atoll { operator, pump, .. } = Atoll(5_000, today("19:00"))
+    Island { operator, pump, .. } = Island.with_one_owner(ship_at: 10)
     (own, other) = (pump.book("10:00", "11:00"), pump.book("12:00", "13:00"))
     expect operator.put("/outages/a", `{"generator":2}`).int_at("paused.size") == 2
     expect pump.owner.delete("/bookings/{own}").status() == 200
@@ -63,7 +63,7 @@ test "a cancellation is an event only if it's someone else's, even when pauses g
 
 test "an account keeps its latest 1,000 notices, and reads 200 at a time" {
   with_server(() => {
-    Atoll { operator, pump, .. } = Atoll(5_000, today("19:00"))
+    Island { operator, pump, .. } = Island.with_one_owner(ship_at: 10)
     for day in 10..31 {
       expect pump.try_book_between("2027-03-{day}T10:00:00Z", "2027-03-{day}T11:00:00Z").status()
         == 201

@@ -1,6 +1,6 @@
 import json
 import server/scenarios { anonymous, Reply, TestClient }
-import ./atoll { Atoll }
+import ./island { Island }
 import ./scenes { today, with_server }
 
 with scenarios
@@ -15,7 +15,7 @@ fn everything(client: TestClient) -> List<Text> {
 
 test "a misspelt preview, or one that the route doesn't have, is refused by name" {
   with_server(() => {
-    Atoll { operator, saw, .. } = Atoll(5_000, today("19:00"))
+    Island { operator, saw, .. } = Island.with_one_owner(ship_at: 10)
     id = saw.book("10:00", "11:00")
     before = everything(operator)
     booking =
@@ -38,7 +38,7 @@ fn Write.send(self, query: Str) -> Reply { @client.call(@method, "{@path}{query}
 
 // A valid request for each route that can change data. They can be sent in this order.
 fn every_write() -> List<Write> {
-  Atoll { operator, council, saw, .. } = Atoll(5_000, today("19:00"))
+  Island { operator, council, saw, .. } = Island.with_one_owner(ship_at: 10)
   (owner, id) = (saw.owner, saw.book("10:00", "11:00"))
   expect operator.put("/outages/old", `{"generator":1}`).status() == 200
   school = scenes.try_open_account(operator, "school", "customer").text_at("id")

@@ -18,7 +18,7 @@ fn Island.peak_at(self, start: Str) -> Text {
 
 test "a pump that has stopped stays paused until there's room for its surge" {
   with_server(() => {
-    island = Island.with_nothing_booked(5_000)
+    island = Island(5_000)
     operator = island.operator
     expect set_generator(operator, 2, 10, 3).status() == 200
     expect set_generator(operator, 3, 40, 3).status() == 200
@@ -45,7 +45,7 @@ test "a pump that has stopped stays paused until there's room for its surge" {
 
 test "a preview stops nothing, and an optional booking gives way to a restart" {
   with_server(() => {
-    island = Island.with_nothing_booked(5_000)
+    island = Island(5_000)
     operator = island.operator
     (water, planks) = (book_until_six(island.pump), book_until_six(island.saw))
     move_clock(1h)
@@ -67,7 +67,7 @@ test "a preview stops nothing, and an optional booking gives way to a restart" {
 
 test "a planned pause stops a load once it begins, even if it's then made optional" {
   with_server(() => {
-    island = Island.with_nothing_booked(5_000)
+    island = Island(5_000)
     Island { operator, council, pump, .. } = island
     water = book_until_six(pump)
     expect set_generator(operator, 1, 20, 2).status() == 200
@@ -83,7 +83,7 @@ test "a planned pause stops a load once it begins, even if it's then made option
 
 test "a booking that has just been paused can be cancelled" {
   with_server(() => {
-    island = Island.with_nothing_booked(5_000)
+    island = Island(5_000)
     water = book_until_six(island.pump)
     move_clock(1h)
     for generator in [1, 2] { _ = put_out(island.operator, generator) }

@@ -1,7 +1,7 @@
 // The waiting list, through the server.
 import tasks
 import server/scenarios { move_clock, Reply }
-import ./island { book, Island, try_book, try_wait, wait_for }
+import ./island { book, BookedIsland, Island, try_book, try_wait, wait_for }
 import ./scenes {
   column, half_past, hour, notices_of, put_out, register, restart_server, set_priorities, status_of,
   with_server,
@@ -11,67 +11,72 @@ with scenarios
 
 test "a booking that's withdrawn before it starts waits, holds its equipment and can be cancelled" {
   with_server(() => {
-    island = Island()
-    Island { operator, saw, a, b, c, .. } = island
+    BookedIsland { island, early_ice, late_ice, planks } = BookedIsland()
+    Island { operator, saw, .. } = island
     reply = island.read(1_105)
-    expect column(reply, "withdrawn", "id") == [c, b]
+    expect column(reply, "withdrawn", "id") == [planks, late_ice]
     expect column(reply, "withdrawn", "status") == ["waiting", "waiting"]
     expect column(reply, "withdrawn", "reason") == ["no_fuel", "no_fuel"]
-    expect island.listed("booked") == [a] and island.listed("waiting") == [b, c]
+    expect island.listed("booked") == [early_ice] and island.listed("waiting") == [late_ice, planks]
     expect island.at_ship() == "805.000"
     expect try_book(saw, 30, 31).text_at("error") == "already_booked"
 
-    expect island.ice_maker.owner.delete("/bookings/{c}").status() == 403
-    expect each(saw.owner, operator).delete("/bookings/{c}").text_at("status") == "cancelled"
-    expect island.listed("waiting") == [b]
+    expect island.ice_maker.owner.delete("/bookings/{planks}").status() == 403
+    expect each(saw.owner, operator).delete("/bookings/{planks}").text_at("status") == "cancelled"
+    expect island.listed("waiting") == [late_ice]
   })
 }
 
 test "one that's under way is withdrawn for good, and one that waits too long lapses" {
   with_server(() => {
-    island = Island()
-    Island { operator, ice_maker, a, b, c, .. } = island
+    BookedIsland { island, early_ice, late_ice, planks } = BookedIsland()
+    Island { operator, ice_maker, .. } = island
     move_clock(10h + 30m)
     expect column(island.read(100), "withdrawn", "status") == ["waiting", "waiting", "withdrawn"]
     move_clock(9h + 29m)
-    expect status_of(operator, b) == "waiting"
+    expect status_of(operator, late_ice) == "waiting"
     move_clock(1m)
-    expect status_of(operator, b) == "lapsed"
-    expect operator.delete("/bookings/{b}").text_at("error") == "not_standing"
+    expect status_of(operator, late_ice) == "lapsed"
+    expect operator.delete("/bookings/{late_ice}").text_at("error") == "not_standing"
 
-    expect column(island.read(5_000), "granted", "id") == [c]
-    expect island.listed("lapsed") == [b] and island.listed("withdrawn") == [a]
-    expect notices_of(ice_maker.owner) == [(a, "withdrawn"), (b, "withdrawn")]
+    expect column(island.read(5_000), "granted", "id") == [planks]
+    expect island.listed("lapsed") == [late_ice] and island.listed("withdrawn") == [early_ice]
+    expect notices_of(ice_maker.owner) == [(early_ice, "withdrawn"), (late_ice, "withdrawn")]
 
     // Its equipment is free again, and so it mustn't come back with the clock.
     _ = book(ice_maker, 21, 22)
     move_clock(-2h)
     _ = island.read(5_000)
-    expect status_of(operator, b) == "lapsed"
+    expect status_of(operator, late_ice) == "lapsed"
   })
 }
 
 test "correcting a mistyped reading brings the bookings back, and their owners are told" {
   with_server(() => {
-    island = Island()
-    Island { operator, ice_maker, saw, a, b, c, .. } = island
+    BookedIsland { island, early_ice, late_ice, planks } = BookedIsland()
+    Island { operator, ice_maker, saw, .. } = island
     mistyped = island.read(114)
-    expect column(mistyped, "withdrawn", "id") == [c, b, a]
+    expect column(mistyped, "withdrawn", "id") == [planks, late_ice, early_ice]
     expect column(mistyped, "withdrawn", "reason") == ["no_fuel", "no_fuel", "no_fuel"]
     for is_preview in [true, false] {
-      expect island.listed("waiting") == [a, b, c]
+      expect island.listed("waiting") == [early_ice, late_ice, planks]
       corrected = island.read(1_114, is_preview)
-      expect column(corrected, "granted", "id") == [a, b, c]
+      expect column(corrected, "granted", "id") == [early_ice, late_ice, planks]
       expect corrected.json_at("fuel.litres_at_ship") == "800.000"
     }
 
     for _ in 0..2 {
-      expect island.listed("booked") == [a, b, c] and island.at_ship() == "800.000"
-      expect notices_of(ice_maker.owner)
-        == [(a, "withdrawn"), (b, "withdrawn"), (a, "granted"), (b, "granted")]
+      expect island.listed("booked") == [early_ice, late_ice, planks]
+        and island.at_ship() == "800.000"
+      expect notices_of(ice_maker.owner) == [
+        (early_ice, "withdrawn"),
+        (late_ice, "withdrawn"),
+        (early_ice, "granted"),
+        (late_ice, "granted"),
+      ]
       expect column(ice_maker.owner.get("/notices?after=2"), "notices", "number") == ["3", "4"]
       expect column(saw.owner.get("/notices"), "notices", "number") == ["1", "2"]
-      expect notices_of(saw.owner) == [(c, "withdrawn"), (c, "granted")]
+      expect notices_of(saw.owner) == [(planks, "withdrawn"), (planks, "granted")]
       expect notices_of(operator).is_empty()
       restart_server()
     }
@@ -80,59 +85,61 @@ test "correcting a mistyped reading brings the bookings back, and their owners a
 
 test "a booking that waits for room holds nobody back, and is granted once it has room" {
   with_server(() => {
-    island = Island()
-    Island { operator, pump, saw, a, .. } = island
+    BookedIsland { island, early_ice, .. } = BookedIsland()
+    Island { operator, pump, saw, .. } = island
     _ = island.read(5_000)
     water = book(pump, 10, 12)
     broken = put_out(operator, 2, (hour(9), hour(13)))
     expect column(broken, "paused", "id") == [water]
-    expect broken.text_at("withdrawn.0.reason") == "no_capacity" and island.listed("waiting") == [a]
-    planks = book(saw, 10, 11)
+    expect broken.text_at("withdrawn.0.reason") == "no_capacity"
+      and island.listed("waiting") == [early_ice]
+    shelves = book(saw, 10, 11)
     refused = try_wait(pump, 9, 10)
     expect refused.status() == 409 and refused.text_at("error") == "no_capacity"
 
     repaired = operator.delete("/outages/2")
     expect repaired.json_at("paused") == "[]" and repaired.json_at("granted") == "[]"
-    expect column(saw.owner.delete("/bookings/{planks}"), "granted", "id") == [a]
+    expect column(saw.owner.delete("/bookings/{shelves}"), "granted", "id") == [early_ice]
     expect notices_of(pump.owner) == [(water, "pauses_changed"), (water, "pauses_changed")]
   })
 }
 
 test "a change never grants what it has just withdrawn, and time alone grants nothing" {
   with_server(() => {
-    island = Island()
-    Island { operator, a, b, c, .. } = island
+    BookedIsland { island, early_ice, late_ice, planks } = BookedIsland()
+    operator = island.operator
     move_clock(10h + 30m)
 
-    // That's over the reserve without any of them. Since a is gone, it holds nobody back.
-    expect operator.delete("/bookings/{b}").status() == 200
+    // That's over the reserve without any of them. The early ice is gone, so it holds nobody back.
+    expect operator.delete("/bookings/{late_ice}").status() == 200
     reply = island.read(1_030)
-    expect column(reply, "withdrawn", "id") == [c, a] and reply.json_at("granted") == "[]"
+    expect column(reply, "withdrawn", "id") == [planks, early_ice]
+      and reply.json_at("granted") == "[]"
     move_clock(2h)
-    expect island.listed("waiting") == [c]
-    expect column(operator.patch("/fuel", "\{}"), "granted", "id") == [c]
+    expect island.listed("waiting") == [planks]
+    expect column(operator.patch("/fuel", "\{}"), "granted", "id") == [planks]
   })
 }
 
 test "while the plan is ahead of the clock, a cancellation goes through and grants nothing" {
   with_server(() => {
-    island = Island()
-    Island { operator, a, b, c, .. } = island
+    BookedIsland { island, early_ice, late_ice, planks } = BookedIsland()
+    operator = island.operator
     _ = island.read(1_105)
     move_clock(3h)
     expect operator.patch("/fuel", "\{}").status() == 200
     move_clock(-3h)
-    expect operator.delete("/bookings/{a}").json_at("granted") == "[]"
-    expect column(island.read(1_105), "granted", "id") == [b, c]
+    expect operator.delete("/bookings/{early_ice}").json_at("granted") == "[]"
+    expect column(island.read(1_105), "granted", "id") == [late_ice, planks]
   })
 }
 
 test "diesel goes strictly in order, to waiting bookings and new requests alike" {
   with_server(() => {
-    island = Island()
-    Island { operator, saw, welder, ice_maker, b, c, .. } = island
+    BookedIsland { island, late_ice, planks, .. } = BookedIsland()
+    Island { operator, saw, welder, ice_maker, .. } = island
     _ = island.read(1_105)
-    expect island.read(1_105).json_at("granted") == "[]"  // There's enough for c, but not for b.
+    expect island.read(1_105).json_at("granted") == "[]"  // There's enough for just the planks.
     start = each(40, 47)
     refused = try_book(saw, start, start + 2)
     expect refused.status() == 409 and refused.text_at("error") == "others_waiting"
@@ -149,31 +156,32 @@ test "diesel goes strictly in order, to waiting bookings and new requests alike"
     expect try_book(lamp, 40, 41).text_at("error") == "others_waiting"
     expect set_priorities(island.council, [], [lamp.id, ice_maker.id]).status() == 200
     _ = book(lamp, 40, 41)
-    expect island.listed("waiting") == [b, c]
+    expect island.listed("waiting") == [late_ice, planks]
   })
 }
 
-// After a reading of 1,105, a stands, and b and c wait. This adds d, which waits behind them, and
-// e, which is after the ship.
+// After a reading of 1,105, the early ice stands, and the late ice and the planks wait. This adds
+// the shelves, which wait behind them, and a booking for after the ship.
 fn Island.queue_up(self) -> (Text, Text) {
   _ = @read(1_105)
   expect try_book(@saw, 40, 41).text_at("error") == "others_waiting"
-  d = wait_for("no_fuel", @saw, 40, 41)
+  shelves = wait_for("no_fuel", @saw, 40, 41)
   expect try_wait(@saw, 30, 31).text_at("error") == "already_booked"
-  e = try_wait(@saw, 50, 51)
-  expect e.status() == 201 and @at_ship() == "805.000"
-  (d, e.text_at("booking.id"))
+  after_ship = try_wait(@saw, 50, 51)
+  expect after_ship.status() == 201 and @at_ship() == "805.000"
+  (shelves, after_ship.text_at("booking.id"))
 }
 
 test "a cancellation or a new order lets those behind have their turns" {
   with_server(() => {
-    island = Island()
-    Island { council, pump, ice_maker, saw, a, b, c, .. } = island
-    (d, _) = island.queue_up()
+    BookedIsland { island, early_ice, late_ice, planks } = BookedIsland()
+    Island { council, pump, ice_maker, saw, .. } = island
+    (shelves, _) = island.queue_up()
     (reply, granted, left): (Reply, List<Text>, List<Text>) = match each(0..3) {
-      0 => (ice_maker.owner.delete("/bookings/{b}"), [c, d], [])
-      1 => (ice_maker.owner.delete("/bookings/{a}"), [b, c, d], [])
-      else => (set_priorities(council, [pump.id], [saw.id, ice_maker.id]), [c, d], [b])
+      0 => (ice_maker.owner.delete("/bookings/{late_ice}"), [planks, shelves], [])
+      1 => (ice_maker.owner.delete("/bookings/{early_ice}"), [late_ice, planks, shelves], [])
+      else =>
+        (set_priorities(council, [pump.id], [saw.id, ice_maker.id]), [planks, shelves], [late_ice])
     }
 
     expect column(reply, "granted", "id") == granted and reply.json_at("withdrawn") == "[]"
@@ -183,19 +191,20 @@ test "a cancellation or a new order lets those behind have their turns" {
 
 test "a waiting booking whose equipment becomes essential is granted, even into the reserve" {
   with_server(() => {
-    island = Island()
-    Island { council, pump, ice_maker, saw, a, b, c, .. } = island
-    (d, e) = island.queue_up()
+    BookedIsland { island, early_ice, late_ice, planks } = BookedIsland()
+    Island { council, pump, ice_maker, saw, .. } = island
+    (shelves, after_ship) = island.queue_up()
     reply = set_priorities(council, [pump.id, ice_maker.id], [saw.id])
-    expect column(reply, "granted", "id") == [b]
+    expect column(reply, "granted", "id") == [late_ice]
     expect reply.json_at("fuel.litres_at_ship") == "793.000"
-    expect island.listed("waiting") == [c, d] and island.listed("booked") == [a, b, e]
+    expect island.listed("waiting") == [planks, shelves]
+      and island.listed("booked") == [early_ice, late_ice, after_ship]
   })
 }
 
 test "a request that waits for room displaces nothing, and gets it when that's cancelled" {
   with_server(() => {
-    island = Island()
+    BookedIsland { island, .. } = BookedIsland()
     Island { operator, ice_maker, welder, .. } = island
     _ = island.read(5_000)
     welding = book(welder, 14, 16)
@@ -210,33 +219,33 @@ test "a request that waits for room displaces nothing, and gets it when that's c
 
 test "waiting bookings count among an account's 250" {
   with_server(() => {
-    island = Island()
-    Island { saw, c, .. } = island
+    BookedIsland { island, planks, .. } = BookedIsland()
+    saw = island.saw
     _ = island.read(114)
     for start in 50..50 + 249 { _ = wait_for("no_fuel", saw, start, start + 1) }
     refused = try_wait(saw, 300, 301)
     expect refused.status() == 409 and refused.text_at("error") == "too_many_bookings"
-    expect saw.owner.delete("/bookings/{c}").status() == 200
+    expect saw.owner.delete("/bookings/{planks}").status() == 200
     _ = wait_for("no_fuel", saw, 300, 301)
   })
 }
 
 test "a request that was held back only by a lapse is granted with those ahead of it" {
   with_server(() => {
-    island = Island()
-    Island { saw, c, .. } = island
+    BookedIsland { island, planks, .. } = BookedIsland()
+    saw = island.saw
     _ = island.read(1_105)
     move_clock(20h)
     expect try_book(saw, 40, 41).text_at("error") == "others_waiting"
     reply = try_wait(saw, 40, 41)
     expect reply.status() == 202 and reply.text_at("booking.status") == "booked"
-    expect column(reply, "granted", "id") == [c, reply.text_at("booking.id")]
+    expect column(reply, "granted", "id") == [planks, reply.text_at("booking.id")]
   })
 }
 
 test "a request that's granted in its own 202 gets a notice in its turn, and a 201 gets none" {
   with_server(() => {
-    island = Island.with_nothing_booked(1_099)
+    island = Island(1_099)
     Island { ice_maker, saw, welder, .. } = island
     expect ice_maker.book_or_wait(half_past(0), half_past(5)).text_at("booking.reason") == "no_fuel"
     planks = wait_for("no_fuel", saw, 30, 32)
@@ -259,7 +268,7 @@ test "a request that's granted in its own 202 gets a notice in its turn, and a 2
 
 test "a request doesn't wait for a ship that's overdue" {
   with_server(() => {
-    island = Island()
+    BookedIsland { island, .. } = BookedIsland()
     move_clock(48h)
     expect try_wait(island.saw, 50, 51).text_at("error") == "ship_overdue"
   })
@@ -267,10 +276,10 @@ test "a request doesn't wait for a ship that's overdue" {
 
 test "whoever races the correction of a reading doesn't get the diesel first" {
   with_server(() => {
-    island = Island()
-    Island { saw, welder, a, b, c, .. } = island
+    BookedIsland { island, early_ice, late_ice, planks } = BookedIsland()
+    Island { saw, welder, .. } = island
     _ = island.read(114)
-    (planks, _, welding) = simulate(only: [], () => {
+    (shelves, _, welding) = simulate(only: [], () => {
       tasks.all(
         () => try_wait(saw, 40, 41),
         () => island.read(1_114),
@@ -278,14 +287,15 @@ test "whoever races the correction of a reading doesn't get the diesel first" {
       )
     })
 
-    expect planks.status() == 202 and welding.status() == 409
-    expect island.listed("booked") == [a, b, c] and island.at_ship() == "800.000"
+    expect shelves.status() == 202 and welding.status() == 409
+    expect island.listed("booked") == [early_ice, late_ice, planks]
+      and island.at_ship() == "800.000"
   })
 }
 
 test "a clash that's days off withdraws a running booking at once, and the rest can be booked" {
   with_server(() => {
-    island = Island.with_nothing_booked(5_000)
+    island = Island(5_000)
     ice = book(island.ice_maker, 1, 72)
     move_clock(2h)
     _ = put_out(island.operator, 2, (hour(70), hour(71)))
@@ -296,12 +306,12 @@ test "a clash that's days off withdraws a running booking at once, and the rest 
 
 test "deleting a mistaken outage doesn't take back the diesel that it gave to others" {
   with_server(() => {
-    island = Island()
-    Island { operator, b, c, .. } = island
+    BookedIsland { island, late_ice, planks, .. } = BookedIsland()
+    operator = island.operator
     _ = island.read(1_112)
-    expect column(put_out(operator, 2, (hour(20), hour(21))), "granted", "id") == [c]
+    expect column(put_out(operator, 2, (hour(20), hour(21))), "granted", "id") == [planks]
     expect operator.delete("/outages/2").json_at("withdrawn") == "[]"
-    expect status_of(operator, c) == "booked"
-    expect operator.get("/bookings/{b}").text_at("reason") == "no_fuel"
+    expect status_of(operator, planks) == "booked"
+    expect operator.get("/bookings/{late_ice}").text_at("reason") == "no_fuel"
   })
 }
