@@ -31,7 +31,7 @@ test "there are at most 20 accounts" {
     expect try_open_account(operator, "shop20", "customer").text_at("error") == "full"
 
     // That doesn't stop the operator from being replaced.
-    restart_naming("second")
+    restart_server_naming("second")
     expect try_reset(scenes.log_in("second"), "operator") == 204
   })
 }
@@ -62,7 +62,7 @@ test "an account changes its own password by giving the old one" {
 }
 
 // An empty name is the same as none.
-fn restart_naming(name: Str) {
+fn restart_server_naming(name: Str) {
   scenarios.start(["OPERATOR_NAME={name}", "OPERATOR_PASSWORD={name.lower_ascii()} password"])
 }
 
@@ -79,7 +79,7 @@ test "the operator who was named at the last start shuts out one who has left" {
     first = scenes.set_up_station()
     scenes.set_up_fuel(first, 5_000)
     ice = open_account(first, "ice")
-    restart_naming("second")
+    restart_server_naming("second")
     second = scenes.log_in("second")
     expect try_reset(first, "second") == 403
     expect try_reset(second, "operator") == 204
@@ -87,13 +87,13 @@ test "the operator who was named at the last start shuts out one who has left" {
     expect try_log_in("operator", "operator password").status() == 401
 
     back = scenarios.as_user("back").with_login(try_log_in("operator", "a new password"))
-    restart_naming("")
+    restart_server_naming("")
     expect try_reset(back, "second") == 403 and try_reset(second, "operator") == 403
-    restart_naming("ice")
+    restart_server_naming("ice")
     expect try_reset(ice, "second") == 403 and try_reset(ice, "operator") == 403
 
     // Naming the first again doesn't bring back the password that it had.
-    restart_naming("operator")
+    restart_server_naming("operator")
     expect try_log_in("operator", "operator password").status() == 401
   })
 }
@@ -109,9 +109,9 @@ test "whoever was named, just the right accounts can reset each password" {
       )
     }
 
-    for name in operators[1..] { restart_naming(name) }
+    for name in operators[1..] { restart_server_naming(name) }
     named = each("operator", "second", "SECOND", "council", "ice", "")
-    restart_naming(named)
+    restart_server_naming(named)
 
     everyone = operators[..] + ["council", "ice"]
     (caller, target) = (everyone[each(0..5)], everyone[each(0..5)])
@@ -129,7 +129,7 @@ test "whoever was named, just the right accounts can reset each password" {
 test "an operator who races their reset with a login or a new password is still shut out" {
   with_server(() => {
     first = scenes.log_in("operator")
-    restart_naming("second")
+    restart_server_naming("second")
     second = scenes.log_in("second")
     change = `{"old_password":"operator password","password":"a secret password"}`
     (reset, _, login) = simulate(only: [], () => {

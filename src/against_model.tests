@@ -418,7 +418,7 @@ fn World.go_through_breakdowns(edit self) {
 }
 
 // Few lift a pause that has begun, so this makes many entries in each half hour of a full plan.
-fn World.go_through_restarts(edit self) {
+fn World.go_through_stopped_loads(edit self) {
   @reorder(3)
   for _ in 0..15 { @book() }
   for _ in 0..3 {
@@ -564,11 +564,11 @@ test "the server agrees with the model through many breakdowns" with scenarios {
   })
 }
 
-test "the server agrees with the model through many restarts" with scenarios {
+test "the server agrees with the model as many loads stop and start again" with scenarios {
   set_time_limit(120s)
   with_server(() => {
     var world = World(u64(each(400..430)))
-    for _ in 0..2 { world.go_through_restarts() }
+    for _ in 0..2 { world.go_through_stopped_loads() }
   })
 }
 

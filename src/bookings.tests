@@ -85,7 +85,7 @@ test "a low reading or a later ship withdraws bookings, unless it's a preview" w
   })
 }
 
-test "among equals the last one made goes first, across a restart and a clock that's set back"
+test "among equals the last one made goes first, across a server restart and a clock set back"
     with scenarios {
   with_server(() => {
     operator = set_up_station()

@@ -72,7 +72,7 @@ test "a breakdown is recorded, and pauses the essential booking that has no room
   })
 }
 
-test "optional bookings get only what the essential ones that run leave, even after a restart" {
+test "optional bookings get only what the essential ones that run leave, across a server restart" {
   with_server(() => {
     (day, planks) = day_with_saw()
     for _ in 0..2 {
@@ -188,7 +188,7 @@ test "an optional booking that races a cancellation doesn't keep a pause from li
     })
 
     expect cancelled.int_at("withdrawn.size") == if booked.status() == 201 { 1 } else { 0 }
-    expect column(cancelled, "granted", "id") == [day.ice]  // The pump no longer restarts then.
+    expect column(cancelled, "granted", "id") == [day.ice]  // The pump's second surge is gone.
     expect column(operator.get("/bookings?status=booked"), "bookings", "id") == [day.ice, day.water]
     expect pauses_of(day.island.operator, day.water) == "[]"
   })

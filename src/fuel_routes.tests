@@ -62,14 +62,3 @@ test "once the ship is due, a reading has to come with its next date" {
     expect delivered.json_at("fuel.litres_at_ship") == "3920.000"
   })
 }
-
-test "a reading puts the plan right after the clock was wrongly set ahead" {
-  with_server(() => {
-    operator = set_up_station()
-    set_up_fuel(operator, 200)
-    move_clock(72h)
-    expect scenes.set_generator(operator, 1, 20, 2).json_at("fuel.ship_overdue") == "true"
-    move_clock(-72h)
-    expect operator.patch("/fuel", `{"litres":200}`).json_at("fuel.litres_at_ship") == "155.000"
-  })
-}

@@ -1,3 +1,4 @@
+// The decision on a move by itself. move_route.tests has moves through the server.
 import ./demand { Priority, in_order }
 import ./half_hours { Slot, Span }
 import ./samples { booking, grid_with }
@@ -91,7 +92,7 @@ test "an essential booking keeps room for which another is already paused, and t
   expect refusal(grid_with(0), longer, [], 3) == "no_capacity"
 }
 
-test "a restart that its old time caused doesn't count against a booking" {
+test "another load's second start, which its old time caused, doesn't count against a booking" {
   // The pump is paused in 2, and needs all 110 kW to restart in 3.
   bookings = [
     booking("fridge", 2, 3, 55, 55, :essential(1)),

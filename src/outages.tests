@@ -1,6 +1,6 @@
 import server/scenarios { move_clock }
 import ./scenes {
-  open_account, register, set_priorities, set_up_fuel, set_up_station, status_of, today,
+  after, open_account, register, set_priorities, set_up_fuel, set_up_station, status_of, today,
   with_server,
 }
 
@@ -67,40 +67,6 @@ test "any entry that leaves an essential booking no room is saved, and pauses it
     expect operator.delete("/bookings/{water}").status() == 200
     expect operator.get("/bookings/{vaccines}").int_at("paused.size") == 0
     expect status_of(owner, vaccines) == "booked"
-  })
-}
-
-test "an outage isn't forgotten because the clock was wrongly set ahead for a while" {
-  with_server(() => {
-    operator = set_up_station()
-    set_up_fuel(operator, 900)
-    service = `{"generator":3,"from":"2027-03-01T11:00:00Z","until":"2027-03-01T12:00:00Z"}`
-    expect operator.put("/outages/service", service).status() == 200
-    move_clock(72h)
-    expect scenes.set_generator(operator, 1, 20, 2).status() == 200
-    expect operator.delete("/outages/service").status() == 404
-    move_clock(-72h)
-    set_up_fuel(operator, 900)
-
-    expect register(operator, 51, 51).try_book("11:00", "11:30").status() == 409
-    expect operator.get("/outages").text_at("outages.0.id") == "service"
-  })
-}
-
-test "a reading that puts the clock right pauses an essential booking that seemed to be over" {
-  with_server(() => {
-    operator = set_up_station()
-    set_up_fuel(operator, 900)
-    pump = register(operator, 51, 51)
-    expect set_priorities(open_account(operator, "council", "council"), [pump.id], []).status()
-      == 200
-    water = pump.book("10:00", "11:00")
-    move_clock(72h)
-    expect scenes.set_generator(operator, 3, 0, 4).status() == 200
-    move_clock(-72h)
-
-    expect operator.patch("/fuel", `{"litres":900}`).text_at("paused.0.id") == water
-    expect operator.get("/bookings/{water}").text_at("paused.0.end") == today("11:00")
   })
 }
 

@@ -28,7 +28,7 @@ test "a booking stays paused until there's room for its surge" {
   ]) == [[], [(4, 8)]]
 }
 
-test "a restart's surge can pause a lesser booking" {
+test "the surge of a load that starts again can pause a lesser booking" {
   expect pauses_of(without_large_generator(3, 4), 0, [
     booking("pump", 1, 8, 51, 100, :essential(1)),
     booking("fridge", 2, 8, 11, 11, :essential(2)),

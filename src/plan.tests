@@ -46,7 +46,7 @@ test "capacity that a fuel withdrawal frees goes to the most important booking t
   expect ids(revision.no_capacity) == ["lathe"] and ids(revision.no_fuel) == ["ice", "saw"]
 }
 
-test "an optional booking may have the room of a paused one, and gives way to its restart" {
+test "an optional booking may have the room of a paused one, and gives way when that starts again" {
   pump = Booking { ..booking("pump", 1, 4, 10, 45, :essential(1)), paused: [false, true] }
   (during, after) =
     (booking("during", 2, 3, 50, 50, :unranked), booking("after", 3, 4, 6, 6, :unranked))

@@ -121,19 +121,6 @@ test "a change never grants what it has just withdrawn, and time alone grants no
   })
 }
 
-test "while the plan is ahead of the clock, a cancellation goes through and grants nothing" {
-  with_server(() => {
-    BookedIsland { island, early_ice, late_ice, planks } = BookedIsland()
-    operator = island.operator
-    _ = island.read(1_105)
-    move_clock(3h)
-    expect operator.patch("/fuel", "\{}").status() == 200
-    move_clock(-3h)
-    expect operator.delete("/bookings/{early_ice}").json_at("granted") == "[]"
-    expect column(island.read(1_105), "granted", "id") == [late_ice, planks]
-  })
-}
-
 test "diesel goes strictly in order, to waiting bookings and new requests alike" {
   with_server(() => {
     BookedIsland { island, late_ice, planks, .. } = BookedIsland()

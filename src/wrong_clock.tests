@@ -1,8 +1,10 @@
-// What happens when the machine's clock is wrong for a while, and is then put right.
+// What happens when the machine's clock is wrong for a while, and is then put right. The test of a
+// move under such a clock is with the other refused moves, in move_route.tests.
 import json
 import server/scenarios { move_clock, TestClient }
+import ./island { BookedIsland }
 import ./scenes {
-  open_account, register, set_priorities, set_up_fuel, set_up_station, status_of, today,
+  column, open_account, register, set_priorities, set_up_fuel, set_up_station, status_of, today,
   with_server,
 }
 
@@ -182,5 +184,63 @@ test "a fast clock doesn't erase a coming outage when old ones have filled the l
 
     set_up_fuel(operator, 900)
     expect register(operator, 51, 51).try_book("11:00", "11:30").status() == 409
+  })
+}
+
+test "an outage isn't forgotten because the clock was wrongly set ahead for a while" {
+  with_server(() => {
+    operator = set_up_station()
+    set_up_fuel(operator, 900)
+    service = `{"generator":3,"from":"2027-03-01T11:00:00Z","until":"2027-03-01T12:00:00Z"}`
+    expect operator.put("/outages/service", service).status() == 200
+    move_clock(72h)
+    expect scenes.set_generator(operator, 1, 20, 2).status() == 200
+    expect operator.delete("/outages/service").status() == 404
+    move_clock(-72h)
+    set_up_fuel(operator, 900)
+
+    expect register(operator, 51, 51).try_book("11:00", "11:30").status() == 409
+    expect operator.get("/outages").text_at("outages.0.id") == "service"
+  })
+}
+
+test "a reading that puts the clock right pauses an essential booking that seemed to be over" {
+  with_server(() => {
+    operator = set_up_station()
+    set_up_fuel(operator, 900)
+    pump = register(operator, 51, 51)
+    expect set_priorities(open_account(operator, "council", "council"), [pump.id], []).status()
+      == 200
+    water = pump.book("10:00", "11:00")
+    move_clock(72h)
+    expect scenes.set_generator(operator, 3, 0, 4).status() == 200
+    move_clock(-72h)
+
+    expect operator.patch("/fuel", `{"litres":900}`).text_at("paused.0.id") == water
+    expect operator.get("/bookings/{water}").text_at("paused.0.end") == today("11:00")
+  })
+}
+
+test "a reading puts the plan right after the clock was wrongly set ahead" {
+  with_server(() => {
+    operator = set_up_station()
+    set_up_fuel(operator, 200)
+    move_clock(72h)
+    expect scenes.set_generator(operator, 1, 20, 2).json_at("fuel.ship_overdue") == "true"
+    move_clock(-72h)
+    expect operator.patch("/fuel", `{"litres":200}`).json_at("fuel.litres_at_ship") == "155.000"
+  })
+}
+
+test "while the plan is ahead of the clock, a cancellation goes through and grants nothing" {
+  with_server(() => {
+    BookedIsland { island, early_ice, late_ice, planks } = BookedIsland()
+    operator = island.operator
+    _ = island.read(1_105)
+    move_clock(3h)
+    expect operator.patch("/fuel", "\{}").status() == 200
+    move_clock(-3h)
+    expect operator.delete("/bookings/{early_ice}").json_at("granted") == "[]"
+    expect column(island.read(1_105), "granted", "id") == [late_ice, planks]
   })
 }

@@ -270,7 +270,7 @@ pub fn run(accounts: Int) {
 
   // The three essential bookings are really on the disk, and so are the withdrawals.
   _ = exec.stop(server, :kill, 0s)
-  server = timed("a restart", () => start())
+  server = timed("restarting the server", () => start())
   expect_size(operator.get("/bookings?status=booked").json(), "bookings", 3)
 
   work_through_the_queue(operator, council, log_in("account{accounts - 1}"), ids, first, total - 4)

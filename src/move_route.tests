@@ -1,4 +1,4 @@
-// Moving a booking, through the server.
+// Moving a booking by PATCH /bookings/:id. moving.tests has the decision by itself, with no server.
 import json
 import tasks
 import server/scenarios { move_clock, Reply, TestClient }

@@ -43,7 +43,7 @@ test "a pump that has stopped stays paused until there's room for its surge" {
   })
 }
 
-test "a preview stops nothing, and an optional booking gives way to a restart" {
+test "a preview stops nothing, and an optional booking gives way to a load that starts again" {
   with_server(() => {
     island = Island(5_000)
     operator = island.operator
