@@ -1,5 +1,6 @@
 import tasks
 import server/scenarios { anonymous, TestClient }
+import ./island { Island }
 import ./scenes { column, open_account, try_log_in, try_open_account, with_server }
 
 with scenarios
@@ -28,11 +29,21 @@ test "there are at most 20 accounts" {
       expect try_open_account(operator, "shop{i}", "customer").status() == 201
     }
 
-    expect try_open_account(operator, "shop20", "customer").text_at("error") == "full"
+    refused = try_open_account(operator, "shop20", "customer")
+    expect refused.status() == 507 and refused.text_at("error") == "full"
 
     // That doesn't stop the operator from being replaced.
     restart_server_naming("second")
     expect try_reset(scenes.log_in("second"), "operator") == 204
+  })
+}
+
+test "logging out ends just that session" {
+  with_server(() => {
+    _ = Island(5_000)
+    (first, second) = (scenes.log_in("workshop"), scenes.log_in("workshop"))
+    expect first.post("/logout", "").status() == 204
+    expect first.get("/fuel").status() == 401 and second.get("/fuel").status() == 200
   })
 }
 

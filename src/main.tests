@@ -4,6 +4,7 @@ import tasks
 import server/access_test { Customer }
 import server/request_search
 import server/scenarios { anonymous }
+import ./island { book, Island }
 import ./scenes { Machine, open_account, register, set_up_fuel, set_up_station, with_server }
 
 // This runs for two customers on one server. Their bookings leave little fuel or capacity, so that
@@ -119,5 +120,25 @@ test "a booking that races a breakdown or a low reading doesn't stand" with scen
 
     expect entered.status() == 200
     expect operator.get("/bookings?status=booked").int_at("bookings.size") == 0
+  })
+}
+
+test "a retry whose first reply was very large gets already_done" with scenarios {
+  with_server(() => {
+    Island { operator, council, pump, saw, ice_maker, .. } = Island(5_000)
+    expect scenes.set_priorities(council, [pump.id, saw.id, ice_maker.id], []).status() == 200
+    for i, machine in [pump, saw, ice_maker] {
+      for week in 0..50 {
+        start = 1 + i + 168 * week  // There's no room for all three surges at once.
+        _ = book(machine, start, start + 168)
+      }
+    }
+
+    // This pauses them all in every second half hour.
+    (keyed, kw) =
+      (operator.with_header("idempotency-key", "key"), List.filled_by(48, i => 80 * (i % 2)))
+    expect scenes.set_base_load(keyed, 0, kw).int_at("paused.size") == 150
+    retried = scenes.set_base_load(keyed, 0, kw)
+    expect retried.status() == 409 and retried.text_at("error") == "already_done"
   })
 }

@@ -3,7 +3,7 @@ import json
 import tasks
 import server/scenarios { move_clock, Reply, TestClient }
 import ./island { book, BookedIsland, Island, wait_for }
-import ./scenes { column, hour, Machine, notices_of, put_out, restart_server, with_server }
+import ./scenes { after, column, hour, Machine, notices_of, put_out, restart_server, with_server }
 
 with scenarios
 
@@ -195,6 +195,19 @@ test "only its owner moves a booking, to a time that a new one could have" {
 
     expect island.everything() == before
     _ = move(ice_maker, early_ice, 366 * 24 - 2)
+  })
+}
+
+test "a move is refused for its caller, then for its booking's status, and then for its time" {
+  with_server(() => {
+    Island { ice_maker, saw, .. } = Island(1_099)
+    (ice, planks) = (wait_for("no_fuel", ice_maker, 10, 14), book(saw, 50, 51))
+    quarter_past = after(52h + 15m)
+    expect scenes.try_move(saw.owner, ice, quarter_past).status() == 403
+    waiting = scenes.try_move(ice_maker.owner, ice, quarter_past)
+    expect waiting.status() == 409 and waiting.text_at("error") == "not_movable"
+    misaligned = scenes.try_move(saw.owner, planks, quarter_past)
+    expect misaligned.status() == 400 and misaligned.text_at("field") == "start"
   })
 }
 

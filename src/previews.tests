@@ -123,3 +123,18 @@ test "however a preview is asked for, it's either shown or refused, and changes 
     }
   })
 }
+
+test "an unknown parameter is refused after a login or the operator's role, and a GET ignores it" {
+  with_server(() => {
+    Island { operator, saw, .. } = Island(5_000)
+    workshop = saw.owner
+    for (caller, status) in [(anonymous(), 401), (workshop, 403), (operator, 400)] {
+      expect caller.patch("/fuel?x=1", `{"litres":1}`).status() == status
+    }
+
+    refused = workshop.put("/priorities?x=1", `{"essential":[],"optional":[]}`)
+    expect refused.status() == 400 and refused.text_at("field") == "x"
+    shown = workshop.get("/fuel?x=1")
+    expect shown.status() == 200 and shown.json_at("reading_litres") == "5000.000"
+  })
+}

@@ -1,6 +1,8 @@
 import server/scenarios
+import ./island { book, Island, try_book }
 import ./scenes {
-  open_account, register, set_priorities, set_up_fuel, set_up_station, status_of, with_server,
+  column, open_account, register, set_priorities, set_up_fuel, set_up_station, status_of,
+  with_server,
 }
 
 with scenarios
@@ -81,5 +83,23 @@ test "an essential booking displaces an optional one, and may burn the reserve" 
     expect reply.json_at("fuel.below_reserve") == "true"
     expect clinic.try_book("12:30", "13:00").text_at("error") == "no_capacity"
     expect status_of(owner, reply.text_at("booking.id")) == "booked"
+  })
+}
+
+test "an essential booking's reply lists what lost its room and then its fuel, least important first" {
+  with_server(() => {
+    island = Island(1_120)
+    Island { council, ice_maker, saw, welder, pump, .. } = island
+    (welding, early_ice) = (book(welder, 20, 21), book(ice_maker, 21, 22))
+    (planks, late_ice) = (book(saw, 30, 32), book(ice_maker, 40, 42))
+    kiln = register(pump.owner, 50, 60)
+    expect set_priorities(council, [pump.id, kiln.id], [ice_maker.id, saw.id]).status() == 200
+
+    reply = try_book(kiln, 20, 22)
+    expect reply.status() == 201 and reply.json_at("granted") == "[]"
+    expect column(reply, "withdrawn", "id") == [welding, early_ice, planks, late_ice]
+    expect column(reply, "withdrawn", "reason")
+      == ["no_capacity", "no_capacity", "no_fuel", "no_fuel"]
+    expect reply.json_at("fuel.litres_at_ship") == "801.000"
   })
 }

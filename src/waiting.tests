@@ -1,4 +1,5 @@
 // The waiting list, through the server.
+import json
 import tasks
 import server/scenarios { move_clock, Reply }
 import ./island { book, BookedIsland, Island, try_book, try_wait, wait_for }
@@ -300,5 +301,72 @@ test "deleting a mistaken outage doesn't take back the diesel that it gave to ot
     expect operator.delete("/outages/2").json_at("withdrawn") == "[]"
     expect status_of(operator, planks) == "booked"
     expect operator.get("/bookings/{late_ice}").text_at("reason") == "no_fuel"
+  })
+}
+
+// Those of `reason` and `stopped_at` that a booking shows.
+fn Island.stop_fields(self, id: Str) -> List<Str> {
+  body = @operator.get("/bookings/{id}").body
+  ["reason", "stopped_at"].filter(field => body.contains("\"{field}\":"))
+}
+
+test "a booking shows a reason only while it waits, and a time only if it was withdrawn" {
+  with_server(() => {
+    island = Island(1_114)
+    ice = book(island.ice_maker, 10, 12)
+    expect island.stop_fields(ice).is_empty()
+
+    reading_at = island.read(1_099).text_at("fuel.reading_at")
+    shown = island.operator.get("/bookings/{ice}")
+    expect shown.text_at("status") == "waiting" and shown.text_at("reason") == "no_fuel"
+    expect shown.text_at("stopped_at") == reading_at
+    planks = wait_for("no_fuel", island.saw, 30, 32)
+    expect island.stop_fields(planks) == ["reason"]
+
+    expect column(island.read(1_114), "granted", "id") == [ice, planks]
+    for id in [ice, planks] { expect island.stop_fields(id).is_empty() }
+    expect island.at_ship() == "812.000"
+  })
+}
+
+fn fields_of(reply: Reply) -> List<Text> {
+  json.parse(reply.body).root().entries().map(member => copy member.name)
+}
+
+test "before the first reading, a request waits only for room, and that reading grants it" {
+  with_server(() => {
+    island = Island.without_fuel()
+    Island { operator, saw, pump, welder, .. } = island
+    refused = try_wait(saw, 2, 4)
+    expect refused.status() == 409 and refused.text_at("error") == "fuel_unknown"
+    booked = try_book(pump, 2, 4)
+    expect booked.status() == 201 and fields_of(booked) == ["booking", "withdrawn", "granted"]
+    welding = wait_for("no_capacity", welder, 2, 4)
+
+    water = booked.text_at("booking.id")
+    cancelled = pump.owner.delete("/bookings/{water}")
+    expect cancelled.status() == 200 and cancelled.text_at("id") == water
+    expect fields_of(cancelled)
+      == fields_of(operator.get("/bookings/{water}")) + ["withdrawn", "granted"]
+    expect cancelled.json_at("withdrawn") == "[]" and cancelled.json_at("granted") == "[]"
+    expect operator.get("/bookings/{welding}").text_at("reason") == "no_fuel"
+    expect column(island.enter_fuel(5_000), "granted", "id") == [welding]
+  })
+}
+
+test "a new order grants what has become essential first, and then the optional bookings" {
+  with_server(() => {
+    island = Island(1_099)
+    Island { operator, council, ice_maker, saw, welder, pump } = island
+    (ice, planks) = (wait_for("no_fuel", ice_maker, 10, 14), wait_for("no_fuel", saw, 30, 32))
+    requested = welder.book_or_wait(hour(40), half_past(40))
+    expect requested.status() == 202 and requested.text_at("booking.reason") == "no_fuel"
+    welding = requested.text_at("booking.id")
+
+    reply = set_priorities(council, [pump.id, welder.id], [saw.id, ice_maker.id])
+    expect column(reply, "granted", "id") == [welding, planks]
+    expect notices_of(saw.owner) == [(welding, "granted"), (planks, "granted")]
+    expect island.listed("waiting") == [ice] and island.at_ship() == "803.750"
+    expect operator.get("/bookings/{ice}").text_at("reason") == "no_fuel"
   })
 }
