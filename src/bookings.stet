@@ -45,7 +45,7 @@ fn Booked.new(
 ) -> Booked {
   grid = state.grid_at(slot_at(now))
   fuel = views.fuel_outlook(state, grid)
-  saved = state.bookings.get(id) else panic("a booking is never removed")
+  saved = state.booking(id)
   booking = views.describe(state, id, saved, slot_at(now), fuel?.reserve_reached)
   Booked { booking, withdrawn, granted: views.bookings_by_id(state, granted), fuel }
 }

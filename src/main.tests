@@ -26,7 +26,7 @@ fn set_up_customer(name: Str) -> Customer {
   Customer { people: [scenes.log_in(name)], staff: [operator, council] }
 }
 
-// This sends thousands of generated requests, and fails if one breaks a rule in state.stet, causes
+// This sends thousands of generated requests, and fails if one breaks a rule in rules.stet, causes
 // a panic or gets a 500.
 test "no sequence of requests breaks a rule" (seed: request_search.Seed) with scenarios {
   request_search.run(with_server, seed, set_up_customer)

@@ -37,7 +37,7 @@ fn list(caller: SignedIn<Text>, request: Request, since: Since) -> NoticeList {
 }
 
 fn view(state: State, number: Int, notice: Notice) -> NoticeView {
-  saved = state.bookings.get(notice.booking) else panic("a booking is never removed")
+  saved = state.booking(notice.booking)
   span = notice.span else saved.span
   (event, reason) = match notice.event {
     :cancelled => ("cancelled", none)

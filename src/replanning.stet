@@ -165,7 +165,7 @@ fn save_pauses(edit state: State, planned: [Booking]) {
   claim only_moves_pauses(old state, state)
 
   for booking in planned {
-    saved = state.bookings.get(booking.id) else panic("a booking is never removed")
+    saved = state.booking(booking.id)
     Booking { paused, stopped_in, .. } = booking
     if saved.paused != paused or saved.stopped_in != stopped_in {
       state.bookings.put(booking.id, SavedBooking { ..saved, paused, stopped_in })
@@ -258,7 +258,7 @@ pub fn grant(edit state: State, withdrawn: [BookingView], now: Moment) -> List<T
     is_on_time: state.grid.now == slot_at(now),
   )
   for turn in turns {
-    saved = state.bookings.get(turn.booking.id) else panic("a booking is never removed")
+    saved = state.booking(turn.booking.id)
     if saved.status is :waiting(wait) and turn.reason != wait.reason {
       status: Status = match turn.reason {
         some(reason) => :waiting(Wait { ..wait, reason })

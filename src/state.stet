@@ -1,4 +1,7 @@
-// The stored data, and the rules that every change to it has to pass.
+// The stored data. rules.stet has what every change to it has to pass.
+part rules, rules/clock, rules/capacity, rules/fuel, rules/withdrawals
+part rules/records, rules/moves, rules/waiting, rules/rights
+
 import server/saved_state { Tx }
 import server/store
 import ./access
@@ -101,7 +104,7 @@ pub fn SavedBooking.is_moved_since(self, was: SavedBooking?) -> Bool {
   was is some(first) and first.span != @span
 }
 
-// Whether it has been accepted, granted or moved since then.
+// Whether it has been made, granted or moved since it was as in `was`.
 fn SavedBooking.is_accepted_since(self, was: SavedBooking?) -> Bool {
   @is_moved_since(was) or (@status is :booked and was?.status is not some(:booked))
 }
@@ -133,6 +136,11 @@ pub type State {
 pub State is store.Tables
 
 pub const database = saved_state.Database<State>.new()
+
+// For an id that came from the state itself.
+pub fn State.booking(self, id: Str) -> SavedBooking {
+  @bookings.get(id) else panic("a booking is never removed")
+}
 
 pub fn State.equipment_of(self, booking: SavedBooking) -> Equipment {
   @equipment.get(booking.equipment) else panic("equipment that has been booked is never removed")
@@ -292,315 +300,6 @@ pub fn State.grid_at(self, now: Slot) -> Grid {
   grid
 }
 
-pub State is saved_state.Stored {
-  keeps_members = true
-
-  // Notices come from what a change did to the bookings, so no route can forget one, and they're
-  // saved with it.
-  fn add_to_change(before: State, edit after: State, edit tx: Tx) {
-    for booking in in_order(after.changed_since(before, (_, _) => true)) {
-      now = after.bookings.get(booking.id) else panic("a booking is never removed")
-      was = before.bookings.get(booking.id)
-      if was is some(first) and now.is_moved_since(was) {
-        after.notices.keep_times(now.owner, booking.id, first.span)
-      }
-
-      event = notices.event_of(was, now, tx) else continue
-      after.notices.add(now.owner, Notice { at: tx.now, booking: booking.id, event })
-    }
-  }
-
-  // The routes don't rely on these, which are for the day that one of them has a bug. All are
-  // checked at each change, and those that use `keeps_rule` are also proved of every route.
-  fn rules(before: State, after: State, edit tx: Tx) {
-    State { grid, reading, equipment, bookings, .. } = after
-    standing = after.standing(grid.now)
-
-    keeps_priorities = equipment.all_changes(before.equipment, (_, was, now) => {
-      (was?.priority else :unranked) == (now?.priority else :unranked)
-    })
-
-    // The other rules look ahead from the plan's half hour, so they'd miss any before it that are
-    // really still to come. A cancellation may still move pauses, and change why a booking waits.
-    decides_nothing = grid == before.grid
-      and reading == before.reading
-      and keeps_priorities
-      and bookings.all_changes(before.bookings, (_, was, now) => {
-        was is not none
-          and now is some(booking)
-          and booking.withdrawal_since(was) is none
-          and not booking.is_accepted_since(was)
-      })
-
-    is_on_time = decides_nothing or grid.now == slot_at(tx.now)
-    kept_time = tx.keeps_rule("the plan is only changed as of the clock's half hour", is_on_time)
-    proved require kept_time
-
-    is_no_fuel_entry = reading == before.reading and grid.tank?.ship == before.grid.tank?.ship
-    is_ship_near = is_no_fuel_entry
-      or (grid.tank.map(tank => tank.ship <= slot_from(tx.now + horizon)) else true)
-    kept_ship = tx.keeps_rule("a fuel entry leaves the ship within 366 days", is_ship_near)
-    proved require kept_ship
-
-    fits = capacity.fits(grid.station, grid.now, standing)
-    tx.guard_rule("booked demand is within the available capacity", fits)
-
-    ordered = in_order(standing)
-    is_up_to_date = pauses.work_out(grid.station, grid.now, ordered).map(it => it.paused)
-      == ordered.map(it => it.paused)
-    tx.guard_rule("a booking is paused just where it's essential and has no room", is_up_to_date)
-
-    keeps_past = bookings.all_changes(before.bookings, (id, was, now) => {
-      (first, last) = (was else return true, now else return true)
-      clock = slot_at(tx.now)
-      after.to_plan(id, first).resumed(clock).paused
-        == after.to_plan(id, last).resumed(clock).paused
-    })
-
-    tx.guard_rule("pauses that are over stay as they were", keeps_past)
-
-    counts_starts = bookings.all_changes(before.bookings, (id, was, now) => {
-      (first, last) =
-        (after.to_plan(id, was else return true), after.to_plan(id, now else return true))
-      now?.status is not some(:booked)
-        or not has_to_start(first, grid.now)
-        or has_to_start(last, grid.now)
-    })
-
-    tx.guard_rule(
-      "a load that has stopped needs its surge for the rest of the half hour",
-      counts_starts,
-    )
-
-    added = after.changed_since(before, (was, now) => {
-      now.is_accepted_since(was) and not after.is_essential(now)
-    })
-
-    adds_optional = not added.is_empty()
-    keeps_reserve = not adds_optional or grid.has_fuel_for(standing)
-    tx.guard_rule("a new, granted or moved optional booking leaves the reserve", keeps_reserve)
-
-    // The rule above asks for more, and a second projection would be slow.
-    is_rationed = adds_optional
-      or (grid.tank.map(tank => tank.check_enough_have_gone(grid.station, grid.now, standing))
-        else true)
-    tx.guard_rule("the fuel is enough, or no optional booking stands before the ship", is_rationed)
-
-    keeps_essentials = bookings.all_changes(before.bookings, (_, was, now) => {
-      not (now is some(booking)
-        and (booking.status is :withdrawn(_, _) or booking.withdrawal_since(was) is not none)
-        and after.is_essential(booking))
-    })
-
-    kept_essentials = tx.keeps_rule("an essential booking is never withdrawn", keeps_essentials)
-    proved require kept_essentials
-
-    waiting = after.waiting(grid.now)
-    tx.guard_rule(
-      "an essential booking never waits",
-      not waiting.any(it => it.booking.is_essential()),
-    )
-
-    // One that moves may keep the diesel that it had, and is judged before any grants.
-    moved = after.changed_since(before, (was, now) => now.is_moved_since(was))
-    arrived = added.filter(booking => not moved.has(booking))
-    is_in_turn = (grid.tank.map(tank => waiting_list.check_none_jumped(waiting, arrived, tank.ship))
-        else true)
-      and not moved.any(booking => not booking.is_essential() and before.is_jump(grid, booking))
-    tx.guard_rule("no optional booking gets diesel while one ahead waits for it", is_in_turn)
-
-    // The withdrawals have to be right without these, so that a grant costs no booking anything.
-    added_ids = Set.of(added.map(booking => booking.id))
-    kept = standing.filter(booking => not added_ids.has(booking.id))
-    crowded_out = after.withdrawn_since(before, :no_capacity)
-    had_no_room = capacity.check_crowded_out(grid.station, grid.now, kept, in_order(crowded_out))
-    tx.guard_rule("capacity is only withdrawn in favour of more important bookings", had_no_room)
-
-    rationed = in_order(after.withdrawn_since(before, :no_fuel))
-    had_to_go = match grid.tank {
-      some(tank) => tank.check_each_had_to_go(grid.station, grid.now, kept, rationed)
-      none => rationed.is_empty()
-    }
-
-    tx.guard_rule("fuel is withdrawn from the bottom of the order, and no further", had_to_go)
-
-    keeps_room = not before.is_room_taken(grid, kept, added, waiting)
-    tx.guard_rule("no optional booking takes the room of one ahead that waits for fuel", keeps_room)
-
-    is_only_ended = bookings.all_changes(before.bookings, (_, was, now) => {
-      if was is some(first) {
-        now is some(last)
-          and first.status is :booked | :waiting(_)
-          and first == SavedBooking {
-            ..last,
-            span: first.span,
-            status: first.status,
-            paused: first.paused,
-            stopped_in: first.stopped_in,
-          }
-      } else {
-        true
-      }
-    })
-
-    kept_bookings = tx.keeps_rule(
-      "a booking is never removed or edited, except to move or pause it, have it wait or end it once",
-      is_only_ended,
-    )
-    proved require kept_bookings
-
-    is_moved_by_right = bookings.all_changes(before.bookings, (_, was, now) => {
-      (first, last) = (was else return true, now else return true)
-      first.span == last.span
-        or (access.may_move(tx, first.owner)
-          and last.span.end - last.span.start == first.span.end - first.span.start)
-    })
-
-    kept_mover = tx.keeps_rule(
-      "only its owner moves a booking, and its length never changes",
-      is_moved_by_right,
-    )
-    proved require kept_mover
-
-    is_moved_in_time = bookings.all_changes(before.bookings, (_, was, now) => {
-      (first, last) = (was else return true, now else return true)
-      first.span == last.span
-        or (first.status is :booked and min(first.span.start, last.span.start) > slot_at(tx.now))
-    })
-
-    kept_started =
-      tx.keeps_rule("only a booking that stands is moved, between times to come", is_moved_in_time)
-    proved require kept_started
-
-    is_moved_whole = bookings.all_changes(before.bookings, (_, was, now) => {
-      booking = now else return true
-      not booking.is_moved_since(was) or (booking.status is :booked and booking.paused.is_empty())
-    })
-
-    tx.guard_rule("a move leaves its booking standing, with no pauses", is_moved_whole)
-
-    ends_on_time = bookings.all_changes(before.bookings, (_, was, now) => {
-      booking = now else return true
-      has_started = booking.span.start <= slot_at(tx.now)
-      match booking.status {
-        :waiting(_) => not has_started
-        :withdrawn(_, _) => has_started and booking.withdrawal_since(was) is not none
-        :lapsed(_) => has_started and was?.status is some(:waiting(_))
-        :booked => not (has_started and booking.is_accepted_since(was))
-        :cancelled(_) => true
-      }
-    })
-
-    tx.guard_rule("a booking waits until it starts, and no longer", ends_on_time)
-
-    // The order among equals goes by id.
-    is_newest = bookings.all_changes(before.bookings, (id, was, _) => {
-      was is not none or before.bookings.all().after(id).limit(1).count() == 0
-    })
-
-    tx.guard_rule("a new booking's id sorts after every earlier one", is_newest)
-
-    // Anyone's change may bring the grid up to date.
-    is_by_operator =
-      access.is_operator(tx) or (grid == before.grid_at(grid.now) and reading == before.reading)
-    kept_grid =
-      tx.keeps_rule("only the operator changes the generators or the fuel", is_by_operator)
-    proved require kept_grid
-
-    is_booked_by_owner = bookings.all_changes(before.bookings, (_, was, now) => {
-      booking = now else return true
-      was is not none
-        or (booking.owner == after.equipment_of(booking).owner
-          and access.may_book(tx, booking.owner))
-    })
-
-    kept_booker = tx.keeps_rule("only its owner books a piece of equipment", is_booked_by_owner)
-    proved require kept_booker
-
-    is_cancelled_by_right = bookings.all_changes(before.bookings, (_, _, now) => {
-      booking = now else return true
-      booking.status is not :cancelled(_) or access.may_cancel(tx, booking.owner)
-    })
-
-    kept_canceller =
-      tx.keeps_rule("only its owner or the operator cancels a booking", is_cancelled_by_right)
-    proved require kept_canceller
-
-    is_ranked_by_council = access.is_council(tx) or keeps_priorities
-    kept_ranks = tx.keeps_rule("only the council sets a priority", is_ranked_by_council)
-    proved require kept_ranks
-
-    // Bookings were accepted, and priorities given, for the figures that it was registered with.
-    is_fixed = equipment.all_changes(before.equipment, (_, was, now) => {
-      first = was else return true
-      now is some(last) and first == Equipment { ..last, priority: first.priority }
-    })
-
-    kept_equipment =
-      tx.keeps_rule("equipment is never removed or edited, except for its priority", is_fixed)
-    proved require kept_equipment
-
-    is_own = equipment.all_new_values(before.equipment, row => row.owner, id => id == tx.user_id)
-    kept_owner = tx.keeps_rule("equipment belongs to the account that registered it", is_own)
-    proved require kept_owner
-  }
-}
-
 pub fn State.is_essential(self, booking: SavedBooking) -> Bool {
   @equipment_of(booking).priority is :essential(_)
-}
-
-// Whether it can only run in this half hour with room for its surge.
-fn has_to_start(booking: Booking, slot: Slot) -> Bool {
-  not booking.span.has(slot) or booking.is_paused(slot) or booking.draw(slot).peak == booking.surge
-}
-
-// The bookings that have been added or edited, and pass a test of how they were and how they are.
-fn State.changed_since(
-  self,
-  before: State,
-  is_wanted: fn(SavedBooking?, SavedBooking) -> Bool,
-) -> List<Booking> {
-  var changed = List<Booking>()
-  _ = @bookings.all_changes(before.bookings, (id, was, now) => {
-    if now is some(saved) and is_wanted(was, saved) { changed.push(@to_plan(id, saved)) }
-    true
-  })
-
-  changed
-}
-
-// Whether taking one of these bookings to the time of `moved` would jump the queue for fuel.
-fn State.is_jump(self, grid: Grid, moved: Booking) -> Bool {
-  was = @to_plan(moved.id, @bookings.get(moved.id) else panic("only a saved booking is moved"))
-  others = @standing(grid.now).filter(it => it.id != moved.id)
-  moving.jumps_queue(grid, others, @waiting(grid.now), was, moved)
-}
-
-// Whether the optional bookings that a change has `added` to those it `kept` take the room of one
-// that waits for fuel, or did until now, and is ahead of them all.
-fn State.is_room_taken(
-  self,
-  grid: Grid,
-  kept: [Booking],
-  added: [Booking],
-  waiting: [Waiting],
-) -> Bool {
-  first = added.min_by(it => it.place()) else return false
-  ahead = waiting.filter(it => {
-    reason_was = @bookings.get(it.booking.id)?.status.reason()
-    it.booking.goes_before(first) and (it.reason is :no_fuel or reason_was is some(:no_fuel))
-  })
-
-  old_times = added.filter_map(it => {
-    was = try @bookings.get(it.id)
-    if was.status is :booked { some(@to_plan(it.id, was)) } else { none }
-  })
-
-  not ahead.is_empty()
-    and grid.any_loses_room(kept + old_times, kept + added, ahead.map(it => it.booking))
-}
-
-fn State.withdrawn_since(self, before: State, shortage: Shortage) -> List<Booking> {
-  @changed_since(before, (was, now) => now.withdrawal_since(was) == shortage)
 }

@@ -97,12 +97,7 @@ pub fn describe(
 
 // For an id that came from the state itself.
 pub fn booking_by_id(state: State, id: Str) -> BookingView {
-  booking(
-    state,
-    id,
-    state.bookings.get(id) else panic("a booking is never removed"),
-    state.grid.now,
-  )
+  booking(state, id, state.booking(id), state.grid.now)
 }
 
 pub fn bookings_by_id(state: State, ids: [Text]) -> List<BookingView> {

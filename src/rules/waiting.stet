@@ -1,0 +1,59 @@
+// The rules about the waiting list, and about what's held for those on it that wait for fuel.
+part of state
+
+fn essentials_never_wait(change: Change) -> Bool {
+  not change.waiting.any(it => it.booking.is_essential())
+}
+
+// One that moves may keep the diesel that it had, and is judged before any grants.
+fn diesel_goes_in_turn(change: Change) -> Bool {
+  Change { before, after, waiting, accepted, .. } = change
+  ship = after.grid.tank?.ship else return true
+  moved = after.changed_since(before, (was, saved) => {
+    saved.is_moved_since(was) and not after.is_essential(saved)
+  })
+
+  made_or_granted = accepted.filter(booking => not moved.has(booking))
+  waiting_list.check_none_jumped(waiting, made_or_granted, ship)
+    and not moved.any(booking => change.is_jump(booking))
+}
+
+// Whether this booking's move takes diesel from one that was waiting for it.
+fn Change.is_jump(self, moved: Booking) -> Bool {
+  grid = @after.grid
+  was = @before.to_plan(moved.id, @before.booking(moved.id))
+  others = @before.standing(grid.now).filter(it => it.id != moved.id)
+  moving.jumps_queue(grid, others, @before.waiting(grid.now), was, moved)
+}
+
+// This looks at those that wait for fuel, or did until now, and are ahead of all that it accepts.
+fn room_goes_in_turn(change: Change) -> Bool {
+  Change { before, after, waiting, accepted, .. } = change
+  best = accepted.min_by(it => it.place()) else return true
+  ahead = waiting.filter(it => {
+    reason_was = before.bookings.get(it.booking.id)?.status.reason()
+    it.booking.goes_before(best) and (it.reason is :no_fuel or reason_was is some(:no_fuel))
+  })
+
+  if ahead.is_empty() { return true }
+  old_times = accepted.filter_map(it => {
+    was = try before.bookings.get(it.id)
+    if was.status is :booked { some(before.to_plan(it.id, was)) } else { none }
+  })
+
+  others = change.standing_without_accepted()
+  not after.grid.any_loses_room(others + old_times, others + accepted, ahead.map(it => it.booking))
+}
+
+fn waiting_ends_at_the_start(before: State, after: State, tx: Tx) -> Bool {
+  all_saved(before, after, (was, saved) => {
+    has_started = saved.span.start <= slot_at(tx.now)
+    match saved.status {
+      :waiting(_) => not has_started
+      :withdrawn(_, _) => has_started and saved.withdrawal_since(was) is not none
+      :lapsed(_) => has_started and was?.status is some(:waiting(_))
+      :booked => not (has_started and saved.is_accepted_since(was))
+      :cancelled(_) => true
+    }
+  })
+}
