@@ -43,15 +43,18 @@ pub fn Notices.read(self, reader: access.Reader, after: Int, limit: Size) -> Lis
   rows.map(((key, notice)) => (key.1, notice))
 }
 
-// What its owner has to be told, when the change `tx` takes a booking from `before` to `now`.
-pub fn event_of(before: SavedBooking?, now: SavedBooking, tx: Tx) -> Event? {
-  was = before else return if now.began_waiting and now.status is :booked { :granted } else { none }
-  match now.status {
-    :cancelled(_) => if access.is_owner(tx, now.owner) { none } else { :cancelled }
-    :withdrawn(_, _) | :waiting(_) => :withdrawn(try now.withdrawal_since(was))
+// What its owner has to be told, when the change `tx` takes a booking from `was` to `saved`.
+pub fn event_of(was: SavedBooking?, saved: SavedBooking, tx: Tx) -> Event? {
+  if was is none {
+    return if saved.began_waiting and saved.status is :booked { :granted } else { none }
+  }
+
+  match saved.status {
+    :cancelled(_) => if access.is_owner(tx, saved.owner) { none } else { :cancelled }
+    :withdrawn(_, _) | :waiting(_) => :withdrawn(try saved.withdrawal_since(was))
     :lapsed(_) => none
-    :booked if was.status is :waiting(_) => :granted
-    :booked if now.is_moved_since(was) => none
-    :booked => if now.paused != was.paused { :pauses_changed } else { none }
+    :booked if was?.status is some(:waiting(_)) => :granted
+    :booked if saved.is_moved_since(was) => none
+    :booked => if was?.paused != saved.paused { :pauses_changed } else { none }
   }
 }

@@ -29,8 +29,8 @@ fn save(edit state: State, priorities: Map<Text, Priority>) {
   claim identical(state, State { ..old state, equipment: state.equipment })
   claim every id: Text {
     match ((old state).equipment.row(id), state.equipment.row(id)) {
-      (some(was), some(now)) => was == Equipment { ..now, priority: was.priority }
-      (was, now) => was == now
+      (some(was), some(saved)) => was == Equipment { ..saved, priority: was.priority }
+      (was, saved) => was == saved
     }
   }
 

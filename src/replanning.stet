@@ -161,7 +161,7 @@ pub fn settle(edit state: State, now: Moment) -> List<BookingView> {
 }
 
 fn save_pauses(edit state: State, planned: [Booking]) {
-  proved require every booking in planned { state.holds(booking) }
+  proved require every booking in planned { state.has_booked(booking) }
   claim only_moves_pauses(old state, state)
 
   for booking in planned {
@@ -198,7 +198,7 @@ spec fn has_id(bookings: [Booking], id: Text) -> Bool {
 // first.
 pub fn withdraw(edit state: State, revision: Revision, now: Moment) -> List<BookingView> {
   proved require every booking in revision.no_capacity + revision.no_fuel {
-    state.holds(booking) and booking.priority is not :essential(_)
+    state.has_booked(booking) and booking.priority is not :essential(_)
   }
 
   claim only_withdraws_optional(old state, state)
