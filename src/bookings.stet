@@ -219,7 +219,7 @@ fn cancel(caller: SignedIn<Text>, request: Request, id: Str) -> Response {
       fail error.conflict("That booking is already {stage}.", code: "not_standing")
     }
 
-    paused = state.to_plan(id, saved).resumed(slot_at(tx.now)).paused
+    paused = state.to_plan(id, saved).past_pauses(slot_at(tx.now))
     state.bookings.put(id, SavedBooking { ..saved, status: :cancelled(tx.now), paused })
     withdrawn = replanning.settle(edit state, tx.now)
     if not withdrawn.is_empty() { replanning.check_clock(state.grid, tx.now) }

@@ -3,7 +3,8 @@ import ./demand { Booking, Demand, in_order, is_in_order }
 import ./half_hours { Slot, Span }
 import ./station { Station }
 
-// The first rule. A half hour in which nothing is booked can't break it, whatever the homes draw.
+// Whether the bookings, their surges and the homes fit in each half hour from `now` on. One in
+// which no booking runs always passes, whatever the homes draw.
 pub spec fn is_within_capacity(station: Station, now: Slot, bookings: [Booking]) -> Bool {
   every slot: Slot {
     peak = bookings.sum(booking => booking.peak_at(slot))

@@ -21,12 +21,12 @@ pub data Booking {
   paused: List<Bool> = [],
   // The last half hour in which it was found paused while that was under way. It had stopped, even
   // if that pause has been lifted.
-  stopped_in: Slot? = none,
+  found_paused_in: Slot? = none,
 } where 0 < running <= surge
 
 pub fn Booking.is_essential(self) -> Bool { @priority is :essential(_) }
 
-// The council's order as NOTES.md gives it. Claims use this, and never the code's `place`, so that
+// The council's order as README.md gives it. Claims use this, and never the code's `place`, so that
 // a slip there can't go unnoticed.
 pub spec fn Booking.outranks(self, other: Booking) -> Bool {
   match (@priority, other.priority) {
@@ -40,12 +40,12 @@ pub spec fn Booking.outranks(self, other: Booking) -> Bool {
   }
 }
 
-// A lower one is more important.
+// Its place in the council's two lists, taken as one. A lower one is more important.
 pub fn Priority.level(self) -> Int {
   match self {
-    :essential(rank) => rank - last_rank
-    :ranked(rank) => rank
-    :unranked => last_rank + 1
+    :essential(rank) => rank
+    :ranked(rank) => last_rank + rank
+    :unranked => 2 * last_rank + 1
   }
 }
 
@@ -84,7 +84,7 @@ pub spec fn Booking.running_at(self, slot: Int) -> Int {
 // The capacity that it takes to run in this half hour. It has to start if it didn't run in the
 // last, or has stopped in this one.
 pub spec fn Booking.need_at(self, slot: Int) -> Int {
-  if @runs_in(slot - 1) and @stopped_in != slot { @running } else { @surge }
+  if @runs_in(slot - 1) and @found_paused_in != slot { @running } else { @surge }
 }
 
 pub spec fn Booking.peak_at(self, slot: Int) -> Int {
@@ -120,24 +120,29 @@ pub fn Booking.pause(edit self, slot: Slot) {
   @paused[slot - @span.start] = true
 }
 
-// Whether the two differ only in where they've stopped, and in their pauses from `now` on.
+// Whether the two differ only in `found_paused_in`, and in their pauses from `now` on.
 pub spec fn Booking.is_same_before(self, other: Booking, now: Slot) -> Bool {
-  self == Booking { ..other, paused: @paused, stopped_in: @stopped_in }
+  self == Booking { ..other, paused: @paused, found_paused_in: @found_paused_in }
     and every slot in @span.start..now { @runs_in(slot) == other.runs_in(slot) }
 }
 
-// The same booking, with no pause from `now` on. If it was paused in `now`, it has to start again.
-pub fn Booking.resumed(self, now: Slot) -> Booking {
+// Its `paused`, with only the half hours before `now`.
+pub fn Booking.past_pauses(self, now: Slot) -> List<Bool> {
+  over = @paused.first_items(max(now - @span.start, 0))
+  last = over.find_last_where(is_paused => is_paused) else -1
+  copy over[..last + 1]
+}
+
+// The booking as it's handed in to have its pauses worked out afresh. It has none from `now` on,
+// but remembers if it was paused in `now`, since it then has to start again.
+pub fn Booking.reset_for_planning(self, now: Slot) -> Booking {
   claim result.is_same_before(self, now)
   claim every slot in max(@span.start, now)..@span.end { result.runs_in(slot) }
 
-  over = @paused.first_items(max(now - @span.start, 0))
-  last = over.find_last_where(is_paused => is_paused) else -1
-
   // If the plan has been taken back, a later half hour had only seemed to be under way.
-  earlier = if @stopped_in is some(slot) and slot <= now { some(slot) } else { none }
-  stopped_in = if @is_paused(now) { some(now) } else { earlier }
-  Booking { ..self, paused: copy over[..last + 1], stopped_in }
+  earlier = if @found_paused_in is some(slot) and slot <= now { some(slot) } else { none }
+  found_paused_in = if @is_paused(now) { some(now) } else { earlier }
+  Booking { ..self, paused: @past_pauses(now), found_paused_in }
 }
 
 // What it draws in one of its own half hours.
@@ -147,12 +152,12 @@ pub fn Booking.draw(self, slot: Slot) -> Draw {
   }
 
   // This only makes it faster. Most half hours come after a booking's start and all of its pauses.
-  if slot > @span.start + @paused.size and @stopped_in != slot {
+  if slot > @span.start + @paused.size and @found_paused_in != slot {
     return Draw { running: @running, peak: @running }
   }
 
   if @is_paused(slot) { return Draw {} }
-  is_starting = slot == @span.start or @is_paused(slot - 1) or @stopped_in == slot
+  is_starting = slot == @span.start or @is_paused(slot - 1) or @found_paused_in == slot
   Draw { running: @running, peak: if is_starting { @surge } else { @running } }
 }
 

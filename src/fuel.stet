@@ -195,7 +195,8 @@ pub fn Budget.try_spend(edit self, demand: Demand, new: Booking) -> Bool {
   true
 }
 
-// The harm behind the second rule: the island isn't into its reserve at any time before the ship.
+// Bookings are judged only by the level at the ship. This shows that that's enough: the island
+// isn't into its reserve at any earlier time either.
 pub proof fn reserve_is_kept_throughout(
   tank: Tank,
   station: Station,
@@ -269,7 +270,8 @@ pub proof fn bystanders_burn_nothing(
   }
 }
 
-// The fourth rule, in two halves.
+// Whether bookings were dropped from the bottom of the council's order until the reserve was safe,
+// and no further.
 pub spec fn Tank.is_fair(
   self,
   station: Station,
@@ -304,14 +306,14 @@ pub spec fn Tank.each_had_to_go(
   only_optional_go and lowest_go_first and is_in_order(dropped) and last_had_to_go
 }
 
-// Checks the first half on what's stored, without the code that does the rationing.
+// Checks `enough_have_gone` on what's stored, without the code that does the rationing.
 pub fn Tank.check_enough_have_gone(self, station: Station, now: Slot, kept: [Booking]) -> Bool {
   claim result == @enough_have_gone(station, now, kept)
 
   not kept.any(booking => @can_ration(now, booking)) or @keeps_reserve(station, now, kept)
 }
 
-// The same for the second half.
+// The same for `each_had_to_go`.
 pub fn Tank.check_each_had_to_go(
   self,
   station: Station,

@@ -12,7 +12,7 @@ pub fn State.to_plan(self, id: Str, saved: SavedBooking) -> Booking {
     surge,
     priority,
     paused: saved.paused,
-    stopped_in: saved.stopped_in,
+    found_paused_in: saved.found_paused_in,
   }
 }
 
@@ -28,7 +28,7 @@ spec fn State.has_figures_of(self, booking: Booking) -> Bool {
 spec fn State.has_exactly(self, booking: Booking) -> Bool {
   @has_figures_of(booking)
     and @bookings.row(booking.id) is some(saved)
-    and (saved.paused, saved.stopped_in) == (booking.paused, booking.stopped_in)
+    and (saved.paused, saved.found_paused_in) == (booking.paused, booking.found_paused_in)
 }
 
 // Whether it's saved as booked, with those figures. Its pauses may have been worked out since.

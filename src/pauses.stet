@@ -49,7 +49,7 @@ pub fn work_out(station: Station, now: Slot, ordered: [Booking]) -> List<Booking
     invariant every i in 0..done { is_paused_rightly(station, now, planned[..i], planned[i]) }
     invariant is_within_capacity(station, now, planned.filter(it => it.is_essential()))
 
-    var next = booking.resumed(now)
+    var next = booking.reset_for_planning(now)
     if next.is_essential() {
       pause_where_full(edit next, headroom, ahead)
       ahead.add(next)

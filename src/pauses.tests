@@ -40,7 +40,7 @@ test "pauses that are over stay, and the rest are worked out afresh" {
   was = Booking { ..pump, paused: [true, false, true, true, true] }
   expect pauses_of(samples.station(), 4, [was]) == [[(1, 2), (3, 4)]]
   expect work_out(samples.station(), 3, [was])
-    == [Booking { ..pump, paused: [true], stopped_in: 3 }]
+    == [Booking { ..pump, paused: [true], found_paused_in: 3 }]
   expect work_out(samples.station(), 0, [was]) == [pump]
 }
 
@@ -51,7 +51,7 @@ test "an optional booking is never paused, even if it has no room" {
 
 test "a stop counts in its own half hour, and is forgotten if the plan goes back before it" {
   pump = booking("pump", 1, 9, 10, 51, :essential(1))
-  (stopped, short) = (Booking { ..pump, stopped_in: 4 }, without_large_generator(3, 7))
+  (stopped, short) = (Booking { ..pump, found_paused_in: 4 }, without_large_generator(3, 7))
   expect [3, 4, 5].map(now => pauses_of(short, now, [stopped])[0]) == [[], [(4, 7)], []]
   expect work_out(short, 3, [stopped]) == [pump]
 }

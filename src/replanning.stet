@@ -126,7 +126,8 @@ spec fn only_moves_pauses(before: State, after: State) -> Bool {
       or (before.bookings.row(id) is some(was)
         and after.bookings.row(id) is some(saved)
         and was.status is :booked
-        and was == SavedBooking { ..saved, paused: was.paused, stopped_in: was.stopped_in })
+        and was
+          == SavedBooking { ..saved, paused: was.paused, found_paused_in: was.found_paused_in })
   }
 }
 
@@ -140,7 +141,7 @@ spec fn only_settles(before: State, after: State) -> Bool {
           ..saved,
           status: :booked,
           paused: was.paused,
-          stopped_in: was.stopped_in,
+          found_paused_in: was.found_paused_in,
         }
         and (saved.status is :booked
           or (saved.status is :withdrawn(_, _) | :waiting(_)
@@ -166,9 +167,9 @@ fn save_pauses(edit state: State, planned: [Booking]) {
 
   for booking in planned {
     saved = state.booking(booking.id)
-    Booking { paused, stopped_in, .. } = booking
-    if saved.paused != paused or saved.stopped_in != stopped_in {
-      state.bookings.put(booking.id, SavedBooking { ..saved, paused, stopped_in })
+    Booking { paused, found_paused_in, .. } = booking
+    if saved.paused != paused or saved.found_paused_in != found_paused_in {
+      state.bookings.put(booking.id, SavedBooking { ..saved, paused, found_paused_in })
     }
   }
 }

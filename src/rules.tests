@@ -127,7 +127,7 @@ test "a load that has stopped needs its surge for the rest of the half hour" {
 
   var restarted = copy stopped
   book(edit restarted, "water", "pump", -1, 3)
-  expect restarted.bookings.update("water", booking => { booking.stopped_in = 0 })
+  expect restarted.bookings.update("water", booking => { booking.found_paused_in = 0 })
   expect broken_in(stopped, "op", :operator, state => state = copy restarted) == ""
   expect broken_in(restarted, "op", :operator, state => book(edit state, "water", "pump", -1, 3))
     .contains("needs its surge")

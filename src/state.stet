@@ -57,8 +57,10 @@ pub data SavedBooking {
   began_waiting: Bool = false,  // Its request got 202, though that same change may have granted it.
   // These are as in `Booking`.
   paused: List<Bool> = [],
-  stopped_in: Slot? = none,
+  found_paused_in: Slot? = none,
 }
+
+pub SavedBooking is store.Row { found_paused_in as "stopped_in" }
 
 // That's final only if it's under way.
 pub fn SavedBooking.withdraw(edit self, now: Moment, reason: Shortage) {

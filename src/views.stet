@@ -22,7 +22,7 @@ pub data BookingView is Json {
   paused: List<PauseView>,
   needs_ship: Bool,
   reason: Shortage? = none,
-  stopped_at: Timestamp? = none,
+  stopped_at: Timestamp? = none,  // When it was cancelled or withdrawn. A pause doesn't set it.
 }
 
 pub fn stage_of(saved: SavedBooking, now: Slot) -> Stage {

@@ -15,7 +15,7 @@ fn pauses_are_up_to_date(change: Change) -> Bool {
 fn past_pauses_stay(before: State, after: State, tx: Tx) -> Bool {
   now = slot_at(tx.now)
   all_edited(before, after, (id, was, saved) => {
-    after.to_plan(id, was).resumed(now).paused == after.to_plan(id, saved).resumed(now).paused
+    after.to_plan(id, was).past_pauses(now) == after.to_plan(id, saved).past_pauses(now)
   })
 }
 

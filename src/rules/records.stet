@@ -8,9 +8,9 @@ fn bookings_are_kept(before: State, after: State) -> Bool {
 }
 
 fn is_allowed_edit(was: SavedBooking, saved: SavedBooking) -> Bool {
-  SavedBooking { span, status, paused, stopped_in, .. } = was
+  SavedBooking { span, status, paused, found_paused_in, .. } = was
   status is :booked | :waiting(_)
-    and was == SavedBooking { ..saved, span, status, paused, stopped_in }
+    and was == SavedBooking { ..saved, span, status, paused, found_paused_in }
 }
 
 // The order among equals goes by id.
