@@ -2,52 +2,37 @@
 import ./capacity { Headroom, is_within_capacity }
 import ./demand { Booking, Demand }
 import ./fuel { Budget }
+import ./fuel_queue { ahead_of_grant, is_held_back, loses_room, takes_room }
 import ./held_room { HeldRoom }
 import ./plan { Grid }
-import ./waiting_list { Shortage, Waiting }
-
-// What became of a waiting booking. It was granted if it has no reason to wait.
-pub data Turn { booking: Booking, reason: Shortage? }
+import ./waiting_list { Shortage, Turn, Waiting }
 
 spec fn granted(turns: [Turn]) -> [Booking] {
   turns.filter(turn => turn.reason is none).map(turn => turn.booking)
 }
 
-spec fn left_for_fuel(turns: [Turn]) -> [Booking] {
-  turns.filter(turn => turn.reason is some(:no_fuel)).map(turn => turn.booking)
-}
-
-spec fn any_waits_for_fuel(turns: [Turn]) -> Bool {
-  any turn in turns { turn.reason is some(:no_fuel) }
-}
-
-spec fn is_before_ship(grid: Grid, booking: Booking) -> Bool {
+spec fn starts_before_ship(grid: Grid, booking: Booking) -> Bool {
   grid.tank is some(tank) and booking.span.start < tank.ship
 }
 
-// Why a booking still waits once those in `ahead` have had their turns, or none if it's granted.
+// Why a booking still waits once those in `earlier` have had their turns, or none if it's granted.
 spec fn verdict(
   grid: Grid,
   standing: [Booking],
-  ahead: [Turn],
+  earlier: [Turn],
   booking: Booking,
   is_on_time: Bool,
 ) -> Shortage? {
-  booked = standing + granted(ahead)
+  booked = standing + granted(earlier)
   if not grid.has_room_for(booked, booking) { return :no_capacity }
-  is_held_back = (is_before_ship(grid, booking) and any_waits_for_fuel(ahead))
-    or any it in left_for_fuel(ahead) { grid.loses_room(booked, booked + [booking], it) }
-  if is_on_time and not is_held_back and grid.can_add_optional(booked, booking) {
-    none
-  } else {
-    :no_fuel
-  }
+  is_in_turn = not is_held_back(grid, ahead_of_grant(earlier), booked, booking)
+  if is_on_time and is_in_turn and grid.can_add_optional(booked, booking) { none } else { :no_fuel }
 }
 
 spec fn is_right(
   grid: Grid,
   standing: [Booking],
-  ahead: [Turn],
+  earlier: [Turn],
   next: Waiting,
   just_withdrawn: Set<Text>,
   is_on_time: Bool,
@@ -55,7 +40,7 @@ spec fn is_right(
 ) -> Bool {
   opaque
   if just_withdrawn.has(next.booking.id) { return turn.reason == next.reason }
-  turn.reason == verdict(grid, standing, ahead, next.booking, is_on_time)
+  turn.reason == verdict(grid, standing, earlier, next.booking, is_on_time)
 }
 
 // Whether each that was left waiting for fuel still has any room that it had at its turn.
@@ -63,7 +48,8 @@ spec fn none_lost_room(grid: Grid, standing: [Booking], turns: [Turn]) -> Bool {
   opaque
   every i in 0..turns.size {
     if turns[i].reason is some(:no_fuel) {
-      not grid.loses_room(
+      not loses_room(
+        grid,
         standing + granted(turns[..i]),
         standing + granted(turns),
         turns[i].booking,
@@ -72,31 +58,32 @@ spec fn none_lost_room(grid: Grid, standing: [Booking], turns: [Turn]) -> Bool {
   }
 }
 
-proof fn no_turn_takes_room(grid: Grid, standing: [Booking], ahead: [Turn], turn: Turn) {
-  spec booked = standing + granted(ahead)
+proof fn no_turn_takes_room(grid: Grid, standing: [Booking], earlier: [Turn], turn: Turn) {
+  spec booked = standing + granted(earlier)
 
-  require none_lost_room(grid, standing, ahead)
+  require none_lost_room(grid, standing, earlier)
   require turn.reason is not none
-    or every it in left_for_fuel(ahead) { not grid.loses_room(booked, booked + [turn.booking], it) }
+    or not takes_room(grid, ahead_of_grant(earlier), booked, booked + [turn.booking])
 
-  claim none_lost_room(grid, standing, ahead + [turn])
+  claim none_lost_room(grid, standing, earlier + [turn])
 
-  turns = ahead + [turn]
+  turns = earlier + [turn]
   prove standing + granted(turns)
     == if turn.reason is none { booked + [turn.booking] } else { booked }
-  prove every i in 0..ahead.size {
+  prove every i in 0..earlier.size {
     if turns[i].reason is some(:no_fuel) {
-      not grid.loses_room(
+      not loses_room(
+        grid,
         standing + granted(turns[..i]),
         standing + granted(turns),
         turns[i].booking,
       )
     }
   } by {
-    prove turns[..i] == ahead[..i]
-    if ahead[i].reason is some(:no_fuel) {
-      prove left_for_fuel(ahead).has(ahead[i].booking)
-      prove not grid.loses_room(standing + granted(ahead[..i]), booked, ahead[i].booking)
+    prove turns[..i] == earlier[..i]
+    if earlier[i].reason is some(:no_fuel) {
+      prove ahead_of_grant(earlier).has(earlier[i].booking)
+      prove not loses_room(grid, standing + granted(earlier[..i]), booked, earlier[i].booking)
     }
   }
 }
@@ -129,7 +116,7 @@ pub fn take_turns(
   claim every turn in result {
     every other in result {
       if turn.reason is none
-          and is_before_ship(grid, turn.booking)
+          and starts_before_ship(grid, turn.booking)
           and other.reason is some(:no_fuel) {
         not other.booking.outranks(turn.booking)
       }
@@ -141,16 +128,15 @@ pub fn take_turns(
   (station, now) = (grid.station, grid.now)
   headroom = Headroom(station, now, waiting.map(it => it.booking.span.end).max() else now)
   var budget = if is_on_time { grid.budget(standing) } else { none }
-  var turns = List<Turn>(), demand = Demand(now, standing), is_fuel_awaited = false
-  var held = HeldRoom(grid, standing, [])
+  var turns = List<Turn>(), demand = Demand(now, standing)
+  var ahead = List<Booking>(), held = HeldRoom(grid, standing, [])
   for done, next in waiting {
     spec booked = standing + granted(turns)
-    spec waiters = left_for_fuel(turns)
 
     invariant turns.size == done
     invariant demand.first == now and demand.is_total_of(booked)
-    invariant is_fuel_awaited == any_waits_for_fuel(turns)
-    invariant held.is_for(grid, booked, waiters)
+    invariant ahead == ahead_of_grant(turns)
+    invariant held.is_for(grid, booked, ahead)
     invariant (budget is not none) == (is_on_time and grid.tank is some(tank) and now < tank.ship)
     invariant if budget is some(it) and grid.tank is some(tank) {
       it.is_for(tank, station, now, booked)
@@ -168,8 +154,8 @@ pub fn take_turns(
     invariant granted(turns).is_empty() or grid.is_above_reserve(booked)
     invariant every i in 0..done { turns[i].booking == waiting[i].booking }
     invariant every i in 0..done {
-      if turns[i].reason is none and is_before_ship(grid, turns[i].booking) {
-        every earlier in 0..i { turns[earlier].reason is not some(:no_fuel) }
+      if turns[i].reason is none and starts_before_ship(grid, turns[i].booking) {
+        every j in 0..i { turns[j].reason is not some(:no_fuel) }
       }
     }
 
@@ -178,12 +164,12 @@ pub fn take_turns(
     booking = next.booking
     has_room = headroom.can_add(demand, booking)
     spec held_before = held
-    proof held_room.held_room_is_theirs(held, grid, booked, waiters, booking)
+    proof held_room.held_room_is_theirs(held, grid, booked, ahead, booking)
     reason: Shortage? = if just_withdrawn.has(booking.id) {
       next.reason
     } else if not has_room {
       :no_capacity
-    } else if is_fuel_awaited and grid.starts_before_ship(booking) {
+    } else if fuel_queue.would_take_diesel(grid, ahead, booking.span) {
       :no_fuel
     } else if held.is_taken_by(headroom, demand, booking) {
       :no_fuel
@@ -195,9 +181,9 @@ pub fn take_turns(
 
     if reason is none { demand.add(booking) }
     if reason is some(:no_fuel) {
-      is_fuel_awaited = true
       if has_room { held.hold(booking) }
-      proof held_room.holding_one_more(held_before, held, grid, booked, waiters, booking)
+      proof held_room.holding_one_more(held_before, held, grid, booked, ahead, booking)
+      ahead.push(booking)
     }
 
     prove is_right(grid, standing, turns, next, just_withdrawn, is_on_time, Turn {

@@ -1,7 +1,8 @@
 // The room that's held for bookings which wait for fuel. It's for trying many bookings or times
-// against a long queue, where `Grid.any_loses_room` would be too slow.
+// against a long queue, where `fuel_queue.would_take_room` would be too slow.
 import ./capacity { Headroom }
 import ./demand { Booking, Demand }
+import ./fuel_queue { takes_room }
 import ./half_hours { Slot }
 import ./plan { Grid }
 
@@ -11,15 +12,15 @@ pub type HeldRoom { pub readonly first: Slot, watts: List<Size> = [] }
 
 pub fn HeldRoom.at(self, slot: Slot) -> Size { @watts.get(slot - @first) else 0 }
 
-// Whether it's held for just those of `waiters` that have room beside what's `booked`.
-pub spec fn HeldRoom.is_for(self, grid: Grid, booked: [Booking], waiters: [Booking]) -> Bool {
+// Whether it's held for just those of `ahead` that have room beside what's `booked`.
+pub spec fn HeldRoom.is_for(self, grid: Grid, booked: [Booking], ahead: [Booking]) -> Bool {
   opaque
   @first == grid.now and every slot: Slot {
-    is_enough = every it in waiters {
+    is_enough = every it in ahead {
       if has_room(grid, booked, it) { it.peak_at(slot) <= @at(slot) }
     }
 
-    is_needed = any it in waiters { has_room(grid, booked, it) and it.peak_at(slot) == @at(slot) }
+    is_needed = any it in ahead { has_room(grid, booked, it) and it.peak_at(slot) == @at(slot) }
     if slot >= @first { is_enough and (@at(slot) == 0 or is_needed) }
   }
 }
@@ -29,18 +30,18 @@ spec fn has_room(grid: Grid, booked: [Booking], waiter: Booking) -> Bool {
   grid.has_room_for(booked, waiter)
 }
 
-pub fn HeldRoom.new(grid: Grid, booked: [Booking], waiters: [Booking]) -> HeldRoom {
-  claim result.is_for(grid, booked, waiters)
+pub fn HeldRoom.new(grid: Grid, booked: [Booking], ahead: [Booking]) -> HeldRoom {
+  claim result.is_for(grid, booked, ahead)
 
   var held = HeldRoom { first: grid.now }
-  end = waiters.map(it => it.span.end).max() else return held
+  end = ahead.map(it => it.span.end).max() else return held
   (headroom, demand) = (Headroom(grid.station, grid.now, end), Demand(grid.now, booked))
-  for done, waiter in waiters {
-    invariant held.is_for(grid, booked, waiters[..done])
+  for done, waiter in ahead {
+    invariant held.is_for(grid, booked, ahead[..done])
 
     spec was = held
     if headroom.can_add(demand, waiter) { held.hold(waiter) }
-    proof holding_one_more(was, held, grid, booked, waiters[..done], waiter)
+    proof holding_one_more(was, held, grid, booked, ahead[..done], waiter)
   }
 
   held
@@ -93,26 +94,25 @@ pub proof fn holding_one_more(
   held: HeldRoom,
   grid: Grid,
   booked: [Booking],
-  waiters: [Booking],
+  ahead: [Booking],
   waiter: Booking,
 ) {
-  require was.is_for(grid, booked, waiters)
+  require was.is_for(grid, booked, ahead)
   require if grid.has_room_for(booked, waiter) { held.is_with(was, waiter) } else { held == was }
-  claim held.is_for(grid, booked, waiters + [waiter])
+  claim held.is_for(grid, booked, ahead + [waiter])
 }
 
-// A booking needs room that's held just when it would leave one of the waiters without room. If it
+// A booking needs room that's held just when it would leave one of those ahead without room. If it
 // doesn't, the same room is held once it's booked.
 pub proof fn held_room_is_theirs(
   held: HeldRoom,
   grid: Grid,
   booked: [Booking],
-  waiters: [Booking],
+  ahead: [Booking],
   new: Booking,
 ) {
-  require held.is_for(grid, booked, waiters)
+  require held.is_for(grid, booked, ahead)
   claim held.first == grid.now
-  claim held.is_needed_by(grid, booked, new)
-    == any it in waiters { grid.loses_room(booked, booked + [new], it) }
-  claim if not held.is_needed_by(grid, booked, new) { held.is_for(grid, booked + [new], waiters) }
+  claim held.is_needed_by(grid, booked, new) == takes_room(grid, ahead, booked, booked + [new])
+  claim if not held.is_needed_by(grid, booked, new) { held.is_for(grid, booked + [new], ahead) }
 }

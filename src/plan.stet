@@ -3,9 +3,10 @@
 import ./capacity { Headroom, is_crowded_out, is_within_capacity, Split }
 import ./demand { Booking, Demand, in_order, is_in_order }
 import ./fuel { Budget, bystanders_burn_nothing, Tank }
+import ./fuel_queue { ahead_of_request, is_held_back, loses_room }
 import ./half_hours { Slot, Span }
 import ./station { Station }
-import ./waiting_list { ahead_for_fuel, awaiting_fuel, Waiting }
+import ./waiting_list { Waiting }
 
 // Everything but the bookings, as of the half hour `now`. There's no tank until the first reading.
 pub data Grid { station: Station = Station {}, now: Slot = 0, tank: Tank? = none }
@@ -253,33 +254,13 @@ pub fn Grid.budget(self, bookings: [Booking]) -> Budget? {
   if tank.is_ship_due(@now) { none } else { Budget(tank, @station, @now, bookings) }
 }
 
-pub fn Grid.starts_before_ship(self, booking: Booking) -> Bool {
-  @tank is some(tank) and booking.span.start < tank.ship
-}
+pub fn Grid.is_before_ship(self, slot: Slot) -> Bool { @tank is some(tank) and slot < tank.ship }
 
 pub spec fn Grid.has_room_for(self, bookings: [Booking], new: Booking) -> Bool {
   every slot in max(new.span.start, @now)..new.span.end {
     peak = bookings.sum(booking => booking.peak_at(slot)) + new.peak_at(slot)
     if new.runs_in(slot) { @station.base_at(slot) + peak <= @station.available(slot) }
   }
-}
-
-// Whether a waiting booking has room beside the bookings `before`, and none beside those `after`.
-pub spec fn Grid.loses_room(self, before: [Booking], after: [Booking], waiter: Booking) -> Bool {
-  @has_room_for(before, waiter) and not @has_room_for(after, waiter)
-}
-
-pub fn Grid.any_loses_room(self, before: [Booking], after: [Booking], waiters: [Booking]) -> Bool {
-  claim result == any waiter in waiters { @loses_room(before, after, waiter) }
-
-  end = waiters.map(it => it.span.end).max() else return false
-  (headroom, was, will_be) =
-    (Headroom(@station, @now, end), Demand(@now, before), Demand(@now, after))
-  for waiter in waiters {
-    if not headroom.can_add(will_be, waiter) and headroom.can_add(was, waiter) { return true }
-  }
-
-  false
 }
 
 pub spec fn Grid.can_add_optional(self, bookings: [Booking], new: Booking) -> Bool {
@@ -289,11 +270,14 @@ pub spec fn Grid.can_add_optional(self, bookings: [Booking], new: Booking) -> Bo
     and @is_above_reserve(bookings + [new])
 }
 
-// Whether it would take the diesel or the room of one that waits for fuel ahead of it.
-pub spec fn Grid.holds_back(self, bookings: [Booking], waiting: [Waiting], new: Booking) -> Bool {
-  ahead = ahead_for_fuel(waiting, new)
-  (@tank is some(tank) and new.span.start < tank.ship and not ahead.is_empty())
-    or any it in ahead { @loses_room(bookings, bookings + [new], it) }
+// Fails unless there's room and diesel to spare for an optional booking, whoever may be waiting.
+pub fn Grid.check_spare(self, bookings: [Booking], new: Booking) {
+  claim succeeds == @can_add_optional(bookings, new)
+
+  if not capacity.has_room(@station, Demand(@now, bookings), new) { fail Refusal.no_capacity }
+  if not @known_tank().keeps_reserve(@station, @now, bookings + [new]) {
+    fail Refusal.below_reserve
+  }
 }
 
 // Whether it can be booked without taking another booking's capacity.
@@ -302,7 +286,8 @@ pub spec fn Grid.is_open_to(self, bookings: [Booking], waiting: [Waiting], new: 
     and if new.priority is :essential(_) {
       @has_room_for(bookings, new)
     } else {
-      @can_add_optional(bookings, new) and not @holds_back(bookings, waiting, new)
+      @can_add_optional(bookings, new)
+        and not is_held_back(self, ahead_of_request(waiting, new), bookings, new)
     }
 }
 
@@ -326,7 +311,7 @@ pub fn Grid.book(self, bookings: [Booking], waiting: [Waiting], new: Booking) ->
     succeeds
       == (@can_add_optional(bookings, new)
         and not clashes(bookings, waiting, new)
-        and not @holds_back(bookings, waiting, new))
+        and not is_held_back(self, ahead_of_request(waiting, new), bookings, new))
   }
 
   claim if not new.is_essential() and succeeds {
@@ -341,26 +326,20 @@ pub fn Grid.book(self, bookings: [Booking], waiting: [Waiting], new: Booking) ->
   claim if not new.is_essential() and succeeds {
     every it in waiting {
       if it.reason is :no_fuel and not new.outranks(it.booking) {
-        not @loses_room(bookings, result.kept, it.booking)
+        not loses_room(self, bookings, result.kept, it.booking)
       }
     }
   }
 
   if is_double_booked(bookings, waiting, new) { fail Refusal.already_booked }
-  with_new = bookings + [new]
   if new.is_essential() {
+    with_new = bookings + [new]
     essentials = with_new.filter(it => it.is_essential())
     if not capacity.fits(@station, @now, essentials) { fail Refusal.no_capacity }
     return @revise(with_new)
   }
 
-  if not capacity.has_room(@station, Demand(@now, bookings), new) { fail Refusal.no_capacity }
-  if not @known_tank().keeps_reserve(@station, @now, with_new) { fail Refusal.below_reserve }
-  ahead = awaiting_fuel(waiting, new.priority)
-  if (@starts_before_ship(new) and not ahead.is_empty())
-      or @any_loses_room(bookings, with_new, ahead) {
-    fail Refusal.others_waiting
-  }
-
-  Revision { kept: with_new }
+  @check_spare(bookings, new)
+  if fuel_queue.holds_back_request(self, waiting, bookings, new) { fail Refusal.others_waiting }
+  Revision { kept: bookings + [new] }
 }

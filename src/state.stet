@@ -8,8 +8,8 @@ import server/store
 import ./access
 import ./capacity { is_within_capacity }
 import ./demand { Booking, in_order, Priority, Rank }
+import ./fuel_queue
 import ./half_hours { horizon, Slot, slot_at, slot_from, Span }
-import ./moving
 import ./notices { Notice, Notices }
 import ./pauses
 import ./plan { Grid }

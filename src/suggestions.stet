@@ -1,12 +1,13 @@
 // Finds the times at which a run of some equipment would burn the least extra diesel.
 import ./demand { Booking, Demand, Priority }
 import ./fuel { burned_in, extra_in, extra_until }
+import ./fuel_queue { ahead_of_request, takes_diesel }
 import ./half_hours { max_booking_slots, Slot, Span }
 import ./held_room { HeldRoom }
 import ./plan { clashes, Grid, is_taken }
 import ./station { Draw, Station }
 import ./units { Watts }
-import ./waiting_list { ahead_for_fuel, Waiting }
+import ./waiting_list { Waiting }
 
 pub type Length = Int where 1 <= it <= max_booking_slots
 
@@ -122,8 +123,8 @@ fn possible_times(
   }
 
   is_optional = wish.priority is not :essential(_)
-  ahead = if is_optional { waiting_list.awaiting_fuel(waiting, wish.priority) } else { [] }
-  allowance = if is_optional { some(allowance_for_optional(grid, bookings, ahead)) } else { none }
+  ahead = if is_optional { fuel_queue.find_ahead_of_request(waiting, wish.priority) } else { [] }
+  allowance = if is_optional { some(allowance_for_optional(grid, bookings)) } else { none }
   held = HeldRoom(grid, bookings, ahead)
   costs = Costs(grid, bookings, waiting, held, wish)
   var found = List<Suggestion>()
@@ -131,8 +132,9 @@ fn possible_times(
     invariant lists_all_before(grid, bookings, waiting, wish, found, start)
 
     span = Span { start, end: start + wish.length }
-    price = costs.price(span, allowance)
     proof price_is_right(grid, bookings, waiting, ahead, held, wish, costs, allowance, span)
+    if fuel_queue.would_take_diesel(grid, ahead, span) { continue }
+    price = costs.price(span, allowance)
     if price is some(extra_diesel) { found.push(Suggestion { span, extra_diesel }) }
   }
 
@@ -162,27 +164,24 @@ spec fn lists_all_before(
   each_is_right and none_is_missing and found.all_distinct(it => it.span.start)
 }
 
-// How much more may be burned before the ship. If `is_awaited`, no run may start before it.
-data Allowance { diesel: Int, ship: Slot, is_awaited: Bool }
+// How much more may be burned before the ship.
+data Allowance { diesel: Int, ship: Slot }
 
-spec fn Allowance.is_for(self, grid: Grid, bookings: [Booking], ahead: [Booking]) -> Bool {
+spec fn Allowance.is_for(self, grid: Grid, bookings: [Booking]) -> Bool {
   grid.tank is some(tank)
     and grid.now < tank.ship
     and @ship == tank.ship
     and @diesel == tank.projected(grid.station, grid.now, bookings) - tank.reserve
-    and @is_awaited == (not ahead.is_empty())
 }
 
-// `ahead` is those that wait for fuel ahead of it.
-fn allowance_for_optional(grid: Grid, bookings: [Booking], ahead: [Booking]) -> Allowance {
+fn allowance_for_optional(grid: Grid, bookings: [Booking]) -> Allowance {
   claim succeeds == (grid.tank is some(tank) and grid.now < tank.ship)
-  claim if succeeds { result.is_for(grid, bookings, ahead) }
+  claim if succeeds { result.is_for(grid, bookings) }
 
   tank = grid.known_tank()
   Allowance {
     diesel: tank.left_at_ship(grid.station, grid.now, bookings) - tank.reserve,
     ship: tank.ship,
-    is_awaited: not ahead.is_empty(),
   }
 }
 
@@ -325,9 +324,7 @@ fn Costs.total(self, start: Slot, until: Slot) -> Int? {
 
 spec fn Costs.can_afford(self, span: Span, allowance: Allowance?) -> Bool {
   limit = allowance else return @has_room(span.start, span.end)
-  @has_room(span.start, span.end)
-    and @sum(span.start, min(span.end, limit.ship)) <= limit.diesel
-    and not (limit.is_awaited and span.start < limit.ship)
+  @has_room(span.start, span.end) and @sum(span.start, min(span.end, limit.ship)) <= limit.diesel
 }
 
 // Returns none if the run has no room, or the allowance doesn't cover it.
@@ -337,7 +334,6 @@ fn Costs.price(self, span: Span, allowance: Allowance?) -> Int? {
 
   extra = try @total(span.start, span.end)
   limit = allowance else return extra
-  if limit.is_awaited and span.start < limit.ship { return none }
   before_ship = @total(span.start, min(span.end, limit.ship)) else panic("the whole run fits")
   if before_ship > limit.diesel { none } else { extra }
 }
@@ -358,10 +354,12 @@ proof fn price_is_right(
     wish.allows(span),
     costs.are_right(grid.station, bookings, waiting, held, wish)
   require (allowance is none) == (wish.priority is :essential(_))
-  require if allowance is some(limit) { limit.is_for(grid, bookings, ahead) }
-  require ahead == if allowance is none { [] } else { ahead_for_fuel(waiting, wish.booking(span)) }
+  require if allowance is some(limit) { limit.is_for(grid, bookings) }
+  require ahead
+    == if allowance is none { [] } else { ahead_of_request(waiting, wish.booking(span)) }
   require held.is_for(grid, bookings, ahead)
-  claim costs.can_afford(span, allowance) == is_possible(grid, bookings, waiting, wish, span)
+  claim is_possible(grid, bookings, waiting, wish, span)
+    == (costs.can_afford(span, allowance) and not takes_diesel(grid, ahead, span))
   claim if costs.has_room(span.start, span.end) {
     costs.sum(span.start, span.end) == extra_for(grid, bookings, wish, span)
   }

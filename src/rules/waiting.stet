@@ -15,25 +15,28 @@ fn diesel_goes_in_turn(change: Change) -> Bool {
 
   made_or_granted = accepted.filter(booking => not moved.has(booking))
   waiting_list.check_none_jumped(waiting, made_or_granted, ship)
-    and not moved.any(booking => change.is_jump(booking))
+    and not moved.any(booking => change.move_takes_diesel(booking))
 }
 
 // Whether this booking's move takes diesel from one that was waiting for it.
-fn Change.is_jump(self, moved: Booking) -> Bool {
+fn Change.move_takes_diesel(self, moved: Booking) -> Bool {
   grid = @after.grid
   was = @before.to_plan(moved.id, @before.booking(moved.id))
   others = @before.standing(grid.now).filter(it => it.id != moved.id)
-  moving.jumps_queue(grid, others, @before.waiting(grid.now), was, moved)
+  ahead = fuel_queue.find_ahead_of_move(@before.waiting(grid.now), moved)
+  fuel_queue.move_would_take_diesel(grid, ahead, others, was, moved)
 }
 
 // This looks at those that wait for fuel, or did until now, and are ahead of all that it accepts.
 fn room_goes_in_turn(change: Change) -> Bool {
   Change { before, after, waiting, accepted, .. } = change
   best = accepted.min_by(it => it.place()) else return true
-  ahead = waiting.filter(it => {
-    reason_was = before.bookings.get(it.booking.id)?.status.reason()
-    it.booking.goes_before(best) and (it.reason is :no_fuel or reason_was is some(:no_fuel))
-  })
+  ahead = waiting
+    .filter(it => {
+      reason_was = before.bookings.get(it.booking.id)?.status.reason()
+      it.booking.goes_before(best) and (it.reason is :no_fuel or reason_was is some(:no_fuel))
+    })
+    .map(it => it.booking)
 
   if ahead.is_empty() { return true }
   old_times = accepted.filter_map(it => {
@@ -42,7 +45,7 @@ fn room_goes_in_turn(change: Change) -> Bool {
   })
 
   others = change.standing_without_accepted()
-  not after.grid.any_loses_room(others + old_times, others + accepted, ahead.map(it => it.booking))
+  not fuel_queue.would_take_room(after.grid, ahead, others + old_times, others + accepted)
 }
 
 fn waiting_ends_at_the_start(before: State, after: State, tx: Tx) -> Bool {
