@@ -7,12 +7,10 @@ import server/http { Accepted, Created, Reply, Request, Response, SignedIn }
 import server/verbs { Verbs }
 import ./access
 import ./half_hours { horizon, max_booking_slots, Slot, slot_at, slot_from, Span }
-import ./moving
-import ./plan { Refusal, Revision }
-import ./replanning
-import ./state { database, SavedBooking, State, Wait }
+import ./plan { Refusal }
+import ./replanning { Effects }
+import ./state { database, SavedBooking, State }
 import ./views { BookingView, Stage }
-import ./waiting_list { Shortage }
 
 const max_open_per_account = 250  // That stand or wait.
 const max_ever_per_account = 50_000
@@ -36,23 +34,18 @@ data Booked is Json {
   fuel: views.FuelView?,
 }
 
-fn Booked.new(
-  state: State,
-  id: Str,
-  take withdrawn: List<BookingView>,
-  granted: [Text],
-  now: Moment,
-) -> Booked {
-  grid = state.grid_at(slot_at(now))
-  fuel = views.fuel_outlook(state, grid)
-  saved = state.booking(id)
-  booking = views.describe(state, id, saved, slot_at(now), fuel?.reserve_reached)
-  Booked { booking, withdrawn, granted: views.bookings_by_id(state, granted), fuel }
+fn Booked.new(state: State, id: Str, effects: Effects, now: Moment) -> Booked {
+  fuel = views.fuel_outlook(state, state.grid_at(slot_at(now)))
+  Booked {
+    booking: views.describe(state, id, state.booking(id), slot_at(now), fuel?.reserve_reached),
+    withdrawn: views.bookings_by_id(state, effects.withdrawn),
+    granted: views.bookings_by_id(state, effects.granted),
+    fuel,
+  }
 }
 
 fn create(caller: SignedIn<Text>, request: Request, new: NewBooking) -> Response {
   database.write(request, caller, (state, tx) => {
-    replanning.catch_up(edit state, tx.now)
     equipment = error.found(state.equipment.get(new.equipment))
     if not access.may_book(tx, equipment.owner) {
       fail error.forbidden("That isn't your equipment.")
@@ -60,33 +53,21 @@ fn create(caller: SignedIn<Text>, request: Request, new: NewBooking) -> Response
 
     replanning.check_clock(state.grid, tx.now)
     span = check_span(read_slot("start", new.start), read_slot("end", new.end), tx.now)
-    check_quota(state, tx.user_id, max_open_per_account, max_ever_per_account)
+    check_quota(state, tx.user_id, slot_at(tx.now), max_open_per_account, max_ever_per_account)
 
     id = tx.new_id()
-    var saved = SavedBooking { owner: equipment.owner, equipment: new.equipment, span }
-    revision = state.grid.book(
-      state.standing(state.grid.now),
-      state.waiting(state.grid.now),
-      state.to_plan(id, saved),
-    ) catch refusal {
-      if not new.wait or equipment.priority is :essential(_) { fail explain(refusal) }
-      saved.status = :waiting(Wait { reason: reason_to_wait(refusal) else fail explain(refusal) })
-      saved.began_waiting = true
-      Revision { kept: [] }  // It displaces nothing.
+    wanted = SavedBooking { owner: equipment.owner, equipment: new.equipment, span }
+    effects = replanning.request(edit state, id, wanted, new.wait, tx.now) catch refusal {
+      fail views.explain(refusal)
     }
 
-    state.bookings.insert(id, saved)
-    withdrawn = replanning.withdraw(edit state, revision, tx.now)
-    granted = replanning.grant(edit state, withdrawn, tx.now)
-    reply = Booked(state, id, withdrawn, granted, tx.now)
-    if saved.status is :booked { Created(reply).respond() } else { Accepted(reply).respond() }
+    reply = Booked(state, id, effects, tx.now)
+    if state.booking(id).began_waiting {
+      Accepted(reply).respond()
+    } else {
+      Created(reply).respond()
+    }
   })
-}
-
-table reason_to_wait(refusal: Refusal) -> Shortage? {
-  :no_capacity                                      => :no_capacity
-  :below_reserve or :others_waiting                 => :no_fuel
-  :already_booked or :fuel_unknown or :ship_overdue => none
 }
 
 fn read_slot(field: Literal, at: Timestamp) -> Slot {
@@ -105,26 +86,13 @@ fn check_span(start: Slot, end: Int, now: Moment) -> Span {
   Span { start, end }
 }
 
-fn check_quota(state: State, owner: Str, max_open: Int, max_ever: Int) {
-  standing = state.bookings.all_by(it => it.standing_until).after(state.grid.now).values()
-  waiting = state.bookings.all_by(it => it.waiting_from).after(state.grid.now).values()
+fn check_quota(state: State, owner: Str, now: Slot, max_open: Int, max_ever: Int) {
+  standing = state.bookings.all_by(it => it.standing_until).after(now).values()
+  waiting = state.bookings.all_by(it => it.waiting_from).after(now).values()
   if (standing + waiting).count(booking => booking.owner == owner) >= max_open
       or state.bookings.count_by(it => it.owner, owner) >= max_ever {
     fail error.conflict("This account has too many bookings.", code: "too_many_bookings")
   }
-}
-
-pub fn explain(refusal: Refusal) -> error.Error {
-  error.conflict(refusal_message(refusal), code: "{refusal}")
-}
-
-table refusal_message(refusal: Refusal) -> error.Sentence {
-  :already_booked => "That equipment is already booked for some of that time."
-  :no_capacity    => "The generators can't carry that load, with its surge, for all of that time."
-  :fuel_unknown   => "The operator hasn't entered a fuel reading yet."
-  :ship_overdue   => "The ship's date has passed, and the operator hasn't entered the next."
-  :below_reserve  => "The fuel would fall below the reserve before the ship arrives."
-  :others_waiting => "A booking that's ahead of this one is waiting for diesel."
 }
 
 fn show(_: SignedIn<Text>, request: Request, id: Str) -> BookingView {
@@ -175,28 +143,17 @@ fn move(caller: SignedIn<Text>, request: Request, id: Str, new: NewTime) -> Resp
 
     // This isn't a change, so it saves no lapse and grants nothing.
     if new.start == half_hours.start_of(was.span.start) {
-      return http.json_of(200, Booked(state, id, [], [], tx.now))
+      return http.json_of(200, Booked(state, id, Effects {}, tx.now))
     }
 
-    replanning.catch_up(edit state, tx.now)
     replanning.check_clock(state.grid, tx.now)
     start = read_slot("start", new.start)
     span = check_span(start, start + (was.span.end - was.span.start), tx.now)
-    moved = SavedBooking { ..was, span, paused: [] }
-    moving.check(
-      state.grid,
-      state.standing(state.grid.now).filter(it => it.id != id),
-      state.waiting(state.grid.now),
-      state.to_plan(id, was),
-      state.to_plan(id, moved),
-    ) catch refusal {
-      fail explain(refusal)
+    effects = replanning.move(edit state, id, span, tx.now) catch refusal {
+      fail views.explain(refusal)
     }
 
-    state.bookings.put(id, moved)
-    withdrawn = replanning.settle(edit state, tx.now)
-    granted = replanning.grant(edit state, withdrawn, tx.now)
-    http.json_of(200, Booked(state, id, withdrawn, granted, tx.now))
+    http.json_of(200, Booked(state, id, effects, tx.now))
   })
 }
 
@@ -209,7 +166,6 @@ data Cancelled is Json {
 
 fn cancel(caller: SignedIn<Text>, request: Request, id: Str) -> Response {
   database.write(request, caller, (state, tx) => {
-    replanning.catch_up(edit state, tx.now)
     saved = error.found(state.bookings.get(id))
     if not access.may_cancel(tx, saved.owner) { fail error.forbidden("That isn't your booking.") }
 
@@ -219,15 +175,11 @@ fn cancel(caller: SignedIn<Text>, request: Request, id: Str) -> Response {
       fail error.conflict("That booking is already {stage}.", code: "not_standing")
     }
 
-    paused = state.to_plan(id, saved).past_pauses(slot_at(tx.now))
-    state.bookings.put(id, SavedBooking { ..saved, status: :cancelled(tx.now), paused })
-    withdrawn = replanning.settle(edit state, tx.now)
-    if not withdrawn.is_empty() { replanning.check_clock(state.grid, tx.now) }
-    granted = replanning.grant(edit state, withdrawn, tx.now)
+    effects = replanning.cancel(edit state, id, tx.now)
     http.json_of(200, Cancelled {
       booking: Flat(views.booking_by_id(state, id)),
-      withdrawn,
-      granted: views.bookings_by_id(state, granted),
+      withdrawn: views.bookings_by_id(state, effects.withdrawn),
+      granted: views.bookings_by_id(state, effects.granted),
     })
   })
 }

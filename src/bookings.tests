@@ -130,9 +130,9 @@ test "an account's quotas count its own bookings: those that stand, and all of t
     state.bookings.put(id, SavedBooking { owner, equipment: "x", span: Span { start: -1, end } })
   }
 
-  check_quota(state, "ann", 2, 3)
-  expect check_quota(state, "ann", 1, 3) fails error.Error { status: 409, .. }
-  expect check_quota(state, "ann", 2, 2) fails error.Error { status: 409, .. }
+  check_quota(state, "ann", 0, 2, 3)
+  expect check_quota(state, "ann", 0, 1, 3) fails error.Error { status: 409, .. }
+  expect check_quota(state, "ann", 0, 2, 2) fails error.Error { status: 409, .. }
 }
 
 test "its owner or the operator cancels a booking, which frees its room" with scenarios {

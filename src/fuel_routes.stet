@@ -7,7 +7,7 @@ import server/verbs { Verbs }
 import ./access { Operator }
 import ./fuel { Tank }
 import ./half_hours { horizon, Slot, slot_at, slot_from }
-import ./replanning { Mode }
+import ./entries { Mode }
 import ./state { database, Reading, State }
 import ./units { Litres }
 import ./views { FuelView }
@@ -31,7 +31,7 @@ data Entry { litres: Litres?, reserve_litres: Litres?, ship_arrives: Timestamp? 
 Entry is Json { null_is_none = false }
 
 fn enter(operator: Operator, request: Request, mode: Mode, entry: Entry) -> Response {
-  replanning.as_operator(request, operator, mode, (state, tx) => apply(edit state, entry, tx.now))
+  entries.as_operator(request, operator, mode, (state, tx) => apply(edit state, entry, tx.now))
 }
 
 fn apply(edit state: State, entry: Entry, now: Moment) {

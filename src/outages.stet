@@ -6,7 +6,7 @@ import server/http { Request, Response, SignedIn }
 import server/verbs { Verbs }
 import ./access { Operator }
 import ./half_hours { horizon, Slot, slot_at, slot_from, start_of }
-import ./replanning { Mode }
+import ./entries { Mode }
 import ./state { database }
 import ./station { GeneratorNumber, Outage }
 import ./units { Name }
@@ -24,7 +24,7 @@ data NewOutage is Json { generator: GeneratorNumber, from: Timestamp?, until: Ti
 
 // The operator chooses the id, and uses it again to correct the entry.
 fn set(operator: Operator, request: Request, mode: Mode, id: Name, new: NewOutage) -> Response {
-  replanning.as_operator(request, operator, mode, (state, tx) => {
+  entries.as_operator(request, operator, mode, (state, tx) => {
     now = slot_at(tx.now)
     edit station = state.grid.station
     if station.generators[new.generator - 1] is none {
@@ -77,7 +77,7 @@ fn read_outage(id: Str, new: NewOutage, now: Moment) -> Outage {
 }
 
 fn remove(operator: Operator, request: Request, mode: Mode, id: Name) -> Response {
-  replanning.as_operator(request, operator, mode, (state, tx) => {
+  entries.as_operator(request, operator, mode, (state, tx) => {
     now = slot_at(tx.now)
     edit outages = state.grid.station.outages
     index = outages.find_where(outage => outage.id == id and not outage.has_ended(now))

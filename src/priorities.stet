@@ -5,7 +5,7 @@ import server/http { Request, Response, SignedIn }
 import server/verbs { Verbs }
 import ./access { Council }
 import ./demand { Priority, Rank }
-import ./replanning { Mode }
+import ./entries { Mode }
 import ./state { database, Equipment, State }
 
 pub fn add_routes(edit router: http.Router<Text>) {
@@ -19,7 +19,7 @@ pub fn add_routes(edit router: http.Router<Text>) {
 data Order is Json { essential: List<Text>, optional: List<Text> }
 
 fn set(council: Council, request: Request, mode: Mode, order: Order) -> Response {
-  replanning.as_council(request, council, mode, (state, _) => {
+  entries.as_council(request, council, mode, (state, _) => {
     priorities = read_order(state, order)
     save(edit state, priorities)
   })

@@ -4,7 +4,7 @@ import error
 import url
 import server/http { Request, Response }
 
-// The routes whose handlers take a `replanning.Mode`. No other write takes any parameter.
+// The routes whose handlers take a `entries.Mode`. No other write takes any parameter.
 const previewed: List<Text> = [
   "PUT /generators/:number",
   "PUT /base-load",

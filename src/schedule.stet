@@ -4,7 +4,6 @@ import json { Json }
 import time { Timestamp }
 import server/http { Request, SignedIn }
 import server/verbs { Verbs }
-import ./bookings as booking_routes
 import ./demand { Booking, Demand }
 import ./half_hours {
   horizon, max_booking_slots, Slot, slot_at, slot_from, slots_per_day, Span, start_of,
@@ -13,6 +12,7 @@ import ./plan { Grid }
 import ./state { database, Equipment }
 import ./suggestions { Suggestion, Wish }
 import ./units { Thousandths }
+import ./views
 
 pub fn add_routes(edit router: http.Router<Text>) {
   router.read("GET /schedule", show)
@@ -111,7 +111,7 @@ fn suggest(_: SignedIn<Text>, request: Request, id: Str, wanted: Wanted) -> Sugg
     wish = Wish { equipment: id, running, surge, priority, length: wanted.minutes / 30, within }
     (standing, waiting) = (state.standing(grid.now), state.waiting(grid.now))
     found = suggestions.suggest(grid, standing, waiting, wish, wanted.limit) catch refusal {
-      fail booking_routes.explain(refusal)
+      fail views.explain(refusal)
     }
 
     Suggestions { suggestions: found.map(view) }

@@ -4,7 +4,7 @@ import server/http { Request, Response, SignedIn }
 import server/verbs { Verbs }
 import ./access { Operator }
 import ./half_hours { slots_per_day }
-import ./replanning { Mode }
+import ./entries { Mode }
 import ./state { database }
 import ./station { Generator, GeneratorNumber }
 import ./units { Kilowatts, Name, Thousandths }
@@ -32,7 +32,7 @@ fn set_generator(
   number: GeneratorNumber,
   new: NewGenerator,
 ) -> Response {
-  replanning.as_operator(request, operator, mode, (state, _) => {
+  entries.as_operator(request, operator, mode, (state, _) => {
     state.grid.station.generators[number - 1] = Generator {
       name: new.name,
       capacity: new.capacity_kw.units,
@@ -49,7 +49,7 @@ type UtcOffset = Int
 data BaseLoad is Json { utc_offset_minutes: UtcOffset, kw: [Kilowatts; slots_per_day] }
 
 fn set_base_load(operator: Operator, request: Request, mode: Mode, new: BaseLoad) -> Response {
-  replanning.as_operator(request, operator, mode, (state, _) => {
+  entries.as_operator(request, operator, mode, (state, _) => {
     for local, kw in new.kw {
       in_utc = (local - new.utc_offset_minutes / 30).floor_mod(slots_per_day)
       state.grid.station.base_load[in_utc] = kw.units

@@ -1,8 +1,9 @@
-// How bookings and the fuel appear in replies.
+// How bookings, the fuel and refusals appear in replies.
+import error
 import json { Json }
 import time { Timestamp }
 import ./half_hours { Slot, start_of }
-import ./plan { Grid }
+import ./plan { Grid, Refusal }
 import ./state { SavedBooking, State }
 import ./units { Thousandths }
 import ./waiting_list { Shortage }
@@ -135,4 +136,17 @@ pub fn fuel_outlook(state: State, grid: Grid) -> FuelView? {
     below_reserve: at_ship < tank.reserve,
     reserve_reached: reached.map(slot => start_of(slot)),
   }
+}
+
+pub fn explain(refusal: Refusal) -> error.Error {
+  error.conflict(refusal_message(refusal), code: "{refusal}")
+}
+
+table refusal_message(refusal: Refusal) -> error.Sentence {
+  :already_booked => "That equipment is already booked for some of that time."
+  :no_capacity    => "The generators can't carry that load, with its surge, for all of that time."
+  :fuel_unknown   => "The operator hasn't entered a fuel reading yet."
+  :ship_overdue   => "The ship's date has passed, and the operator hasn't entered the next."
+  :below_reserve  => "The fuel would fall below the reserve before the ship arrives."
+  :others_waiting => "A booking that's ahead of this one is waiting for diesel."
 }
