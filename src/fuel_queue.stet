@@ -11,7 +11,8 @@
 //   fuel.
 //
 // Grants and suggestions try many bookings against one queue, so they ask held_room.stet about the
-// room. The checks in rules/waiting.stet find who is ahead for themselves, on purpose.
+// room. The checks in rules/waiting.stet find who is ahead of a request or a grant for themselves,
+// so that they'd catch a slip here.
 import ./capacity { Headroom }
 import ./demand { Booking, Demand, Priority }
 import ./half_hours { Span }

@@ -16,7 +16,7 @@ import ./saving
 import ./state { SavedBooking, State, Wait }
 import ./waiting_list { Shortage }
 
-// The ids of the bookings that a change withdrew and granted, in the order in which it's reported.
+// The ids of the bookings that a change withdrew and granted, in the order that its reply gives.
 pub data Effects { withdrawn: List<Text> = [], granted: List<Text> = [] }
 
 // If the clock has been set back, nobody knows whether the half hours between its time and the

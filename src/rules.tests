@@ -1,5 +1,5 @@
-// These tests break each rule on purpose. The routes never do, so nothing else would
-// notice if a rule were weakened or removed.
+// These tests break each rule on purpose. The routes never do, so nothing else would notice if a
+// rule were weakened or removed.
 import ./access { Role }
 import ./half_hours { Span }
 import ./state { book, machine, Reading, sample, set_status, Status, Wait }

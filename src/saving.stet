@@ -39,7 +39,8 @@ spec fn is_optional_withdrawal(state: State, was: SavedBooking, saved: SavedBook
     and equipment.priority is not :essential(_)
 }
 
-// Otherwise a clock that's set back could revive one whose equipment has since been booked again.
+// Saves as lapsed the waiting bookings whose time has come. Otherwise a clock that's set back could
+// revive one whose equipment has since been booked again.
 pub fn save_lapses(edit state: State, now: Moment) {
   claim only_edits(old state, state, (was, saved) => {
     is_new_status_of_waiter(was, saved) and saved.status is :lapsed(_)
@@ -141,8 +142,8 @@ pub fn grant_essential(edit state: State) -> List<Text> {
   essential.map(it => it.booking.id)
 }
 
-// Tries the waiting bookings, apart from those that this change has `withdrawn`, and
-// returns the ids of those that are granted.
+// Tries the waiting bookings, apart from those that this change has `withdrawn`. Returns the ids of
+// those that are granted.
 pub fn grant_optional(edit state: State, withdrawn: [Text], now: Moment) -> List<Text> {
   claim only_edits(old state, state, (was, saved) => {
     is_new_status_of_waiter(was, saved)

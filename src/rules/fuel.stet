@@ -5,8 +5,9 @@ fn accepting_leaves_the_reserve(change: Change) -> Bool {
   change.accepted.is_empty() or change.after.grid.has_fuel_for(change.standing)
 }
 
+// The fuel is enough, or no optional booking stands before the ship.
 fn fuel_is_rationed(change: Change) -> Bool {
-  // `accepting_leaves_the_reserve` then asks for more, and a second projection would be slow.
+  // Here `accepting_leaves_the_reserve` asks for more, and a second projection would be slow.
   if not change.accepted.is_empty() { return true }
 
   grid = change.after.grid

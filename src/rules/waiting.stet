@@ -5,7 +5,8 @@ fn essentials_never_wait(change: Change) -> Bool {
   not change.waiting.any(it => it.booking.is_essential())
 }
 
-// One that moves may keep the diesel that it had, and is judged before any grants.
+// No optional booking gets diesel while one ahead waits for it. One that moves may keep the diesel
+// that it had, and is judged before any grants.
 fn diesel_goes_in_turn(change: Change) -> Bool {
   Change { before, after, waiting, accepted, .. } = change
   ship = after.grid.tank?.ship else return true
@@ -27,16 +28,16 @@ fn Change.move_takes_diesel(self, moved: Booking) -> Bool {
   fuel_queue.move_would_take_diesel(grid, ahead, others, was, moved)
 }
 
-// This looks at those that wait for fuel, or did until now, and are ahead of all that it accepts.
+// The bookings that a change accepts leave their room to those ahead of them all that wait for
+// fuel, or did until now.
 fn room_goes_in_turn(change: Change) -> Bool {
   Change { before, after, waiting, accepted, .. } = change
   best = accepted.min_by(it => it.place()) else return true
-  ahead = waiting
-    .filter(it => {
-      reason_was = before.bookings.get(it.booking.id)?.status.reason()
-      it.booking.goes_before(best) and (it.reason is :no_fuel or reason_was is some(:no_fuel))
-    })
-    .map(it => it.booking)
+  ahead = waiting.filter_map(it => {
+    reason_was = before.bookings.get(it.booking.id)?.status.reason()
+    is_for_fuel = it.reason is :no_fuel or reason_was is some(:no_fuel)
+    if is_for_fuel and it.booking.goes_before(best) { some(it.booking) } else { none }
+  })
 
   if ahead.is_empty() { return true }
   old_times = accepted.filter_map(it => {
