@@ -37,6 +37,7 @@ pub fn HeldRoom.new(grid: Grid, booked: [Booking], ahead: [Booking]) -> HeldRoom
   end = ahead.map(it => it.span.end).max() else return held
   (headroom, demand) = (Headroom(grid.station, grid.now, end), Demand(grid.now, booked))
   for done, waiter in ahead {
+    // This is what `holding_one_more` carries from each waiter to the next.
     invariant held.is_for(grid, booked, ahead[..done])
 
     spec was = held
