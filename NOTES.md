@@ -23,31 +23,40 @@
 
 ## Other rules
 Bookings
-- A booking is for whole half hours, starts after the one that's under way, lasts at most 7 days and
-  ends within 366 days. Each has its own surge, even straight after another.
-- A better rank doesn't displace an optional booking that stands. An essential booking displaces
-  optional ones, and is accepted even if it burns the reserve.
+- A booking starts after the half hour that's under way, lasts at most 7 days and ends within 366
+  days. Each has its own surge, even straight after another.
+- A new essential booking gets `no_capacity` if it would be paused, or would pause another.
 - While the projection is below the reserve, or there's no reading, or the ship's date has passed,
-  no optional booking is accepted for any date.
-- Suggestions leave out times at which an essential load would take another booking's capacity,
-  though it may still be booked then. Of times that cost the same, the earliest comes first. They
-  take no account of quotas.
+  no optional booking is accepted for any date, or moved, even between two times after the ship.
+- An essential load may be booked at a time that isn't suggested because it would take another
+  booking's room.
+- The reply to a booking or a move has `booking`, `withdrawn` and `granted`, and `fuel` once there's a
+  reading. A cancellation's has the booking's own fields, beside `withdrawn` and `granted`.
+- `withdrawn` has those with no room and then those with no fuel, each with the least important first.
+  `granted` and an entry's `paused` are in the council's order. The fuel figures include the grants.
 - Equipment can't be edited or removed. If its figures change, register it again.
 
 Moving
-- A move is refused with the first that applies of 403, `not_movable`, `clock_set_back`, 400 for its
-  dates, and a booking's other errors. Its present start gets 200 even while the clock is set back,
-  and doesn't have the waiting list tried.
-- Even between two times after the ship, an optional booking isn't moved while the projection is below
-  the reserve or the ship's date has passed.
+- A move is refused with the first that applies of 403, even for the operator; 409 `not_movable`,
+  unless it's `booked` and hasn't started; `clock_set_back`; 400, for a time that a new booking couldn't
+  have; and a booking's other errors. Quotas don't apply, and the new time may overlap the old.
+- Giving a booking's present start gets 200 and changes nothing. That's so even while the clock is set back,
+  and it doesn't have the waiting list tried.
+- Pauses, withdrawals and grants follow a move as they do a cancellation.
 - A move is judged by the waiting list as it stands. So one that waits for room doesn't hold it back,
   even if the move gives it that room and leaves it waiting for fuel. One that waits for fuel
   holds its room against a move only if it has that room with the booking at its old time.
-- An essential move doesn't count as pausing another booking in a half hour if all that are then
-  paused are paused now, or all would be if it were cancelled.
+- An essential move gets `no_capacity` if it would be paused or would pause another. It doesn't count as
+  pausing another in a half hour if all that are then paused are paused now, or all would be if it were
+  cancelled.
 
 Pauses
-- An entry's `paused` is in the council's order.
+- In each half hour, room goes down the council's `essential` list, and a smaller load may fit where a
+  larger one didn't. A paused booking draws and burns nothing.
+- Each entry, move and cancellation works the pauses out afresh, apart from those that are over.
+- A load that has been paused in the half hour under way has stopped, though not by a preview. It stays
+  paused until there's room for its surge. The schedule then shows that surge for the rest of the half
+  hour, and optional bookings give way to it.
 - A booking that's cancelled or withdrawn keeps the pauses that were over by then, and loses the
   rest. The half hour that's under way doesn't count as over.
 - A pause that's lifted during the half hour in which it began leaves no trace in `paused`.
@@ -57,8 +66,7 @@ Pauses
 - Lifting a pause can withdraw optional bookings for fuel, as well as for capacity.
 
 Withdrawals
-- A booking has its equipment's current priority. Equipment that the council hasn't listed comes
-  last, and among equals the booking that was made last goes first.
+- A booking has its equipment's current priority.
 - An essential list that was saved before its order was kept is in the order in which the equipment
   was registered, until the council next sets it.
 - For fuel the order is strict, so a small booking goes before a more important large one, even if
@@ -67,6 +75,15 @@ Withdrawals
   given, even when fuel is short too.
 
 Waiting
+- A waiting booking holds its equipment, and can be cancelled. One that was withdrawn before there was a
+  waiting list is `withdrawn` for good.
+- The list is tried once pauses and withdrawals are settled. Quotas don't apply to a grant.
+- If the council makes a waiting booking's equipment essential, it's granted first, and is then like
+  any other essential booking. So it may be paused, pause another or burn the reserve.
+- A new request comes last among its equals, and gets `others_waiting` only if nothing else refuses it.
+  One that's held back and waits does so with `no_fuel`. Waiting with `no_capacity` holds nobody back.
+- Others may share the time of a booking that waits for fuel, if it still fits. Each waiting booking
+  only has to fit by itself, beside those that stand.
 - A change doesn't try what it has just withdrawn, which keeps the reason that it was withdrawn for.
   If that's `no_fuel` and it waits, it holds back those behind it at once. But one that stands already
   isn't withdrawn to leave it room.
@@ -78,7 +95,14 @@ Waiting
   one can't be cancelled.
 
 Notices
-- Cancelling one's own booking gives no notice for it, even if it loses pauses.
+- A notice has `number`, `at`, `booking` (its id), `equipment_name`, `start`, `end` and `event`. That's
+  the first that applies of `cancelled`, `withdrawn` (with `reason`), `granted` and `pauses_changed`. A
+  change gives one for each booking to which any applies, in the council's order.
+- A booking gets no notice for a 201, for being moved or for being cancelled by its owner, even if it
+  loses pauses. Lapsing and a changed `reason` give none, and nor do previews and repeats under an
+  idempotency key.
+- A notice keeps the times that it gave when its booking is moved.
+- Each account keeps its latest 1,000, which are numbered from 1, and no number is used twice.
 
 Generators and fuel
 - A running generator burns its idle rate plus its rate for each kWh, and generators share a load in
@@ -92,7 +116,8 @@ Generators and fuel
   negative estimate or projection is a shortfall.
 - The ship's time is rounded up to a half hour. Once it has passed, a fuel entry has to give the
   next.
-- The reserve is looked for as far as the half hour that starts 366 days after the current one.
+- `reserve_reached` is the start of a half hour, with the bookings run as planned. It's looked for as
+  far as the one that starts 366 days after the current one, and is null if there's none.
 - When a new outage needs room among the 100, the one that ended first is forgotten.
 
 The clock
@@ -100,6 +125,7 @@ The clock
   reading takes the plan back, with the bookings and outages that had only seemed to be over. An
   outage that was entered with no start begins no later than that reading. Only a booking's latest
   stop is remembered, and that's forgotten if it's in a later half hour than the reading.
+- A reading gets 409 `ship_too_far` if the clock is so far back that the ship seems over 366 days away.
 - While the plan waits, the schedule, suggestions and fuel are shown from the plan's time. Bookings
   and outages are listed by the clock's, and a booking can be cancelled until that says it has
   ended. That works the pauses out from the plan's time. But if it would withdraw another booking it
@@ -110,13 +136,16 @@ The clock
 
 Requests
 - A write with an unknown query parameter gets 401 if the route needs a login and the caller has none,
-  and 403 if it's one of the operator's routes and the caller has another role. Otherwise it gets 400,
-  even from an account that couldn't use `PUT /priorities`. A GET ignores such a parameter.
+  and 403 if it's one of the operator's routes and the caller has another role. Otherwise it gets 400
+  with the name in `field`, even from an account that couldn't use `PUT /priorities`. A GET ignores
+  such a parameter.
 
 Accounts
-- `OPERATOR_NAME` is matched whatever its case. No operator can reset their own password, which takes
-  `PUT /password` and the old one.
+- `OPERATOR_NAME` is matched whatever its case, and gives no rights to an account that isn't an
+  operator. `OPERATOR_PASSWORD` never changes an existing account's password.
+- No operator can reset their own password, which takes `PUT /password` and the old one.
 
 Quotas
-- There are at most 20 accounts and 100 outages, though `OPERATOR_NAME` can always add an operator. An
-  account may have 100 pieces of equipment, 250 bookings that stand or wait, and 50,000 in all.
+- `OPERATOR_NAME` can add an operator even when there are 20 accounts.
+- There are at most 100 outages. An account may have 100 pieces of equipment, 250 bookings that stand or
+  wait, and 50,000 in all.
